@@ -1,0 +1,3 @@
+# Streets Around a Roundabout
+
+A page for doodling imaginary towns, written in Stet. SPEC.md has the brief.
