@@ -1,0 +1,55 @@
+// The rule that each street name is in the index exactly once, with a square that it crosses.
+import ../geometry/point { Point, distance }
+import ./road { Road }
+import ./sheet { Square }
+
+pub data Entry { name: Text, square: Square }
+
+pub spec fn is_index_of(entries: [Entry], roads: [Road]) -> Bool {
+  lists_each_once = every road in roads {
+    entries.count(entry => entry.name == road.street.name) == 1
+  }
+
+  has_true_squares = every entry in entries {
+    any road in roads {
+      road.street.name == entry.name and entry.square.holds_middle(road.from, road.to)
+    }
+  }
+
+  lists_each_once and has_true_squares
+}
+
+// Of the squares that a street crosses, it's listed under the one nearest to where `labels` says
+// that its name is printed, so that a reader finds it there.
+pub fn index_of(roads: [Road], labels: Map<Text, Point>) -> List<Entry> {
+  claim is_index_of(result, roads)
+  claim every i in 1..result.size { result[i - 1].name <= result[i].name }
+
+  var entries = List<Entry>()
+  for name, road in road_for_each_name(roads, labels) {
+    entries.push(Entry { name, square: Square.between(road.from, road.to) })
+  }
+
+  entries.sort_by(entry => entry.name)
+  entries
+}
+
+fn road_for_each_name(roads: [Road], labels: Map<Text, Point>) -> Map<Text, Road> {
+  claim every road in roads { result.has(road.street.name) }
+  claim every name, road in result { road.street.name == name and roads.has(road) }
+
+  var chosen = Map<Text, Road>()
+  for road in roads {
+    name = road.street.name
+    if chosen.get(name) is some(rival) and not is_nearer(road, rival, labels.get(name)) { continue }
+    chosen[name] = road
+  }
+
+  chosen
+}
+
+// A street with no label is listed by its longest road.
+fn is_nearer(road: Road, rival: Road, label: Point?) -> Bool {
+  target = label else return road.length() > rival.length()
+  distance(road.middle(), target) < distance(rival.middle(), target)
+}
