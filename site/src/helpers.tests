@@ -1,4 +1,5 @@
-// Ways to write roads and shapes briefly, in whole metres.
+// Ways to write roads, shapes and markers briefly, in whole metres.
+import ./design { Degrees, Marker, Place, Reach }
 import ./geometry/point { Point, point }
 import ./rules/road { Kind, Road, Street }
 import ./rules/sheet { Spot }
@@ -11,4 +12,14 @@ pub fn street(name: Str, stops: [(Int, Int)], kind: Kind = :side_street) -> List
   List.filled_by(spots.size - 1, i => {
     Road { from: spots[i], to: spots[i + 1], street: Street { name, kind } }
   })
+}
+
+pub fn places(pairs: [(Int, Int)]) -> List<Place> { points(pairs).map(Place.near) }
+
+pub fn grid(x: Int, y: Int, reach: Reach = 200, angle: Degrees = 0) -> Marker {
+  Marker { pattern: :grid, at: Place { x, y }, reach, angle }
+}
+
+pub fn circle(x: Int, y: Int, reach: Reach = 200) -> Marker {
+  Marker { pattern: :circle, at: Place { x, y }, reach }
 }

@@ -1,0 +1,58 @@
+// All that a person decides about a town. The same design always grows the same town.
+import json { Json }
+import ./geometry/point { Point, point }
+
+pub const most_markers = 12
+pub const most_bends = 12
+pub const least_reach = 80
+pub const most_reach = 480
+
+// In whole metres, on the sheet.
+pub data Place { x: Int, y: Int } where 0 <= x <= 1200, 0 <= y <= 900
+
+pub fn Place.near(target: Point) -> Place {
+  Place { x: target.x.round().to_int_clamped(0, 1200), y: target.y.round().to_int_clamped(0, 900) }
+}
+
+pub fn Place.point(self) -> Point { point(F64(@x), F64(@y)) }
+
+pub table Pattern | title: Str {
+  grid            | "Grid"
+  circle          | "Circle"
+}
+
+pub type Degrees = Int where 0 <= it < 360
+pub type Reach = Int where least_reach <= it <= most_reach
+
+// A marker's quarter of the town spreads for `reach` metres round it. `angle` is clockwise from
+// east, and turns a grid or a circle's spokes.
+pub data Marker { pattern: Pattern, at: Place, reach: Reach = 200, angle: Degrees = 0 }
+
+// The places that a shoreline or a river curves through. It's empty if there isn't one.
+pub type Course = List<Place> where it.size != 1 and it.size <= most_bends
+
+pub type Markers = List<Marker> where it.size <= most_markers
+pub type BlockSize = Int where 36 <= it <= 72
+pub type Percent = Int where 0 <= it <= 100
+pub type RiverWidth = Int where 24 <= it <= 80
+pub type BridgeCount = Int where 1 <= it <= 8
+
+pub data Design {
+  markers: Markers = [],
+  shore: Course = [],  // The sea is on its right.
+  river: Course = [],
+  river_width: RiverWidth = 40,
+  bridges: BridgeCount = 4,
+  block_size: BlockSize = 48,  // The metres between streets, across a block's narrower side.
+  crookedness: Percent = 15,
+  seed: u32 = 1,
+}
+
+pub Design is Json
+pub Marker is Json
+pub Pattern is Json
+pub Place is Json
+
+expect Place.near(point(-3.0, 9000.0)) == Place { x: 0, y: 900 }
+expect json.try_decode<Design>(`{"river": [{"x": 1, "y": 2}]}`) is none
+expect json.try_decode<Design>(`{"block_size": 1}`) is none
