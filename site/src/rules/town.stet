@@ -1,0 +1,39 @@
+// A whole town. However it was grown, it keeps every rule, since there's no other way to make one.
+import random
+import ../geometry/point { Point }
+import ./block { Block, Reason, develop }
+import ./index { Entry, index_of, is_index_of }
+import ./network { Network }
+import ./plot { Plot }
+
+pub type Town {
+  pub readonly network: Network,
+  pub readonly blocks: List<Block>,
+  pub readonly index: List<Entry>,
+}
+  claim every block in @blocks { block.keeps_rules(@network.roads) }
+  claim is_index_of(@index, @network.roads)
+
+// What's proposed for a block: lots of about some width, or a park.
+pub type Site = building(plot: Plot, frontage: F64) | green(outline: List<Point>, reason: Reason)
+
+// `labels` says where each street's name is printed.
+pub fn Town.new(take network: Network, sites: [Site], labels: Map<Text, Point>, seed: u32) -> Town {
+  claim result.network.roads == network.roads and result.blocks.size == sites.size
+
+  var rng = random.stream(seed, 3)
+  var blocks = List<Block>()
+  for site in sites {
+    blocks.push(match site {
+      :building(plot, frontage) => develop(plot, network.roads, frontage, edit rng)
+      :green(outline, reason) => Block { outline, use: :park(reason) }
+    })
+  }
+
+  index = index_of(network.roads, labels)
+  Town { network, blocks, index }
+}
+
+pub fn Town.lot_count(self) -> Int { @blocks.sum(block => block.lots().size) }
+
+pub fn Town.park_count(self) -> Int { @blocks.count(block => block.use is :park(_)) }
