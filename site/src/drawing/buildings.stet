@@ -1,0 +1,80 @@
+// Blocks, with their lots and houses, or their trees.
+import random { Rng }
+import ../geometry/point { Point, direction, distance, point }
+import ../geometry/polygon
+import ../geometry/polyline
+import ../rules/block { Block }
+import ../rules/lot { Lot }
+import ./ink { Ink, Layer }
+
+// In a block whose lots are larger than this on average, houses stand apart.
+const detached_area = 245.0
+const house_inks: List<Ink> = [:house, :pale_house, :dark_house]
+
+pub fn blocks(all: [Block], seed: u32) -> List<Layer> {
+  var rng = random.stream(seed, 6)
+  var parks = "", lots = "", trees = ""
+  var houses: List<Text> = List.filled(house_inks.size, "")
+  for block in all {
+    if block.use is :park(_) {
+      parks.add(ink.shape(block.outline))
+      trees.add(trees_in(block.outline, edit rng))
+    }
+
+    is_detached = polygon.area(block.outline) > detached_area * F64(block.lots().size)
+    for lot in block.lots() {
+      lots.add(ink.shape(lot.outline))
+      houses[rng.below(houses.size)].add(ink.shape(house_on(lot, is_detached, edit rng)))
+    }
+  }
+
+  [
+    Layer { ink: :park, path: parks },
+    Layer { ink: :tree, path: trees },
+    Layer { ink: :lot, path: lots },
+  ] + List.filled_by(houses.size, i => Layer { ink: house_inks[i], path: houses[i] })
+}
+
+// A house stands at the front of its lot, and leaves the back for a garden.
+pub fn house_on(lot: Lot, is_detached: Bool, edit rng: Rng) -> List<Point> {
+  (from, to) = lot.front_side()
+  inward = direction(from, to).perpendicular()
+  var lot_depth = 0.0
+  for corner in lot.outline { lot_depth = max(lot_depth, (corner - from).dot(inward)) }
+
+  depth = min(8.0 + 5.0 * rng.float(), 0.75 * lot_depth)
+  terraced = polygon.clip(lot.outline, from + inward * depth, -inward)
+  if not is_detached { return terraced }
+
+  var house = polygon.clip(lot.outline, from + inward * (depth + 1.0), -inward)
+  gap = 1.6 + 0.9 * rng.float()
+  for i in 0..lot.outline.size {
+    (start, end) = polygon.side(lot.outline, i)
+    away = direction(start, end).perpendicular()
+    house = polygon.clip(house, start + away * gap, away)
+  }
+
+  if polygon.area(house) > 25.0 { house } else { terraced }
+}
+
+// Trees line a park's edge, and are scattered thinly over the middle.
+fn trees_in(outline: [Point], edit rng: Rng) -> Text {
+  if outline.is_empty() { return "" }
+
+  edge = outline + [outline[0]]
+  var (low, high) = (outline[0], outline[0])
+  for corner in outline { (low, high) = (low.min(corner), high.max(corner)) }
+
+  var trees = List<Point>()
+  size = high - low
+  for _ in 0..(size.x * size.y / 14.0).to_int_clamped(0, 3000) {
+    at = low + size * point(rng.float(), rng.float())
+    if not polygon.contains(outline, at) { continue }
+
+    depth = distance(at, polyline.nearest(edge, at))
+    is_wanted = depth > 2.6 and (depth < 7.0 or rng.chance(0.09))
+    if is_wanted and trees.all(other => distance(other, at) > 5.2) { trees.push(at) }
+  }
+
+  trees.map(at => ink.disc(at, 1.7 + 0.9 * rng.float())).join("")
+}

@@ -1,0 +1,46 @@
+// What a drawing is made of, and how its shapes are written as SVG paths.
+import ../geometry/point { Point }
+
+// Each ink is a class in paper.css.
+pub type Ink =
+  | hill
+  | wood
+  | water
+  | ripple
+  | garden
+  | park
+  | lot
+  | house
+  | pale_house
+  | dark_house
+  | tree
+  | casing
+  | paving
+  | avenue_paving
+  | parapet
+  | grid_line
+  | margin
+  | frame
+  | solid
+  | hollow
+
+// `width` overrides the ink's own width of line.
+pub data Layer { ink: Ink, path: Text, width: F64? = none }
+
+// Tenths of a metre are finer than the closest zoom can show.
+fn coordinates(at: Point) -> Text { "{at.x.round_to(1)} {at.y.round_to(1)}" }
+
+pub fn line(points: [Point]) -> Text { "M{points.map(coordinates).join("L")}" }
+
+pub fn shape(corners: [Point]) -> Text {
+  if corners.is_empty() { "" } else { "{line(corners)}Z" }
+}
+
+pub fn shapes(outlines: [List<Point>]) -> Text { outlines.map(it => shape(it)).join("") }
+
+pub fn disc(centre: Point, radius: F64) -> Text {
+  r = radius.round_to(1)
+  "M{coordinates(centre)}m-{r} 0a{r} {r} 0 1 0 {2.0 * r} 0a{r} {r} 0 1 0 -{2.0 * r} 0"
+}
+
+expect shape([Point { x: 1.0, y: 2.26 }, Point { x: -3.0, y: 0.0 }]) == "M1 2.3L-3 0Z"
