@@ -34,3 +34,9 @@ test "a circle alone has a roundabout, six spokes, and rings that close" {
     expect ring.points.all(it => distance(it, centre).is_near(radius, 0.5))
   }
 }
+
+test "rings close even when another marker pulls them out of true" {
+  design = Design { markers: [circle(400, 450, reach: 300), grid(850, 300, angle: 20)] }
+  streets = trace_streets(design, Terrain(design), [])
+  expect streets.count(it => it.kind != :roundabout and it.points.first() == it.points.last()) >= 3
+}

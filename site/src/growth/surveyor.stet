@@ -89,7 +89,7 @@ fn Surveyor.follow(self, start: Pose, other_half: [Pose]) -> List<Pose> {
 
     room = room_to_go_on * @gap(pose)
     if poses.size > 20 {
-      if closes_loop(pose, start) { return poses + [start] }
+      if comes_round(pose, start, room / 2.0) { return closed(poses + [pose]) }
       is_own = poses[..poses.size - 20].any(it => pose.is_crowded_by(it, room))
       if is_own or other_half.any(it => pose.is_crowded_by(it, room)) { break }
     }
@@ -107,12 +107,25 @@ fn Surveyor.step(self, from: Pose) -> Pose {
   @aligned(from.at + forward * stride, forward)
 }
 
-// A ring that comes back a little to one side of its start is bent to meet it.
-fn closes_loop(pose: Pose, start: Pose) -> Bool {
+// Whether the street is about to pass its own start, less than `gap` to one side.
+fn comes_round(pose: Pose, start: Pose, gap: F64) -> Bool {
   offset = start.at - pose.at
-  0.0 < offset.dot(pose.forward) < 6.0 * stride
-    and offset.cross(start.forward).abs() < 5.0
+  0.0 < offset.dot(pose.forward) < 3.0 * stride
+    and offset.cross(start.forward).abs() < gap
     and pose.forward.dot(start.forward) > street_cosine
+}
+
+// Makes a ring of a slight spiral, by sharing out the amount that it misses by.
+fn closed(poses: [Pose]) -> List<Pose> {
+  (start, end) = (poses[0], poses[poses.size - 1])
+  sideways = start.forward.perpendicular()
+  miss = (start.at - end.at).dot(sideways)
+  ring = List.filled_by(poses.size, i => {
+    shift = poses[i].forward.perpendicular() * miss * F64(i) / F64(poses.size - 1)
+    Pose { ..poses[i], at: poses[i].at + shift }
+  })
+
+  ring + [start]
 }
 
 // A street goes a little past the one that it ends at, to be sure of crossing it.

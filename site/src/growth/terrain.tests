@@ -24,3 +24,8 @@ test "the town keeps off the edge of the sheet" {
 }
 
 expect course_of(places([(5, 5), (5, 5)])).is_empty()
+
+test "a quarter comes down to a shore that's just out of its reach" {
+  terrain = Terrain(Design { markers: [circle(600, 300)], shore: places([(0, 550), (1200, 550)]) })
+  expect terrain.townness.at(point(600.0, 535.0)) > 0.0
+}
