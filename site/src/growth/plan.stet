@@ -1,23 +1,61 @@
 // Grows a town from a design, one stage after another.
 import ../design { Design }
 import ../rules/network { Network }
+import ../rules/road { Kind, Road }
+import ../rules/sheet { Spot }
 import ../rules/town { Town }
+import ./bridges { Bridge, crossings_of, next_bridge }
 import ./junctions { without_dead_ends }
 import ./names { Namer }
 import ./rim
 import ./streets { trace_streets }
 import ./terrain { Terrain }
+import ./trace { Trace }
 import ./weave { Route, weave }
 import ./zoning { sites_of }
 
-pub data Plan { town: Town }
+// The bridges are by name, in the order that they were built.
+pub data Plan { town: Town, bridges: Map<Text, Bridge> }
+
+type Works { namer: Namer, roads: List<Road> = [], bridges: Map<Text, Bridge> = Map() }
 
 pub fn grow(design: Design, terrain: Terrain) -> Plan {
-  var namer = Namer(design.seed)
+  var works = Works { namer: Namer(design.seed) }
+  works.lay_streets(design, terrain)
+  works.join_districts(design, terrain)
+
+  network = Network(works.roads)
+  sites = sites_of(network.roads, design)
+  Plan { town: Town(network, sites, Map(), design.seed), bridges: works.bridges }
+}
+
+fn Works.lay_streets(edit self, design: Design, terrain: Terrain) {
   rims = rim.districts(terrain).flat_map(district => rim.rim_of(district, terrain))
   traces = rims + trace_streets(design, terrain, rims)
-  routes = traces.map(trace => Route { street: namer.name(trace), points: trace.points })
-  network = Network(without_dead_ends(weave(routes)))
-  sites = sites_of(network.roads, design)
-  Plan { town: Town(network, sites, Map(), design.seed) }
+  routes = traces.map(trace => Route { street: @namer.name(trace), points: trace.points })
+  @roads = without_dead_ends(weave(routes))
+}
+
+// The bridges that hold the town together are built however few were asked for.
+fn Works.join_districts(edit self, design: Design, terrain: Terrain) {
+  crossings = crossings_of(@roads, design, terrain)
+  while next_bridge(crossings, @roads) is some(bridge) {
+    if bridge.detour is not none and @bridges.size >= design.bridges { break }
+    @build_bridge(bridge)
+  }
+}
+
+fn Works.build_bridge(edit self, bridge: Bridge) {
+  name = @build(:bridge, [bridge.from, bridge.to])
+  @bridges[name] = bridge
+}
+
+// Adds a street that meets no other on its way, and returns its name.
+fn Works.build(edit self, kind: Kind, stops: [Spot]) -> Text {
+  street = @namer.name(Trace { kind, points: stops.map(stop => stop.point()) })
+  for i in 1..stops.size {
+    @roads.push(Road { from: stops[i - 1], to: stops[i], street })
+  }
+
+  street.name
 }
