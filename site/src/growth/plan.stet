@@ -5,6 +5,7 @@ import ../rules/road { Kind, Road }
 import ../rules/sheet { Spot }
 import ../rules/town { Town }
 import ./bridges { Bridge, crossings_of, next_bridge }
+import ./country
 import ./junctions { without_dead_ends }
 import ./names { Namer }
 import ./rim
@@ -23,6 +24,9 @@ pub fn grow(design: Design, terrain: Terrain) -> Plan {
   var works = Works { namer: Namer(design.seed) }
   works.lay_streets(design, terrain)
   works.join_districts(design, terrain)
+  for way in country.ways_out(works.roads, terrain, design.seed) {
+    _ = works.build(:country_road, way)
+  }
 
   network = Network(works.roads)
   sites = sites_of(network.roads, design)
@@ -39,9 +43,23 @@ fn Works.lay_streets(edit self, design: Design, terrain: Terrain) {
 // The bridges that hold the town together are built however few were asked for.
 fn Works.join_districts(edit self, design: Design, terrain: Terrain) {
   crossings = crossings_of(@roads, design, terrain)
-  while next_bridge(crossings, @roads) is some(bridge) {
-    if bridge.detour is not none and @bridges.size >= design.bridges { break }
+  while next_bridge(crossings, @roads) is some(bridge) and bridge.detour is none {
     @build_bridge(bridge)
+  }
+
+  while country.next_link(@roads) is some((from, to)) { @build_link(from, to, terrain) }
+  while @bridges.size < design.bridges and next_bridge(crossings, @roads) is some(bridge) {
+    @build_bridge(bridge)
+  }
+}
+
+fn Works.build_link(edit self, from: Spot, to: Spot, terrain: Terrain) {
+  for stretch in country.stretches_of(from, to, terrain) {
+    if stretch.kind == :bridge {
+      @build_bridge(Bridge { from: stretch.from, to: stretch.to, detour: none })
+    } else {
+      _ = @build(stretch.kind, [stretch.from, stretch.to])
+    }
   }
 }
 

@@ -1,0 +1,35 @@
+import ../design { Design }
+import ../helpers { circle, grid, places }
+import ./plan { Plan, grow }
+
+fn has_lots_near(plan: Plan, x: F64, y: F64) -> Bool {
+  plan.town.blocks.any(it => it.lots().any(lot => distance(lot.outline[0], Point { x, y }) < 70.0))
+}
+
+test "villages that lie apart are all kept, and joined by roads" {
+  design = Design {
+    markers: [grid(200, 200, reach: 100), circle(950, 250, reach: 120), grid(600, 700, reach: 90)],
+  }
+
+  plan = grow(design, Terrain(design))
+  expect has_lots_near(plan, 200.0, 200.0)
+  expect has_lots_near(plan, 950.0, 250.0)
+  expect has_lots_near(plan, 600.0, 700.0)
+  expect plan.bridges.is_empty()
+}
+
+test "a road between villages crosses the river by a bridge" {
+  markers = [grid(200, 450, reach: 100), grid(1000, 450, reach: 100)]
+  design = Design { markers, river: places([(600, 0), (600, 900)]) }
+  [bridge] = grow(design, Terrain(design)).bridges.values() else panic("expected one bridge")
+  ends = [bridge.from.x / 100, bridge.to.x / 100].sorted()
+  expect 565 < ends[0] < 580 and 620 < ends[1] < 635
+}
+
+test "roads leave the town for the edge of the sheet" {
+  design = Design { markers: [circle(600, 450, reach: 300)] }
+  roads = grow(design, Terrain(design)).town.network.roads
+  expect roads.count(
+    road => not is_on_sheet(road.to.point() - 1.0) or not is_on_sheet(road.to.point() + 1.0)
+  ) >= 3
+}
