@@ -1,5 +1,6 @@
 // Grows a town from a design, one stage after another.
 import ../design { Design }
+import ../geometry/point { Point }
 import ../rules/network { Network }
 import ../rules/road { Kind, Road }
 import ../rules/sheet { Spot }
@@ -7,6 +8,7 @@ import ../rules/town { Town }
 import ./bridges { Bridge, crossings_of, next_bridge }
 import ./country
 import ./junctions { without_dead_ends }
+import ./labels { Label, labels_of, routes_of }
 import ./names { Namer }
 import ./rim
 import ./streets { trace_streets }
@@ -15,8 +17,9 @@ import ./trace { Trace }
 import ./weave { Route, weave }
 import ./zoning { sites_of }
 
-// The bridges are by name, in the order that they were built.
-pub data Plan { town: Town, bridges: Map<Text, Bridge> }
+// Labels and bridges are by their streets' names, and bridges are in the order that they were
+// built.
+pub data Plan { town: Town, labels: Map<Text, Label>, bridges: Map<Text, Bridge> }
 
 type Works { namer: Namer, roads: List<Road> = [], bridges: Map<Text, Bridge> = Map() }
 
@@ -30,7 +33,10 @@ pub fn grow(design: Design, terrain: Terrain) -> Plan {
 
   network = Network(works.roads)
   sites = sites_of(network.roads, design)
-  Plan { town: Town(network, sites, Map(), design.seed), bridges: works.bridges }
+  labels = labels_of(routes_of(network.roads))
+  var middles = Map<Text, Point>()
+  for name, label in labels { middles[name] = label.middle() }
+  Plan { town: Town(network, sites, middles, design.seed), labels, bridges: works.bridges }
 }
 
 fn Works.lay_streets(edit self, design: Design, terrain: Terrain) {

@@ -1,0 +1,125 @@
+// Finds a place along each street for its name.
+import ../geometry/point { Point, direction, distance }
+import ../geometry/polyline
+import ../rules/road { Kind, Road }
+import ../rules/sheet { Spot }
+import ./junctions { junctions_of, legs_from }
+import ./weave { Route }
+
+// The text is centred on `baseline`, which runs from left to right. `size` is in metres.
+pub data Label { text: Text, kind: Kind, size: F64, baseline: List<Point> }
+
+pub fn Label.middle(self) -> Point { @baseline[@baseline.size / 2] }
+
+// Joins roads back into streets. One that's in several pieces has a route for each.
+pub fn routes_of(roads: [Road]) -> List<Route> {
+  junctions = junctions_of(roads)
+  var is_taken = List.filled(roads.size, false)
+  var routes = List<Route>()
+  for first, road in roads {
+    if is_taken[first] { continue }
+
+    is_taken[first] = true
+    var stops: List<Spot> = [road.to, road.from]
+    for _ in 0..2 {
+      while legs_from(junctions, stops[stops.size - 1])
+            .first_where(leg => not is_taken[leg.road] and roads[leg.road].street == road.street)
+          is some(leg) {
+        is_taken[leg.road] = true
+        stops.push(leg.end(roads))
+      }
+
+      stops.reverse()
+    }
+
+    routes.push(Route { street: road.street, points: stops.reversed().map(stop => stop.point()) })
+  }
+
+  routes
+}
+
+// Short streets choose first, since they have the least choice. One that's too short, or has no
+// room between other names, goes without.
+pub fn labels_of(routes: [Route]) -> Map<Text, Label> {
+  var labels = Map<Text, Label>()
+  for route in routes.sorted_by(it => polyline.length(it.points).ordered_bits()) {
+    name = route.street.name
+    if labels.has(name) { continue }
+
+    for text in [name, abbreviated(name)] {
+      labels[name] = place(text, route, labels) else continue
+      break
+    }
+  }
+
+  labels
+}
+
+table abbreviation(word: Str) -> Str? {
+  "Street"     => "St"
+  "Lane"       => "La"
+  "Avenue"     => "Av"
+  "Crescent"   => "Cres"
+  "Terrace"    => "Ter"
+  "Close"      => "Cl"
+  "Alley"      => "Al"
+  "Walk"       => "Wk"
+  "Bridge"     => "Br"
+  "Road"       => "Rd"
+  "Boulevard"  => "Blvd"
+  "Embankment" => "Emb"
+  else         => none
+}
+
+fn abbreviated(name: Str) -> Text {
+  (start, some(ending)) = name.cut_last(' ') else return name
+  "{start} {abbreviation(ending) else ending}"
+}
+
+// The height of the letters, and their usual width. Avenues and roundabouts are in capitals.
+table lettering(kind: Kind) -> (F64, F64) {
+  :avenue                       => (8.0, 6.4)
+  :roundabout                   => (7.0, 5.6)
+  :side_street or :country_road => (6.6, 3.3)
+  _                             => (7.6, 3.9)
+}
+
+// Tries the middle of the street first, and then further and further to each side.
+fn place(text: Str, route: Route, others: Map<Text, Label>) -> Label? {
+  kind = route.street.kind
+  (size, letter_width) = lettering(kind)
+  way = polyline.resample(route.points, 3.0)
+  step = polyline.length(route.points) / F64(way.size - 1)
+  needed = (letter_width * F64(text.size) / step).ceil().to_int_clamped(2, 1000) + 1
+  spare = way.size - needed - 2
+  for attempt in 0..=spare / 2 {
+    if spare < 0 { break }
+
+    start = 1 + spare / 2 + (if attempt % 2 == 0 { attempt } else { -attempt })
+    stretch = way[start..start + needed]
+    if (kind == :roundabout or is_gentle(stretch))
+        and others.all((_, it) => are_apart(it.baseline, stretch)) {
+      baseline = if stretch[0].x <= stretch[needed - 1].x { stretch } else { stretch.reversed() }
+      return Label { text, kind, size, baseline }
+    }
+  }
+
+  none
+}
+
+// Letters are hard to read round a sharp corner, or a long way round a bend.
+fn is_gentle(stretch: [Point]) -> Bool {
+  for i in 4..stretch.size {
+    before = direction(stretch[i - 4], stretch[i - 2])
+    if before.dot(direction(stretch[i - 2], stretch[i])) < 0.975 { return false }
+  }
+
+  distance(stretch[0], stretch[stretch.size - 1]) > 0.9 * polyline.length(stretch)
+}
+
+fn are_apart(a: [Point], b: [Point]) -> Bool {
+  clearance = 7.5
+  reach = (distance(a[0], a[a.size - 1]) + distance(b[0], b[b.size - 1])) + clearance
+  distance(a[a.size / 2], b[b.size / 2]) > reach
+    or a.all(one => b.all(other => distance(one, other) > clearance))
+}

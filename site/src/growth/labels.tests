@@ -1,0 +1,32 @@
+import ../helpers { points, street }
+
+test "roads in any order are joined back into their street" {
+  [a, b, c] = street("Elm Street", [(0, 0), (10, 0), (20, 5), (30, 5)]) else panic("three roads")
+  routes = routes_of([b, c] + street("Oak Row", [(10, 0), (10, 40)]) + [a])
+  expect routes.map(it => it.points)
+    == [points([(0, 0), (10, 0), (20, 5), (30, 5)]), points([(10, 0), (10, 40)])]
+}
+
+fn label_on(stops: [(Int, Int)]) -> Label? {
+  labels_of(routes_of(street("Elm Street", stops))).get("Elm Street")
+}
+
+test "a name is centred and upright, and is shortened or left out where there's no room" {
+  long = label_on([(300, 50), (100, 50)]) else panic("there's room")
+  expect long.text == "Elm Street" and long.middle().x.is_near(200.0, 3.0)
+  expect long.baseline[0].x < long.baseline[1].x
+  expect label_on([(100, 50), (132, 50)])?.text == "Elm St"
+  expect label_on([(100, 50), (115, 50)]) is none
+}
+
+test "a name keeps off a sharp corner" {
+  label = label_on([(100, 50), (200, 50), (200, 150)]) else panic("there's room")
+  expect label.baseline.all(it => it.y < 54.0) or label.baseline.all(it => it.x > 196.0)
+}
+
+test "names keep out of each other's way where their streets cross" {
+  roads =
+    street("Elm Street", [(100, 200), (300, 200)]) + street("Oak Lane", [(200, 100), (200, 300)])
+  [first, second] = labels_of(routes_of(roads)).values() else panic("there's room for both")
+  expect first.baseline.all(it => distance(it, polyline.nearest(second.baseline, it)) > 7.0)
+}
