@@ -8,5 +8,7 @@ view Page() {
   live terrain = Terrain(samples.harbour)
   live drawing = draw(grow(samples.harbour, @terrain), @terrain, samples.harbour.seed)
 
-  <svg viewBox="0 0 1200 900" role="img" aria-label="Town plan"><Paper drawing={@drawing}/></svg>
+  <svg viewBox="-32 -32 1264 1004" role="img" aria-label="Town plan">
+    <Paper drawing={@drawing} town_name="Saltcombe"/>
+  </svg>
 }

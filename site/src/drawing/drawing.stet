@@ -1,37 +1,47 @@
-// The finished plan, as layers of ink from the bottom up.
+// The finished plan, as layers of ink from the bottom up, and the names that go over them.
+import ../geometry/polyline
+import ../growth/labels { Label }
 import ../growth/plan { Plan }
 import ../growth/terrain { Terrain }
-import ../rules/road { Kind, Road }
+import ../growth/trace { Pose, poses_along }
+import ../rules/road { Kind }
 import ./buildings
-import ./ink { Ink, Layer }
+import ./ink { Layer }
 import ./landscape
+import ./margin
+import ./paving
 
-pub data Drawing { layers: List<Layer> }
+// A street's name, which is centred on a path.
+pub data Caption { text: Text, kind: Kind, size: F64, path: Text }
+
+pub data Drawing { layers: List<Layer>, captions: List<Caption> }
+
+// How far a baseline is below the middle of its street, as a share of the letters' size.
+const baseline_drop = 0.3
 
 pub fn draw(plan: Plan, terrain: Terrain, seed: u32) -> Drawing {
-  ground =
-    [landscape.hills(terrain, seed), landscape.woods(terrain, seed)] + landscape.water(terrain)
-  town = buildings.blocks(plan.town.blocks, seed) + streets(plan.town.network.roads)
-  Drawing { layers: ground + town }
-}
-
-// Every street's edge is drawn before any paving, which then opens up the junctions.
-fn streets(roads: [Road]) -> List<Layer> {
-  var casings = List<Layer>(), pavings = List<Layer>()
-  for kind in Kind.all {
-    path = path_of(roads.filter(road => road.street.kind == kind))
-    casings.push(Layer { ink: :casing, path, width: 2.0 * kind.half_width + 0.7 })
-    pavings.push(Layer { ink: paving_of(kind), path, width: 2.0 * kind.half_width - 0.5 })
+  country = [landscape.hills(terrain, seed), landscape.woods(terrain, seed)]
+  town = buildings.blocks(plan.town.blocks, seed) + paving.streets(plan.town.network.roads)
+  Drawing {
+    layers: country + landscape.water(terrain) + town + margin.layers(),
+    captions: plan.labels.values().map(caption_of),
   }
-
-  casings + pavings.sorted_by(layer => layer.ink != :paving)
 }
 
-table paving_of(kind: Kind) -> Ink {
-  :side_street or :quay or :boulevard => :paving
-  _                                   => :avenue_paving
-}
+// The path is longer than the label at each end, since a letter that's beyond it isn't drawn, and
+// fonts differ in width.
+fn caption_of(label: Label) -> Caption {
+  lowered = poses_along(label.baseline).map(pose => {
+    Pose { ..pose, at: pose.at + pose.forward.perpendicular() * baseline_drop * label.size }
+  })
 
-pub fn path_of(roads: [Road]) -> Text {
-  roads.map(road => ink.line([road.from.point(), road.to.point()])).join("")
+  (first, last) = (lowered[0], lowered[lowered.size - 1])
+  line =
+    [first.at - first.forward * 20.0] + lowered.map(it => it.at) + [last.at + last.forward * 20.0]
+  Caption {
+    text: label.text,
+    kind: label.kind,
+    size: label.size,
+    path: ink.line(polyline.simplify(line, 0.05)),
+  }
 }

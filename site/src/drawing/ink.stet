@@ -7,7 +7,6 @@ pub type Ink =
   | wood
   | water
   | ripple
-  | garden
   | park
   | lot
   | house
@@ -15,8 +14,10 @@ pub type Ink =
   | dark_house
   | tree
   | casing
+  | avenue_casing
   | paving
   | avenue_paving
+  | road_paving
   | parapet
   | grid_line
   | margin
@@ -26,6 +27,11 @@ pub type Ink =
 
 // `width` overrides the ink's own width of line.
 pub data Layer { ink: Ink, path: Text, width: F64? = none }
+
+// Each style is a class in paper.css too.
+pub type Style = reference | scale | town_title
+
+pub data Lettering { style: Style, text: Text, at: Point }
 
 // Tenths of a metre are finer than the closest zoom can show.
 fn coordinates(at: Point) -> Text { "{at.x.round_to(1)} {at.y.round_to(1)}" }

@@ -31,7 +31,7 @@ pub fn Pose.is_crowded_by(self, other: Pose, gap: F64, cosine: F64 = street_cosi
     and @is_parallel_to(other, cosine)
 }
 
-fn poses_along(line: [Point]) -> List<Pose> {
+pub fn poses_along(line: [Point]) -> List<Pose> {
   points = polyline.resample(line, stride)
   List.filled_by(points.size, i => {
     forward = direction(points[max(i - 1, 0)], points[min(i + 1, points.size - 1)])

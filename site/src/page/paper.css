@@ -15,6 +15,35 @@
 .pale_house { fill: #e4b59d; }
 .dark_house { fill: #d08f78; }
 
-.casing { stroke: #4a3b30; }
+.parapet { stroke: #3b2f27; stroke-width: 1.3; }
+.casing, .avenue_casing { stroke: #4a3b30; }
 .paving { stroke: #fffcf3; }
-.avenue_paving { stroke: #fbe9b4; }
+.avenue_paving, .road_paving { stroke: #fbe9b4; }
+.avenue_casing, .avenue_paving { stroke-linecap: butt; }
+
+.margin { fill: #faf5e8; fill-rule: evenodd; }
+.grid_line { stroke: #2f5a78; stroke-width: 0.45; opacity: 0.5; }
+.frame { stroke: #3b2f27; stroke-linejoin: miter; }
+.solid, .hollow { stroke: #3b2f27; stroke-width: 0.7; }
+.solid { fill: #3b2f27; }
+
+.plan text {
+  fill: #2b211b;
+  font-family: "Iowan Old Style", "Palatino Linotype", Palatino, "Liberation Serif", Georgia, serif;
+  text-anchor: middle;
+  text-rendering: geometricPrecision;
+}
+.caption { font-style: italic; }
+.caption.avenue, .caption.roundabout {
+  font-style: normal;
+  letter-spacing: 0.1em;
+  text-transform: uppercase;
+}
+.reference { font-size: 12px; }
+.scale { font-size: 10px; }
+.plan .town_title {
+  font-size: 30px;
+  letter-spacing: 0.22em;
+  text-anchor: start;
+  text-transform: uppercase;
+}

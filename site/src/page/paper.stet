@@ -1,11 +1,25 @@
-// Shows a drawing.
+// Shows a drawing on its sheet of paper.
 import ../drawing/drawing { Drawing }
+import ../drawing/ink { Lettering }
+import ../drawing/margin { paper_height, paper_left, paper_top, paper_width }
 
-pub view Paper(drawing: Drawing) {
+pub view Paper(drawing: Drawing, town_name: Str) {
   <g class="plan">
-    <rect class="paper" x="-30" y="-30" width="1260" height="960"/>
+    <rect class="paper" x={paper_left} y={paper_top} width={paper_width} height={paper_height}/>
     for i, layer in drawing.layers key i {
       <path class="{layer.ink.name}" d={layer.path} stroke-width={layer.width}/>
     }
+    for i, caption in drawing.captions key i {
+      <path id="baseline-{i}" d={caption.path}/>
+      <text class="caption {caption.kind.name}" font-size={caption.size}>
+        <textPath href="#baseline-{i}" startOffset="50%">{caption.text}</textPath>
+      </text>
+    }
+    for i, lettering in margin.lettering() key i { <Letters lettering={lettering}/> }
+    <Letters lettering={margin.title(town_name)}/>
   </g>
+}
+
+view Letters(lettering: Lettering) {
+  <text class="{lettering.style.name}" x={lettering.at.x} y={lettering.at.y}>{lettering.text}</text>
 }
