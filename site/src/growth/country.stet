@@ -33,7 +33,7 @@ pub data Stretch { kind: Kind, from: Spot, to: Spot }
 // A link is a bridge from the first water that it meets to the last, and a country road elsewhere.
 pub fn stretches_of(from: Spot, to: Spot, terrain: Terrain) -> List<Stretch> {
   way = polyline.resample([from.point(), to.point()], 4.0)
-  if way.all(at => terrain.dryness.at(at) > 0.0) {
+  if way.all(at => terrain.dryness.at(at) > Kind.country_road.half_width) {
     return [Stretch { kind: :country_road, from, to }]
   }
 
@@ -75,7 +75,7 @@ fn are_apart(a: [Spot], b: [Spot]) -> Bool {
   a.all(one => b.all(other => distance(one.point(), other.point()) > exit_spacing))
 }
 
-// The road winds away from the town, and is given up if it meets water or another road.
+// The road winds away from the town, and is given up if it turns back, or meets water or a road.
 fn way_out(gate: Spot, start: Point, roads: [Road], terrain: Terrain, seed: u32) -> List<Spot>? {
   winding = Noise { grid_spacing: 150.0, seed: u64(seed) + 4 }
   var way: List<Spot> = [gate]
@@ -84,7 +84,11 @@ fn way_out(gate: Spot, start: Point, roads: [Road], terrain: Terrain, seed: u32)
     at += forward * exit_stride
     (last, next) = (way[way.size - 1], Spot.near(at))
     is_in_country = terrain.townness.at(at) < -6.0 and terrain.dryness.at(at) > 16.0
-    if way.size > 60 or not (is_in_country and is_clear(last, next, roads)) { return none }
+    if way.size > 60
+        or forward.dot(start) <= 0.0
+        or not (is_in_country and is_clear(last, next, roads)) {
+      return none
+    }
 
     if next != last { way.push(next) }
     turned = forward.rotate(heading(0.17 * winding.sample(at.x, at.y)))

@@ -1,3 +1,6 @@
+import random { Rng }
+import ../design { Marker, Place }
+import ../audit
 import ../helpers { circle, grid }
 
 fn grown(design: Design) -> Town { grow(design, Terrain(design)).town }
@@ -13,3 +16,44 @@ test "a grid and a circle grow a town, and the same one each time" {
   expect town.lot_count() > 500 and town.park_count() > 0 and town.index.size > 20
   expect town == grown(design)
 }
+
+test "any design at all grows a faultless town" (design: Design) {
+  expect audit.faults(design) == []
+}
+
+// Generated designs tend to be small and to sit in a corner, so these fill the sheet with tangles.
+fn tangle(seed: Int) -> Design {
+  var rng = random.new(seed)
+  markers = List.filled_by(1 + rng.below(12), _ => Marker {
+    pattern: if rng.chance(0.5) { :grid } else { :circle },
+    at: anywhere(edit rng),
+    reach: 80 + rng.below(1 + rng.below(401)),
+    angle: rng.below(8) * 45 + rng.below(2) * rng.below(45),
+  })
+
+  Design {
+    markers,
+    shore: any_course(edit rng),
+    river: any_course(edit rng),
+    river_width: 24 + rng.below(57),
+    bridges: 1 + rng.below(8),
+    block_size: 36 + rng.below(37),
+    crookedness: rng.below(2) * rng.below(101),
+    seed: u32(seed),
+  }
+}
+
+fn anywhere(edit rng: Rng) -> Place { Place { x: rng.below(1201), y: rng.below(901) } }
+
+fn any_course(edit rng: Rng) -> List<Place> {
+  if rng.chance(0.3) { [] } else { List.filled_by(2 + rng.below(6), _ => anywhere(edit rng)) }
+}
+
+test "so does a tangle of markers and water" {
+  set_time_limit(4m)
+  expect audit.faults(tangle(each(0..24))) == []
+}
+
+// These once had a country road in the water, a street that curled up, two junctions that were
+// welded across a road, and a road out of town that looped over itself.
+test "tangles that once went wrong" { expect audit.faults(tangle(each(354, 400, 781, 3704))) == [] }

@@ -11,7 +11,7 @@ import ./terrain { Terrain }
 import ./trace { Pose, Trace, stride }
 
 // How clear of parallel streets a seed has to be, as a share of the usual gap between them.
-const room_for_avenue = 0.52
+const room_for_avenue = 0.45
 const room_to_branch = 0.78
 const room_to_fill = 0.68
 

@@ -13,8 +13,10 @@ const block_ratio = 1.55
 
 // How near a street may come to a parallel one, as a share of the usual gap between them.
 const room_to_go_on = 0.6
+const room_for_avenue = 1.1
 const room_to_finish = 0.42
 
+const tightest_radius = 18.0
 const least_strides = 7
 const most_strides = 500
 
@@ -68,9 +70,9 @@ pub fn Surveyor.is_open(self, at: Point) -> Bool {
 pub fn Surveyor.draw(edit self, kind: Kind, seed: Pose, room: F64) -> (List<Pose>, List<Pose>)? {
   if not @is_open(seed.at) or @footprints.crowd(seed, room) { return none }
 
-  ahead = @follow(seed, [])
+  ahead = @follow(kind, seed, [])
   is_loop = ahead.size > 1 and ahead[ahead.size - 1].at == seed.at
-  behind = if is_loop { [seed] } else { @follow(seed.turned_back(), ahead) }
+  behind = if is_loop { [seed] } else { @follow(kind, seed.turned_back(), ahead) }
   if ahead.size + behind.size < least_strides { return none }
 
   points = (behind[1..].reversed() + ahead).map(pose => pose.at)
@@ -81,15 +83,15 @@ pub fn Surveyor.draw(edit self, kind: Kind, seed: Pose, room: F64) -> (List<Pose
 
 // Goes on from `start` until the street leaves the town, is crowded, or comes back on itself.
 // `other_half` is what has been drawn the other way.
-fn Surveyor.follow(self, start: Pose, other_half: [Pose]) -> List<Pose> {
+fn Surveyor.follow(self, kind: Kind, start: Pose, other_half: [Pose]) -> List<Pose> {
   var poses: List<Pose> = [start]
   while poses.size < most_strides {
-    pose = @step(poses[poses.size - 1])
+    pose = @step(poses[poses.size - 1]) else break
     if not @is_open(pose.at) { return poses + overshoot(pose) }
 
-    room = room_to_go_on * @gap(pose)
+    room = @gap(pose) * (if kind == :avenue { room_for_avenue } else { room_to_go_on })
     if poses.size > 20 {
-      if comes_round(pose, start, room / 2.0) { return closed(poses + [pose]) }
+      if comes_round(pose, start, 0.35 * room) { return closed(poses + [pose]) }
       is_own = poses[..poses.size - 20].any(it => pose.is_crowded_by(it, room))
       if is_own or other_half.any(it => pose.is_crowded_by(it, room)) { break }
     }
@@ -101,10 +103,12 @@ fn Surveyor.follow(self, start: Pose, other_half: [Pose]) -> List<Pose> {
   poses
 }
 
-// Taking the field's way from half a stride ahead keeps a circle from spiralling outward.
-fn Surveyor.step(self, from: Pose) -> Pose {
+// Taking the field's way from half a stride ahead keeps a circle from spiralling outward. Where
+// influences cancel out, the field whirls, and a street stops rather than follow it.
+fn Surveyor.step(self, from: Pose) -> Pose? {
   forward = @field.way(from.at + from.forward * (stride / 2.0), from.forward)
-  @aligned(from.at + forward * stride, forward)
+  next = @aligned(from.at + forward * stride, forward)
+  if next.forward.cross(from.forward).abs() < stride / tightest_radius { next } else { none }
 }
 
 // Whether the street is about to pass its own start, less than `gap` to one side.
@@ -153,7 +157,7 @@ fn Surveyor.ending(self, line: [Point]) -> List<Point>? {
   var pose = @aligned(last, last - before)
   var points: List<Point> = [last]
   while F64(points.size) * stride < 2.0 * @block_size {
-    pose = @step(pose)
+    pose = try @step(pose)
     if not @is_open(pose.at) or @footprints.cross(pose) {
       return points + overshoot(pose).map(it => it.at)
     }

@@ -11,7 +11,7 @@ import ../rules/sheet
 pub const quay_setback = 11.0
 
 // A quarter spreads this much further beside water, so that it comes down to a shore that's near.
-const waterside_spread = 70.0
+const waterside_spread = 55.0
 const sheet_margin = 34.0
 const far_away = 4000.0
 
@@ -31,10 +31,10 @@ pub fn Terrain.new(design: Design) -> Terrain {
 
   wobble = Noise { grid_spacing: 330.0, seed: design.seed }
   townness = Relief(sheet.width, sheet.height, at => {
-    waterside = waterside_spread * (-(dryness.at(at) / 110.0).powi(2)).exp()
+    waterside = waterside_spread * (-(dryness.at(at) / 150.0).powi(2)).exp()
     settled = depth_in_quarters(design.markers, at) + waterside + 12.0 * wobble.sample(at.x, at.y)
     inland = smooth_min(settled, depth_in_margins(at), 70.0)
-    smooth_min(inland, dryness.at(at) - quay_setback, 10.0)
+    smooth_min(inland, dryness.at(at) - quay_setback, 24.0)
   })
 
   Terrain { dryness, townness, river }

@@ -14,6 +14,15 @@ const bucket_size = 40.0
 
 // The roads keep their routes' order and direction. Where two would coincide, the first is kept.
 pub fn weave(routes: [Route]) -> List<Road> {
+  // Welding nudges a road, now and then across another, and a second pass finds those crossings.
+  roads = cut_at_crossings(routes)
+  cut_at_crossings(roads.map(it => Route {
+    street: it.street,
+    points: [it.from.point(), it.to.point()],
+  }))
+}
+
+fn cut_at_crossings(routes: [Route]) -> List<Road> {
   var spans = List<Span>()
   for route, it in routes {
     for i in 1..it.points.size {

@@ -1,0 +1,108 @@
+// Checks a grown town against the brief, by slow and plain means that share no code with the rules.
+import ./design { Design }
+import ./geometry/point { Point, crossing, distance, distance_to_segment }
+import ./geometry/polygon
+import ./growth/plan { Plan, grow }
+import ./growth/rim
+import ./growth/terrain { Terrain }
+import ./rules/block { Block }
+import ./rules/road { Road }
+
+// All that's wrong with the town that this design grows.
+pub fn faults(design: Design) -> List<Text> {
+  terrain = Terrain(design)
+  plan = grow(design, terrain)
+  roads = plan.town.network.roads
+  network_faults(roads, terrain)
+    + plan.town.blocks.flat_map(block => block_faults(block, roads, terrain))
+    + index_faults(plan)
+}
+
+fn place(at: Point) -> Text { "{at.x.to_fixed(0)},{at.y.to_fixed(0)}" }
+
+fn network_faults(roads: [Road], terrain: Terrain) -> List<Text> {
+  var found = List<Text>()
+  for i, road in roads {
+    (from, to) = road.ends()
+    is_wet = [from, road.middle(), to].any(at => terrain.dryness.at(at) < 0.0)
+    if is_wet and road.street.kind != :bridge { found.push("a road is wet at {place(from)}") }
+    for other in roads[..i] {
+      if crossing(from, to, other.from.point(), other.to.point()) is not none
+          and not road.meets(other) {
+        found.push("roads cross with no junction at {place(from)}")
+      }
+    }
+  }
+
+  // The network could be made whole by leaving districts out, so see that each one is still there.
+  for district in rim.districts(terrain) {
+    if not roads.any(road => distance(road.from.point(), district[0]) < 14.0) {
+      found.push("the district at {place(district[0])} is missing")
+    }
+  }
+
+  found
+}
+
+fn block_faults(block: Block, roads: [Road], terrain: Terrain) -> List<Text> {
+  var found = List<Text>()
+  lots = block.lots()
+  if lots.is_empty() { return found }
+
+  area = polygon.area(block.outline)
+  if not lots.sum(lot => polygon.area(lot.outline)).is_near(area, 0.01) {
+    found.push("the lots don't fill the block at {place(block.outline[0])}")
+  }
+
+  near = roads.filter(road => gap_to(road, block.outline[0]) < 400.0)
+  if near.any(road => polygon.contains(block.outline, road.middle())) {
+    found.push("a road runs through the block at {place(block.outline[0])}")
+  }
+
+  for lot in lots {
+    at = place(lot.outline[0])
+    if not polygon.is_simple(lot.outline) { found.push("the lot at {at} is twisted") }
+    if lot.outline.any(it => terrain.dryness.at(it) < 0.0) { found.push("the lot at {at} is wet") }
+    if not opens_onto(lot.front_side(), roads[lot.road]) {
+      found.push("the lot at {at} is shut in")
+    }
+  }
+
+  found
+}
+
+fn gap_to(road: Road, at: Point) -> F64 {
+  distance_to_segment(at, road.from.point(), road.to.point())
+}
+
+// One step out of the front gate is on the road, and the gate itself isn't in the middle of it.
+fn opens_onto(front: (Point, Point), road: Road) -> Bool {
+  gate = front.0.mix(front.1, 0.5)
+  outside = gate - (front.1 - front.0).normalize_or_zero().perpendicular()
+  gap_to(road, outside) < road.street.kind.half_width < gap_to(road, gate) + 0.6
+}
+
+fn index_faults(plan: Plan) -> List<Text> {
+  roads = plan.town.network.roads
+  var found = List<Text>()
+  if plan.town.index.map(it => it.name)
+      != Set.of(roads.map(it => it.street.name)).into_list().sorted() {
+    found.push("the index doesn't list the streets")
+  }
+
+  for entry in plan.town.index {
+    is_there = roads.any(
+      road => road.street.name == entry.name and reference(road.middle()) == entry.square.label()
+    )
+    if not is_there {
+      found.push("{entry.name} doesn't cross {entry.square.label()}")
+    }
+  }
+
+  found
+}
+
+pub fn reference(at: Point) -> Text {
+  (column, row) = ((at.x / 150.0).to_int_clamped(), (at.y / 150.0).to_int_clamped())
+  "{"ABCDEFGH"[column..column + 1]}{row + 1}"
+}

@@ -1,0 +1,8 @@
+import ./audit { faults }
+
+test "each sample grows a faultless town" {
+  expect faults(each(Sample.harbour, Sample.meander, Sample.circuses, Sample.villages).design())
+    == []
+}
+
+test "so does each surprise" { expect faults(surprise(u32(each(0..12)))) == [] }
