@@ -1,18 +1,21 @@
-import ./drawing/drawing { draw }
-import ./growth/plan { grow }
-import ./growth/terrain { Terrain }
-import ./page/paper { Paper }
-import ./samples
+// A page for doodling imaginary towns.
+import site
+import widgets/tooltips
+import ./page/board { Board }
+import ./page/figures { Figures }
+import ./page/settings { TownSettings }
+import ./page/top_bar { TopBar }
+
+const config = site.Config { base: "./", wasm: ["site/src/atlas"] }
 
 view Page() {
-  live terrain = Terrain(samples.Sample.harbour.design())
-  live drawing = draw(
-    grow(samples.Sample.harbour.design(), @terrain),
-    @terrain,
-    samples.Sample.harbour.design().seed,
-  )
-
-  <svg viewBox="-32 -32 1264 1004" role="img" aria-label="Town plan">
-    <Paper drawing={@drawing} town_name="Saltcombe"/>
-  </svg>
+  <div class="app">
+    <TopBar/>
+    <main><Board/></main>
+    <aside>
+      <Figures/>
+      <div class="panel"><TownSettings/></div>
+    </aside>
+    <tooltips.Tooltips/>
+  </div>
 }

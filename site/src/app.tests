@@ -1,6 +1,106 @@
 import test_tabs { css, open_tab }
+import ./design { Design }
+import ./driving { drawn, figure, open_with, path_of, saved, settle }
+import ./helpers { circle, grid }
+import ./samples { Sample }
 
-test "the page draws a town" with test_tabs {
+with test_tabs
+
+const village = Design { markers: [grid(400, 450, reach: 120), circle(600, 450, reach: 120)] }
+
+test "a first visit shows a whole town, and its figures count what's drawn" {
   tab = open_tab("/")
-  expect tab.attribute(css("path.lot"), "d") is some(path) and path.count("Z") > 1000
+  settle()
+  expect figure(tab, "Lots") > 1000
+  expect figure(tab, "Lots") == drawn(tab, "path.lot").size
+  expect figure(tab, "Parks") == drawn(tab, "path.park").size
+  expect figure(tab, "Bridges") == 4 and drawn(tab, "path.parapet").size == 8
+}
+
+test "Regrow keeps the markers, and Undo and Redo bring back the very same towns" {
+  tab = open_with(village)
+  expect tab.is_disabled("Undo")
+  first = path_of(tab, "path.lot")
+  tab.click("Regrow")
+  settle()
+  second = path_of(tab, "path.lot")
+  expect second != first and saved(tab).markers == village.markers
+
+  tab.click("Undo")
+  settle()
+  expect path_of(tab, "path.lot") == first and tab.is_disabled("Undo")
+  tab.click("Redo")
+  tab.reload()
+  settle()
+  expect path_of(tab, "path.lot") == second
+}
+
+test "the plan catches up with changes that come faster than it can grow" {
+  tab = open_with(village)
+  for _ in 0..3 { tab.click("Regrow") }
+  settle()
+  shown = path_of(tab, "path.lot")
+  tab.reload()
+  settle()
+  expect path_of(tab, "path.lot") == shown
+}
+
+test "smaller blocks make more streets" {
+  tab = open_with(village)
+  before = figure(tab, "Streets")
+  tab.type("Block size", "36")
+  settle()
+  expect figure(tab, "Streets") > before and saved(tab).block_size == 36
+}
+
+test "a name goes on the plan as it's typed, and a blank one gives way to the seed's" {
+  tab = open_with(village)
+  chosen = tab.texts(css(".town_title"))
+  tab.type("Name", "Much Binding")
+  expect tab.texts(css(".town_title")) == ["Much Binding"]
+  tab.click("Regrow")
+  expect saved(tab).name == "Much Binding"
+  tab.click("Undo")
+  tab.type("Name", "  ")
+  expect tab.texts(css(".town_title")) == chosen
+}
+
+test "a new town replaces the old, and can be undone" {
+  tab = open_with(village)
+  tab.click("New town")
+  tab.click("River bend")
+  expect saved(tab) == Sample.meander.design()
+  tab.click("New town")
+  tab.click("Blank sheet")
+  settle()
+  expect tab.texts(css(".figures dd")) == ["0", "0", "0", "0"]
+  tab.click("Undo")
+  tab.click("Undo")
+  expect saved(tab) == village
+}
+
+test "two tabs share one town, and neither can undo over the other's work" {
+  first = open_with(village)
+  first.click("Regrow")
+  second = open_tab("/")
+  second.type("Block size", "60")
+  settle()
+  expect first.value("Block size") == "60" and first.is_disabled("Undo")
+}
+
+test "a saved design that makes no sense gives way to the first sample" {
+  tab = open_with(village)
+  tab.store(:local, "design", `{"block_size": 0}`)
+  tab.reload()
+  settle()
+  expect figure(tab, "Bridges") == 4
+}
+
+test "the town can still be changed when the browser won't save it" {
+  tab = open_with(village)
+  tab.set_storage_full(true)
+  before = path_of(tab, "path.lot")
+  tab.click("Regrow")
+  settle()
+  expect path_of(tab, "path.lot") != before
 }

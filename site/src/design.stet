@@ -4,6 +4,7 @@ import ./geometry/point { Point, point }
 
 pub const most_markers = 12
 pub const most_bends = 12
+pub const longest_name = 24
 pub const least_reach = 80
 pub const most_reach = 480
 
@@ -31,6 +32,7 @@ pub data Marker { pattern: Pattern, at: Place, reach: Reach = 200, angle: Degree
 // The places that a shoreline or a river curves through. It's empty if there isn't one.
 pub type Course = List<Place> where it.size != 1 and it.size <= most_bends
 
+pub type Name = Text where it.char_count() <= longest_name
 pub type Markers = List<Marker> where it.size <= most_markers
 pub type BlockSize = Int where 36 <= it <= 72
 pub type Percent = Int where 0 <= it <= 100
@@ -38,6 +40,7 @@ pub type RiverWidth = Int where 24 <= it <= 80
 pub type BridgeCount = Int where 1 <= it <= 8
 
 pub data Design {
+  name: Name = "",  // If it's blank, the seed chooses one.
   markers: Markers = [],
   shore: Course = [],  // The sea is on its right.
   river: Course = [],

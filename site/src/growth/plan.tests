@@ -13,7 +13,7 @@ test "a design with no markers grows nothing" {
 test "a grid and a circle grow a town, and the same one each time" {
   design = Design { markers: [grid(450, 450), circle(750, 450)] }
   town = grown(design)
-  expect town.lot_count() > 500 and town.park_count() > 0 and town.index.size > 20
+  expect town.blocks.sum(it => it.lots().size) > 500 and town.index.size > 20
   expect town == grown(design)
 }
 

@@ -33,7 +33,3 @@ pub fn Town.new(take network: Network, sites: [Site], labels: Map<Text, Point>, 
   index = index_of(network.roads, labels)
   Town { network, blocks, index }
 }
-
-pub fn Town.lot_count(self) -> Int { @blocks.sum(block => block.lots().size) }
-
-pub fn Town.park_count(self) -> Int { @blocks.count(block => block.use is :park(_)) }

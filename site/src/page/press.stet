@@ -1,0 +1,25 @@
+// Keeps the plan up to date with the design. The growing is done in a worker.
+import worker
+import ../atlas { Atlas, atlas_of }
+import ../design { Design }
+import ./studio
+
+pub var printed: Atlas? = none
+pub var has_failed = false
+var last_grown: Design? = none
+
+// The name doesn't affect how a town grows.
+live wanted = Design { ..studio.design, name: "" }
+pub live is_behind = @last_grown != @wanted
+
+// A town that's under way is finished even if the design has moved on, so that the plan follows a
+// drag as fast as it can.
+task keep_up {
+  loop {
+    await until @is_behind
+    design = @wanted
+    @printed = await worker.run(() => atlas_of(design))
+    @has_failed = @printed is none
+    @last_grown = design
+  }
+}

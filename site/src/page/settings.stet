@@ -1,0 +1,44 @@
+// The controls for the town as a whole.
+import ../design { Design, Name, longest_name }
+import ../growth/names
+import ./slider { Slider }
+import ./studio
+
+pub view TownSettings() {
+  live current = studio.design
+
+  fn rename(typed: Str) {
+    name = Name.of(typed) else return
+    studio.preview(Design { ..@current, name })
+  }
+
+  <section class="stack">
+    <h2>"The town"</h2>
+    <label>
+      "Name"
+      <input
+        maxlength={longest_name}
+        placeholder={names.town_name(@current.seed)}
+        value={@current.name}
+        on.input={rename(value)}
+        on.change={studio.keep_preview()}
+      />
+    </label>
+    <Slider
+      label="Block size"
+      amount={@current.block_size}
+      least={36}
+      most={72}
+      unit=" m"
+      on.slide={studio.preview(Design { ..@current, block_size: value })}
+    />
+    <Slider
+      label="Crookedness"
+      amount={@current.crookedness}
+      least={0}
+      most={100}
+      unit="%"
+      on.slide={studio.preview(Design { ..@current, crookedness: value })}
+    />
+  </section>
+}

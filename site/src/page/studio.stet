@@ -1,0 +1,65 @@
+// The design that's being worked on, which is kept in the browser, and its history.
+import storage
+import extra/undo
+import ../design { Design }
+import ../growth/names
+import ../samples { Sample }
+
+var history = undo.History<Design>.new(max_steps: 200)
+
+// The design as it stands partway through a drag, or while a name is being typed.
+var draft: Design? = none
+
+// Undo mustn't erase what was done in another tab.
+live saved = storage.slot("design", Sample.harbour.design(), on.outside_change: forget_history())
+
+pub live design = @draft else @saved.value
+
+pub live town_name = if @design.name.is_blank() {
+  names.town_name(@design.seed)
+} else {
+  @design.name.trim()
+}
+
+pub live can_undo = @history.can_undo()
+pub live can_redo = @history.can_redo()
+
+fn forget_history() {
+  @history.clear()
+  @draft = none
+}
+
+// Shows a change that isn't finished yet.
+pub fn preview(take changed: Design) { @draft = changed }
+
+pub fn drop_preview() { @draft = none }
+
+// Saves what has been previewed, as one step to undo.
+pub fn keep_preview() {
+  changed = @draft.take() else return
+  if changed == @saved.value { return }
+  @history.record(@saved.value)
+  @saved.set(changed)
+}
+
+pub fn change(take changed: Design) {
+  preview(changed)
+  keep_preview()
+}
+
+pub fn undo_change() {
+  keep_preview()
+  var earlier = copy @saved.value
+  if @history.undo(edit earlier) { @saved.set(earlier) }
+}
+
+pub fn redo_change() {
+  keep_preview()
+  var later = copy @saved.value
+  if @history.redo(edit later) { @saved.set(later) }
+}
+
+pub fn new_seed() -> u32 { u32(Random.below(1 << 32)) }
+
+// The markers stay, and all that's left to chance is drawn again.
+pub fn regrow() { change(Design { ..@design, seed: new_seed() }) }

@@ -1,0 +1,58 @@
+// The page's title, and what can be done to the whole town.
+import icons { Icon }
+import widgets/menus
+import ../design { Design }
+import ../samples { Sample, surprise }
+import ./studio
+
+pub view TopBar() {
+  <header class="top-bar">
+    <h1>"Streets Around a Roundabout"</h1>
+    <div class="actions">
+      <button
+        class="ghost icon"
+        aria-label="Undo"
+        data-tip="Undo"
+        disabled={not studio.can_undo}
+        on.click={studio.undo_change()}
+      >
+        <Icon name={icons.undo_2}/>
+      </button>
+      <button
+        class="ghost icon"
+        aria-label="Redo"
+        data-tip="Redo"
+        disabled={not studio.can_redo}
+        on.click={studio.redo_change()}
+      >
+        <Icon name={icons.redo_2}/>
+      </button>
+      <NewTownMenu/>
+      <button
+        class="primary"
+        data-tip="Grow another town from the same markers"
+        on.click={studio.regrow()}
+      >
+        <Icon name={icons.sprout}/>"Regrow"
+      </button>
+    </div>
+  </header>
+}
+
+view NewTownMenu() {
+  <menus.Menu class="ghost" aria-label="New town">
+    view label() {
+      <Icon name={icons.map}/><span class="wide-only">"New town"</span>
+    }
+    <menus.MenuItem on.click={studio.change(Design { seed: studio.new_seed() })}>
+      "Blank sheet"
+    </menus.MenuItem>
+    <menus.MenuItem on.click={studio.change(surprise(studio.new_seed()))}>
+      "Surprise me"
+    </menus.MenuItem>
+    <hr/>
+    for sample in Sample.all {
+      <menus.MenuItem on.click={studio.change(sample.design())}>{sample.title}</menus.MenuItem>
+    }
+  </menus.Menu>
+}
