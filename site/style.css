@@ -58,3 +58,35 @@ aside h2 { margin: 0; font-size: 1.1rem; font-weight: 600; }
 main { container-type: size; }
 .sheet { position: relative; width: min(100cqw - 1.5rem, (100cqh - 1.5rem) * 1264 / 1004); aspect-ratio: 1264 / 1004; }
 .sheet > svg { position: absolute; inset: 0; width: 100%; height: 100%; }
+.sheet { background: #faf5e8; box-shadow: 0 1px 6px rgb(40 25 10 / 0.3); user-select: none; }
+
+.found-square { fill: rgb(31 111 235 / 0.08); stroke: #1f6feb; stroke-width: 1.5; stroke-dasharray: 6 4; }
+.found-street {
+  fill: none;
+  stroke: rgb(31 111 235 / 0.4);
+  stroke-width: 11;
+  stroke-linecap: round;
+  stroke-linejoin: round;
+}
+
+aside [role="tablist"] { flex: none; margin: 0; }
+aside [role="tab"] { flex: 1; justify-content: center; }
+aside .panel { margin: 0; padding: 0; }
+
+.index { columns: 9rem; column-gap: 0.5rem; margin: 0 -0.3rem; padding: 0; list-style: none; }
+.index li { margin: 0; break-inside: avoid; }
+.index button {
+  display: flex;
+  align-items: baseline;
+  gap: 0.25rem;
+  width: 100%;
+  min-height: 0;
+  padding: 0.2rem 0.3rem;
+  border-radius: 4px;
+  font: 0.86rem/1.25 var(--font-heading);
+  text-align: left;
+}
+.index button::before { content: ""; flex: 1; order: 1; border-bottom: 1px dotted var(--muted-foreground); }
+.index .square { order: 2; font-variant-numeric: tabular-nums; }
+.index button:hover { background: var(--accent); }
+.index button[aria-pressed="true"] { background: #1f6feb; color: white; }

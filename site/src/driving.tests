@@ -3,6 +3,7 @@ import json
 import test_tabs { BrowserTab, css, open_blank_tab, wait }
 import ./design { Design }
 import ./geometry/point { Point, point }
+import ./rules/road { Kind }
 
 pub fn open_with(design: Design) -> BrowserTab {
   tab = open_blank_tab()
@@ -42,4 +43,9 @@ fn parse_point(text: Str) -> Point {
 pub fn figure(tab: BrowserTab, label: Str) -> Int {
   place = tab.texts(css(".figures dt")).find(label) else panic("there's no such figure")
   tab.texts(css(".figures dd"))[place].replace(",", "").to_int() else panic("it isn't a number")
+}
+
+// Each kind of street has a layer of paving.
+pub fn streets_drawn(tab: BrowserTab) -> List<List<Point>> {
+  Kind.all.flat_map(kind => drawn(tab, ".paving[data-street={kind.name}]"))
 }

@@ -1,5 +1,6 @@
 // What a drawing is made of, and how its shapes are written as SVG paths.
 import ../geometry/point { Point }
+import ../rules/road { Kind }
 
 // Each ink is a class in paper.css.
 pub type Ink =
@@ -14,10 +15,7 @@ pub type Ink =
   | dark_house
   | tree
   | casing
-  | avenue_casing
   | paving
-  | avenue_paving
-  | road_paving
   | parapet
   | grid_line
   | margin
@@ -25,8 +23,8 @@ pub type Ink =
   | solid
   | hollow
 
-// `width` overrides the ink's own width of line.
-pub data Layer { ink: Ink, path: Text, width: F64? = none }
+// `width` overrides the ink's own width of line, and `street` is set for a layer of streets.
+pub data Layer { ink: Ink, path: Text, width: F64? = none, street: Kind? = none }
 
 // Each style is a class in paper.css too.
 pub type Style = reference | scale | town_title

@@ -16,10 +16,14 @@
 .dark_house { fill: #d08f78; }
 
 .parapet { stroke: #3b2f27; stroke-width: 1.3; }
-.casing, .avenue_casing { stroke: #4a3b30; }
+.casing { stroke: #4a3b30; }
 .paving { stroke: #fffcf3; }
-.avenue_paving, .road_paving { stroke: #fbe9b4; }
-.avenue_casing, .avenue_paving { stroke-linecap: butt; }
+.paving[data-street="avenue"],
+.paving[data-street="roundabout"],
+.paving[data-street="country_road"] { stroke: #fbe9b4; }
+
+/* An avenue may end at a narrower street, so its ends are square where the rest are round. */
+path[data-street="avenue"] { stroke-linecap: butt; }
 
 .margin { fill: #faf5e8; fill-rule: evenodd; }
 .grid_line { stroke: #2f5a78; stroke-width: 0.45; opacity: 0.5; }

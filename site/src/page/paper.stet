@@ -7,7 +7,12 @@ pub view Paper(drawing: Drawing, town_name: Str) {
   <g class="plan">
     <rect class="paper" x={paper_left} y={paper_top} width={paper_width} height={paper_height}/>
     for i, layer in drawing.layers key i {
-      <path class="{layer.ink.name}" d={layer.path} stroke-width={layer.width}/>
+      <path
+        class="{layer.ink.name}"
+        d={layer.path}
+        stroke-width={layer.width}
+        data-street={layer.street?.name}
+      />
     }
     for i, caption in drawing.captions key i {
       <path id="baseline-{i}" d={caption.path}/>

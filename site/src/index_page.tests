@@ -1,0 +1,69 @@
+import test_tabs { css }
+import ./audit
+import ./design { Design }
+import ./driving { drawn, figure, open_with, settle }
+import ./geometry/point { point }
+import ./geometry/polyline
+import ./helpers { circle, grid, places }
+
+with test_tabs
+
+const river_town = Design {
+  markers: [grid(430, 450, reach: 110, angle: 20), circle(720, 450, reach: 110)],
+  river: places([(560, 0), (600, 900)]),
+}
+
+test "the index lists each street once, in order, with every name that's on the plan" {
+  tab = open_with(river_town)
+  tab.click("Index")
+  names = tab.texts(css(".index .name"))
+  expect names.size == figure(tab, "Streets") and names.size > 15
+  for i in 1..names.size { expect names[i - 1] < names[i] }
+
+  // A name on the plan may have its last word shortened.
+  first_words = names.map(name => name.cut(' ').0.lower_ascii())
+  captions = tab.texts(css(".caption"))
+  expect captions.size > 15
+  expect captions.all(caption => first_words.has(caption.cut(' ').0.lower_ascii()))
+}
+
+test "each street that's looked up is on the plan, and crosses the square that the index gives" {
+  tab = open_with(river_town)
+  tab.click("Index")
+  paved = driving.streets_drawn(tab)
+  squares = tab.texts(css(".index .square"))
+  for i, name in tab.texts(css(".index .name")) {
+    tab.click(css(".index .name", text: name))
+    [street] = drawn(tab, ".found-street") else panic("{name} should be in one piece")
+    expect paved.has(street) or paved.has(street.reversed())
+    expect polyline.resample(street, 1.0).any(at => audit.reference(at) == squares[i])
+
+    [some(x), some(y)] = ["x", "y"].map(it => tab.attribute(css(".found-square"), it)?.to_float())
+      else panic("no square")
+    expect audit.reference(point(x + 75.0, y + 75.0)) == squares[i]
+  }
+}
+
+test "looking a street up zooms in, and choosing it again shows the whole plan" {
+  tab = open_with(river_town)
+  tab.click("Index")
+  entry = css(".index li:first-child button")
+  expect tab.is_disabled("Show all")
+  tab.click(entry)
+  expect not tab.is_disabled("Show all") and tab.count(css(".found-street")) == 1
+  tab.click(entry)
+  expect tab.is_disabled("Show all") and tab.count(css(".found-street")) == 0
+}
+
+test "the index can be searched, and says when it has nothing to show" {
+  tab = open_with(river_town)
+  tab.click("Index")
+  tab.type("Find a street", " bridge")
+  expect tab.count(css(".index li")) == figure(tab, "Bridges") > 0
+  tab.type("Find a street", "zzz")
+  expect tab.is_visible("No street here has “zzz” in its name.")
+  tab.click("New town")
+  tab.click("Blank sheet")
+  settle()
+  expect tab.is_visible("There are no streets yet. Place a grid or a circle to grow some.")
+}

@@ -1,0 +1,17 @@
+// What the person is looking at.
+pub table Panel | title: Str {
+  design        | "Design"
+  index         | "Index"
+}
+
+pub var panel = Panel.design
+
+// The street that has been looked up in the index.
+pub var street: Text? = none
+
+pub fn open(chosen: Panel) {
+  @panel = chosen
+  @street = none
+}
+
+pub fn look_up(name: Text?) { @street = name }
