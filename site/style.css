@@ -5,6 +5,7 @@
 :root {
   --font-heading: "Iowan Old Style", "Palatino Linotype", Palatino, "Liberation Serif", Georgia, serif;
   --radius: 6px;
+  --pencil: #175cc4;
   --desk: light-dark(#ddd5c4, #211d19);
   --chrome: light-dark(#fbf8f0, #191614);
 }
@@ -60,10 +61,10 @@ main { container-type: size; }
 .sheet > svg { position: absolute; inset: 0; width: 100%; height: 100%; }
 .sheet { background: #faf5e8; box-shadow: 0 1px 6px rgb(40 25 10 / 0.3); user-select: none; }
 
-.found-square { fill: rgb(31 111 235 / 0.08); stroke: #1f6feb; stroke-width: 1.5; stroke-dasharray: 6 4; }
+.found-square { fill: rgb(23 92 196 / 0.08); stroke: var(--pencil); stroke-width: 1.5; stroke-dasharray: 6 4; }
 .found-street {
   fill: none;
-  stroke: rgb(31 111 235 / 0.4);
+  stroke: rgb(23 92 196 / 0.4);
   stroke-width: 11;
   stroke-linecap: round;
   stroke-linejoin: round;
@@ -89,4 +90,64 @@ aside .panel { margin: 0; padding: 0; }
 .index button::before { content: ""; flex: 1; order: 1; border-bottom: 1px dotted var(--muted-foreground); }
 .index .square { order: 2; font-variant-numeric: tabular-nums; }
 .index button:hover { background: var(--accent); }
-.index button[aria-pressed="true"] { background: #1f6feb; color: white; }
+.index button[aria-pressed="true"] { background: var(--pencil); color: white; }
+
+.tools { display: grid; grid-template-columns: repeat(4, 1fr); gap: 0.4rem; }
+.tools button { flex-direction: column; gap: 0.3rem; height: auto; padding: 0.6rem 0; font-size: 0.8rem; }
+.tools svg { width: 1.35rem; height: 1.35rem; }
+.chips { display: flex; flex-wrap: wrap; gap: 0.35rem; }
+.chips button { border-radius: 1rem; }
+:is(.tools, .chips) button[aria-pressed="true"] { border-color: var(--pencil); background: var(--pencil); color: white; }
+.panel p { margin: 0; font-size: 0.85rem; }
+.bridges { margin: 0; padding: 0; list-style: none; }
+.bridges li { display: flex; align-items: baseline; justify-content: space-between; margin: 0; }
+.bridges span { font-family: var(--font-heading); }
+
+.prompt { position: absolute; inset: 1rem 1rem auto; display: flex; justify-content: center; pointer-events: none; }
+.prompt p {
+  display: flex;
+  align-items: center;
+  gap: 0.75rem;
+  margin: 0;
+  padding: 0.5rem 0.9rem;
+  border-radius: 8px;
+  background: #2b211b;
+  box-shadow: 0 2px 10px rgb(0 0 0 / 0.3);
+  color: #fffcf3;
+}
+.prompt button { flex: none; pointer-events: auto; }
+
+/* Grips and guides stay the same size on the screen, however far the plan is enlarged. */
+.overlay { pointer-events: none; will-change: transform; }
+.guide, .stroke { fill: none; stroke: var(--pencil); stroke-linecap: round; stroke-linejoin: round; }
+.guide { stroke-width: calc(2px / var(--zoom)); stroke-dasharray: calc(7px / var(--zoom)); }
+.guide.reach { fill: rgb(23 92 196 / 0.05); }
+.stroke { stroke-width: calc(5px / var(--zoom)); }
+.armed { cursor: crosshair; touch-action: none; }
+.armed .grip { opacity: 0.45; pointer-events: none; }
+
+.grip {
+  --size: 0.95rem;
+  position: absolute;
+  display: grid;
+  place-content: center;
+  width: var(--size);
+  min-width: 0;
+  height: var(--size);
+  min-height: 0;
+  padding: 0;
+  border: 2px solid var(--pencil);
+  border-radius: 50%;
+  background: white;
+  box-shadow: 0 1px 4px rgb(0 0 0 / 0.35);
+  color: var(--pencil);
+  cursor: grab;
+  touch-action: none;
+  scale: calc(1 / var(--zoom));
+  translate: -50% -50%;
+  transition: none;
+}
+.grip::after { content: ""; position: absolute; inset: -0.6rem; border-radius: 50%; }
+.grip.centre { --size: 2rem; }
+.grip.rim { --size: 1.15rem; border-radius: 3px; }
+.grip.selected { border-color: white; background: var(--pencil); color: white; }

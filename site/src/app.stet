@@ -1,20 +1,24 @@
 // A page for doodling imaginary towns.
 import site
 import widgets/tabs
+import widgets/toasts
 import widgets/tooltips
 import ./page/board { Board }
+import ./page/commands
 import ./page/desk { Panel }
 import ./page/figures { Figures }
 import ./page/index_panel { IndexPanel }
+import ./page/influences { Influences }
 import ./page/settings { TownSettings }
+import ./page/tools { Prompt, Tools }
 import ./page/top_bar { TopBar }
 
 const config = site.Config { base: "./", wasm: ["site/src/atlas"] }
 
 view Page() {
-  <div class="app">
+  <div class="app" on.keydown={commands.use_key(event)}>
     <TopBar/>
-    <main><Board/></main>
+    <main><Board/><Prompt/></main>
     <aside>
       <Figures/>
       <tabs.Tabs
@@ -28,11 +32,12 @@ view Page() {
       </tabs.Tabs>
       <tabs.Panel id="panels" class="panel">
         match desk.panel {
-          :design => <TownSettings/>
+          :design => { <Tools/> <Influences/> <TownSettings/> }
           :index => <IndexPanel/>
         }
       </tabs.Panel>
     </aside>
+    <toasts.ToastList/>
     <tooltips.Tooltips/>
   </div>
 }

@@ -1,7 +1,7 @@
 // Ways to work the page, and to read back what it has drawn and saved.
 import json
 import test_tabs { BrowserTab, css, open_blank_tab, wait }
-import ./design { Design }
+import ./design { Design, Place }
 import ./geometry/point { Point, point }
 import ./rules/road { Kind }
 
@@ -48,4 +48,21 @@ pub fn figure(tab: BrowserTab, label: Str) -> Int {
 // Each kind of street has a layer of paving.
 pub fn streets_drawn(tab: BrowserTab) -> List<List<Point>> {
   Kind.all.flat_map(kind => drawn(tab, ".paving[data-street={kind.name}]"))
+}
+
+// Moves the pointer to a place on the plan, in metres.
+pub fn point_to(tab: BrowserTab, x: Int, y: Int) { tab.point_at(css(".printed"), F64(x), F64(y)) }
+
+// Presses at the first place, and lets go at the last.
+pub fn stroke(tab: BrowserTab, stops: [(Int, Int)]) {
+  point_to(tab, stops[0].0, stops[0].1)
+  tab.pointer_down()
+  for (x, y) in stops[1..] { point_to(tab, x, y) }
+  tab.pointer_up()
+  settle()
+}
+
+// A pixel is more than a metre, so the pointer can't be more exact than this.
+pub fn is_at(place: Place, x: Int, y: Int) -> Bool {
+  (place.x - x).abs() <= 2 and (place.y - y).abs() <= 2
 }

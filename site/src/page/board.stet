@@ -1,8 +1,11 @@
 // The drawing board, on which the plan can be moved about and enlarged.
 import extra/zoomable { Zoom, Zoomable }
 import ../drawing/margin { paper_height, paper_left, paper_top, paper_width }
+import ../geometry/point { Point, point }
 import ../rules/sheet { Square, square_size }
 import ./desk
+import ./grips { Grips, Guides }
+import ./hand
 import ./highlights { StreetHighlight }
 import ./paper { Paper }
 import ./press
@@ -20,9 +23,29 @@ pub fn show_square(square: Square) {
   @zoom = Zoom(scale: max(@zoom.scale, 2.2), x: x, y: y)
 }
 
+// Where an event on the sheet is, in the plan's metres.
+fn point_of(event: PointerEvent) -> Point {
+  share = point(event.x / max(event.width, 1.0), event.y / max(event.height, 1.0))
+  point(paper_left, paper_top) + share * point(paper_width, paper_height)
+}
+
+fn press_sheet(event: PointerEvent) {
+  grip = grips.take_pressed()
+  if event.button == 0 and hand.press(point_of(event), grip, event.id) { event.stop_propagation() }
+}
+
 pub view Board() {
   <Zoomable label="Drawing board" zoom={edit @zoom} fills wheel_zooms>
-    <div class="sheet" aria-busy={press.is_behind}>
+    <div
+      class="sheet"
+      class.armed={hand.tool is not none}
+      aria-busy={press.is_behind}
+      style.--zoom={@zoom.scale}
+      on.pointerdown={press_sheet(event)}
+      on.pointermove={hand.drag(point_of(event), event.id)}
+      on.pointerup={hand.release(event.id)}
+      on.pointercancel={hand.cancel_pointer(event.id)}
+    >
       <svg class="printed" viewBox={view_box} role="img" aria-label="Plan of {studio.town_name}">
         if press.printed is some(printed) {
           <Paper drawing={printed.drawing} town_name={studio.town_name}/>
@@ -33,7 +56,9 @@ pub view Board() {
         if press.printed is some(printed) and desk.street is some(name) {
           <StreetHighlight town={printed} name={name}/>
         }
+        if desk.panel == :design { <Guides/> }
       </svg>
+      if desk.panel == :design { <Grips/> }
     </div>
   </Zoomable>
 }

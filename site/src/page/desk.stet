@@ -1,4 +1,6 @@
 // What the person is looking at.
+import ./hand
+
 pub table Panel | title: Str {
   design        | "Design"
   index         | "Index"
@@ -12,6 +14,8 @@ pub var street: Text? = none
 pub fn open(chosen: Panel) {
   @panel = chosen
   @street = none
+  hand.abandon_gesture()
+  hand.select(none)
 }
 
 pub fn look_up(name: Text?) { @street = name }

@@ -3,6 +3,7 @@ import icons { Icon }
 import widgets/menus
 import ../design { Design }
 import ../samples { Sample, surprise }
+import ./commands
 import ./studio
 
 pub view TopBar() {
@@ -14,7 +15,7 @@ pub view TopBar() {
         aria-label="Undo"
         data-tip="Undo"
         disabled={not studio.can_undo}
-        on.click={studio.undo_change()}
+        on.click={commands.run(:undo)}
       >
         <Icon name={icons.undo_2}/>
       </button>
@@ -23,7 +24,7 @@ pub view TopBar() {
         aria-label="Redo"
         data-tip="Redo"
         disabled={not studio.can_redo}
-        on.click={studio.redo_change()}
+        on.click={commands.run(:redo)}
       >
         <Icon name={icons.redo_2}/>
       </button>
@@ -31,7 +32,7 @@ pub view TopBar() {
       <button
         class="primary"
         data-tip="Grow another town from the same markers"
-        on.click={studio.regrow()}
+        on.click={commands.run(:regrow)}
       >
         <Icon name={icons.sprout}/>"Regrow"
       </button>
@@ -44,15 +45,17 @@ view NewTownMenu() {
     view label() {
       <Icon name={icons.map}/><span class="wide-only">"New town"</span>
     }
-    <menus.MenuItem on.click={studio.change(Design { seed: studio.new_seed() })}>
+    <menus.MenuItem on.click={commands.start_town(Design { seed: studio.new_seed() })}>
       "Blank sheet"
     </menus.MenuItem>
-    <menus.MenuItem on.click={studio.change(surprise(studio.new_seed()))}>
+    <menus.MenuItem on.click={commands.start_town(surprise(studio.new_seed()))}>
       "Surprise me"
     </menus.MenuItem>
     <hr/>
     for sample in Sample.all {
-      <menus.MenuItem on.click={studio.change(sample.design())}>{sample.title}</menus.MenuItem>
+      <menus.MenuItem on.click={commands.start_town(sample.design())}>
+        {sample.title}
+      </menus.MenuItem>
     }
   </menus.Menu>
 }

@@ -1,0 +1,84 @@
+import test_tabs { css }
+import ./design { Design }
+import ./driving { figure, open_with, saved, settle }
+import ./helpers { circle, grid, places }
+
+with test_tabs
+
+const hamlet = Design {
+  markers: [circle(400, 400, reach: 100), grid(600, 400, reach: 100)],
+  river: places([(900, 0), (850, 450), (900, 900)]),
+}
+
+test "a town can be made with no pointer" {
+  tab = open_with(Design {})
+  for key in ["g", "r", "s"] {
+    tab.press(key)
+    tab.press_in("Place it for me", "enter")
+  }
+
+  settle()
+  expect tab.texts(css(".chips button")) == ["Grid 1", "Shoreline", "River"]
+  expect figure(tab, "Bridges") > 0
+}
+
+test "the arrows move a marker, and Delete removes it" {
+  tab = open_with(hamlet)
+  tab.press_in("Grid 1 marker", "right")
+  tab.press_in("Grid 1 marker", "shift+up")
+  expect saved(tab).markers[1] == grid(610, 350, reach: 100)
+  tab.press_in("Circle 1 marker", "delete")
+  expect saved(tab).markers == [grid(610, 350, reach: 100)]
+}
+
+test "Delete takes out one bend, or the whole river once only two are left" {
+  tab = open_with(hamlet)
+  tab.press_in("River bend 2", "delete")
+  expect saved(tab).river == places([(900, 0), (900, 900)])
+  tab.press_in("River bend 1", "delete")
+  expect saved(tab).river.is_empty()
+}
+
+test "the controls change the influence that's selected" {
+  tab = open_with(hamlet)
+  tab.click("Select Grid 1")
+  tab.type("Reach", "150")
+  tab.type("Angle", "30")
+  tab.click("Select River")
+  tab.type("Width", "60")
+  tab.type("Bridges wanted", "2")
+  markers = [hamlet.markers[0], grid(600, 400, reach: 150, angle: 30)]
+  expect saved(tab) == Design { ..hamlet, markers, river_width: 60, bridges: 2 }
+  settle()
+  expect tab.is_visible("No other place between the quays needs a bridge.")
+  tab.click("Remove")
+  expect saved(tab).river.is_empty() and saved(tab).markers == markers
+}
+
+test "typing a name doesn't work the shortcuts" {
+  tab = open_with(hamlet)
+  tab.click("Select Grid 1")
+  tab.type("Name", "grns")
+  tab.press("backspace")
+  tab.press("enter")
+  expect saved(tab).markers == hamlet.markers and saved(tab).seed == hamlet.seed
+  expect not tab.is_visible("Place it for me")
+}
+
+test "a tool is put down by Escape, by its own button, or by opening the index" {
+  tab = open_with(hamlet)
+  for way in ["escape", "Grid", "Index"] {
+    tab.press("g")
+    expect tab.is_visible("Place it for me")
+    if way == "escape" { tab.press(way) } else { tab.click(way) }
+    expect not tab.is_visible("Place it for me")
+  }
+}
+
+test "a thirteenth marker is refused, with the reason" {
+  tab = open_with(Design { markers: List.filled(12, grid(600, 400, reach: 80)) })
+  tab.click("Circle")
+  tab.click("Place it for me")
+  expect tab.is_visible("A town has room for 12 markers. Remove one to place another.")
+  expect saved(tab).markers.size == 12 and tab.is_disabled("Undo")
+}

@@ -1,0 +1,134 @@
+// The markers and bends that are shown over the plan, to be dragged.
+import icons { Icon }
+import ../design { Marker, Place }
+import ../drawing/ink
+import ../drawing/margin { paper_height, paper_left, paper_top, paper_width }
+import ../editing { Grip, Influence, Water }
+import ../geometry/point { Point, point }
+import ../geometry/polyline
+import ./hand
+import ./studio
+
+// The grip that the pointer has just gone down on. The sheet under it hears the same event next,
+// and knows where on the plan that was.
+var pressed: Grip? = none
+
+pub fn take_pressed() -> Grip? { @pressed.take() }
+
+pub view Grips() {
+  for water in Water.all {
+    for i, _ in editing.course(studio.design, water) key i {
+      <Handle grip={:bend(water, i)} label="{water.title} bend {i + 1}" class="bend"/>
+    }
+  }
+  for i in 0..studio.design.markers.size {
+    title = editing.title(studio.design, :marker(i))
+    <Handle grip={:centre(i)} label="{title} marker" class="centre">
+      <InfluenceIcon influence={:marker(i)}/>
+    </Handle>
+    if hand.selected == :marker(i) {
+      <Handle grip={:rim(i)} label="{title} reach and angle" class="rim"/>
+    }
+  }
+}
+
+pub view InfluenceIcon(influence: Influence) {
+  match influence {
+    :water(water) => <ToolIcon tool={:water(water)}/>
+    :marker(i) => if studio.design.markers.get(i) is some(it) {
+      <ToolIcon tool={:marker(it.pattern)}/>
+    }
+  }
+}
+
+pub view ToolIcon(tool: hand.Tool) {
+  match tool {
+    :marker(:grid) => <Icon name={icons.hash}/>
+    :marker(:circle) => <Icon name={icons.target}/>
+    :water(:shore) => <Icon name={icons.sailboat}/>
+    :water(:river) => <Icon name={icons.waves}/>
+  }
+}
+
+view Handle(grip: Grip, label: Str, children: view(), ...button) {
+  // A rim may reach off the sheet, but its handle stays where it can be got at.
+  at = Place.near(editing.position(studio.design, grip) else return).point()
+  <button
+    ...
+    class="plain grip"
+    class.selected={hand.selected == grip.owner()}
+    aria-label={label}
+    style.left="{100.0 * (at.x - paper_left) / paper_width}%"
+    style.top="{100.0 * (at.y - paper_top) / paper_height}%"
+    on.pointerdown={@pressed = grip}
+    on.click={hand.select(grip.owner())}
+    on.keydown={use_key(grip, event)}
+  >
+    children()
+  </button>
+}
+
+table arrow(key: Str) -> Point? {
+  "ArrowLeft"  => point(-1.0, 0.0)
+  "ArrowRight" => point(1.0, 0.0)
+  "ArrowUp"    => point(0.0, -1.0)
+  "ArrowDown"  => point(0.0, 1.0)
+  else         => none
+}
+
+fn use_key(grip: Grip, event: KeyEvent) {
+  if hand.is_busy { return }
+
+  if arrow(event.key) is some(way) {
+    hand.select(grip.owner())
+    hand.nudge(grip, way * (if event.shift { 50.0 } else { 10.0 }))
+  } else if event.key is "Delete" | "Backspace" {
+    remove(grip)
+  } else {
+    return
+  }
+
+  event.prevent_default()
+  event.stop_propagation()
+}
+
+fn remove(grip: Grip) {
+  hand.select(grip.owner())
+  if grip is :bend(water, i) and editing.course(studio.design, water).size > 2 {
+    studio.change(editing.without_bend(studio.design, water, i))
+  } else {
+    hand.remove_selected()
+  }
+}
+
+// Dashed lines that show the shape of what's selected, and the stroke that's being drawn.
+pub view Guides() {
+  if hand.stroke.size > 1 { <path class="stroke" d={ink.line(hand.stroke)}/> }
+
+  selected = hand.selected else return
+
+  match selected {
+    :marker(i) => if studio.design.markers.get(i) is some(marker) { <Reach marker={marker}/> }
+    :water(water) => {
+      bends = editing.course(studio.design, water).map(it => it.point())
+      <path class="guide" d={ink.line(polyline.curve_through(bends))}/>
+    }
+  }
+}
+
+view Reach(marker: Marker) {
+  reach = F64(marker.reach)
+  rounding = if marker.pattern == :circle { reach } else { 0.55 * reach }
+
+  <g transform="translate({marker.at.x} {marker.at.y}) rotate({marker.angle})">
+    <rect
+      class="guide reach"
+      x={-reach}
+      y={-reach}
+      width={2.0 * reach}
+      height={2.0 * reach}
+      rx={rounding}
+    />
+    <path class="guide" d="M0 0H{reach}"/>
+  </g>
+}

@@ -1,0 +1,62 @@
+// The buttons that add an influence, and what the board says while one is being added.
+import ./commands
+import ./grips { ToolIcon }
+import ./hand { Tool }
+import ./press
+import ./studio
+
+pub view Tools() {
+  <section class="stack">
+    <h2>"Add an influence"</h2>
+    <div class="tools">
+      <ToolButton tool={:marker(:grid)} data-tip="Streets run straight here" data-tip-keys="G"/>
+      <ToolButton
+        tool={:marker(:circle)}
+        data-tip="Streets circle a roundabout here"
+        data-tip-keys="C"
+      />
+      <ToolButton tool={:water(:shore)} data-tip="Streets follow the sea" data-tip-keys="S"/>
+      <ToolButton
+        tool={:water(:river)}
+        data-tip="Streets follow its banks, and bridge it"
+        data-tip-keys="R"
+      />
+    </div>
+  </section>
+}
+
+view ToolButton(tool: Tool, ...button) {
+  title = match tool {
+    :marker(pattern) => pattern.title
+    :water(water) => water.title
+  }
+  <button ... aria-pressed={hand.tool == tool} on.click={commands.run(:pick_up(tool))}>
+    <ToolIcon tool={tool}/>{title}
+  </button>
+}
+
+table instruction(tool: Tool) -> Str {
+  :marker(:grid)   => "Click to place a grid, or drag to size and turn it."
+  :marker(:circle) => "Click to place a circle, or drag to size it."
+  :water(:shore)   => "Drag across the sheet to draw the shoreline."
+  :water(:river)   => "Drag across the sheet to draw the river."
+}
+
+pub view Prompt() {
+  <div class="prompt" role="status">
+    if hand.tool is some(tool) {
+      if not hand.is_busy {
+        <p>
+          <span>{instruction(tool)}</span>
+          <button class="small" on.click={hand.use_tool_anywhere()}>"Place it for me"</button>
+        </p>
+      }
+    } else if press.has_failed {
+      <p>"The town couldn't be grown. Check your connection, and press Regrow."</p>
+    } else if studio.design.markers.is_empty() {
+      <p>"Add a grid or a circle, and a town will grow round it."</p>
+    } else if not press.is_behind and press.printed is some(town) and town.roads.is_empty() {
+      <p>"There's no dry land within reach. Drag a marker ashore."</p>
+    }
+  </div>
+}

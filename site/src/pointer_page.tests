@@ -1,0 +1,130 @@
+import test_tabs { BrowserTab, css }
+import ./design { Design }
+import ./driving { drawn, figure, is_at, open_with, path_of, point_to, saved, settle, stroke }
+import ./geometry/point { distance, point }
+import ./geometry/polygon
+import ./helpers { circle, grid }
+
+with test_tabs
+
+const hamlet = Design { markers: [circle(400, 400, reach: 120)] }
+
+fn hold(tab: BrowserTab, grip: Str, x: Int, y: Int) {
+  tab.hover(grip)
+  tab.pointer_down()
+  point_to(tab, x, y)
+  settle()
+}
+
+fn has_roundabout_at(tab: BrowserTab, x: F64, y: F64) -> Bool {
+  rings = drawn(tab, ".paving[data-street=roundabout]")
+  rings.any(ring => distance(polygon.centre(ring), point(x, y)) < 3.0)
+}
+
+test "a click places a circle, and a roundabout grows there" {
+  tab = open_with(Design {})
+  expect tab.is_visible("Add a grid or a circle, and a town will grow round it.")
+  tab.click("Circle")
+  stroke(tab, [(300, 500), (306, 503)])
+  expect has_roundabout_at(tab, 300.0, 500.0) and figure(tab, "Lots") > 100
+  expect tab.value("Reach") == "160"
+
+  // The tool has been put down, so a second click places nothing.
+  stroke(tab, [(900, 300)])
+  expect saved(tab).markers.size == 1
+}
+
+test "a drag places a grid, sizes it and turns it, as one step to undo" {
+  tab = open_with(hamlet)
+  tab.click("Grid")
+  stroke(tab, [(800, 400), (850, 450), (900, 500)])
+  placed = saved(tab).markers[1]
+  expect placed.pattern == :grid and is_at(placed.at, 800, 400)
+  expect 139 <= placed.reach <= 143 and 44 <= placed.angle <= 46
+  tab.click("Undo")
+  expect saved(tab) == hamlet and tab.is_disabled("Undo") and not tab.is_visible("Reach")
+}
+
+test "the town follows a marker while it's dragged, and is saved when it's let go" {
+  tab = open_with(hamlet)
+  hold(tab, "Circle 1 marker", 700, 300)
+  expect has_roundabout_at(tab, 700.0, 300.0) and saved(tab) == hamlet
+  tab.pointer_up()
+  expect is_at(saved(tab).markers[0].at, 700, 300)
+}
+
+test "a marker stays under the pointer when the plan is enlarged" {
+  tab = open_with(Design { markers: [circle(560, 450, reach: 120)] })
+  tab.click("Zoom in")
+  test_tabs.wait(1s)
+  hold(tab, "Circle 1 marker", 700, 400)
+  tab.pointer_up()
+  expect is_at(saved(tab).markers[0].at, 700, 400)
+}
+
+test "clicking a marker selects it without moving it, and its rim then sets its reach" {
+  tab = open_with(hamlet)
+  tab.click("Circle 1 marker")
+  expect tab.is_disabled("Undo")
+  hold(tab, "Circle 1 reach and angle", 400, 600)
+  tab.pointer_up()
+  expect 198 <= saved(tab).markers[0].reach <= 202 and tab.value("Angle") == "90"
+}
+
+test "Escape or Undo in the middle of a drag puts the marker back" {
+  tab = open_with(hamlet)
+  before = path_of(tab, "path.lot")
+  for key in ["escape", "ctrl+z"] {
+    hold(tab, "Circle 1 marker", 700, 300)
+    tab.press("delete")
+    tab.press(key)
+    point_to(tab, 800, 300)
+    tab.pointer_up()
+    settle()
+    expect saved(tab) == hamlet and path_of(tab, "path.lot") == before and tab.is_disabled("Undo")
+  }
+}
+
+test "a second finger doesn't take over a drag, and an interrupted one is undone" {
+  tab = open_with(hamlet)
+  sheet = css(".printed")
+  tab.finger_down("Circle 1 marker", 16.0, 16.0)
+  tab.finger_move(sheet, 600.0, 400.0)
+  tab.finger_down(sheet, 900.0, 700.0, finger: 2)
+  tab.finger_move(sheet, 1000.0, 700.0, finger: 2)
+  tab.finger_up(finger: 2)
+  settle()
+  expect has_roundabout_at(tab, 600.0, 400.0) and saved(tab) == hamlet
+  tab.cancel_touch()
+  settle()
+  expect has_roundabout_at(tab, 400.0, 400.0) and saved(tab) == hamlet
+}
+
+test "a river that's drawn through the town is bridged" {
+  tab = open_with(Design { markers: [grid(500, 450, reach: 200)] })
+  tab.click("River")
+  stroke(tab, [(600, 100)])
+  expect saved(tab).river.is_empty()
+  expect tab.is_visible("Hold the pointer down, and drag it along where the river should run.")
+
+  stroke(tab, [(600, 100), (560, 450), (600, 800)])
+  expect saved(tab).river.size == 3
+  bridges = drawn(tab, ".paving[data-street=bridge]")
+  expect bridges.size == figure(tab, "Bridges") == tab.count(css(".bridges li"))
+  expect bridges.size > 1
+
+  hold(tab, "River bend 2", 450, 450)
+  tab.pointer_up()
+  expect is_at(saved(tab).river[1], 450, 450)
+}
+
+test "a shoreline puts the sea on the side away from the town, until they're swapped" {
+  tab = open_with(hamlet)
+  tab.click("Shoreline")
+  stroke(tab, [(1100, 700), (100, 700)])
+  expect polygon.contains(drawn(tab, "path.water")[0], point(600.0, 800.0))
+  tab.click("Swap land and sea")
+  settle()
+  expect polygon.contains(drawn(tab, "path.water")[0], point(400.0, 400.0))
+  expect tab.is_visible("There's no dry land within reach. Drag a marker ashore.")
+}
