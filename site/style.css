@@ -5,6 +5,7 @@
 :root {
   --font-heading: "Iowan Old Style", "Palatino Linotype", Palatino, "Liberation Serif", Georgia, serif;
   --radius: 6px;
+  --found: #b5179e;
   --pencil: #175cc4;
   --desk: light-dark(#ddd5c4, #211d19);
   --chrome: light-dark(#fbf8f0, #191614);
@@ -61,14 +62,37 @@ main { container-type: size; }
 .sheet > svg { position: absolute; inset: 0; width: 100%; height: 100%; }
 .sheet { background: #faf5e8; box-shadow: 0 1px 6px rgb(40 25 10 / 0.3); user-select: none; }
 
-.found-square { fill: rgb(23 92 196 / 0.08); stroke: var(--pencil); stroke-width: 1.5; stroke-dasharray: 6 4; }
-.found-street {
-  fill: none;
-  stroke: rgb(23 92 196 / 0.4);
-  stroke-width: 11;
-  stroke-linecap: round;
-  stroke-linejoin: round;
+.zoomable .zoomable-buttons { inset: 0.6rem 0.6rem auto auto; flex-direction: column; }
+.zoomable .zoomable-buttons button { border: 1px solid var(--border); background: var(--chrome); }
+
+.found-square { fill: none; stroke: var(--found); stroke-width: 1.5; stroke-dasharray: 6 4; }
+.found-street, .pointed-street { fill: none; stroke: var(--found); stroke-linecap: round; stroke-linejoin: round; }
+.found-street { stroke-width: 10; opacity: 0.35; }
+.pointed-street { stroke-width: 7; opacity: 0.2; }
+.pointed-ground { fill: var(--found); fill-opacity: 0.25; stroke: var(--found); stroke-width: 1; }
+
+.finding {
+  position: absolute;
+  bottom: 1rem;
+  left: 50%;
+  display: flex;
+  flex-wrap: wrap;
+  align-items: baseline;
+  justify-content: center;
+  gap: 0 0.6rem;
+  width: max-content;
+  max-width: 92%;
+  margin: 0;
+  padding: 0.35rem 0.8rem;
+  border: 1px solid var(--border);
+  border-radius: 8px;
+  background: var(--chrome);
+  box-shadow: 0 2px 8px rgb(0 0 0 / 0.2);
+  pointer-events: none;
+  translate: -50%;
 }
+.finding b { font: 600 1rem var(--font-heading); }
+.finding span { color: var(--muted-foreground); font-size: 0.85rem; }
 
 aside [role="tablist"] { flex: none; margin: 0; }
 aside [role="tab"] { flex: 1; justify-content: center; }
@@ -90,7 +114,7 @@ aside .panel { margin: 0; padding: 0; }
 .index button::before { content: ""; flex: 1; order: 1; border-bottom: 1px dotted var(--muted-foreground); }
 .index .square { order: 2; font-variant-numeric: tabular-nums; }
 .index button:hover { background: var(--accent); }
-.index button[aria-pressed="true"] { background: var(--pencil); color: white; }
+.index button[aria-pressed="true"] { background: var(--found); color: white; }
 
 .tools { display: grid; grid-template-columns: repeat(4, 1fr); gap: 0.4rem; }
 .tools button { flex-direction: column; gap: 0.3rem; height: auto; padding: 0.6rem 0; font-size: 0.8rem; }

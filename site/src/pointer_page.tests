@@ -3,6 +3,7 @@ import ./design { Design }
 import ./driving { drawn, figure, is_at, open_with, path_of, point_to, saved, settle, stroke }
 import ./geometry/point { distance, point }
 import ./geometry/polygon
+import ./geometry/polyline
 import ./helpers { circle, grid }
 
 with test_tabs
@@ -127,4 +128,20 @@ test "a shoreline puts the sea on the side away from the town, until they're swa
   settle()
   expect polygon.contains(drawn(tab, "path.water")[0], point(400.0, 400.0))
   expect tab.is_visible("There's no dry land within reach. Drag a marker ashore.")
+}
+
+test "pointing at a lot tells its area, and picks out the street that it fronts" {
+  tab = open_with(hamlet)
+  lot = drawn(tab, "path.lot").max_by(it => polygon.area(it).to_int_clamped()) else panic("no lots")
+  middle = polygon.centre(lot)
+  tab.point_at(css(".printed"), middle.x, middle.y)
+  expect drawn(tab, ".pointed-ground") == [lot]
+  expect tab.texts(css(".finding b"))[0].starts_with("A lot on ")
+  area = tab.texts(css(".finding span"))[0].replace(" m²", "").to_float() else panic("no area")
+  expect area.is_near(polygon.area(lot), 4.0)
+  street = drawn(tab, ".pointed-street")[0]
+  expect lot.count(corner => distance(corner, polyline.nearest(street, corner)) < 7.0) >= 2
+
+  tab.hover("Regrow")
+  expect tab.count(css(".finding")) == 0
 }

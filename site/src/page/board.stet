@@ -1,12 +1,13 @@
 // The drawing board, on which the plan can be moved about and enlarged.
 import extra/zoomable { Zoom, Zoomable }
 import ../drawing/margin { paper_height, paper_left, paper_top, paper_width }
+import ../finding { Finding }
 import ../geometry/point { Point, point }
 import ../rules/sheet { Square, square_size }
 import ./desk
 import ./grips { Grips, Guides }
 import ./hand
-import ./highlights { StreetHighlight }
+import ./highlights { FindingHighlight, StreetHighlight }
 import ./paper { Paper }
 import ./press
 import ./studio
@@ -14,6 +15,17 @@ import ./studio
 const view_box = "{paper_left} {paper_top} {paper_width} {paper_height}"
 
 var zoom = Zoom()
+
+// Where the mouse is resting, or where a finger last touched.
+var pointed_at: Point? = none
+
+live pointed: Finding? = if press.printed is some(town)
+    and @pointed_at is some(at)
+    and hand.tool is none {
+  finding.find(town, at)
+} else {
+  none
+}
 
 pub fn show_all() { @zoom = Zoom() }
 
@@ -32,6 +44,12 @@ fn point_of(event: PointerEvent) -> Point {
 fn press_sheet(event: PointerEvent) {
   grip = grips.take_pressed()
   if event.button == 0 and hand.press(point_of(event), grip, event.id) { event.stop_propagation() }
+  @pointed_at = if hand.is_busy { none } else { point_of(event) }
+}
+
+fn move_on_sheet(event: PointerEvent) {
+  hand.drag(point_of(event), event.id)
+  @pointed_at = if hand.is_busy { none } else { point_of(event) }
 }
 
 pub view Board() {
@@ -42,7 +60,8 @@ pub view Board() {
       aria-busy={press.is_behind}
       style.--zoom={@zoom.scale}
       on.pointerdown={press_sheet(event)}
-      on.pointermove={hand.drag(point_of(event), event.id)}
+      on.pointermove={move_on_sheet(event)}
+      on.pointerleave={if not event.touch { @pointed_at = none }}
       on.pointerup={hand.release(event.id)}
       on.pointercancel={hand.cancel_pointer(event.id)}
     >
@@ -56,9 +75,15 @@ pub view Board() {
         if press.printed is some(printed) and desk.street is some(name) {
           <StreetHighlight town={printed} name={name}/>
         }
+        if press.printed is some(printed) and @pointed is some(it) {
+          <FindingHighlight town={printed} finding={it}/>
+        }
         if desk.panel == :design { <Guides/> }
       </svg>
       if desk.panel == :design { <Grips/> }
     </div>
   </Zoomable>
+  if @pointed is some(it) {
+    <p class="finding"><b>{it.title}</b><span>{it.detail}</span></p>
+  }
 }

@@ -1,14 +1,24 @@
 // What's picked out on the plan.
 import ../atlas { Atlas }
+import ../drawing/ink
 import ../drawing/paving
+import ../finding { Finding }
 import ../growth/labels { routes_of }
 import ../rules/sheet { square_size }
 
 pub view StreetHighlight(town: Atlas, name: Str) {
   entry = town.index.first_where(it => it.name == name) else return
   corner = entry.square.corner()
-  roads = town.roads.filter(road => road.street.name == name)
 
   <rect class="found-square" x={corner.x} y={corner.y} width={square_size} height={square_size}/>
-  <path class="found-street" d={paving.path_of(routes_of(roads))}/>
+  <path class="found-street" d={street_path(town, name)}/>
+}
+
+pub view FindingHighlight(town: Atlas, finding: Finding) {
+  if finding.street is some(name) { <path class="pointed-street" d={street_path(town, name)}/> }
+  <path class="pointed-ground" d={ink.shape(finding.outline)}/>
+}
+
+fn street_path(town: Atlas, name: Str) -> Text {
+  paving.path_of(routes_of(town.roads.filter(road => road.street.name == name)))
 }

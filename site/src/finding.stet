@@ -1,0 +1,58 @@
+// Says what's at a point on the plan.
+import ./atlas { Atlas }
+import ./geometry/point { Point, distance_to_segment }
+import ./geometry/polygon
+import ./rules/block { Block, Reason }
+import ./rules/road { Road }
+
+// `outline` is the lot or the park, and `street` is the street itself or the one that a lot fronts.
+pub data Finding { title: Text, detail: Text, outline: List<Point> = [], street: Text? = none }
+
+pub fn find(town: Atlas, at: Point) -> Finding? {
+  if road_at(town.roads, at) is some(road) { return about_street(town, road.street.name) }
+
+  block = try town.blocks.first_where(it => polygon.contains(it.outline, at))
+  if block.use is :park(reason) { return about_park(block, reason) }
+
+  lot = try block.lots().first_where(it => polygon.contains(it.outline, at))
+  street = town.roads[lot.road].street.name
+  Finding { title: "A lot on {street}", detail: area_of(lot.outline), outline: lot.outline, street }
+}
+
+fn road_at(roads: [Road], at: Point) -> Road? {
+  nearest = try roads.min_by(road => beyond_kerb(road, at).ordered_bits())
+  if beyond_kerb(nearest, at) <= 0.0 { nearest } else { none }
+}
+
+fn beyond_kerb(road: Road, at: Point) -> F64 {
+  distance_to_segment(at, road.from.point(), road.to.point()) - road.street.kind.half_width
+}
+
+fn about_street(town: Atlas, name: Str) -> Finding? {
+  entry = try town.index.first_where(it => it.name == name)
+  length = town.roads.filter(road => road.street.name == name).sum(road => road.length())
+  Finding {
+    title: name,
+    detail: "{whole(length)} m long, indexed at {entry.square.label()}",
+    street: name,
+  }
+}
+
+fn about_park(block: Block, reason: Reason) -> Finding {
+  Finding {
+    title: "A park",
+    detail: "{area_of(block.outline)}, {explanation(reason)}",
+    outline: block.outline,
+  }
+}
+
+table explanation(reason: Reason) -> Str {
+  :too_small => "too small to build on"
+  :too_thin  => "too thin to build on"
+  :awkward   => "too awkward to build on"
+  :set_aside => "set aside for the town"
+}
+
+fn area_of(outline: [Point]) -> Text { "{whole(polygon.area(outline))} m²" }
+
+fn whole(amount: F64) -> Text { amount.round().to_int_clamped().with_commas() }
