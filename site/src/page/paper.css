@@ -51,3 +51,8 @@ path[data-street="avenue"] { stroke-linecap: butt; }
   text-anchor: start;
   text-transform: uppercase;
 }
+
+/* Only a downloaded plan has its index on the paper. */
+.plan .entry_name { font-size: 10.5px; text-anchor: start; }
+.plan .entry_square { font-size: 10.5px; text-anchor: end; }
+.rule { stroke: #d9c7a0; stroke-width: 0.4; }

@@ -4,6 +4,7 @@ import widgets/menus
 import ../design { Design }
 import ../samples { Sample, surprise }
 import ./commands
+import ./sharing
 import ./studio
 
 pub view TopBar() {
@@ -29,6 +30,7 @@ pub view TopBar() {
         <Icon name={icons.redo_2}/>
       </button>
       <NewTownMenu/>
+      <ShareMenu/>
       <button
         class="primary"
         data-tip="Grow another town from the same markers"
@@ -57,5 +59,15 @@ view NewTownMenu() {
         {sample.title}
       </menus.MenuItem>
     }
+  </menus.Menu>
+}
+
+view ShareMenu() {
+  <menus.Menu class="ghost" aria-label="Share">
+    view label() {
+      <Icon name={icons.share}/><span class="wide-only">"Share"</span>
+    }
+    <menus.MenuItem on.click={sharing.download()}>"Download the plan and index"</menus.MenuItem>
+    <menus.MenuItem on.click={sharing.copy_link()}>"Copy a link to this town"</menus.MenuItem>
   </menus.Menu>
 }

@@ -1,0 +1,57 @@
+import test_tabs { css, open_tab }
+import ./design { Design }
+import ./driving { open_with, path_of, saved, settle }
+import ./helpers { circle, grid }
+
+with test_tabs
+
+const village = Design { name: "Rock & <Roll>", markers: [circle(600, 450, reach: 120)], seed: 99 }
+
+test "a download has the plan that's shown, and its whole index" {
+  tab = open_with(village)
+  tab.click("Regrow")
+  tab.click("Share")
+  tab.click("Download the plan and index")
+  settle()
+  [file] = tab.downloads() else panic("expected one file")
+  svg = file.text()
+  expect file.name == "rock-roll-plan.svg" and svg.contains(">Rock &amp; &lt;Roll&gt;</text>")
+  expect svg.contains(path_of(tab, "path.lot")) and svg.contains(".lot")
+
+  tab.click("Index")
+  expect lettered(svg, "entry_name") == tab.texts(css(".index .name"))
+  expect lettered(svg, "entry_square") == tab.texts(css(".index .square"))
+}
+
+// The texts that have this class.
+fn lettered(svg: Str, class: Str) -> List<Text> {
+  svg.split_text("<text ")
+    .list()[1..]
+    .filter(it => it.cut('>').0.contains(class))
+    .map(it => { "{(it.cut('>').1 else "").cut('<').0}" })
+}
+
+test "a link opens the very same town for someone else, who can get their own back" {
+  sender = open_with(village)
+  sender.click("Share")
+  sender.click("Copy a link to this town")
+  fragment = (sender.copied() else "").cut('#').1 else panic("the link has no town in it")
+
+  friend = open_tab("/", browser: "friend")
+  friend.type("Block size", "60")
+  own = saved(friend)
+  friend.visit("/#{fragment}")
+  settle()
+  expect path_of(friend, "path.lot") == path_of(sender, "path.lot")
+  expect saved(friend) == village and friend.address() == "/"
+  friend.click("Undo")
+  expect saved(friend) == own
+}
+
+test "a damaged link changes nothing, and says so" {
+  tab = open_with(village)
+  tab.visit("/#town=eyJuYW1l")
+  settle()
+  expect tab.is_visible("That link is damaged, so its town couldn't be opened.")
+  expect saved(tab) == village
+}
