@@ -147,6 +147,8 @@ aside .panel { margin: 0; padding: 0; }
 .guide { stroke-width: calc(2px / var(--zoom)); stroke-dasharray: calc(7px / var(--zoom)); }
 .guide.reach { fill: rgb(23 92 196 / 0.05); }
 .stroke { stroke-width: calc(5px / var(--zoom)); }
+.veil { fill: #faf5e8; opacity: 0.72; }
+.flow-crosses { stroke: var(--pencil); stroke-width: 1.1; stroke-linecap: round; }
 .armed { cursor: crosshair; touch-action: none; }
 .armed .grip { opacity: 0.45; pointer-events: none; }
 

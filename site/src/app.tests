@@ -1,6 +1,7 @@
 import test_tabs { css, open_tab }
 import ./design { Design }
 import ./driving { drawn, figure, open_with, path_of, saved, settle }
+import ./geometry/point { angle_of }
 import ./helpers { circle, grid }
 import ./samples { Sample }
 
@@ -103,4 +104,15 @@ test "the town can still be changed when the browser won't save it" {
   tab.click("Regrow")
   settle()
   expect path_of(tab, "path.lot") != before
+}
+
+test "the blend of directions can be shown, and follows a lone grid everywhere" {
+  tab = open_with(Design { markers: [grid(600, 450, reach: 100, angle: 30)], crookedness: 0 })
+  expect tab.count(css(".flow-crosses")) == 0
+  tab.click("Show how their directions blend")
+  arms = drawn(tab, ".flow-crosses").map(it => angle_of(it[1] - it[0]).to_degrees())
+  expect arms.size == 2 * 48 * 36
+  for i, angle in arms {
+    expect angle.is_near(if i % 2 == 0 { 30.0 } else { 120.0 }, 1.0)
+  }
 }

@@ -1,6 +1,7 @@
 // All the slow work that a design needs, as one function that a worker runs as Wasm.
 import ./design { Design }
 import ./drawing/drawing { Drawing, draw }
+import ./drawing/flow { crosses }
 import ./growth/bridges { Bridge }
 import ./growth/plan { grow }
 import ./growth/terrain { Terrain }
@@ -15,6 +16,7 @@ pub data Atlas {
   index: List<Entry>,
   bridges: Map<Text, Bridge>,
   drawing: Drawing,
+  flow: Text = "",
 }
 
 export fn atlas_of(design: Design) -> Atlas {
@@ -26,5 +28,6 @@ export fn atlas_of(design: Design) -> Atlas {
     index: grown.town.index,
     bridges: grown.bridges,
     drawing: draw(grown, terrain, design.seed),
+    flow: crosses(design, terrain),
   }
 }

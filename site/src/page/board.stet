@@ -5,7 +5,8 @@ import ../finding { Finding }
 import ../geometry/point { Point, point }
 import ../rules/sheet { Square, square_size }
 import ./desk
-import ./grips { Grips, Guides }
+import ./grips { Grips }
+import ./guides { Guides }
 import ./hand
 import ./highlights { FindingHighlight, StreetHighlight }
 import ./paper { Paper }

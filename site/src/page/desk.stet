@@ -11,6 +11,10 @@ pub var panel = Panel.design
 // The street that has been looked up in the index.
 pub var street: Text? = none
 
+pub var shows_flow = false
+
+pub fn show_flow(is_shown: Bool) { @shows_flow = is_shown }
+
 pub fn open(chosen: Panel) {
   @panel = chosen
   @street = none

@@ -1,11 +1,9 @@
 // The markers and bends that are shown over the plan, to be dragged.
 import icons { Icon }
-import ../design { Marker, Place }
-import ../drawing/ink
+import ../design { Place }
 import ../drawing/margin { paper_height, paper_left, paper_top, paper_width }
 import ../editing { Grip, Influence, Water }
 import ../geometry/point { Point, point }
-import ../geometry/polyline
 import ./hand
 import ./studio
 
@@ -99,36 +97,4 @@ fn remove(grip: Grip) {
   } else {
     hand.remove_selected()
   }
-}
-
-// Dashed lines that show the shape of what's selected, and the stroke that's being drawn.
-pub view Guides() {
-  if hand.stroke.size > 1 { <path class="stroke" d={ink.line(hand.stroke)}/> }
-
-  selected = hand.selected else return
-
-  match selected {
-    :marker(i) => if studio.design.markers.get(i) is some(marker) { <Reach marker={marker}/> }
-    :water(water) => {
-      bends = editing.course(studio.design, water).map(it => it.point())
-      <path class="guide" d={ink.line(polyline.curve_through(bends))}/>
-    }
-  }
-}
-
-view Reach(marker: Marker) {
-  reach = F64(marker.reach)
-  rounding = if marker.pattern == :circle { reach } else { 0.55 * reach }
-
-  <g transform="translate({marker.at.x} {marker.at.y}) rotate({marker.angle})">
-    <rect
-      class="guide reach"
-      x={-reach}
-      y={-reach}
-      width={2.0 * reach}
-      height={2.0 * reach}
-      rx={rounding}
-    />
-    <path class="guide" d="M0 0H{reach}"/>
-  </g>
 }

@@ -1,5 +1,6 @@
 // The buttons that add an influence, and what the board says while one is being added.
 import ./commands
+import ./desk
 import ./grips { ToolIcon }
 import ./hand { Tool }
 import ./press
@@ -22,6 +23,15 @@ pub view Tools() {
         data-tip-keys="R"
       />
     </div>
+    <label>
+      <input
+        type="checkbox"
+        role="switch"
+        checked={desk.shows_flow}
+        on.change={desk.show_flow(checked)}
+      />
+      "Show how their directions blend"
+    </label>
   </section>
 }
 
