@@ -31,7 +31,7 @@
 .actions { display: flex; align-items: center; gap: 0.25rem; }
 .actions .primary { margin-left: 0.4rem; }
 
-main { grid-area: main; position: relative; background: var(--desk); }
+main { grid-area: main; position: relative; z-index: 1; container-type: size; background: var(--desk); }
 
 aside {
   grid-area: side;
@@ -57,10 +57,15 @@ aside h2 { margin: 0; font-size: 1.1rem; font-weight: 600; }
 .slider input { grid-column: 1 / -1; width: 100%; }
 
 /* The sheet is as large as fits on the board. */
-main { container-type: size; }
-.sheet { position: relative; width: min(100cqw - 1.5rem, (100cqh - 1.5rem) * 1264 / 1004); aspect-ratio: 1264 / 1004; }
+.sheet {
+  position: relative;
+  width: min(100cqw - 1.5rem, (100cqh - 1.5rem) * 1264 / 1004);
+  aspect-ratio: 1264 / 1004;
+  background: #faf5e8;
+  box-shadow: 0 1px 6px rgb(40 25 10 / 0.3);
+  user-select: none;
+}
 .sheet > svg { position: absolute; inset: 0; width: 100%; height: 100%; }
-.sheet { background: #faf5e8; box-shadow: 0 1px 6px rgb(40 25 10 / 0.3); user-select: none; }
 
 .zoomable .zoomable-buttons { inset: 0.6rem 0.6rem auto auto; flex-direction: column; }
 .zoomable .zoomable-buttons button { border: 1px solid var(--border); background: var(--chrome); }
@@ -127,7 +132,7 @@ aside .panel { margin: 0; padding: 0; }
 .bridges li { display: flex; align-items: baseline; justify-content: space-between; margin: 0; }
 .bridges span { font-family: var(--font-heading); }
 
-.prompt { position: absolute; inset: 1rem 1rem auto; display: flex; justify-content: center; pointer-events: none; }
+.prompt { position: absolute; inset: auto 1rem 0.8rem; z-index: 1; display: flex; justify-content: center; pointer-events: none; }
 .prompt p {
   display: flex;
   align-items: center;
@@ -177,3 +182,32 @@ aside .panel { margin: 0; padding: 0; }
 .grip.centre { --size: 2rem; }
 .grip.rim { --size: 1.15rem; border-radius: 3px; }
 .grip.selected { border-color: white; background: var(--pencil); color: white; }
+
+/* A new town is drawn in the order that it grew: avenues, side streets, blocks, and then names. */
+@keyframes trace { from { stroke-dasharray: 0 3000; } to { stroke-dasharray: 700 3000; } }
+@keyframes appear { from { opacity: 0; } }
+@media (prefers-reduced-motion: no-preference) {
+  .printed path[data-street] { animation: trace 0.7s ease-in backwards; }
+  .printed path[data-street="side_street"] { animation-delay: 0.15s; }
+  .printed :is(.park, .lot, .parapet) { animation: appear 0.3s 0.55s backwards; }
+  .printed :is(.tree, [class$="house"], .caption) { animation: appear 0.3s 0.75s backwards; }
+}
+
+/* On a narrow screen, the panels go under the plan, which stays in view while they scroll. */
+@media (max-width: 52rem) {
+  .app { grid-template: "bar" auto "main" min(82vw, 52dvh) "side" minmax(0, 1fr) / minmax(0, 1fr); }
+  .top-bar { padding: 0.4rem 0.5rem 0.4rem 0.75rem; column-gap: 0.25rem; }
+  .top-bar h1 { font-size: 0.95rem; line-height: 1.1; }
+  .actions { flex: none; gap: 0; }
+  .actions .ghost { padding-inline: 0.5rem; }
+  .sheet { width: min(100cqw - 0.5rem, (100cqh - 0.5rem) * 1264 / 1004); }
+  aside { border-left: 0; }
+  .figures { padding: 0.4rem 1rem 0; }
+  .figures dd { font-size: 1.15rem; }
+  .prompt { inset: 100% 0.4rem auto; font-size: 0.8rem; }
+  .prompt p { padding: 0.3rem 0.6rem; }
+  .finding { bottom: 0.2rem; padding: 0.15rem 0.6rem; }
+  .grip { --size: 0.75rem; }
+  .grip.centre { --size: 1.6rem; }
+  .zoomable .zoomable-buttons [aria-disabled="true"] { display: none; }
+}

@@ -116,3 +116,11 @@ test "the blend of directions can be shown, and follows a lone grid everywhere" 
     expect angle.is_near(if i % 2 == 0 { 30.0 } else { 120.0 }, 1.0)
   }
 }
+
+test "the page fits a phone, with the whole plan in view" {
+  tab = open_with(village)
+  tab.resize(360, 740)
+  expect not tab.overflows_horizontally(css("html"))
+  sheet = tab.bounding_box(css(".sheet"))
+  expect sheet.width > 340.0 and not sheet.overlaps(tab.bounding_box(css("aside")))
+}

@@ -12,8 +12,8 @@ const inks: Str = embed "../page/paper.css"
 
 const index_columns = 7
 const index_top = paper_top + paper_height + 14.0
-const column_pitch = 180.0
-const column_width = 160.0
+const column_pitch = 182.0
+const column_width = 148.0
 const line_height = 15.0
 
 pub fn poster(map: Drawing, town_name: Str, entries: [Entry]) -> Text {
@@ -71,16 +71,12 @@ fn entry_markup(entry: Entry, column: Int, line: Int) -> Html {
 
 // A name that any system will take.
 pub fn file_name(town_name: Str) -> Text {
-  var name = ""
+  var plain = ""
   for letter in text_search.fold(town_name).chars {
-    if letter is 'a'..='z' | '0'..='9' {
-      name.push_char(letter)
-    } else if not (name.is_empty() or name.ends_with("-")) {
-      name.push('-')
-    }
+    plain.push_char(if letter is 'a'..='z' | '0'..='9' { letter } else { ' ' })
   }
 
-  "{name}{if name.is_empty() or name.ends_with("-") { "" } else { "-" }}plan.svg"
+  "{"{plain} plan".words().list().join("-")}.svg"
 }
 
 expect file_name("Château / d'Eau!") == "chateau-d-eau-plan.svg" and file_name("東京") == "plan.svg"

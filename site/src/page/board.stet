@@ -68,7 +68,8 @@ pub view Board() {
     >
       <svg class="printed" viewBox={view_box} role="img" aria-label="Plan of {studio.town_name}">
         if press.printed is some(printed) {
-          <Paper drawing={printed.drawing} town_name={studio.town_name}/>
+          // A new seed starts the paper afresh, so that its streets are seen to grow.
+          <Paper key={press.printed_seed} drawing={printed.drawing} town_name={studio.town_name}/>
         }
       </svg>
       // What changes as the pointer moves is kept apart, so that the plan needn't be painted again.

@@ -10,6 +10,7 @@ var last_grown: Design? = none
 
 // The name doesn't affect how a town grows.
 live wanted = Design { ..studio.design, name: "" }
+pub live printed_seed = @last_grown?.seed else 0
 pub live is_behind = @last_grown != @wanted
 
 // A town that's under way is finished even if the design has moved on, so that the plan follows a
