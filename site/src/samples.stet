@@ -21,7 +21,7 @@ pub fn Sample.design(self) -> Design {
         marker(:grid, 570, 620, 90, 0),
       ],
       shore: course([(10, 640), (230, 730), (480, 700), (700, 770), (950, 740), (1190, 830)]),
-      river: course([(560, 10), (690, 190), (650, 400), (720, 590), (690, 790)]),
+      river: course([(560, 10), (690, 190), (650, 400), (720, 590), (680, 860)]),
       seed: 7,
     }
     :meander => Design {

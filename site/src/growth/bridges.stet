@@ -6,7 +6,7 @@ import ../geometry/polyline
 import ../rules/road { Road }
 import ../rules/sheet { Spot }
 import ./junctions { junctions_of }
-import ./terrain { Terrain, quay_setback }
+import ./terrain { Terrain, quay_setback, quay_slack }
 
 // A bridge isn't worth building for a shorter detour than this, in metres.
 pub const least_detour = 200
@@ -28,7 +28,9 @@ pub fn crossings_of(roads: [Road], design: Design, terrain: Terrain) -> List<Cro
   var crossings = List<Crossing>()
   for from, legs in quay {
     midstream = polyline.nearest(terrain.river, from.point())
-    if legs.size < 3 or distance(from.point(), midstream) > 0.6 * usual_span { continue }
+    if legs.size < 3 or distance(from.point(), midstream) > usual_span / 2.0 + quay_slack {
+      continue
+    }
 
     // A bridge may be a little askew, if it then lands at the end of another street.
     opposite = from.point() + direction(from.point(), midstream) * usual_span

@@ -84,27 +84,38 @@ table lettering(kind: Kind) -> (F64, F64) {
   _                             => (7.6, 3.9)
 }
 
-// Tries the middle of the street first, and then further and further to each side.
+// A name goes as near to the middle of its street as it can, or to the top of a roundabout.
 fn place(text: Str, route: Route, others: Map<Text, Label>) -> Label? {
   kind = route.street.kind
   (size, letter_width) = lettering(kind)
   way = polyline.resample(route.points, 3.0)
   step = polyline.length(route.points) / F64(way.size - 1)
   needed = (letter_width * F64(text.size) / step).ceil().to_int_clamped(2, 1000) + 1
-  spare = way.size - needed - 2
-  for attempt in 0..=spare / 2 {
-    if spare < 0 { break }
-
-    start = 1 + spare / 2 + (if attempt % 2 == 0 { attempt } else { -attempt })
-    stretch = way[start..start + needed]
-    if (kind == :roundabout or is_gentle(stretch))
-        and others.all((_, it) => are_apart(it.baseline, stretch)) {
-      baseline = if stretch[0].x <= stretch[needed - 1].x { stretch } else { stretch.reversed() }
-      return Label { text, kind, size, baseline }
-    }
+  choices = if kind == :roundabout {
+    from_the_top(way, needed)
+  } else {
+    from_the_middle(way, needed)
   }
 
-  none
+  stretch = try choices.first_where(it => {
+    (kind == :roundabout or is_gentle(it))
+      and others.all((_, other) => are_apart(other.baseline, it))
+  })
+
+  baseline = if stretch[0].x <= stretch[needed - 1].x { stretch } else { stretch.reversed() }
+  Label { text, kind, size, baseline }
+}
+
+// Each stretch of this many points that keeps off the street's very ends.
+fn from_the_middle(way: [Point], size: Int) -> List<List<Point>> {
+  spare = way.size - size
+  starts = List.filled_by(max(spare - 1, 0), i => i + 1)
+  starts.sorted_by(start => (2 * start - spare).abs()).map(start => copy way[start..start + size])
+}
+
+fn from_the_top(ring: [Point], size: Int) -> List<List<Point>> {
+  twice_round = ring + ring[1..]
+  from_the_middle(twice_round, size).sorted_by(it => it[size / 2].y.ordered_bits())
 }
 
 // Letters are hard to read round a sharp corner, or a long way round a bend.

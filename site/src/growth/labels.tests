@@ -1,4 +1,7 @@
-import ../helpers { points, street }
+import ../design { Marker }
+import ../helpers { circle, points, street }
+import ../rules/road { Street }
+import ./rim
 
 test "roads in any order are joined back into their street" {
   [a, b, c] = street("Elm Street", [(0, 0), (10, 0), (20, 5), (30, 5)]) else panic("three roads")
@@ -29,4 +32,11 @@ test "names keep out of each other's way where their streets cross" {
     street("Elm Street", [(100, 200), (300, 200)]) + street("Oak Lane", [(200, 100), (200, 300)])
   [first, second] = labels_of(routes_of(roads)).values() else panic("there's room for both")
   expect first.baseline.all(it => distance(it, polyline.nearest(second.baseline, it)) > 7.0)
+}
+
+test "a roundabout's name arches over its top, wherever its ring starts" {
+  ring = rim.ring_of(Marker { ..circle(300, 300), angle: each(0, 90, 270) })
+  route = Route { street: Street { name: "Crown Circus", kind: :roundabout }, points: ring.points }
+  [label] = labels_of([route]).values() else panic("there's room")
+  expect label.middle().y < 275.0 and label.middle().x.is_near(300.0, 3.0)
 }

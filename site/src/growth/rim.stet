@@ -4,7 +4,7 @@ import ../geometry/point { Point, distance, full_turn, heading }
 import ../geometry/polygon
 import ../geometry/polyline
 import ../rules/road { Kind }
-import ./terrain { Terrain, quay_setback }
+import ./terrain { Terrain, quay_setback, quay_slack }
 import ./trace { Trace }
 
 pub const roundabout_radius = 26.0
@@ -49,7 +49,7 @@ pub fn rim_of(district: [Point], terrain: Terrain) -> List<Trace> {
 }
 
 fn kind_at(at: Point, terrain: Terrain) -> Kind {
-  if terrain.dryness.at(at) < quay_setback + 4.0 { :quay } else { :boulevard }
+  if terrain.dryness.at(at) < quay_setback + quay_slack { :quay } else { :boulevard }
 }
 
 // A long run is shared equally among several streets.

@@ -10,6 +10,9 @@ import ../rules/sheet
 // From the water's edge to the middle of a quay.
 pub const quay_setback = 11.0
 
+// A rim may stray this much further from the water, and still be a quay.
+pub const quay_slack = 9.0
+
 // A quarter spreads this much further beside water, so that it comes down to a shore that's near.
 const waterside_spread = 55.0
 const sheet_margin = 34.0

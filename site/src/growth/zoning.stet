@@ -3,8 +3,8 @@ import random { Rng }
 import ../design { Design }
 import ../geometry/point { Point, distance }
 import ../geometry/polygon
-import ../rules/block { scrap_area }
-import ../rules/road { Road }
+import ../rules/block { Reason, scrap_area, scrap_breadth }
+import ../rules/road { Kind, Road }
 import ../rules/town { Site }
 import ./faces { Face, faces_of, outline_of }
 import ./kerbs { plot_within }
@@ -21,7 +21,7 @@ pub fn sites_of(roads: [Road], design: Design) -> List<Site> {
 fn site_of(face: Face, roads: [Road], design: Design, edit rng: Rng) -> Site {
   plot = plot_within(face, roads) else {
     outline = outline_of(face, roads)
-    return :green(outline, if polygon.area(outline) < scrap_area { :too_small } else { :too_thin })
+    return :green(outline, reason_for_no_plot(outline))
   }
 
   outline = plot.outline()
@@ -30,6 +30,13 @@ fn site_of(face: Face, roads: [Road], design: Design, edit rng: Rng) -> Site {
   is_garden = rng.chance(garden_chance) and squares > 0.6
   if is_island or is_garden or squares > common_squares { return :green(outline, :set_aside) }
   :building(plot, frontage_at(polygon.centre(outline), design))
+}
+
+// The outline is along the middle of the roads, so it's wider than the ground by a street's width.
+fn reason_for_no_plot(outline: [Point]) -> Reason {
+  if polygon.area(outline) < scrap_area { return :too_small }
+  is_thin = polygon.breadth(outline) < scrap_breadth + 2.0 * Kind.side_street.half_width
+  if is_thin { :too_thin } else { :awkward }
 }
 
 // Lots are narrow in the heart of a quarter, and roomier toward its edge.
