@@ -18,13 +18,18 @@ pub data Lot { outline: List<Point>, front: Int, road: Int }
 
 pub fn Lot.front_side(self) -> (Point, Point) { polygon.side(@outline, @front) }
 
+fn Lot.frontage(self) -> F64 {
+  (from, to) = @front_side()
+  distance(from, to)
+}
+
 // Whether the lot has a long enough side with both its ends on the same kerb of its road.
 pub fn Lot.fronts_street(self, roads: [Road]) -> Bool {
   if not (0 <= @road < roads.size and 0 <= @front < @outline.size) { return false }
 
   (from, to) = @front_side()
   (from_offset, to_offset) = (kerb_side(from, roads[@road]), kerb_side(to, roads[@road]))
-  distance(from, to) >= least_frontage and from_offset is not none and from_offset == to_offset
+  @frontage() >= least_frontage and from_offset is not none and from_offset == to_offset
 }
 
 type Hand = left | right
@@ -47,20 +52,29 @@ pub fn Lot.is_sound(self, roads: [Road]) -> Bool {
   @fronts_street(roads) and has_room_for_lot(@outline)
 }
 
-// The whole plot as one lot, which faces the longest of its kerbs.
+// The whole plot as one lot, which faces the longest of its kerbs. There's none only if the plot
+// has no room, or if none of its sides fronts a street.
 pub fn Lot.of(plot: Plot, roads: [Road]) -> Lot? {
-  claim if result is some(lot) { lot.is_sound(roads) }
+  claim if result is some(lot) {
+    lot.is_sound(roads) and identical(lot.outline, plot.outline())
+  }
+
+  claim if result is none {
+    every front, corner in plot.corners {
+      if corner.road is some(road) {
+        not Lot { outline: plot.outline(), front, road }.is_sound(roads)
+      }
+    }
+  }
 
   outline = plot.outline()
   if not has_room_for_lot(outline) { return none }
 
-  var best: Lot? = none, longest = 0.0
+  var best: Lot? = none
   for front, corner in plot.corners {
     lot = Lot { outline, front, road: corner.road else continue }
-    (from, to) = plot.side(front)
-    if distance(from, to) > longest and lot.fronts_street(roads) {
-      (best, longest) = (lot, distance(from, to))
-    }
+    if best is some(rival) and rival.frontage() >= lot.frontage() { continue }
+    if lot.fronts_street(roads) { best = lot }
   }
 
   best
