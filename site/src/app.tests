@@ -124,3 +124,16 @@ test "the page fits a phone, with the whole plan in view" {
   sheet = tab.bounding_box(css(".sheet"))
   expect sheet.width > 340.0 and not sheet.overlaps(tab.bounding_box(css("aside")))
 }
+
+test "a name is kept even if its field is never left" {
+  tab = open_with(village)
+  tab.type("Name", "Much Binding")
+  test_tabs.wait(1s)
+  tab.reload()
+  expect tab.value("Name") == "Much Binding"
+}
+
+test "nothing that's done at random breaks the page" {
+  set_time_limit(2m)
+  open_with(village).run_random_steps(60)
+}

@@ -81,7 +81,8 @@ fn use_key(grip: Grip, event: KeyEvent) {
     hand.select(grip.owner())
     hand.nudge(grip, way * (if event.shift { 50.0 } else { 10.0 }))
   } else if event.key is "Delete" | "Backspace" {
-    remove(grip)
+    // The next grip takes this one's place, and a held key shouldn't remove that too.
+    if not event.repeat { remove(grip) }
   } else {
     return
   }

@@ -1,4 +1,5 @@
 // Keeps the plan up to date with the design. The growing is done in a worker.
+import tasks
 import worker
 import ../atlas { Atlas, atlas_of }
 import ../design { Design }
@@ -19,8 +20,13 @@ task keep_up {
   loop {
     await until @is_behind
     design = @wanted
-    @printed = await worker.run(() => atlas_of(design))
+    @printed = await print(design)
     @has_failed = @printed is none
     @last_grown = design
   }
+}
+
+// If one design can't be grown, the page says so, and is still there to grow the next.
+fn print(design: Design) -> Atlas? {
+  await tasks.isolated(() => await worker.run(() => atlas_of(design))) catch _ { none }
 }

@@ -1,16 +1,22 @@
 // The controls for the town as a whole.
 import ../design { Design, Name, longest_name }
 import ../growth/names
+import ./hand
 import ./slider { Slider }
 import ./studio
 
+// A name is saved at each pause in the typing, so it isn't lost if the field is never left.
+action rename(typed: Text) {
+  restart if running
+
+  name = Name.of(typed) else return
+  studio.preview(Design { ..studio.design, name })
+  await sleep(700ms)
+  if not hand.is_busy { studio.keep_preview() }
+}
+
 pub view TownSettings() {
   live current = studio.design
-
-  fn rename(typed: Str) {
-    name = Name.of(typed) else return
-    studio.preview(Design { ..@current, name })
-  }
 
   <section class="stack">
     <h2>"The town"</h2>

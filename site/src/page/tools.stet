@@ -62,7 +62,7 @@ pub view Prompt() {
         </p>
       }
     } else if press.has_failed {
-      <p>"The town couldn't be grown. Check your connection, and press Regrow."</p>
+      <p>"This town couldn't be grown. Try Regrow, or reload the page."</p>
     } else if studio.design.markers.is_empty() {
       <p>"Add a grid or a circle, and a town will grow round it."</p>
     } else if not press.is_behind and press.printed is some(town) and town.roads.is_empty() {
