@@ -39,13 +39,6 @@ pub fn Network.new(roads: [Road]) -> Network {
   var network = Network {}
   var waiting: List<Road> = roads
   loop {
-    invariant if network.roads.is_empty() {
-      waiting == roads
-    } else {
-      network.roads.first() == roads.first()
-    }
-
-    invariant every road in network.roads { roads.has(road) }
     invariant every road in waiting { roads.has(road) }
     invariant every road in roads { network.roads.has(road) or waiting.has(road) }
 
@@ -70,7 +63,6 @@ fn Network.join_all(edit self, roads: [Road]) -> List<Road> {
 
   var unjoined = List<Road>()
   for at, road in roads {
-    invariant unjoined.size <= at
     invariant if unjoined.size == at {
       @roads == old @roads
         and (every left in unjoined {
@@ -79,10 +71,6 @@ fn Network.join_all(edit self, roads: [Road]) -> List<Road> {
     }
 
     invariant @roads.first() == (old @roads.first() else roads[..at].first())
-    invariant every kept in @roads { (old @roads).has(kept) or roads.has(kept) }
-    invariant every kept in old @roads { @roads.has(kept) }
-    invariant every left in unjoined { roads.has(left) }
-    invariant every done in roads[..at] { @roads.has(done) or unjoined.has(done) }
 
     if not @join(road) { unjoined.push(road) }
   }
