@@ -45,7 +45,7 @@ task open_link {
     toasts.show("That link is damaged, so its town couldn't be opened.", kind: :error)
   }
 
-  router.replace("/")
+  router.replace("./")
 }
 
 fn decoded(encoded: Str) -> Design? {
