@@ -1,3 +1,67 @@
 # Streets Around a Roundabout
 
-A page for doodling imaginary towns, written in Stet. SPEC.md has the brief.
+A page for doodling imaginary towns. Place a few markers that say "streets run straight here" or
+"streets circle there", and draw a shoreline and a river. The page blends their directions and grows
+a town plan, with avenues, side streets, building lots, parks, bridges and an index of streets.
+
+It's written in Stet, whose pages are experimental. It has only been tried in Chromium.
+
+    stet run --watch    # serves it at http://127.0.0.1:8080
+    stet test           # some of the page's tests need Chromium
+    stet prove
+    stet release        # writes the site to site/dist
+
+## Using it
+
+- **Grid** (G) or **Circle** (C), and then click the plan, or drag to size and turn the marker. The
+  town spreads as far as its markers reach. There can be twelve.
+- **Shoreline** (S) or **River** (R), and then drag across the plan. There's one of each, so drawing
+  another replaces it. Both run straight on past their ends.
+- Drag any marker or bend, and the streets follow. With the keyboard, Tab to one, move it with the
+  arrows, and remove it with Delete. Escape gives up a drag.
+- **Regrow** (N) grows another town from the same markers. Every change can be undone.
+- Point at a lot, a park or a street to read about it. Scroll or pinch to zoom.
+- **Index** hides the markers and lists the streets. Choose one to see it on the plan.
+- **Share** downloads the plan and its index as an SVG file, or copies a link. The town that you're
+  working on is kept in the browser, but Undo doesn't outlast a reload.
+
+## The rules that it keeps
+
+Every town is a value of one type, in `site/src/rules/town.stet`, and these are proved of it, whatever
+the design.
+
+| Rule | What's proved | What's only tested |
+|-|-|-|
+| The streets form one network | The roads can't be split into two groups that don't meet. Of the roads that were proposed, exactly those that can be reached from the first are kept. | That no district is left out to achieve this, that roads cross only at junctions, and that only bridges are over water |
+| Every lot fronts a street | Every lot passes a check that one of its sides is 4 m or longer, and has both ends on the same kerb of a road in the network, to within half a metre. It also measures at least 80 m², and 5 m in breadth. | The geometry in that check, and that lots fill their block and stay dry |
+| A block too small or thin for a lot is a park | A block that's under those measures has no lots, and is a park. A block that's proposed for building gets lots exactly when it measures 400 m² and 12 m in breadth or more, and fronts a street. | Finding the blocks and their kerbs, and measuring them. Breadth is area divided by longest span |
+| Each street name is in the index once, with a square that it crosses | Each road's name is there exactly once, in order, and there are no others. An entry's square holds the midpoint of one of that street's roads. | That different streets get different names, and that a square is printed with the right letter and number |
+
+The river is bridged where the detours are longest. Bridges are built one at a time, at places where
+a street comes down to a quay that faces another. It's proved that the next is the one with the
+longest measured way round, where having no way at all is longest, and that none is built for a way
+round of under 200 m. Finding those places and measuring the detours are only tested.
+
+Nothing is proved about tracing the streets, about the drawing, or about the controls, or that growing
+a town never fails. If it does, the page says so. Page tests read the drawn streets, lots, names,
+index, scale and figures back, and `site/src/audit.tests` checks whole towns by slow, plain means.
+
+## What the brief left open
+
+- Some good blocks are parks too: a roundabout's island, a very large block, and a few by chance. So is
+  the rare block whose kerbs can't be worked out.
+- Districts that lie apart are joined by country roads, with a bridge wherever one meets water. The
+  bridges that hold a town together are built even if fewer were wanted.
+- Dead ends are cut back, except for the roads that leave the sheet. A district of under 4,000 m² isn't
+  built, and a circle gets a roundabout only if there's dry room for one.
+- A name is shortened on the plan, or left off, where its street has no room. It's still in the index.
+
+## The code
+
+It's all in `site/src`. `rules/` has the rules and their proofs. `growth/` proposes a town, in the
+stages that `growth/plan.stet` lists, and `drawing/` turns that into ink. `atlas.stet` runs both in a
+worker, and `page/` has the state and the views.
+
+The page uses Stet's look, icons, zoomable, undo, tabs, menus, toasts, tooltips and shortcuts. It
+leaves out data_table and combobox, since the index is a list in two columns, like a printed one, that
+stays in view and has only one order. It leaves out panes, since the side panel has one useful width.

@@ -1,4 +1,4 @@
-// Checks a grown town against the brief, by slow and plain means that share no code with the rules.
+// Checks a grown town against the brief, by slow and plain means.
 import ./design { Design }
 import ./geometry/point { Point, crossing, distance, distance_to_segment }
 import ./geometry/polygon
