@@ -27,9 +27,13 @@ pub fn path_of(tab: BrowserTab, selector: Str) -> Text {
   tab.attribute(css(selector), "d") else panic("it isn't a path")
 }
 
-// The points of each line or shape in a path. A shape ends with its first point again.
 pub fn drawn(tab: BrowserTab, selector: Str) -> List<List<Point>> {
-  path_of(tab, selector).split('M').list()[1..].map(part => {
+  lines_in(path_of(tab, selector))
+}
+
+// The points of each line or shape in a path. A shape ends with its first point again.
+pub fn lines_in(path: Str) -> List<List<Point>> {
+  path.split('M').list()[1..].map(part => {
     line = part.replace("Z", "").split('L').list().map(parse_point)
     if part.ends_with("Z") { line + [line[0]] } else { line }
   })
@@ -38,6 +42,14 @@ pub fn drawn(tab: BrowserTab, selector: Str) -> List<List<Point>> {
 fn parse_point(text: Str) -> Point {
   [some(x), some(y)] = text.split(' ').list().map(it => it.to_float()) else panic("not a point")
   point(x, y)
+}
+
+pub fn download(tab: BrowserTab) -> Text {
+  tab.click("Share")
+  tab.click("Download the plan and index")
+  settle()
+  [file] = tab.downloads() else panic("expected one file")
+  file.text()
 }
 
 pub fn figure(tab: BrowserTab, label: Str) -> Int {

@@ -1,0 +1,33 @@
+import test_tabs { BrowserTab, css }
+import ./driving { download, drawn, figure, open_with, path_of, point_to }
+import ./samples { Sample }
+
+with test_tabs
+
+// Streets, lots, parks and bridges.
+table figures_of(sample: Sample) -> [Int] {
+  :harbour  => [100, 1700, 9, 4]
+  :meander  => [121, 1396, 17, 6]
+  :circuses => [109, 1856, 11, 0]
+  :villages => [99, 708, 20, 2]
+}
+
+test "a place that's all paving is neither counted nor drawn as a park" {
+  sample = each(Sample.harbour, Sample.meander, Sample.circuses, Sample.villages)
+  tab = open_with(sample.design())
+  expect ["Streets", "Lots", "Parks", "Bridges"].map(it => figure(tab, it)) == figures_of(sample)
+  expect drawn(tab, "path.park").size == figure(tab, "Parks")
+  expect download(tab).contains("class=\"park\" d=\"{path_of(tab, "path.park")}\"")
+}
+
+fn said_at(tab: BrowserTab, x: Int, y: Int) -> List<Text> {
+  point_to(tab, x, y)
+  tab.texts(css(".finding b, .finding span"))
+}
+
+test "a scrap with ground between its kerbs is still a park" {
+  expect said_at(open_with(Sample.harbour.design()), 1133, 348)
+    == ["A park", "202 m², too small to build on"]
+  expect said_at(open_with(Sample.villages.design()), 739, 563)
+    == ["A park", "8 m², too small to build on"]
+}
