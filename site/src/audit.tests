@@ -1,10 +1,16 @@
 // Checks a grown town against the brief, by slow and plain means.
 import ./design { Design }
-import ./geometry/point { Point, crossing, distance, distance_to_segment }
+import ./drawing/drawing { draw }
+import ./drawing/ink { Ink, Layer }
+import ./driving { lines_in }
+import ./geometry/point { Point, crossing, distance, distance_to_segment, point }
 import ./geometry/polygon
+import ./growth/faces { faces_of, outline_of }
+import ./growth/kerbs { plot_within }
 import ./growth/plan { Plan, grow }
 import ./growth/rim
 import ./growth/terrain { Terrain }
+import ./inks { strokes_of }
 import ./rules/block { Block }
 import ./rules/road { Road }
 
@@ -13,9 +19,12 @@ pub fn faults(design: Design) -> List<Text> {
   terrain = Terrain(design)
   plan = grow(design, terrain)
   roads = plan.town.network.roads
+  layers = draw(plan, terrain, design.seed).layers
   network_faults(roads, terrain)
     + plan.town.blocks.flat_map(block => block_faults(block, roads, terrain))
     + index_faults(plan)
+    + lost_ground(plan.town.blocks, roads)
+    + hidden_parks(plan.town.blocks, layers)
 }
 
 fn place(at: Point) -> Text { "{at.x.to_fixed(0)},{at.y.to_fixed(0)}" }
@@ -80,6 +89,41 @@ fn opens_onto(front: (Point, Point), road: Road) -> Bool {
   gate = front.0.mix(front.1, 0.5)
   outside = gate - (front.1 - front.0).normalize_or_zero().perpendicular()
   gap_to(road, outside) < road.street.kind.half_width < gap_to(road, gate) + 0.6
+}
+
+// Whatever the roads enclose is a block, unless it's all paved.
+fn lost_ground(blocks: [Block], roads: [Road]) -> List<Text> {
+  faces_of(roads).filter_map(face => {
+    outline = plot_within(face, roads)?.outline() else outline_of(face, roads)
+    if blocks.any(block => block.outline == outline) { return none }
+
+    at = try spread_over(outline).first_where(
+      it => roads.all(road => gap_to(road, it) > road.street.kind.half_width)
+    )
+    "the ground at {place(at)} is in no block"
+  })
+}
+
+fn hidden_parks(blocks: [Block], layers: [Layer]) -> List<Text> {
+  parks = blocks.filter(block => block.use is :park(_))
+  if shapes_in(layers, [:park]).size != parks.size { return ["the parks aren't each drawn once"] }
+
+  streets = strokes_of(layers, :casing)
+  parks
+    .filter(park => spread_over(park.outline).all(at => streets.any(it => it.covers(at))))
+    .map(park => "the park at {place(park.outline[0])} can't be seen")
+}
+
+fn shapes_in(layers: [Layer], inks: [Ink]) -> List<List<Point>> {
+  layers.filter(it => inks.has(it.ink)).flat_map(it => lines_in(it.path))
+}
+
+// Points all over a shape, starting with its centre.
+fn spread_over(outline: [Point]) -> List<Point> {
+  var (low, high) = (outline[0], outline[0])
+  for corner in outline { (low, high) = (low.min(corner), high.max(corner)) }
+  mesh = List.filled_by(400, i => low + (high - low) * point(F64(i % 20), F64(i / 20)) / 19.0)
+  ([polygon.centre(outline)] + mesh).filter(at => polygon.contains(outline, at))
 }
 
 fn index_faults(plan: Plan) -> List<Text> {

@@ -1,6 +1,6 @@
 // Says what's at a point on the plan.
 import ./atlas { Atlas }
-import ./geometry/point { Point, distance_to_segment }
+import ./geometry/point { Point }
 import ./geometry/polygon
 import ./rules/block { Block, Reason }
 import ./rules/road { Road }
@@ -20,12 +20,8 @@ pub fn find(town: Atlas, at: Point) -> Finding? {
 }
 
 fn road_at(roads: [Road], at: Point) -> Road? {
-  nearest = try roads.min_by(road => beyond_kerb(road, at).ordered_bits())
-  if beyond_kerb(nearest, at) <= 0.0 { nearest } else { none }
-}
-
-fn beyond_kerb(road: Road, at: Point) -> F64 {
-  distance_to_segment(at, road.from.point(), road.to.point()) - road.street.kind.half_width
+  nearest = try roads.min_by(road => road.beyond_kerb(at).ordered_bits())
+  if nearest.beyond_kerb(at) <= 0.0 { nearest } else { none }
 }
 
 fn about_street(town: Atlas, name: Str) -> Finding? {

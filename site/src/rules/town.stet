@@ -2,6 +2,7 @@
 import random
 import ../geometry/point { Point }
 import ./block { Block, Reason, develop }
+import ./ground { is_ground }
 import ./index { Entry, index_of, is_index_of }
 import ./network { Network }
 import ./plot { Plot }
@@ -12,6 +13,9 @@ pub type Town {
   pub readonly index: List<Entry>,
 }
   claim every block in @blocks { block.keeps_rules(@network.roads) }
+  claim every block in @blocks {
+    if block.use is :park(_) { any at: Point { is_ground(at, block.outline, @network.roads) } }
+  }
   claim is_index_of(@index, @network.roads)
 
 // What's proposed for a block: lots of about some width, or a park.
