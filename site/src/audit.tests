@@ -97,9 +97,8 @@ fn lost_ground(blocks: [Block], roads: [Road]) -> List<Text> {
     outline = plot_within(face, roads)?.outline() else outline_of(face, roads)
     if blocks.any(block => block.outline == outline) { return none }
 
-    at = try spread_over(outline).first_where(
-      it => roads.all(road => gap_to(road, it) > road.street.kind.half_width)
-    )
+    at = try spread_over(outline)
+      .first_where(it => roads.all(road => gap_to(road, it) > road.street.kind.half_width))
     "the ground at {place(at)} is in no block"
   })
 }
