@@ -51,6 +51,7 @@ index, scale and figures back, and `site/src/audit.tests` checks whole towns by 
 
 - A place that paving covers completely is part of a junction. It isn't a block or a park, so it's
   neither counted nor drawn. A scrap with any ground between its kerbs is a park, however small.
+  One that its kerb line would hide, being under about a metre across, is shown by a green dot.
 
 ## What the brief left open
 

@@ -2,9 +2,10 @@
 import ./design { Design }
 import ./drawing/drawing { draw }
 import ./drawing/ink { Ink, Layer }
-import ./driving { lines_in }
+import ./driving { centres_of_discs, lines_in }
 import ./geometry/point { Point, crossing, distance, distance_to_segment, point }
 import ./geometry/polygon
+import ./geometry/polyline
 import ./growth/faces { faces_of, outline_of }
 import ./growth/kerbs { plot_within }
 import ./growth/plan { Plan, grow }
@@ -108,9 +109,16 @@ fn hidden_parks(blocks: [Block], layers: [Layer]) -> List<Text> {
   if shapes_in(layers, [:park]).size != parks.size { return ["the parks aren't each drawn once"] }
 
   streets = strokes_of(layers, :casing)
+  dots = layers.filter(it => it.ink == :tiny_park).flat_map(it => centres_of_discs(it.path))
   parks
+    .filter(park => not dots.any(at => is_within(at, park.outline)))
     .filter(park => spread_over(park.outline).all(at => streets.any(it => it.covers(at))))
     .map(park => "the park at {place(park.outline[0])} can't be seen")
+}
+
+// Allows for the drawing's tenths of a metre.
+fn is_within(at: Point, outline: [Point]) -> Bool {
+  polygon.contains(outline, at) or distance(at, polyline.nearest(outline + [outline[0]], at)) < 0.1
 }
 
 fn shapes_in(layers: [Layer], inks: [Ink]) -> List<List<Point>> {

@@ -39,6 +39,10 @@ pub fn lines_in(path: Str) -> List<List<Point>> {
   })
 }
 
+pub fn centres_of_discs(path: Str) -> List<Point> {
+  path.split('M').list()[1..].map(part => parse_point(part.cut('m').0))
+}
+
 fn parse_point(text: Str) -> Point {
   [some(x), some(y)] = text.split(' ').list().map(it => it.to_float()) else panic("not a point")
   point(x, y)

@@ -1,5 +1,8 @@
 import test_tabs { BrowserTab, css }
-import ./driving { download, drawn, figure, open_with, path_of, point_to }
+import ./design { Design }
+import ./driving { centres_of_discs, download, drawn, figure, open_with, path_of, point_to }
+import ./geometry/point { distance, point }
+import ./helpers { grid }
 import ./samples { Sample }
 
 with test_tabs
@@ -30,4 +33,18 @@ test "a scrap with ground between its kerbs is still a park" {
     == ["A park", "202 m², too small to build on"]
   expect said_at(open_with(Sample.villages.design()), 739, 563)
     == ["A park", "8 m², too small to build on"]
+}
+
+test "a park that's narrower than its kerb line is a dot, over the streets" {
+  tab = open_with(Design {
+    markers: [grid(22, 0, reach: 239, angle: 3)],
+    block_size: 36,
+    crookedness: 0,
+    seed: 0,
+  })
+
+  [dot] = centres_of_discs(path_of(tab, ".paving ~ .tiny_park")) else panic("expected one dot")
+  expect distance(dot, point(228.0, 52.0)) < 1.0
+  expect tab.count(css(".tiny_park ~ .paving")) == 0
+  expect download(tab).contains(path_of(tab, ".tiny_park"))
 }

@@ -4,12 +4,17 @@ import ../geometry/point { Point, direction, distance, point }
 import ../geometry/polygon
 import ../geometry/polyline
 import ../rules/block { Block }
+import ../rules/ground { find_ground }
 import ../rules/lot { Lot }
+import ../rules/road { Road }
 import ./ink { Ink, Layer }
 
 // In a block whose lots are larger than this on average, houses stand apart.
 const detached_area = 245.0
 const house_inks: List<Ink> = [:house, :pale_house, :dark_house]
+
+// Ground that's this far beyond every kerb shows clear of the kerb line.
+const clear_margin = 0.55
 
 pub fn blocks(all: [Block], seed: u32) -> List<Layer> {
   var rng = random.stream(seed, 6)
@@ -33,6 +38,16 @@ pub fn blocks(all: [Block], seed: u32) -> List<Layer> {
     Layer { ink: :tree, path: trees },
     Layer { ink: :lot, path: lots },
   ] + List.filled_by(houses.size, i => Layer { ink: house_inks[i], path: houses[i] })
+}
+
+// A park that its kerb line would hide gets a dot, to go over the streets.
+pub fn tiny_parks(all: [Block], roads: [Road]) -> Layer {
+  hidden = all.filter(block => {
+    block.use is :park(_) and find_ground(block.outline, roads, margin: clear_margin) is none
+  })
+
+  spots = hidden.map(it => find_ground(it.outline, roads) else panic("every park has ground"))
+  Layer { ink: :tiny_park, path: spots.map(at => ink.disc(at, 0.8)).join("") }
 }
 
 // A house stands at the front of its lot, and leaves the back for a garden.

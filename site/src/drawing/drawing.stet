@@ -21,7 +21,9 @@ const baseline_drop = 0.3
 
 pub fn draw(plan: Plan, terrain: Terrain, seed: u32) -> Drawing {
   country = [landscape.hills(terrain, seed), landscape.woods(terrain, seed)]
-  town = buildings.blocks(plan.town.blocks, seed) + paving.streets(plan.town.network.roads)
+  (blocks, roads) = (plan.town.blocks, plan.town.network.roads)
+  town =
+    buildings.blocks(blocks, seed) + paving.streets(roads) + [buildings.tiny_parks(blocks, roads)]
   Drawing {
     layers: country + landscape.water(terrain) + town + margin.layers(),
     captions: plan.labels.values().map(caption_of),

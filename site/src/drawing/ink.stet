@@ -17,6 +17,7 @@ pub type Ink =
   | casing
   | paving
   | parapet
+  | tiny_park
   | grid_line
   | margin
   | frame
