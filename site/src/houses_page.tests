@@ -1,0 +1,21 @@
+import test_tabs { css }
+import ./design { Design }
+import ./driving { drawn, figure, open_with, point_to, settle }
+import ./geometry/polygon
+
+with test_tabs
+
+// This town has a lot that's 200 m long, and wraps round two other streets.
+const link = "/#town=eyJtYXJrZXJzIjpbeyJwYXR0ZXJuIjoiZ3JpZCIsImF0Ijp7IngiOjM4NywieSI6NDY0fSwicmVhY2giOjIwMCwiYW5nbGUiOjZ9LHsicGF0dGVybiI6ImNpcmNsZSIsImF0Ijp7IngiOjQ3OSwieSI6MjM0fSwicmVhY2giOjE2NCwiYW5nbGUiOjg3fV0sInJpdmVyIjpbeyJ4Ijo0NjIsInkiOjE0OX0seyJ4Ijo0MTAsInkiOjMzN30seyJ4Ijo1MzAsInkiOjUwM30seyJ4Ijo0OTEsInkiOjY4OX0seyJ4Ijo1OTIsInkiOjg1OX1dLCJicmlkZ2VzIjoxLCJibG9ja19zaXplIjo2NCwic2VlZCI6MTkyMjI3NjMzOH0"
+
+test "a very large lot has one ordinary house" {
+  tab = open_with(Design {})
+  tab.visit(link)
+  settle()
+  houses = [".house", ".pale_house", ".dark_house"].flat_map(it => drawn(tab, it))
+  expect (figure(tab, "Streets"), figure(tab, "Lots"), houses.size) == (51, 534, 534)
+  expect houses.map(it => polygon.area(it)).filter(area => area > 500.0) == []
+
+  point_to(tab, 540, 200)
+  expect tab.texts(css(".finding b, .finding span")) == ["A lot on Linnet Lane", "8,731 m²"]
+}
