@@ -13,6 +13,7 @@ import ./growth/rim
 import ./growth/terrain { Terrain }
 import ./inks { strokes_of }
 import ./rules/block { Block }
+import ./rules/lot { Lot }
 import ./rules/road { Road }
 
 // All that's wrong with the town that this design grows.
@@ -26,6 +27,7 @@ pub fn faults(design: Design) -> List<Text> {
     + index_faults(plan)
     + lost_ground(plan.town.blocks, roads)
     + hidden_parks(plan.town.blocks, layers)
+    + house_faults(plan.town.blocks, shapes_in(layers, [:house, :pale_house, :dark_house]))
 }
 
 fn place(at: Point) -> Text { "{at.x.to_fixed(0)},{at.y.to_fixed(0)}" }
@@ -114,6 +116,44 @@ fn hidden_parks(blocks: [Block], layers: [Layer]) -> List<Text> {
     .filter(park => not dots.any(at => is_within(at, park.outline)))
     .filter(park => spread_over(park.outline).all(at => streets.any(it => it.covers(at))))
     .map(park => "the park at {place(park.outline[0])} can't be seen")
+}
+
+fn house_faults(blocks: [Block], houses: [List<Point>]) -> List<Text> {
+  if houses.size != blocks.sum(it => it.lots().size) { return ["there isn't a house for each lot"] }
+
+  var found = List<Text>()
+  hearths = houses.map(house => (inner_point(house), house))
+  for block in blocks {
+    near = hearths.filter(it => polygon.contains(block.outline, it.0))
+    for lot in block.lots() {
+      fault = match near.filter(it => polygon.contains(lot.outline, it.0)) {
+        [(_, house)] => house_fault(house, lot) else continue
+        else => "no house, or several"
+      }
+
+      found.push("the lot at {place(lot.front_side().0)} has {fault}")
+    }
+  }
+
+  found
+}
+
+// The house's first corner is repeated at its end.
+pub fn house_fault(house: [Point], lot: Lot) -> Text? {
+  area = polygon.area(house)
+  if not (0.0 < area <= 500.0) { return "a house of {area.to_fixed(0)} m²" }
+
+  walls = house + polyline.resample(house, 1.0)
+  if not walls.all(at => is_within(at, lot.outline)) { return "a house that strays outside it" }
+
+  (from, to) = lot.front_side()
+  is_at_front = walls.any(at => distance_to_segment(at, from, to) < 3.2)
+  if is_at_front { none } else { "a house that's away from its front" }
+}
+
+fn inner_point(outline: [Point]) -> Point {
+  centre = polygon.centre(outline)
+  if polygon.contains(outline, centre) { centre } else { spread_over(outline).first() else centre }
 }
 
 // Allows for the drawing's tenths of a metre.

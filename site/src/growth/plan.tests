@@ -57,3 +57,6 @@ test "so does a tangle of markers and water" {
 // These once had a country road in the water, a street that curled up, two junctions that were
 // welded across a road, and a road out of town that looped over itself.
 test "tangles that once went wrong" { expect audit.faults(tangle(each(354, 400, 781, 3704))) == [] }
+
+// A strip along the front of one of these lots leaves it, and comes back in.
+test "tangles with crooked lots" { expect audit.faults(tangle(each(33, 45))) == [] }
