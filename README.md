@@ -52,6 +52,9 @@ index, scale and figures back, and `site/src/audit.tests` checks whole towns by 
 - A place that paving covers completely is part of a junction. It isn't a block or a park, so it's
   neither counted nor drawn. A scrap with any ground between its kerbs is a park, however small.
   One that its kerb line would hide, being under about a metre across, is shown by a green dot.
+- Every lot has one house, in one piece, which stands inside the lot and within 5 m of its front. No
+  house covers more than 500 m², and the rest of the lot is garden. Where one would be larger, it's cut
+  back to 20 m wide, at the middle of the front, or wider if the lot is very shallow there.
 
 ## What the brief left open
 

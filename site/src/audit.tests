@@ -139,15 +139,15 @@ fn house_faults(blocks: [Block], houses: [List<Point>]) -> List<Text> {
 }
 
 // The house's first corner is repeated at its end.
-pub fn house_fault(house: [Point], lot: Lot) -> Text? {
+fn house_fault(house: [Point], lot: Lot) -> Text? {
   area = polygon.area(house)
-  if not (0.0 < area <= 500.0) { return "a house of {area.to_fixed(0)} m²" }
+  if not (15.0 <= area <= 500.0) { return "a house of {area.to_fixed(0)} m²" }
 
   walls = house + polyline.resample(house, 1.0)
   if not walls.all(at => is_within(at, lot.outline)) { return "a house that strays outside it" }
 
   (from, to) = lot.front_side()
-  is_at_front = walls.any(at => distance_to_segment(at, from, to) < 3.2)
+  is_at_front = walls.any(at => distance_to_segment(at, from, to) < 5.2)
   if is_at_front { none } else { "a house that's away from its front" }
 }
 
@@ -169,7 +169,8 @@ fn shapes_in(layers: [Layer], inks: [Ink]) -> List<List<Point>> {
 fn spread_over(outline: [Point]) -> List<Point> {
   var (low, high) = (outline[0], outline[0])
   for corner in outline { (low, high) = (low.min(corner), high.max(corner)) }
-  mesh = List.filled_by(400, i => low + (high - low) * point(F64(i % 20), F64(i / 20)) / 19.0)
+  mesh =
+    List.filled_by(400, i => low + (high - low) * (point(F64(i % 20), F64(i / 20)) + 0.5) / 20.0)
   ([polygon.centre(outline)] + mesh).filter(at => polygon.contains(outline, at))
 }
 

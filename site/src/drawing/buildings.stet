@@ -1,12 +1,12 @@
 // Blocks, with their lots and houses, or their trees.
 import random { Rng }
-import ../geometry/point { Point, direction, distance, point }
+import ../geometry/point { Point, distance, point }
 import ../geometry/polygon
 import ../geometry/polyline
 import ../rules/block { Block }
 import ../rules/ground { find_ground }
-import ../rules/lot { Lot }
 import ../rules/road { Road }
+import ./house { house_on }
 import ./ink { Ink, Layer }
 
 // In a block whose lots are larger than this on average, houses stand apart.
@@ -48,28 +48,6 @@ pub fn tiny_parks(all: [Block], roads: [Road]) -> Layer {
 
   spots = hidden.map(it => find_ground(it.outline, roads) else panic("every park has ground"))
   Layer { ink: :tiny_park, path: spots.map(at => ink.disc(at, 0.8)).join("") }
-}
-
-// A house stands at the front of its lot, and leaves the back for a garden.
-pub fn house_on(lot: Lot, is_detached: Bool, edit rng: Rng) -> List<Point> {
-  (from, to) = lot.front_side()
-  inward = direction(from, to).perpendicular()
-  var lot_depth = 0.0
-  for corner in lot.outline { lot_depth = max(lot_depth, (corner - from).dot(inward)) }
-
-  depth = min(8.0 + 5.0 * rng.float(), 0.75 * lot_depth)
-  terraced = polygon.clip(lot.outline, from + inward * depth, -inward)
-  if not is_detached { return terraced }
-
-  var house = polygon.clip(lot.outline, from + inward * (depth + 1.0), -inward)
-  gap = 1.6 + 0.9 * rng.float()
-  for i in 0..lot.outline.size {
-    (start, end) = polygon.side(lot.outline, i)
-    away = direction(start, end).perpendicular()
-    house = polygon.clip(house, start + away * gap, away)
-  }
-
-  if polygon.area(house) > 25.0 { house } else { terraced }
 }
 
 // Trees line a park's edge, and are scattered thinly over the middle.

@@ -33,7 +33,12 @@ pub type Style = reference | scale | town_title | entry_name | entry_square
 pub data Lettering { style: Style, text: Text, at: Point }
 
 // Tenths of a metre are finer than the closest zoom can show.
-fn coordinates(at: Point) -> Text { "{at.x.round_to(1)} {at.y.round_to(1)}" }
+pub fn as_drawn(at: Point) -> Point { Point { x: at.x.round_to(1), y: at.y.round_to(1) } }
+
+fn coordinates(exact: Point) -> Text {
+  at = as_drawn(exact)
+  "{at.x} {at.y}"
+}
 
 pub fn line(points: [Point]) -> Text { "M{points.map(coordinates).join("L")}" }
 

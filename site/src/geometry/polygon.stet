@@ -1,5 +1,6 @@
 // Closed shapes, each a list of corners. Side i runs from corner i to the next.
 import ./point { Point, crossing, distance, point }
+import ./polyline
 
 pub fn side(corners: [Point], i: Int) -> (Point, Point) {
   (corners[i], corners[(i + 1) % corners.size])
@@ -55,6 +56,12 @@ pub fn contains(corners: [Point], target: Point) -> Bool {
   is_inside
 }
 
+pub fn nearest_on_edge(corners: [Point], target: Point) -> Point {
+  require corners.size > 0
+
+  polyline.nearest(corners + [corners[0]], target)
+}
+
 // Whether no side meets any but its two neighbours.
 pub fn is_simple(corners: [Point]) -> Bool {
   for later in 2..corners.size {
@@ -81,4 +88,41 @@ pub fn clip(corners: [Point], origin: Point, inward: Point) -> List<Point> {
   }
 
   kept
+}
+
+// Like `clip`, but where the line cuts a hollow shape into several pieces, they're given apart, and
+// aren't joined along the line.
+pub fn pieces(corners: [Point], origin: Point, inward: Point) -> List<List<Point>> {
+  start = corners.find_where(it => (it - origin).dot(inward) <= 0.0) else return [copy corners]
+
+  // A run is a stretch of the outline, from where it comes over the line to where it goes back.
+  var runs = List<List<Point>>()
+  for step in 0..corners.size {
+    (from, to) = side(corners, (start + step) % corners.size)
+    (from_depth, to_depth) = ((from - origin).dot(inward), (to - origin).dot(inward))
+    if from_depth > 0.0 { runs[runs.size - 1].push(from) }
+    if (from_depth > 0.0) == (to_depth > 0.0) { continue }
+
+    at = from.mix(to, from_depth / (from_depth - to_depth))
+    if from_depth > 0.0 { runs[runs.size - 1].push(at) } else { runs.push([at]) }
+  }
+
+  // In order along the line, each run's end is joined to the start that's next to it.
+  along = inward.perpendicular()
+  numbers = List.filled_by(runs.size, i => i)
+  by_start = numbers.sorted_by(i => runs[i][0].dot(along).ordered_bits())
+  by_end = numbers.sorted_by(i => runs[i][runs[i].size - 1].dot(along).ordered_bits())
+  var next_run = Map.of(numbers, i => (by_end[i], by_start[i]))
+  var found = List<List<Point>>()
+  for first in numbers {
+    var piece = List<Point>(), run = first
+    while next_run.swap_remove(run) is some(next) {
+      piece.extend(runs[run])
+      run = next
+    }
+
+    if not piece.is_empty() { found.push(piece) }
+  }
+
+  found
 }

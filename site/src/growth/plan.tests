@@ -1,7 +1,7 @@
 import random { Rng }
 import ../design { Marker, Place }
 import ../audit
-import ../helpers { circle, grid }
+import ../helpers { circle, grid, places }
 
 fn grown(design: Design) -> Town { grow(design, Terrain(design)).town }
 
@@ -58,5 +58,12 @@ test "so does a tangle of markers and water" {
 // welded across a road, and a road out of town that looped over itself.
 test "tangles that once went wrong" { expect audit.faults(tangle(each(354, 400, 781, 3704))) == [] }
 
-// A strip along the front of one of these lots leaves it, and comes back in.
-test "tangles with crooked lots" { expect audit.faults(tangle(each(33, 45))) == [] }
+// In the first two, a strip along a lot's front leaves the lot and comes back in. In the others, a
+// large lot's front is on a tail that's a few centimetres deep.
+test "tangles with crooked lots" { expect audit.faults(tangle(each(33, 45, 226, 262))) == [] }
+
+test "a town where a house was once pinched in two" {
+  markers = [grid(0, 0, reach: 80, angle: 290), circle(76, 7, reach: 311)]
+  shore = places([(1, 0), (0, 0)])
+  expect audit.faults(Design { markers, shore, block_size: 70, crookedness: 0, seed: 0 }) == []
+}

@@ -1,7 +1,6 @@
 // The rule that a park has some ground that isn't paved.
 import ../geometry/point { Point, distance, point }
 import ../geometry/polygon
-import ../geometry/polyline
 import ./road { Road }
 
 // Roads are placed to the centimetre, so a search needn't go much finer than that.
@@ -18,7 +17,8 @@ pub fn is_ground(at: Point, outline: [Point], roads: [Road], margin: F64 = 0.0) 
 pub fn find_ground(outline: [Point], roads: [Road], margin: F64 = 0.0) -> Point? {
   claim if result is some(at) { is_ground(at, outline, roads, margin) }
 
-  edge = outline + [try outline.first()]
+  if outline.is_empty() { return none }
+
   centre = polygon.centre(outline)
   if is_ground(centre, outline, roads, margin) { return centre }
 
@@ -28,9 +28,8 @@ pub fn find_ground(outline: [Point], roads: [Road], margin: F64 = 0.0) -> Point?
   near = roads.filter(road => road.beyond_kerb(centre) < radius + margin)
   while radius > finest_radius {
     squares.retain(at => {
-      is_paved = near.any(road => road.beyond_kerb(at) + radius <= margin)
-      not is_paved
-        and (polygon.contains(outline, at) or distance(at, polyline.nearest(edge, at)) < radius)
+      if near.any(road => road.beyond_kerb(at) + radius <= margin) { return false }
+      polygon.contains(outline, at) or distance(at, polygon.nearest_on_edge(outline, at)) < radius
     })
 
     radius /= 2.0
