@@ -3,15 +3,16 @@ import ./design { Design }
 import ./drawing/drawing { draw }
 import ./drawing/ink { Ink, Layer }
 import ./driving { centres_of_discs, lines_in }
-import ./geometry/point { Point, crossing, distance, distance_to_segment, point }
+import ./geometry/point { Point, crossing, direction, distance, distance_to_segment, point }
 import ./geometry/polygon
 import ./geometry/polyline
 import ./growth/faces { faces_of, outline_of }
 import ./growth/kerbs { plot_within }
+import ./growth/labels { routes_of }
 import ./growth/plan { Plan, grow }
 import ./growth/rim
 import ./growth/terrain { Terrain }
-import ./inks { strokes_of }
+import ./inks { is_kerb_broken, mesh_round, strokes_near, strokes_of }
 import ./rules/block { Block }
 import ./rules/lot { Lot }
 import ./rules/road { Road }
@@ -28,6 +29,7 @@ pub fn faults(design: Design) -> List<Text> {
     + lost_ground(plan.town.blocks, roads)
     + hidden_parks(plan.town.blocks, layers)
     + house_faults(plan.town.blocks, shapes_in(layers, [:house, :pale_house, :dark_house]))
+    + avenue_end_faults(roads, layers)
 }
 
 fn place(at: Point) -> Text { "{at.x.to_fixed(0)},{at.y.to_fixed(0)}" }
@@ -149,6 +151,39 @@ fn house_fault(house: [Point], lot: Lot) -> Text? {
   (from, to) = lot.front_side()
   is_at_front = walls.any(at => distance_to_segment(at, from, to) < 5.2)
   if is_at_front { none } else { "a house that's away from its front" }
+}
+
+// Other streets have round ends, so their paving and kerbs go round any corner.
+pub fn avenue_end_faults(roads: [Road], layers: [Layer]) -> List<Text> {
+  (pavings, casings) = (strokes_of(layers, :paving), strokes_of(layers, :casing))
+  var found = List<Text>()
+  for avenue in routes_of(roads).filter(it => it.street.kind == :avenue) {
+    for line in [avenue.points, avenue.points.reversed()] {
+      end = line[0]
+      meeting = roads.filter(road => gap_to(road, end) < 0.001)
+      others = roads.filter(road => road.street != avenue.street and gap_to(road, end) < 20.0)
+      near = strokes_near(pavings, end)
+      if is_kerb_broken(near, casings, end) { found.push("the kerb is broken at {place(end)}") }
+
+      on_avenue = end + direction(end, line[1]) * 0.5
+      for at in mesh_round(end) {
+        is_paved = near.any(it => it.covers(at))
+        if not is_paved and meeting.all(it => distance(at, end) < it.street.kind.half_width - 0.5) {
+          found.push("there's a hole in the paving at {place(end)}")
+          break
+        }
+
+        if is_paved
+            and others.all(road => gap_to(road, at) > road.street.kind.half_width)
+            and meeting.any(it => crossing(on_avenue, at, it.ends().0, it.ends().1) is not none and it.street != avenue.street) {
+          found.push("the avenue pokes out at {place(end)}")
+          break
+        }
+      }
+    }
+  }
+
+  found
 }
 
 fn inner_point(outline: [Point]) -> Point {
