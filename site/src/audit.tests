@@ -12,7 +12,7 @@ import ./growth/labels { routes_of }
 import ./growth/plan { Plan, grow }
 import ./growth/rim
 import ./growth/terrain { Terrain }
-import ./inks { is_kerb_broken, mesh_round, strokes_near, strokes_of }
+import ./inks { Stroke, is_kerb_broken, mesh_round, strokes_near, strokes_of }
 import ./rules/block { Block }
 import ./rules/lot { Lot }
 import ./rules/road { Road }
@@ -116,7 +116,11 @@ fn hidden_parks(blocks: [Block], layers: [Layer]) -> List<Text> {
   dots = layers.filter(it => it.ink == :tiny_park).flat_map(it => centres_of_discs(it.path))
   parks
     .filter(park => not dots.any(at => is_within(at, park.outline)))
-    .filter(park => spread_over(park.outline).all(at => streets.any(it => it.covers(at))))
+    .filter(park => {
+      [20, 100].all(steps => {
+        spread_over(park.outline, steps: steps).all(at => streets.any(it => it.covers(at)))
+      })
+    })
     .map(park => "the park at {place(park.outline[0])} can't be seen")
 }
 
@@ -124,7 +128,7 @@ fn house_faults(blocks: [Block], houses: [List<Point>]) -> List<Text> {
   if houses.size != blocks.sum(it => it.lots().size) { return ["there isn't a house for each lot"] }
 
   var found = List<Text>()
-  hearths = houses.map(house => (inner_point(house), house))
+  hearths = houses.map(house => (hearth_of(house), house))
   for block in blocks {
     near = hearths.filter(it => polygon.contains(block.outline, it.0))
     for lot in block.lots() {
@@ -138,6 +142,17 @@ fn house_faults(blocks: [Block], houses: [List<Point>]) -> List<Text> {
   }
 
   found
+}
+
+// A point well inside the house, since its walls may be rounded into the next lot.
+fn hearth_of(house: [Point]) -> Point {
+  centre = polygon.centre(house)
+  if polygon.contains(house, centre) and distance(centre, polyline.nearest(house, centre)) > 0.2 {
+    return centre
+  }
+
+  spread_over(house).max_by(at => distance(at, polyline.nearest(house, at)).ordered_bits())
+    else centre
 }
 
 // The house's first corner is repeated at its end.
@@ -156,39 +171,51 @@ fn house_fault(house: [Point], lot: Lot) -> Text? {
 // Other streets have round ends, so their paving and kerbs go round any corner.
 pub fn avenue_end_faults(roads: [Road], layers: [Layer]) -> List<Text> {
   (pavings, casings) = (strokes_of(layers, :paving), strokes_of(layers, :casing))
-  var found = List<Text>()
-  for avenue in routes_of(roads).filter(it => it.street.kind == :avenue) {
-    for line in [avenue.points, avenue.points.reversed()] {
-      end = line[0]
-      meeting = roads.filter(road => gap_to(road, end) < 0.001)
-      others = roads.filter(road => road.street != avenue.street and gap_to(road, end) < 20.0)
-      near = strokes_near(pavings, end)
-      if is_kerb_broken(near, casings, end) { found.push("the kerb is broken at {place(end)}") }
+  routes_of(roads)
+    .filter(it => it.street.kind == :avenue and it.points.first() != it.points.last())
+    .flat_map(it => [it.points, it.points.reversed()])
+    .filter_map(line => {
+      fault = try start_fault(line, roads, strokes_near(pavings, line[0]), casings)
+      "{fault} at {place(line[0])}"
+    })
+}
 
-      on_avenue = end + direction(end, line[1]) * 0.5
-      for at in mesh_round(end) {
-        is_paved = near.any(it => it.covers(at))
-        if not is_paved and meeting.all(it => distance(at, end) < it.street.kind.half_width - 0.5) {
-          found.push("there's a hole in the paving at {place(end)}")
-          break
-        }
+fn start_fault(avenue: [Point], roads: [Road], pavings: [Stroke], casings: [Stroke]) -> Text? {
+  start = avenue[0]
+  if is_kerb_broken(pavings, casings, start) { return "the kerb is broken" }
 
-        if is_paved
-            and others.all(road => gap_to(road, at) > road.street.kind.half_width)
-            and meeting.any(it => crossing(on_avenue, at, it.ends().0, it.ends().1) is not none and it.street != avenue.street) {
-          found.push("the avenue pokes out at {place(end)}")
-          break
-        }
+  last_stretch = avenue[..min(avenue.size, 4)]
+  others = roads.filter(road => {
+    (from, to) = road.ends()
+    gap_to(road, start) < 20.0 and not (last_stretch.has(from) and last_stretch.has(to))
+  })
+
+  met = others.filter(road => road.from.point() == start or road.to.point() == start)
+  on_avenue = start + direction(start, avenue[1]) * 0.5
+
+  // A junction is paved as far out as the narrowest street in it.
+  var paved_radius = 6.0
+  for road in others.filter(it => gap_to(it, start) < 6.0) {
+    paved_radius = min(paved_radius, road.street.kind.half_width - 0.5)
+  }
+
+  for at in mesh_round(start) {
+    if pavings.any(it => it.covers(at)) {
+      is_across = met.any(road => {
+        (from, to) = road.ends()
+        crossing(on_avenue, at, from, to) is not none
+          and direction(from, to).cross(at - from).abs() > road.street.kind.half_width
+      })
+
+      if is_across and others.all(road => gap_to(road, at) > road.street.kind.half_width) {
+        return "the avenue pokes out"
       }
+    } else if distance(at, start) < paved_radius {
+      return "there's a hole in the paving"
     }
   }
 
-  found
-}
-
-fn inner_point(outline: [Point]) -> Point {
-  centre = polygon.centre(outline)
-  if polygon.contains(outline, centre) { centre } else { spread_over(outline).first() else centre }
+  none
 }
 
 // Allows for the drawing's tenths of a metre.
@@ -201,11 +228,12 @@ fn shapes_in(layers: [Layer], inks: [Ink]) -> List<List<Point>> {
 }
 
 // Points all over a shape, starting with its centre.
-fn spread_over(outline: [Point]) -> List<Point> {
+fn spread_over(outline: [Point], steps: Size = 20) -> List<Point> {
   var (low, high) = (outline[0], outline[0])
   for corner in outline { (low, high) = (low.min(corner), high.max(corner)) }
+  cell = (high - low) / F64(steps)
   mesh =
-    List.filled_by(400, i => low + (high - low) * (point(F64(i % 20), F64(i / 20)) + 0.5) / 20.0)
+    List.filled_by(steps * steps, i => low + cell * (point(F64(i % steps), F64(i / steps)) + 0.5))
   ([polygon.centre(outline)] + mesh).filter(at => polygon.contains(outline, at))
 }
 

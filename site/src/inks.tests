@@ -4,7 +4,10 @@ import ./driving { lines_in }
 import ./geometry/point { Point, distance_to_segment, point }
 
 // A straight piece of a line, which is inked for `radius` on each side.
-pub data Stroke { from: Point, to: Point, radius: F64, has_square_ends: Bool }
+pub data Stroke { from: Point, to: Point, radius: F64, shape: Shape }
+
+// A bend has no length, and fills the gap between two square-ended pieces.
+pub type Shape = round_ended | square_ended | bend(before: Point, after: Point)
 
 // As paper.css has it, every bend is round, and so is every end but an avenue's.
 pub fn strokes_of(layers: [Layer], ink: Ink) -> List<Stroke> {
@@ -15,9 +18,10 @@ pub fn strokes_of(layers: [Layer], ink: Ink) -> List<Stroke> {
       is_square = layer.street == :avenue and line.first() != line.last()
       for i in 1..line.size {
         from = line[i - 1]
-        strokes.push(Stroke { from, to: line[i], radius, has_square_ends: is_square })
+        shape: Shape = if is_square { :square_ended } else { :round_ended }
+        strokes.push(Stroke { from, to: line[i], radius, shape })
         if is_square and i > 1 {
-          strokes.push(Stroke { from, to: from, radius, has_square_ends: false })
+          strokes.push(Stroke { from, to: from, radius, shape: :bend(line[i - 2], line[i]) })
         }
       }
     }
@@ -27,9 +31,16 @@ pub fn strokes_of(layers: [Layer], ink: Ink) -> List<Stroke> {
 }
 
 pub fn Stroke.covers(self, at: Point) -> Bool {
-  is_past_end = (at - @from).dot(@to - @from) < 0.0 or (at - @to).dot(@from - @to) < 0.0
-  distance_to_segment(at, @from, @to) <= @radius and not (@has_square_ends and is_past_end)
+  if distance_to_segment(at, @from, @to) > @radius { return false }
+
+  match @shape {
+    :round_ended => true
+    :square_ended => not is_past(at, @from, @to) and not is_past(at, @to, @from)
+    :bend(before, after) => is_past(at, before, @from) and is_past(at, after, @from)
+  }
 }
+
+fn is_past(at: Point, from: Point, to: Point) -> Bool { (at - to).dot(to - from) > 0.0 }
 
 pub fn strokes_near(strokes: [Stroke], at: Point) -> List<Stroke> {
   strokes.filter(it => distance_to_segment(at, it.from, it.to) < it.radius + 12.0)
