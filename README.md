@@ -55,6 +55,8 @@ index, scale and figures back, and `site/src/audit.tests` checks whole towns by 
 - Every lot has one house, in one piece, which stands inside the lot and within 5 m of its front. No
   house covers more than 500 m², and the rest of the lot is garden. Where one would be larger, it's cut
   back to 20 m wide, at the middle of the front, or wider if the lot is very shallow there.
+- A street is paved, and edged by its kerb line, all the way round a corner. An avenue that ends against
+  a narrower street doesn't show beyond it, even at a slant.
 
 ## What the brief left open
 

@@ -6,3 +6,7 @@ test "each sample grows a faultless town" {
 }
 
 test "so does each surprise" { expect faults(surprise(u32(each(0..12)))) == [] }
+
+test "so does one where an avenue's last metre runs along a quay" {
+  expect faults(surprise(2673)) == []
+}

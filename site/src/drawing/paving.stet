@@ -3,6 +3,7 @@ import ../geometry/point { Point, direction }
 import ../growth/labels { routes_of }
 import ../growth/weave { Route }
 import ../rules/road { Kind, Road }
+import ./corners { with_corners }
 import ./ink { Layer }
 
 // From the bottom up. The rim goes over the avenues, to hide their ends.
@@ -12,7 +13,7 @@ const order: List<Kind> = [
 
 // Every street's edge is drawn before any paving, which then opens up the junctions.
 pub fn streets(roads: [Road]) -> List<Layer> {
-  routes = routes_of(roads)
+  routes = with_corners(routes_of(roads), roads)
   var casings = List<Layer>(), pavings = List<Layer>()
   for kind in order {
     path = path_of(routes.filter(route => route.street.kind == kind))

@@ -23,7 +23,8 @@
 .paving[data-street="roundabout"],
 .paving[data-street="country_road"] { stroke: #fbe9b4; }
 
-/* An avenue may end at a narrower street, so its ends are square where the rest are round. */
+/* An avenue may end at a narrower street, so its ends are square where the rest are round.
+   drawing/corners.stet finishes off those that would show. */
 path[data-street="avenue"] { stroke-linecap: butt; }
 
 .margin { fill: #faf5e8; fill-rule: evenodd; }
