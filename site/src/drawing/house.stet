@@ -2,9 +2,10 @@
 import random { Rng }
 import ../geometry/point { Point, direction, distance, distance_to_segment }
 import ../geometry/polygon
-import ../rules/lot { Lot }
+import ../rules/lot { Lot, least_area }
 import ./ink
 
+const smallest_area = 25.0
 const largest_area = 500.0
 const furthest_setback = 5.0
 
@@ -26,8 +27,7 @@ pub fn house_on(lot: Lot, is_detached: Bool, edit rng: Rng) -> List<Point> {
     house = polygon.clip(house, start + away * gap, away)
   }
 
-  will_do = polygon.area(house) > 25.0
-    and not is_too_large(house)
+  will_do = is_fair_size(house)
     and distance_to_segment(polygon.nearest_on_edge(house, gate), from, to) <= furthest_setback
   if will_do { house } else { terraced(lot, gate, inward, depth) }
 }
@@ -41,27 +41,29 @@ fn terraced(lot: Lot, gate: Point, inward: Point, depth: F64) -> List<Point> {
     house = cut_back(house, gate, inward, 0.85 * depth)
   }
 
-  if is_too_large(house) { cut_to_size(house, gate, inward) } else { house }
+  if is_fair_size(house) { house } else { built_round(gate, lot, inward, depth) }
 }
 
-// Keeps what's within 10 m of the gate to each side and toward the street. Since no house is over
-// 13 m deep, that's at most 460 m². If it's cramped, a little more is kept, and so on.
-fn cut_to_size(house: [Point], gate: Point, inward: Point) -> List<Point> {
-  var kept = List<Point>(), reach = 10.0
-  while polygon.area(kept) < 100.0 {
-    var part: List<Point> = house
+// Takes the ground within 10 m of the gate, to each side and toward the street. Since `depth` is at
+// most 13 m, that's at most 460 m². While it's cramped, it's enlarged by a metre all round.
+fn built_round(gate: Point, lot: Lot, inward: Point, depth: F64) -> List<Point> {
+  var house = List<Point>(), extra = 0.0
+  while polygon.area(house) < 0.75 * least_area {
+    var larger = cut_back(lot.outline, gate, inward, depth + extra)
     for way in [inward.perpendicular(), -inward.perpendicular(), -inward] {
-      part = cut_back(part, gate, way, reach)
+      larger = cut_back(larger, gate, way, 10.0 + extra)
     }
 
-    if is_too_large(part) { break }
-    (kept, reach) = (part, reach + 1.0)
+    if area_drawn(larger) > largest_area { break }
+    (house, extra) = (larger, extra + 1.0)
   }
 
-  kept
+  house
 }
 
-fn is_too_large(house: [Point]) -> Bool { polygon.area(house.map(ink.as_drawn)) > largest_area }
+fn is_fair_size(house: [Point]) -> Bool { smallest_area < area_drawn(house) <= largest_area }
+
+fn area_drawn(house: [Point]) -> F64 { polygon.area(house.map(ink.as_drawn)) }
 
 // Cuts the shape off at `reach` from the gate, going this way, and keeps the piece with the gate.
 fn cut_back(outline: [Point], gate: Point, way: Point, reach: F64) -> List<Point> {

@@ -59,8 +59,10 @@ test "so does a tangle of markers and water" {
 test "tangles that once went wrong" { expect audit.faults(tangle(each(354, 400, 781, 3704))) == [] }
 
 // In the first two, a strip along a lot's front leaves the lot and comes back in. In the others, a
-// large lot's front is on a tail that's a few centimetres deep.
-test "tangles with crooked lots" { expect audit.faults(tangle(each(33, 45, 226, 262))) == [] }
+// lot's front is on a tail that's a few centimetres deep.
+test "tangles with crooked lots" {
+  expect audit.faults(tangle(each(33, 45, 226, 262, 873, 1607))) == []
+}
 
 test "a town where a house was once pinched in two" {
   markers = [grid(0, 0, reach: 80, angle: 290), circle(76, 7, reach: 311)]
