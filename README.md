@@ -45,7 +45,8 @@ round of under 200 m. Finding those places and measuring the detours are only te
 
 Nothing is proved about tracing the streets, about the drawing, or about the controls, or that growing
 a town never fails. If it does, the page says so. Page tests read the drawn streets, lots, names,
-index, scale and figures back, and `site/src/audit.tests` checks whole towns by slow, plain means.
+index, scale and figures back, and `site/src/audit.tests` checks whole towns by slow, plain means. The
+rules below for houses and corners are only tested, by that audit's reading of the drawing.
 
 ## Parks, houses and corners
 

@@ -65,10 +65,11 @@ fn finish_start(edit avenue: Route, arms: [Arm], edit spurs: List<Route>) {
   start = whole[0]
   flanks = [1.0, -1.0].filter_map(hand => flank_of(whole, hand, arms))
 
-  // Where it turns into another avenue, its line goes on round the corner.
+  // Where it turns into another avenue, its line goes on a little way round the corner.
   for flank in flanks {
     if flank.next.road.street.kind == :avenue and flank.angle >= full_turn / 2.0 {
-      avenue.points.insert(0, flank.next.far_end)
+      onward = direction(start, flank.next.far_end) * min(2.0, flank.next.road.length())
+      avenue.points.insert(0, start + onward)
       return
     }
   }

@@ -70,5 +70,7 @@ test "a town where a house was once pinched in two" {
   expect audit.faults(Design { markers, shore, block_size: 70, crookedness: 0, seed: 0 }) == []
 }
 
-// In these, an avenue or the street that it ends against turns off within two metres of its end.
-test "tangles with cramped corners" { expect audit.faults(tangle(each(622, 698, 2516))) == [] }
+// In these, an avenue or the street that it ends against turns off just beside its end.
+test "tangles with cramped corners" {
+  expect audit.faults(tangle(each(622, 698, 2516, 5180))) == []
+}
