@@ -35,7 +35,7 @@ the design.
 | The streets form one network | The roads can't be split into two groups that don't meet. Of the roads that were proposed, exactly those that can be reached from the first are kept. | That no district is left out to achieve this, that roads cross only at junctions, and that only bridges are over water |
 | Every lot fronts a street | Every lot passes a check that one of its sides is 4 m or longer, and has both ends on the same kerb of a road in the network, to within half a metre. It also measures at least 80 m², and 5 m in breadth. | The geometry in that check, and that lots fill their block and stay dry |
 | A block too small or thin for a lot is a park | A block that's under those measures has no lots, and is a park. A block that's proposed for building gets lots exactly when it measures 400 m² and 12 m in breadth or more, and fronts a street. | Finding the blocks and their kerbs, and measuring them. Breadth is area divided by longest span |
-| Every park has ground | Each park holds a point that's beyond the kerbs of every road. There are at least as many blocks as places where the search finds such a point. | That the search misses none, and that the ground can be seen on the plan |
+| Every park has ground | Each park has a point that passes a check that it's inside the park and beyond the kerbs of every road. There are at least as many blocks as places where the search finds such a point. | The geometry in that check, that the search misses no ground, and that the ground can be seen on the plan |
 | Each street name is in the index once, with a square that it crosses | Each road's name is there exactly once, in order, and there are no others. An entry's square holds the midpoint of one of that street's roads. | That different streets get different names, and that a square is printed with the right letter and number |
 
 The river is bridged where the detours are longest. Bridges are built one at a time, at places where

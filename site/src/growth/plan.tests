@@ -64,6 +64,11 @@ test "tangles with crooked lots" {
   expect audit.faults(tangle(each(33, 45, 226, 262, 873, 1607))) == []
 }
 
+test "a town where a house once strayed outside its lot" {
+  (markers, shore) = ([circle(0, 0, reach: 393)], places([(0, 0), (1, 2)]))
+  expect audit.faults(Design { markers, shore, block_size: 66, crookedness: 1, seed: 0 }) == []
+}
+
 test "a town where a house was once pinched in two" {
   markers = [grid(0, 0, reach: 80, angle: 290), circle(76, 7, reach: 311)]
   shore = places([(1, 0), (0, 0)])
