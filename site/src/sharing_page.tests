@@ -1,7 +1,10 @@
+import codec
 import test_tabs { css, open_tab }
 import ./design { Design }
+import ./drawing/ink
 import ./driving { open_with, path_of, saved, settle }
 import ./helpers { circle, grid }
+import ./saved_towns { print_of, saved_town }
 
 with test_tabs
 
@@ -46,6 +49,20 @@ test "a link opens the very same town for someone else, who can get their own ba
   expect saved(friend) == village and friend.address() == "/"
   friend.click("Undo")
   expect saved(friend) == own
+}
+
+// The page grows its towns as Wasm, which the other tests of saved towns don't run.
+test "a link from the first release gives the same index and lots on the page" {
+  town = saved_town(each(1, 12))
+  tab = open_tab("/#town={codec.base64_url(town.json)}")
+  settle()
+  tab.click("Index")
+  (names, squares) = (tab.texts(css(".index .name")), tab.texts(css(".index .square")))
+  entries = List.filled_by(names.size, i => "{names[i]} {squares[i]}")
+  expect town.prints.contains("index {print_of(entries)},")
+
+  lots = town.plan().town.blocks.flat_map(block => block.lots().map(lot => copy lot.outline))
+  expect path_of(tab, "path.lot") == ink.shapes(lots)
 }
 
 test "a damaged link changes nothing, and says so" {
