@@ -53,6 +53,8 @@ rules below for houses and corners are only tested, by that audit's reading of t
 - A place that paving covers completely is part of a junction. It isn't a block or a park, so it's
   neither counted nor drawn. A scrap with any ground between its kerbs is a park, however small.
   One that its kerb line would hide, being under about a metre across, is shown by a green dot.
+- A park's outline follows its kerbs, and its area is measured within them. Ground that roads pinch
+  into pieces is a park for each piece. An outline may stand up to 3 m back from the outside of a bend.
 - Every lot has one house, in one piece, which stands inside the lot and within 5 m of its front. No
   house covers more than 500 m², and the rest of the lot is garden. Where one would be larger, it's cut
   back to 20 m wide, at the middle of the front, or wider if the lot is very shallow there.
@@ -62,7 +64,7 @@ rules below for houses and corners are only tested, by that audit's reading of t
 ## What the brief left open
 
 - Some good blocks are parks too: a roundabout's island, a very large block, and a few by chance. So is
-  the rare block whose kerbs can't be worked out.
+  the rare block whose kerbs are too tangled to set lots along.
 - Districts that lie apart are joined by country roads, with a bridge wherever one meets water. The
   bridges that hold a town together are built even if fewer were wanted.
 - Dead ends are cut back, except for the roads that leave the sheet. A district of under 4,000 m² isn't

@@ -12,7 +12,9 @@ import ./growth/labels { routes_of }
 import ./growth/plan { Plan, grow }
 import ./growth/rim
 import ./growth/terrain { Terrain }
+import ./helpers { gap_to, place }
 import ./inks { Stroke, is_kerb_broken, mesh_round, strokes_near, strokes_of }
+import ./kerb_audit { kerb_faults }
 import ./rules/block { Block }
 import ./rules/lot { Lot }
 import ./rules/road { Road }
@@ -25,14 +27,13 @@ pub fn faults(design: Design) -> List<Text> {
   layers = draw(plan, terrain, design.seed).layers
   network_faults(roads, terrain)
     + plan.town.blocks.flat_map(block => block_faults(block, roads, terrain))
+    + plan.town.blocks.flat_map(block => kerb_faults(block, roads))
     + index_faults(plan)
     + lost_ground(plan.town.blocks, roads)
     + hidden_parks(plan.town.blocks, layers)
     + house_faults(plan.town.blocks, shapes_in(layers, [:house, :pale_house, :dark_house]))
     + avenue_end_faults(roads, layers)
 }
-
-fn place(at: Point) -> Text { "{at.x.to_fixed(0)},{at.y.to_fixed(0)}" }
 
 fn network_faults(roads: [Road], terrain: Terrain) -> List<Text> {
   var found = List<Text>()
@@ -85,10 +86,6 @@ fn block_faults(block: Block, roads: [Road], terrain: Terrain) -> List<Text> {
   found
 }
 
-fn gap_to(road: Road, at: Point) -> F64 {
-  distance_to_segment(at, road.from.point(), road.to.point())
-}
-
 // One step out of the front gate is on the road, and the gate itself isn't in the middle of it.
 fn opens_onto(front: (Point, Point), road: Road) -> Bool {
   gate = front.0.mix(front.1, 0.5)
@@ -99,11 +96,14 @@ fn opens_onto(front: (Point, Point), road: Road) -> Bool {
 // Whatever the roads enclose is a block, unless it's all paved.
 fn lost_ground(blocks: [Block], roads: [Road]) -> List<Text> {
   faces_of(roads).filter_map(face => {
-    outline = plot_within(face, roads)?.outline() else outline_of(face, roads)
-    if blocks.any(block => block.outline == outline) { return none }
+    plot = plot_within(face, roads)?.outline()
+    if blocks.any(block => block.outline == plot) { return none }
 
-    at = try spread_over(outline)
-      .first_where(it => roads.all(road => gap_to(road, it) > road.street.kind.half_width))
+    at = try spread_over(outline_of(face, roads)).first_where(it => {
+      roads.all(road => gap_to(road, it) > road.street.kind.half_width)
+        and not blocks.any(block => polygon.contains(block.outline, it))
+    })
+
     "the ground at {place(at)} is in no block"
   })
 }

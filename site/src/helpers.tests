@@ -1,6 +1,6 @@
-// Ways to write roads, shapes and markers briefly, in whole metres.
+// Ways to write roads, shapes and markers briefly, in whole metres, and to measure them.
 import ./design { Degrees, Marker, Place, Reach }
-import ./geometry/point { Point, point }
+import ./geometry/point { Point, distance_to_segment, point }
 import ./rules/road { Kind, Road, Street }
 import ./rules/sheet { Spot }
 
@@ -15,6 +15,14 @@ pub fn street(name: Str, stops: [(Int, Int)], kind: Kind = :side_street) -> List
 }
 
 pub fn places(pairs: [(Int, Int)]) -> List<Place> { points(pairs).map(Place.near) }
+
+// For a message.
+pub fn place(at: Point) -> Text { "{at.x.to_fixed(0)},{at.y.to_fixed(0)}" }
+
+// From the middle of the road.
+pub fn gap_to(road: Road, at: Point) -> F64 {
+  distance_to_segment(at, road.from.point(), road.to.point())
+}
 
 pub fn grid(x: Int, y: Int, reach: Reach = 200, angle: Degrees = 0) -> Marker {
   Marker { pattern: :grid, at: Place { x, y }, reach, angle }

@@ -35,6 +35,11 @@ test "a scrap with ground between its kerbs is still a park" {
     == ["A park", "8 m², too small to build on"]
 }
 
+test "a park whose kerbs are awkward is measured within them too" {
+  expect said_at(open_with(Sample.circuses.design()), 277, 347)
+    == ["A park", "1,295 m², too awkward to build on"]
+}
+
 test "a park that's narrower than its kerb line is a dot, over the streets" {
   tab = open_with(Design {
     markers: [grid(22, 0, reach: 239, angle: 3)],

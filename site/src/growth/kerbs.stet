@@ -1,5 +1,6 @@
 // Steps back from the middle of the roads round a face, to the ground within their kerbs.
-import ../geometry/point { Point, direction, distance, distance_to_segment }
+import ../geometry/loops
+import ../geometry/point { Point, direction, distance, distance_to_segment, heading }
 import ../geometry/polygon
 import ../rules/plot { Corner, Plot }
 import ../rules/road { Road }
@@ -25,6 +26,35 @@ pub fn plot_within(face: [Leg], roads: [Road]) -> Plot? {
   }
 
   none
+}
+
+// The outline of each piece of ground within a face's kerbs, however they pinch it. This is slower
+// than `plot_within`, and doesn't say which road a side is on.
+pub fn ground_within(face: [Leg], roads: [Road]) -> List<List<Point>> {
+  var line = List<Point>()
+  for i, leg in face {
+    (before, after) = (kerb_of(leg, roads), kerb_of(face[(i + 1) % face.size], roads))
+    line.extend([before.from, before.to])
+    line.extend(way_between(before, leg.end(roads).point(), after))
+  }
+
+  loops.clockwise_pieces(line)
+}
+
+// The radians between the points of a kerb that curves round the outside of a bend.
+const arc_step = 0.25
+
+// Inside a bend, going back by the junction makes a loop that runs the wrong way, and so is cut
+// off. Outside one, the kerb curves round at the narrower road's width.
+fn way_between(before: Kerb, junction: Point, after: Kerb) -> List<Point> {
+  turn = before.along().cross(after.along())
+  if turn > 1e-5 { return [junction] }
+
+  angle = turn.abs().atan2(before.along().dot(after.along()))
+  radius = min(distance(junction, before.to), distance(junction, after.from))
+  spoke = direction(junction, before.to) * radius
+  steps = (angle / arc_step).ceil().to_int_clamped(1, 100)
+  List.filled_by(steps + 1, i => junction + spoke.rotate(heading(-angle * F64(i) / F64(steps))))
 }
 
 fn kerb_of(leg: Leg, roads: [Road]) -> Kerb {

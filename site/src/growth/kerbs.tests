@@ -37,3 +37,30 @@ test "the water between two bridges isn't a face" {
     + street("Down", [(50, 50), (90, 50)], kind: :bridge)
   expect areas(west + east + bridges) == [39 * 39, 39 * 39]
 }
+
+// The area of each piece of ground within side streets through these places, which go clockwise.
+fn ground_areas(stops: [(Int, Int)]) -> List<Int> {
+  roads = street("Rim", stops + [stops[0]])
+  pieces = faces_of(roads).flat_map(face => ground_within(face, roads))
+  pieces.map(it => polygon.area(it).round().to_int_clamped()).sorted()
+}
+
+test "the ground is what's within the kerbs, if anything is" {
+  expect ground_areas([(0, 0), (20, 0), (49, 0), (50, 1), (50, 50), (0, 50)]) == [42 * 42]
+  expect ground_areas([(0, 0), (90, 0), (90, 7), (0, 7)]) == []
+  expect ground_areas([(0, 0), (90, 0), (90, 8), (0, 8)]) == []
+  expect ground_areas([(0, 0), (6, 0), (0, 6)]) == []
+}
+
+test "the ground reaches right up to the outside of a bend" {
+  roads = street("Rim", [(0, 0), (100, 0), (100, 50), (50, 50), (50, 100), (0, 100), (0, 0)])
+  [ground] = ground_within(faces_of(roads)[0], roads) else panic("expected one piece")
+
+  // A mitre would leave out the 3.43 m² between a quarter circle and its square.
+  expect polygon.area(ground).is_near(92.0 * 42.0 + 42.0 * 50.0 + 3.43, 0.2)
+}
+
+test "ground that's pinched in two has an outline for each piece" {
+  stops = [(0, 0), (100, 0), (100, 30), (70, 30), (70, 4), (50, 4), (50, 30), (0, 30)]
+  expect ground_areas(stops) == [22 * 22, 42 * 22]
+}

@@ -79,3 +79,7 @@ test "a town where a house was once pinched in two" {
 test "tangles with cramped corners" {
   expect audit.faults(tangle(each(622, 698, 2516, 5180))) == []
 }
+
+// In the first, a common goes round the outside of a sharp bend. In the others, roads pinch the
+// ground between them into pieces.
+test "tangles with awkward parks" { expect audit.faults(tangle(each(48, 75, 765))) == [] }
