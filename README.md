@@ -55,6 +55,8 @@ rules below for houses and corners are only tested, by that audit's reading of t
   One that its kerb line would hide, being under about a metre across, is shown by a green dot.
 - A park's outline follows its kerbs, and its area is measured within them. Ground that roads pinch
   into pieces is a park for each piece. An outline may stand up to 3 m back from the outside of a bend.
+- Lots and parks keep off every street's paving, to within half a metre. Within 15 m of a junction of
+  streets of different widths, the paving may cover up to 3 m of a corner.
 - Every lot has one house, in one piece, which stands inside the lot and within 5 m of its front. No
   house covers more than 500 m², and the rest of the lot is garden. Where one would be larger, it's cut
   back to 20 m wide, at the middle of the front, or wider if the lot is very shallow there.

@@ -1,15 +1,21 @@
-// Checks that parks follow the kerbs, from nothing but where the roads are and how wide.
+// Checks that parks follow the kerbs and lots keep within them, from nothing but where the roads
+// are and how wide.
 import ./geometry/point { Point, distance }
 import ./geometry/polygon
 import ./geometry/polyline
 import ./helpers { gap_to, place, points, street }
 import ./rules/block { Block }
+import ./rules/lot { Lot }
 import ./rules/road { Road }
 
 pub fn kerb_faults(block: Block, roads: [Road]) -> List<Text> {
-  if block.use is :built(_) { return [] }
-
   near = roads_near(block.outline, roads)
+  if block.use is :built(lots) {
+    return lots
+      .filter_map(lot => point_on_paving(lot.outline, near))
+      .map(at => "a lot is on the paving at {place(at)}")
+  }
+
   var found = List<Text>()
   if not polygon.is_simple(block.outline) {
     found.push("the park at {place(block.outline[0])} is twisted")
@@ -40,33 +46,25 @@ fn roads_near(outline: [Point], roads: [Road]) -> List<Road> {
   roads.filter(road => gap_to(road, outline[0]) < reach + junction_reach)
 }
 
-// A point of the outline that's further onto some road than it may be.
+// A point of the outline that's further onto some road than it may be. Where a street changes
+// width, an outline follows one kerb or the other, and so may cut the corner of the paving.
 fn point_on_paving(outline: [Point], roads: [Road]) -> Point? {
   near = roads_near(outline, roads)
   along(outline).first_where(at => {
-    near.any(road => depth_in(road, at) > 0.5 and depth_in(road, at) > 0.5 + jut(road, at, near))
+    near.any(road => depth_in(road, at) > 3.0)
+      or (near.any(road => depth_in(road, at) > 0.5) and not is_by_change_of_width(at, near))
   })
 }
 
 const junction_reach = 15.0
 
-// Beside a junction with a narrower street, an outline may follow that one's kerb, and the wider
-// street then juts over it by the difference.
-fn jut(wide: Road, at: Point, roads: [Road]) -> F64 {
-  var most = 0.0
-  for road in roads.filter(it => it.street == wide.street) {
-    for other in roads {
-      is_joined_here = [road.from, road.to].any(end => {
-        (end == other.from or end == other.to) and distance(end.point(), at) < junction_reach
-      })
+fn is_by_change_of_width(at: Point, roads: [Road]) -> Bool {
+  roads.flat_map(road => [road.from, road.to]).any(end => {
+    if distance(end.point(), at) > junction_reach { return false }
 
-      if is_joined_here {
-        most = max(most, wide.street.kind.half_width - other.street.kind.half_width)
-      }
-    }
-  }
-
-  most
+    met = roads.filter(road => road.from == end or road.to == end)
+    met.any(road => road.street.kind.half_width != met[0].street.kind.half_width)
+  })
 }
 
 const square = street("Round", [(10, 10), (60, 10), (60, 60), (10, 60), (10, 10)])
@@ -81,4 +79,25 @@ test "the audit notices a park that's too large or too small for its kerbs" {
     == ["a park is on the paving at 57,14"]
   expect park_faults([(14, 14), (56, 14), (52, 52), (14, 56)])
     == ["a park stops short of the kerb at 52,52"]
+}
+
+fn lot_faults(corners: [(Int, Int)], other: [Road]) -> List<Text> {
+  outline = points(corners)
+  kerb_faults(Block { outline, use: :built([Lot { outline, front: 0, road: 0 }]) }, square + other)
+}
+
+test "the audit notices a lot on another street's paving, even if its corners are clear" {
+  lot = [(14, 14), (34, 14), (34, 54), (14, 54)]
+  expect lot_faults(lot, street("Spur", [(60, 35), (38, 35)])) == []
+  expect lot_faults(lot, street("Spur", [(60, 35), (37, 35)]))
+    == ["a lot is on the paving at 34,34"]
+}
+
+test "a wider street may only jut over a lot a little, and beside where it meets a narrower one" {
+  lot = [(14, 14), (56, 14), (56, 34), (14, 34)]
+  expect lot_faults(lot, street("Wide", [(0, 8), (90, 8)], kind: :avenue)).size == 0
+  expect lot_faults(lot, street("Wide", [(0, 9), (90, 9)], kind: :avenue)).size == 1
+  expect lot_faults(lot, street("Wide", [(10, 10), (20, 9)], kind: :avenue)).size == 0
+  expect lot_faults(lot, street("Wide", [(10, 10), (20, 11)], kind: :avenue)).size == 1
+  expect lot_faults(lot, street("Wide", [(10, 10), (60, 9)], kind: :avenue)).size == 1
 }

@@ -83,3 +83,9 @@ test "tangles with cramped corners" {
 // In the first, a common goes round the outside of a sharp bend. In the others, roads pinch the
 // ground between them into pieces.
 test "tangles with awkward parks" { expect audit.faults(tangle(each(48, 75, 765))) == [] }
+
+// In these, streets of different widths meet at junctions a few metres apart, and a corner of a lot
+// or a park is a little way onto the paving there.
+test "tangles with crowded junctions" {
+  expect audit.faults(tangle(each(286, 863, 983, 2298, 2496))) == []
+}
