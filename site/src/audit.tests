@@ -30,6 +30,7 @@ pub fn faults(design: Design) -> List<Text> {
     + plan.town.blocks.flat_map(block => kerb_faults(block, roads))
     + index_faults(plan)
     + lost_ground(plan.town.blocks, roads)
+    + needless_parks(plan.town.blocks, roads, design)
     + hidden_parks(plan.town.blocks, layers)
     + house_faults(plan.town.blocks, shapes_in(layers, [:house, :pale_house, :dark_house]))
     + avenue_end_faults(roads, layers)
@@ -106,6 +107,21 @@ fn lost_ground(blocks: [Block], roads: [Road]) -> List<Text> {
 
     "the ground at {place(at)} is in no block"
   })
+}
+
+// The proofs take on trust which blocks are proposed for building. Apart from roundabouts' islands
+// and commons, about one good block in 28 is a park, and this allows for a very unlucky town.
+fn needless_parks(blocks: [Block], roads: [Road], design: Design) -> List<Text> {
+  common_area = 7.0 * F64(design.block_size * design.block_size)
+  rings = roads.filter(road => road.street.kind == :roundabout)
+  good = blocks.filter(block => {
+    400.0 <= polygon.area(block.outline) <= common_area
+      and polygon.breadth(block.outline) >= 12.0
+      and not block.outline.all(at => rings.any(road => gap_to(road, at) < 7.0))
+  })
+
+  parks = good.count(block => block.use is :park(_))
+  if parks > 4 + good.size / 6 { ["{parks} of {good.size} good blocks are parks"] } else { [] }
 }
 
 fn hidden_parks(blocks: [Block], layers: [Layer]) -> List<Text> {

@@ -3,7 +3,6 @@ import random { Rng }
 import ../design { Design }
 import ../geometry/point { Point, distance }
 import ../geometry/polygon
-import ../rules/block { Reason, scrap_area, scrap_breadth }
 import ../rules/road { Road }
 import ../rules/town { Site }
 import ./faces { Face, faces_of }
@@ -24,8 +23,7 @@ pub fn sites_of(roads: [Road], design: Design) -> List<Site> {
 
 // There are several if the face's roads pinch its ground into pieces.
 fn sites_in(face: Face, roads: [Road], design: Design, edit rng: Rng) -> List<Site> {
-  plot = plot_within(face, roads)
-    else return ground_within(face, roads).map(it => Site.green(it, reason_for_no_plot(it)))
+  plot = plot_within(face, roads) else return ground_within(face, roads).map(it => Site.waste(it))
 
   outline = plot.outline()
   squares = polygon.area(outline) / F64(design.block_size * design.block_size)
@@ -36,13 +34,8 @@ fn sites_in(face: Face, roads: [Road], design: Design, edit rng: Rng) -> List<Si
   }
 
   is_snug = outline.all(at => face.any(leg => roads[leg.road].beyond_kerb(at) < widest_mitre))
-  if is_snug { return [:green(outline, :set_aside)] }
-  ground_within(face, roads).map(it => Site.green(it, :set_aside))
-}
-
-fn reason_for_no_plot(outline: [Point]) -> Reason {
-  if polygon.area(outline) < scrap_area { return :too_small }
-  if polygon.breadth(outline) < scrap_breadth { :too_thin } else { :awkward }
+  if is_snug { return [:garden(outline)] }
+  ground_within(face, roads).map(it => Site.garden(it))
 }
 
 // Lots are narrow in the heart of a quarter, and roomier toward its edge.

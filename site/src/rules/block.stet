@@ -7,8 +7,8 @@ import ./plot { Plot }
 import ./road { Road }
 
 // A block under either of these is an awkward scrap, even if one lot could be squeezed onto it.
-pub const scrap_area = 400.0
-pub const scrap_breadth = 12.0
+const scrap_area = 400.0
+const scrap_breadth = 12.0
 
 // Why a block is a park.
 pub type Reason = too_small | too_thin | awkward | set_aside
@@ -22,33 +22,49 @@ pub fn Block.lots(self) -> [Lot] {
   if @use is :built(lots) { lots } else { [] }
 }
 
+spec fn is_large(outline: [Point]) -> Bool { polygon.area(outline) >= scrap_area }
+
+spec fn is_broad(outline: [Point]) -> Bool { polygon.breadth(outline) >= scrap_breadth }
+
+// A scrap has no lots, and the reason that's given for a park is true of it.
 pub spec fn Block.keeps_rules(self, roads: [Road]) -> Bool {
   match @use {
     :built(lots) => {
-      has_room_for_lot(@outline) and lots.size > 0 and (every lot in lots { lot.is_sound(roads) })
+      is_large(@outline)
+        and is_broad(@outline)
+        and has_room_for_lot(@outline)
+        and lots.size > 0
+        and (every lot in lots { lot.is_sound(roads) })
     }
-    :park(_) => true
+    :park(:too_small) => not is_large(@outline)
+    :park(:too_thin) => is_large(@outline) and not is_broad(@outline)
+    :park(:awkward) => is_large(@outline) and is_broad(@outline)
+    :park(:set_aside) => true
   }
+}
+
+// Whether the plot isn't a scrap, and some side of it fronts a street.
+pub spec fn is_buildable(plot: Plot, roads: [Road]) -> Bool {
+  is_large(plot.outline()) and is_broad(plot.outline()) and Lot.of(plot, roads) is not none
 }
 
 // Makes the plot into lots that are about `frontage` wide, or else into a park.
 pub fn develop(plot: Plot, roads: [Road], frontage: F64, edit rng: Rng) -> Block {
-  claim result.keeps_rules(roads)
-  claim (result.use is :built(_))
-    == (polygon.area(result.outline) >= scrap_area
-      and polygon.breadth(result.outline) >= scrap_breadth
-      and Lot.of(plot, roads) is not none)
+  claim result.keeps_rules(roads) and identical(result.outline, plot.outline())
+  claim (result.use is :built(_)) == is_buildable(plot, roads)
+  claim result.use is not :park(:set_aside)
 
   outline = plot.outline()
-  use: Use = if not (polygon.area(outline) >= scrap_area) {
-    :park(:too_small)
-  } else if not (polygon.breadth(outline) >= scrap_breadth) {
-    :park(:too_thin)
-  } else if Lot.of(plot, roads) is some(whole) {
-    :built(divide(plot, whole, roads, frontage, edit rng))
-  } else {
-    :park(:awkward)
+  reason = reason_for_no_lots(outline)
+  if reason == :awkward and Lot.of(plot, roads) is some(whole) {
+    return Block { outline, use: :built(divide(plot, whole, roads, frontage, edit rng)) }
   }
 
-  Block { outline, use }
+  Block { outline, use: :park(reason) }
+}
+
+// What to say of this ground, if it gets no lots and wasn't set aside.
+pub fn reason_for_no_lots(outline: [Point]) -> Reason {
+  if not (polygon.area(outline) >= scrap_area) { return :too_small }
+  if polygon.breadth(outline) >= scrap_breadth { :awkward } else { :too_thin }
 }

@@ -3,7 +3,7 @@ import ../helpers { points, street }
 import ./plot { Corner }
 
 // An oblong block of this size, with side streets all round it. Those are 4 m from middle to kerb.
-fn oblong(width: Int, depth: Int) -> (Plot, List<Road>) {
+pub fn oblong(width: Int, depth: Int) -> (Plot, List<Road>) {
   (right, bottom) = (100 + width, 100 + depth)
   stops = [(96, 96), (right + 4, 96), (right + 4, bottom + 4), (96, bottom + 4), (96, 96)]
   kerb = points([(100, 100), (right, 100), (right, bottom), (100, bottom)])
@@ -21,6 +21,8 @@ fn developed(width: Int, depth: Int) -> Block {
 
 expect developed(19, 21).use == :park(:too_small)
 expect developed(200, 11).use == :park(:too_thin)
+expect developed(200, 12).use == :park(:too_thin)  // Its longest span is the diagonal.
+expect developed(200, 13).use is :built(_)
 expect developed(20, 20).lots().size == 2
 expect 14 <= developed(80, 40).lots().size <= 18
 

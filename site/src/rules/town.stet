@@ -1,11 +1,12 @@
 // A whole town. However it was grown, it keeps every rule, since there's no other way to make one.
 import random
 import ../geometry/point { Point }
-import ./block { Block, Reason, develop }
+import ./block { Block, develop, is_buildable, reason_for_no_lots }
 import ./ground { find_ground, is_ground }
 import ./index { Entry, index_of, is_index_of }
 import ./network { Network }
 import ./plot { Plot }
+import ./road { Road }
 
 pub type Town {
   pub readonly network: Network,
@@ -20,14 +21,29 @@ pub type Town {
   }
   claim is_index_of(@index, @network.roads)
 
-// What's proposed for a block: lots of about some width, or a park.
-pub type Site = building(plot: Plot, frontage: F64) | green(outline: List<Point>, reason: Reason)
+// What's proposed for a block: lots of about some width, a park by choice, or a park because its
+// kerbs are too tangled to make a plot.
+pub type Site =
+  | building(plot: Plot, frontage: F64)
+  | garden(outline: List<Point>)
+  | waste(outline: List<Point>)
 
 fn Site.outline(self) -> List<Point> {
   match self {
     :building(plot, _) => plot.outline()
-    :green(outline, _) => outline
+    :garden(outline) | :waste(outline) => outline
   }
+}
+
+spec fn Site.is_due_lots(self, roads: [Road]) -> Bool {
+  self is :building(plot, _) and is_buildable(plot, roads)
+}
+
+// Whether this is the block that the site should become.
+spec fn Site.becomes(self, block: Block, roads: [Road]) -> Bool {
+  identical(block.outline, @outline())
+    and (block.use is :built(_)) == @is_due_lots(roads)
+    and (block.use is :park(:set_aside)) == (self is :garden(_))
 }
 
 // `labels` says where each street's name is printed. A site that's all paving is part of a
@@ -37,12 +53,28 @@ pub fn Town.new(take network: Network, sites: [Site], labels: Map<Text, Point>, 
   claim result.blocks.size
     >= sites.count(site => find_ground(site.outline(), network.roads) is not none)
 
+  // Only a site that's all paving goes without its block, and there are no others.
+  claim every site in sites {
+    if site.is_due_lots(network.roads) or find_ground(site.outline(), network.roads) is not none {
+      any block in result.blocks { site.becomes(block, network.roads) }
+    }
+  }
+
+  claim every block in result.blocks {
+    any site in sites { site.becomes(block, network.roads) }
+  }
+
+  // So a town of parks alone won't do, if any site is due lots.
+  claim result.blocks.count(block => block.use is :built(_))
+    == sites.count(site => site.is_due_lots(network.roads))
+
   var rng = random.stream(seed, 3)
   var blocks = List<Block>()
   for site in sites {
     block = match site {
       :building(plot, frontage) => develop(plot, network.roads, frontage, edit rng)
-      :green(outline, reason) => Block { outline, use: :park(reason) }
+      :garden(outline) => Block { outline, use: :park(:set_aside) }
+      :waste(outline) => Block { outline, use: :park(reason_for_no_lots(outline)) }
     }
 
     if block.use is :built(_) or find_ground(block.outline, network.roads) is not none {
