@@ -35,6 +35,8 @@ pub fn legs_from(junctions: Junctions, spot: Spot) -> [Leg] {
 
 // The roads that are left once every dead end has been cut back to its last junction.
 pub fn without_dead_ends(roads: [Road]) -> List<Road> {
+  claim every road in result { roads.has(road) }
+
   junctions = junctions_of(roads)
   var is_kept = List.filled(roads.size, true)
   for start, _ in junctions {

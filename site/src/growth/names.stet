@@ -6,7 +6,13 @@ import ../rules/road { Kind, Street }
 import ./trace { Trace }
 import ./words
 
-pub type Namer { rng: Rng, grand: Stock, watery: Stock, homely: Stock }
+pub type Namer {
+  rng: Rng,
+  grand: Stock,
+  watery: Stock,
+  homely: Stock,
+  pub readonly given: Set<Text> = Set(),
+}
 
 // Shuffled words, and how many have been handed out.
 data Stock { words: List<Text>, used: Int = 0 }
@@ -33,6 +39,21 @@ fn Stock.next(edit self) -> Text {
 }
 
 pub fn Namer.name(edit self, trace: Trace) -> Street {
+  // The name is a new one, and no earlier name is forgotten.
+  claim not (old @given).has(result.name) and @given.has(result.name)
+  claim every name in old @given { @given.has(name) }
+  claim result.kind == trace.kind
+
+  // No word is in two stocks today, so this only matters if one is added that is.
+  var name = @suggestion(trace)
+  while @given.has(name) { name = "Great {name}" }
+  @given.add(name)
+  Street { name, kind: trace.kind }
+}
+
+fn Namer.suggestion(edit self, trace: Trace) -> Text {
+  claim identical(@given, old @given)
+
   first_word = match trace.kind {
     :avenue | :boulevard | :roundabout => @grand.next()
     :quay | :bridge => @watery.next()
@@ -40,7 +61,7 @@ pub fn Namer.name(edit self, trace: Trace) -> Street {
   }
 
   endings = endings_for(trace.kind, shape_of(trace)).split(' ').list()
-  Street { name: "{first_word} {endings[@rng.below(endings.size)]}", kind: trace.kind }
+  "{first_word} {endings[@rng.below(endings.size)]}"
 }
 
 type Shape = short | straight | curved | closed

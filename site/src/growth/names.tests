@@ -17,3 +17,11 @@ test "a name suits its street" {
   bend = namer.name(Trace { kind: :side_street, points: loop_line[..3] }).name
   expect bend.ends_with(" Crescent") or bend.ends_with(" Bow")
 }
+
+test "a word that's in a stock twice still gives two names" {
+  var namer = Namer { ..Namer(1), watery: Stock { words: ["Eel", "Eel", "Eel"] } }
+  bridge = Trace { kind: :bridge, points: points([(0, 0), (50, 0)]) }
+  expect namer.name(bridge).name == "Eel Bridge"
+  expect namer.name(bridge).name == "Great Eel Bridge"
+  expect namer.name(bridge).name == "Great Great Eel Bridge"
+}

@@ -22,6 +22,9 @@ import ./zoning { sites_of }
 pub data Plan { town: Town, labels: Map<Text, Label>, bridges: Map<Text, Bridge> }
 
 type Works { namer: Namer, roads: List<Road> = [], bridges: Map<Text, Bridge> = Map() }
+  // The namer knows every name that's in use, so it never gives one to a second street.
+  claim every road in @roads { @namer.given.has(road.street.name) }
+  claim every name, _ in @bridges { @namer.given.has(name) }
 
 pub fn grow(design: Design, terrain: Terrain) -> Plan {
   var works = Works { namer: Namer(design.seed) }
@@ -41,9 +44,26 @@ pub fn grow(design: Design, terrain: Terrain) -> Plan {
 
 fn Works.lay_streets(edit self, design: Design, terrain: Terrain) {
   rims = rim.districts(terrain).flat_map(district => rim.rim_of(district, terrain))
-  traces = rims + trace_streets(design, terrain, rims)
-  routes = traces.map(trace => Route { street: @namer.name(trace), points: trace.points })
+  routes = named(rims + trace_streets(design, terrain, rims), edit @namer)
   @roads = without_dead_ends(weave(routes))
+}
+
+// Makes each trace a street, with a name that no other has.
+fn named(traces: [Trace], edit namer: Namer) -> List<Route> {
+  claim result.size == traces.size
+  claim every later in 0..result.size {
+    every earlier in 0..later { result[earlier].street.name != result[later].street.name }
+  }
+
+  claim every route in result { namer.given.has(route.street.name) }
+  claim every name in old namer.given { namer.given.has(name) }
+
+  var routes = List<Route>()
+  for trace in traces {
+    routes.push(Route { street: namer.name(trace), points: trace.points })
+  }
+
+  routes
 }
 
 // The bridges that hold the town together are built however few were asked for.
@@ -70,12 +90,19 @@ fn Works.build_link(edit self, from: Spot, to: Spot, terrain: Terrain) {
 }
 
 fn Works.build_bridge(edit self, bridge: Bridge) {
+  claim @bridges.size == (old @bridges).size + 1
+
   name = @build(:bridge, [bridge.from, bridge.to])
   @bridges[name] = bridge
 }
 
 // Adds a street that meets no other on its way, and returns its name.
 fn Works.build(edit self, kind: Kind, stops: [Spot]) -> Text {
+  // The new roads have this name, and none of the others has.
+  claim @roads.starts_with(old @roads)
+  claim every i, road in @roads { (road.street.name == result) == (i >= (old @roads).size) }
+  claim @namer.given.has(result) and not @bridges.has(result) and identical(@bridges, old @bridges)
+
   street = @namer.name(Trace { kind, points: stops.map(stop => stop.point()) })
   for i in 1..stops.size {
     @roads.push(Road { from: stops[i - 1], to: stops[i], street })

@@ -14,6 +14,10 @@ const bucket_size = 40.0
 
 // The roads keep their routes' order and direction. Where two would coincide, the first is kept.
 pub fn weave(routes: [Route]) -> List<Road> {
+  claim every road in result {
+    any route in routes { route.street == road.street }
+  }
+
   // Welding nudges a road, now and then across another, and a second pass finds those crossings.
   roads = cut_at_crossings(routes)
   cut_at_crossings(roads.map(it => Route {
@@ -23,6 +27,10 @@ pub fn weave(routes: [Route]) -> List<Road> {
 }
 
 fn cut_at_crossings(routes: [Route]) -> List<Road> {
+  claim every road in result {
+    any route in routes { route.street == road.street }
+  }
+
   var spans = List<Span>()
   for route, it in routes {
     for i in 1..it.points.size {
