@@ -19,7 +19,22 @@ pub fn Leg.span(self, roads: [Road]) -> Point { @end(roads).point() - @start(roa
 // The legs that leave each end of a road.
 pub type Junctions = Map<Spot, List<Leg>>
 
+pub spec fn ends_at(spot: Spot, roads: [Road]) -> Int {
+  roads.count(road => road.from == spot) + roads.count(road => road.to == spot)
+}
+
 pub fn junctions_of(roads: [Road]) -> Junctions {
+  claim every spot, legs in result {
+    legs.size == ends_at(spot, roads)
+      and (every leg in legs { 0 <= leg.road < roads.size and leg.start(roads) == spot })
+  }
+
+  claim every i, road in roads {
+    (result.get(road.from) is some(leaving) and leaving.has(Leg { road: i, is_reversed: false }))
+      and (result.get(road.to) is some(arriving)
+        and arriving.has(Leg { road: i, is_reversed: true }))
+  }
+
   var junctions = Junctions()
   for i, road in roads {
     junctions.get_or_insert(road.from, []).push(Leg { road: i, is_reversed: false })
