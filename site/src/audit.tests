@@ -1,4 +1,5 @@
 // Checks a grown town against the brief, by slow and plain means.
+import ./bridge_audit { bridge_faults }
 import ./design { Design }
 import ./drawing/drawing { draw }
 import ./drawing/ink { Ink, Layer }
@@ -28,6 +29,7 @@ pub fn faults(design: Design) -> List<Text> {
   network_faults(roads, terrain)
     + plan.town.blocks.flat_map(block => block_faults(block, roads, terrain))
     + plan.town.blocks.flat_map(block => kerb_faults(block, roads))
+    + bridge_faults(plan, design, terrain)
     + index_faults(plan)
     + lost_ground(plan.town.blocks, roads)
     + needless_parks(plan.town.blocks, roads, design)
@@ -40,7 +42,7 @@ fn network_faults(roads: [Road], terrain: Terrain) -> List<Text> {
   var found = List<Text>()
   for i, road in roads {
     (from, to) = road.ends()
-    is_wet = [from, road.middle(), to].any(at => terrain.dryness.at(at) < 0.0)
+    is_wet = polyline.resample([from, to], 2.0).any(at => terrain.dryness.at(at) < 0.0)
     if is_wet and road.street.kind != :bridge { found.push("a road is wet at {place(from)}") }
     for other in roads[..i] {
       if crossing(from, to, other.from.point(), other.to.point()) is not none

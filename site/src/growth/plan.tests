@@ -89,3 +89,6 @@ test "tangles with awkward parks" { expect audit.faults(tangle(each(48, 75, 765)
 test "tangles with crowded junctions" {
   expect audit.faults(tangle(each(286, 863, 983, 2298, 2496))) == []
 }
+
+// Here two links pass between the ends of two stretches of water, and are bridges all the same.
+test "a tangle with bridges that are only beside water" { expect audit.faults(tangle(507)) == [] }
