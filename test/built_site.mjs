@@ -18,22 +18,34 @@ const types = {
   ".wasm": "application/wasm",
 };
 
-// A file whose name matches `missing` isn't found, and one that matches `damaged` is cut short.
-let faults = {};
+// No design is known to fail. So this goes before the worker's script, and makes the growth trap.
+// Stet numbers a Wasm module's exports, and x0 is `atlas_of`.
+const trap = `{
+  const real = Object.getOwnPropertyDescriptor(WebAssembly.Instance.prototype, "exports").get;
+  const fail = () => { throw new WebAssembly.RuntimeError("unreachable"); };
+  Object.defineProperty(WebAssembly.Instance.prototype, "exports", {
+    get() {
+      const all = Object.entries(real.call(this));
+      return Object.fromEntries(all.map(([name, it]) => [name, name == "x0" ? fail : it]));
+    },
+  });
+}`;
+
+// What's wrong with the worker: "missing", "trapping" or nothing.
+let fault = null;
 
 const server = createServer(async (request, response) => {
   const path = new URL(request.url, "http://site").pathname;
   const name = path.slice(folder.length) || "index.html";
   const file = await readFile(join(process.env.SITE, name)).catch(() => null);
-  if (!path.startsWith(folder) || !file || faults.missing?.test(name)) {
-    return response.writeHead(404).end();
-  }
+  const state = /worker/.test(name) ? fault : null;
+  if (!path.startsWith(folder) || !file || state == "missing") return response.writeHead(404).end();
 
   response.writeHead(200, {
     "content-type": types[extname(name)] ?? "text/plain",
     "cache-control": "no-store",
   });
-  response.end(faults.damaged?.test(name) ? file.subarray(0, file.length >> 1) : file);
+  response.end(state == "trapping" ? trap + file : file);
 });
 
 await once(server.listen(0, "127.0.0.1"), "listening");
@@ -116,22 +128,22 @@ const tests = {
   },
 
   async "if the worker can't be loaded, the page says so, and Regrow tries again"() {
-    faults = { missing: /worker/ };
+    fault = "missing";
     const tab = await open(home);
     await tab.expect(prompt, failure);
     await tab.expect(figures, "");
-    faults = {};
+    fault = null;
     await tab.click("Regrow");
     await tab.expect(`document.querySelectorAll("path.lot").length`, 1);
     await tab.expect(prompt, "");
   },
 
-  async "if the work fails in the worker, the page says so, and a reload grows the same town"() {
-    faults = { damaged: /\.wasm$/ };
+  async "if a growth panics, the page says so, and a reload grows the same town"() {
+    fault = "trapping";
     const tab = await open(link);
     await tab.expect(prompt, failure);
     await tab.expect(figures, "");
-    faults = {};
+    fault = null;
     await tab.reload();
     await tab.expect(figures, "121 1,396 17 6");
     await tab.expect(prompt, "");
