@@ -6,10 +6,22 @@ a town plan, with avenues, side streets, building lots, parks, bridges and an in
 
 It's written in Stet, whose pages are experimental. It has only been tried in Chromium.
 
-    stet run --watch    # serves it at http://127.0.0.1:8080
-    stet test           # some of the page's tests need Chromium
+    stet run --watch     # serves it at http://127.0.0.1:8080
+    stet test            # some of the page's tests need Chromium
+    stet test --scripts  # also opens the built site, from a subfolder
     stet prove
-    stet release        # writes the site to site/dist
+    stet release         # writes the site to site/dist
+
+## A question for the owner
+
+Should these flaws be mended? Each would change the lots or bridges of towns that people have saved, so
+they've been left.
+
+- Where streets of different widths meet, paving can cover up to 3 m of a lot's corner. About one town
+  in ten has such a lot.
+- A link between districts is made a bridge even if it only passes within 5 m of water. About one in 40
+  towns with tangled shores and rivers has a bridge on dry land.
+- Outside a very sharp bend, lots can stand well back from the kerb, and leave a wedge of bare paper.
 
 ## Using it
 
@@ -27,26 +39,29 @@ It's written in Stet, whose pages are experimental. It has only been tried in Ch
 
 ## The rules that it keeps
 
-Every town is a value of one type, in `site/src/rules/town.stet`, and these are proved of it, whatever
-the design.
+The proofs hold whatever the design, for any growth that finishes. Most are about the one type that
+every town is a value of, in `site/src/rules/town.stet`, and the one function that makes it.
 
 | Rule | What's proved | What's only tested |
 |-|-|-|
 | The streets form one network | The roads can't be split into two groups that don't meet. Of the roads that were proposed, exactly those that can be reached from the first are kept. | That no district is left out to achieve this, that roads cross only at junctions, and that only bridges are over water |
-| Every lot fronts a street | Every lot passes a check that one of its sides is 4 m or longer, and has both ends on the same kerb of a road in the network, to within half a metre. It also measures at least 80 m², and 5 m in breadth. | The geometry in that check, and that lots fill their block and stay dry |
-| A block too small or thin for a lot is a park | A block that's under those measures has no lots, and is a park. A block that's proposed for building gets lots exactly when it measures 400 m² and 12 m in breadth or more, and fronts a street. | Finding the blocks and their kerbs, and measuring them. Breadth is area divided by longest span |
-| Every park has ground | Each park has a point that passes a check that it's inside the park and beyond the kerbs of every road. There are at least as many blocks as places where the search finds such a point. | The geometry in that check, that the search misses no ground, and that the ground can be seen on the plan |
-| Each street name is in the index once, with a square that it crosses | Each road's name is there exactly once, in order, and there are no others. An entry's square holds the midpoint of one of that street's roads. | That different streets get different names, and that a square is printed with the right letter and number |
+| Every lot fronts a street | Every lot passes a check that one of its sides is 4 m or longer, and has both ends on the same kerb of a road in the network, to within half a metre. It also measures at least 80 m², and 5 m in breadth. | The geometry in that check, and that lots fill their block, stay dry and keep off the paving |
+| A block too small or thin for a lot is a park | A block that measures under 400 m², or 12 m in breadth, is a park. Any other that's proposed for building, and fronts a street, is in the town with lots on it. A park that's said to be too small or thin measures so, and one that's said to be awkward doesn't. | Finding the blocks and their kerbs, measuring them, and that nearly all the good ones are proposed for building. Breadth is area divided by longest span |
+| Every park has ground | Each park has a point that passes a check that it's inside the park and beyond the kerbs of every road. Each place that's proposed, and where the search finds such a point, is a block with that outline. There are no blocks but those proposed. | The geometry in that check, that the search misses no ground, that the ground can be seen on the plan, and that the outline follows the kerbs |
+| Each street name is in the index once, with a square that it crosses | Each road's name is there exactly once, in order, and there are no others. An entry's square holds the midpoint of one of that street's roads. | That a square is printed with the right letter and number |
+| Different streets have different names | The streets that are traced all get different names. Each bridge or country road that's added gets one that no road has yet. | That when streets are cut into roads, each road keeps its own street's name |
+| The river is bridged where the detours are longest | Every junction on a quay is tried, and is a crossing if a landing is found for it with a clear way over. Of the crossings that are still clear, the next bridge has the longest measured way round, where having no way at all is longest. There's a next bridge exactly when one of them has 200 m or more. | Finding the landing, seeing that the way is clear, measuring the detours, that as many bridges are built as were wanted, and that they have water under them |
+| A design always gives the same streets, names, index, lots and bridges | Nothing | Forty saved designs are compared with what the first release grew from them, and two are opened on the page from links |
 
-The river is bridged where the detours are longest. Bridges are built one at a time, at places where
-a street comes down to a quay that faces another. It's proved that the next is the one with the
-longest measured way round, where having no way at all is longest, and that none is built for a way
-round of under 200 m. Finding those places and measuring the detours are only tested.
+Those designs are in `site/src/golden/towns.txt`. If that test fails, somebody's town has changed, so
+mend the code and leave the file alone. Parks, trees and houses aren't part of that rule.
 
 Nothing is proved about tracing the streets, about the drawing, or about the controls, or that growing
 a town never fails. If it does, the page says so. Page tests read the drawn streets, lots, names,
-index, scale and figures back, and `site/src/audit.tests` checks whole towns by slow, plain means. The
-rules below for houses and corners are only tested, by that audit's reading of the drawing.
+index, scale and figures back, and `site/src/audit.tests` checks whole towns by slow, plain means. It
+asks that no crossing is passed over only where the other quay is squarely opposite. The rules below
+for outlines, houses and corners are only tested, by that audit. `test/built_site.mjs` opens a link in
+the built site from a subfolder, and makes a growth fail.
 
 ## Parks, houses and corners
 
