@@ -35,7 +35,9 @@ they've been left.
 - Point at a lot, a park or a street to read about it. Scroll or pinch to zoom.
 - **Index** hides the markers and lists the streets. Choose one to see it on the plan.
 - **Share** downloads the plan and its index as an SVG file, or copies a link. The town that you're
-  working on is kept in the browser, but Undo doesn't outlast a reload.
+  working on is kept in the browser, but Undo doesn't outlast a reload, or a change in another tab.
+- A town that a link or **New town** replaces is kept too, under **New town**, **Earlier towns**. That
+  leaves out an untouched sample or blank sheet, and an untouched surprise that New town replaces.
 
 ## The rules that it keeps
 

@@ -5,6 +5,7 @@ import test_tabs { BrowserTab, css, open_tab }
 import ./design { Design }
 import ./driving { open_with, saved, settle }
 import ./helpers { circle }
+import ./shelf { Shelf }
 
 with test_tabs
 
@@ -60,4 +61,37 @@ test "however towns are replaced, each that was worked on can be had back after 
     reopen(tab, town.name)
     expect saved(tab) == town
   }
+}
+
+fn earlier_towns(tab: BrowserTab) -> List<Text> {
+  start(tab, "Earlier towns")
+  items = tab.texts(css("[role=menuitem]"))
+  for _ in 0..2 { tab.press("escape") }
+  items[(items.find("Earlier towns") else panic("it was just chosen")) + 1..]
+}
+
+test "earlier towns are listed once each, latest first, without those that were only looked at" {
+  tab = open_with(mine)
+  for choice in ["Blank sheet", "Villages", "Surprise me", "Surprise me"] { start(tab, choice) }
+  expect earlier_towns(tab) == ["Mine"]
+
+  settle()
+  surprise = tab.texts(css(".town_title"))[0]
+  replace_town(tab, :link)
+  expect earlier_towns(tab) == [surprise, "Mine"]
+  reopen(tab, "Mine")
+  reopen(tab, "Theirs")
+  expect earlier_towns(tab) == ["Mine", surprise]
+}
+
+test "the oldest of many earlier towns can be reached on a phone" {
+  tab = open_with(Design {})
+  towns = List.filled_by(80, i => Design { name: "Town {i}" }) + [mine]
+  tab.store(:local, "shelf", json.encode(Shelf { towns }))
+  tab.resize(360, 740)
+  start(tab, "Earlier towns")
+  tab.focus("Town 0")
+  tab.press("end")
+  item = tab.bounding_box("Mine")
+  expect 0.0 <= item.x <= 360.0 - item.width and 0.0 <= item.y <= 740.0 - item.height
 }

@@ -1,6 +1,7 @@
 // What can be done by a button or by a key alike.
 import widgets/shortcuts { Command }
 import ../design { Design }
+import ../shelf { Source }
 import ./board
 import ./desk
 import ./hand { Tool }
@@ -50,8 +51,8 @@ pub fn run(wanted: Action) {
   }
 }
 
-pub fn start_town(design: Design) {
+pub fn start_town(design: Design, source: Source = :menu) {
   desk.open(desk.panel)
   board.show_all()
-  studio.change(design)
+  studio.start(design, source)
 }

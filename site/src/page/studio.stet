@@ -4,6 +4,7 @@ import extra/undo
 import ../design { Design }
 import ../growth/names
 import ../samples { Sample }
+import ../shelf { Shelf, Source, is_worth_keeping }
 
 var history = undo.History<Design>.new(max_steps: 200)
 
@@ -15,10 +16,14 @@ live saved = storage.slot("design", Sample.harbour.design(), on.outside_change: 
 
 pub live design = @draft else @saved.value
 
-pub live town_name = if @design.name.is_blank() {
-  names.town_name(@design.seed)
-} else {
-  @design.name.trim()
+live shelved = storage.slot("shelf", Shelf {})
+
+pub live earlier_towns = @shelved.value.towns.filter(it => it != @saved.value)
+
+pub live town_name = name_of(@design)
+
+pub fn name_of(town: Design) -> Text {
+  if town.name.is_blank() { names.town_name(town.seed) } else { town.name.trim() }
 }
 
 pub live can_undo = @history.can_undo()
@@ -45,6 +50,14 @@ pub fn keep_preview() {
 pub fn change(take changed: Design) {
   preview(changed)
   keep_preview()
+}
+
+// Begins on another town, and shelves this one.
+pub fn start(take town: Design, source: Source) {
+  keep_preview()
+  outgoing = copy @saved.value
+  if is_worth_keeping(outgoing, source) { @shelved.change(it => it.add(outgoing)) }
+  change(town)
 }
 
 pub fn undo_change() {

@@ -59,7 +59,17 @@ view NewTownMenu() {
         {sample.title}
       </menus.MenuItem>
     }
+    if not studio.earlier_towns.is_empty() { <hr/><EarlierTowns/> }
   </menus.Menu>
+}
+
+view EarlierTowns() {
+  <menus.Submenu>
+    view label() { "Earlier towns" }
+    for i, town in studio.earlier_towns key i {
+      <menus.MenuItem on.click={commands.start_town(town)}>{studio.name_of(town)}</menus.MenuItem>
+    }
+  </menus.Submenu>
 }
 
 view ShareMenu() {
