@@ -95,3 +95,10 @@ test "the oldest of many earlier towns can be reached on a phone" {
   item = tab.bounding_box("Mine")
   expect 0.0 <= item.x <= 360.0 - item.width and 0.0 <= item.y <= 740.0 - item.height
 }
+
+test "a name outlasts a reload straight after it's typed" {
+  tab = open_with(mine)
+  tab.type("Name", "Much Binding")
+  tab.reload()
+  expect tab.value("Name") == "Much Binding"
+}
