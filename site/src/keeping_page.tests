@@ -4,7 +4,7 @@ import json
 import test_tabs { BrowserTab, css, open_tab }
 import ./design { Design }
 import ./driving { open_with, saved, settle }
-import ./helpers { circle }
+import ./helpers { circle, places }
 import ./shelf { Shelf }
 
 with test_tabs
@@ -101,4 +101,38 @@ test "a name outlasts a reload straight after it's typed" {
   tab.type("Name", "Much Binding")
   tab.reload()
   expect tab.value("Name") == "Much Binding"
+}
+
+type Edit = press(key: Text, target: Text) | click(Text) | enter(text: Text, field: Text)
+
+// Each edit, and what has to be selected for it.
+const edits: List<(Text, Edit)> = [
+  ("Circle 1", :press("right", "Circle 1 marker")),
+  ("Circle 1", :press("down", "Circle 1 reach and angle")),
+  ("Circle 1", :enter("90", "Reach")),
+  ("Circle 1", :enter("90", "Angle")),
+  ("Circle 1", :click("Remove")),
+  ("Shoreline", :click("Swap land and sea")),
+  ("River", :press("delete", "River bend 1")),
+  ("River", :enter("60", "Width")),
+  ("River", :enter("2", "Bridges wanted")),
+  ("River", :enter("Much Binding", "Name")),
+  ("River", :enter("60", "Block size")),
+  ("River", :enter("60", "Crookedness")),
+  ("River", :click("Regrow")),
+]
+
+test "every control saves its change at once" {
+  (selected, change) = each(edits)
+  (shore, river) = (places([(0, 800), (1200, 800)]), places([(100, 0), (100, 900)]))
+  before = Design { ..mine, shore, river }
+  tab = open_with(before)
+  tab.click("Select {selected}")
+  match change {
+    :press(key, target) => tab.press_in(target, key)
+    :click(target) => tab.click(target)
+    :enter(text, field) => tab.type(field, text)
+  }
+
+  expect saved(tab) != before
 }
