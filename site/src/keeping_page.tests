@@ -136,3 +136,14 @@ test "every control saves its change at once" {
 
   expect saved(tab) != before
 }
+
+test "all that's typed in one visit to the name is one step to undo" {
+  tab = open_with(mine)
+  for name in ["U", "Up", "Upton"] { tab.type("Name", name) }
+  tab.focus("Regrow")
+  for name in ["Upton S", "Upton Snod"] { tab.type("Name", name) }
+  tab.click("Undo")
+  expect saved(tab).name == "Upton" and tab.value("Name") == "Upton"
+  tab.click("Undo")
+  expect saved(tab) == mine and tab.is_disabled("Undo")
+}

@@ -1,19 +1,8 @@
 // The controls for the town as a whole.
 import ../design { Design, Name, longest_name }
 import ../growth/names
-import ./hand
 import ./slider { Slider }
 import ./studio
-
-// A name is saved at each pause in the typing, so it isn't lost if the field is never left.
-action rename(typed: Text) {
-  restart if running
-
-  name = Name.of(typed) else return
-  studio.preview(Design { ..studio.design, name })
-  await sleep(700ms)
-  if not hand.is_busy { studio.keep_preview() }
-}
 
 pub view TownSettings() {
   live current = studio.design
@@ -26,8 +15,8 @@ pub view TownSettings() {
         maxlength={longest_name}
         placeholder={names.town_name(@current.seed)}
         value={@current.name}
-        on.input={rename(value)}
-        on.change={studio.keep_preview()}
+        on.input={if Name.of(value) is some(name) { studio.rename(name) }}
+        on.blur={studio.finish_naming()}
       />
     </label>
     <Slider

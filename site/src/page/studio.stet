@@ -1,15 +1,18 @@
 // The design that's being worked on, which is kept in the browser, and its history.
 import storage
 import extra/undo
-import ../design { Design }
+import ../design { Design, Name }
 import ../growth/names
 import ../samples { Sample }
 import ../shelf { Shelf, Source, is_worth_keeping }
 
 var history = undo.History<Design>.new(max_steps: 200)
 
-// The design as it stands partway through a drag, or while a name is being typed.
+// The design as it stands partway through a drag.
 var draft: Design? = none
+
+// The design after the latest key, while a name is being typed.
+var last_named: Design? = none
 
 // Undo mustn't erase what was done in another tab.
 live saved = storage.slot("design", Sample.harbour.design(), on.outside_change: forget_history())
@@ -32,6 +35,7 @@ pub live can_redo = @history.can_redo()
 fn forget_history() {
   @history.clear()
   @draft = none
+  finish_naming()
 }
 
 // Shows a change that isn't finished yet.
@@ -51,6 +55,17 @@ pub fn change(take changed: Design) {
   preview(changed)
   keep_preview()
 }
+
+// Every key is saved, but a run of them is one step to undo.
+pub fn rename(name: Name) {
+  keep_preview()
+  if @last_named != @saved.value { @history.record(@saved.value) }
+  renamed = Design { ..@saved.value, name }
+  @saved.set(renamed)
+  @last_named = renamed
+}
+
+pub fn finish_naming() { @last_named = none }
 
 // Begins on another town, and shelves this one.
 pub fn start(take town: Design, source: Source) {
