@@ -44,6 +44,12 @@ pub fn influences(design: Design) -> List<Influence> {
   markers + Water.all.filter(it => not course(design, it).is_empty()).map(it => Influence.water(it))
 }
 
+// Whether each marker still has its number. One edit changes at most one of them.
+pub fn keeps_numbering(before: Design, after: Design) -> Bool {
+  before.markers.size == after.markers.size
+    and after.markers.count(it => not before.markers.has(it)) <= 1
+}
+
 // Grids and circles are numbered separately, as in "Grid 2".
 pub fn title(design: Design, influence: Influence) -> Text {
   match influence {

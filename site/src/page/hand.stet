@@ -26,6 +26,13 @@ pub live selected: Influence? = if @chosen is some(it)
   none
 }
 
+// A marker is chosen by its number, which mustn't come to mean another one.
+task forget_choice {
+  restart on studio.renumberings
+
+  @chosen = none
+}
+
 pub live is_busy = @gesture is not none
 pub live stroke: List<Point> = if @gesture is some(:drawing(_, points)) { points } else { [] }
 

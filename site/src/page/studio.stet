@@ -2,6 +2,7 @@
 import storage
 import extra/undo
 import ../design { Design, Name }
+import ../editing
 import ../growth/names
 import ../samples { Sample }
 import ../shelf { Shelf, Source, is_worth_keeping }
@@ -13,6 +14,9 @@ var draft: Design? = none
 
 // The design after the latest key, while a name is being typed.
 var last_named: Design? = none
+
+// Goes up whenever Undo, Redo or another tab may have given the markers other numbers.
+pub var renumberings = 0
 
 // Undo mustn't erase what was done in another tab.
 live saved = storage.slot("design", Sample.harbour.design(), on.outside_change: forget_history())
@@ -35,6 +39,7 @@ pub live can_redo = @history.can_redo()
 fn forget_history() {
   @history.clear()
   @draft = none
+  @renumberings += 1
   finish_naming()
 }
 
@@ -78,13 +83,18 @@ pub fn start(take town: Design, source: Source) {
 pub fn undo_change() {
   keep_preview()
   var earlier = copy @saved.value
-  if @history.undo(edit earlier) { @saved.set(earlier) }
+  if @history.undo(edit earlier) { restore(earlier) }
 }
 
 pub fn redo_change() {
   keep_preview()
   var later = copy @saved.value
-  if @history.redo(edit later) { @saved.set(later) }
+  if @history.redo(edit later) { restore(later) }
+}
+
+fn restore(version: Design) {
+  if not editing.keeps_numbering(@saved.value, version) { @renumberings += 1 }
+  @saved.set(version)
 }
 
 pub fn new_seed() -> u32 { u32(Random.below(1 << 32)) }
