@@ -2,6 +2,7 @@ import random { Rng }
 import ../design { Marker, Place }
 import ../audit
 import ../helpers { circle, grid, places }
+import ../samples
 
 fn grown(design: Design) -> Town { grow(design, Terrain(design)).town }
 
@@ -92,3 +93,9 @@ test "tangles with crowded junctions" {
 
 // Here two links pass between the ends of two stretches of water, and are bridges all the same.
 test "a tangle with bridges that are only beside water" { expect audit.faults(tangle(507)) == [] }
+
+// At (704, 353), a side street leaves the avenue's end by a road a metre long, almost in line with
+// it.
+test "a town where an avenue once stopped short of its junction" {
+  expect audit.faults(samples.surprise(200_440)) == []
+}
