@@ -193,9 +193,25 @@ pub fn avenue_end_faults(roads: [Road], layers: [Layer]) -> List<Text> {
     .filter(it => it.street.kind == :avenue and it.points.first() != it.points.last())
     .flat_map(it => [it.points, it.points.reversed()])
     .filter_map(line => {
+      if is_cut_short(line, pavings) { return "the avenue stops short at {place(line[0])}" }
+
       fault = try start_fault(line, roads, strokes_near(pavings, line[0]), casings)
       "{fault} at {place(line[0])}"
     })
+}
+
+// Whether it lacks paving where even a side street would have some.
+fn is_cut_short(avenue: [Point], pavings: [Stroke]) -> Bool {
+  near = pavings.filter(it => distance_to_segment(avenue[0], it.from, it.to) < 50.0)
+  way = polyline.resample(avenue, 0.5)
+  for i in 1..min(way.size, 80) {
+    across = direction(way[i - 1], way[i]).perpendicular() * 3.3
+    for at in [way[i] - across, way[i], way[i] + across] {
+      if not near.any(it => it.covers(at)) { return true }
+    }
+  }
+
+  false
 }
 
 fn start_fault(avenue: [Point], roads: [Road], pavings: [Stroke], casings: [Stroke]) -> Text? {

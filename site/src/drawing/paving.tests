@@ -34,3 +34,24 @@ test "it can end at a fork" {
     arm(first + apart, each(Kind.side_street, Kind.avenue)),
   ]) == []
 }
+
+// A street that leaves the junction by a short road, and then turns to go on at `onward` degrees.
+fn kinked_arm(degrees: Int, metres: F64, onward: Int, kind: Kind) -> List<Road> {
+  kink = junction + heading(F64(degrees).to_radians()) * metres
+  far_end = kink + heading(F64(onward).to_radians()) * 60.0
+  first = Road { ..arm(onward, kind), to: Spot.near(kink) }
+  [first, Road { ..first, from: first.to, to: Spot.near(far_end) }]
+}
+
+test "it can end where a side street sets off one way, and at once turns another" {
+  (slant, degrees, metres) = (30 * each(2..=4), 10 * each(-8..=8) + 5, each(1.0, 3.0))
+  rim = [slant, slant + 180].flat_map(it => kinked_arm(it, 3.0, it, :boulevard))
+  side_street = kinked_arm(degrees, metres, degrees.sign() * each(40, 90), :side_street)
+  expect faults_with(rim + side_street) == []
+}
+
+test "or against a street that does" {
+  (degrees, metres, onward) = (10 * each(1..=12), each(1.0, 3.0), 30 * each(2..=5))
+  side_street = kinked_arm(degrees, metres, onward, :side_street)
+  expect faults_with(side_street + [arm(onward + 180, :side_street)]) == []
+}
