@@ -53,8 +53,11 @@ fn network_faults(roads: [Road], terrain: Terrain) -> List<Text> {
   }
 
   // The network could be made whole by leaving districts out, so see that each one is still there.
+  // A very sharp tip may be cut back, as a dead end.
   for district in rim.districts(terrain) {
-    if not roads.any(road => distance(road.from.point(), district[0]) < 14.0) {
+    edge = polyline.resample(district, 20.0)
+    bare = edge.count(at => roads.all(road => distance(road.from.point(), at) >= 14.0))
+    if bare > edge.size / 4 {
       found.push("the district at {place(district[0])} is missing")
     }
   }
@@ -225,7 +228,7 @@ fn start_fault(avenue: [Point], roads: [Road], pavings: [Stroke], casings: [Stro
   })
 
   met = others.filter(road => road.from.point() == start or road.to.point() == start)
-  on_avenue = start + direction(start, avenue[1]) * 0.5
+  middle_line = [start + direction(start, avenue[1]) * 0.5] + avenue[1..]
 
   // A junction is paved as far out as the narrowest street in it.
   var paved_radius = 6.0
@@ -235,9 +238,13 @@ fn start_fault(avenue: [Point], roads: [Road], pavings: [Stroke], casings: [Stro
 
   for at in mesh_round(start) {
     if pavings.any(it => it.covers(at)) {
+      on_avenue = polyline.nearest(middle_line, at)
+      crossed =
+        others.filter(it => crossing(on_avenue, at, it.from.point(), it.to.point()) is not none)
       is_across = met.any(road => {
         (from, to) = road.ends()
-        crossing(on_avenue, at, from, to) is not none
+        crossed.has(road)
+          and crossed.count(it => it.street == road.street) % 2 == 1
           and direction(from, to).cross(at - from).abs() > road.street.kind.half_width
       })
 
