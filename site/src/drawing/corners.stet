@@ -1,12 +1,15 @@
 // An avenue is drawn with square ends, so that it can stop against a narrower street. This finishes
 // off each end whose corners that street wouldn't hide.
-import ../geometry/point { Point, angle_of, direction, distance, full_turn }
+import ../geometry/point { Point, angle_of, crossing, direction, distance, full_turn }
 import ../growth/junctions { Junctions, junctions_of, legs_from }
 import ../growth/weave { Route }
 import ../rules/road { Kind, Road, Street }
 import ../rules/sheet { Spot }
 
 const half_width = Kind.avenue.half_width
+
+// No road that's further than this from an avenue's end bears on how it's finished.
+const junction_reach = 40.0
 
 // The lines to draw for these routes.
 pub fn with_corners(routes: [Route], roads: [Road]) -> List<Route> {
@@ -16,7 +19,10 @@ pub fn with_corners(routes: [Route], roads: [Road]) -> List<Route> {
     if line.street.kind != :avenue or line.points.first() == line.points.last() { continue }
 
     for _ in 0..2 {
-      finish_start(edit line, arms_at_start(line, junctions, roads), edit spurs)
+      others = roads.filter(
+        it => it.street != line.street and it.beyond_kerb(line.points[0]) < junction_reach
+      )
+      finish_start(edit line, arms_at_start(line, junctions, roads), others, edit spurs)
       line.points.reverse()
     }
   }
@@ -45,6 +51,24 @@ fn beside_start(line: [Point], offset: F64) -> Point {
   line[0] + direction(line[0], line[1]).perpendicular() * offset
 }
 
+// Where a corner is: under another street, across one, or on the avenue's own side of them all.
+// An arm's direction doesn't settle that, since its street may turn within a metre.
+type Footing = covered | across | open
+
+// Another avenue can't be counted on for cover, since it may be drawn back too.
+fn footing_of(avenue: [Point], hand: F64, others: [Road]) -> Footing {
+  corner = beside_start(avenue, hand * half_width)
+  if others.any(it => it.street.kind != :avenue and it.beyond_kerb(corner) <= 0.0) {
+    return :covered
+  }
+
+  inside = avenue[0] + direction(avenue[0], avenue[1]) * 0.1
+  crossed =
+    others.filter(it => crossing(inside, corner, it.from.point(), it.to.point()) is not none)
+  is_across = crossed.any(road => crossed.count(it => it.street == road.street) % 2 == 1)
+  if is_across { :across } else { :open }
+}
+
 fn flank_of(avenue: [Point], hand: F64, arms: [Arm]) -> Flank? {
   (start, corner) = (avenue[0], beside_start(avenue, hand * half_width))
   is_hidden = arms.any(arm => {
@@ -60,7 +84,7 @@ fn flank_of(avenue: [Point], hand: F64, arms: [Arm]) -> Flank? {
   choices.min_by(it => it.angle.ordered_bits())
 }
 
-fn finish_start(edit avenue: Route, arms: [Arm], edit spurs: List<Route>) {
+fn finish_start(edit avenue: Route, arms: [Arm], others: [Road], edit spurs: List<Route>) {
   whole = copy avenue.points
   start = whole[0]
   flanks = [1.0, -1.0].filter_map(hand => flank_of(whole, hand, arms))
@@ -75,15 +99,18 @@ fn finish_start(edit avenue: Route, arms: [Arm], edit spurs: List<Route>) {
   }
 
   for flank in flanks {
-    if flank.slants_back() and not flank.is_hidden { stop_short(edit avenue.points, flank, start) }
+    if flank.slants_back() and not flank.is_hidden {
+      stop_short(edit avenue.points, flank, start, others)
+    }
   }
 
   // A corner that may still show is wrapped by a spur of side street, which is flush with its kerb.
   for flank in flanks {
     if flank.is_hidden and avenue.points[0] == start { continue }
 
+    is_open = footing_of(avenue.points, flank.hand, others) == :open
     offset = half_width - Kind.side_street.half_width
-    points: List<Point> = if flank.slants_back() {
+    points: List<Point> = if flank.slants_back() and not is_open {
       [start, start + direction(start, flank.next.far_end) * offset]
     } else {
       shift = flank.hand * offset
@@ -95,10 +122,11 @@ fn finish_start(edit avenue: Route, arms: [Arm], edit spurs: List<Route>) {
 }
 
 // Draws the avenue back from the junction, until its corner no longer pokes out beyond the arm.
-fn stop_short(edit avenue: List<Point>, flank: Flank, junction: Point) {
+fn stop_short(edit avenue: List<Point>, flank: Flank, junction: Point, others: [Road]) {
   across = direction(junction, flank.next.far_end).perpendicular() * flank.hand
   far_kerb = flank.next.road.street.kind.half_width
-  while (beside_start(avenue, flank.hand * half_width) - junction).dot(across) > far_kerb {
+  while (beside_start(avenue, flank.hand * half_width) - junction).dot(across) > far_kerb
+      and footing_of(avenue, flank.hand, others) == :across {
     // A shorter stretch than a metre would lose its direction when it's rounded to be drawn.
     if distance(avenue[0], avenue[1]) > 1.25 {
       avenue[0] += direction(avenue[0], avenue[1]) * 0.25
