@@ -99,3 +99,16 @@ test "a tangle with bridges that are only beside water" { expect audit.faults(ta
 test "a town where an avenue once stopped short of its junction" {
   expect audit.faults(samples.surprise(200_440)) == []
 }
+
+test "a town where a common once had a wedge of bare paper" {
+  markers = [
+    grid(450, 300, reach: 480, angle: 135),
+    Marker { ..circle(900, 600, reach: 160), angle: 225 },
+    Marker { ..circle(750, 150, reach: 80), angle: 225 },
+    grid(300, 450, reach: 160, angle: 270),
+    Marker { ..circle(0, 750, reach: 160), angle: 45 },
+    grid(300, 450, reach: 480, angle: 90),
+  ]
+
+  expect audit.faults(Design { markers, block_size: 36, crookedness: 0, seed: 4_294_966_471 }) == []
+}
