@@ -3,6 +3,7 @@ import random { Rng }
 import ../design { Design }
 import ../geometry/point { Point, distance }
 import ../geometry/polygon
+import ../geometry/polyline
 import ../rules/road { Road }
 import ../rules/town { Site }
 import ./faces { Face, faces_of }
@@ -33,7 +34,9 @@ fn sites_in(face: Face, roads: [Road], design: Design, edit rng: Rng) -> List<Si
     return [:building(plot, frontage_at(polygon.centre(outline), design))]
   }
 
-  is_snug = outline.all(at => face.any(leg => roads[leg.road].beyond_kerb(at) < widest_mitre))
+  // The sides are tried too, since a long mitre may end beside some other kerb.
+  edge = outline + polyline.resample(outline + [outline[0]], 1.0)
+  is_snug = edge.all(at => face.any(leg => roads[leg.road].beyond_kerb(at) < widest_mitre))
   if is_snug { return [:garden(outline)] }
   ground_within(face, roads).map(it => Site.garden(it))
 }
