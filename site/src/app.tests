@@ -137,3 +137,8 @@ test "nothing that's done at random breaks the page" {
   set_time_limit(2m)
   open_with(village).run_random_steps(60)
 }
+
+test "a marker that's too near the sheet's corner to grow isn't said to be in the water" {
+  tab = open_with(Design { markers: [circle(20, 20, reach: 80)] })
+  expect figure(tab, "Streets") == 0 and tab.has_text(css(".prompt"), "the sheet's edge")
+}
