@@ -127,7 +127,9 @@ test "a shoreline puts the sea on the side away from the town, until they're swa
   tab.click("Swap land and sea")
   settle()
   expect polygon.contains(drawn(tab, "path.water")[0], point(400.0, 400.0))
-  expect tab.is_visible("There's no dry land within reach. Drag a marker ashore.")
+  expect tab.is_visible(
+    "There's too little land. Drag a marker away from the water or the sheet's edge."
+  )
 }
 
 test "pointing at a lot tells its area, and picks out the street that it fronts" {

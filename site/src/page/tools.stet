@@ -66,7 +66,7 @@ pub view Prompt() {
     } else if studio.design.markers.is_empty() {
       <p>"Add a grid or a circle, and a town will grow round it."</p>
     } else if not press.is_behind and press.printed is some(town) and town.roads.is_empty() {
-      <p>"There's no dry land within reach. Drag a marker ashore."</p>
+      <p>"There's too little land. Drag a marker away from the water or the sheet's edge."</p>
     }
   </div>
 }
