@@ -82,3 +82,11 @@ test "a thirteenth marker is refused, with the reason" {
   expect tab.is_visible("A town has room for 12 markers. Remove one to place another.")
   expect saved(tab).markers.size == 12 and tab.is_disabled("Undo")
 }
+
+test "a river can be given a fifth bend with no pointer" {
+  tab = open_with(Design {})
+  tab.press("r")
+  tab.press_in("Place it for me", "enter")
+  tab.press_in("Add a bend", "enter")
+  expect saved(tab).river.size == 5
+}
