@@ -1,6 +1,7 @@
 import test_tabs { css }
-import ./design { Design }
+import ./design { Design, most_bends }
 import ./driving { figure, open_with, saved, settle }
+import ./editing { Water, course }
 import ./helpers { circle, grid, places }
 
 with test_tabs
@@ -89,4 +90,20 @@ test "a river can be given a fifth bend with no pointer" {
   tab.press_in("Place it for me", "enter")
   tab.press_in("Add a bend", "enter")
   expect saved(tab).river.size == 5
+}
+
+test "either water can have any number of bends that a stroke can, and keeps those that it had" {
+  water = each(Water.all)
+  ends = places([(0, 700), (1200, 800)])
+  tab = open_with(Design { shore: ends, river: ends })
+  tab.press_in("Select {water.title}", "enter")
+  for count in 3..=most_bends {
+    before = saved(tab)
+    tab.press_in("Add a bend", "enter")
+    after = saved(tab)
+    (had, has) = (course(before, water), course(after, water))
+    expect has.size == count and has.filter(it => had.has(it)) == had
+  }
+
+  expect tab.is_disabled("Add a bend")
 }
