@@ -30,7 +30,8 @@ they've been left.
 - **Shoreline** (S) or **River** (R), and then drag across the plan. There's one of each, so drawing
   another replaces it. Both run straight on past their ends.
 - Drag any marker or bend, and the streets follow. With the keyboard, Tab to one, move it with the
-  arrows, and remove it with Delete. Escape gives up a drag.
+  arrows, and remove it with Delete. Escape gives up a drag. **Add a bend** splits the longest stretch
+  of the shoreline or river that's selected.
 - **Regrow** (N) grows another town from the same markers. Every change can be undone.
 - Point at a lot, a park or a street to read about it. Scroll or pinch to zoom.
 - **Index** hides the markers and lists the streets. Choose one to see it on the plan.

@@ -115,6 +115,15 @@ pub fn without(design: Design, influence: Influence) -> Design {
   }
 }
 
+// The new bend goes halfway along the longest stretch, unless the course has all that it may.
+pub fn adding_bend(design: Design, water: Water) -> Design {
+  points = course(design, water).map(it => it.point())
+  ends = List.filled_by(max(points.size - 1, 0), i => i + 1)
+  end = ends.max_by(i => distance(points[i - 1], points[i]).ordered_bits()) else return design
+  bent = points[..end] + [points[end - 1].mix(points[end], 0.5)] + points[end..]
+  with_course(design, water, bent.map(Place.near))
+}
+
 // A course keeps at least two bends.
 pub fn without_bend(design: Design, water: Water, i: Int) -> Design {
   places = course(design, water)

@@ -1,7 +1,7 @@
 // Lists the design's influences, and has the controls for the one that's selected.
 import icons { Icon }
-import ../design { Design, Marker, least_reach, most_reach }
-import ../editing { Influence, with_marker }
+import ../design { Design, Marker, least_reach, most_bends, most_reach }
+import ../editing { Influence, Water, with_marker }
 import ./grips { InfluenceIcon }
 import ./hand
 import ./press
@@ -76,6 +76,7 @@ view ShoreControls() {
     <button class="small" on.click={studio.change(editing.swapping_sea(studio.design))}>
       <Icon name={icons.arrow_left_right}/>"Swap land and sea"
     </button>
+    <AddBendButton water={:shore}/>
     <RemoveButton/>
   </div>
 }
@@ -97,7 +98,7 @@ view RiverControls() {
     on.slide={studio.preview(Design { ..studio.design, bridges: value })}
   />
   <Bridges/>
-  <div class="row"><RemoveButton/></div>
+  <div class="row"><AddBendButton water={:river}/><RemoveButton/></div>
 }
 
 // In the order that they were built, with the reason for each.
@@ -123,6 +124,16 @@ view Bridges() {
   } else if town.bridges.size > studio.design.bridges and not press.is_behind {
     <p class="muted">"It takes this many to hold the town together."</p>
   }
+}
+
+view AddBendButton(water: Water) {
+  <button
+    class="small"
+    disabled={editing.course(studio.design, water).size >= most_bends}
+    on.click={studio.change(editing.adding_bend(studio.design, water))}
+  >
+    <Icon name={icons.plus}/>"Add a bend"
+  </button>
 }
 
 view RemoveButton() {
