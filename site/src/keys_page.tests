@@ -1,4 +1,4 @@
-import test_tabs { css }
+import test_tabs { BrowserTab, css, wait }
 import ./design { Design, most_bends }
 import ./driving { figure, open_with, saved, settle }
 import ./editing { Water, course }
@@ -106,4 +106,20 @@ test "either water can have any number of bends that a stroke can, and keeps tho
   }
 
   expect tab.is_disabled("Add a bend")
+}
+
+fn zoom_in(tab: BrowserTab) {
+  for _ in 0..2 { tab.press_in("Zoom in", "enter") }
+}
+
+fn is_in_view(tab: BrowserTab, label: Str) -> Bool {
+  wait(500ms)
+  tab.bounding_box(label).overlaps(tab.bounding_box(css("main")))
+}
+
+test "a bend that's reached by Tab comes into view on an enlarged plan" {
+  tab = open_with(hamlet)
+  zoom_in(tab)
+  tab.press_in("River bend 2", "tab")
+  expect tab.is_focused("River bend 3") and is_in_view(tab, "River bend 3")
 }
