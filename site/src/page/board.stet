@@ -31,9 +31,22 @@ live pointed: Finding? = if press.printed is some(town)
 pub fn show_all() { @zoom = Zoom() }
 
 pub fn show_square(square: Square) {
-  middle = square.corner() + square_size / 2.0
-  (x, y) = ((middle.x - paper_left) / paper_width, (middle.y - paper_top) / paper_height)
-  @zoom = Zoom(scale: max(@zoom.scale, 2.2), x: x, y: y)
+  middle = share_of(square.corner() + square_size / 2.0)
+  @zoom = Zoom(scale: max(@zoom.scale, 2.2), x: middle.x, y: middle.y)
+}
+
+// Moves an enlarged plan, if the point is out of sight or nearly so.
+pub fn keep_in_view(at: Point) {
+  share = share_of(at)
+  off_centre = max((share.x - @zoom.x).abs(), (share.y - @zoom.y).abs())
+  if @zoom.scale > 1.0 and off_centre > 0.4 / @zoom.scale {
+    @zoom = Zoom(scale: @zoom.scale, x: share.x, y: share.y)
+  }
+}
+
+// How far across and down the paper a point is, from 0 to 1.
+fn share_of(at: Point) -> Point {
+  point((at.x - paper_left) / paper_width, (at.y - paper_top) / paper_height)
 }
 
 // Where an event on the sheet is, in the plan's metres.

@@ -4,6 +4,7 @@ import ../design { Place }
 import ../drawing/margin { paper_height, paper_left, paper_top, paper_width }
 import ../editing { Grip, Influence, Water }
 import ../geometry/point { Point, point }
+import ./board
 import ./hand
 import ./studio
 
@@ -48,9 +49,14 @@ pub view ToolIcon(tool: hand.Tool) {
   }
 }
 
+// A rim may reach off the sheet, but its handle stays where it can be got at.
+fn shown_at(grip: Grip) -> Point? { Place.near(try editing.position(studio.design, grip)).point() }
+
+// Only keys do this, since the plan mustn't move under a pointer that has just pressed a grip.
+fn keep_in_view(grip: Grip) { board.keep_in_view(shown_at(grip) else return) }
+
 view Handle(grip: Grip, label: Str, children: view(), ...button) {
-  // A rim may reach off the sheet, but its handle stays where it can be got at.
-  at = Place.near(editing.position(studio.design, grip) else return).point()
+  at = shown_at(grip) else return
   <button
     ...
     class="plain grip"
@@ -61,6 +67,7 @@ view Handle(grip: Grip, label: Str, children: view(), ...button) {
     on.pointerdown={@pressed = grip}
     on.click={hand.select(grip.owner())}
     on.keydown={use_key(grip, event)}
+    on.keyup={if event.key == "Tab" { keep_in_view(grip) }}
   >
     children()
   </button>
@@ -87,6 +94,7 @@ fn use_key(grip: Grip, event: KeyEvent) {
     return
   }
 
+  keep_in_view(grip)
   event.prevent_default()
   event.stop_propagation()
 }
