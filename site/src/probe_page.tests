@@ -1,0 +1,25 @@
+import test_tabs { BrowserTab, css }
+import ./driving { open_with }
+import ./samples { Sample }
+
+with test_tabs
+
+const probe = "Read the plan with the arrow keys"
+
+// The probe starts in the middle of the paper, and goes 2 m at a time, or 20 m with Shift.
+fn probe_at(tab: BrowserTab, x: Int, y: Int) {
+  tab.focus(probe)
+  for (metres, back, forward) in [(x - 600, "left", "right"), (y - 470, "up", "down")] {
+    key = if metres < 0 { back } else { forward }
+    for _ in 0..metres.abs() / 20 { tab.press("shift+{key}") }
+    for _ in 0..metres.abs() % 20 / 2 { tab.press(key) }
+  }
+}
+
+fn said(tab: BrowserTab) -> List<Text> { tab.texts(css(".finding b, .finding span")) }
+
+test "the keyboard can find out why a scrap is a park" {
+  tab = open_with(Sample.harbour.design())
+  probe_at(tab, 1132, 348)
+  expect said(tab) == ["A park", "202 m², too small to build on"]
+}
