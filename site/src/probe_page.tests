@@ -1,5 +1,7 @@
 import test_tabs { BrowserTab, css }
-import ./driving { open_with }
+import ./design { Design }
+import ./driving { open_with, point_to }
+import ./helpers { circle }
 import ./samples { Sample }
 
 with test_tabs
@@ -22,4 +24,22 @@ test "the keyboard can find out why a scrap is a park" {
   tab = open_with(Sample.harbour.design())
   probe_at(tab, 1132, 348)
   expect said(tab) == ["A park", "202 m², too small to build on"]
+}
+
+test "the keys tell what the pointer does of a park, a street, a lot and the countryside" {
+  set_time_limit(2m)
+  tab = open_with(Design { markers: [circle(600, 470, reach: 100)] })
+  tab.click("Index")
+  var readings = Set<List<Text>>()
+  for (x, y) in [(600, 470), (574, 470), (600, 508), (632, 450), (600, 330)] {
+    point_to(tab, x, y)
+    by_pointer = said(tab)
+    tab.click("Index")
+    expect said(tab) == []
+    probe_at(tab, x, y)
+    expect said(tab) == by_pointer
+    readings.add(by_pointer)
+  }
+
+  expect readings.size == 5
 }
