@@ -33,7 +33,8 @@ they've been left.
   arrows, and remove it with Delete. Escape gives up a drag. **Add a bend** splits the longest stretch
   of the shoreline or river that's selected.
 - **Regrow** (N) grows another town from the same markers. Every change can be undone.
-- Point at a lot, a park or a street to read about it. Scroll or pinch to zoom.
+- Point at a lot, a park or a street to read about it. With the keyboard, Tab past the markers to the
+  probe, and move it with the arrows, or faster with Shift. Scroll or pinch to zoom.
 - **Index** hides the markers and lists the streets. Choose one to see it on the plan.
 - **Share** downloads the plan and its index as an SVG file, or copies a link. The town that you're
   working on is kept in the browser, but Undo doesn't outlast a reload, or a change in another tab.

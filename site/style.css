@@ -183,6 +183,24 @@ aside .panel { margin: 0; padding: 0; }
 .grip.rim { --size: 1.15rem; border-radius: 3px; }
 .grip.selected { border-color: white; background: var(--pencil); color: white; }
 
+.probe {
+  position: absolute;
+  width: 1.1rem;
+  min-width: 0;
+  height: 1.1rem;
+  min-height: 0;
+  padding: 0;
+  border: 2px solid var(--found);
+  border-radius: 50%;
+  background: radial-gradient(var(--found) 2px, transparent 2.5px);
+  box-shadow: 0 0 0 2px white;
+  pointer-events: none;
+  scale: calc(1 / var(--zoom));
+  translate: -50% -50%;
+  transition: none;
+}
+.probe:not(:focus) { opacity: 0; }
+
 /* A new town is drawn in the order that it grew: avenues, side streets, blocks, and then names. */
 @keyframes trace { from { stroke-dasharray: 0 3000; } to { stroke-dasharray: 700 3000; } }
 @keyframes appear { from { opacity: 0; } }

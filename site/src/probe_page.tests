@@ -31,7 +31,7 @@ test "the keys tell what the pointer does of a park, a street, a lot and the cou
   tab = open_with(Design { markers: [circle(600, 470, reach: 100)] })
   tab.click("Index")
   var readings = Set<List<Text>>()
-  for (x, y) in [(600, 470), (574, 470), (600, 508), (632, 450), (600, 330)] {
+  for (x, y) in [(600, 470), (600, 444), (600, 508), (632, 450), (600, 330)] {
     point_to(tab, x, y)
     by_pointer = said(tab)
     tab.click("Index")
@@ -42,4 +42,17 @@ test "the keys tell what the pointer does of a park, a street, a lot and the cou
   }
 
   expect readings.size == 5
+}
+
+test "on an enlarged plan the probe starts in view, and stays there" {
+  set_time_limit(2m)
+  tab = open_with(Design { markers: [circle(200, 200, reach: 80)] })
+  tab.click("Index")
+  tab.click(css(".index li:first-child button"))
+  tab.focus(probe)
+  for presses in [0, 25] {
+    for _ in 0..presses { tab.press("shift+down") }
+    test_tabs.wait(500ms)
+    expect tab.bounding_box(probe).overlaps(tab.bounding_box(css("main")))
+  }
 }

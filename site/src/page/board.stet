@@ -11,13 +11,14 @@ import ./hand
 import ./highlights { FindingHighlight, StreetHighlight }
 import ./paper { Paper }
 import ./press
+import ./probe { Probe }
 import ./studio
 
 const view_box = "{paper_left} {paper_top} {paper_width} {paper_height}"
 
 var zoom = Zoom()
 
-// Where the mouse is resting, or where a finger last touched.
+// Where the mouse or the probe is resting, or where a finger last touched.
 var pointed_at: Point? = none
 
 live pointed: Finding? = if press.printed is some(town)
@@ -45,14 +46,17 @@ pub fn keep_in_view(at: Point) {
 }
 
 // How far across and down the paper a point is, from 0 to 1.
-fn share_of(at: Point) -> Point {
+pub fn share_of(at: Point) -> Point {
   point((at.x - paper_left) / paper_width, (at.y - paper_top) / paper_height)
+}
+
+fn point_at(share: Point) -> Point {
+  point(paper_left, paper_top) + share * point(paper_width, paper_height)
 }
 
 // Where an event on the sheet is, in the plan's metres.
 fn point_of(event: PointerEvent) -> Point {
-  share = point(event.x / max(event.width, 1.0), event.y / max(event.height, 1.0))
-  point(paper_left, paper_top) + share * point(paper_width, paper_height)
+  point_at(point(event.x / max(event.width, 1.0), event.y / max(event.height, 1.0)))
 }
 
 fn press_sheet(event: PointerEvent) {
@@ -96,6 +100,7 @@ pub view Board() {
         if desk.panel == :design { <Guides/> }
       </svg>
       if desk.panel == :design { <Grips/> }
+      <Probe start={point_at(point(@zoom.x, @zoom.y))} on.point={@pointed_at = value}/>
     </div>
   </Zoomable>
   if @pointed is some(it) {

@@ -1,7 +1,6 @@
 // The markers and bends that are shown over the plan, to be dragged.
 import icons { Icon }
 import ../design { Place }
-import ../drawing/margin { paper_height, paper_left, paper_top, paper_width }
 import ../editing { Grip, Influence, Water }
 import ../geometry/point { Point, point }
 import ./board
@@ -56,14 +55,14 @@ fn shown_at(grip: Grip) -> Point? { Place.near(try editing.position(studio.desig
 fn keep_in_view(grip: Grip) { board.keep_in_view(shown_at(grip) else return) }
 
 view Handle(grip: Grip, label: Str, children: view(), ...button) {
-  at = shown_at(grip) else return
+  share = board.share_of(shown_at(grip) else return)
   <button
     ...
     class="plain grip"
     class.selected={hand.selected == grip.owner()}
     aria-label={label}
-    style.left="{100.0 * (at.x - paper_left) / paper_width}%"
-    style.top="{100.0 * (at.y - paper_top) / paper_height}%"
+    style.left="{100.0 * share.x}%"
+    style.top="{100.0 * share.y}%"
     on.pointerdown={@pressed = grip}
     on.click={hand.select(grip.owner())}
     on.keydown={use_key(grip, event)}
@@ -73,7 +72,7 @@ view Handle(grip: Grip, label: Str, children: view(), ...button) {
   </button>
 }
 
-table arrow(key: Str) -> Point? {
+pub table arrow(key: Str) -> Point? {
   "ArrowLeft"  => point(-1.0, 0.0)
   "ArrowRight" => point(1.0, 0.0)
   "ArrowUp"    => point(0.0, -1.0)
