@@ -20,6 +20,7 @@ pub type Town {
     }
   }
   claim is_index_of(@index, @network.roads)
+  claim every i in 1..@index.size { @index[i - 1].name <= @index[i].name }
 
 // What's proposed for a block: lots of about some width, a park by choice, or a park because its
 // kerbs are too tangled to make a plot.
