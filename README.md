@@ -12,16 +12,34 @@ It's written in Stet, whose pages are experimental. It has only been tried in Ch
     stet prove
     stet release         # writes the site to site/dist
 
-## A question for the owner
+## Questions for the owner
 
-Should these flaws be mended? Each would change the lots or bridges of towns that people have saved, so
-they've been left.
+**Should these flaws be mended?** The proofs permit them all. Mending any would change the streets,
+index, lots or bridges of towns that people have saved, so they've been left. A design could instead
+carry a version, so that only new towns are mended. The counts are from 1,000 towns of Surprise me,
+or from 1,000 with tangled shores and rivers.
 
-- Where streets of different widths meet, paving can cover up to 3 m of a lot's corner. About one town
-  in ten has such a lot.
-- A link between districts is made a bridge even if it only passes within 5 m of water. About one in 40
-  towns with tangled shores and rivers has a bridge on dry land.
-- Outside a very sharp bend, lots can stand well back from the kerb, and leave a wedge of bare paper.
+1. The index lists streets that can't be seen, since they're wholly within other streets' paving. That's
+   so in 885 surprises. Olive Row, at (1050, 70) in Harbour town, is 1.6 m long. Like a park that's all
+   paving, such a street could count as part of its junction.
+2. A marker in open ground that other markers enclose grows nothing. Ten grids round the sheet's edge
+   and a circle in the middle give a park of 229,000 m², with no roundabout or village in it.
+3. A link between districts is one bridge from the first water that it comes near to the last. So 22
+   tangles have a bridge with over 100 m of land under it, and 62 have one with no water at all.
+4. A block whose ground is pinched is all park, however much of it could be built on. That's so in 34
+   surprises, and the largest such park is 14,000 m².
+5. A lot's front can be on a tail of it that's under a metre deep, as in 25 surprises. Each of those lots
+   had more ground beside a street elsewhere, but no rule asks for that.
+6. Where streets of different widths meet, paving can cover up to 3 m of a lot's corner. About one town
+   in ten has such a lot.
+7. Outside a very sharp bend, lots can stand back from the kerb, and leave a wedge of bare paper. One
+   surprise has over 30 m² of that in a block, and nothing limits it.
+
+**Should a shoreline that's drawn as a loop make an island or a lake?** Its ends run straight on, so
+it makes a wedge of sea as well.
+
+**Should people be able to delete earlier towns?** None is ever dropped, so the list only grows, and two
+versions of a town have the same name in it.
 
 ## Using it
 
@@ -32,7 +50,7 @@ they've been left.
 - Drag any marker or bend, and the streets follow. With the keyboard, Tab to one, move it with the
   arrows, and remove it with Delete. Escape gives up a drag. **Add a bend** splits the longest stretch
   of the shoreline or river that's selected.
-- **Regrow** (N) grows another town from the same markers. Every change can be undone.
+- **Regrow** (N) grows another town from the same markers. The last 200 changes can be undone.
 - Point at a lot, a park or a street to read about it. With the keyboard, Tab past the markers to the
   probe, and move it with the arrows, or faster with Shift. Scroll or pinch to zoom.
 - **Index** hides the markers and lists the streets. Choose one to see it on the plan.
@@ -48,13 +66,14 @@ every town is a value of, in `site/src/rules/town.stet`, and the one function th
 
 | Rule | What's proved | What's only tested |
 |-|-|-|
-| The streets form one network | The roads can't be split into two groups that don't meet. Of the roads that were proposed, exactly those that can be reached from the first are kept. | That no district is left out to achieve this, that roads cross only at junctions, and that only bridges are over water |
+| The streets form one network | The roads can't be split into two groups that don't meet. Of the roads that were proposed, exactly those that can be reached from the first are kept. | That no district is left out to achieve this, apart from one that another encloses, that roads cross only at junctions, and that only bridges are over water |
 | Every lot fronts a street | Every lot passes a check that one of its sides is 4 m or longer, and has both ends on the same kerb of a road in the network, to within half a metre. It also measures at least 80 m², and 5 m in breadth. | The geometry in that check, and that lots fill their block, stay dry and keep off the paving |
 | A block too small or thin for a lot is a park | A block that measures under 400 m², or 12 m in breadth, is a park. Any other that's proposed for building, and fronts a street, is in the town with lots on it. A park that's said to be too small or thin measures so, and one that's said to be awkward doesn't. | Finding the blocks and their kerbs, measuring them, and that nearly all the good ones are proposed for building. Breadth is area divided by longest span |
 | Every park has ground | Each park has a point that passes a check that it's inside the park and beyond the kerbs of every road. Each place that's proposed, and where the search finds such a point, is a block with that outline. There are no blocks but those proposed. | The geometry in that check, that the search misses no ground, that the ground can be seen on the plan, and that the outline follows the kerbs |
 | Each street name is in the index once, with a square that it crosses | Each road's name is there exactly once, in order, and there are no others. An entry's square holds the midpoint of one of that street's roads. | That a square is printed with the right letter and number |
 | Different streets have different names | The streets that are traced all get different names. Each bridge or country road that's added gets one that no road has yet. | That when streets are cut into roads, each road keeps its own street's name |
 | The river is bridged where the detours are longest | Every junction on a quay is tried, and is a crossing if a landing is found for it with a clear way over. Of the crossings that are still clear, the next bridge has the longest measured way round, where having no way at all is longest. There's a next bridge exactly when one of them has 200 m or more. | Finding the landing, seeing that the way is clear, measuring the detours, that as many bridges are built as were wanted, and that they have water under them |
+| A town that's replaced is kept | Adding a town to the earlier ones puts it first, and drops none | Which towns are added, and that they're saved and can be opened. If the browser won't save, there's only Undo |
 | A design always gives the same streets, names, index, lots and bridges | Nothing | Forty saved designs are compared with what the first release grew from them, and two are opened on the page from links |
 
 Those designs are in `site/src/golden/towns.txt`. If that test fails, somebody's town has changed, so
@@ -75,12 +94,13 @@ the built site from a subfolder, and makes a growth fail.
 - A park's outline follows its kerbs, and its area is measured within them. Ground that roads pinch
   into pieces is a park for each piece. An outline may stand up to 3 m back from the outside of a bend.
 - Lots and parks keep off every street's paving, to within half a metre. Within 15 m of a junction of
-  streets of different widths, the paving may cover up to 3 m of a corner.
+  streets of different widths, the paving may cover up to 3 m of a corner. Where they merge at a very
+  slight angle, that can reach a little further, as it did in one of 10,200 audited towns.
 - Every lot has one house, in one piece, which stands inside the lot and within 5 m of its front. No
   house covers more than 500 m², and the rest of the lot is garden. Where one would be larger, it's cut
   back to 20 m wide, at the middle of the front, or wider if the lot is very shallow there.
 - A street is paved, and edged by its kerb line, all the way round a corner. An avenue that ends against
-  a narrower street doesn't show beyond it, even at a slant.
+  a narrower street doesn't show beyond it, even at a slant, and doesn't stop short of it.
 
 ## What the brief left open
 
