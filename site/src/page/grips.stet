@@ -49,7 +49,9 @@ pub view ToolIcon(tool: hand.Tool) {
 }
 
 // A rim may reach off the sheet, but its handle stays where it can be got at.
-fn shown_at(grip: Grip) -> Point? { Place.near(try editing.position(studio.design, grip)).point() }
+fn shown_at(grip: Grip) -> Point? {
+  Place.near(try editing.position(studio.design, grip)).point()
+}
 
 // Only keys do this, since the plan mustn't move under a pointer that has just pressed a grip.
 fn keep_in_view(grip: Grip) { board.keep_in_view(shown_at(grip) else return) }
