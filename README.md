@@ -12,35 +12,6 @@ It's written in Stet, whose pages are experimental. It has only been tried in Ch
     stet prove
     stet release         # writes the site to site/dist
 
-## Questions for the owner
-
-**Should these flaws be mended?** The proofs permit them all. Mending any would change the streets,
-index, lots or bridges of towns that people have saved, so they've been left. A design could instead
-carry a version, so that only new towns are mended. The counts are from 1,000 towns of Surprise me,
-or from 1,000 with tangled shores and rivers.
-
-1. The index lists streets that can't be seen, since they're wholly within other streets' paving. That's
-   so in 885 surprises. Olive Row, at (1050, 70) in Harbour town, is 1.6 m long. Like a park that's all
-   paving, such a street could count as part of its junction.
-2. A marker in open ground that other markers enclose grows nothing. Ten grids round the sheet's edge
-   and a circle in the middle give a park of 229,000 m², with no roundabout or village in it.
-3. A link between districts is one bridge from the first water that it comes near to the last. So 22
-   tangles have a bridge with over 100 m of land under it, and 62 have one with no water at all.
-4. A block whose ground is pinched is all park, however much of it could be built on. That's so in 34
-   surprises, and the largest such park is 14,000 m².
-5. A lot's front can be on a tail of it that's under a metre deep, as in 25 surprises. Each of those lots
-   had more ground beside a street elsewhere, but no rule asks for that.
-6. Where streets of different widths meet, paving can cover up to 3 m of a lot's corner. About one town
-   in ten has such a lot.
-7. Outside a very sharp bend, lots can stand back from the kerb, and leave a wedge of bare paper. One
-   surprise has over 30 m² of that in a block, and nothing limits it.
-
-**Should a shoreline that's drawn as a loop make an island or a lake?** Its ends run straight on, so
-it makes a wedge of sea as well.
-
-**Should people be able to delete earlier towns?** None is ever dropped, so the list only grows, and two
-versions of a town have the same name in it.
-
 ## Using it
 
 - **Grid** (G) or **Circle** (C), and then click the plan, or drag to size and turn the marker. The
@@ -101,6 +72,15 @@ the built site from a subfolder, and makes a growth fail.
   back to 20 m wide, at the middle of the front, or wider if the lot is very shallow there.
 - A street is paved, and edged by its kerb line, all the way round a corner. An avenue that ends against
   a narrower street doesn't show beyond it, even at a slant, and doesn't stop short of it.
+
+## Limits
+
+The owner has chosen to leave these as they are.
+
+- A block whose ground is pinched is all park, however much of it could be built on.
+- A lot's front may be on a thin tail of it.
+- Paving may cover up to 3 m of a lot's corner, near a junction.
+- A looped shoreline's ends run straight on, so it makes a wedge of sea as well as an island or a lake.
 
 ## What the brief left open
 
