@@ -56,6 +56,21 @@ pub fn download(tab: BrowserTab) -> Text {
   file.text()
 }
 
+// The texts that have this class.
+pub fn lettered(svg: Str, class: Str) -> List<Text> {
+  svg.split_text("<text ")
+    .list()[1..]
+    .filter(it => it.cut('>').0.contains(class))
+    .map(it => { "{(it.cut('>').1 else "").cut('<').0}" })
+}
+
+// Each entry, as in "Mill Lane C1".
+pub fn index_shown(tab: BrowserTab) -> List<Text> {
+  tab.click("Index")
+  (names, squares) = (tab.texts(css(".index .name")), tab.texts(css(".index .square")))
+  List.filled_by(names.size, i => "{names[i]} {squares[i]}")
+}
+
 pub fn figure(tab: BrowserTab, label: Str) -> Int {
   place = tab.texts(css(".figures dt")).find(label) else panic("there's no such figure")
   tab.texts(css(".figures dd"))[place].replace(",", "").to_int() else panic("it isn't a number")
@@ -68,6 +83,11 @@ pub fn streets_drawn(tab: BrowserTab) -> List<List<Point>> {
 
 // Moves the pointer to a place on the plan, in metres.
 pub fn point_to(tab: BrowserTab, x: Int, y: Int) { tab.point_at(css(".printed"), F64(x), F64(y)) }
+
+pub fn said_at(tab: BrowserTab, x: Int, y: Int) -> List<Text> {
+  point_to(tab, x, y)
+  tab.texts(css(".finding b, .finding span"))
+}
 
 // Presses at the first place, and lets go at the last.
 pub fn stroke(tab: BrowserTab, stops: [(Int, Int)]) {

@@ -1,10 +1,12 @@
 import test_tabs { css }
 import ./audit
 import ./design { Design }
-import ./driving { drawn, figure, open_with, settle }
+import ./driving { download, drawn, figure, index_shown, lettered, open_with, said_at, settle }
 import ./geometry/point { point }
 import ./geometry/polyline
 import ./helpers { circle, grid, places }
+import ./samples { Sample }
+import ./saved_towns { print_of }
 
 with test_tabs
 
@@ -66,4 +68,29 @@ test "the index can be searched, and says when it has nothing to show" {
   tab.click("Blank sheet")
   settle()
   expect tab.is_visible("There are no streets yet. Place a grid or a circle to grow some.")
+}
+
+// The streets that are only part of a junction, and the fingerprint of an index that has them too.
+const junction_streets: List<(Sample, List<Text>, Text)> = [
+  (:harbour, ["Olive Row H1"], "100:2710a6cc"),
+  (:meander, ["Pewter Row C5", "Sloe Lane B2", "Star Lane D6"], "121:3aa22ace"),
+  (:circuses, [], "109:5821631e"),
+  (:villages, ["Heather Alley G4", "Sage Close B5", "Tansy Alley B5"], "99:ee1b533b"),
+]
+
+test "a street that's all under others' paving is in neither index, and all the rest are" {
+  (sample, left_out, whole_print) = each(junction_streets)
+  tab = open_with(sample.design())
+  entries = index_shown(tab)
+  expect entries.filter(it => left_out.has(it)) == []
+  expect print_of((entries + left_out).sorted()) == whole_print
+  expect figure(tab, "Streets") == entries.size
+  expect lettered(download(tab), "entry_name") == tab.texts(css(".index .name"))
+}
+
+test "pointing at such a street names one that's in the index" {
+  tab = open_with(Sample.meander.design())
+  [name, _] = said_at(tab, 373, 677) else panic("nothing is said")
+  tab.click("Index")
+  expect name != "Pewter Row" and tab.texts(css(".index .name")).has(name)
 }

@@ -1,6 +1,6 @@
-import test_tabs { BrowserTab, css }
+import test_tabs { css }
 import ./design { Design }
-import ./driving { centres_of_discs, download, drawn, figure, open_with, path_of, point_to }
+import ./driving { centres_of_discs, download, drawn, figure, open_with, path_of, said_at }
 import ./geometry/point { distance, point }
 import ./helpers { grid }
 import ./samples { Sample }
@@ -21,11 +21,6 @@ test "a place that's all paving is neither counted nor drawn as a park" {
   expect ["Streets", "Lots", "Parks", "Bridges"].map(it => figure(tab, it)) == figures_of(sample)
   expect drawn(tab, "path.park").size == figure(tab, "Parks")
   expect download(tab).contains("class=\"park\" d=\"{path_of(tab, "path.park")}\"")
-}
-
-fn said_at(tab: BrowserTab, x: Int, y: Int) -> List<Text> {
-  point_to(tab, x, y)
-  tab.texts(css(".finding b, .finding span"))
 }
 
 test "a scrap with ground between its kerbs is still a park" {

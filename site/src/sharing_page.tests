@@ -2,7 +2,7 @@ import codec
 import test_tabs { css, open_tab }
 import ./design { Design }
 import ./drawing/ink
-import ./driving { open_with, path_of, saved, settle }
+import ./driving { index_shown, lettered, open_with, path_of, saved, settle }
 import ./helpers { circle, grid }
 import ./saved_towns { print_of, saved_town }
 
@@ -24,14 +24,6 @@ test "a download has the plan that's shown, and its whole index" {
   tab.click("Index")
   expect lettered(svg, "entry_name") == tab.texts(css(".index .name"))
   expect lettered(svg, "entry_square") == tab.texts(css(".index .square"))
-}
-
-// The texts that have this class.
-fn lettered(svg: Str, class: Str) -> List<Text> {
-  svg.split_text("<text ")
-    .list()[1..]
-    .filter(it => it.cut('>').0.contains(class))
-    .map(it => { "{(it.cut('>').1 else "").cut('<').0}" })
 }
 
 test "a link opens the very same town for someone else, who can get their own back" {
@@ -56,10 +48,7 @@ test "a link from the first release gives the same index and lots on the page" {
   town = saved_town(each(1, 12))
   tab = open_tab("/#town={codec.base64_url(town.json)}")
   settle()
-  tab.click("Index")
-  (names, squares) = (tab.texts(css(".index .name")), tab.texts(css(".index .square")))
-  entries = List.filled_by(names.size, i => "{names[i]} {squares[i]}")
-  expect town.prints.contains("index {print_of(entries)},")
+  expect town.prints.contains("index {print_of(index_shown(tab))},")
 
   lots = town.plan().town.blocks.flat_map(block => block.lots().map(lot => copy lot.outline))
   expect path_of(tab, "path.lot") == ink.shapes(lots)
