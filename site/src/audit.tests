@@ -281,9 +281,23 @@ fn spread_over(outline: [Point], steps: Size = 20) -> List<Point> {
 fn index_faults(plan: Plan) -> List<Text> {
   roads = plan.town.network.roads
   var found = List<Text>()
-  if plan.town.index.map(it => it.name)
-      != Set.of(roads.map(it => it.street.name)).into_list().sorted() {
-    found.push("the index doesn't list the streets")
+  listed = plan.town.index.map(it => it.name)
+  if listed != Set.of(listed).into_list().sorted() { found.push("the index is out of order") }
+  if not (plan.labels.keys() + plan.bridges.keys()).all(name => listed.has(name)) {
+    found.push("a name that's shown isn't in the index")
+  }
+
+  lots = plan.town.blocks.flat_map(block => copy block.lots())
+  fronted = Set.of(lots.map(lot => roads[lot.road].street.name))
+  for name in Set.of(roads.map(it => it.street.name)) {
+    // The points that are tried are 2 cm apart, so the furthest out may be missed by 1 cm.
+    if listed.has(name) {
+      if not (fronted.has(name) or sticks_out(name, roads, -0.02)) {
+        found.push("{name} is in the index, but can't be seen")
+      }
+    } else if fronted.has(name) or sticks_out(name, roads, 0.01) {
+      found.push("{name} can be seen, but isn't in the index")
+    }
   }
 
   for entry in plan.town.index {
@@ -296,6 +310,17 @@ fn index_faults(plan: Plan) -> List<Text> {
   }
 
   found
+}
+
+// Whether the street's middle line is ever this many metres clear of all other streets' paving.
+fn sticks_out(name: Str, roads: [Road], metres: F64) -> Bool {
+  roads.filter(it => it.street.name == name).any(road => {
+    (from, to) = road.ends()
+    others = roads.filter(it => it.street.name != name and gap_to(it, from) < road.length() + 7.0)
+    polyline
+      .resample([from, to], 0.02)
+      .any(at => others.all(it => gap_to(it, at) > it.street.kind.half_width + metres))
+  })
 }
 
 pub fn reference(at: Point) -> Text {

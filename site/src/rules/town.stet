@@ -7,6 +7,7 @@ import ./index { Entry, index_of, is_index_of }
 import ./network { Network }
 import ./plot { Plot }
 import ./road { Road }
+import ./sight { is_fronted, is_in_open }
 
 pub type Town {
   pub readonly network: Network,
@@ -21,6 +22,14 @@ pub type Town {
   }
   claim is_index_of(@index, @network.roads)
   claim every i in 1..@index.size { @index[i - 1].name <= @index[i].name }
+  // Nobody is sent to look for a street that has nothing to show.
+  claim every entry in @index {
+    any number, road in @network.roads {
+      road.street.name == entry.name
+        and (is_fronted(number, @blocks)
+          or (any share: F64 { is_in_open(road, share, @network.roads) }))
+    }
+  }
 
 // What's proposed for a block: lots of about some width, a park by choice, or a park because its
 // kerbs are too tangled to make a plot.
