@@ -41,11 +41,11 @@ every town is a value of, in `site/src/rules/town.stet`, and the one function th
 | Every lot fronts a street | Every lot passes a check that one of its sides is 4 m or longer, and has both ends on the same kerb of a road in the network, to within half a metre. It also measures at least 80 m², and 5 m in breadth. | The geometry in that check, and that lots fill their block, stay dry and keep off the paving |
 | A block too small or thin for a lot is a park | A block that measures under 400 m², or 12 m in breadth, is a park. Any other that's proposed for building, and fronts a street, is in the town with lots on it. A park that's said to be too small or thin measures so, and one that's said to be awkward doesn't. | Finding the blocks and their kerbs, measuring them, and that nearly all the good ones are proposed for building. Breadth is area divided by longest span |
 | Every park has ground | Each park has a point that passes a check that it's inside the park and beyond the kerbs of every road. Each place that's proposed, and where the search finds such a point, is a block with that outline. There are no blocks but those proposed. | The geometry in that check, that the search misses no ground, that the ground can be seen on the plan, and that the outline follows the kerbs |
-| Each street name is in the index once, with a square that it crosses | Each road's name is there exactly once, in order, and there are no others. An entry's square holds the midpoint of one of that street's roads. | That a square is printed with the right letter and number |
+| Each street that can be seen is in the index once, with a square that it crosses | A street is there exactly once if a lot fronts it, or if the search finds a point of its middle line that's beyond every other street's kerbs. There are no other entries, and they're in order. An entry's square holds the midpoint of one of that street's roads. | That the search misses no such point, the geometry of kerbs, and that a square is printed with the right letter and number |
 | Different streets have different names | The streets that are traced all get different names. Each bridge or country road that's added gets one that no road has yet. | That when streets are cut into roads, each road keeps its own street's name |
 | The river is bridged where the detours are longest | Every junction on a quay is tried, and is a crossing if a landing is found for it with a clear way over. Of the crossings that are still clear, the next bridge has the longest measured way round, where having no way at all is longest. There's a next bridge exactly when one of them has 200 m or more. | Finding the landing, seeing that the way is clear, measuring the detours, that as many bridges are built as were wanted, and that they have water under them |
 | A town that's replaced is kept | Adding a town to the earlier ones puts it first, and drops none | Which towns are added, and that they're saved and can be opened. If the browser won't save, there's only Undo |
-| A design always gives the same streets, names, index, lots and bridges | Nothing | Forty saved designs are compared with what the first release grew from them, and two are opened on the page from links |
+| A design always gives the same streets, names, index, lots and bridges | Nothing | Forty saved designs are compared with fingerprints of their towns, and two are opened on the page from links |
 
 Those designs are in `site/src/golden/towns.txt`. If that test fails, somebody's town has changed, so
 mend the code and leave the file alone. Parks, trees and houses aren't part of that rule.
@@ -62,6 +62,9 @@ the built site from a subfolder, and makes a growth fail.
 - A place that paving covers completely is part of a junction. It isn't a block or a park, so it's
   neither counted nor drawn. A scrap with any ground between its kerbs is a park, however small.
   One that its kerb line would hide, being under about a metre across, is shown by a green dot.
+- A street whose whole middle line is under other streets' paving, and that no lot fronts, is part of
+  its junction too, even if one of those others is. It's paved, but has no name or lettering, and isn't
+  counted or indexed. Pointing there names the nearest street that has a name.
 - A park's outline follows its kerbs, and its area is measured within them. Ground that roads pinch
   into pieces is a park for each piece. An outline may stand up to 3 m back from the outside of a bend.
 - Lots and parks keep off every street's paving, to within half a metre. Within 15 m of a junction of

@@ -118,10 +118,10 @@ const link = `${home}#town=${Buffer.from(design).toString("base64url")}`;
 const tests = {
   async "a link opens from a subfolder, and the page and its next link stay there"() {
     const tab = await open(link);
-    await tab.expect(figures, "121 1,396 17 6");
+    await tab.expect(figures, "118 1,396 17 6");
     await tab.expect("location.href", home);
     await tab.reload();
-    await tab.expect(figures, "121 1,396 17 6");
+    await tab.expect(figures, "118 1,396 17 6");
     await tab.click("Share");
     await tab.click("Copy a link to this town");
     await tab.expect("navigator.clipboard.readText()", link);
@@ -145,7 +145,7 @@ const tests = {
     await tab.expect(figures, "");
     fault = null;
     await tab.reload();
-    await tab.expect(figures, "121 1,396 17 6");
+    await tab.expect(figures, "118 1,396 17 6");
     await tab.expect(prompt, "");
   },
 };

@@ -317,8 +317,7 @@ fn sticks_out(name: Str, roads: [Road], metres: F64) -> Bool {
   roads.filter(it => it.street.name == name).any(road => {
     (from, to) = road.ends()
     others = roads.filter(it => it.street.name != name and gap_to(it, from) < road.length() + 7.0)
-    polyline
-      .resample([from, to], 0.02)
+    polyline.resample([from, to], 0.02)
       .any(at => others.all(it => gap_to(it, at) > it.street.kind.half_width + metres))
   })
 }

@@ -3,13 +3,12 @@ import ./atlas { Atlas }
 import ./geometry/point { Point }
 import ./geometry/polygon
 import ./rules/block { Block, Reason }
-import ./rules/road { Road }
 
 // `outline` is the lot or the park, and `street` is the street itself or the one that a lot fronts.
 pub data Finding { title: Text, detail: Text, outline: List<Point> = [], street: Text? = none }
 
 pub fn find(town: Atlas, at: Point) -> Finding? {
-  if road_at(town.roads, at) is some(road) { return about_street(town, road.street.name) }
+  if town.roads.any(road => road.beyond_kerb(at) <= 0.0) { return about_street(town, at) }
 
   block = try town.blocks.first_where(it => polygon.contains(it.outline, at))
   if block.use is :park(reason) { return about_park(block, reason) }
@@ -19,13 +18,13 @@ pub fn find(town: Atlas, at: Point) -> Finding? {
   Finding { title: "A lot on {street}", detail: area_of(lot.outline), outline: lot.outline, street }
 }
 
-fn road_at(roads: [Road], at: Point) -> Road? {
-  nearest = try roads.min_by(road => road.beyond_kerb(at).ordered_bits())
-  if nearest.beyond_kerb(at) <= 0.0 { nearest } else { none }
-}
-
-fn about_street(town: Atlas, name: Str) -> Finding? {
-  entry = try town.index.first_where(it => it.name == name)
+// The paving may belong to a street that's only part of a junction, so this tells of the nearest
+// one that's in the index.
+fn about_street(town: Atlas, at: Point) -> Finding? {
+  entries = Map.of(town.index, it => (it.name, it))
+  named = town.roads.filter(road => entries.has(road.street.name))
+  name = try named.min_by(road => road.beyond_kerb(at).ordered_bits())?.street.name
+  entry = try entries.get(name)
   length = town.roads.filter(road => road.street.name == name).sum(road => road.length())
   Finding {
     title: name,

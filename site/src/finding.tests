@@ -5,15 +5,17 @@ import ./rules/index { index_of }
 import ./rules/lot { Lot }
 
 fn said(x: F64, y: F64) -> Text? {
-  roads =
-    street("Oak Row", [(96, 0), (96, 90)]) + street("High Street", [(0, 96), (200, 96), (1100, 96)])
+  roads = street("Oak Row", [(96, 0), (96, 90)])
+    + street("High Street", [(0, 96), (200, 96), (1100, 96)])
+    + street("Corner Cut", [(96, 90), (88, 96)])
   outline = points([(100, 100), (110, 100), (110, 125), (100, 125)])
   blocks = [
     Block { outline, use: :built([Lot { outline, front: 0, road: 1 }]) },
     Block { outline: points([(200, 100), (300, 100), (200, 108)]), use: :park(:too_thin) },
   ]
   drawing = Drawing { layers: [], captions: [] }
-  town = Atlas { roads, blocks, index: index_of(roads, Map()), bridges: Map(), drawing }
+  index = index_of(roads.filter(it => it.street.name != "Corner Cut"), Map())
+  town = Atlas { roads, blocks, index, bridges: Map(), drawing }
   find(town, point(x, y)).map(it => "{it.title}: {it.detail}")
 }
 
@@ -21,3 +23,7 @@ expect said(105.0, 101.0) == "A lot on High Street: 250 m²"
 expect said(105.0, 99.0) == "High Street: 1,100 m long, indexed at E1"
 expect said(210.0, 103.0) == "A park: 400 m², too thin to build on"
 expect said(500.0, 500.0) is none
+
+// Only the nameless street is paved here.
+expect said(90.0, 91.0) == "High Street: 1,100 m long, indexed at E1"
+expect said(91.5, 90.0) == "Oak Row: 90 m long, indexed at A1"

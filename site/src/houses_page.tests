@@ -13,7 +13,7 @@ test "a very large lot has one ordinary house" {
   tab.visit(link)
   settle()
   houses = [".house", ".pale_house", ".dark_house"].flat_map(it => drawn(tab, it))
-  expect (figure(tab, "Streets"), figure(tab, "Lots"), houses.size) == (51, 534, 534)
+  expect (figure(tab, "Streets"), figure(tab, "Lots"), houses.size) == (45, 534, 534)
   expect houses.map(it => polygon.area(it)).filter(area => area > 500.0) == []
 
   point_to(tab, 540, 200)

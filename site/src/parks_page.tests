@@ -9,10 +9,10 @@ with test_tabs
 
 // Streets, lots, parks and bridges.
 table figures_of(sample: Sample) -> [Int] {
-  :harbour  => [100, 1700, 9, 4]
-  :meander  => [121, 1396, 17, 6]
+  :harbour  => [99, 1700, 9, 4]
+  :meander  => [118, 1396, 17, 6]
   :circuses => [109, 1856, 11, 0]
-  :villages => [99, 708, 20, 2]
+  :villages => [96, 708, 20, 2]
 }
 
 test "a place that's all paving is neither counted nor drawn as a park" {

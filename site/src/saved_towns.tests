@@ -8,7 +8,7 @@ import ./growth/plan { Plan, grow }
 import ./growth/terrain { Terrain }
 import ./rules/sheet { Spot }
 
-// Designs as a browser saves them, each with fingerprints of what the first release grew from it.
+// Designs as a browser saves them, each with fingerprints of the town that it grows.
 // If one stops matching, somebody's town has changed. Mend the code, and leave that file as it is.
 const golden: Str = embed "golden/towns.txt"
 

@@ -36,10 +36,12 @@ pub fn grow(design: Design, terrain: Terrain) -> Plan {
 
   network = Network(works.roads)
   sites = sites_of(network.roads, design)
-  labels = labels_of(routes_of(network.roads))
+  var labels = labels_of(routes_of(network.roads))
   var middles = Map<Text, Point>()
   for name, label in labels { middles[name] = label.middle() }
-  Plan { town: Town(network, sites, middles, design.seed), labels, bridges: works.bridges }
+  town = Town(network, sites, middles, design.seed)
+  labels.retain((name, _) => town.index.any(entry => entry.name == name))
+  Plan { town, labels, bridges: works.bridges }
 }
 
 fn Works.lay_streets(edit self, design: Design, terrain: Terrain) {

@@ -5,18 +5,20 @@ import ./sheet { Square }
 
 pub data Entry { name: Text, square: Square }
 
-pub spec fn is_index_of(entries: [Entry], roads: [Road]) -> Bool {
+spec fn is_index_of(entries: [Entry], roads: [Road]) -> Bool {
   lists_each_once = every road in roads {
     entries.count(entry => entry.name == road.street.name) == 1
   }
 
-  has_true_squares = every entry in entries {
+  lists_each_once and has_true_squares(entries, roads)
+}
+
+pub spec fn has_true_squares(entries: [Entry], roads: [Road]) -> Bool {
+  every entry in entries {
     any road in roads {
       road.street.name == entry.name and entry.square.holds_middle(road.from, road.to)
     }
   }
-
-  lists_each_once and has_true_squares
 }
 
 // Of the squares that a street crosses, it's listed under the one nearest to where `labels` says

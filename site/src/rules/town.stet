@@ -3,11 +3,11 @@ import random
 import ../geometry/point { Point }
 import ./block { Block, develop, is_buildable, reason_for_no_lots }
 import ./ground { find_ground, is_ground }
-import ./index { Entry, index_of, is_index_of }
+import ./index { Entry, has_true_squares }
 import ./network { Network }
 import ./plot { Plot }
 import ./road { Road }
-import ./sight { is_fronted, is_in_open }
+import ./sight { is_fronted, is_in_open, index_in_sight, is_in_sight }
 
 pub type Town {
   pub readonly network: Network,
@@ -20,7 +20,11 @@ pub type Town {
       any at: Point { is_ground(at, block.outline, @network.roads) }
     }
   }
-  claim is_index_of(@index, @network.roads)
+  claim every road in @network.roads {
+    @index.count(entry => entry.name == road.street.name)
+      == if is_in_sight(road.street.name, @network.roads, @blocks) { 1 } else { 0 }
+  }
+  claim has_true_squares(@index, @network.roads)
   claim every i in 1..@index.size { @index[i - 1].name <= @index[i].name }
   // Nobody is sent to look for a street that has nothing to show.
   claim every entry in @index {
@@ -92,6 +96,6 @@ pub fn Town.new(take network: Network, sites: [Site], labels: Map<Text, Point>, 
     }
   }
 
-  index = index_of(network.roads, labels)
+  index = index_in_sight(network.roads, blocks, labels)
   Town { network, blocks, index }
 }
