@@ -15,6 +15,13 @@ pub fn open_with(design: Design) -> BrowserTab {
   tab
 }
 
+pub fn open_link(link: Str) -> BrowserTab {
+  tab = open_with(Design {})
+  tab.visit(link)
+  settle()
+  tab
+}
+
 // Lets the town grow.
 pub fn settle() { wait(100ms) }
 
@@ -79,6 +86,18 @@ pub fn figure(tab: BrowserTab, label: Str) -> Int {
 // Each kind of street has a layer of paving.
 pub fn streets_drawn(tab: BrowserTab) -> List<List<Point>> {
   Kind.all.flat_map(kind => drawn(tab, ".paving[data-street={kind.name}]"))
+}
+
+// Whether each of these lines can be reached from the first.
+pub fn are_joined(streets: [List<Point>]) -> Bool {
+  var reached: List<List<Point>> = [streets[0]]
+  while streets.first_where(
+    it => not reached.has(it) and reached.any(other => other.any(at => it.has(at)))
+  ) is some(next) {
+    reached.push(next)
+  }
+
+  reached.size == streets.size
 }
 
 // Moves the pointer to a place on the plan, in metres.

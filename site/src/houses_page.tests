@@ -1,6 +1,5 @@
 import test_tabs { css }
-import ./design { Design }
-import ./driving { drawn, figure, open_with, point_to, settle }
+import ./driving { drawn, figure, open_link, point_to }
 import ./geometry/polygon
 
 with test_tabs
@@ -9,9 +8,7 @@ with test_tabs
 const link = "/#town=eyJtYXJrZXJzIjpbeyJwYXR0ZXJuIjoiZ3JpZCIsImF0Ijp7IngiOjM4NywieSI6NDY0fSwicmVhY2giOjIwMCwiYW5nbGUiOjZ9LHsicGF0dGVybiI6ImNpcmNsZSIsImF0Ijp7IngiOjQ3OSwieSI6MjM0fSwicmVhY2giOjE2NCwiYW5nbGUiOjg3fV0sInJpdmVyIjpbeyJ4Ijo0NjIsInkiOjE0OX0seyJ4Ijo0MTAsInkiOjMzN30seyJ4Ijo1MzAsInkiOjUwM30seyJ4Ijo0OTEsInkiOjY4OX0seyJ4Ijo1OTIsInkiOjg1OX1dLCJicmlkZ2VzIjoxLCJibG9ja19zaXplIjo2NCwic2VlZCI6MTkyMjI3NjMzOH0"
 
 test "a very large lot has one ordinary house" {
-  tab = open_with(Design {})
-  tab.visit(link)
-  settle()
+  tab = open_link(link)
   houses = [".house", ".pale_house", ".dark_house"].flat_map(it => drawn(tab, it))
   expect (figure(tab, "Streets"), figure(tab, "Lots"), houses.size) == (45, 534, 534)
   expect houses.map(it => polygon.area(it)).filter(area => area > 500.0) == []

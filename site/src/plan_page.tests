@@ -2,7 +2,7 @@
 import test_tabs { BrowserTab, css }
 import ./audit
 import ./design { Design }
-import ./driving { drawn, open_with, streets_drawn }
+import ./driving { are_joined, drawn, open_with, streets_drawn }
 import ./geometry/point { Point, distance, point }
 import ./geometry/polygon
 import ./geometry/polyline
@@ -59,14 +59,7 @@ test "the margin's letters and numbers agree with the index's squares, and the s
 test "the streets that are drawn are all joined, and each lot that's drawn is beside one" {
   tab = open_with(river_town)
   streets = streets_drawn(tab)
-  var reached: List<List<Point>> = [streets[0]]
-  while streets.first_where(
-    it => not reached.has(it) and reached.any(other => other.any(at => it.has(at)))
-  ) is some(next) {
-    reached.push(next)
-  }
-
-  expect reached.size == streets.size
+  expect are_joined(streets)
   for lot in drawn(tab, "path.lot") {
     expect streets.any(street => lot[1..].count(corner => 3.3 < gap(corner, street) < 7.2) >= 2)
   }
