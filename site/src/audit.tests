@@ -19,6 +19,7 @@ import ./kerb_audit { kerb_faults }
 import ./rules/block { Block }
 import ./rules/lot { Lot }
 import ./rules/road { Road }
+import ./water_audit { water_faults }
 
 // All that's wrong with the town that this design grows.
 pub fn faults(design: Design) -> List<Text> {
@@ -30,6 +31,7 @@ pub fn faults(design: Design) -> List<Text> {
     + plan.town.blocks.flat_map(block => block_faults(block, roads, terrain))
     + plan.town.blocks.flat_map(block => kerb_faults(block, roads))
     + bridge_faults(plan, design, terrain)
+    + water_faults(roads, terrain)
     + index_faults(plan)
     + lost_ground(plan.town.blocks, roads)
     + needless_parks(plan.town.blocks, roads, design)

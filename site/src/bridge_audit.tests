@@ -23,7 +23,6 @@ pub fn bridge_faults(plan: Plan, design: Design, terrain: Terrain) -> List<Text>
       it => (it.street.name, it.from, it.to) == (name, bridge.from, bridge.to)
     ) else return ["{name} isn't where it's said to be"]
 
-    if not has_water(bridge, terrain) { found.push("{name} is on dry land") }
     if not is_truly_measured(bridge, roads) { found.push("{name} has the wrong detour") }
     if bridge.detour is some(metres) {
       if metres < 200 or built >= design.bridges { found.push("{name} isn't needed") }
@@ -36,13 +35,6 @@ pub fn bridge_faults(plan: Plan, design: Design, terrain: Terrain) -> List<Text>
 
   if built < design.bridges { found.extend(passed_over(facings, roads, 200.0)) }
   found
-}
-
-// A link between districts is also a bridge where it only passes close to water.
-fn has_water(bridge: Bridge, terrain: Terrain) -> Bool {
-  reach = if bridge.detour is none { 5.0 } else { 0.0 }
-  deck = polyline.resample([bridge.from.point(), bridge.to.point()], 0.5)
-  deck.any(at => terrain.dryness.at(at) < reach)
 }
 
 fn is_truly_measured(bridge: Bridge, roads: [Road]) -> Bool {
@@ -119,9 +111,8 @@ fn faults_as(design: Design) -> List<Text> {
   bridge_faults(grow(river_town, Terrain(river_town)), design, Terrain(design))
 }
 
-test "the audit notices too few bridges, too many, and those with no water" {
+test "the audit notices too few bridges, and too many" {
   expect faults_as(river_town) == []
   expect faults_as(Design { ..river_town, bridges: 3 }).any(it => it.ends_with("is passed over"))
   expect faults_as(Design { ..river_town, bridges: 1 }).count(it => it.ends_with("needed")) == 1
-  expect faults_as(Design { ..river_town, river: [] }).count(it => it.ends_with("dry land")) == 2
 }

@@ -117,3 +117,15 @@ streets 1576:545cb5af, names 1576:c3094fea, index 106:3352028a, lots 2148:23f676
 
 {"name":"","markers":[{"pattern":"circle","at":{"x":1107,"y":428},"reach":309,"angle":272},{"pattern":"circle","at":{"x":612,"y":748},"reach":157,"angle":135},{"pattern":"circle","at":{"x":37,"y":9},"reach":91,"angle":90},{"pattern":"grid","at":{"x":50,"y":720},"reach":185,"angle":205},{"pattern":"circle","at":{"x":576,"y":611},"reach":186,"angle":54},{"pattern":"grid","at":{"x":273,"y":132},"reach":214,"angle":230}],"shore":[{"x":164,"y":644},{"x":686,"y":720},{"x":95,"y":704},{"x":612,"y":615},{"x":129,"y":679}],"river":[{"x":774,"y":693},{"x":210,"y":651},{"x":1134,"y":676},{"x":1130,"y":63},{"x":925,"y":102},{"x":119,"y":736},{"x":849,"y":105}],"river_width":26,"bridges":1,"block_size":71,"crookedness":0,"seed":3704}
 streets 1212:5a32f381, names 1212:0e1f5118, index 91:d6d727ff, lots 1362:17542f09, bridges 3:db6abddc
+
+{"name":"","markers":[{"pattern":"circle","at":{"x":912,"y":202},"reach":162,"angle":225},{"pattern":"circle","at":{"x":853,"y":606},"reach":181,"angle":270},{"pattern":"grid","at":{"x":1149,"y":352},"reach":149,"angle":45},{"pattern":"grid","at":{"x":791,"y":858},"reach":136,"angle":333},{"pattern":"circle","at":{"x":17,"y":496},"reach":198,"angle":135},{"pattern":"grid","at":{"x":868,"y":577},"reach":142,"angle":270},{"pattern":"circle","at":{"x":886,"y":629},"reach":84,"angle":190},{"pattern":"grid","at":{"x":608,"y":735},"reach":89,"angle":315},{"pattern":"circle","at":{"x":889,"y":745},"reach":301,"angle":187}],"shore":[],"river":[{"x":428,"y":624},{"x":11,"y":385},{"x":127,"y":247},{"x":264,"y":681},{"x":209,"y":759},{"x":986,"y":453},{"x":822,"y":885}],"river_width":27,"bridges":7,"block_size":61,"crookedness":87,"seed":102}
+streets 1265:16234695, names 1265:8989b55a, index 95:ba666006, lots 997:5b496287, bridges 7:18626661
+
+{"name":"","markers":[{"pattern":"grid","at":{"x":844,"y":237},"reach":232,"angle":208},{"pattern":"grid","at":{"x":618,"y":331},"reach":118,"angle":270},{"pattern":"grid","at":{"x":348,"y":52},"reach":102,"angle":90},{"pattern":"grid","at":{"x":1075,"y":718},"reach":179,"angle":6},{"pattern":"circle","at":{"x":535,"y":458},"reach":167,"angle":324},{"pattern":"grid","at":{"x":889,"y":850},"reach":113,"angle":270},{"pattern":"grid","at":{"x":363,"y":888},"reach":149,"angle":3},{"pattern":"circle","at":{"x":648,"y":252},"reach":320,"angle":161},{"pattern":"circle","at":{"x":1183,"y":651},"reach":100,"angle":90},{"pattern":"grid","at":{"x":179,"y":336},"reach":103,"angle":135},{"pattern":"circle","at":{"x":1045,"y":603},"reach":172,"angle":135}],"shore":[{"x":687,"y":352},{"x":317,"y":370},{"x":724,"y":219},{"x":1004,"y":825},{"x":935,"y":796},{"x":891,"y":14}],"river":[{"x":166,"y":648},{"x":411,"y":563},{"x":223,"y":109},{"x":477,"y":395}],"river_width":72,"bridges":6,"block_size":49,"crookedness":0,"seed":342}
+streets 1442:c36530ac, names 1442:812b184b, index 122:c213aacd, lots 1270:ba6bf0e6, bridges 6:914674dc
+
+{"name":"","markers":[{"pattern":"circle","at":{"x":332,"y":250},"reach":175,"angle":180},{"pattern":"circle","at":{"x":1111,"y":593},"reach":173,"angle":225},{"pattern":"grid","at":{"x":1179,"y":17},"reach":98,"angle":335},{"pattern":"grid","at":{"x":616,"y":70},"reach":113,"angle":0},{"pattern":"circle","at":{"x":1136,"y":599},"reach":164,"angle":162}],"shore":[{"x":510,"y":630},{"x":1182,"y":137},{"x":1188,"y":177}],"river":[{"x":628,"y":91},{"x":182,"y":344},{"x":669,"y":555},{"x":673,"y":880},{"x":208,"y":599},{"x":1177,"y":69},{"x":561,"y":19}],"river_width":39,"bridges":7,"block_size":43,"crookedness":43,"seed":388}
+streets 874:2aace50c, names 874:04e8c3da, index 74:c3c916be, lots 458:2694a82b, bridges 7:0516bb06
+
+{"name":"","markers":[{"pattern":"circle","at":{"x":1031,"y":131},"reach":196,"angle":45},{"pattern":"circle","at":{"x":511,"y":529},"reach":134,"angle":279},{"pattern":"grid","at":{"x":501,"y":369},"reach":302,"angle":90},{"pattern":"grid","at":{"x":417,"y":253},"reach":192,"angle":245},{"pattern":"circle","at":{"x":176,"y":290},"reach":172,"angle":29},{"pattern":"circle","at":{"x":645,"y":790},"reach":158,"angle":90},{"pattern":"circle","at":{"x":216,"y":888},"reach":115,"angle":225},{"pattern":"grid","at":{"x":637,"y":615},"reach":83,"angle":315}],"shore":[{"x":958,"y":111},{"x":119,"y":185},{"x":251,"y":571},{"x":680,"y":801},{"x":1017,"y":115},{"x":989,"y":146},{"x":1022,"y":808}],"river":[{"x":623,"y":233},{"x":800,"y":861}],"river_width":40,"bridges":6,"block_size":49,"crookedness":7,"seed":878}
+streets 1168:87f77087, names 1168:e2d2a1f0, index 95:b8a0f53c, lots 1184:6c003a4b, bridges 6:6ba11002

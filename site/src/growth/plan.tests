@@ -91,8 +91,21 @@ test "tangles with crowded junctions" {
   expect audit.faults(tangle(each(286, 863, 983, 2298, 2496))) == []
 }
 
-// Here two links pass between the ends of two stretches of water, and are bridges all the same.
-test "a tangle with bridges that are only beside water" { expect audit.faults(tangle(507)) == [] }
+// Here two links pass between the ends of two stretches of water.
+test "a tangle with links that are only beside water" { expect audit.faults(tangle(507)) == [] }
+
+// These have just as many bridges as were wanted, so a link that needs more or fewer changes the rest.
+test "tangles whose links bear on the further bridges" {
+  expect audit.faults(tangle(each(102, 342, 388, 513, 777, 878))) == []
+}
+
+test "a link between villages is bridged where it's wet, however a river winds across it" {
+  (apart, tip) = (each(50, 110, 170, 400), each(425, 440, 455, 470, 700))
+  (west, east) = (600 - apart / 2, 600 + apart / 2)
+  river = places([(west, 10), (west, tip - 100), (600, tip), (east, tip - 100), (east, 10)])
+  markers = [circle(130, 450, reach: 80), circle(1070, 450, reach: 80)]
+  expect audit.faults(Design { markers, river, river_width: 24 }) == []
+}
 
 // At (704, 353), a side street leaves the avenue's end by a road a metre long, almost in line with
 // it.
