@@ -37,18 +37,23 @@ every town is a value of, in `site/src/rules/town.stet`, and the one function th
 
 | Rule | What's proved | What's only tested |
 |-|-|-|
-| The streets form one network | The roads can't be split into two groups that don't meet. Of the roads that were proposed, exactly those that can be reached from the first are kept. | That no district is left out to achieve this, apart from one that another encloses, that roads cross only at junctions, and that only bridges are over water |
+| The streets form one network | The roads can't be split into two groups that don't meet. Of the roads that were proposed, exactly those that can be reached from the first are kept. | That no district is left out to achieve this, apart from one that another encloses, and that roads cross only at junctions |
 | Every lot fronts a street | Every lot passes a check that one of its sides is 4 m or longer, and has both ends on the same kerb of a road in the network, to within half a metre. It also measures at least 80 m², and 5 m in breadth. | The geometry in that check, and that lots fill their block, stay dry and keep off the paving |
 | A block too small or thin for a lot is a park | A block that measures under 400 m², or 12 m in breadth, is a park. Any other that's proposed for building, and fronts a street, is in the town with lots on it. A park that's said to be too small or thin measures so, and one that's said to be awkward doesn't. | Finding the blocks and their kerbs, measuring them, and that nearly all the good ones are proposed for building. Breadth is area divided by longest span |
 | Every park has ground | Each park has a point that passes a check that it's inside the park and beyond the kerbs of every road. Each place that's proposed, and where the search finds such a point, is a block with that outline. There are no blocks but those proposed. | The geometry in that check, that the search misses no ground, that the ground can be seen on the plan, and that the outline follows the kerbs |
 | Each street that can be seen is in the index once, with a square that it crosses | A street is there exactly once if a lot fronts it, or if the search finds a point of its middle line that's beyond every other street's kerbs. There are no other entries, and they're in order. An entry's square holds the midpoint of one of that street's roads. | That the search misses no such point, the geometry of kerbs, and that a square is printed with the right letter and number |
-| Different streets have different names | The streets that are traced all get different names. Each bridge or country road that's added gets one that no road has yet. | That when streets are cut into roads, each road keeps its own street's name |
-| The river is bridged where the detours are longest | Every junction on a quay is tried, and is a crossing if a landing is found for it with a clear way over. Of the crossings that are still clear, the next bridge has the longest measured way round, where having no way at all is longest. There's a next bridge exactly when one of them has 200 m or more. | Finding the landing, seeing that the way is clear, measuring the detours, that as many bridges are built as were wanted, and that they have water under them |
+| Different streets have different names | The streets that are traced all get different names. Each bridge or country road that's added under a new name gets one that no road has yet. | That when streets are cut into roads, each road keeps its own street's name, and that only one piece of a split bridge does |
+| The river is bridged where the detours are longest | Every junction on a quay is tried, and is a crossing if a landing is found for it with a clear way over. Of the crossings that are still clear, the next bridge has the longest measured way round, where having no way at all is longest. There's a next bridge exactly when one of them has 200 m or more. | Finding the landing, seeing that the way is clear, measuring the detours, and that as many bridges are built as were wanted |
+| Every bridge crosses water, and only bridges do | Nothing | That each has water under some of its paving, and never runs over 60 m without any, that no country road's paving has water under it, and that no other street's middle line has |
 | A town that's replaced is kept | Adding a town to the earlier ones puts it first, and drops none | Which towns are added, and that they're saved and can be opened. If the browser won't save, there's only Undo |
-| A design always gives the same streets, names, index, lots and bridges | Nothing | Forty saved designs are compared with fingerprints of their towns, and two are opened on the page from links |
+| A design always gives the same streets, names, index, lots and bridges | Nothing | The pinned designs are compared with fingerprints of their towns, and two are opened on the page from links |
 
 Those designs are in `site/src/golden/towns.txt`. If that test fails, somebody's town has changed, so
 mend the code and leave the file alone. Parks, trees and houses aren't part of that rule.
+
+Designs have no version. So a town is first drafted as it always was, and then mended. A mend leaves
+every other street's course, name and square, and every lot. Only the further bridges that were wanted
+may come or go, as it changes the count.
 
 Nothing is proved about tracing the streets, about the drawing, or about the controls, or that growing
 a town never fails. If it does, the page says so. Page tests read the drawn streets, lots, names,
@@ -91,6 +96,9 @@ The owner has chosen to leave these as they are.
   the rare block whose kerbs are too tangled to set lots along.
 - Districts that lie apart are joined by country roads, with a bridge wherever one meets water. The
   bridges that hold a town together are built even if fewer were wanted.
+- Such a bridge may run for up to 60 m at a stretch with no water under it. Where it would run further,
+  it lands 11 m from the water, and a country road goes on along the same course. Each piece has its own
+  name, and the first bridge has the one that was drafted. One with no water at all is a country road.
 - Dead ends are cut back, except for the roads that leave the sheet. A district of under 4,000 m² isn't
   built, and a circle gets a roundabout only if there's dry room for one.
 - A name is shortened on the plan, or left off, where its street has no room. It's still in the index.

@@ -1,7 +1,7 @@
 // The water, and the countryside round the town.
 import random
 import extra/perlin { Noise }
-import ../geometry/point { point }
+import ../geometry/point { Point, point }
 import ../geometry/polyline
 import ../geometry/relief { Relief }
 import ../growth/terrain { Terrain }
@@ -13,8 +13,8 @@ const ripple_depths = [3.0, 7.0, 12.5, 20.0, 30.0, 44.0, 63.0]
 
 pub fn water(terrain: Terrain) -> List<Layer> {
   wetness = Relief(sheet.width, sheet.height, at => -terrain.dryness.at(at))
-  ripples = ripple_depths.map(depth => contours(wetness, depth)).join("")
-  [Layer { ink: :water, path: contours(wetness, 0.0) }, Layer { ink: :ripple, path: ripples }]
+  ripples = ripple_depths.map(depth => path_of(wetness.contours(depth))).join("")
+  [Layer { ink: :water, path: path_of(terrain.water) }, Layer { ink: :ripple, path: ripples }]
 }
 
 // The land rises away from the water, and its contours are hidden under the town.
@@ -25,11 +25,11 @@ pub fn hills(terrain: Terrain, seed: u32) -> Layer {
     inland * (6.5 + 5.0 * noise.sample(at.x, at.y))
   })
 
-  Layer { ink: :hill, path: List.filled_by(10, i => contours(height, F64(i + 1))).join("") }
+  Layer { ink: :hill, path: List.filled_by(10, i => path_of(height.contours(F64(i + 1)))).join("") }
 }
 
-fn contours(relief: Relief, level: F64) -> Text {
-  ink.shapes(relief.contours(level).map(outline => polyline.simplify(outline, 0.12)))
+fn path_of(contours: [List<Point>]) -> Text {
+  ink.shapes(contours.map(outline => polyline.simplify(outline, 0.12)))
 }
 
 pub fn woods(terrain: Terrain, seed: u32) -> Layer {

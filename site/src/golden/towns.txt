@@ -47,13 +47,13 @@ streets 56:67b540c1, names 56:1214bbfa, index 2:9bcc986f, lots 0:e3b0c442, bridg
 streets 678:405f1ccf, names 678:c254305b, index 49:1369fddf, lots 527:f412df2c, bridges 4:3da6d9c5
 
 {"name":"","markers":[{"pattern":"circle","at":{"x":532,"y":880},"reach":135,"angle":136},{"pattern":"grid","at":{"x":34,"y":852},"reach":202,"angle":225},{"pattern":"grid","at":{"x":708,"y":483},"reach":82,"angle":180},{"pattern":"grid","at":{"x":193,"y":856},"reach":95,"angle":230}],"shore":[{"x":1002,"y":798},{"x":671,"y":370},{"x":664,"y":68},{"x":303,"y":182},{"x":1099,"y":670}],"river":[{"x":499,"y":30},{"x":599,"y":678},{"x":790,"y":567}],"river_width":56,"bridges":1,"block_size":66,"crookedness":1,"seed":4}
-streets 404:b3d0beb0, names 404:88ac2301, index 44:861d1ecd, lots 283:f059c2f8, bridges 2:2c3c9bf2
+streets 404:a12d70e1, names 404:f9169a37, index 44:bd832564, lots 283:f059c2f8, bridges 1:4bb0573d
 
 {"name":"","markers":[{"pattern":"circle","at":{"x":780,"y":740},"reach":243,"angle":196},{"pattern":"grid","at":{"x":1199,"y":225},"reach":185,"angle":210},{"pattern":"circle","at":{"x":577,"y":648},"reach":140,"angle":27},{"pattern":"circle","at":{"x":211,"y":109},"reach":258,"angle":225}],"shore":[{"x":717,"y":340},{"x":759,"y":252},{"x":700,"y":288},{"x":713,"y":400},{"x":170,"y":883}],"river":[],"river_width":73,"bridges":1,"block_size":70,"crookedness":0,"seed":5}
 streets 66:97ff2997, names 66:eecac4c0, index 3:20b710cd, lots 41:91ef669d, bridges 0:e3b0c442
 
 {"name":"","markers":[{"pattern":"circle","at":{"x":1055,"y":127},"reach":83,"angle":43},{"pattern":"circle","at":{"x":340,"y":246},"reach":301,"angle":315},{"pattern":"grid","at":{"x":724,"y":113},"reach":130,"angle":0},{"pattern":"circle","at":{"x":996,"y":72},"reach":131,"angle":3},{"pattern":"grid","at":{"x":392,"y":377},"reach":239,"angle":225},{"pattern":"circle","at":{"x":420,"y":25},"reach":209,"angle":90},{"pattern":"circle","at":{"x":385,"y":63},"reach":244,"angle":180},{"pattern":"grid","at":{"x":177,"y":405},"reach":80,"angle":281},{"pattern":"grid","at":{"x":1143,"y":738},"reach":178,"angle":127},{"pattern":"grid","at":{"x":861,"y":716},"reach":155,"angle":215}],"shore":[{"x":46,"y":831},{"x":1156,"y":744},{"x":117,"y":671},{"x":1145,"y":663},{"x":352,"y":229},{"x":972,"y":851},{"x":1169,"y":665}],"river":[],"river_width":50,"bridges":5,"block_size":47,"crookedness":55,"seed":6}
-streets 1592:01ea1a11, names 1592:cfbd4596, index 106:0bf97f2f, lots 1300:5ea567cf, bridges 3:40c8adc1
+streets 1593:9e0fad43, names 1593:9b490a00, index 107:5953ee26, lots 1300:5ea567cf, bridges 3:7e0d521b
 
 {"name":"","markers":[{"pattern":"grid","at":{"x":1008,"y":883},"reach":427,"angle":0},{"pattern":"grid","at":{"x":650,"y":659},"reach":412,"angle":146},{"pattern":"grid","at":{"x":187,"y":120},"reach":124,"angle":225},{"pattern":"grid","at":{"x":49,"y":532},"reach":114,"angle":0},{"pattern":"circle","at":{"x":1103,"y":382},"reach":178,"angle":354},{"pattern":"grid","at":{"x":671,"y":159},"reach":93,"angle":259},{"pattern":"circle","at":{"x":748,"y":757},"reach":184,"angle":184},{"pattern":"circle","at":{"x":963,"y":828},"reach":103,"angle":331},{"pattern":"circle","at":{"x":1124,"y":208},"reach":188,"angle":56}],"shore":[{"x":800,"y":678},{"x":724,"y":271},{"x":306,"y":33},{"x":54,"y":417},{"x":671,"y":676}],"river":[{"x":114,"y":248},{"x":148,"y":724},{"x":177,"y":153},{"x":697,"y":370},{"x":1126,"y":58}],"river_width":73,"bridges":7,"block_size":58,"crookedness":93,"seed":7}
 streets 1194:c7cd0c20, names 1194:19612fb7, index 91:f532dc6f, lots 1089:ea283b45, bridges 7:cdab1806
@@ -107,7 +107,7 @@ streets 300:af616288, names 300:51f31408, index 25:dc7bb9db, lots 271:f3e3c2d8, 
 streets 576:38be7bf6, names 576:f0cb3293, index 35:617d3794, lots 863:bd94de3d, bridges 0:e3b0c442
 
 {"name":"","markers":[{"pattern":"circle","at":{"x":714,"y":814},"reach":89,"angle":83},{"pattern":"circle","at":{"x":525,"y":476},"reach":219,"angle":175},{"pattern":"grid","at":{"x":148,"y":773},"reach":175,"angle":90},{"pattern":"circle","at":{"x":973,"y":860},"reach":116,"angle":346},{"pattern":"grid","at":{"x":659,"y":18},"reach":84,"angle":254},{"pattern":"grid","at":{"x":255,"y":524},"reach":355,"angle":45},{"pattern":"grid","at":{"x":420,"y":292},"reach":139,"angle":270},{"pattern":"circle","at":{"x":872,"y":288},"reach":432,"angle":260},{"pattern":"grid","at":{"x":693,"y":585},"reach":364,"angle":270},{"pattern":"grid","at":{"x":786,"y":389},"reach":294,"angle":349}],"shore":[{"x":822,"y":350},{"x":1036,"y":564},{"x":1148,"y":285},{"x":277,"y":484},{"x":1091,"y":846},{"x":981,"y":887},{"x":487,"y":406}],"river":[],"river_width":65,"bridges":3,"block_size":53,"crookedness":68,"seed":354}
-streets 1713:f0c6295d, names 1713:bf2fd630, index 109:7630c948, lots 1960:1526ac1b, bridges 2:22650041
+streets 1713:7b2a5ab7, names 1713:74fddcdf, index 109:dc3ae9b2, lots 1960:1526ac1b, bridges 1:23616a06
 
 {"name":"","markers":[{"pattern":"grid","at":{"x":106,"y":338},"reach":112,"angle":35},{"pattern":"grid","at":{"x":630,"y":616},"reach":166,"angle":196},{"pattern":"circle","at":{"x":1042,"y":241},"reach":143,"angle":45},{"pattern":"grid","at":{"x":649,"y":85},"reach":201,"angle":180},{"pattern":"circle","at":{"x":765,"y":48},"reach":121,"angle":45},{"pattern":"circle","at":{"x":28,"y":596},"reach":239,"angle":348},{"pattern":"grid","at":{"x":197,"y":85},"reach":137,"angle":270}],"shore":[{"x":842,"y":10},{"x":106,"y":61},{"x":907,"y":60},{"x":167,"y":235},{"x":214,"y":725},{"x":1032,"y":194}],"river":[{"x":15,"y":232},{"x":936,"y":61},{"x":464,"y":882},{"x":359,"y":509},{"x":1196,"y":699},{"x":691,"y":889},{"x":4,"y":575}],"river_width":50,"bridges":6,"block_size":44,"crookedness":54,"seed":400}
 streets 840:1c65d0db, names 840:42f54df5, index 78:f254557e, lots 498:07b7bd7e, bridges 6:837530c0
@@ -119,13 +119,13 @@ streets 1576:545cb5af, names 1576:c3094fea, index 106:3352028a, lots 2148:23f676
 streets 1212:5a32f381, names 1212:0e1f5118, index 91:d6d727ff, lots 1362:17542f09, bridges 3:db6abddc
 
 {"name":"","markers":[{"pattern":"circle","at":{"x":912,"y":202},"reach":162,"angle":225},{"pattern":"circle","at":{"x":853,"y":606},"reach":181,"angle":270},{"pattern":"grid","at":{"x":1149,"y":352},"reach":149,"angle":45},{"pattern":"grid","at":{"x":791,"y":858},"reach":136,"angle":333},{"pattern":"circle","at":{"x":17,"y":496},"reach":198,"angle":135},{"pattern":"grid","at":{"x":868,"y":577},"reach":142,"angle":270},{"pattern":"circle","at":{"x":886,"y":629},"reach":84,"angle":190},{"pattern":"grid","at":{"x":608,"y":735},"reach":89,"angle":315},{"pattern":"circle","at":{"x":889,"y":745},"reach":301,"angle":187}],"shore":[],"river":[{"x":428,"y":624},{"x":11,"y":385},{"x":127,"y":247},{"x":264,"y":681},{"x":209,"y":759},{"x":986,"y":453},{"x":822,"y":885}],"river_width":27,"bridges":7,"block_size":61,"crookedness":87,"seed":102}
-streets 1265:16234695, names 1265:8989b55a, index 95:ba666006, lots 997:5b496287, bridges 7:18626661
+streets 1266:e6a474a8, names 1266:05842b5e, index 96:dd6fc9ef, lots 997:5b496287, bridges 7:c0a57975
 
 {"name":"","markers":[{"pattern":"grid","at":{"x":844,"y":237},"reach":232,"angle":208},{"pattern":"grid","at":{"x":618,"y":331},"reach":118,"angle":270},{"pattern":"grid","at":{"x":348,"y":52},"reach":102,"angle":90},{"pattern":"grid","at":{"x":1075,"y":718},"reach":179,"angle":6},{"pattern":"circle","at":{"x":535,"y":458},"reach":167,"angle":324},{"pattern":"grid","at":{"x":889,"y":850},"reach":113,"angle":270},{"pattern":"grid","at":{"x":363,"y":888},"reach":149,"angle":3},{"pattern":"circle","at":{"x":648,"y":252},"reach":320,"angle":161},{"pattern":"circle","at":{"x":1183,"y":651},"reach":100,"angle":90},{"pattern":"grid","at":{"x":179,"y":336},"reach":103,"angle":135},{"pattern":"circle","at":{"x":1045,"y":603},"reach":172,"angle":135}],"shore":[{"x":687,"y":352},{"x":317,"y":370},{"x":724,"y":219},{"x":1004,"y":825},{"x":935,"y":796},{"x":891,"y":14}],"river":[{"x":166,"y":648},{"x":411,"y":563},{"x":223,"y":109},{"x":477,"y":395}],"river_width":72,"bridges":6,"block_size":49,"crookedness":0,"seed":342}
-streets 1442:c36530ac, names 1442:812b184b, index 122:c213aacd, lots 1270:ba6bf0e6, bridges 6:914674dc
+streets 1443:ca673913, names 1443:9d55aa80, index 123:2c4caee2, lots 1270:ba6bf0e6, bridges 6:a9f46c0e
 
 {"name":"","markers":[{"pattern":"circle","at":{"x":332,"y":250},"reach":175,"angle":180},{"pattern":"circle","at":{"x":1111,"y":593},"reach":173,"angle":225},{"pattern":"grid","at":{"x":1179,"y":17},"reach":98,"angle":335},{"pattern":"grid","at":{"x":616,"y":70},"reach":113,"angle":0},{"pattern":"circle","at":{"x":1136,"y":599},"reach":164,"angle":162}],"shore":[{"x":510,"y":630},{"x":1182,"y":137},{"x":1188,"y":177}],"river":[{"x":628,"y":91},{"x":182,"y":344},{"x":669,"y":555},{"x":673,"y":880},{"x":208,"y":599},{"x":1177,"y":69},{"x":561,"y":19}],"river_width":39,"bridges":7,"block_size":43,"crookedness":43,"seed":388}
-streets 874:2aace50c, names 874:04e8c3da, index 74:c3c916be, lots 458:2694a82b, bridges 7:0516bb06
+streets 875:9de8cc0e, names 875:ce9f01c8, index 75:49664d27, lots 458:2694a82b, bridges 7:b3a41646
 
 {"name":"","markers":[{"pattern":"circle","at":{"x":1031,"y":131},"reach":196,"angle":45},{"pattern":"circle","at":{"x":511,"y":529},"reach":134,"angle":279},{"pattern":"grid","at":{"x":501,"y":369},"reach":302,"angle":90},{"pattern":"grid","at":{"x":417,"y":253},"reach":192,"angle":245},{"pattern":"circle","at":{"x":176,"y":290},"reach":172,"angle":29},{"pattern":"circle","at":{"x":645,"y":790},"reach":158,"angle":90},{"pattern":"circle","at":{"x":216,"y":888},"reach":115,"angle":225},{"pattern":"grid","at":{"x":637,"y":615},"reach":83,"angle":315}],"shore":[{"x":958,"y":111},{"x":119,"y":185},{"x":251,"y":571},{"x":680,"y":801},{"x":1017,"y":115},{"x":989,"y":146},{"x":1022,"y":808}],"river":[{"x":623,"y":233},{"x":800,"y":861}],"river_width":40,"bridges":6,"block_size":49,"crookedness":7,"seed":878}
-streets 1168:87f77087, names 1168:e2d2a1f0, index 95:b8a0f53c, lots 1184:6c003a4b, bridges 6:6ba11002
+streets 1169:a1dce95d, names 1169:8a54113b, index 96:38fce1c7, lots 1184:6c003a4b, bridges 6:b999b86b

@@ -1,6 +1,7 @@
 // Roads through the countryside, which join districts that lie apart, or leave the sheet.
 import extra/perlin { Noise }
-import ../geometry/point { Point, distance, heading }
+import ../geometry/point { Point, crossing, direction, distance, heading }
+import ../geometry/polygon
 import ../geometry/polyline
 import ../rules/network { Network }
 import ../rules/road { Kind, Road }
@@ -30,7 +31,8 @@ fn gap(a: Spot, b: Spot) -> Int { (a.x - b.x).pow(2) + (a.y - b.y).pow(2) }
 
 pub data Stretch { kind: Kind, from: Spot, to: Spot }
 
-// A link is a bridge from the first water that it meets to the last, and a country road elsewhere.
+// A link is drafted as a bridge from the first water that it nears to the last, and a country road
+// elsewhere. `pieces_of` then has the last word on that bridge.
 pub fn stretches_of(from: Spot, to: Spot, terrain: Terrain) -> List<Stretch> {
   way = polyline.resample([from.point(), to.point()], 4.0)
   if way.all(at => terrain.dryness.at(at) > Kind.country_road.half_width) {
@@ -50,6 +52,70 @@ pub fn stretches_of(from: Spot, to: Spot, terrain: Terrain) -> List<Stretch> {
 // A bridge goes all the way to the town, if that's too near to need a road between.
 fn landing(bank: Point, town: Spot) -> Spot {
   if distance(bank, town.point()) < 25.0 { town } else { Spot.near(bank) }
+}
+
+// The metres that a bridge may run at a stretch with no water under it.
+const longest_dry_run = 60.0
+
+// What to build where a bridge was drafted. That's the same bridge, unless it's dry for too long or
+// all the way. It then lands as far from the water as a quay does, and a country road goes on.
+pub fn pieces_of(from: Spot, to: Spot, terrain: Terrain) -> List<Stretch> {
+  length = distance(from.point(), to.point())
+  along = direction(from.point(), to.point())
+  var pieces = List<Stretch>(), reached = from
+  for (first, last) in wet_runs(from.point(), along, length, terrain) {
+    var (start, end) = (from, to)
+    if first > longest_dry_run {
+      start = Spot.near(from.point() + along * (first - quay_setback))
+    }
+
+    if length - last > longest_dry_run {
+      end = Spot.near(from.point() + along * (last + quay_setback))
+    }
+
+    pieces.push(Stretch { kind: :country_road, from: reached, to: start })
+    pieces.push(Stretch { kind: :bridge, from: start, to: end })
+    reached = end
+  }
+
+  pieces.push(Stretch { kind: :country_road, from: reached, to })
+  pieces.filter(it => it.from != it.to)
+}
+
+// How far along a bridge the water under its paving starts and ends, without the short dry runs.
+fn wet_runs(start: Point, along: Point, length: F64, terrain: Terrain) -> List<(F64, F64)> {
+  across = along.perpendicular() * Kind.bridge.half_width
+
+  // It's far quicker to look at just a strip of the water, twice as wide as the bridge.
+  strip = terrain.water.map(outline => {
+    polygon.clip(polygon.clip(outline, start - across * 2.0, across), start + across * 2.0, -across)
+  })
+
+  var runs = List<(F64, F64)>()
+  for tenths in 0..=(length * 10.0).to_int_clamped() {
+    metres = F64(tenths) / 10.0
+    middle = start + along * metres
+    if not touches(strip, middle - across, middle + across) { continue }
+
+    if runs.last() is some((_, last)) and metres - last <= longest_dry_run {
+      runs[runs.size - 1].1 = metres
+    } else {
+      runs.push((metres, metres))
+    }
+  }
+
+  runs
+}
+
+fn touches(water: [List<Point>], from: Point, to: Point) -> Bool {
+  for outline in water {
+    for i in 0..outline.size {
+      (a, b) = polygon.side(outline, i)
+      if crossing(from, to, a, b) is not none { return true }
+    }
+  }
+
+  water.count(outline => polygon.contains(outline, from)) % 2 == 1
 }
 
 // The metres that roads out of town keep between them.

@@ -1,5 +1,5 @@
 import ../design { Design }
-import ../helpers { circle, grid, places }
+import ../helpers { circle, grid, place, places, points }
 import ./plan { Plan, grow }
 
 fn has_lots_near(plan: Plan, x: F64, y: F64) -> Bool {
@@ -32,4 +32,22 @@ test "roads leave the town for the edge of the sheet" {
   expect roads.count(
     road => not is_on_sheet(road.to.point() - 1.0) or not is_on_sheet(road.to.point() + 1.0)
   ) >= 3
+}
+
+// What's built on a bridge's course, near a river that runs south from 580 to 620 m east.
+fn pieces(from: (Int, Int), to: (Int, Int)) -> List<Text> {
+  terrain = Terrain(Design { river: places([(600, 0), (600, 900)]) })
+  [start, end] = points([from, to]).map(Spot.near) else panic("there are two")
+  pieces_of(start, end, terrain).map(it => "{it.kind.name} to {place(it.to.point())}")
+}
+
+test "a bridge stays whole with under 60 m of land at a stretch, and lands by the bank with more" {
+  expect pieces((521, 450), (679, 450)) == ["bridge to 679,450"]
+  expect pieces((519, 450), (679, 450)) == ["country_road to 569,450", "bridge to 679,450"]
+  expect pieces((521, 450), (681, 450)) == ["bridge to 631,450", "country_road to 681,450"]
+}
+
+test "water under the edge of its paving makes a bridge, and water beside it doesn't" {
+  expect pieces((575, 100), (575, 300)) == ["bridge to 575,300"]
+  expect pieces((574, 100), (574, 300)) == ["country_road to 574,300"]
 }

@@ -39,9 +39,9 @@ pub fn routes_of(roads: [Road]) -> List<Route> {
 }
 
 // Short streets choose first, since they have the least choice. One that's too short, or has no
-// room between other names, goes without.
-pub fn labels_of(routes: [Route]) -> Map<Text, Label> {
-  var labels = Map<Text, Label>()
+// room between other names, goes without. Those that are `placed` already stay where they are.
+pub fn labels_of(routes: [Route], placed: Map<Text, Label> = Map()) -> Map<Text, Label> {
+  var labels = placed
   for route in routes.sorted_by(it => polyline.length(it.points).ordered_bits()) {
     name = route.street.name
     if labels.has(name) { continue }

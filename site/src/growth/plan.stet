@@ -1,12 +1,13 @@
 // Grows a town from a design, one stage after another.
 import ../design { Design }
 import ../geometry/point { Point }
+import ../rules/index { road_for_each_name }
 import ../rules/network { Network }
-import ../rules/road { Kind, Road }
+import ../rules/road { Kind, Road, Street }
 import ../rules/sheet { Spot }
 import ../rules/town { Town }
-import ./bridges { Bridge, crossings_of, next_bridge }
-import ./country
+import ./bridges { Bridge, Crossing, crossings_of, next_bridge }
+import ./country { Stretch }
 import ./junctions { without_dead_ends }
 import ./labels { Label, labels_of, routes_of }
 import ./names { Namer }
@@ -29,19 +30,38 @@ type Works { namer: Namer, roads: List<Road> = [], bridges: Map<Text, Bridge> = 
 pub fn grow(design: Design, terrain: Terrain) -> Plan {
   var works = Works { namer: Namer(design.seed) }
   works.lay_streets(design, terrain)
-  works.join_districts(design, terrain)
+  crossings = crossings_of(works.roads, design, terrain)
+  works.join_districts(crossings, terrain)
+  works.add_bridges(crossings, design.bridges)
   for way in country.ways_out(works.roads, terrain, design.seed) {
     _ = works.build(:country_road, way)
   }
 
+  // The names, squares and lots of saved towns follow from the order of all that's above. So that
+  // makes a draft, and its faults are mended afterwards, without disturbing the rest.
+  draft = Network(works.roads)
+  if works.mend_bridges(design.bridges, terrain) { works.add_bridges(crossings, design.bridges) }
+
   network = Network(works.roads)
-  sites = sites_of(network.roads, design)
-  var labels = labels_of(routes_of(network.roads))
-  var middles = Map<Text, Point>()
-  for name, label in labels { middles[name] = label.middle() }
-  town = Town(network, sites, middles, design.seed)
+  sites = sites_of(network.roads, draft.roads, design)
+  var (labels, places) = lettering_of(network.roads, draft.roads)
+  town = Town(network, sites, places, design.seed)
   labels.retain((name, _) => town.index.any(entry => entry.name == name))
   Plan { town, labels, bridges: works.bridges }
+}
+
+// The streets' labels, and the place where the index should list each. Those of the draft's streets
+// are settled first, and in its order, which decides between roads that are equally near a label.
+fn lettering_of(roads: [Road], draft: [Road]) -> (Map<Text, Label>, Map<Text, Point>) {
+  (standing, drafted) = (Set.of(roads), Set.of(draft))
+  (kept, added) = (draft.filter(it => standing.has(it)), roads.filter(it => not drafted.has(it)))
+  placed = labels_of(routes_of(draft)).filter((name, _) => kept.any(it => it.street.name == name))
+  labels = labels_of(routes_of(added), placed: placed)
+
+  var middles = Map<Text, Point>(), places = Map<Text, Point>()
+  for name, label in labels { middles[name] = label.middle() }
+  for name, road in road_for_each_name(kept + added, middles) { places[name] = road.middle() }
+  (labels, places)
 }
 
 fn Works.lay_streets(edit self, design: Design, terrain: Terrain) {
@@ -69,30 +89,69 @@ fn named(traces: [Trace], edit namer: Namer) -> List<Route> {
 }
 
 // The bridges that hold the town together are built however few were asked for.
-fn Works.join_districts(edit self, design: Design, terrain: Terrain) {
-  crossings = crossings_of(@roads, design, terrain)
+fn Works.join_districts(edit self, crossings: [Crossing], terrain: Terrain) {
   while next_bridge(crossings, @roads) is some(bridge) and bridge.detour is none {
     @build_bridge(bridge)
   }
 
-  while country.next_link(@roads) is some((from, to)) { @build_link(from, to, terrain) }
-  while @bridges.size < design.bridges and next_bridge(crossings, @roads) is some(bridge) {
+  while country.next_link(@roads) is some((from, to)) {
+    for stretch in country.stretches_of(from, to, terrain) { @build_stretch(stretch) }
+  }
+}
+
+fn Works.add_bridges(edit self, crossings: [Crossing], wanted: Int) {
+  while @bridges.size < wanted and next_bridge(crossings, @roads) is some(bridge) {
     @build_bridge(bridge)
   }
 }
 
-fn Works.build_link(edit self, from: Spot, to: Spot, terrain: Terrain) {
-  for stretch in country.stretches_of(from, to, terrain) {
-    if stretch.kind == :bridge {
-      @build_bridge(Bridge { from: stretch.from, to: stretch.to, detour: none })
+// Makes country roads of the bridges' dry parts. If that leaves more bridges than were wanted, the
+// last of those that only save a detour are taken down. Returns whether anything has changed.
+fn Works.mend_bridges(edit self, wanted: Int, terrain: Terrain) -> Bool {
+  drafted = replace(edit @bridges, Map())
+  for name, bridge in drafted {
+    pieces = country.pieces_of(bridge.from, bridge.to, terrain)
+    if bridge.detour is not none and @bridges.size >= wanted {
+      @roads.retain(road => road.street.name != name)
+    } else if pieces is [only] and only.kind == :bridge {
+      @bridges[name] = bridge
     } else {
-      _ = @build(stretch.kind, [stretch.from, stretch.to])
+      @rebuild_bridge(name, pieces)
     }
+  }
+
+  @bridges != drafted
+}
+
+// The first piece that's a bridge keeps the name.
+fn Works.rebuild_bridge(edit self, name: Text, pieces: [Stretch]) {
+  proved require @namer.given.has(name)
+  claim every earlier in old @namer.given { @namer.given.has(earlier) }
+
+  @roads.retain(road => road.street.name != name)
+  for piece in pieces {
+    if piece.kind == :bridge and not @bridges.has(name) {
+      @roads.push(Road { from: piece.from, to: piece.to, street: Street { name, kind: :bridge } })
+      @bridges[name] = Bridge { from: piece.from, to: piece.to, detour: none }
+    } else {
+      @build_stretch(piece)
+    }
+  }
+}
+
+fn Works.build_stretch(edit self, stretch: Stretch) {
+  claim every name in old @namer.given { @namer.given.has(name) }
+
+  if stretch.kind == :bridge {
+    @build_bridge(Bridge { from: stretch.from, to: stretch.to, detour: none })
+  } else {
+    _ = @build(stretch.kind, [stretch.from, stretch.to])
   }
 }
 
 fn Works.build_bridge(edit self, bridge: Bridge) {
   claim @bridges.size == (old @bridges).size + 1
+  claim every earlier in old @namer.given { @namer.given.has(earlier) }
 
   name = @build(:bridge, [bridge.from, bridge.to])
   @bridges[name] = bridge
@@ -104,6 +163,7 @@ fn Works.build(edit self, kind: Kind, stops: [Spot]) -> Text {
   claim @roads.starts_with(old @roads)
   claim every i, road in @roads { (road.street.name == result) == (i >= (old @roads).size) }
   claim @namer.given.has(result) and not @bridges.has(result) and identical(@bridges, old @bridges)
+  claim every name in old @namer.given { @namer.given.has(name) }
 
   street = @namer.name(Trace { kind, points: stops.map(stop => stop.point()) })
   for i in 1..stops.size {

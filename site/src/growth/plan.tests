@@ -94,7 +94,8 @@ test "tangles with crowded junctions" {
 // Here two links pass between the ends of two stretches of water.
 test "a tangle with links that are only beside water" { expect audit.faults(tangle(507)) == [] }
 
-// These have just as many bridges as were wanted, so a link that needs more or fewer changes the rest.
+// These have just as many bridges as were wanted, so a link that needs more or fewer changes the
+// rest.
 test "tangles whose links bear on the further bridges" {
   expect audit.faults(tangle(each(102, 342, 388, 513, 777, 878))) == []
 }

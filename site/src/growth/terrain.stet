@@ -19,9 +19,10 @@ const sheet_margin = 34.0
 const far_away = 4000.0
 
 pub data Terrain {
-  dryness: Relief,     // The distance from water, which is negative in it.
-  townness: Relief,    // The distance inside the town's edge, which is negative outside.
+  dryness: Relief,  // The distance from water, which is negative in it.
+  townness: Relief,  // The distance inside the town's edge, which is negative outside.
   river: List<Point>,  // The middle of the river, from beyond one edge of the sheet to another.
+  water: List<List<Point>>,  // Its outlines as they're drawn, along with those of its islands.
 }
 
 pub fn Terrain.new(design: Design) -> Terrain {
@@ -40,7 +41,8 @@ pub fn Terrain.new(design: Design) -> Terrain {
     smooth_min(inland, dryness.at(at) - quay_setback, 24.0)
   })
 
-  Terrain { dryness, townness, river }
+  water = Relief(sheet.width, sheet.height, at => -dryness.at(at)).contours(0.0)
+  Terrain { dryness, townness, river, water }
 }
 
 // The curve through these places, carried straight on from both ends until it's far off the sheet.

@@ -5,6 +5,7 @@ import ../geometry/point { Point, distance }
 import ../geometry/polygon
 import ../geometry/polyline
 import ../rules/road { Road }
+import ../rules/sheet { Spot }
 import ../rules/town { Site }
 import ./faces { Face, faces_of }
 import ./kerbs { ground_within, plot_within }
@@ -17,9 +18,23 @@ const garden_chance = 0.035
 // avenue leaves 2.7 m, and a park with a wider gap than this gets a rounded outline.
 const widest_mitre = 3.0
 
-pub fn sites_of(roads: [Road], design: Design) -> List<Site> {
+// Chance is drawn on for one site after another, here and when they're divided into lots. So the
+// faces that the draft had come first, in its order, whatever has been mended since.
+pub fn sites_of(roads: [Road], draft: [Road], design: Design) -> List<Site> {
   var rng = random.stream(design.seed, 4)
-  faces_of(roads).flat_map(face => sites_in(face, roads, design, edit rng))
+  faces = faces_of(roads)
+  var places = Map<(Spot, Spot), (Int, Int)>()
+  for number, face in faces {
+    for i, leg in face { places[(leg.start(roads), leg.end(roads))] = (number, i) }
+  }
+
+  var sites = List<Site>()
+  for drafted in faces_of(draft) {
+    (number, i) = places.get((drafted[0].start(draft), drafted[0].end(draft))) else continue
+    sites.append(sites_in(faces[number][i..] + faces[number][..i], roads, design, edit rng))
+  }
+
+  sites
 }
 
 // There are several if the face's roads pinch its ground into pieces.

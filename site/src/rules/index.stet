@@ -36,7 +36,7 @@ pub fn index_of(roads: [Road], labels: Map<Text, Point>) -> List<Entry> {
   entries
 }
 
-fn road_for_each_name(roads: [Road], labels: Map<Text, Point>) -> Map<Text, Road> {
+pub fn road_for_each_name(roads: [Road], labels: Map<Text, Point>) -> Map<Text, Road> {
   claim every road in roads { result.has(road.street.name) }
   claim every name, road in result { road.street.name == name and roads.has(road) }
 
