@@ -11,7 +11,6 @@ import ./growth/faces { faces_of, outline_of }
 import ./growth/kerbs { plot_within }
 import ./growth/labels { routes_of }
 import ./growth/plan { Plan, grow }
-import ./growth/rim
 import ./growth/terrain { Terrain }
 import ./helpers { gap_to, place }
 import ./inks { Stroke, is_kerb_broken, mesh_round, strokes_near, strokes_of }
@@ -28,6 +27,7 @@ pub fn faults(design: Design) -> List<Text> {
   roads = plan.town.network.roads
   layers = draw(plan, terrain, design.seed).layers
   network_faults(roads, terrain)
+    + missing_districts(plan, terrain)
     + plan.town.blocks.flat_map(block => block_faults(block, roads, terrain))
     + plan.town.blocks.flat_map(block => kerb_faults(block, roads))
     + bridge_faults(plan, design, terrain)
@@ -54,32 +54,39 @@ fn network_faults(roads: [Road], terrain: Terrain) -> List<Text> {
     }
   }
 
-  // The network could be made whole by leaving districts out, so see that each one is still there.
-  // A very sharp tip may be cut back, as a dead end.
-  for district in rim.districts(terrain) {
+  found
+}
+
+// The network could be made whole by leaving districts out, so see that each one is still there.
+fn missing_districts(plan: Plan, terrain: Terrain) -> List<Text> {
+  roads = plan.town.network.roads
+  districts = terrain.townness.contours(0.0).filter(it => polygon.area(it) >= 4000.0)
+  districts.filter_map(district => {
+    // A very sharp tip may be cut back, as a dead end.
     edge = polyline.resample(district, 20.0)
     bare = edge.count(at => roads.all(road => distance(road.from.point(), at) >= 14.0))
-    if bare > edge.size / 4 {
-      found.push("the district at {place(district[0])} is missing")
-    }
-  }
+    if bare <= edge.size / 4 { return none }
 
-  found
+    // One that all but touches the district round it may be built on as a part of that, with no rim.
+    is_enclosed = districts.any(other => other != district and polygon.contains(other, district[0]))
+    blocks = plan.town.blocks.filter(it => polygon.contains(district, it.outline[0]))
+    if is_enclosed and blocks.any(it => it.use is :built(_)) { return none }
+    "the district at {place(district[0])} is missing"
+  })
 }
 
 fn block_faults(block: Block, roads: [Road], terrain: Terrain) -> List<Text> {
   var found = List<Text>()
+  if roads.any(road => polygon.contains(block.outline, road.middle())) {
+    found.push("a road runs through the block at {place(block.outline[0])}")
+  }
+
   lots = block.lots()
   if lots.is_empty() { return found }
 
   area = polygon.area(block.outline)
   if not lots.sum(lot => polygon.area(lot.outline)).is_near(area, 0.01) {
     found.push("the lots don't fill the block at {place(block.outline[0])}")
-  }
-
-  near = roads.filter(road => gap_to(road, block.outline[0]) < 400.0)
-  if near.any(road => polygon.contains(block.outline, road.middle())) {
-    found.push("a road runs through the block at {place(block.outline[0])}")
   }
 
   for lot in lots {

@@ -55,6 +55,29 @@ test "so does a tangle of markers and water" {
   expect audit.faults(tangle(each(0..24))) == []
 }
 
+// Ten markers round the sheet's edge, and one or two in the open ground that they leave.
+fn ringed(seed: Int) -> Design {
+  var rng = random.new(seed)
+  edge = [(100, 100), (430, 80), (770, 80), (1100, 100), (1120, 450)]
+  ring = edge.flat_map(((x, y)) => [grid(x, y), circle(1200 - x, 900 - y, reach: 190)])
+  inner = [
+    circle(440 + rng.below(60), 450, reach: 80 + rng.below(50)),
+    grid(700 + rng.below(70), 450, reach: 80 + rng.below(30), angle: rng.below(360)),
+  ]
+
+  Design {
+    ..tangle(seed),
+    markers: ring + inner[..1 + rng.below(2)],
+    shore: [],
+    river: if rng.chance(0.4) { any_course(edit rng) } else { [] },
+  }
+}
+
+test "so does a ring of markers with others inside it" {
+  set_time_limit(4m)
+  expect audit.faults(ringed(each(0..8))) == []
+}
+
 // These once had a country road in the water, a street that curled up, two junctions that were
 // welded across a road, and a road out of town that looped over itself.
 test "tangles that once went wrong" { expect audit.faults(tangle(each(354, 400, 781, 3704))) == [] }
