@@ -37,7 +37,7 @@ every town is a value of, in `site/src/rules/town.stet`, and the one function th
 
 | Rule | What's proved | What's only tested |
 |-|-|-|
-| The streets form one network | The roads can't be split into two groups that don't meet. Of the roads that were proposed, exactly those that can be reached from the first are kept. | That no district is left out to achieve this, apart from one that another encloses, and that roads cross only at junctions |
+| The streets form one network | The roads can't be split into two groups that don't meet. Of the roads that were proposed, exactly those that can be reached from the first are kept. | That no district is left out to achieve this, even one that another encloses, and that roads cross only at junctions |
 | Every lot fronts a street | Every lot passes a check that one of its sides is 4 m or longer, and has both ends on the same kerb of a road in the network, to within half a metre. It also measures at least 80 m², and 5 m in breadth. | The geometry in that check, and that lots fill their block, stay dry and keep off the paving |
 | A block too small or thin for a lot is a park | A block that measures under 400 m², or 12 m in breadth, is a park. Any other that's proposed for building, and fronts a street, is in the town with lots on it. A park that's said to be too small or thin measures so, and one that's said to be awkward doesn't. | Finding the blocks and their kerbs, measuring them, and that nearly all the good ones are proposed for building. Breadth is area divided by longest span |
 | Every park has ground | Each park has a point that passes a check that it's inside the park and beyond the kerbs of every road. Each place that's proposed, and where the search finds such a point, is a block with that outline. There are no blocks but those proposed. | The geometry in that check, that the search misses no ground, that the ground can be seen on the plan, and that the outline follows the kerbs |
@@ -96,7 +96,10 @@ The owner has chosen to leave these as they are.
   the rare block whose kerbs are too tangled to set lots along.
 - Districts that lie apart are joined by country roads, with a bridge wherever one meets water. The
   bridges that hold a town together are built even if fewer were wanted.
-- Such a bridge may run for up to 60 m at a stretch with no water under it. Where it would run further,
+- A district that another encloses is built like any other, and its country road starts from the nearest
+  street. The open ground round it is countryside, and not a park. But if it lies so close that the
+  town's own streets run into it, it's built as a part of that town, with no rim or country road.
+- A bridge may run for up to 60 m at a stretch with no water under it. Where it would run further,
   it lands 11 m from the water, and a country road goes on along the same course. Each piece has its own
   name, and the first bridge has the one that was drafted. One with no water at all is a country road.
 - Dead ends are cut back, except for the roads that leave the sheet. A district of under 4,000 m² isn't

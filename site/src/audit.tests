@@ -67,7 +67,8 @@ fn missing_districts(plan: Plan, terrain: Terrain) -> List<Text> {
     bare = edge.count(at => roads.all(road => distance(road.from.point(), at) >= 14.0))
     if bare <= edge.size / 4 { return none }
 
-    // One that all but touches the district round it may be built on as a part of that, with no rim.
+    // One that all but touches the district round it may be built on as a part of that, with no
+    // rim.
     is_enclosed = districts.any(other => other != district and polygon.contains(other, district[0]))
     blocks = plan.town.blocks.filter(it => polygon.contains(district, it.outline[0]))
     if is_enclosed and blocks.any(it => it.use is :built(_)) { return none }

@@ -19,10 +19,10 @@ test "a marker that others enclose grows a village, which a country road joins t
 
   // The only park here is the roundabout's island.
   parks = drawn(tab, "path.park").filter(park => polygon.contains(park, middle))
-  expect parks.map(park => polygon.area(park).round_to(-2)) == [1200.0]
+  expect parks is [island] and polygon.area(island).is_near(1170.0, 20.0)
 
-  roundabout = said_at(tab, 600, 424)[0]
   tab.click("Index")
+  roundabout = said_at(tab, 600, 424)[0]
   expect roundabout.ends_with(" Circus") and tab.texts(css(".index .name")).has(roundabout)
 }
 

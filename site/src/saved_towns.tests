@@ -26,7 +26,7 @@ pub fn SavedTown.plan(self) -> Plan {
 
 test "a saved design gives the same streets, names, index, lots and bridges as ever" {
   set_time_limit(2m)
-  town = saved_town(each(0..44))
+  town = saved_town(each(0..45))
   expect prints_of(town.plan()) == town.prints
 }
 

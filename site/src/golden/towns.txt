@@ -129,3 +129,6 @@ streets 875:9de8cc0e, names 875:ce9f01c8, index 75:49664d27, lots 458:2694a82b, 
 
 {"name":"","markers":[{"pattern":"circle","at":{"x":1031,"y":131},"reach":196,"angle":45},{"pattern":"circle","at":{"x":511,"y":529},"reach":134,"angle":279},{"pattern":"grid","at":{"x":501,"y":369},"reach":302,"angle":90},{"pattern":"grid","at":{"x":417,"y":253},"reach":192,"angle":245},{"pattern":"circle","at":{"x":176,"y":290},"reach":172,"angle":29},{"pattern":"circle","at":{"x":645,"y":790},"reach":158,"angle":90},{"pattern":"circle","at":{"x":216,"y":888},"reach":115,"angle":225},{"pattern":"grid","at":{"x":637,"y":615},"reach":83,"angle":315}],"shore":[{"x":958,"y":111},{"x":119,"y":185},{"x":251,"y":571},{"x":680,"y":801},{"x":1017,"y":115},{"x":989,"y":146},{"x":1022,"y":808}],"river":[{"x":623,"y":233},{"x":800,"y":861}],"river_width":40,"bridges":6,"block_size":49,"crookedness":7,"seed":878}
 streets 1169:a1dce95d, names 1169:8a54113b, index 96:38fce1c7, lots 1184:6c003a4b, bridges 6:b999b86b
+
+{"name":"","markers":[{"pattern":"grid","at":{"x":100,"y":100},"reach":200,"angle":0},{"pattern":"grid","at":{"x":430,"y":80},"reach":200,"angle":0},{"pattern":"grid","at":{"x":770,"y":80},"reach":200,"angle":0},{"pattern":"grid","at":{"x":1100,"y":100},"reach":200,"angle":0},{"pattern":"grid","at":{"x":1120,"y":450},"reach":200,"angle":0},{"pattern":"grid","at":{"x":1100,"y":800},"reach":200,"angle":0},{"pattern":"grid","at":{"x":770,"y":820},"reach":200,"angle":0},{"pattern":"grid","at":{"x":430,"y":820},"reach":200,"angle":0},{"pattern":"grid","at":{"x":100,"y":800},"reach":200,"angle":0},{"pattern":"grid","at":{"x":80,"y":450},"reach":200,"angle":0},{"pattern":"circle","at":{"x":600,"y":450},"reach":100,"angle":0}],"shore":[],"river":[],"river_width":40,"bridges":4,"block_size":48,"crookedness":15,"seed":1}
+streets 1625:b9a44d6c, names 1625:461829cc, index 107:8c5ac9e1, lots 2198:7e191abf, bridges 0:e3b0c442

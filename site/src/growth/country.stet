@@ -10,9 +10,17 @@ import ./bridges { is_clear }
 import ./junctions { junctions_of }
 import ./terrain { Terrain, quay_setback }
 
-// The shortest straight way from the network to a district that it doesn't reach yet.
+// The shortest straight way from the network's rims to a district that it doesn't reach yet.
 pub fn next_link(roads: [Road]) -> (Spot, Spot)? {
-  reached = rim_spots(Network(roads).roads)
+  link_from(rim_spots(Network(roads).roads), roads)
+}
+
+// A hollow has no rim, so the way to a district in one may start from any street.
+pub fn next_inner_link(roads: [Road]) -> (Spot, Spot)? {
+  link_from(junctions_of(Network(roads).roads).keys(), roads)
+}
+
+fn link_from(reached: [Spot], roads: [Road]) -> (Spot, Spot)? {
   links = rim_spots(roads).filter(spot => not reached.has(spot)).filter_map(to => {
     reached.min_by(from => gap(from, to)).map(from => (from, to))
   })

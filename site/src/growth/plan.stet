@@ -1,6 +1,7 @@
 // Grows a town from a design, one stage after another.
 import ../design { Design }
 import ../geometry/point { Point }
+import ../geometry/polygon
 import ../rules/index { road_for_each_name }
 import ../rules/network { Network }
 import ../rules/road { Kind, Road, Street }
@@ -29,7 +30,7 @@ type Works { namer: Namer, roads: List<Road> = [], bridges: Map<Text, Bridge> = 
 
 pub fn grow(design: Design, terrain: Terrain) -> Plan {
   var works = Works { namer: Namer(design.seed) }
-  works.lay_streets(design, terrain)
+  works.lay_streets(rim.districts(terrain), design, terrain)
   crossings = crossings_of(works.roads, design, terrain)
   works.join_districts(crossings, terrain)
   works.add_bridges(crossings, design.bridges)
@@ -41,6 +42,7 @@ pub fn grow(design: Design, terrain: Terrain) -> Plan {
   // makes a draft, and its faults are mended afterwards, without disturbing the rest.
   draft = Network(works.roads)
   if works.mend_bridges(design.bridges, terrain) { works.add_bridges(crossings, design.bridges) }
+  works.build_enclosed(draft.roads, design, terrain)
 
   network = Network(works.roads)
   sites = sites_of(network.roads, draft.roads, design)
@@ -64,10 +66,10 @@ fn lettering_of(roads: [Road], draft: [Road]) -> (Map<Text, Label>, Map<Text, Po
   (labels, places)
 }
 
-fn Works.lay_streets(edit self, design: Design, terrain: Terrain) {
-  rims = rim.districts(terrain).flat_map(district => rim.rim_of(district, terrain))
+fn Works.lay_streets(edit self, districts: [List<Point>], design: Design, terrain: Terrain) {
+  rims = districts.flat_map(district => rim.rim_of(district, terrain))
   routes = named(rims + trace_streets(design, terrain, rims), edit @namer)
-  @roads = without_dead_ends(weave(routes))
+  @roads.extend(without_dead_ends(weave(routes)))
 }
 
 // Makes each trace a street, with a name that no other has.
@@ -94,9 +96,19 @@ fn Works.join_districts(edit self, crossings: [Crossing], terrain: Terrain) {
     @build_bridge(bridge)
   }
 
-  while country.next_link(@roads) is some((from, to)) {
-    for stretch in country.stretches_of(from, to, terrain) { @build_stretch(stretch) }
-  }
+  while country.next_link(@roads) is some((from, to)) { @build_link(from, to, terrain) }
+}
+
+// An enclosed district that the draft's streets have already run into is part of the town round it.
+fn Works.build_enclosed(edit self, draft: [Road], design: Design, terrain: Terrain) {
+  left_out = rim.enclosed_districts(terrain)
+    .filter(district => not draft.any(road => polygon.contains(district, road.from.point())))
+  if left_out.is_empty() { return }
+
+  // The streets that were traced there had no rim to keep clear of, so they're traced afresh.
+  @roads = Network(@roads).roads
+  @lay_streets(left_out, design, terrain.with_only(left_out))
+  while country.next_inner_link(@roads) is some((from, to)) { @build_link(from, to, terrain) }
 }
 
 fn Works.add_bridges(edit self, crossings: [Crossing], wanted: Int) {
@@ -137,6 +149,10 @@ fn Works.rebuild_bridge(edit self, name: Text, pieces: [Stretch]) {
       @build_stretch(piece)
     }
   }
+}
+
+fn Works.build_link(edit self, from: Spot, to: Spot, terrain: Terrain) {
+  for stretch in country.stretches_of(from, to, terrain) { @build_stretch(stretch) }
 }
 
 fn Works.build_stretch(edit self, stretch: Stretch) {

@@ -78,6 +78,11 @@ test "so does a ring of markers with others inside it" {
   expect audit.faults(ringed(each(0..8))) == []
 }
 
+// In the first, the streets round it have run into the district. In the other, they're 10 m off.
+test "rings that all but touch what they enclose" {
+  expect audit.faults(ringed(each(2381, 2622))) == []
+}
+
 // These once had a country road in the water, a street that curled up, two junctions that were
 // welded across a road, and a road out of town that looped over itself.
 test "tangles that once went wrong" { expect audit.faults(tangle(each(354, 400, 781, 3704))) == [] }

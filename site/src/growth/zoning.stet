@@ -28,13 +28,28 @@ pub fn sites_of(roads: [Road], draft: [Road], design: Design) -> List<Site> {
     for i, leg in face { places[(leg.start(roads), leg.end(roads))] = (number, i) }
   }
 
-  var sites = List<Site>()
+  var sites = List<Site>(), zoned = Set<Int>()
   for drafted in faces_of(draft) {
-    (number, i) = places.get((drafted[0].start(draft), drafted[0].end(draft))) else continue
+    (number, i) = places.get((drafted[0].start(draft), drafted[0].end(draft))) else {
+      // It's now the countryside round an enclosed district, but for any piece that's pinched off.
+      pieces = sites_in(drafted, draft, design, edit rng)
+      sites.append(pieces.filter(it => not has_road_in(it.outline(), roads)))
+      continue
+    }
+
     sites.append(sites_in(faces[number][i..] + faces[number][..i], roads, design, edit rng))
+    zoned.add(number)
+  }
+
+  for number, face in faces {
+    if not zoned.has(number) { sites.append(sites_in(face, roads, design, edit rng)) }
   }
 
   sites
+}
+
+fn has_road_in(outline: [Point], roads: [Road]) -> Bool {
+  roads.any(road => polygon.contains(outline, road.middle()))
 }
 
 // There are several if the face's roads pinch its ground into pieces.

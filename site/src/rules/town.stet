@@ -42,7 +42,7 @@ pub type Site =
   | garden(outline: List<Point>)
   | waste(outline: List<Point>)
 
-fn Site.outline(self) -> List<Point> {
+pub fn Site.outline(self) -> List<Point> {
   match self {
     :building(plot, _) => plot.outline()
     :garden(outline) | :waste(outline) => outline
