@@ -1,7 +1,8 @@
 import test_tabs { BrowserTab, css }
 import ./drawing/ink { Ink, Layer }
-import ./driving { download, open_with, path_of }
+import ./driving { download, drawn, open_with, path_of }
 import ./geometry/point { point }
+import ./geometry/polygon
 import ./inks { is_kerb_broken, strokes_of }
 import ./rules/road { Kind }
 import ./samples { Sample }
@@ -41,4 +42,17 @@ test "the kerb line goes round the corner where an avenue ends, on the page and 
       "class=\"{it.ink.name}\" d=\"{it.path}\" stroke-width=\"{it.width else 0.0}\""
     )
   }
+}
+
+test "the ground outside the corner of Crown Avenue is garden, on the page and in the download" {
+  tab = open_with(Sample.meander.design())
+  svg = download(tab)
+  rule =
+    svg.lines().first_where(it => it.contains("fill: #efe8cb")) else panic("there's no such ink")
+  inks = rule.cut('{').0.split(',').list().map(it => { "path{it.trim()}" })
+  expect inks.has("path.lot")
+  expect inks.any(ink => {
+    drawn(tab, ink).any(it => polygon.contains(it, point(217.0, 305.0)))
+      and svg.contains("class=\"{ink[5..]}\" d=\"{path_of(tab, ink)}\"")
+  })
 }
