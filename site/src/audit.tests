@@ -4,7 +4,7 @@ import ./design { Design }
 import ./drawing/drawing { draw }
 import ./drawing/ink { Ink, Layer }
 import ./driving { centres_of_discs, lines_in }
-import ./geometry/point { Point, crossing, direction, distance, distance_to_segment, point }
+import ./geometry/point { Point, crossing, direction, distance, distance_to_segment, heading, point }
 import ./geometry/polygon
 import ./geometry/polyline
 import ./growth/faces { faces_of, outline_of }
@@ -34,6 +34,7 @@ pub fn faults(design: Design) -> List<Text> {
     + water_faults(roads, terrain)
     + index_faults(plan)
     + lost_ground(plan.town.blocks, roads)
+    + bare_paper(plan.town.blocks, roads, layers)
     + needless_parks(plan.town.blocks, roads, design)
     + hidden_parks(plan.town.blocks, layers)
     + house_faults(plan.town.blocks, shapes_in(layers, [:house, :pale_house, :dark_house]))
@@ -121,6 +122,31 @@ fn lost_ground(blocks: [Block], roads: [Road]) -> List<Text> {
     })
 
     "the ground at {place(at)} is in no block"
+  })
+}
+
+// Right up to its kerbs, a block is drawn in its own colour, and never in the other kind's.
+pub fn bare_paper(blocks: [Block], roads: [Road], layers: [Layer]) -> List<Text> {
+  (gardens, greens) = (shapes_in(layers, [:lot]), shapes_in(layers, [:park]))
+  faces_of(roads).filter_map(face => {
+    corners = outline_of(face, roads)
+    block = try blocks.first_where(it => it.outline.all(at => polygon.contains(corners, at)))
+    (own, other) = if block.use is :built(_) { (gardens, greens) } else { (greens, gardens) }
+
+    // A corner is only cut off beside a bend, so this looks all round each of them.
+    around = corners.flat_map(it => {
+      List.filled_by(24, i => it + heading(F64(i) * 0.52) * (if i < 12 { 4.6 } else { 7.1 }))
+    })
+
+    at = try around.first_where(it => {
+      polygon.contains(corners, it)
+        and not polygon.contains(block.outline, it)
+        and face.all(leg => roads[leg.road].beyond_kerb(it) > 0.35)
+        and (not own.any(shape => polygon.contains(shape, it))
+          or other.any(shape => polygon.contains(shape, it)))
+    })
+
+    "the block is bare, or the wrong colour, at {place(at)}"
   })
 }
 
