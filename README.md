@@ -72,6 +72,8 @@ the built site from a subfolder, and makes a growth fail.
   counted or indexed. Pointing there names the nearest street that has a name.
 - A park's outline follows its kerbs, and its area is measured within them. Ground that roads pinch
   into pieces is a park for each piece. An outline may stand up to 3 m back from the outside of a bend.
+- No bare paper shows inside a block. Between a round kerb and a square corner, the ground has the colour
+  of gardens, or of the park. It isn't part of any lot, and isn't measured.
 - Lots and parks keep off every street's paving, to within half a metre. Within 15 m of a junction of
   streets of different widths, the paving may cover up to 3 m of a corner. Where they merge at a very
   slight angle, that can reach a little further, as it did in one of 10,200 audited towns.

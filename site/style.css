@@ -207,7 +207,7 @@ aside .panel { margin: 0; padding: 0; }
 @media (prefers-reduced-motion: no-preference) {
   .printed path[data-street] { animation: trace 0.7s ease-in backwards; }
   .printed path[data-street="side_street"] { animation-delay: 0.15s; }
-  .printed :is(.park, .tiny_park, .lot, .parapet) { animation: appear 0.3s 0.55s backwards; }
+  .printed :is(.garden, .lawn, .park, .tiny_park, .lot, .parapet) { animation: appear 0.3s 0.55s backwards; }
   .printed :is(.tree, [class$="house"], .caption) { animation: appear 0.3s 0.75s backwards; }
 }
 

@@ -127,7 +127,7 @@ fn lost_ground(blocks: [Block], roads: [Road]) -> List<Text> {
 
 // Right up to its kerbs, a block is drawn in its own colour, and never in the other kind's.
 pub fn bare_paper(blocks: [Block], roads: [Road], layers: [Layer]) -> List<Text> {
-  (gardens, greens) = (shapes_in(layers, [:lot]), shapes_in(layers, [:park]))
+  (gardens, greens) = (shapes_in(layers, [:lot, :garden]), shapes_in(layers, [:park, :lawn]))
   faces_of(roads).filter_map(face => {
     corners = outline_of(face, roads)
     block = try blocks.first_where(it => it.outline.all(at => polygon.contains(corners, at)))

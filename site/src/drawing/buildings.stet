@@ -3,6 +3,7 @@ import random { Rng }
 import ../geometry/point { Point, distance, point }
 import ../geometry/polygon
 import ../geometry/polyline
+import ../growth/faces { faces_of, outline_of }
 import ../rules/block { Block }
 import ../rules/ground { find_ground }
 import ../rules/road { Road }
@@ -15,6 +16,20 @@ const house_inks: List<Ink> = [:house, :pale_house, :dark_house]
 
 // Ground that's this far beyond every kerb shows clear of the kerb line.
 const clear_margin = 0.55
+
+// A block's outline is square where the kerb goes round a bend. So its colour is laid under it right
+// up to the middle of its streets, and their paving then covers what's too much.
+pub fn ground(all: [Block], roads: [Road]) -> List<Layer> {
+  var gardens = "", lawns = ""
+  for face in faces_of(roads) {
+    outline = outline_of(face, roads)
+    block = all.first_where(it => polygon.contains(outline, it.outline[0])) else continue
+    edit path = if block.use is :built(_) { gardens } else { lawns }
+    path.add(ink.shape(outline))
+  }
+
+  [Layer { ink: :garden, path: gardens }, Layer { ink: :lawn, path: lawns }]
+}
 
 pub fn blocks(all: [Block], seed: u32) -> List<Layer> {
   var rng = random.stream(seed, 6)

@@ -22,8 +22,10 @@ const baseline_drop = 0.3
 pub fn draw(plan: Plan, terrain: Terrain, seed: u32) -> Drawing {
   country = [landscape.hills(terrain, seed), landscape.woods(terrain, seed)]
   (blocks, roads) = (plan.town.blocks, plan.town.network.roads)
-  town =
-    buildings.blocks(blocks, seed) + paving.streets(roads) + [buildings.tiny_parks(blocks, roads)]
+  town = buildings.ground(blocks, roads)
+    + buildings.blocks(blocks, seed)
+    + paving.streets(roads)
+    + [buildings.tiny_parks(blocks, roads)]
   Drawing {
     layers: country + landscape.water(terrain) + town + margin.layers(),
     captions: plan.labels.values().map(caption_of),

@@ -8,6 +8,8 @@ pub type Ink =
   | wood
   | water
   | ripple
+  | garden
+  | lawn
   | park
   | lot
   | house

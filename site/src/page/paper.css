@@ -7,10 +7,11 @@
 .water { fill: #c5dcdb; stroke: #3f6470; stroke-width: 0.9; }
 .ripple { stroke: #6d9ba6; stroke-width: 0.35; }
 
-.park, .tiny_park { fill: #cfdca8; }
+.park, .lawn, .tiny_park { fill: #cfdca8; }
 .tiny_park { stroke: #4a3b30; stroke-width: 0.6; }
 .tree { fill: #9db679; stroke: #55693f; stroke-width: 0.35; }
-.lot { fill: #efe8cb; stroke: #8b7a5e; stroke-width: 0.25; }
+.lot, .garden { fill: #efe8cb; }
+.lot { stroke: #8b7a5e; stroke-width: 0.25; }
 .house, .pale_house, .dark_house { stroke: #6b4435; stroke-width: 0.3; }
 .house { fill: #dba089; }
 .pale_house { fill: #e4b59d; }
