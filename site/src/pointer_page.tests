@@ -147,3 +147,20 @@ test "pointing at a lot tells its area, and picks out the street that it fronts"
   tab.hover("Regrow")
   expect tab.count(css(".finding")) == 0
 }
+
+// Its rim is 200 m off the sheet, so the handle is pinned at (1200, 450).
+const by_the_edge = Design { markers: [grid(1100, 450, reach: 300)] }
+const handle = "Grid 1 reach and angle"
+
+test "a pinned handle stays as it is when it's pressed, and goes where it's dragged" {
+  tab = open_with(by_the_edge)
+  tab.click("Select Grid 1")
+  tab.click(handle)
+  expect saved(tab) == by_the_edge and tab.is_disabled("Undo")
+
+  hold(tab, handle, 1150, 550)
+  tab.pointer_up()
+  expect (tab.value("Reach"), tab.value("Angle")) == ("112", "63")
+  tab.click("Undo")
+  expect saved(tab) == by_the_edge and tab.is_disabled("Undo")
+}
