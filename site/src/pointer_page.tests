@@ -1,7 +1,7 @@
 import test_tabs { BrowserTab, css }
 import ./design { Design }
 import ./driving { drawn, figure, is_at, open_with, path_of, point_to, saved, settle, stroke }
-import ./geometry/point { distance, point }
+import ./geometry/point { Point, distance, point }
 import ./geometry/polygon
 import ./geometry/polyline
 import ./helpers { circle, grid }
@@ -163,4 +163,40 @@ test "a pinned handle stays as it is when it's pressed, and goes where it's drag
   expect (tab.value("Reach"), tab.value("Angle")) == ("112", "63")
   tab.click("Undo")
   expect saved(tab) == by_the_edge and tab.is_disabled("Undo")
+}
+
+// Where the middle of the handle is shown, in metres. The paper starts 32 m before the sheet.
+fn handle_at(tab: BrowserTab) -> Point {
+  (paper, box) = (tab.bounding_box(css(".printed")), tab.bounding_box(handle))
+  middle = point(box.x + box.width / 2.0 - paper.x, box.y + box.height / 2.0 - paper.y)
+  middle * (1264.0 / paper.width) - 32.0
+}
+
+test "wherever a handle is shown, it's then under the pointer, as far as a reach may go" {
+  set_time_limit(2m)
+  (x, y, angle) =
+    each((1100, 450, 10), (100, 450, 180), (600, 100, 270), (100, 800, 135), (600, 450, 0))
+  town = Design { markers: [grid(x, y, reach: 300, angle: angle)] }
+  tab = open_with(town)
+  tab.click("Select Grid 1")
+  tab.hover(handle)
+  tab.pointer_down()
+
+  // A pen or a finger may report a move that goes nowhere.
+  tab.hover(handle)
+  expect tab.value("Reach") == "300"
+
+  // Some of these are in the margin, and some are too near the marker or too far from it.
+  centre = point(F64(x), F64(y))
+  for (to_x, to_y) in [(x + 50, y + 90), (x - 120, y - 40), (x + 30, y), (1220, 300), (300, 915)] {
+    point_to(tab, to_x, to_y)
+    way = point(F64(to_x), F64(to_y)) - centre
+    reach = way.length().clamp(80.0, 480.0)
+
+    // An angle is in whole degrees, and the pointer is at a whole pixel.
+    expect distance(handle_at(tab), centre + way.normalize_or_zero() * reach) < 2.0 + reach / 100.0
+  }
+
+  tab.pointer_up()
+  expect handle_at(tab).y < 901.0
 }
