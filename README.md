@@ -21,6 +21,8 @@ It's written in Stet, whose pages are experimental. It has only been tried in Ch
 - Drag any marker or bend, and the streets follow. With the keyboard, Tab to one, move it with the
   arrows, and remove it with Delete. Escape gives up a drag. **Add a bend** splits the longest stretch
   of the shoreline or river that's selected.
+- A reach handle that would be off the sheet is pinned at its edge. Pressing it changes nothing, and
+  dragging it brings the rim to the pointer, within 80 to 480 m of the marker.
 - **Regrow** (N) grows another town from the same markers. The last 200 changes can be undone.
 - Point at a lot, a park or a street to read about it. With the keyboard, Tab past the markers to the
   probe, and move it with the arrows, or faster with Shift. Scroll or pinch to zoom.

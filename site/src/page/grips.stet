@@ -48,9 +48,10 @@ pub view ToolIcon(tool: hand.Tool) {
   }
 }
 
-// A rim may reach off the sheet, but its handle stays where it can be got at.
+// A rim may reach off the sheet, but once it's let go, its handle stays where it can be got at.
 fn shown_at(grip: Grip) -> Point? {
-  Place.near(try editing.position(studio.design, grip)).point()
+  at = try editing.position(studio.design, grip)
+  if hand.dragged == grip { at } else { Place.near(at).point() }
 }
 
 // Only keys do this, since the plan mustn't move under a pointer that has just pressed a grip.

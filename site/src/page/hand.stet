@@ -3,6 +3,7 @@ import widgets/toasts
 import ../design { Pattern, least_reach, most_markers }
 import ../editing { Grip, Influence, Water }
 import ../geometry/point { Point, distance, point }
+import ../rules/sheet { is_on_sheet }
 import ./studio
 
 // A tool is used once, and then put down.
@@ -10,6 +11,7 @@ pub type Tool = marker(Pattern) | water(Water)
 
 type Gesture =
   | holding(grip: Grip, offset: Point)  // The offset is from the pointer to the grip.
+  | unpinning(grip: Grip, start: Point)  // The grip is off the sheet, and shown at its edge.
   | placing(marker: Int, start: Point)
   | drawing(water: Water, stroke: List<Point>)
 
@@ -34,6 +36,7 @@ task forget_choice {
 }
 
 pub live is_busy = @gesture is not none
+pub live dragged: Grip? = if @gesture is some(:holding(grip, _)) { grip } else { none }
 pub live stroke: List<Point> = if @gesture is some(:drawing(_, points)) { points } else { [] }
 
 pub fn select(influence: Influence?) {
@@ -59,7 +62,7 @@ pub fn press(at: Point, grip: Grip?, id: Int) -> Bool {
     none => {
       @chosen = grip.map(it => it.owner())
       if grip is some(held) and editing.position(studio.design, held) is some(position) {
-        @gesture = :holding(held, position - at)
+        @gesture = if is_on_sheet(position) { :holding(held, position - at) } else { :unpinning(held, at) }
       }
     }
   }
@@ -86,14 +89,18 @@ pub fn drag(at: Point, id: Int) {
   match @gesture else return {
     :holding(grip, offset) => studio.preview(editing.moved(studio.design, grip, at + offset))
     :drawing(water, points) => @gesture = :drawing(water, points + [at])
+    :unpinning(grip, start) => if at != start { pull(grip, at) }
     :placing(marker, start) => {
       // Dragging out from a new marker sets its reach, but a shaky click shouldn't.
-      if distance(start, at) > F64(least_reach) / 2.0 {
-        @gesture = :holding(:rim(marker), point(0.0, 0.0))
-        drag(at, id)
-      }
+      if distance(start, at) > F64(least_reach) / 2.0 { pull(:rim(marker), at) }
     }
   }
+}
+
+// Brings the grip to the pointer, and keeps it there.
+fn pull(grip: Grip, at: Point) {
+  @gesture = :holding(grip, point(0.0, 0.0))
+  drag(at, @pointer_id)
 }
 
 pub fn release(id: Int) {
