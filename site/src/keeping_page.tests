@@ -84,6 +84,32 @@ test "earlier towns are listed once each, latest first, without those that were 
   expect earlier_towns(tab) == ["Mine", surprise]
 }
 
+// The seed gives the second its name, and the third's is typed with a space.
+const kelgates: List<Design> = [
+  Design { ..mine, name: "Kelgate", block_size: 40 },
+  Design { ..mine, name: "", block_size: 50 },
+  Design { ..mine, name: "Kelgate ", block_size: 60 },
+]
+
+// Replaces each of them in turn, and ends with `mine` on the sheet.
+fn open_after_kelgates() -> BrowserTab {
+  tab = open_with(kelgates[0])
+  for town in [kelgates[1], kelgates[2], mine] {
+    tab.visit(link_to(town))
+    settle()
+  }
+
+  tab
+}
+
+test "towns that share a name are numbered from the oldest, and keep their own names" {
+  tab = open_after_kelgates()
+  expect earlier_towns(tab) == ["Kelgate (3)", "Kelgate (2)", "Kelgate"]
+  reopen(tab, "Kelgate (2)")
+  expect saved(tab) == kelgates[1] and tab.texts(css(".town_title")) == ["Kelgate"]
+  expect earlier_towns(tab) == ["Mine", "Kelgate (2)", "Kelgate"]
+}
+
 test "the oldest of many earlier towns can be reached on a phone" {
   tab = open_with(Design {})
   towns = List.filled_by(80, i => Design { name: "Town {i}" }) + [mine]

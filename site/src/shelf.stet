@@ -16,6 +16,33 @@ pub fn Shelf.add(edit self, town: Design) {
   @towns = [town] + @towns.filter(it => it != town)
 }
 
+// What to list towns by, given their names, latest first. From the oldest, which has none, those
+// that share a name get a number. One is skipped if another town is really called that.
+pub fn titles_of(names: [Text]) -> List<Text> {
+  claim result.size == names.size
+  claim every later in 0..result.size {
+    every earlier in 0..later { result[earlier] != result[later] }
+  }
+
+  var titles = List<Text>(), taken = Set.of(names), numbers = Map<Text, Int>()
+  for name in reverse names {
+    invariant every it in names { taken.has(it) }
+    invariant every it in titles { taken.has(it) and (numbers.has(it) or not names.has(it)) }
+
+    var title = name, number = (numbers.get(name) else 0) + 1
+    if numbers.has(name) {
+      while taken.has("{name} ({number})") { number += 1 }
+      title = "{name} ({number})"
+    }
+
+    numbers[name] = number
+    taken.add(title)
+    titles.push(title)
+  }
+
+  titles.reversed()
+}
+
 // Where the town that replaces another comes from.
 pub type Source = menu | link
 

@@ -5,7 +5,7 @@ import ../design { Design, Name }
 import ../editing
 import ../growth/names
 import ../samples { Sample }
-import ../shelf { Shelf, Source, is_worth_keeping }
+import ../shelf { Shelf, Source, is_worth_keeping, titles_of }
 
 var history = undo.History<Design>.new(max_steps: 200)
 
@@ -26,10 +26,11 @@ pub live design = @draft else @saved.value
 live shelved = storage.slot("shelf", Shelf {})
 
 pub live earlier_towns = @shelved.value.towns.filter(it => it != @saved.value)
+pub live earlier_titles = titles_of(@earlier_towns.map(name_of))
 
 pub live town_name = name_of(@design)
 
-pub fn name_of(town: Design) -> Text {
+fn name_of(town: Design) -> Text {
   if town.name.is_blank() { names.town_name(town.seed) } else { town.name.trim() }
 }
 

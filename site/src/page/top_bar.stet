@@ -67,7 +67,7 @@ view EarlierTowns() {
   <menus.Submenu>
     view label() { "Earlier towns" }
     for i, town in studio.earlier_towns key i {
-      <menus.MenuItem on.click={commands.start_town(town)}>{studio.name_of(town)}</menus.MenuItem>
+      <menus.MenuItem on.click={commands.start_town(town)}>{studio.earlier_titles[i]}</menus.MenuItem>
     }
   </menus.Submenu>
 }
