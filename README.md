@@ -32,7 +32,8 @@ It's written in Stet, whose pages are experimental. It has only been tried in Ch
 - A town that a link or **New town** replaces is kept too, under **New town**, **Earlier towns**. That
   leaves out an untouched sample or blank sheet, and an untouched surprise that New town replaces.
   Those that share a name are listed with a number after it, from the oldest, which has none. A number
-  is skipped if another town there is really called that.
+  is skipped if another town there is really called that. The bin beside each, which the arrows reach
+  too, deletes it once you've confirmed. Nothing else drops one.
 
 ## The rules that it keeps
 
@@ -49,7 +50,7 @@ every town is a value of, in `site/src/rules/town.stet`, and the one function th
 | Different streets have different names | The streets that are traced all get different names. Each bridge or country road that's added under a new name gets one that no road has yet. | That when streets are cut into roads, each road keeps its own street's name, and that only one piece of a split bridge does |
 | The river is bridged where the detours are longest | Every junction on a quay is tried, and is a crossing if a landing is found for it with a clear way over. Of the crossings that are still clear, the next bridge has the longest measured way round, where having no way at all is longest. There's a next bridge exactly when one of them has 200 m or more. | Finding the landing, seeing that the way is clear, measuring the detours, and that as many bridges are built as were wanted |
 | Every bridge crosses water, and only bridges do | Nothing | That each has water under some of its paving, and never runs over 60 m without any, that no country road's paving has water under it, and that no other street's middle line has |
-| A town that's replaced is kept | Adding a town to the earlier ones puts it first, and drops none. No two of a list's titles are the same. | Which towns are added, which number each gets, and that they're saved and can be opened. If the browser won't save, there's only Undo |
+| A town that's replaced is kept | Adding a town to the earlier ones puts it first, and drops none. Deleting one drops no other. No two titles in the list are the same. | Which towns are added, that one is only deleted after a yes, which number each gets, and that they're saved and can be opened. If the browser won't save, there's only Undo |
 | A design always gives the same streets, names, index, lots and bridges | Nothing | The pinned designs are compared with fingerprints of their towns, and two are opened on the page from links |
 
 Those designs are in `site/src/golden/towns.txt`. If that test fails, somebody's town has changed, so
@@ -118,6 +119,6 @@ It's all in `site/src`. `rules/` has the rules and their proofs. `growth/` propo
 stages that `growth/plan.stet` lists, and `drawing/` turns that into ink. `atlas.stet` runs both in a
 worker, and `page/` has the state and the views.
 
-The page uses Stet's look, icons, zoomable, undo, tabs, menus, toasts, tooltips and shortcuts. It
+The page uses Stet's look, icons, zoomable, undo, tabs, menus, dialog, toasts, tooltips and shortcuts. It
 leaves out data_table and combobox, since the index is a list in two columns, like a printed one, that
 stays in view and has only one order. It leaves out panes, since the side panel has one useful width.

@@ -31,6 +31,9 @@
 .actions { display: flex; align-items: center; gap: 0.25rem; }
 .actions .primary { margin-left: 0.4rem; }
 
+.earlier-town { display: grid; grid-template-columns: minmax(0, 1fr) auto; }
+.earlier-town > :first-child { overflow-wrap: anywhere; white-space: normal; }
+
 main { grid-area: main; position: relative; z-index: 1; container-type: size; background: var(--desk); }
 
 aside {

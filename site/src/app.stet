@@ -1,5 +1,6 @@
 // A page for doodling imaginary towns.
 import site
+import widgets/dialog
 import widgets/tabs
 import widgets/toasts
 import widgets/tooltips
@@ -37,6 +38,7 @@ view Page() {
         }
       </tabs.Panel>
     </aside>
+    <dialog.ConfirmDialog/>
     <toasts.ToastList/>
     <tooltips.Tooltips/>
   </div>

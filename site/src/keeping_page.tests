@@ -65,9 +65,9 @@ test "however towns are replaced, each that was worked on can be had back after 
 
 fn earlier_towns(tab: BrowserTab) -> List<Text> {
   start(tab, "Earlier towns")
-  items = tab.texts(css("[role=menuitem]"))
+  titles = tab.texts(css(".earlier-town > :first-child"))
   for _ in 0..2 { tab.press("escape") }
-  items[(items.find("Earlier towns") else panic("it was just chosen")) + 1..]
+  titles
 }
 
 test "earlier towns are listed once each, latest first, without those that were only looked at" {
@@ -110,16 +110,77 @@ test "towns that share a name are numbered from the oldest, and keep their own n
   expect earlier_towns(tab) == ["Mine", "Kelgate (2)", "Kelgate"]
 }
 
+fn ask_to_delete(tab: BrowserTab, title: Str) {
+  start(tab, "Earlier towns")
+  tab.click("Delete {title}")
+}
+
+fn shelved(tab: BrowserTab) -> List<Design>? {
+  json.try_decode<Shelf>(try tab.stored(:local, "shelf"))?.towns
+}
+
+test "an earlier town is deleted once that's confirmed, and the rest are numbered afresh" {
+  tab = open_after_kelgates()
+  ask_to_delete(tab, "Kelgate (2)")
+  expect tab.is_visible("Delete “Kelgate (2)” from the earlier towns?")
+  tab.click("Cancel")
+  expect earlier_towns(tab) == ["Kelgate (3)", "Kelgate (2)", "Kelgate"]
+
+  ask_to_delete(tab, "Kelgate (2)")
+  tab.click("Delete")
+  for _ in 0..2 {
+    expect earlier_towns(tab) == ["Kelgate (2)", "Kelgate"]
+    expect shelved(tab) == [kelgates[2], kelgates[0]] and saved(tab) == mine
+    tab.reload()
+  }
+}
+
+test "the keyboard can delete every earlier town" {
+  tab = open_after_kelgates()
+  for left in reverse 0..3 {
+    tab.press_in("New town", "enter")
+    for key in ["end", "right", "down", "enter", "tab"] { tab.press(key) }
+    expect tab.is_focused("Delete")
+    tab.press("enter")
+    expect shelved(tab) == kelgates[..left].reversed() and tab.is_focused("New town")
+  }
+
+  tab.press("enter")
+  expect tab.is_visible("Blank sheet") and not tab.is_visible("Earlier towns")
+}
+
+test "keys that are pressed at the question don't reach the town behind it" {
+  tab = open_after_kelgates()
+  tab.click("Select Circle 1")
+  ask_to_delete(tab, "Kelgate")
+  for key in ["delete", "n", "ctrl+z", "escape"] { tab.press(key) }
+  expect saved(tab) == mine and tab.count(css("dialog")) == 0 and shelved(tab)?.size == 3
+  expect tab.is_visible("Remove")
+}
+
+test "the town that was asked about is deleted, whatever another tab does meanwhile" {
+  tab = open_after_kelgates()
+  ask_to_delete(tab, "Kelgate (2)")
+  other = open_tab("/")
+  ask_to_delete(other, "Kelgate")
+  other.click("Delete")
+  start(other, "Villages")
+  tab.click("Delete")
+  expect shelved(tab) == [mine, kelgates[2]]
+}
+
 test "the oldest of many earlier towns can be reached on a phone" {
   tab = open_with(Design {})
-  towns = List.filled_by(80, i => Design { name: "Town {i}" }) + [mine]
+  towns = List.filled_by(80, i => Design { name: "Town {i}" })
+    + [Design { name: "WWWWWWWWWWWWWWWWWWWWWWWW" }, mine]
   tab.store(:local, "shelf", json.encode(Shelf { towns }))
   tab.resize(360, 740)
   start(tab, "Earlier towns")
   tab.focus("Town 0")
   tab.press("end")
-  item = tab.bounding_box("Mine")
-  expect 0.0 <= item.x <= 360.0 - item.width and 0.0 <= item.y <= 740.0 - item.height
+  for item in ["Mine", "Delete Mine"].map(it => tab.bounding_box(it)) {
+    expect 0.0 <= item.x <= 360.0 - item.width and 0.0 <= item.y <= 740.0 - item.height
+  }
 }
 
 test "a name outlasts a reload straight after it's typed" {

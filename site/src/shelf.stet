@@ -16,6 +16,13 @@ pub fn Shelf.add(edit self, town: Design) {
   @towns = [town] + @towns.filter(it => it != town)
 }
 
+pub fn Shelf.remove(edit self, town: Design) {
+  claim not @towns.has(town)
+  claim every earlier in old @towns { earlier == town or @towns.has(earlier) }
+
+  @towns.retain(it => it != town)
+}
+
 // What to list towns by, given their names, latest first. From the oldest, which has none, those
 // that share a name get a number. One is skipped if another town is really called that.
 pub fn titles_of(names: [Text]) -> List<Text> {

@@ -81,6 +81,8 @@ pub fn start(take town: Design, source: Source) {
   change(town)
 }
 
+pub fn delete_earlier(town: Design) { @shelved.change(it => it.remove(town)) }
+
 pub fn undo_change() {
   keep_preview()
   var earlier = copy @saved.value

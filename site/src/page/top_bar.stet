@@ -1,5 +1,6 @@
 // The page's title, and what can be done to the whole town.
 import icons { Icon }
+import widgets/dialog
 import widgets/menus
 import ../design { Design }
 import ../samples { Sample, surprise }
@@ -67,9 +68,29 @@ view EarlierTowns() {
   <menus.Submenu>
     view label() { "Earlier towns" }
     for i, town in studio.earlier_towns key i {
-      <menus.MenuItem on.click={commands.start_town(town)}>{studio.earlier_titles[i]}</menus.MenuItem>
+      title = studio.earlier_titles[i]
+      <div class="earlier-town" role="none">
+        <menus.MenuItem on.click={commands.start_town(town)}>{title}</menus.MenuItem>
+        <menus.MenuItem aria-label="Delete {title}" on.click={ask_to_delete(town, title)}>
+          <Icon name={icons.trash_2}/>
+        </menus.MenuItem>
+      </div>
     }
   </menus.Submenu>
+}
+
+// It's the town itself that's asked about, since another tab may renumber the list meanwhile.
+action ask_to_delete(town: Design, title: Text) {
+  skip if running
+
+  is_sure = await dialog.confirm(
+    "Delete “{title}” from the earlier towns?",
+    detail: "This can't be undone.",
+    accept: "Delete",
+    is_destructive: true,
+  )
+
+  if is_sure { studio.delete_earlier(town) }
 }
 
 view ShareMenu() {
