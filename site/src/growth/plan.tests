@@ -83,6 +83,13 @@ test "rings that all but touch what they enclose" {
   expect audit.faults(ringed(each(2381, 2622))) == []
 }
 
+test "a marker grows a village though its ground touches the ring's, by a neck with no street" {
+  lots = grown(ringed(31)).blocks.flat_map(block => copy block.lots())
+  for marker in ringed(31).markers[10..] {
+    expect lots.count(lot => (lot.outline[0] - marker.at.point()).length() < 80.0) > 20
+  }
+}
+
 // These once had a country road in the water, a street that curled up, two junctions that were
 // welded across a road, and a road out of town that looped over itself.
 test "tangles that once went wrong" { expect audit.faults(tangle(each(354, 400, 781, 3704))) == [] }
