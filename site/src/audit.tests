@@ -28,6 +28,7 @@ pub fn faults(design: Design) -> List<Text> {
   layers = draw(plan, terrain, design.seed).layers
   network_faults(roads, terrain)
     + missing_districts(plan, terrain)
+    + idle_markers(roads, design, terrain)
     + plan.town.blocks.flat_map(block => block_faults(block, roads, terrain))
     + plan.town.blocks.flat_map(block => kerb_faults(block, roads))
     + bridge_faults(plan, design, terrain)
@@ -75,6 +76,14 @@ fn missing_districts(plan: Plan, terrain: Terrain) -> List<Text> {
     if is_enclosed and blocks.any(it => it.use is :built(_)) { return none }
     "the district at {place(district[0])} is missing"
   })
+}
+
+// Wherever a marker has a district's worth of dry ground round it, there are streets.
+fn idle_markers(roads: [Road], design: Design, terrain: Terrain) -> List<Text> {
+  design.markers
+    .filter(it => terrain.townness.at(it.at.point()) > 50.0)
+    .filter(it => roads.all(road => road.beyond_kerb(it.at.point()) > F64(it.reach)))
+    .map(it => "the marker at {place(it.at.point())} grows nothing")
 }
 
 fn block_faults(block: Block, roads: [Road], terrain: Terrain) -> List<Text> {

@@ -90,6 +90,13 @@ test "a marker grows a village though its ground touches the ring's, by a neck w
   }
 }
 
+test "an enclosed marker grows something at any reach, as it nears the ring and then merges with it" {
+  set_time_limit(4m)
+  ring = ringed(2)
+  inner = circle(600, 450, reach: 110 + 5 * each(0..12))
+  expect audit.faults(Design { ..ring, markers: ring.markers[..10] + [inner] }) == []
+}
+
 // These once had a country road in the water, a street that curled up, two junctions that were
 // welded across a road, and a road out of town that looped over itself.
 test "tangles that once went wrong" { expect audit.faults(tangle(each(354, 400, 781, 3704))) == [] }
