@@ -103,9 +103,10 @@ The owner has chosen to leave these as they are.
   the rare block whose kerbs are too tangled to set lots along.
 - Districts that lie apart are joined by country roads, with a bridge wherever one meets water. The
   bridges that hold a town together are built even if fewer were wanted.
-- A district that another encloses is built like any other, and its country road starts from the nearest
-  street. The open ground round it is countryside, and not a park. But if it lies so close that the
-  town's own streets run into it, it's built as a part of that town, with no rim or country road.
+- A marker that others enclose, with none of their streets within its reach, grows a district on the
+  ground that it would have alone, less any within 12 m of their kerbs. A country road joins it to the
+  nearest street, and the open ground round it is countryside, and not a park. If their streets do come
+  within its reach, it's a part of that town, with no rim or country road of its own.
 - A bridge may run for up to 60 m at a stretch with no water under it. Where it would run further,
   it lands 11 m from the water, and a country road goes on along the same course. Each piece has its own
   name, and the first bridge has the one that was drafted. One with no water at all is a country road.

@@ -4,7 +4,9 @@ import ./design { Design }
 import ./drawing/drawing { draw }
 import ./drawing/ink { Ink, Layer }
 import ./driving { centres_of_discs, lines_in }
-import ./geometry/point { Point, crossing, direction, distance, distance_to_segment, heading, point }
+import ./geometry/point {
+  Point, crossing, direction, distance, distance_to_segment, heading, point,
+}
 import ./geometry/polygon
 import ./geometry/polyline
 import ./growth/faces { faces_of, outline_of }
@@ -69,8 +71,7 @@ fn missing_districts(plan: Plan, terrain: Terrain) -> List<Text> {
     bare = edge.count(at => roads.all(road => distance(road.from.point(), at) >= 14.0))
     if bare <= edge.size / 4 { return none }
 
-    // One that all but touches the district round it may be built on as a part of that, with no
-    // rim.
+    // An enclosed one's rim keeps clear of the town round it, and if their streets meet, it has none.
     is_enclosed = districts.any(other => other != district and polygon.contains(other, district[0]))
     blocks = plan.town.blocks.filter(it => polygon.contains(district, it.outline[0]))
     if is_enclosed and blocks.any(it => it.use is :built(_)) { return none }

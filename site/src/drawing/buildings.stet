@@ -17,8 +17,8 @@ const house_inks: List<Ink> = [:house, :pale_house, :dark_house]
 // Ground that's this far beyond every kerb shows clear of the kerb line.
 const clear_margin = 0.55
 
-// A block's outline is square where the kerb goes round a bend. So its colour is laid under it right
-// up to the middle of its streets, and their paving then covers what's too much.
+// A block's outline is square where the kerb goes round a bend. So its colour is laid under it
+// right up to the middle of its streets, and their paving then covers what's too much.
 pub fn ground(all: [Block], roads: [Road]) -> List<Layer> {
   var gardens = "", lawns = ""
   for face in faces_of(roads) {

@@ -131,4 +131,4 @@ streets 875:9de8cc0e, names 875:ce9f01c8, index 75:49664d27, lots 458:2694a82b, 
 streets 1169:a1dce95d, names 1169:8a54113b, index 96:38fce1c7, lots 1184:6c003a4b, bridges 6:b999b86b
 
 {"name":"","markers":[{"pattern":"grid","at":{"x":100,"y":100},"reach":200,"angle":0},{"pattern":"grid","at":{"x":430,"y":80},"reach":200,"angle":0},{"pattern":"grid","at":{"x":770,"y":80},"reach":200,"angle":0},{"pattern":"grid","at":{"x":1100,"y":100},"reach":200,"angle":0},{"pattern":"grid","at":{"x":1120,"y":450},"reach":200,"angle":0},{"pattern":"grid","at":{"x":1100,"y":800},"reach":200,"angle":0},{"pattern":"grid","at":{"x":770,"y":820},"reach":200,"angle":0},{"pattern":"grid","at":{"x":430,"y":820},"reach":200,"angle":0},{"pattern":"grid","at":{"x":100,"y":800},"reach":200,"angle":0},{"pattern":"grid","at":{"x":80,"y":450},"reach":200,"angle":0},{"pattern":"circle","at":{"x":600,"y":450},"reach":100,"angle":0}],"shore":[],"river":[],"river_width":40,"bridges":4,"block_size":48,"crookedness":15,"seed":1}
-streets 1625:b9a44d6c, names 1625:461829cc, index 107:8c5ac9e1, lots 2198:7e191abf, bridges 0:e3b0c442
+streets 1623:55489141, names 1623:77235172, index 106:4c421159, lots 2198:b3b33cfd, bridges 0:e3b0c442

@@ -1,7 +1,6 @@
 // Grows a town from a design, one stage after another.
 import ../design { Design }
 import ../geometry/point { Point }
-import ../geometry/polygon
 import ../rules/index { road_for_each_name }
 import ../rules/network { Network }
 import ../rules/road { Kind, Road, Street }
@@ -9,6 +8,7 @@ import ../rules/sheet { Spot }
 import ../rules/town { Town }
 import ./bridges { Bridge, Crossing, crossings_of, next_bridge }
 import ./country { Stretch }
+import ./enclaves { Enclaves, enclaves_in }
 import ./junctions { without_dead_ends }
 import ./labels { Label, labels_of, routes_of }
 import ./names { Namer }
@@ -30,7 +30,8 @@ type Works { namer: Namer, roads: List<Road> = [], bridges: Map<Text, Bridge> = 
 
 pub fn grow(design: Design, terrain: Terrain) -> Plan {
   var works = Works { namer: Namer(design.seed) }
-  works.lay_streets(rim.districts(terrain), design, terrain)
+  districts = rim.districts(terrain)
+  works.lay_streets(districts, design, terrain)
   crossings = crossings_of(works.roads, design, terrain)
   works.join_districts(crossings, terrain)
   works.add_bridges(crossings, design.bridges)
@@ -42,7 +43,7 @@ pub fn grow(design: Design, terrain: Terrain) -> Plan {
   // makes a draft, and its faults are mended afterwards, without disturbing the rest.
   draft = Network(works.roads)
   if works.mend_bridges(design.bridges, terrain) { works.add_bridges(crossings, design.bridges) }
-  works.build_enclosed(draft.roads, design, terrain)
+  if enclaves_in(districts, draft.roads, design) is some(it) { works.build_enclaves(it, design) }
 
   network = Network(works.roads)
   sites = sites_of(network.roads, draft.roads, design)
@@ -99,16 +100,13 @@ fn Works.join_districts(edit self, crossings: [Crossing], terrain: Terrain) {
   while country.next_link(@roads) is some((from, to)) { @build_link(from, to, terrain) }
 }
 
-// An enclosed district that the draft's streets have already run into is part of the town round it.
-fn Works.build_enclosed(edit self, draft: [Road], design: Design, terrain: Terrain) {
-  left_out = rim.enclosed_districts(terrain)
-    .filter(district => not draft.any(road => polygon.contains(district, road.from.point())))
-  if left_out.is_empty() { return }
-
-  // The streets that were traced there had no rim to keep clear of, so they're traced afresh.
+// Any streets that were drafted there met no others, and had no rim, so they're traced afresh.
+fn Works.build_enclaves(edit self, enclaves: Enclaves, design: Design) {
   @roads = Network(@roads).roads
-  @lay_streets(left_out, design, terrain.with_only(left_out))
-  while country.next_inner_link(@roads) is some((from, to)) { @build_link(from, to, terrain) }
+  @lay_streets(enclaves.districts, design, enclaves.terrain)
+  while country.next_inner_link(@roads) is some((from, to)) {
+    @build_link(from, to, enclaves.terrain)
+  }
 }
 
 fn Works.add_bridges(edit self, crossings: [Crossing], wanted: Int) {

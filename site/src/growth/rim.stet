@@ -15,27 +15,13 @@ const rim_road_length = 12.0
 const least_roads_in_street = 4
 const most_roads_in_street = 44
 
-// The outline of each separate part of the town that no other encloses, largest first. They go
-// clockwise. A hollow in the middle of one gets no outline, and if it's empty, ends up as a common.
+// The outline of each separate part of the town, largest first. They go clockwise. A hollow in the
+// middle of one gets no outline. It ends up as a common, unless enclaves.stet finds a marker in it.
 pub fn districts(terrain: Terrain) -> List<List<Point>> {
-  outlines = outlines_of(terrain)
-  outlines.filter(it => not is_enclosed(it, outlines))
-}
-
-// The parts that lie in those hollows.
-pub fn enclosed_districts(terrain: Terrain) -> List<List<Point>> {
-  outlines = outlines_of(terrain)
-  outlines.filter(it => is_enclosed(it, outlines))
-}
-
-fn outlines_of(terrain: Terrain) -> List<List<Point>> {
-  terrain.townness.contours(0.0)
-    .filter(it => polygon.area(it) >= least_district_area)
+  outlines = terrain.townness.contours(0.0).filter(it => polygon.area(it) >= least_district_area)
+  outlines
+    .filter(it => not outlines.any(other => other != it and polygon.contains(other, it[0])))
     .sorted_by(it => -polygon.area(it).to_int_clamped())
-}
-
-fn is_enclosed(district: [Point], outlines: [List<Point>]) -> Bool {
-  outlines.any(other => other != district and polygon.contains(other, district[0]))
 }
 
 // The streets round a district, which are quays beside water and boulevards elsewhere.

@@ -45,16 +45,6 @@ pub fn Terrain.new(design: Design) -> Terrain {
   Terrain { dryness, townness, river, water }
 }
 
-// The same land, with no town on it but these districts.
-pub fn Terrain.with_only(self, districts: [List<Point>]) -> Terrain {
-  townness = Relief(sheet.width, sheet.height, at => {
-    depth = @townness.at(at)
-    if districts.any(it => polygon.contains(it, at)) { depth } else { -depth.abs() }
-  })
-
-  Terrain { ..self, townness }
-}
-
 // The curve through these places, carried straight on from both ends until it's far off the sheet.
 pub fn course_of(places: [Place]) -> List<Point> {
   curve = polyline.simplify(polyline.curve_through(places.map(it => it.point())), 0.25)

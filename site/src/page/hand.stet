@@ -10,7 +10,7 @@ import ./studio
 pub type Tool = marker(Pattern) | water(Water)
 
 type Gesture =
-  | holding(grip: Grip, offset: Point)  // The offset is from the pointer to the grip.
+  | holding(grip: Grip, offset: Point)   // The offset is from the pointer to the grip.
   | unpinning(grip: Grip, start: Point)  // The grip is off the sheet, and shown at its edge.
   | placing(marker: Int, start: Point)
   | drawing(water: Water, stroke: List<Point>)
@@ -62,7 +62,11 @@ pub fn press(at: Point, grip: Grip?, id: Int) -> Bool {
     none => {
       @chosen = grip.map(it => it.owner())
       if grip is some(held) and editing.position(studio.design, held) is some(position) {
-        @gesture = if is_on_sheet(position) { :holding(held, position - at) } else { :unpinning(held, at) }
+        @gesture = if is_on_sheet(position) {
+          :holding(held, position - at)
+        } else {
+          :unpinning(held, at)
+        }
       }
     }
   }
