@@ -2,7 +2,7 @@
 import ./design { Design }
 import ./drawing/landscape
 import ./driving { lines_in }
-import ./geometry/point { Point, direction }
+import ./geometry/point { Point, direction, distance_to_segment }
 import ./geometry/polygon
 import ./geometry/polyline
 import ./growth/terrain { Terrain }
@@ -40,9 +40,13 @@ fn wetness_of(road: Road, reach: F64, water: [List<Point>], terrain: Terrain) ->
   across = direction(from, to).perpendicular() * reach
   polyline.resample([from, to], 0.25).map(middle => {
     // No water is drawn anywhere near ground that's this dry.
-    terrain.dryness.at(middle) < 12.0
-      and List
-        .filled_by(41, i => middle + across * F64(i - 20) / 20.0)
+    if terrain.dryness.at(middle) >= 12.0 { return false }
+
+    // A sharp tip of water may lie between the points that are tried.
+    (left, right) = (middle - across, middle + across)
+    water.any(outline => outline.any(corner => distance_to_segment(corner, left, right) < 0.13))
+      or List
+        .filled_by(41, i => left.mix(right, F64(i) / 40.0))
         .any(at => water.count(outline => polygon.contains(outline, at)) % 2 == 1)
   })
 }

@@ -136,6 +136,10 @@ test "tangles with crowded junctions" {
 // Here two links pass between the ends of two stretches of water.
 test "a tangle with links that are only beside water" { expect audit.faults(tangle(507)) == [] }
 
+test "a tangle with just a sharp tip of water under the edge of a bridge" {
+  expect audit.faults(tangle(5669)) == []
+}
+
 // These have just as many bridges as were wanted, so a link that needs more or fewer changes the
 // rest.
 test "tangles whose links bear on the further bridges" {
