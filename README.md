@@ -58,7 +58,7 @@ mend the code and leave the file alone. Parks, trees and houses aren't part of t
 
 Designs have no version. So a town is first drafted as it always was, and then mended. A mend leaves
 every other street's course, name and square, and every lot. Only the further bridges that were wanted
-may come or go, as it changes the count.
+may come or go, as it changes the count. That's only tested, on the pinned towns and one with a village.
 
 Nothing is proved about tracing the streets, about the drawing, or about the controls, or that growing
 a town never fails. If it does, the page says so. Page tests read the drawn streets, lots, names,
@@ -86,7 +86,8 @@ the built site from a subfolder, and makes a growth fail.
   house covers more than 500 m², and the rest of the lot is garden. Where one would be larger, it's cut
   back to 20 m wide, at the middle of the front, or wider if the lot is very shallow there.
 - A street is paved, and edged by its kerb line, all the way round a corner. An avenue that ends against
-  a narrower street doesn't show beyond it, even at a slant, and doesn't stop short of it.
+  a narrower street doesn't show beyond it, even at a slant, and doesn't stop short of it. Where its last
+  few metres run along that street, its own width can show, as it did in one of some 6,000 audited towns.
 
 ## Limits
 
@@ -120,6 +121,6 @@ It's all in `site/src`. `rules/` has the rules and their proofs. `growth/` propo
 stages that `growth/plan.stet` lists, and `drawing/` turns that into ink. `atlas.stet` runs both in a
 worker, and `page/` has the state and the views.
 
-The page uses Stet's look, icons, zoomable, undo, tabs, menus, dialog, toasts, tooltips and shortcuts. It
-leaves out data_table and combobox, since the index is a list in two columns, like a printed one, that
+The page uses Stet's look, icons, zoomable, undo, tabs, menus, dialog, toasts, tooltips and shortcuts.
+It leaves out data_table and combobox, since the index is a list in two columns, like a printed one, that
 stays in view and has only one order. It leaves out panes, since the side panel has one useful width.
