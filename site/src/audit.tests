@@ -71,7 +71,8 @@ fn missing_districts(plan: Plan, terrain: Terrain) -> List<Text> {
     bare = edge.count(at => roads.all(road => distance(road.from.point(), at) >= 14.0))
     if bare <= edge.size / 4 { return none }
 
-    // An enclosed one's rim keeps clear of the town round it, and if their streets meet, it has none.
+    // An enclosed one's rim keeps clear of the town round it, and if their streets meet, it has
+    // none.
     is_enclosed = districts.any(other => other != district and polygon.contains(other, district[0]))
     blocks = plan.town.blocks.filter(it => polygon.contains(district, it.outline[0]))
     if is_enclosed and blocks.any(it => it.use is :built(_)) { return none }
