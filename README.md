@@ -35,6 +35,44 @@ It's written in Stet, whose pages are experimental. It has only been tried in Ch
   is skipped if another town there is really called that. The bin beside each, which the arrows reach
   too, deletes it once you've confirmed. Nothing else drops one.
 
+## Your own names
+
+- **Name** (T), and then click a street, a lot, or a park of 400 m² or more. Enter on the probe does the
+  same, and so does the pencil beside the entry that's chosen in the index. Enter confirms, and Escape
+  cancels. The same box respells or removes a name, and each change is one step of Undo.
+- A name has 1 to 30 characters, once its spaces are tidied, and a town can have 100. Capitals and
+  accents are shown as typed, even on an avenue, but ignored in comparing, ordering and searching.
+  One of yours that's on something else is refused.
+- A street that the page would give one of your names, even one that's waiting, gets an unused first
+  word and keeps its last. Nothing else about the town changes.
+- A name remembers where you pointed, and which way a street ran there. From the index, that's a point
+  of the street in its listed square. Each time that the town grows, a name that was given to
+
+  | | may take |
+  |-|-|
+  | a bridge | a bridge within 150 m |
+  | another street | an indexed street, not a bridge, with a stretch within 40 m and 45° of that way |
+  | a park | a park of 400 m² or more, within 150 m |
+  | a lot | a lot within 40 m |
+
+  The closest pair is settled first, then the closest left, and ties go to the older name. Distances are
+  in whole millimetres, to the middle line of the nearest stretch that suits, or to the nearest ground.
+- A name that gets nothing waits under **Not on the plan**, and the Index tab says how many do. It
+  returns when it can. Remove it there, or move it by typing it on something else.
+- Your names are lettered in full, in bold blue, and the page's lettering moves or goes. One with no room
+  on its thing is beside it, with a line to it. A named lot's house is blue. Named parks and lots are
+  listed under **Places**. The download has all this, but not the waiting names.
+- Names go with the town through reloads, links and Earlier towns. A link whose names repeat, or break
+  the limits, is damaged.
+
+Where the ticket left it open:
+
+- Where you point, another thing may be as near as the one that you chose, as at a junction. The name
+  then remembers the nearest point of your choice where that isn't so.
+- A moved name keeps its age. But typing a waiting name over another of yours respells that other one,
+  which keeps its own place and age, and the waiting one is then gone from the list.
+- If the town changes while you're typing, as it may in another tab, the name is refused.
+
 ## The rules that it keeps
 
 The proofs hold whatever the design, for any growth that finishes. Most are about the one type that
