@@ -1,6 +1,8 @@
 // All that a person decides about a town. The same design always grows the same town.
+import format { Flat }
 import json { Json }
 import ./geometry/point { Point, point }
+import ./naming/own_names { OwnNames }
 
 pub const most_markers = 12
 pub const most_bends = 12
@@ -49,6 +51,13 @@ pub data Design {
   block_size: BlockSize = 48,  // The metres between streets, across a block's narrower side.
   crookedness: Percent = 15,
   seed: u32 = 1,
+  own: Flat<OwnNames> = Flat(OwnNames {}),
+}
+
+pub fn Design.own_names(self) -> read OwnNames { @own.value }
+
+pub fn Design.with_names(self, take names: OwnNames) -> Design {
+  Design { ..self, own: Flat(names) }
 }
 
 pub Design is Json

@@ -1,6 +1,7 @@
 // Ways to write roads, shapes and markers briefly, in whole metres, and to measure them.
-import ./design { Degrees, Marker, Place, Reach }
+import ./design { Degrees, Design, Marker, Place, Reach }
 import ./geometry/point { Point, distance_to_segment, point }
+import ./naming/own_names { Anchor, OwnName, OwnNames, Sort, Spelling }
 import ./rules/road { Kind, Road, Street }
 import ./rules/sheet { Spot }
 
@@ -30,4 +31,12 @@ pub fn grid(x: Int, y: Int, reach: Reach = 200, angle: Degrees = 0) -> Marker {
 
 pub fn circle(x: Int, y: Int, reach: Reach = 200) -> Marker {
   Marker { pattern: :circle, at: Place { x, y }, reach }
+}
+
+pub fn own(text: Spelling, x: Int, y: Int, sort: Sort) -> OwnName {
+  OwnName { text, anchor: Anchor { at: Spot { x: 100 * x, y: 100 * y }, sort } }
+}
+
+pub fn named(design: Design, take names: List<OwnName>) -> Design {
+  design.with_names(OwnNames { names })
 }

@@ -3,7 +3,7 @@ import test_tabs { css, open_tab }
 import ./design { Design }
 import ./drawing/ink
 import ./driving { index_shown, lettered, open_with, path_of, saved, settle }
-import ./helpers { circle, grid }
+import ./helpers { circle, grid, named, own }
 import ./saved_towns { print_of, saved_town }
 
 with test_tabs
@@ -60,4 +60,36 @@ test "a damaged link changes nothing, and says so" {
   settle()
   expect tab.is_visible("That link is damaged, so its town couldn't be opened.")
   expect saved(tab) == village
+}
+
+fn link_with(texts: [Text], sort: Str = `"lot"`) -> Text {
+  anchor = `{"at":{"x":100,"y":200},"sort":` + sort + "}"
+  names = texts.map(it => `{"text":"` + it + `","anchor":` + anchor + "}")
+  "/#town={codec.base64_url(`{"names":[` + names.join(",") + "]}")}"
+}
+
+fn numbered(count: Size) -> List<Text> { List.filled_by(count, i => "Inn {i}") }
+
+test "a link whose names repeat or break the limits is damaged" {
+  tab = open_with(village)
+  for link in [
+    link_with(["Tin Street", "TÍN STREET"]),
+    link_with([""]),
+    link_with(["  "]),
+    link_with(["Tin  Street"]),
+    link_with(["x".repeat(31)]),
+    link_with(numbered(101)),
+    link_with(["Tin Street"], sort: `{"street":{"x":0,"y":0}}`),
+  ] {
+    tab.reload()
+    tab.visit(link)
+    settle()
+    expect tab.is_visible("That link is damaged, so its town couldn't be opened.")
+    expect saved(tab) == village
+  }
+
+  texts = ["é".repeat(30)] + numbered(99)
+  tab.visit(link_with(texts))
+  settle()
+  expect saved(tab) == named(Design {}, texts.map(it => own(it, 1, 2, :lot)))
 }

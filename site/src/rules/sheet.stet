@@ -1,4 +1,5 @@
 // The sheet of paper, the spots on it, and its lettered grid.
+import json { Json }
 import ../geometry/point { Point, point }
 
 pub const columns = 8
@@ -15,6 +16,8 @@ const max_y = rows * square_centimetres - 1
 
 // A place on the sheet, in whole centimetres, so that two roads either meet there or they don't.
 pub data Spot { x: Int, y: Int } where 0 <= x <= max_x, 0 <= y <= max_y
+
+pub Spot is Json
 
 // The nearest spot to the point, which may be off the sheet.
 pub fn Spot.near(target: Point) -> Spot {
