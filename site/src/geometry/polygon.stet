@@ -1,5 +1,5 @@
 // Closed shapes, each a list of corners. Side i runs from corner i to the next.
-import ./point { Point, crossing, distance, point }
+import ./point { Point, crossing, distance, distance_to_segment, point }
 import ./polyline
 
 pub fn side(corners: [Point], i: Int) -> (Point, Point) {
@@ -60,6 +60,19 @@ pub fn nearest_on_edge(corners: [Point], target: Point) -> Point {
   require corners.size > 0
 
   polyline.nearest(corners + [corners[0]], target)
+}
+
+// How far the point is from the shape, which is nothing if it's inside.
+pub fn distance_to(corners: [Point], target: Point) -> F64 {
+  if contains(corners, target) { return 0.0 }
+
+  var least = F64.infinity()
+  for i in 0..corners.size {
+    (from, to) = side(corners, i)
+    least = min(least, distance_to_segment(target, from, to))
+  }
+
+  least
 }
 
 // Whether no side meets any but its two neighbours.

@@ -1,0 +1,93 @@
+// The streets, parks and lots of a town, and which of them a name may take.
+import ../geometry/point { Point, distance_to_segment }
+import ../geometry/polygon
+import ../rules/block { Block }
+import ../rules/index { Entry }
+import ../rules/lot { Lot }
+import ../rules/road { Road }
+import ./own_names { Anchor, Sort, Way }
+
+pub const least_named_park = 400.0
+
+// A street is known by the name that it grew with, whatever it's called now.
+pub type Thing = street(Text) | park(block: Int) | lot(block: Int, number: Int)
+
+// A town as it grew, without any of the person's names.
+pub data Townscape { roads: [Road], blocks: [Block], index: [Entry] }
+
+pub fn Townscape.roads_of(self, street: Str) -> List<Road> {
+  @roads.filter(road => road.street.name == street)
+}
+
+pub fn Townscape.lot_of(self, thing: Thing) -> Lot? {
+  if thing is :lot(block, number) { @blocks[block].lots()[number] } else { none }
+}
+
+// A street has none.
+pub fn Townscape.outline_of(self, thing: Thing) -> List<Point> {
+  match thing {
+    :street(_) => []
+    :park(block) => @blocks[block].outline
+    :lot(block, number) => @blocks[block].lots()[number].outline
+  }
+}
+
+pub fn is_nameable_park(block: Block) -> Bool {
+  block.use is :park(_) and polygon.area(block.outline) >= least_named_park
+}
+
+// How far a name may go from its anchor, in millimetres.
+table reach_of(sort: Sort) -> Int {
+  :street(_) or :lot => 40_000
+  :bridge or :park   => 150_000
+}
+
+// Each thing that the anchor's name may take, and how far off it is. That's in whole millimetres,
+// so that the rounding of floats doesn't break a tie.
+pub fn Townscape.within_reach(self, anchor: Anchor) -> Map<Thing, Int> {
+  (at, reach) = (anchor.at.point(), reach_of(anchor.sort))
+  var gaps = Map<Thing, Int>()
+  match anchor.sort {
+    :street(_) | :bridge => for road in @roads {
+      if not suits(road, anchor.sort) { continue }
+
+      gap = millimetres(distance_to_segment(at, road.from.point(), road.to.point()))
+      if gap <= reach and @index.any(entry => entry.name == road.street.name) {
+        edit least = gaps.get_or_insert(:street(road.street.name), gap)
+        least = min(least, gap)
+      }
+    }
+    :park => for i, block in @blocks {
+      if is_nameable_park(block) and gap_within(reach, at, block.outline) is some(gap) {
+        gaps[:park(i)] = gap
+      }
+    }
+    :lot => for i, block in @blocks {
+      for number, lot in block.lots() {
+        if gap_within(reach, at, lot.outline) is some(gap) { gaps[:lot(i, number)] = gap }
+      }
+    }
+  }
+
+  gaps
+}
+
+pub fn way_of(road: Road) -> Way {
+  Way { x: i32(road.to.x - road.from.x), y: i32(road.to.y - road.from.y) }
+}
+
+fn suits(road: Road, sort: Sort) -> Bool {
+  :street(way) = sort else return road.street.kind == :bridge
+  (x, y) = (F64(road.to.x - road.from.x), F64(road.to.y - road.from.y))
+  (along, across) = (x * F64(way.x) + y * F64(way.y), x * F64(way.y) - y * F64(way.x))
+
+  // That's within 45°, whichever end either is seen from.
+  road.street.kind != :bridge and along.abs() >= across.abs()
+}
+
+fn gap_within(reach: Int, at: Point, outline: [Point]) -> Int? {
+  gap = millimetres(polygon.distance_to(outline, at))
+  if gap <= reach { gap } else { none }
+}
+
+fn millimetres(metres: F64) -> Int { (1000.0 * metres).round().to_int_clamped() }
