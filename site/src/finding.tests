@@ -1,6 +1,9 @@
 import ./drawing/drawing { Drawing }
 import ./geometry/point { point }
 import ./helpers { points, street }
+import ./naming/gazetteer { gazetteer_of }
+import ./naming/own_names { OwnNames }
+import ./naming/things { Townscape }
 import ./rules/index { index_of }
 import ./rules/lot { Lot }
 
@@ -15,7 +18,8 @@ fn said(x: F64, y: F64) -> Text? {
   ]
   drawing = Drawing { layers: [], captions: [] }
   index = index_of(roads.filter(it => it.street.name != "Corner Cut"), Map())
-  town = Atlas { roads, blocks, index, bridges: Map(), drawing }
+  gazetteer = gazetteer_of(OwnNames {}, Townscape { roads, blocks, index })
+  town = Atlas { roads, blocks, index, bridges: Map(), gazetteer, drawing }
   find(town, point(x, y)).map(it => "{it.title}: {it.detail}")
 }
 

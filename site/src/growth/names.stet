@@ -38,6 +38,12 @@ fn Stock.next(edit self) -> Text {
   "{"Great ".repeat(round / prefixes.size)}{prefixes[round % prefixes.size]}{word}"
 }
 
+// Each number gives a different one.
+pub fn homely_word(number: Int) -> Text {
+  var stock = Stock { words: words.homely, used: number }
+  stock.next()
+}
+
 pub fn Namer.name(edit self, trace: Trace) -> Street {
   // The name is a new one, and no earlier name is forgotten.
   claim not (old @given).has(result.name) and @given.has(result.name)

@@ -9,6 +9,7 @@ import ../rules/index { index_of }
 import ../rules/lot { Lot }
 import ../samples { Sample }
 import ./own_names { Sort, Way }
+import ./things { townscape_of }
 
 const east = Sort.street(Way { x: 1, y: 0 })
 
@@ -121,7 +122,7 @@ fn plain_homes(names: [OwnName], town: Townscape) -> Map<Int, Thing> {
 test "a crowd of names goes where a plain reading of the rule puts it" {
   design = each(Sample.all).design()
   grown = grow(design, Terrain(design)).town
-  town = Townscape { roads: grown.network.roads, blocks: grown.blocks, index: grown.index }
+  town = townscape_of(grown)
   var rng = random.new(u64(design.seed))
   names = List.filled_by(100, i => {
     way = Way { x: i32(rng.below(2001) - 1000), y: i32(1 + rng.below(1000)) }

@@ -1,10 +1,13 @@
 // The streets, parks and lots of a town, and which of them a name may take.
-import ../geometry/point { Point, distance_to_segment }
+import ../geometry/point { Point, direction, distance_to_segment }
 import ../geometry/polygon
 import ../rules/block { Block }
+import ../rules/ground { find_ground }
 import ../rules/index { Entry }
 import ../rules/lot { Lot }
 import ../rules/road { Road }
+import ../rules/sheet { Square }
+import ../rules/town { Town }
 import ./own_names { Anchor, Sort, Way }
 
 pub const least_named_park = 400.0
@@ -14,6 +17,10 @@ pub type Thing = street(Text) | park(block: Int) | lot(block: Int, number: Int)
 
 // A town as it grew, without any of the person's names.
 pub data Townscape { roads: [Road], blocks: [Block], index: [Entry] }
+
+pub fn townscape_of(town: Town) -> Townscape {
+  Townscape { roads: town.network.roads, blocks: town.blocks, index: town.index }
+}
 
 pub fn Townscape.roads_of(self, street: Str) -> List<Road> {
   @roads.filter(road => road.street.name == street)
@@ -30,6 +37,34 @@ pub fn Townscape.outline_of(self, thing: Thing) -> List<Point> {
     :park(block) => @blocks[block].outline
     :lot(block, number) => @blocks[block].lots()[number].outline
   }
+}
+
+// A street is always listed under the square that it grew with.
+pub fn Townscape.square_of(self, thing: Thing) -> Square {
+  :street(name) = thing else return Square.holding(@heart_of(thing))
+  @index.first_where(entry => entry.name == name)?.square else panic("the street is indexed")
+}
+
+// The roads whose middles are in the street's listed square, longest first. There's at least one.
+pub fn Townscape.listed_roads(self, street: Str) -> List<Road> {
+  square = @square_of(:street(street))
+  @roads_of(street)
+    .filter(road => square.holds_middle(road.from, road.to))
+    .sorted_by(road => (-road.length()).ordered_bits())
+}
+
+// A point of the thing, in its listed square. A lot's is at the front, where its house is.
+pub fn Townscape.heart_of(self, thing: Thing) -> Point {
+  if thing is :street(name) { return @listed_roads(name)[0].middle() }
+
+  outline = @outline_of(thing)
+  if @lot_of(thing) is some(lot) {
+    (from, to) = lot.front_side()
+    doorstep = from.mix(to, 0.5) + direction(from, to).perpendicular() * 5.0
+    if polygon.contains(outline, doorstep) { return doorstep }
+  }
+
+  find_ground(outline, []) else panic("every park and lot has ground")
 }
 
 pub fn is_nameable_park(block: Block) -> Bool {

@@ -49,6 +49,13 @@ pub fn Square.between(a: Spot, b: Spot) -> Square {
   Square { column: (a.x + b.x) / size, row: (a.y + b.y) / size }
 }
 
+pub fn Square.holding(target: Point) -> Square {
+  Square {
+    column: (target.x / square_size).floor().to_int_clamped(0, columns - 1),
+    row: (target.y / square_size).floor().to_int_clamped(0, rows - 1),
+  }
+}
+
 // Its north-west corner.
 pub fn Square.corner(self) -> Point { point(F64(@column), F64(@row)) * square_size }
 
