@@ -6,6 +6,7 @@
   --font-heading: "Iowan Old Style", "Palatino Linotype", Palatino, "Liberation Serif", Georgia, serif;
   --radius: 6px;
   --found: #b5179e;
+  --own: light-dark(#14429b, #9dbdff);
   --pencil: #175cc4;
   --desk: light-dark(#ddd5c4, #211d19);
   --chrome: light-dark(#fbf8f0, #191614);
@@ -77,6 +78,7 @@ aside h2 { margin: 0; font-size: 1.1rem; font-weight: 600; }
 .found-street, .pointed-street { fill: none; stroke: var(--found); stroke-linecap: round; stroke-linejoin: round; }
 .found-street { stroke-width: 10; opacity: 0.35; }
 .pointed-street { stroke-width: 7; opacity: 0.2; }
+.found-ground { fill: none; stroke: var(--found); stroke-width: 2; stroke-linejoin: round; }
 .pointed-ground { fill: var(--found); fill-opacity: 0.25; stroke: var(--found); stroke-width: 1; }
 
 .finding {
@@ -107,7 +109,7 @@ aside [role="tab"] { flex: 1; justify-content: center; }
 aside .panel { margin: 0; padding: 0; }
 
 .index { columns: 9rem; column-gap: 0.5rem; margin: 0 -0.3rem; padding: 0; list-style: none; }
-.index li { margin: 0; break-inside: avoid; }
+.index li { position: relative; margin: 0; break-inside: avoid; }
 .index button {
   display: flex;
   align-items: baseline;
@@ -121,8 +123,16 @@ aside .panel { margin: 0; padding: 0; }
 }
 .index button::before { content: ""; flex: 1; order: 1; border-bottom: 1px dotted var(--muted-foreground); }
 .index .square { order: 2; font-variant-numeric: tabular-nums; }
+.index .name { min-width: 0; overflow-wrap: anywhere; }
+.index .own button, .waiting li span { color: var(--own); font-weight: 700; }
+.index:empty { display: none; }
 .index button:hover { background: var(--accent); }
-.index button[aria-pressed="true"] { background: var(--found); color: white; }
+.index li button[aria-pressed="true"] { background: var(--found); color: white; }
+
+.waiting { --gap: 0.3rem; padding-bottom: 0.5rem; border-bottom: 1px solid var(--border); }
+.waiting ul { margin: 0; padding: 0; list-style: none; }
+.waiting li { display: flex; align-items: center; justify-content: space-between; margin: 0; }
+.waiting li span { min-width: 0; font-family: var(--font-heading); overflow-wrap: anywhere; }
 
 .tools { display: grid; grid-template-columns: repeat(4, 1fr); gap: 0.4rem; }
 .tools button { flex-direction: column; gap: 0.3rem; height: auto; padding: 0.6rem 0; font-size: 0.8rem; }

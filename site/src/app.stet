@@ -10,6 +10,7 @@ import ./page/desk { Panel }
 import ./page/figures { Figures }
 import ./page/index_panel { IndexPanel }
 import ./page/influences { Influences }
+import ./page/press
 import ./page/settings { TownSettings }
 import ./page/tools { Prompt, Tools }
 import ./page/top_bar { TopBar }
@@ -29,7 +30,13 @@ view Page() {
         selected={desk.panel}
         on.select={desk.open(value)}
       >
-        view label(panel) { {panel.title} }
+        view label(panel) {
+          {panel.title}
+          waiting = press.gazetteer.waiting.size
+          if panel == :index and waiting > 0 {
+            " " <span class="badge warning">"{waiting} waiting"</span>
+          }
+        }
       </tabs.Tabs>
       <tabs.Panel id="panels" class="panel">
         match desk.panel {

@@ -71,9 +71,12 @@ pub fn lettered(svg: Str, class: Str) -> List<Text> {
     .map(it => { "{(it.cut('>').1 else "").cut('<').0}" })
 }
 
+// Its label also says how many names are waiting.
+pub fn open_index(tab: BrowserTab) { tab.click(css("[role=tab]:last-child")) }
+
 // Each entry, as in "Mill Lane C1".
 pub fn index_shown(tab: BrowserTab) -> List<Text> {
-  tab.click("Index")
+  open_index(tab)
   (names, squares) = (tab.texts(css(".index .name")), tab.texts(css(".index .square")))
   List.filled_by(names.size, i => "{names[i]} {squares[i]}")
 }

@@ -4,6 +4,7 @@ import ./helpers { points, street }
 import ./naming/gazetteer { gazetteer_of }
 import ./naming/own_names { OwnNames }
 import ./naming/things { Townscape }
+import ./rules/block { Block }
 import ./rules/index { index_of }
 import ./rules/lot { Lot }
 

@@ -41,6 +41,14 @@ pub data OwnName { text: Spelling, anchor: Anchor }
 pub data OwnNames { names: List<OwnName> = [] }
   where names.size <= most_own_names and are_distinct(names)
 
+pub fn OwnNames.texts(self) -> List<Text> { @names.map(it => it.text) }
+
+pub fn OwnNames.without(self, text: Str) -> OwnNames {
+  claim result.names == @names.filter(it => it.text != text)
+
+  OwnNames { names: @names.filter(it => it.text != text) }
+}
+
 fn are_distinct(names: [OwnName]) -> Bool {
   claim result == (every later in 0..names.size {
     every earlier in 0..later { key_of(names[earlier].text) != key_of(names[later].text) }

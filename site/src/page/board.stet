@@ -8,7 +8,7 @@ import ./desk
 import ./grips { Grips }
 import ./guides { Guides }
 import ./hand
-import ./highlights { FindingHighlight, StreetHighlight }
+import ./highlights { EntryHighlight, FindingHighlight }
 import ./paper { Paper }
 import ./press
 import ./probe { Probe }
@@ -91,8 +91,8 @@ pub view Board() {
       </svg>
       // What changes as the pointer moves is kept apart, so that the plan needn't be painted again.
       <svg class="overlay" viewBox={view_box} aria-hidden="true">
-        if press.printed is some(printed) and desk.street is some(name) {
-          <StreetHighlight town={printed} name={name}/>
+        if press.printed is some(printed) and desk.entry is some(name) {
+          <EntryHighlight town={printed} name={name}/>
         }
         if press.printed is some(printed) and @pointed is some(it) {
           <FindingHighlight town={printed} finding={it}/>

@@ -8,8 +8,8 @@ pub table Panel | title: Str {
 
 pub var panel = Panel.design
 
-// The street that has been looked up in the index.
-pub var street: Text? = none
+// The name that has been looked up in the index.
+pub var entry: Text? = none
 
 pub var shows_flow = false
 
@@ -17,9 +17,9 @@ pub fn show_flow(is_shown: Bool) { @shows_flow = is_shown }
 
 pub fn open(chosen: Panel) {
   @panel = chosen
-  @street = none
+  @entry = none
   hand.abandon_gesture()
   hand.select(none)
 }
 
-pub fn look_up(name: Text?) { @street = name }
+pub fn look_up(name: Text?) { @entry = name }

@@ -6,12 +6,16 @@ import ../finding { Finding }
 import ../growth/labels { routes_of }
 import ../rules/sheet { square_size }
 
-pub view StreetHighlight(town: Atlas, name: Str) {
-  entry = town.index.first_where(it => it.name == name) else return
+pub view EntryHighlight(town: Atlas, name: Str) {
+  entry = town.gazetteer.listing_called(name) else return
   corner = entry.square.corner()
 
   <rect class="found-square" x={corner.x} y={corner.y} width={square_size} height={square_size}/>
-  <path class="found-street" d={street_path(town, name)}/>
+  if entry.thing is :street(grown) {
+    <path class="found-street" d={street_path(town, grown)}/>
+  } else {
+    <path class="found-ground" d={ink.shape(town.townscape().outline_of(entry.thing))}/>
+  }
 }
 
 pub view FindingHighlight(town: Atlas, finding: Finding) {
@@ -20,5 +24,5 @@ pub view FindingHighlight(town: Atlas, finding: Finding) {
 }
 
 fn street_path(town: Atlas, name: Str) -> Text {
-  paving.path_of(routes_of(town.roads.filter(road => road.street.name == name)))
+  paving.path_of(routes_of(town.townscape().roads_of(name)))
 }

@@ -1,47 +1,87 @@
-// The index of streets. Choosing one picks it out on the plan.
+// The index of streets and places. Choosing one picks it out on the plan.
+import icons { Icon }
 import text_search
-import ../rules/index { Entry }
+import ../naming/gazetteer { Gazetteer, Listing }
+import ../naming/own_names { tidied }
 import ./board
 import ./desk
 import ./press
+import ./studio
 
 pub view IndexPanel() {
   var query = ""
-  live entries: List<Entry> = press.printed?.index else []
-  live matches = @entries.filter(entry => text_search.contains(entry.name, @query.trim()))
+  live sought = tidied(@query)
+  live all = press.gazetteer
+  live found = Gazetteer {
+    listings: @all.listings.filter(it => text_search.contains(it.name, @sought)),
+    waiting: @all.waiting.filter(it => text_search.contains(it, @sought)),
+  }
 
   <section class="stack">
     <input
+      id="find"
       type="search"
       aria-label="Find a street"
       placeholder="Find a street"
       value={edit @query}
     />
-    if @entries.is_empty() {
+    if @all.listings.is_empty() {
       <p class="muted">"There are no streets yet. Place a grid or a circle to grow some."</p>
-    } else if @matches.is_empty() {
-      <p class="muted">"No street here has “{@query.trim()}” in its name."</p>
+    } else if @found == Gazetteer {} {
+      <p class="muted">"No street here has “{@sought}” in its name."</p>
     }
-    <ul class="index">
-      for entry in @matches key entry.name {
+    if not @found.waiting.is_empty() { <Waiting names={@found.waiting}/> }
+    <Listings listings={@found.streets()}/>
+    if not @found.places().is_empty() {
+      <h2>"Places"</h2>
+      <Listings listings={@found.places()}/>
+    }
+  </section>
+}
+
+view Waiting(names: [Text]) {
+  <div class="waiting stack">
+    <h2>"Not on the plan"</h2>
+    <p class="muted">"Each comes back when it can. To move one, type it on something else."</p>
+    <ul>
+      for name in names {
         <li>
-          <button class="plain" aria-pressed={desk.street == entry.name} on.click={choose(entry)}>
-            <span class="name">{entry.name}</span>
-            <span class="square">{entry.square.label()}</span>
+          <span>{name}</span>
+          <button class="ghost icon small" aria-label="Remove {name}" on.click={remove(name)}>
+            <Icon name={icons.trash_2}/>
           </button>
         </li>
       }
     </ul>
-  </section>
+  </div>
 }
 
-// Choosing the same street again goes back to the whole plan.
-fn choose(entry: Entry) {
-  if desk.street == entry.name {
+view Listings(listings: [Listing]) {
+  <ul class="index">
+    for listing in listings key listing.name {
+      <li class.own={listing.is_own}>
+        <button class="plain" aria-pressed={desk.entry == listing.name} on.click={choose(listing)}>
+          <span class="name">{listing.name}</span>
+          if listing.is_own { <span class="sr-only">"(yours)"</span> }
+          <span class="square">{listing.square.label()}</span>
+        </button>
+      </li>
+    }
+  </ul>
+}
+
+// Choosing the same one again goes back to the whole plan.
+fn choose(listing: Listing) {
+  if desk.entry == listing.name {
     desk.look_up(none)
     board.show_all()
   } else {
-    desk.look_up(entry.name)
-    board.show_square(entry.square)
+    desk.look_up(listing.name)
+    board.show_square(listing.square)
   }
+}
+
+fn remove(name: Str) {
+  studio.remove_name(name)
+  Window.focus("find")
 }

@@ -108,7 +108,7 @@ view Bridges() {
   <ol class="bridges">
     for name, bridge in town.bridges {
       <li>
-        <span>{name}</span>
+        <span>{town.gazetteer.street_name(name)}</span>
         <small>
           if bridge.detour is some(metres) {
             "was {metres.with_commas()} m round"

@@ -3,13 +3,20 @@ import tasks
 import worker
 import ../atlas { Atlas, atlas_of }
 import ../design { Design }
+import ../naming/gazetteer { Gazetteer }
+import ../naming/own_names { key_of }
 import ./studio
 
 pub var printed: Atlas? = none
 pub var has_failed = false
 var last_grown: Design? = none
 
-// The name doesn't affect how a town grows.
+// If the town couldn't be grown, all the person's names are waiting.
+pub live gazetteer: Gazetteer = @printed?.gazetteer else Gazetteer {
+  waiting: @last_grown.map(it => it.own_names().texts().sorted_by(text => key_of(text))) else [],
+}
+
+// The town's own name doesn't affect how a town grows.
 live wanted = Design { ..studio.design, name: "" }
 pub live printed_seed = @last_grown?.seed else 0
 pub live is_behind = @last_grown != @wanted

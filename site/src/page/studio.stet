@@ -73,6 +73,10 @@ pub fn rename(name: Name) {
 
 pub fn finish_naming() { @last_named = none }
 
+pub fn remove_name(text: Str) {
+  change(@design.with_names(@design.own_names().without(text)))
+}
+
 // Begins on another town, and shelves this one.
 pub fn start(take town: Design, source: Source) {
   keep_preview()
