@@ -221,7 +221,7 @@ aside .panel { margin: 0; padding: 0; }
   .printed path[data-street] { animation: trace 0.7s ease-in backwards; }
   .printed path[data-street="side_street"] { animation-delay: 0.15s; }
   .printed :is(.garden, .lawn, .park, .tiny_park, .lot, .parapet) { animation: appear 0.3s 0.55s backwards; }
-  .printed :is(.tree, [class$="house"], .caption) { animation: appear 0.3s 0.75s backwards; }
+  .printed :is(.tree, [class$="house"], .caption, .leader, .own-names) { animation: appear 0.3s 0.75s backwards; }
 }
 
 /* On a narrow screen, the panels go under the plan, which stays in view while they scroll. */

@@ -36,8 +36,8 @@ export fn atlas_of(design: Design) -> Atlas {
     blocks: grown.town.blocks,
     index: grown.town.index,
     bridges: grown.bridges,
+    drawing: draw(grown, terrain, design.seed, names: gazetteer),
     gazetteer,
-    drawing: draw(grown, terrain, design.seed),
     flow: crosses(design, terrain),
   }
 }

@@ -4,6 +4,7 @@ import ../geometry/point { Point, distance, point }
 import ../geometry/polygon
 import ../geometry/polyline
 import ../growth/faces { faces_of, outline_of }
+import ../naming/things { Thing }
 import ../rules/block { Block }
 import ../rules/ground { find_ground }
 import ../rules/road { Road }
@@ -31,20 +32,24 @@ pub fn ground(all: [Block], roads: [Road]) -> List<Layer> {
   [Layer { ink: :garden, path: gardens }, Layer { ink: :lawn, path: lawns }]
 }
 
-pub fn blocks(all: [Block], seed: u32) -> List<Layer> {
+pub fn blocks(all: [Block], seed: u32, named: Set<Thing>) -> List<Layer> {
   var rng = random.stream(seed, 6)
-  var parks = "", lots = "", trees = ""
+  var parks = "", lots = "", trees = "", named_houses = ""
   var houses: List<Text> = List.filled(house_inks.size, "")
-  for block in all {
+  for i, block in all {
     if block.use is :park(_) {
       parks.add(ink.shape(block.outline))
       trees.add(trees_in(block.outline, edit rng))
     }
 
     is_detached = polygon.area(block.outline) > detached_area * F64(block.lots().size)
-    for lot in block.lots() {
+    for number, lot in block.lots() {
       lots.add(ink.shape(lot.outline))
-      houses[rng.below(houses.size)].add(ink.shape(house_on(lot, is_detached, edit rng)))
+
+      // A named house has its shade drawn too, or all those after it would change.
+      shade = rng.below(houses.size)
+      edit path = if named.has(:lot(i, number)) { named_houses } else { houses[shade] }
+      path.add(ink.shape(house_on(lot, is_detached, edit rng)))
     }
   }
 
@@ -52,6 +57,7 @@ pub fn blocks(all: [Block], seed: u32) -> List<Layer> {
     Layer { ink: :park, path: parks },
     Layer { ink: :tree, path: trees },
     Layer { ink: :lot, path: lots },
+    Layer { ink: :named_house, path: named_houses },
   ] + List.filled_by(houses.size, i => Layer { ink: house_inks[i], path: houses[i] })
 }
 

@@ -4,31 +4,44 @@ import ../growth/labels { Label }
 import ../growth/plan { Plan }
 import ../growth/terrain { Terrain }
 import ../growth/trace { Pose, poses_along }
+import ../naming/gazetteer { Gazetteer }
 import ../rules/road { Kind }
 import ./buildings
 import ./ink { Layer }
 import ./landscape
+import ./lettering { labels_for }
 import ./margin
 import ./paving
+import ./widths { width_of }
 
-// A street's name, which is centred on a path.
+// A name, which is centred on a path.
 pub data Caption { text: Text, kind: Kind, size: F64, path: Text }
 
-pub data Drawing { layers: List<Layer>, captions: List<Caption> }
+// The width that one of the person's own names is drawn at.
+pub fn Caption.width(self) -> F64 { (@size * width_of(@text)).round_to(1) }
+
+pub data Drawing { layers: List<Layer>, captions: List<Caption>, own_captions: List<Caption> = [] }
 
 // How far a baseline is below the middle of its street, as a share of the letters' size.
 const baseline_drop = 0.3
 
-pub fn draw(plan: Plan, terrain: Terrain, seed: u32) -> Drawing {
+pub fn draw(plan: Plan, terrain: Terrain, seed: u32, names: Gazetteer = Gazetteer {}) -> Drawing {
   country = [landscape.hills(terrain, seed), landscape.woods(terrain, seed)]
   (blocks, roads) = (plan.town.blocks, plan.town.network.roads)
   town = buildings.ground(blocks, roads)
-    + buildings.blocks(blocks, seed)
+    + buildings.blocks(blocks, seed, Set.of(names.places().map(it => it.thing)))
     + paving.streets(roads)
     + [buildings.tiny_parks(blocks, roads)]
+  labels = labels_for(plan, names)
+  leaders = labels.leaders.map(it => ink.disc(it[0], 0.5) + ink.line(it)).join("")
   Drawing {
-    layers: country + landscape.water(terrain) + town + margin.layers(),
-    captions: plan.labels.values().map(caption_of),
+    layers: country
+      + landscape.water(terrain)
+      + town
+      + margin.layers()
+      + [Layer { ink: :leader, path: leaders }],
+    captions: labels.page.map(caption_of),
+    own_captions: labels.own.map(caption_of),
   }
 }
 

@@ -15,6 +15,7 @@ pub type Ink =
   | house
   | pale_house
   | dark_house
+  | named_house
   | tree
   | casing
   | paving
@@ -25,6 +26,7 @@ pub type Ink =
   | frame
   | solid
   | hollow
+  | leader
 
 // `width` overrides the ink's own width of line, and `street` is set for a layer of streets.
 pub data Layer { ink: Ink, path: Text, width: F64? = none, street: Kind? = none }

@@ -77,33 +77,41 @@ fn abbreviated(name: Str) -> Text {
 }
 
 // The height of the letters, and their usual width. Avenues and roundabouts are in capitals.
-table lettering(kind: Kind) -> (F64, F64) {
+pub table lettering(kind: Kind) -> (F64, F64) {
   :avenue                       => (8.0, 6.4)
   :roundabout                   => (7.0, 5.6)
   :side_street or :country_road => (6.6, 3.3)
   _                             => (7.6, 3.9)
 }
 
-// A name goes as near to the middle of its street as it can, or to the top of a roundabout.
 fn place(text: Str, route: Route, others: Map<Text, Label>) -> Label? {
   kind = route.street.kind
   (size, letter_width) = lettering(kind)
+  stretch = try stretches_of(route, letter_width * F64(text.size)).first_where(it => {
+    is_legible(it, kind) and others.all((_, other) => are_apart(other.baseline, it))
+  })
+
+  Label { text, kind, size, baseline: upright(stretch) }
+}
+
+// A name goes as near to the middle of its street as it can, or to the top of a roundabout.
+pub fn stretches_of(route: Route, width: F64) -> List<List<Point>> {
   way = polyline.resample(route.points, 3.0)
   step = polyline.length(route.points) / F64(way.size - 1)
-  needed = (letter_width * F64(text.size) / step).ceil().to_int_clamped(2, 1000) + 1
-  choices = if kind == :roundabout {
+  needed = (width / step).ceil().to_int_clamped(2, 1000) + 1
+  if route.street.kind == :roundabout {
     from_the_top(way, needed)
   } else {
     from_the_middle(way, needed)
   }
+}
 
-  stretch = try choices.first_where(it => {
-    (kind == :roundabout or is_gentle(it))
-      and others.all((_, other) => are_apart(other.baseline, it))
-  })
+pub fn is_legible(stretch: [Point], kind: Kind) -> Bool {
+  kind == :roundabout or is_gentle(stretch)
+}
 
-  baseline = if stretch[0].x <= stretch[needed - 1].x { stretch } else { stretch.reversed() }
-  Label { text, kind, size, baseline }
+pub fn upright(stretch: [Point]) -> List<Point> {
+  if stretch[0].x <= stretch[stretch.size - 1].x { stretch } else { stretch.reversed() }
 }
 
 // Each stretch of this many points that keeps off the street's very ends.
@@ -128,7 +136,7 @@ fn is_gentle(stretch: [Point]) -> Bool {
   distance(stretch[0], stretch[stretch.size - 1]) > 0.9 * polyline.length(stretch)
 }
 
-fn are_apart(a: [Point], b: [Point]) -> Bool {
+pub fn are_apart(a: [Point], b: [Point]) -> Bool {
   clearance = 7.5
   reach = (distance(a[0], a[a.size - 1]) + distance(b[0], b[b.size - 1])) + clearance
   distance(a[a.size / 2], b[b.size / 2]) > reach

@@ -16,6 +16,7 @@
 .house { fill: #dba089; }
 .pale_house { fill: #e4b59d; }
 .dark_house { fill: #d08f78; }
+.named_house { fill: #3f7ad6; stroke: #0f2f6e; stroke-width: 0.5; }
 
 .parapet { stroke: #3b2f27; stroke-width: 1.3; }
 .casing { stroke: #4a3b30; }
@@ -46,6 +47,15 @@ path[data-street="avenue"] { stroke-linecap: butt; }
   letter-spacing: 0.1em;
   text-transform: uppercase;
 }
+.plan .own_caption {
+  fill: #14429b;
+  stroke: #fffcf3;
+  stroke-width: 1.4;
+  paint-order: stroke;
+  font-style: italic;
+  font-weight: bold;
+}
+.leader { stroke: #0f2f6e; stroke-width: 0.6; }
 .reference { font-size: 12px; }
 .scale { font-size: 10px; }
 .plan .town_title {

@@ -20,6 +20,19 @@ pub view Paper(drawing: Drawing, town_name: Str) {
         <textPath href="#baseline-{i}" startOffset="50%">{caption.text}</textPath>
       </text>
     }
+    <g class="own-names">
+      for i, caption in drawing.own_captions key i {
+        <path id="own-baseline-{i}" d={caption.path}/>
+        <text
+          class="own_caption"
+          font-size={caption.size}
+          textLength={caption.width()}
+          lengthAdjust="spacingAndGlyphs"
+        >
+          <textPath href="#own-baseline-{i}" startOffset="50%">{caption.text}</textPath>
+        </text>
+      }
+    </g>
     for i, lettering in margin.lettering() key i { <Letters lettering={lettering}/> }
     <Letters lettering={margin.title(town_name)}/>
   </g>
