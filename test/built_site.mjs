@@ -34,10 +34,14 @@ const trap = `{
 // What's wrong with the worker: "missing", "trapping" or nothing.
 let fault = null;
 
+// The latest download, which is served as poster.svg.
+let poster = null;
+
 const server = createServer(async (request, response) => {
   const path = new URL(request.url, "http://site").pathname;
   const name = path.slice(folder.length) || "index.html";
-  const file = await readFile(join(process.env.SITE, name)).catch(() => null);
+  const file =
+    name == "poster.svg" ? poster : await readFile(join(process.env.SITE, name)).catch(() => null);
   const state = /worker/.test(name) ? fault : null;
   if (!path.startsWith(folder) || !file || state == "missing") return response.writeHead(404).end();
 
@@ -82,20 +86,26 @@ async function open(url) {
   const { browserContextId } = (await send("Target.createBrowserContext")).result;
   const permissions = ["clipboardReadWrite", "clipboardSanitizedWrite"];
   await send("Browser.grantPermissions", { browserContextId, origin, permissions });
+  await send("Browser.setDownloadBehavior", { browserContextId, behavior: "deny" });
   const { targetId } = (await send("Target.createTarget", { url, browserContextId })).result;
   const { sessionId } = (await send("Target.attachToTarget", { targetId, flatten: true })).result;
   await send("Emulation.setFocusEmulationEnabled", { enabled: true }, sessionId);
 
+  async function read(expression) {
+    const params = { expression, returnByValue: true, awaitPromise: true, userGesture: true };
+    return (await send("Runtime.evaluate", params, sessionId)).result?.result.value;
+  }
+
   // Waits for the expression to have this value. It has none while the page is loading.
   async function expect(expression, wanted) {
-    const params = { expression, returnByValue: true, awaitPromise: true, userGesture: true };
     for (const deadline = Date.now() + 45_000; ; await sleep(50)) {
-      const found = (await send("Runtime.evaluate", params, sessionId)).result?.result.value;
+      const found = await read(expression);
       if (found === wanted || Date.now() > deadline) return assert.equal(found, wanted);
     }
   }
 
   return {
+    read,
     expect,
     reload: () => expect("window.stale = true; location.reload(); true", true)
       .then(() => expect("window.stale ?? false", false)),
@@ -115,6 +125,37 @@ const failure = "This town couldn't be grown. Try Regrow, or reload the page.";
 const design = (await readFile("site/src/golden/towns.txt", "utf8")).split("\n")[3];
 const link = `${home}#town=${Buffer.from(design).toString("base64url")}`;
 
+// Runs in the tab that has opened a downloaded file, and measures its lettering.
+function faultsOfPoster() {
+  if (document.querySelector("parsererror")) return "it isn't XML";
+
+  const svg = document.documentElement;
+  const all = (selector) => [...svg.querySelectorAll(selector)];
+  const entries = all(".entry_name, .entry_square, .index_heading").map((it) => [it, it.getBBox()]);
+  const paper = svg.viewBox.baseVal;
+  const faults = [];
+  for (const [entry, a] of entries) {
+    const meets = ([other, b]) =>
+      other != entry && a.x < b.x + b.width && b.x < a.x + a.width
+        && a.y < b.y + b.height && b.y < a.y + a.height;
+    const isOff = a.x + a.width > paper.x + paper.width || a.y + a.height > paper.y + paper.height;
+    if (isOff || entries.some(meets)) faults.push(`${entry.textContent} has no room`);
+  }
+
+  // A letter that's beyond its path isn't drawn, and has no width.
+  for (const caption of all(".own_caption")) {
+    const ends = [0, caption.getNumberOfChars() - 1].map((i) => caption.getExtentOfChar(i));
+    if (ends.some((it) => it.width == 0)) faults.push(`${caption.textContent} is cut short`);
+  }
+
+  for (const selector of [".own_caption", ".entry_name.own"]) {
+    const texts = all(selector).map((it) => it.textContent);
+    if (texts.length < 70 || !texts.includes(`Église <Row> & "Co"`)) faults.push(`too few ${selector}`);
+  }
+
+  return faults.join(", ");
+}
+
 const tests = {
   async "a link opens from a subfolder, and the page and its next link stay there"() {
     const tab = await open(link);
@@ -125,6 +166,27 @@ const tests = {
     await tab.click("Share");
     await tab.click("Copy a link to this town");
     await tab.expect("navigator.clipboard.readText()", link);
+  },
+
+  async "a download with the widest names opens, and no entry runs into another"() {
+    const texts = ["W", "m", "Æ", "i", "Ж", "🏰", "@"].map((it) => it.repeat(30));
+    texts.push(`Église <Row> & "Co"`, "Bell \u0007 \uffff ]]>");
+    const names = Array.from({ length: 100 }, (_, i) => ({
+      text: texts[i] ?? `${"W".repeat(27)}${i}`,
+      anchor: {
+        at: { x: 50_000 + 2200 * (i % 10), y: 30_000 + 2200 * Math.floor(i / 10) },
+        sort: i > 9 && i % 3 == 0 ? { street: { x: 1, y: 0 } } : "lot",
+      },
+    }));
+    const town = JSON.stringify({ ...JSON.parse(design), names });
+    const tab = await open(`${home}#town=${Buffer.from(town).toString("base64url")}`);
+    await tab.expect(figures, "118 1,396 17 6");
+    await tab.expect("URL.createObjectURL = (it) => (window.file = it, 'data:,'); true", true);
+    await tab.click("Share");
+    await tab.click("Download the plan and index");
+    await tab.expect("window.file instanceof Blob", true);
+    poster = await tab.read("window.file.text()");
+    await (await open(`${home}poster.svg`)).expect(`(${faultsOfPoster})()`, "");
   },
 
   async "if the worker can't be loaded, the page says so, and Regrow tries again"() {

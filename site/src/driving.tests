@@ -68,7 +68,23 @@ pub fn lettered(svg: Str, class: Str) -> List<Text> {
   svg.split_text("<text ")
     .list()[1..]
     .filter(it => it.cut('>').0.contains(class))
-    .map(it => { "{(it.cut('>').1 else "").cut('<').0}" })
+    .map(it => unescaped((it.cut('>').1 else "").cut('<').0))
+}
+
+fn unescaped(xml: Str) -> Text {
+  var text: Text = xml
+  for (code, plain) in [("lt", "<"), ("gt", ">"), ("quot", `"`), ("#39", "'"), ("amp", "&")] {
+    text = text.replace("&{code};", plain)
+  }
+
+  text
+}
+
+// The texts that are set along a path, and have this class.
+pub fn captioned(svg: Str, class: Str) -> List<Text> {
+  svg.split_text("<text class=\"{class}")
+    .list()[1..]
+    .map(it => unescaped(it.cut_text("</textPath>").0.cut_last('>').1 else ""))
 }
 
 // Its label also says how many names are waiting.

@@ -1,7 +1,10 @@
 // How the page shows names that a town already has.
 import test_tabs { css }
 import ./design { Design }
-import ./driving { drawn, figure, index_shown, open_index, open_with, said_at, saved, settle }
+import ./driving {
+  captioned, download, path_of, lettered, drawn, figure, index_shown, open_index, open_with,
+  said_at, saved, settle,
+}
 import ./geometry/point { point }
 import ./geometry/polygon
 import ./helpers { named, own }
@@ -74,4 +77,21 @@ test "waiting names are counted while I design, and one can be removed, and brou
 test "on a sheet with no town, every name waits" {
   tab = open_with(named(Design {}, [inn, avenue]))
   expect index_shown(tab) == [] and tab.texts(css(".waiting li")) == [avenue.text, inn.text]
+}
+
+test "the download has the same lettering and index, without the waiting names" {
+  tab = open_with(harbour())
+  svg = download(tab)
+  expect captioned(svg, "own_caption")
+    == tab.texts(css(".own_caption"))
+    == ["Lamplighters Way", "Toll Bridge", "The Drowned Rat", "Widows' Green"]
+  expect captioned(svg, "caption").map(it => it.lower_ascii())
+    == tab.texts(css(".caption")).map(it => it.lower_ascii())
+  expect svg.contains(path_of(tab, ".named_house")) and svg.contains(path_of(tab, ".leader"))
+
+  open_index(tab)
+  expect lettered(svg, "entry_name") == tab.texts(css(".index .name"))
+  expect lettered(svg, "entry_square") == tab.texts(css(".index .square"))
+  expect lettered(svg, "entry_name own") == tab.texts(css(".index .own .name"))
+  expect lettered(svg, "index_heading") == ["Places"] and not svg.contains(lost.text)
 }

@@ -32,7 +32,7 @@ pub type Ink =
 pub data Layer { ink: Ink, path: Text, width: F64? = none, street: Kind? = none }
 
 // Each style is a class in paper.css too.
-pub type Style = reference | scale | town_title | entry_name | entry_square
+pub type Style = reference | scale | town_title | index_heading | entry_name | entry_square
 
 pub data Lettering { style: Style, text: Text, at: Point }
 

@@ -66,6 +66,8 @@ path[data-street="avenue"] { stroke-linecap: butt; }
 }
 
 /* Only a downloaded plan has its index on the paper. */
+.plan .index_heading { font-size: 14px; text-anchor: start; }
 .plan .entry_name { font-size: 10.5px; text-anchor: start; }
+.plan .entry_name.own { fill: #14429b; font-weight: bold; }
 .plan .entry_square { font-size: 10.5px; text-anchor: end; }
 .rule { stroke: #d9c7a0; stroke-width: 0.4; }

@@ -17,7 +17,7 @@ pub action download() {
 
   await until not press.is_behind
   town = press.printed else return
-  svg = poster.poster(town.drawing, studio.town_name, town.index)
+  svg = poster.poster(town.drawing, studio.town_name, town.gazetteer)
   Files.download(File([svg], poster.file_name(studio.town_name), type: "image/svg+xml"))
 }
 
