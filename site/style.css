@@ -102,7 +102,14 @@ aside h2 { margin: 0; font-size: 1.1rem; font-weight: 600; }
   translate: -50%;
 }
 .finding b { font: 600 1rem var(--font-heading); }
-.finding span { color: var(--muted-foreground); font-size: 0.85rem; }
+.finding span, .finding small { color: var(--muted-foreground); font-size: 0.85rem; }
+.finding small { font-style: italic; }
+main:not(:has(.probe:focus)) .finding small { display: none; }
+
+/* The name box is over the side panel, so that what's being named can be seen. */
+.name-box { inset: 4rem 0.5rem auto auto; width: 20rem; margin: 0; padding: 1rem; }
+.name-box::backdrop { background: rgb(0 0 0 / 0.08); backdrop-filter: none; }
+.name-box p { margin: 0; font-size: 0.85rem; overflow-wrap: anywhere; }
 
 aside [role="tablist"] { flex: none; margin: 0; }
 aside [role="tab"] { flex: 1; justify-content: center; }
@@ -134,7 +141,7 @@ aside .panel { margin: 0; padding: 0; }
 .waiting li { display: flex; align-items: center; justify-content: space-between; margin: 0; }
 .waiting li span { min-width: 0; font-family: var(--font-heading); overflow-wrap: anywhere; }
 
-.tools { display: grid; grid-template-columns: repeat(4, 1fr); gap: 0.4rem; }
+.tools { display: grid; grid-template-columns: repeat(5, 1fr); gap: 0.3rem; }
 .tools button { flex-direction: column; gap: 0.3rem; height: auto; padding: 0.6rem 0; font-size: 0.8rem; }
 .tools svg { width: 1.35rem; height: 1.35rem; }
 .chips { display: flex; flex-wrap: wrap; gap: 0.35rem; }
@@ -224,6 +231,10 @@ aside .panel { margin: 0; padding: 0; }
   .printed :is(.tree, [class$="house"], .caption, .leader, .own-names) { animation: appear 0.3s 0.75s backwards; }
 }
 
+@media not (max-width: 52rem) {
+  main:has(.prompt p) .finding { bottom: 4.4rem; }
+}
+
 /* On a narrow screen, the panels go under the plan, which stays in view while they scroll. */
 @media (max-width: 52rem) {
   .app { grid-template: "bar" auto "main" min(82vw, 52dvh) "side" minmax(0, 1fr) / minmax(0, 1fr); }
@@ -238,6 +249,7 @@ aside .panel { margin: 0; padding: 0; }
   .prompt { inset: 100% 0.4rem auto; font-size: 0.8rem; }
   .prompt p { padding: 0.3rem 0.6rem; }
   .finding { bottom: 0.2rem; padding: 0.15rem 0.6rem; }
+  .name-box { inset: calc(3.5rem + min(82vw, 52dvh)) 0 auto; margin: 0 auto; }
   .grip { --size: 0.75rem; }
   .grip.centre { --size: 1.6rem; }
   .zoomable .zoomable-buttons [aria-disabled="true"] { display: none; }

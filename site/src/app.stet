@@ -10,6 +10,7 @@ import ./page/desk { Panel }
 import ./page/figures { Figures }
 import ./page/index_panel { IndexPanel }
 import ./page/influences { Influences }
+import ./page/name_box { NameBox }
 import ./page/press
 import ./page/settings { TownSettings }
 import ./page/tools { Prompt, Tools }
@@ -45,6 +46,7 @@ view Page() {
         }
       </tabs.Panel>
     </aside>
+    <NameBox/>
     <dialog.ConfirmDialog/>
     <toasts.ToastList/>
     <tooltips.Tooltips/>

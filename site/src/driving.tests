@@ -127,6 +127,26 @@ pub fn said_at(tab: BrowserTab, x: Int, y: Int) -> List<Text> {
   tab.texts(css(".finding b, .finding span"))
 }
 
+// Picks up the Name tool, and clicks the plan.
+pub fn choose_at(tab: BrowserTab, x: Int, y: Int) {
+  tab.press("t")
+  stroke(tab, [(x, y)])
+}
+
+// Types into the name box, and confirms.
+pub fn enter_name(tab: BrowserTab, text: Str) {
+  tab.type(css(".name-box input"), text)
+  tab.press("enter")
+  settle()
+}
+
+pub fn name_at(tab: BrowserTab, x: Int, y: Int, text: Str) {
+  choose_at(tab, x, y)
+  enter_name(tab, text)
+}
+
+pub fn complaint(tab: BrowserTab) -> List<Text> { tab.texts(css(".name-box [role=alert]")) }
+
 // Presses at the first place, and lets go at the last.
 pub fn stroke(tab: BrowserTab, stops: [(Int, Int)]) {
   point_to(tab, stops[0].0, stops[0].1)

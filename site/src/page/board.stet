@@ -9,6 +9,7 @@ import ./grips { Grips }
 import ./guides { Guides }
 import ./hand
 import ./highlights { EntryHighlight, FindingHighlight }
+import ./name_box
 import ./paper { Paper }
 import ./press
 import ./probe { Probe }
@@ -21,9 +22,13 @@ var zoom = Zoom()
 // Where the mouse or the probe is resting, or where a finger last touched.
 var pointed_at: Point? = none
 
+// The latest press on the sheet.
+var pressed: PointerEvent? = none
+
 live pointed: Finding? = if press.printed is some(town)
     and @pointed_at is some(at)
-    and hand.tool is none {
+    and (hand.tool is none or hand.tool == :name)
+    and name_box.chosen is none {
   finding.find(town, at)
 } else {
   none
@@ -60,6 +65,7 @@ fn point_of(event: PointerEvent) -> Point {
 }
 
 fn press_sheet(event: PointerEvent) {
+  @pressed = event
   grip = grips.take_pressed()
   if event.button == 0 and hand.press(point_of(event), grip, event.id) { event.stop_propagation() }
   @pointed_at = if hand.is_busy { none } else { point_of(event) }
@@ -70,10 +76,19 @@ fn move_on_sheet(event: PointerEvent) {
   @pointed_at = if hand.is_busy { none } else { point_of(event) }
 }
 
+// A click's own position is rounded to a pixel, which may be on the next lot. So this goes by where
+// the press was, unless the plan was then dragged.
+fn click_sheet(event: PointerEvent) {
+  start = @pressed.take() else return
+  travel = point(event.client_x - start.client_x, event.client_y - start.client_y).length()
+  if hand.tool == :name and travel < 8.0 { name_box.open_at(point_of(start)) }
+}
+
 pub view Board() {
   <Zoomable label="Drawing board" zoom={edit @zoom} fills wheel_zooms>
     <div
       class="sheet"
+      role="presentation"
       class.armed={hand.tool is not none}
       aria-busy={press.is_behind}
       style.--zoom={@zoom.scale}
@@ -81,6 +96,7 @@ pub view Board() {
       on.pointermove={move_on_sheet(event)}
       on.pointerleave={if not event.touch { @pointed_at = none }}
       on.pointerup={hand.release(event.id)}
+      on.click={click_sheet(event)}
       on.pointercancel={hand.cancel_pointer(event.id)}
     >
       <svg class="printed" viewBox={view_box} role="img" aria-label="Plan of {studio.town_name}">
@@ -94,7 +110,7 @@ pub view Board() {
         if press.printed is some(printed) and desk.entry is some(name) {
           <EntryHighlight town={printed} name={name}/>
         }
-        if press.printed is some(printed) and @pointed is some(it) {
+        if press.printed is some(printed) and (name_box.chosen else @pointed) is some(it) {
           <FindingHighlight town={printed} finding={it}/>
         }
         if desk.panel == :design { <Guides/> }
@@ -104,6 +120,6 @@ pub view Board() {
     </div>
   </Zoomable>
   if @pointed is some(it) {
-    <p class="finding"><b>{it.title}</b><span>{it.detail}</span></p>
+    <p class="finding"><b>{it.title}</b><span>{it.detail}</span><small>"Enter names it"</small></p>
   }
 }

@@ -45,6 +45,7 @@ pub view ToolIcon(tool: hand.Tool) {
     :marker(:circle) => <Icon name={icons.target}/>
     :water(:shore) => <Icon name={icons.sailboat}/>
     :water(:river) => <Icon name={icons.waves}/>
+    :name => <Icon name={icons.signpost}/>
   }
 }
 

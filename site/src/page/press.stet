@@ -9,7 +9,7 @@ import ./studio
 
 pub var printed: Atlas? = none
 pub var has_failed = false
-var last_grown: Design? = none
+pub var last_grown: Design? = none
 
 // If the town couldn't be grown, all the person's names are waiting.
 pub live gazetteer: Gazetteer = @printed?.gazetteer else Gazetteer {

@@ -1,4 +1,4 @@
-// The buttons that add an influence, and what the board says while one is being added.
+// The buttons that add an influence or a name, and what the board says while one is being added.
 import ./commands
 import ./desk
 import ./grips { ToolIcon }
@@ -8,7 +8,7 @@ import ./studio
 
 pub view Tools() {
   <section class="stack">
-    <h2>"Add an influence"</h2>
+    <h2>"Add an influence or a name"</h2>
     <div class="tools">
       <ToolButton tool={:marker(:grid)} data-tip="Streets run straight here" data-tip-keys="G"/>
       <ToolButton
@@ -21,6 +21,12 @@ pub view Tools() {
         tool={:water(:river)}
         data-tip="Streets follow its banks, and bridge it"
         data-tip-keys="R"
+      />
+      <ToolButton
+        tool={:name}
+        aria-label="Name tool"
+        data-tip="Name a street, a lot or a park"
+        data-tip-keys="T"
       />
     </div>
     <label>
@@ -39,6 +45,7 @@ view ToolButton(tool: Tool, ...button) {
   title = match tool {
     :marker(pattern) => pattern.title
     :water(water) => water.title
+    :name => "Name"
   }
   <button ... aria-pressed={hand.tool == tool} on.click={commands.run(:pick_up(tool))}>
     <ToolIcon tool={tool}/>{title}
@@ -50,6 +57,7 @@ table instruction(tool: Tool) -> Str {
   :marker(:circle) => "Click to place a circle, or drag to size it."
   :water(:shore)   => "Drag across the sheet to draw the shoreline."
   :water(:river)   => "Drag across the sheet to draw the river."
+  :name => "Click a street, a lot or a park to name it."
 }
 
 pub view Prompt() {
@@ -58,7 +66,9 @@ pub view Prompt() {
       if not hand.is_busy {
         <p>
           <span>{instruction(tool)}</span>
-          <button class="small" on.click={hand.use_tool_anywhere()}>"Place it for me"</button>
+          <button class="small" on.click={hand.use_tool_anywhere()}>
+            if tool == :name { "Use the keyboard" } else { "Place it for me" }
+          </button>
         </p>
       }
     } else if press.has_failed {

@@ -1,0 +1,132 @@
+import test_tabs { BrowserTab, css, open_tab, wait }
+import ./design { Design }
+import ./driving {
+  choose_at, complaint, drawn, enter_name, name_at, open_with, said_at, saved, settle, stroke,
+}
+import ./geometry/point { point }
+import ./geometry/polygon
+import ./helpers { circle, named, own }
+
+with test_tabs
+
+// The circle's island is a park, and there's a lot at (632, 450).
+const hamlet = Design { markers: [circle(600, 470, reach: 100)] }
+const probe = "Read the plan with the arrow keys"
+const field = ".name-box input"
+
+fn is_open(tab: BrowserTab) -> Bool { tab.count(css(".name-box")) == 1 }
+
+fn own_names(tab: BrowserTab) -> List<Text> { saved(tab).own_names().texts() }
+
+test "the Name tool shows what it would name, even under a marker, and is put down once it's used" {
+  tab = open_with(hamlet)
+  tab.click("Name tool")
+  expect said_at(tab, 600, 470)[0] == "A park"
+  stroke(tab, [(100, 100)])
+  expect tab.is_visible("There's no street, lot or park there to name.") and not is_open(tab)
+
+  stroke(tab, [(600, 470)])
+  expect tab.is_focused("Name this park")
+  expect polygon.contains(drawn(tab, ".pointed-ground")[0], point(600.0, 470.0))
+  enter_name(tab, "The Island")
+  stroke(tab, [(632, 450)])
+  expect not is_open(tab) and saved(tab).markers == hamlet.markers
+  tab.click("Index")
+  expect said_at(tab, 610, 470)[0] == "The Island"
+}
+
+test "Escape cancels, and giving, respelling and removing are each one step of Undo" {
+  set_time_limit(2m)
+  tab = open_with(hamlet)
+  choose_at(tab, 632, 450)
+  tab.type("Name this lot", "Never")
+  tab.press("escape")
+  expect not is_open(tab) and tab.is_disabled("Undo")
+
+  for text in ["Inn", "Inn", "The Inn"] { name_at(tab, 632, 450, text) }
+  choose_at(tab, 632, 450)
+  expect tab.value("Name this lot") == "The Inn"
+  tab.click("Remove name")
+  expect saved(tab) == hamlet
+  for expected in ["The Inn", "Inn"] {
+    tab.click("Undo")
+    expect own_names(tab) == [expected]
+  }
+
+  tab.click("Undo")
+  expect saved(tab) == hamlet and tab.is_disabled("Undo")
+}
+
+test "typing replaces the present name, and no key reaches the town behind the box" {
+  tab = open_with(hamlet)
+  choose_at(tab, 600, 444)
+  for key in ["g", "r", "n", "s", "t", "c", "backspace", "tab", "n", "g", "delete"] {
+    tab.press(key)
+  }
+
+  expect tab.value(css(field)) == "grnst" and saved(tab) == hamlet
+  tab.click("Confirm")
+  expect own_names(tab) == ["grnst"] and tab.count(css(".tools [aria-pressed=true]")) == 0
+}
+
+test "the hundred and first name is refused, with the reason" {
+  full = named(hamlet, List.filled_by(100, i => own("Lost {i}", 0, 0, :bridge)))
+  tab = open_with(full)
+  name_at(tab, 632, 450, "One more")
+  expect complaint(tab) == ["A town can have 100 of your names. Remove one to give another."]
+  expect tab.value(css(field)) == "One more" and saved(tab) == full
+}
+
+test "the probe names what it's on, and is still there afterwards" {
+  tab = open_with(hamlet)
+  tab.press("t")
+  tab.press_in("Use the keyboard", "enter")
+  expect tab.is_focused(probe)
+  for key in ["shift+right", "shift+right", "shift+up", "enter"] { tab.press(key) }
+  enter_name(tab, "Inn")
+  expect saved(tab) == named(hamlet, [own("Inn", 640, 450, :lot)])
+  expect tab.is_focused(probe) and tab.texts(css(".finding b")) == ["Inn"]
+}
+
+test "with the tool in hand, a drag moves an enlarged plan, and a tap names" {
+  tab = open_with(hamlet)
+  tab.click("Zoom in")
+  wait(1s)
+  tab.click("Name tool")
+  before = tab.bounding_box(css(".sheet"))
+  stroke(tab, [(632, 450), (640, 460), (670, 480)])
+  expect tab.bounding_box(css(".sheet")).x > before.x and not is_open(tab)
+
+  wait(1s)
+  tab.finger_down(css(".printed"), 600.0, 470.0)
+  tab.finger_up()
+  wait(1s)
+  expect tab.is_visible("Name this park")
+}
+
+type Meanwhile = regrow | name_the_same | name_another
+
+test "what another tab does while I type never puts my name on the wrong thing, or drops one" {
+  set_time_limit(2m)
+  meanwhile = each(Meanwhile.all)
+  tab = open_with(hamlet)
+  choose_at(tab, 600, 470)
+  other = open_tab("/")
+  other.resize(1440, 900)
+  settle()
+  match meanwhile {
+    :regrow => other.click("Regrow")
+    :name_the_same => name_at(other, 600, 470, "Theirs")
+    :name_another => name_at(other, 632, 450, "Theirs")
+  }
+
+  theirs = saved(other)
+  enter_name(tab, "Mine")
+  if meanwhile == :name_another {
+    expect own_names(tab) == ["Theirs", "Mine"]
+  } else {
+    expect complaint(tab)
+      == ["The town has changed since you chose this. Cancel, and choose it again."]
+    expect saved(tab) == theirs and tab.value(css(field)) == "Mine"
+  }
+}

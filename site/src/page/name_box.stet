@@ -1,0 +1,134 @@
+// The box in which a street, a park or a lot is named.
+import browser
+import widgets/dialog
+import widgets/toasts
+import ../atlas { Atlas }
+import ../design { Design }
+import ../finding { Finding }
+import ../geometry/point { Point }
+import ../naming/giving { Refusal, giving }
+import ../naming/own_names { OwnNames, longest_own_name, most_own_names }
+import ../naming/things { Thing, is_nameable_park, least_named_park }
+import ./hand
+import ./press
+import ./studio
+
+// What's being named, and the town that it's in. `own_name` is the person's name for it so far.
+data Choice { finding: Finding, pointed: Point?, town: Design?, own_name: Text? }
+
+var choice: Choice? = none
+var typed = ""
+var complaint = ""
+
+pub live chosen: Finding? = @choice?.finding
+
+// The design that the plan's streets, parks and lots grew from.
+live printed_town: Design? = press.last_grown.map(it => it.with_names(OwnNames {}))
+
+pub fn open_at(at: Point) {
+  town = press.printed else return
+  found = finding.find(town, at) else {
+    toasts.show("There's no street, lot or park there to name.")
+    return
+  }
+
+  if found.thing is :park(block) and not is_nameable_park(town.blocks[block]) {
+    toasts.show("That park is too small to name. It needs {least_named_park} m² or more.")
+  } else {
+    open(town, found, at)
+  }
+}
+
+fn open(town: Atlas, found: Finding, pointed: Point?) {
+  hand.select(none)
+  own_name = own_name_of(found.thing)
+  @choice = Choice { finding: found, pointed, town: @printed_town, own_name }
+  @typed = town.gazetteer.listing_of(found.thing)?.name else ""
+  @complaint = ""
+}
+
+fn own_name_of(thing: Thing) -> Text? {
+  listing = try press.gazetteer.listing_of(thing)
+  if listing.is_own { listing.name } else { none }
+}
+
+fn close() {
+  confirm.stop()
+  @choice = none
+}
+
+action confirm() {
+  skip if running
+
+  await until not press.is_behind
+  Choice { finding: found, pointed, town: grown_from, own_name } = copy @choice else return
+  if grown_from != @printed_town or own_name != own_name_of(found.thing) or press.has_failed {
+    @complaint = "The town has changed since you chose this. Cancel, and choose it again."
+    return
+  }
+
+  town = press.printed else return
+  before = studio.design.own_names()
+  after = giving(before, town.gazetteer, town.townscape(), found.thing, pointed, @typed) catch e {
+    @complaint = reason(e)
+    return
+  }
+
+  studio.change(studio.design.with_names(after))
+  @choice = none
+}
+
+fn reason(refusal: Refusal) -> Text {
+  match refusal {
+    :blank => "A name needs at least one character that isn't a space."
+    :too_long(length) => "A name can have {longest_own_name} characters, and this has {length}."
+    :in_use(name) => "You've already given the name “{name}” to something else."
+    :too_many => "A town can have {most_own_names} of your names. Remove one to give another."
+    :cramped => "This is too close to its neighbour to hold a name of its own."
+  }
+}
+
+fn remove(name: Str) {
+  studio.remove_name(name)
+  close()
+}
+
+table noun(thing: Thing) -> Str {
+  :street(_) => "street"
+  :park(_)   => "park"
+  :lot(_, _) => "lot"
+}
+
+pub view NameBox() {
+  it = @choice else return
+  title = "Name this {noun(it.finding.thing)}"
+
+  <dialog.Dialog class="name-box" aria-label={title} on.close={close()}>
+    <form on.submit={confirm()}>
+      <label>
+        {title}
+        <input
+          id="new-name"
+          autofocus
+          autocomplete="off"
+          aria-describedby="name-notes"
+          aria-invalid={@complaint != ""}
+          value={edit @typed}
+          on.input={@complaint = ""}
+          on.mount={element.select()}
+        />
+      </label>
+      <div id="name-notes">
+        <p class="muted">"{it.finding.title}, {it.finding.detail}"</p>
+        <p class="danger" role="alert">{@complaint}</p>
+      </div>
+      <footer>
+        if it.own_name is some(name) {
+          <button type="button" class="ghost" on.click={remove(name)}>"Remove name"</button>
+        }
+        <button type="button" on.click={close()}>"Cancel"</button>
+        <button class="primary">"Confirm"</button>
+      </footer>
+    </form>
+  </dialog.Dialog>
+}
