@@ -47,6 +47,7 @@ aside {
 aside h2 { margin: 0; font-size: 1.1rem; font-weight: 600; }
 .panel { flex: 1; overflow-y: auto; }
 .panel section { --gap: 0.7rem; padding: 1rem; }
+.panel section:focus { outline: none; }
 .panel section + section { border-top: 1px solid var(--border); }
 
 .figures { display: grid; grid-template-columns: repeat(4, 1fr); margin: 0; padding: 0.8rem 1rem; }
@@ -116,8 +117,8 @@ aside [role="tab"] { flex: 1; justify-content: center; }
 aside .panel { margin: 0; padding: 0; }
 
 .index { columns: 9rem; column-gap: 0.5rem; margin: 0 -0.3rem; padding: 0; list-style: none; }
-.index li { position: relative; margin: 0; break-inside: avoid; }
-.index button {
+.index li { position: relative; display: flex; margin: 0; break-inside: avoid; }
+.index .plain {
   display: flex;
   align-items: baseline;
   gap: 0.25rem;
@@ -128,12 +129,13 @@ aside .panel { margin: 0; padding: 0; }
   font: 0.86rem/1.25 var(--font-heading);
   text-align: left;
 }
-.index button::before { content: ""; flex: 1; order: 1; border-bottom: 1px dotted var(--muted-foreground); }
+.index .plain::before { content: ""; flex: 1; order: 1; border-bottom: 1px dotted var(--muted-foreground); }
 .index .square { order: 2; font-variant-numeric: tabular-nums; }
 .index .name { min-width: 0; overflow-wrap: anywhere; }
-.index .own button, .waiting li span { color: var(--own); font-weight: 700; }
+.index .own .plain, .waiting li span { color: var(--own); font-weight: 700; }
+.index .rename { flex: none; width: 1.6rem; min-width: 0; height: auto; min-height: 0; padding: 0; }
 .index:empty { display: none; }
-.index button:hover { background: var(--accent); }
+.index .plain:hover { background: var(--accent); }
 .index li button[aria-pressed="true"] { background: var(--found); color: white; }
 
 .waiting { --gap: 0.3rem; padding-bottom: 0.5rem; border-bottom: 1px solid var(--border); }

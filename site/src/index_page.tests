@@ -49,7 +49,7 @@ test "each street that's looked up is on the plan, and crosses the square that t
 test "looking a street up zooms in, and choosing it again shows the whole plan" {
   tab = open_with(river_town)
   tab.click("Index")
-  entry = css(".index li:first-child button")
+  entry = css(".index li:first-child [aria-pressed]")
   expect tab.is_disabled("Show all")
   tab.click(entry)
   expect not tab.is_disabled("Show all") and tab.count(css(".found-street")) == 1

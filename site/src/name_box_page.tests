@@ -1,7 +1,8 @@
 import test_tabs { BrowserTab, css, open_tab, wait }
 import ./design { Design }
 import ./driving {
-  choose_at, complaint, drawn, enter_name, name_at, open_with, said_at, saved, settle, stroke,
+  choose_at, complaint, drawn, enter_name, index_shown, name_at, open_with, said_at, saved, settle,
+  stroke,
 }
 import ./geometry/point { point }
 import ./geometry/polygon
@@ -129,4 +130,25 @@ test "what another tab does while I type never puts my name on the wrong thing, 
       == ["The town has changed since you chose this. Cancel, and choose it again."]
     expect saved(tab) == theirs and tab.value(css(field)) == "Mine"
   }
+}
+
+test "an entry that's renamed or removed from the index stays chosen, and keeps the focus" {
+  tab = open_with(named(hamlet, [own("Inn", 632, 450, :lot)]))
+  [first, ..] = index_shown(tab) else panic("there are streets")
+  tab.press_in(css(".index:first-of-type li:first-child button"), "enter")
+  for key in ["tab", "enter"] { tab.press(key) }
+  enter_name(tab, "Zig Zag")
+  chosen = css(".index [aria-pressed=true]")
+  expect tab.has_text(chosen, "Zig Zag") and tab.is_focused(chosen)
+
+  for key in ["tab", "enter"] { tab.press(key) }
+  tab.press_in("Remove name", "enter")
+  settle()
+  expect tab.has_text(chosen, first.cut_last(' ').0) and tab.is_focused(chosen)
+
+  tab.click(css(".index .name", text: "Inn"))
+  tab.click("Rename Inn")
+  enter_name(tab, "Tavern")
+  expect saved(tab) == named(hamlet, [own("Tavern", 632, 450, :lot)])
+  expect tab.has_text(chosen, "Tavern") and tab.count(css(".found-ground")) == 1
 }

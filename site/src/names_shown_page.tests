@@ -68,7 +68,7 @@ test "waiting names are counted while I design, and one can be removed, and brou
   tab.press_in("Remove Toll Bridge", "enter")
   settle()
   expect saved(tab).own_names().names == [green, inn, avenue, lost]
-    and tab.is_focused("Find a street")
+    and tab.is_focused(css(".panel section"))
   tab.click("Undo")
   settle()
   expect tab.texts(css(".waiting li")) == ["Lost Meadow", "Toll Bridge"]

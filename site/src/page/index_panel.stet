@@ -5,6 +5,7 @@ import ../naming/gazetteer { Gazetteer, Listing }
 import ../naming/own_names { tidied }
 import ./board
 import ./desk
+import ./name_box
 import ./press
 import ./studio
 
@@ -17,9 +18,9 @@ pub view IndexPanel() {
     waiting: @all.waiting.filter(it => text_search.contains(it, @sought)),
   }
 
-  <section class="stack">
+  // The focus comes here if its row goes.
+  <section class="stack" tabindex="-1">
     <input
-      id="find"
       type="search"
       aria-label="Find a street"
       placeholder="Find a street"
@@ -47,7 +48,7 @@ view Waiting(names: [Text]) {
       for name in names {
         <li>
           <span>{name}</span>
-          <button class="ghost icon small" aria-label="Remove {name}" on.click={remove(name)}>
+          <button class="ghost icon small" aria-label="Remove {name}" on.click={studio.remove_name(name)}>
             <Icon name={icons.trash_2}/>
           </button>
         </li>
@@ -59,12 +60,28 @@ view Waiting(names: [Text]) {
 view Listings(listings: [Listing]) {
   <ul class="index">
     for listing in listings key listing.name {
+      is_chosen = desk.entry == listing.name
       <li class.own={listing.is_own}>
-        <button class="plain" aria-pressed={desk.entry == listing.name} on.click={choose(listing)}>
+        <button
+          id={if is_chosen { "chosen-entry" } else { none }}
+          class="plain"
+          aria-pressed={is_chosen}
+          on.click={choose(listing)}
+        >
           <span class="name">{listing.name}</span>
           if listing.is_own { <span class="sr-only">"(yours)"</span> }
           <span class="square">{listing.square.label()}</span>
         </button>
+        if is_chosen {
+          <button
+            class="ghost icon rename"
+            aria-label="Rename {listing.name}"
+            data-tip="Name it"
+            on.click={name_box.open_for(listing.thing)}
+          >
+            <Icon name={icons.pencil}/>
+          </button>
+        }
       </li>
     }
   </ul>
@@ -79,9 +96,4 @@ fn choose(listing: Listing) {
     desk.look_up(listing.name)
     board.show_square(listing.square)
   }
-}
-
-fn remove(name: Str) {
-  studio.remove_name(name)
-  Window.focus("find")
 }

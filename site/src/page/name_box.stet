@@ -9,6 +9,7 @@ import ../geometry/point { Point }
 import ../naming/giving { Refusal, giving }
 import ../naming/own_names { OwnNames, longest_own_name, most_own_names }
 import ../naming/things { Thing, is_nameable_park, least_named_park }
+import ./desk
 import ./hand
 import ./press
 import ./studio
@@ -37,6 +38,11 @@ pub fn open_at(at: Point) {
   } else {
     open(town, found, at)
   }
+}
+
+pub fn open_for(thing: Thing) {
+  town = press.printed else return
+  open(town, finding.about(town, thing), none)
 }
 
 fn open(town: Atlas, found: Finding, pointed: Point?) {
@@ -75,7 +81,23 @@ action confirm() {
   }
 
   studio.change(studio.design.with_names(after))
-  @choice = none
+  finish()
+}
+
+fn finish() {
+  if @choice.take() is some(it) and it.pointed is none { follow(it.finding.thing) }
+}
+
+// What was chosen in the index stays chosen, wherever its new name puts it.
+action follow(thing: Thing) {
+  restart if running
+
+  before = copy desk.entry
+  await until not press.is_behind
+  if desk.entry != before { return }
+
+  desk.look_up(press.gazetteer.listing_of(thing)?.name)
+  Window.focus("chosen-entry")
 }
 
 fn reason(refusal: Refusal) -> Text {
@@ -89,8 +111,9 @@ fn reason(refusal: Refusal) -> Text {
 }
 
 fn remove(name: Str) {
+  confirm.stop()
   studio.remove_name(name)
-  close()
+  finish()
 }
 
 table noun(thing: Thing) -> Str {
