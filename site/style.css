@@ -121,8 +121,9 @@ aside .panel { margin: 0; padding: 0; }
 .index .plain {
   display: flex;
   align-items: baseline;
+  flex: 1;
   gap: 0.25rem;
-  width: 100%;
+  min-width: 0;
   min-height: 0;
   padding: 0.2rem 0.3rem;
   border-radius: 4px;
@@ -136,7 +137,7 @@ aside .panel { margin: 0; padding: 0; }
 .index .rename { flex: none; width: 1.6rem; min-width: 0; height: auto; min-height: 0; padding: 0; }
 .index:empty { display: none; }
 .index .plain:hover { background: var(--accent); }
-.index li button[aria-pressed="true"] { background: var(--found); color: white; }
+.index li .plain[aria-pressed="true"] { background: var(--found); color: white; }
 
 .waiting { --gap: 0.3rem; padding-bottom: 0.5rem; border-bottom: 1px solid var(--border); }
 .waiting ul { margin: 0; padding: 0; list-style: none; }
@@ -251,7 +252,7 @@ aside .panel { margin: 0; padding: 0; }
   .prompt { inset: 100% 0.4rem auto; font-size: 0.8rem; }
   .prompt p { padding: 0.3rem 0.6rem; }
   .finding { bottom: 0.2rem; padding: 0.15rem 0.6rem; }
-  .name-box { inset: calc(3.5rem + min(82vw, 52dvh)) 0 auto; margin: 0 auto; }
+  .name-box { inset: min(3.5rem + min(82vw, 52dvh), 100dvh - 18rem) 0 auto; margin: 0 auto; }
   .grip { --size: 0.75rem; }
   .grip.centre { --size: 1.6rem; }
   .zoomable .zoomable-buttons [aria-disabled="true"] { display: none; }

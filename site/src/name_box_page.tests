@@ -152,3 +152,30 @@ test "an entry that's renamed or removed from the index stays chosen, and keeps 
   expect saved(tab) == named(hamlet, [own("Tavern", 632, 450, :lot)])
   expect tab.has_text(chosen, "Tavern") and tab.count(css(".found-ground")) == 1
 }
+
+test "a double click, or a stray one, leaves me typing in the box" {
+  tab = open_with(hamlet)
+  choose_at(tab, 632, 450)
+  for key in ["i", "n", "n"] {
+    tab.pointer_down()
+    tab.pointer_up()
+    tab.press(key)
+  }
+
+  expect saved(tab) == hamlet and is_open(tab) and tab.value(css(field)) == "inn"
+}
+
+test "the pencil is beside its entry, and the box is on the screen, whatever the window's size" {
+  (width, height) = each((1440, 900), (360, 740), (740, 360))
+  tab = open_with(named(hamlet, [own("W".repeat(30), 632, 450, :lot)]))
+  tab.resize(width, height)
+  tab.click("Index")
+  tab.click(css(".index .own .name"))
+  (row, pencil) = (tab.bounding_box(css(".index .own")), tab.bounding_box(css(".rename")))
+  expect pencil.x + pencil.width <= row.x + row.width + 0.5
+
+  tab.click(css(".rename"))
+  enter_name(tab, "W".repeat(31))
+  box = tab.bounding_box(css(".name-box"))
+  expect 0.0 <= box.x <= F64(width) - box.width and 0.0 <= box.y <= F64(height) - box.height
+}

@@ -126,7 +126,14 @@ pub view NameBox() {
   it = @choice else return
   title = "Name this {noun(it.finding.thing)}"
 
-  <dialog.Dialog class="name-box" aria-label={title} on.close={close()}>
+  // A click outside, such as the second of a double click, mustn't close it or take its focus. The
+  // keys that follow would be lost, or taken for shortcuts.
+  <dialog.AlertDialog
+    class="name-box"
+    aria-label={title}
+    on.close={close()}
+    on.mousedown={if event.target_is_self { event.prevent_default() }}
+  >
     <form on.submit={confirm()}>
       <label>
         {title}
@@ -142,7 +149,7 @@ pub view NameBox() {
         />
       </label>
       <div id="name-notes">
-        <p class="muted">"{it.finding.title}, {it.finding.detail}"</p>
+        <p class="muted"><b>{it.finding.title}</b>" {it.finding.detail}"</p>
         <p class="danger" role="alert">{@complaint}</p>
       </div>
       <footer>
@@ -153,5 +160,5 @@ pub view NameBox() {
         <button class="primary">"Confirm"</button>
       </footer>
     </form>
-  </dialog.Dialog>
+  </dialog.AlertDialog>
 }
