@@ -89,7 +89,10 @@ fn index_markup(names: Gazetteer) -> (List<Html>, Int) {
 
     lines = listings.size.ceil_div(columns)
     for i, listing in listings {
-      at = point(index_left + F64(i / lines) * pitch, index_top + F64(line + i % lines) * line_height)
+      at = point(
+        index_left + F64(i / lines) * pitch,
+        index_top + F64(line + i % lines) * line_height,
+      )
       parts.push(entry_markup(listing, at, pitch - gutter))
     }
 

@@ -39,15 +39,20 @@ pub fn Townscape.outline_of(self, thing: Thing) -> List<Point> {
   }
 }
 
-// A street is always listed under the square that it grew with.
 pub fn Townscape.square_of(self, thing: Thing) -> Square {
-  :street(name) = thing else return Square.holding(@heart_of(thing))
-  @index.first_where(entry => entry.name == name)?.square else panic("the street is indexed")
+  claim if thing is :street(name) { @index.has(Entry { name, square: result }) }
+
+  if thing is :street(name) { @listed_square(name) } else { Square.holding(@heart_of(thing)) }
+}
+
+// A street is always listed under the square that it grew with.
+fn Townscape.listed_square(self, street: Str) -> Square {
+  @index.first_where(entry => entry.name == street)?.square else panic("the street is indexed")
 }
 
 // The roads whose middles are in the street's listed square, longest first. There's at least one.
 pub fn Townscape.listed_roads(self, street: Str) -> List<Road> {
-  square = @square_of(:street(street))
+  square = @listed_square(street)
   @roads_of(street)
     .filter(road => square.holds_middle(road.from, road.to))
     .sorted_by(road => (-road.length()).ordered_bits())

@@ -48,7 +48,11 @@ view Waiting(names: [Text]) {
       for name in names {
         <li>
           <span>{name}</span>
-          <button class="ghost icon small" aria-label="Remove {name}" on.click={studio.remove_name(name)}>
+          <button
+            class="ghost icon small"
+            aria-label="Remove {name}"
+            on.click={studio.remove_name(name)}
+          >
             <Icon name={icons.trash_2}/>
           </button>
         </li>

@@ -1,13 +1,13 @@
-// The keyboard's pointer, for reading about a lot, a park or a street, or naming one. It shows while it has the
-// focus.
+// The keyboard's pointer, for reading about a lot, a park or a street, or naming one. It shows
+// while it has the focus.
 import ../design { Place }
 import ../geometry/point { Point }
 import ./board
 import ./grips { arrow }
 import ./name_box
 
-// It begins at `start` each time that it's reached, but for coming back from the name box. It points
-// at none when it's left.
+// It begins at `start` each time that it's reached, but for coming back from the name box. It
+// points at none when it's left.
 pub view Probe(start: Point, on.point: Point?) {
   var at = start
   var is_naming = false

@@ -57,7 +57,7 @@ table instruction(tool: Tool) -> Str {
   :marker(:circle) => "Click to place a circle, or drag to size it."
   :water(:shore)   => "Drag across the sheet to draw the shoreline."
   :water(:river)   => "Drag across the sheet to draw the river."
-  :name => "Click a street, a lot or a park to name it."
+  :name            => "Click a street, a lot or a park to name it."
 }
 
 pub view Prompt() {
