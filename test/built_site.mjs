@@ -125,6 +125,11 @@ const failure = "This town couldn't be grown. Try Regrow, or reload the page.";
 const design = (await readFile("site/src/golden/towns.txt", "utf8")).split("\n")[3];
 const link = `${home}#town=${Buffer.from(design).toString("base64url")}`;
 
+function linkWith(names) {
+  const town = JSON.stringify({ ...JSON.parse(design), names });
+  return `${home}#town=${Buffer.from(town).toString("base64url")}`;
+}
+
 // Runs in the tab that has opened a downloaded file, and measures its lettering.
 function faultsOfPoster() {
   if (document.querySelector("parsererror")) return "it isn't XML";
@@ -178,8 +183,7 @@ const tests = {
         sort: i > 9 && i % 3 == 0 ? { street: { x: 1, y: 0 } } : "lot",
       },
     }));
-    const town = JSON.stringify({ ...JSON.parse(design), names });
-    const tab = await open(`${home}#town=${Buffer.from(town).toString("base64url")}`);
+    const tab = await open(linkWith(names));
     await tab.expect(figures, "118 1,396 17 6");
     await tab.expect("URL.createObjectURL = (it) => (window.file = it, 'data:,'); true", true);
     await tab.click("Share");
@@ -198,6 +202,15 @@ const tests = {
     await tab.click("Regrow");
     await tab.expect(`document.querySelectorAll("path.lot").length`, 1);
     await tab.expect(prompt, "");
+  },
+
+  async "if a town can't be grown, its names wait"() {
+    fault = "missing";
+    const names = [{ text: "Inn", anchor: { at: { x: 60_000, y: 30_000 }, sort: "lot" } }];
+    const tab = await open(linkWith(names));
+    await tab.expect(prompt, failure);
+    await tab.expect(`document.querySelector("[role=tab] .badge")?.textContent`, "1 waiting");
+    fault = null;
   },
 
   async "if a growth panics, the page says so, and a reload grows the same town"() {
