@@ -26,7 +26,7 @@ It's written in Stet, whose pages are experimental. It has only been tried in Ch
 - **Regrow** (N) grows another town from the same markers. The last 200 changes can be undone.
 - Point at a lot, a park or a street to read about it. With the keyboard, Tab past the markers to the
   probe, and move it with the arrows, or faster with Shift. Scroll or pinch to zoom.
-- **Index** hides the markers and lists the streets. Choose one to see it on the plan.
+- **Index** hides the markers and lists the streets and your places. Choose one to see it on the plan.
 - **Share** downloads the plan and its index as an SVG file, or copies a link. The town that you're
   working on is kept in the browser, but Undo doesn't outlast a reload, or a change in another tab.
 - A town that a link or **New town** replaces is kept too, under **New town**, **Earlier towns**. That
@@ -68,10 +68,13 @@ It's written in Stet, whose pages are experimental. It has only been tried in Ch
 Where the ticket left it open:
 
 - Where you point, another thing may be as near as the one that you chose, as at a junction. The name
-  then remembers the nearest point of your choice where that isn't so.
+  then remembers a nearby point of your choice where that isn't so.
 - A moved name keeps its age. But typing a waiting name over another of yours respells that other one,
   which keeps its own place and age, and the waiting one is then gone from the list.
 - If the town changes while you're typing, as it may in another tab, the name is refused.
+- A click outside the box does nothing. A letter and its accent count as one character, however they're
+  typed, and ß, æ and ø compare as ss, ae and o.
+- The download has fewer columns if one of your names needs wider ones.
 
 ## The rules that it keeps
 
@@ -89,6 +92,9 @@ every town is a value of, in `site/src/rules/town.stet`, and the one function th
 | The river is bridged where the detours are longest | Every junction on a quay is tried, and is a crossing if a landing is found for it with a clear way over. Of the crossings that are still clear, the next bridge has the longest measured way round, where having no way at all is longest. There's a next bridge exactly when one of them has 200 m or more. | Finding the landing, seeing that the way is clear, measuring the detours, and that as many bridges are built as were wanted |
 | Every bridge crosses water, and only bridges do | Nothing | That each has water under some of its paving, and never runs over 60 m without any, that no country road's paving has water under it, and that no other street's middle line has |
 | A town that's replaced is kept | Adding a town to the earlier ones puts it first, and drops none. Deleting one drops no other. No two titles in the list are the same. | Which towns are added, that one is only deleted after a yes, which number each gets, and that they're saved and can be opened. If the browser won't save, there's only Undo |
+| Each of your names is waiting, or on one thing and in the index once | Each is in the list of waiting names or has one entry, never both, and that entry is for the thing that it was settled on. A street's entry has the square that it grew with, and every indexed street has one. Giving, respelling or removing a name keeps every other, with its place, but for one that's spelled like it. | That a park's or lot's square holds part of it, that a new name lands on what you chose and moves no other, that one spelled like it is refused unless it's waiting, the other refusals, and that names outlast reloads, links and Earlier towns |
+| No two things share a name | No two entries have the same name, ignoring capitals and accents, and nothing has two entries. The page uses none of your names, and renames a street only if its name is taken. That your own names differ, and keep to the limits, is checked whenever a design is read or they're changed. | What counts as a capital or an accent, and that one spare name doesn't depend on another |
+| The closest pair is settled first | A name is only on a thing that was found within its reach. For each such pair, the name or the thing is in a settled pair that's closer, or as close with a name that's no younger. The settling is a function of the names and the grown town alone, so no history can bear on it. | Finding what's within reach, and measuring it. A plain model of the rule checks both |
 | A design always gives the same streets, names, index, lots and bridges | Nothing | The pinned designs are compared with fingerprints of their towns, and two are opened on the page from links |
 
 Those designs are in `site/src/golden/towns.txt`. If that test fails, somebody's town has changed, so
@@ -103,7 +109,9 @@ a town never fails. If it does, the page says so. Page tests read the drawn stre
 index, scale and figures back, and `site/src/audit.tests` checks whole towns by slow, plain means. It
 asks that no crossing is passed over only where the other quay is squarely opposite. The rules below
 for outlines, houses and corners are only tested, by that audit. `test/built_site.mjs` opens a link in
-the built site from a subfolder, and makes a growth fail.
+the built site from a subfolder, makes a growth fail, and measures a download with the widest names.
+That your names are lettered in full, and clear of other lettering, is only tested. If the whole sheet
+had no room for one, it would be printed over others.
 
 ## Parks, houses and corners
 
@@ -151,13 +159,14 @@ The owner has chosen to leave these as they are.
   name, and the first bridge has the one that was drafted. One with no water at all is a country road.
 - Dead ends are cut back, except for the roads that leave the sheet. A district of under 4,000 m² isn't
   built, and a circle gets a roundabout only if there's dry room for one.
-- A name is shortened on the plan, or left off, where its street has no room. It's still in the index.
+- One of the page's names is shortened on the plan, or left off, where its street has no room. It's still in the index.
 
 ## The code
 
 It's all in `site/src`. `rules/` has the rules and their proofs. `growth/` proposes a town, in the
-stages that `growth/plan.stet` lists, and `drawing/` turns that into ink. `atlas.stet` runs both in a
-worker, and `page/` has the state and the views.
+stages that `growth/plan.stet` lists. `naming/` settles your names on it, and has the proofs about them,
+and `drawing/` turns it all into ink. `atlas.stet` runs those three in a worker, and `page/` has the state
+and the views.
 
 The page uses Stet's look, icons, zoomable, undo, tabs, menus, dialog, toasts, tooltips and shortcuts.
 It leaves out data_table and combobox, since the index is a list in two columns, like a printed one, that
