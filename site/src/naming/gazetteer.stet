@@ -69,7 +69,12 @@ pub fn gazetteer_of(own: OwnNames, town: Townscape) -> Gazetteer {
 
   var (listings, waiting) = own_listings(own, homes_of(own.names, town), town)
   add_streets(edit listings, own, town.index)
+  spec unsorted = listings
   listings.sort_by(it => key_of(it.name))
+
+  // Sorting loses none of the listings that make a name taken.
+  prove every it in unsorted { listings.has(it) }
+  prove every it in listings { is_renamed_for_cause(it, own, unsorted) }
   waiting.sort_by(it => key_of(it))
   Gazetteer { listings, waiting }
 }
