@@ -50,9 +50,7 @@ pub fn gazetteer_of(own: OwnNames, town: Townscape) -> Gazetteer {
   claim are_all_different(result.listings)
 
   // The page uses none of the person's names, even one that's waiting.
-  claim every it in result.listings {
-    it.is_own or (every name in own.names { key_of(name.text) != key_of(it.name) })
-  }
+  claim every it in result.listings { leaves_own_names(it, own) }
 
   // Every street of the town's index is listed, and no other, under the square that it has there.
   claim every entry in town.index {
@@ -72,8 +70,10 @@ pub fn gazetteer_of(own: OwnNames, town: Townscape) -> Gazetteer {
   spec unsorted = listings
   listings.sort_by(it => key_of(it.name))
 
-  // Sorting loses none of the listings that make a name taken.
+  // Sorting adds no listing, and loses none of those that make a name taken.
+  prove every it in listings { unsorted.has(it) }
   prove every it in unsorted { listings.has(it) }
+  prove every it in listings { leaves_own_names(it, own) }
   prove every it in listings { is_renamed_for_cause(it, own, unsorted) }
   waiting.sort_by(it => key_of(it))
   Gazetteer { listings, waiting }
@@ -88,6 +88,10 @@ spec fn are_all_different(listings: [Listing]) -> Bool {
 
 spec fn keeps_its_square(listing: Listing, index: [Entry]) -> Bool {
   if listing.thing is :street(name) { index.has(Entry { name, square: listing.square }) }
+}
+
+spec fn leaves_own_names(listing: Listing, own: OwnNames) -> Bool {
+  listing.is_own or (every name in own.names { key_of(name.text) != key_of(listing.name) })
 }
 
 // The page only gives a street a spare name if the one that it grew with is taken.
@@ -167,10 +171,7 @@ fn add_streets(edit listings: List<Listing>, own: OwnNames, index: [Entry]) {
     any it in listings { it.thing == :street(entry.name) }
   }
 
-  claim every it in listings {
-    keeps_its_square(it, index)
-      and (it.is_own or (every name in own.names { key_of(name.text) != key_of(it.name) }))
-  }
+  claim every it in listings { keeps_its_square(it, index) and leaves_own_names(it, own) }
 
   var taken = Set<Text>()
   for name in own.names { taken.add(key_of(name.text)) }
