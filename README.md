@@ -76,6 +76,32 @@ Where the ticket left it open:
   typed, and ß, æ and ø compare as ss, ae and o.
 - The download has fewer columns if one of your names needs wider ones.
 
+## Your own parks
+
+- **Park** (P), and then click a lot to make its whole block a park, or a park to build on it. P on the
+  probe does the same. Each click is one step of Undo. One that can't be carried out changes nothing,
+  and the page says why.
+- A choice remembers where you clicked, and whether you wanted a park or houses. It replaces your earlier
+  choices in that block. Each time that the town grows, the block at that place is what you chose, and
+  if it holds several choices, the newest wins.
+- A choice is kept while it can't be applied: when its place is paved or in no block, or when it asks for
+  houses on a block that's too small, thin or awkward for them.
+- A block that's already what you chose stays as the page made it. Pointing at a park of yours says
+  "chosen by you". Your names, the counts and the download follow the town as you've changed it.
+- A choice moves no street, and changes no lot, house, park or tree outside its own block.
+- A town can have 50 choices, and a link with more is damaged. The Design tab says how many there are,
+  and **Clear choices** drops them all, as one step of Undo. They go with the town through reloads, links
+  and Earlier towns.
+
+Where the ticket left it open:
+
+- The tool stays in your hand until you put it down, by Escape, **Done** or its own button.
+- A block that's too small, thin or awkward for lots can't be built on, whoever asks. A roundabout's
+  island or a very large block can. Its lots don't depend on where in it you clicked.
+- The index keeps its rule. So a street that's all under other streets' paving is listed only while a lot
+  fronts it, and a choice can change that.
+- A click on a plan whose streets are about to change, as just after Regrow, is refused.
+
 ## The rules that it keeps
 
 The proofs hold whatever the design, for any growth that finishes. Most are about the one type that
