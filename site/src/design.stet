@@ -3,6 +3,7 @@ import format { Flat }
 import json { Json }
 import ./geometry/point { Point, point }
 import ./naming/own_names { OwnNames }
+import ./parks/choices { Choice, Choices }
 
 pub const most_markers = 12
 pub const most_bends = 12
@@ -52,12 +53,19 @@ pub data Design {
   crookedness: Percent = 15,
   seed: u32 = 1,
   own: Flat<OwnNames> = Flat(OwnNames {}),
+  chosen: Flat<Choices> = Flat(Choices {}),
 }
 
 pub fn Design.own_names(self) -> read OwnNames { @own.value }
 
 pub fn Design.with_names(self, take names: OwnNames) -> Design {
   Design { ..self, own: Flat(names) }
+}
+
+pub fn Design.choices(self) -> [Choice] { @chosen.value.choices }
+
+pub fn Design.with_choices(self, take choices: Choices) -> Design {
+  Design { ..self, chosen: Flat(choices) }
 }
 
 pub Design is Json

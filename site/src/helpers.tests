@@ -2,6 +2,7 @@
 import ./design { Degrees, Design, Marker, Place, Reach }
 import ./geometry/point { Point, distance_to_segment, point }
 import ./naming/own_names { Anchor, OwnName, OwnNames, Sort, Spelling }
+import ./parks/choices { Choice, Choices, Wish }
 import ./rules/road { Kind, Road, Street }
 import ./rules/sheet { Spot }
 
@@ -39,4 +40,12 @@ pub fn own(text: Spelling, x: Int, y: Int, sort: Sort) -> OwnName {
 
 pub fn named(design: Design, take names: List<OwnName>) -> Design {
   design.with_names(OwnNames { names })
+}
+
+pub fn choice(wish: Wish, x: Int, y: Int) -> Choice {
+  Choice { at: Spot { x: 100 * x, y: 100 * y }, wish }
+}
+
+pub fn choosing(design: Design, take choices: List<Choice>) -> Design {
+  design.with_choices(Choices { choices })
 }

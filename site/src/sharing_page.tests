@@ -3,7 +3,7 @@ import test_tabs { css, open_tab }
 import ./design { Design }
 import ./drawing/ink
 import ./driving { index_shown, lettered, open_with, path_of, saved, settle }
-import ./helpers { circle, grid, named, own }
+import ./helpers { choice, choosing, circle, grid, named, own }
 import ./saved_towns { print_of, saved_town }
 
 with test_tabs
@@ -92,4 +92,28 @@ test "a link whose names repeat or break the limits is damaged" {
   tab.visit(link_with(texts))
   settle()
   expect saved(tab) == named(Design {}, texts.map(it => own(it, 1, 2, :lot)))
+}
+
+fn link_with_choices(count: Size, x: Int = 100, wish: Str = "park") -> Text {
+  one = `{"at":{"x":` + "{x}" + `,"y":200},"wish":"` + wish + `"}`
+  "/#town={codec.base64_url(`{"choices":[` + List.filled(count, one).join(",") + "]}")}"
+}
+
+test "a link with over 50 choices, or one that makes no sense, is damaged" {
+  tab = open_with(village)
+  for link in [
+    link_with_choices(51),
+    link_with_choices(1, x: 120_000),
+    link_with_choices(1, wish: "lake"),
+  ] {
+    tab.reload()
+    tab.visit(link)
+    settle()
+    expect tab.is_visible("That link is damaged, so its town couldn't be opened.")
+    expect saved(tab) == village
+  }
+
+  tab.visit(link_with_choices(50))
+  settle()
+  expect saved(tab) == choosing(Design {}, List.filled(50, choice(:park, 1, 2)))
 }
