@@ -162,7 +162,8 @@ pub fn bare_paper(blocks: [Block], roads: [Road], layers: [Layer]) -> List<Text>
 }
 
 // The proofs take on trust which blocks are proposed for building. Apart from roundabouts' islands
-// and commons, about one good block in 28 is a park, and this allows for a very unlucky town.
+// and commons, the page makes about one good block in 28 a park, and this allows for a very unlucky
+// town.
 fn needless_parks(blocks: [Block], roads: [Road], design: Design) -> List<Text> {
   common_area = 7.0 * F64(design.block_size * design.block_size)
   rings = roads.filter(road => road.street.kind == :roundabout)
@@ -172,7 +173,7 @@ fn needless_parks(blocks: [Block], roads: [Road], design: Design) -> List<Text> 
       and not block.outline.all(at => rings.any(road => gap_to(road, at) < 7.0))
   })
 
-  parks = good.count(block => block.use is :park(_))
+  parks = good.count(block => block.use is :park(reason) and reason != :chosen)
   if parks > 4 + good.size / 6 { ["{parks} of {good.size} good blocks are parks"] } else { [] }
 }
 

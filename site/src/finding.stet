@@ -65,6 +65,7 @@ table explanation(reason: Reason) -> Str {
   :too_thin  => "too thin to build on"
   :awkward   => "too awkward to build on"
   :set_aside => "set aside for the town"
+  :chosen    => "chosen by you"
 }
 
 fn area_of(outline: [Point]) -> Text { "{whole(polygon.area(outline))} m²" }

@@ -1,6 +1,7 @@
 // Grows a town from a design, one stage after another.
 import ../design { Design }
 import ../geometry/point { Point }
+import ../parks/granting { as_chosen }
 import ../rules/index { road_for_each_name }
 import ../rules/network { Network }
 import ../rules/road { Kind, Road, Street }
@@ -48,7 +49,7 @@ pub fn grow(design: Design, terrain: Terrain) -> Plan {
   network = Network(works.roads)
   sites = sites_of(network.roads, draft.roads, design)
   var (labels, places) = lettering_of(network.roads, draft.roads)
-  town = Town(network, sites, places, design.seed)
+  town = as_chosen(Town(network, sites, places, design.seed), design, places)
   labels.retain((name, _) => town.index.any(entry => entry.name == name))
   Plan { town, labels, bridges: works.bridges }
 }

@@ -23,7 +23,7 @@ test "any design at all grows a faultless town" (design: Design) {
 }
 
 // Generated designs tend to be small and to sit in a corner, so these fill the sheet with tangles.
-fn tangle(seed: Int) -> Design {
+pub fn tangle(seed: Int) -> Design {
   var rng = random.new(seed)
   markers = List.filled_by(1 + rng.below(12), _ => Marker {
     pattern: if rng.chance(0.5) { :grid } else { :circle },
@@ -56,7 +56,7 @@ test "so does a tangle of markers and water" {
 }
 
 // Ten markers round the sheet's edge, and one or two in the open ground that they leave.
-fn ringed(seed: Int) -> Design {
+pub fn ringed(seed: Int) -> Design {
   var rng = random.new(seed)
   edge = [(100, 100), (430, 80), (770, 80), (1100, 100), (1120, 450)]
   ring = edge.flat_map(((x, y)) => [grid(x, y), circle(1200 - x, 900 - y, reach: 190)])

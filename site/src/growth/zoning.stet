@@ -64,15 +64,19 @@ fn sites_in(face: Face, roads: [Road], design: Design, edit rng: Rng) -> List<Si
     return [:building(plot, frontage_at(polygon.centre(outline), design))]
   }
 
+  lawns_of(outline, face, roads).map(it => Site.garden(it))
+}
+
+// The outline of each park that a face's plot makes, given the plot's own outline.
+pub fn lawns_of(outline: [Point], face: Face, roads: [Road]) -> List<List<Point>> {
   // The sides are tried too, since a long mitre may end beside some other kerb.
   edge = outline + polyline.resample(outline + [outline[0]], 1.0)
   is_snug = edge.all(at => face.any(leg => roads[leg.road].beyond_kerb(at) < widest_mitre))
-  if is_snug { return [:garden(outline)] }
-  ground_within(face, roads).map(it => Site.garden(it))
+  if is_snug { [copy outline] } else { ground_within(face, roads) }
 }
 
 // Lots are narrow in the heart of a quarter, and roomier toward its edge.
-fn frontage_at(at: Point, design: Design) -> F64 {
+pub fn frontage_at(at: Point, design: Design) -> F64 {
   var remoteness = 1.0
   for marker in design.markers {
     remoteness = min(remoteness, distance(at, marker.at.point()) / F64(marker.reach))

@@ -10,8 +10,8 @@ import ./road { Road }
 const scrap_area = 400.0
 const scrap_breadth = 12.0
 
-// Why a block is a park.
-pub type Reason = too_small | too_thin | awkward | set_aside
+// Why a block is a park. It's set aside by the page, or chosen by the person.
+pub type Reason = too_small | too_thin | awkward | set_aside | chosen
 
 pub type Use = built(List<Lot>) | park(Reason)
 
@@ -39,7 +39,7 @@ pub spec fn Block.keeps_rules(self, roads: [Road]) -> Bool {
     :park(:too_small) => not is_large(@outline)
     :park(:too_thin) => is_large(@outline) and not is_broad(@outline)
     :park(:awkward) => is_large(@outline) and is_broad(@outline)
-    :park(:set_aside) => true
+    :park(:set_aside | :chosen) => true
   }
 }
 
@@ -52,7 +52,7 @@ pub spec fn is_buildable(plot: Plot, roads: [Road]) -> Bool {
 pub fn develop(plot: Plot, roads: [Road], frontage: F64, edit rng: Rng) -> Block {
   claim result.keeps_rules(roads) and identical(result.outline, plot.outline())
   claim (result.use is :built(_)) == is_buildable(plot, roads)
-  claim result.use is not :park(:set_aside)
+  claim result.use is not :park(:set_aside | :chosen)
 
   outline = plot.outline()
   reason = reason_for_no_lots(outline)

@@ -1,4 +1,4 @@
-// A whole town. However it was grown, it keeps every rule, since there's no other way to make one.
+// A whole town. However it was grown, it keeps every rule, since only this file can make one.
 import random
 import ../geometry/point { Point }
 import ./block { Block, develop, is_buildable, reason_for_no_lots }
@@ -98,4 +98,10 @@ pub fn Town.new(take network: Network, sites: [Site], labels: Map<Text, Point>, 
 
   index = index_in_sight(network.roads, blocks, labels)
   Town { network, blocks, index }
+}
+
+// The same streets with other blocks. Which streets can be seen depends on the lots that front them.
+pub fn Town.with_blocks(self, take blocks: List<Block>, labels: Map<Text, Point>) -> Town {
+  index = index_in_sight(@network.roads, blocks, labels)
+  Town { network: @network, blocks, index }
 }
