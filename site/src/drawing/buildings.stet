@@ -32,33 +32,53 @@ pub fn ground(all: [Block], roads: [Road]) -> List<Layer> {
   [Layer { ink: :garden, path: gardens }, Layer { ink: :lawn, path: lawns }]
 }
 
-pub fn blocks(all: [Block], seed: u32, named: Set<Thing>) -> List<Layer> {
+// The paths of some blocks, one for each ink.
+type Paths {
+  parks: Text = "",
+  trees: Text = "",
+  lots: Text = "",
+  named_houses: Text = "",
+  houses: List<Text> = List.filled(house_inks.size, ""),
+}
+
+// Chance is drawn on for one block after another, as the page made them. So one that the person has
+// turned into a park, or built on, uses up its old share, and has a stream of its own.
+pub fn blocks(all: [Block], replaced: Map<Int, Block>, seed: u32, named: Set<Thing>) -> List<Layer> {
   var rng = random.stream(seed, 6)
-  var parks = "", lots = "", trees = "", named_houses = ""
-  var houses: List<Text> = List.filled(house_inks.size, "")
+  var shown = Paths {}, unseen = Paths {}
   for i, block in all {
-    if block.use is :park(_) {
-      parks.add(ink.shape(block.outline))
-      trees.add(trees_in(block.outline, edit rng))
-    }
-
-    is_detached = polygon.area(block.outline) > detached_area * F64(block.lots().size)
-    for number, lot in block.lots() {
-      lots.add(ink.shape(lot.outline))
-
-      // A named house has its shade drawn too, or all those after it would change.
-      shade = rng.below(houses.size)
-      edit path = if named.has(:lot(i, number)) { named_houses } else { houses[shade] }
-      path.add(ink.shape(house_on(lot, is_detached, edit rng)))
+    if replaced.get(i) is some(made) and made.is_park() != block.is_park() {
+      unseen.add(i, made, named, edit rng)
+      var own_rng = random.stream(seed, 100 + i)
+      shown.add(i, block, named, edit own_rng)
+    } else {
+      shown.add(i, block, named, edit rng)
     }
   }
 
   [
-    Layer { ink: :park, path: parks },
-    Layer { ink: :tree, path: trees },
-    Layer { ink: :lot, path: lots },
-    Layer { ink: :named_house, path: named_houses },
-  ] + List.filled_by(houses.size, i => Layer { ink: house_inks[i], path: houses[i] })
+    Layer { ink: :park, path: shown.parks },
+    Layer { ink: :tree, path: shown.trees },
+    Layer { ink: :lot, path: shown.lots },
+    Layer { ink: :named_house, path: shown.named_houses },
+  ] + List.filled_by(house_inks.size, i => Layer { ink: house_inks[i], path: shown.houses[i] })
+}
+
+fn Paths.add(edit self, i: Int, block: Block, named: Set<Thing>, edit rng: Rng) {
+  if block.is_park() {
+    @parks.add(ink.shape(block.outline))
+    @trees.add(trees_in(block.outline, edit rng))
+  }
+
+  is_detached = polygon.area(block.outline) > detached_area * F64(block.lots().size)
+  for number, lot in block.lots() {
+    @lots.add(ink.shape(lot.outline))
+
+    // A named house has its shade drawn too, or all those after it would change.
+    shade = rng.below(@houses.size)
+    edit path = if named.has(:lot(i, number)) { @named_houses } else { @houses[shade] }
+    path.add(ink.shape(house_on(lot, is_detached, edit rng)))
+  }
 }
 
 // A park that its kerb line would hide gets a dot, to go over the streets.

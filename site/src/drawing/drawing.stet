@@ -29,7 +29,7 @@ pub fn draw(plan: Plan, terrain: Terrain, seed: u32, names: Gazetteer = Gazettee
   country = [landscape.hills(terrain, seed), landscape.woods(terrain, seed)]
   (blocks, roads) = (plan.town.blocks, plan.town.network.roads)
   town = buildings.ground(blocks, roads)
-    + buildings.blocks(blocks, seed, Set.of(names.places().map(it => it.thing)))
+    + buildings.blocks(blocks, plan.replaced, seed, Set.of(names.places().map(it => it.thing)))
     + paving.streets(roads)
     + [buildings.tiny_parks(blocks, roads)]
   labels = labels_for(plan, names)

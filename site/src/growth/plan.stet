@@ -2,6 +2,7 @@
 import ../design { Design }
 import ../geometry/point { Point }
 import ../parks/granting { as_chosen }
+import ../rules/block { Block }
 import ../rules/index { road_for_each_name }
 import ../rules/network { Network }
 import ../rules/road { Kind, Road, Street }
@@ -21,8 +22,13 @@ import ./weave { Route, weave }
 import ./zoning { sites_of }
 
 // Labels and bridges are by their streets' names, and bridges are in the order that they were
-// built.
-pub data Plan { town: Town, labels: Map<Text, Label>, bridges: Map<Text, Bridge> }
+// built. `replaced` has the blocks that the person's choices changed, as the page made them.
+pub data Plan {
+  town: Town,
+  labels: Map<Text, Label>,
+  bridges: Map<Text, Bridge>,
+  replaced: Map<Int, Block> = Map(),
+}
 
 type Works { namer: Namer, roads: List<Road> = [], bridges: Map<Text, Bridge> = Map() }
   // The namer knows every name that's in use, so it never gives one to a second street.
@@ -49,9 +55,15 @@ pub fn grow(design: Design, terrain: Terrain) -> Plan {
   network = Network(works.roads)
   sites = sites_of(network.roads, draft.roads, design)
   var (labels, places) = lettering_of(network.roads, draft.roads)
-  town = as_chosen(Town(network, sites, places, design.seed), design, places)
+  made = Town(network, sites, places, design.seed)
+  town = as_chosen(made, design, places)
+  var replaced = Map<Int, Block>()
+  for i, block in made.blocks {
+    if block != town.blocks[i] { replaced[i] = block }
+  }
+
   labels.retain((name, _) => town.index.any(entry => entry.name == name))
-  Plan { town, labels, bridges: works.bridges }
+  Plan { town, labels, bridges: works.bridges, replaced }
 }
 
 // The streets' labels, and the place where the index should list each. Those of the draft's streets

@@ -22,6 +22,8 @@ pub fn Block.lots(self) -> [Lot] {
   if @use is :built(lots) { lots } else { [] }
 }
 
+pub fn Block.is_park(self) -> Bool { @use is :park(_) }
+
 spec fn is_large(outline: [Point]) -> Bool { polygon.area(outline) >= scrap_area }
 
 spec fn is_broad(outline: [Point]) -> Bool { polygon.breadth(outline) >= scrap_breadth }
