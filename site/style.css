@@ -144,7 +144,7 @@ aside .panel { margin: 0; padding: 0; }
 .waiting li { display: flex; align-items: center; justify-content: space-between; margin: 0; }
 .waiting li span { min-width: 0; font-family: var(--font-heading); overflow-wrap: anywhere; }
 
-.tools { display: grid; grid-template-columns: repeat(5, 1fr); gap: 0.3rem; }
+.tools { display: grid; grid-template-columns: repeat(3, 1fr); gap: 0.3rem; }
 .tools button { flex-direction: column; gap: 0.3rem; height: auto; padding: 0.6rem 0; font-size: 0.8rem; }
 .tools svg { width: 1.35rem; height: 1.35rem; }
 .chips { display: flex; flex-wrap: wrap; gap: 0.35rem; }

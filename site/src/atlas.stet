@@ -16,6 +16,7 @@ import ./rules/road { Road }
 pub data Atlas {
   roads: List<Road>,
   blocks: List<Block>,
+  replaced: Map<Int, Block> = Map(),
   index: List<Entry>,
   bridges: Map<Text, Bridge>,
   gazetteer: Gazetteer,
@@ -27,6 +28,11 @@ pub fn Atlas.townscape(self) -> Townscape {
   Townscape { roads: @roads, blocks: @blocks, index: @index }
 }
 
+// As they'd be without the person's choices.
+pub fn Atlas.blocks_as_made(self) -> List<Block> {
+  List.filled_by(@blocks.size, i => @replaced.get(i) else @blocks[i])
+}
+
 export fn atlas_of(design: Design) -> Atlas {
   terrain = Terrain(design)
   grown = grow(design, terrain)
@@ -34,6 +40,7 @@ export fn atlas_of(design: Design) -> Atlas {
   Atlas {
     roads: grown.town.network.roads,
     blocks: grown.town.blocks,
+    replaced: grown.replaced,
     index: grown.town.index,
     bridges: grown.bridges,
     drawing: draw(grown, terrain, design.seed, names: gazetteer),

@@ -133,6 +133,12 @@ pub fn choose_at(tab: BrowserTab, x: Int, y: Int) {
   stroke(tab, [(x, y)])
 }
 
+// Picks up the Park tool, unless it's in hand, and clicks the plan.
+pub fn park_at(tab: BrowserTab, x: Int, y: Int) {
+  if tab.count(css(".armed")) == 0 { tab.press("p") }
+  stroke(tab, [(x, y)])
+}
+
 // Types into the name box, and confirms.
 pub fn enter_name(tab: BrowserTab, text: Str) {
   tab.type(css(".name-box input"), text)

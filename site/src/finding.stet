@@ -60,7 +60,7 @@ fn with_own_name(town: Atlas, plain: Finding) -> Finding {
   Finding { ..plain, title: listing.name, detail: "{plain.title}, {plain.detail}" }
 }
 
-table explanation(reason: Reason) -> Str {
+pub table explanation(reason: Reason) -> Str {
   :too_small => "too small to build on"
   :too_thin  => "too thin to build on"
   :awkward   => "too awkward to build on"

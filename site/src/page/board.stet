@@ -11,6 +11,7 @@ import ./hand
 import ./highlights { EntryHighlight, FindingHighlight }
 import ./name_box
 import ./paper { Paper }
+import ./park_tool
 import ./press
 import ./probe { Probe }
 import ./studio
@@ -22,12 +23,13 @@ var zoom = Zoom()
 // Where the mouse or the probe is resting, or where a finger last touched.
 var pointed_at: Point? = none
 
-// The latest press on the sheet.
+// The latest press on the sheet, and how the plan was enlarged then.
 var pressed: PointerEvent? = none
+var pressed_zoom = Zoom()
 
 live pointed: Finding? = if press.printed is some(town)
     and @pointed_at is some(at)
-    and (hand.tool is none or hand.tool == :name)
+    and hand.tool is none | some(:name | :park)
     and name_box.chosen is none {
   finding.find(town, at)
 } else {
@@ -66,6 +68,7 @@ fn point_of(event: PointerEvent) -> Point {
 
 fn press_sheet(event: PointerEvent) {
   @pressed = event
+  @pressed_zoom = @zoom
   grip = grips.take_pressed()
   if event.button == 0 and hand.press(point_of(event), grip, event.id) { event.stop_propagation() }
   @pointed_at = if hand.is_busy { none } else { point_of(event) }
@@ -81,7 +84,13 @@ fn move_on_sheet(event: PointerEvent) {
 fn click_sheet(event: PointerEvent) {
   start = @pressed.take() else return
   travel = point(event.client_x - start.client_x, event.client_y - start.client_y).length()
-  if hand.tool == :name and travel < 8.0 { name_box.open_at(point_of(start)) }
+  if travel >= 8.0 { return }
+  if hand.tool == :name { name_box.open_at(point_of(start)) }
+  if hand.tool == :park {
+    // The board takes a second click for a double one, and has just zoomed.
+    @zoom = @pressed_zoom
+    park_tool.use_at(point_of(start))
+  }
 }
 
 pub view Board() {

@@ -15,6 +15,7 @@ const all: List<Command<Action>> = [
   Command { id: :pick_up(:water(:shore)), label: "Draw the shoreline", keys: "s" },
   Command { id: :pick_up(:water(:river)), label: "Draw the river", keys: "r" },
   Command { id: :pick_up(:name), label: "Name a street, a lot or a park", keys: "t" },
+  Command { id: :pick_up(:park), label: "Make a park, or build on one", keys: "p" },
   Command { id: :regrow, label: "Regrow", keys: "n" },
   Command { id: :undo, label: "Undo", keys: "mod+z" },
   Command { id: :redo, label: "Redo", keys: "mod+shift+z" },

@@ -46,6 +46,7 @@ pub view ToolIcon(tool: hand.Tool) {
     :water(:shore) => <Icon name={icons.sailboat}/>
     :water(:river) => <Icon name={icons.waves}/>
     :name => <Icon name={icons.signpost}/>
+    :park => <Icon name={icons.trees}/>
   }
 }
 

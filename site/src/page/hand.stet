@@ -6,8 +6,8 @@ import ../geometry/point { Point, distance, point }
 import ../rules/sheet { is_on_sheet }
 import ./studio
 
-// A tool is used once, and then put down.
-pub type Tool = marker(Pattern) | water(Water) | name
+// A tool is used once, and then put down, but for the Park tool.
+pub type Tool = marker(Pattern) | water(Water) | name | park
 
 type Gesture =
   | holding(grip: Grip, offset: Point)   // The offset is from the pointer to the grip.
@@ -59,7 +59,7 @@ pub fn press(at: Point, grip: Grip?, id: Int) -> Bool {
   match @tool {
     some(:marker(pattern)) => if place(pattern, at) is some(i) { @gesture = :placing(i, at) }
     some(:water(water)) => @gesture = :drawing(water, [at])
-    some(:name) => {}  // It waits for a click, so the plan can still be moved about.
+    some(:name | :park) => {}  // It waits for a click, so the plan can still be moved about.
     none => {
       @chosen = grip.map(it => it.owner())
       if grip is some(held) and editing.position(studio.design, held) is some(position) {
@@ -144,7 +144,7 @@ pub fn use_tool_anywhere() {
       studio.keep_preview()
     }
     :water(water) => draw(water, usual_course(water))
-    :name => Window.focus("probe")
+    :name | :park => Window.focus("probe")
   }
 }
 

@@ -1,4 +1,4 @@
-// The buttons that add an influence or a name, and what the board says while one is being added.
+// The buttons that add an influence, a name or a park, and what the board says while one is being added.
 import ./commands
 import ./desk
 import ./grips { ToolIcon }
@@ -8,7 +8,7 @@ import ./studio
 
 pub view Tools() {
   <section class="stack">
-    <h2>"Add an influence or a name"</h2>
+    <h2>"Add an influence, a name or a park"</h2>
     <div class="tools">
       <ToolButton tool={:marker(:grid)} data-tip="Streets run straight here" data-tip-keys="G"/>
       <ToolButton
@@ -28,6 +28,7 @@ pub view Tools() {
         data-tip="Name a street, a lot or a park"
         data-tip-keys="T"
       />
+      <ToolButton tool={:park} data-tip="Make a block a park, or build on one" data-tip-keys="P"/>
     </div>
     <label>
       <input
@@ -46,6 +47,7 @@ view ToolButton(tool: Tool, ...button) {
     :marker(pattern) => pattern.title
     :water(water) => water.title
     :name => "Name"
+    :park => "Park"
   }
   <button ... aria-pressed={hand.tool == tool} on.click={commands.run(:pick_up(tool))}>
     <ToolIcon tool={tool}/>{title}
@@ -58,6 +60,7 @@ table instruction(tool: Tool) -> Str {
   :water(:shore)   => "Drag across the sheet to draw the shoreline."
   :water(:river)   => "Drag across the sheet to draw the river."
   :name            => "Click a street, a lot or a park to name it."
+  :park            => "Click a lot to make its block a park, or a park to build on it."
 }
 
 pub view Prompt() {
@@ -67,8 +70,9 @@ pub view Prompt() {
         <p>
           <span>{instruction(tool)}</span>
           <button class="small" on.click={hand.use_tool_anywhere()}>
-            if tool == :name { "Use the keyboard" } else { "Place it for me" }
+            if tool is :name | :park { "Use the keyboard" } else { "Place it for me" }
           </button>
+          if tool == :park { <button class="small" on.click={hand.select(none)}>"Done"</button> }
         </p>
       }
     } else if press.has_failed {

@@ -1,0 +1,42 @@
+// Turning a block into a park, or building on one.
+import widgets/toasts
+import ../design { Design }
+import ../finding
+import ../geometry/point { Point }
+import ../naming/own_names { OwnNames }
+import ../parks/choices { Choices, most_choices }
+import ../parks/layout { Layout }
+import ../parks/toggling { Refusal, toggling }
+import ../rules/sheet { Spot }
+import ./press
+import ./studio
+
+// All that the streets, and the blocks that the page makes, depend on.
+fn groundwork(design: Design) -> Design {
+  Design { ..design, name: "" }.with_names(OwnNames {}).with_choices(Choices {})
+}
+
+pub fn use_at(at: Point) {
+  if press.last_grown.map(groundwork) != groundwork(studio.design) {
+    toasts.show("The town is still growing. Try again once it's drawn.")
+    return
+  }
+
+  town = press.printed else return toasts.show("This town couldn't be grown, so it has no blocks.")
+  blocks = town.blocks_as_made()
+  choices = toggling(studio.design, Layout(town.roads, blocks), Spot.near(at)) catch e {
+    toasts.show(reason(e))
+    return
+  }
+
+  studio.change(studio.design.with_choices(choices))
+}
+
+fn reason(refusal: Refusal) -> Text {
+  match refusal {
+    :paved => "That's a street. Choose a lot or a park."
+    :no_block => "There's no lot or park there."
+    :unfit(why) => "That park is {finding.explanation(why)}."
+    :too_many => "A town can have {most_choices} choices of park or houses. Clear them to make more."
+  }
+}

@@ -1,0 +1,89 @@
+import test_tabs { BrowserTab, css, wait }
+import ./design { Design }
+import ./driving { figure, open_with, park_at, path_of, said_at, saved, stroke }
+import ./helpers { choice, choosing, circle }
+import ./parks/choices { Wish }
+import ./samples { Sample }
+
+with test_tabs
+
+// The circle's island is a park, and there's a lot at (632, 450).
+const hamlet = Design { markers: [circle(600, 470, reach: 100)] }
+
+fn wishes(tab: BrowserTab) -> List<Wish> { saved(tab).choices().map(it => it.wish) }
+
+fn is_in_hand(tab: BrowserTab) -> Bool { tab.attribute("Park", "aria-pressed") == "true" }
+
+test "the Park tool stays in hand, reaches under a marker, and each click is one step of Undo" {
+  set_time_limit(2m)
+  tab = open_with(hamlet)
+  tab.click("Park")
+  stroke(tab, [(632, 450)])
+  expect said_at(tab, 632, 450) is ["A park", detail] and detail.ends_with(" m², chosen by you")
+  stroke(tab, [(600, 470)])
+  expect said_at(tab, 604, 473)[0].starts_with("A lot on ")
+  expect wishes(tab) == [:park, :houses] and saved(tab).markers == hamlet.markers
+
+  tab.click("Undo")
+  expect wishes(tab) == [:park] and is_in_hand(tab)
+  tab.click("Undo")
+  expect saved(tab) == hamlet and tab.is_disabled("Undo")
+}
+
+test "it's put down by Done, by Escape or by its key" {
+  tab = open_with(hamlet)
+  tab.press("p")
+  tab.click("Done")
+  stroke(tab, [(632, 450)])
+  expect saved(tab) == hamlet
+  for key in ["escape", "p"] {
+    tab.press("p")
+    expect is_in_hand(tab)
+    tab.press(key)
+    expect not is_in_hand(tab)
+  }
+}
+
+test "a double click is two clicks, and doesn't enlarge the plan" {
+  tab = open_with(hamlet)
+  (sheet, lots) = (tab.bounding_box(css(".sheet")), path_of(tab, "path.lot"))
+  tab.press("p")
+  tab.double_click(css(".printed"))
+  wait(1s)
+  expect wishes(tab) == [:park] and path_of(tab, "path.lot") == lots
+  expect tab.bounding_box(css(".sheet")) == sheet
+  tab.click("Undo")
+  expect wishes(tab) == [:houses]
+}
+
+test "a drag moves an enlarged plan, and each of two quick taps counts" {
+  tab = open_with(hamlet)
+  tab.click("Zoom in")
+  wait(1s)
+  tab.click("Park")
+  before = tab.bounding_box(css(".sheet"))
+  stroke(tab, [(632, 450), (640, 460), (670, 480)])
+  wait(1s)
+  moved = tab.bounding_box(css(".sheet"))
+  expect moved.x > before.x and saved(tab) == hamlet
+
+  for wish in [Wish.park, Wish.houses] {
+    tab.finger_down(css(".printed"), 632.0, 450.0)
+    tab.finger_up()
+    expect wishes(tab) == [wish]
+  }
+
+  wait(1s)
+  expect tab.bounding_box(css(".sheet")) == moved
+}
+
+test "a scrap isn't built on, and a fifty-first choice isn't made, and the page says why" {
+  set_time_limit(2m)
+  full = choosing(Sample.harbour.design(), List.filled_by(50, i => choice(:park, i, 0)))
+  tab = open_with(full)
+  park_at(tab, 1133, 348)
+  expect tab.is_visible("That park is too small to build on.")
+  park_at(tab, 520, 635)
+  expect tab.is_visible("A town can have 50 choices of park or houses. Clear them to make more.")
+  expect saved(tab) == full and tab.is_disabled("Undo") and figure(tab, "Parks") == 9
+}
