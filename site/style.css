@@ -147,6 +147,8 @@ aside .panel { margin: 0; padding: 0; }
 .tools { display: grid; grid-template-columns: repeat(3, 1fr); gap: 0.3rem; }
 .tools button { flex-direction: column; gap: 0.3rem; height: auto; padding: 0.6rem 0; font-size: 0.8rem; }
 .tools svg { width: 1.35rem; height: 1.35rem; }
+.choices { display: flex; align-items: center; justify-content: space-between; gap: 0.5rem; }
+.choices button { flex: none; }
 .chips { display: flex; flex-wrap: wrap; gap: 0.35rem; }
 .chips button { border-radius: 1rem; }
 :is(.tools, .chips) button[aria-pressed="true"] { border-color: var(--pencil); background: var(--pencil); color: white; }

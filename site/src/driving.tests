@@ -139,6 +139,10 @@ pub fn park_at(tab: BrowserTab, x: Int, y: Int) {
   stroke(tab, [(x, y)])
 }
 
+pub fn choices_shown(tab: BrowserTab) -> Text {
+  tab.texts(css(".choices p"))[0].replace("Parks and houses: ", "")
+}
+
 // Types into the name box, and confirms.
 pub fn enter_name(tab: BrowserTab, text: Str) {
   tab.type(css(".name-box input"), text)

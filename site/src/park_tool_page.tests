@@ -1,7 +1,9 @@
 import test_tabs { BrowserTab, css, wait }
 import ./design { Design }
-import ./driving { figure, open_with, park_at, path_of, said_at, saved, stroke }
-import ./helpers { choice, choosing, circle }
+import ./driving {
+  choices_shown, figure, open_with, park_at, path_of, said_at, saved, settle, stroke,
+}
+import ./helpers { choice, choosing, circle, named, own }
 import ./parks/choices { Wish }
 import ./samples { Sample }
 
@@ -86,4 +88,19 @@ test "a scrap isn't built on, and a fifty-first choice isn't made, and the page 
   park_at(tab, 520, 635)
   expect tab.is_visible("A town can have 50 choices of park or houses. Clear them to make more.")
   expect saved(tab) == full and tab.is_disabled("Undo") and figure(tab, "Parks") == 9
+}
+
+test "every choice is counted, applied or not, and one step of Undo clears them and nothing else" {
+  plain = named(hamlet, [own("Inn", 632, 450, :lot)])
+  chosen = choosing(plain, [choice(:park, 632, 450), choice(:park, 10, 10)])
+  tab = open_with(chosen)
+  parks = figure(tab, "Parks")
+  expect choices_shown(tab) == "2 choices"
+
+  tab.press_in("Clear choices", "enter")
+  settle()
+  expect saved(tab) == plain and figure(tab, "Parks") == parks - 1
+  expect choices_shown(tab) == "0 choices" and tab.is_disabled("Clear choices")
+  tab.press("ctrl+z")
+  expect saved(tab) == chosen and tab.is_disabled("Undo")
 }

@@ -40,3 +40,18 @@ fn reason(refusal: Refusal) -> Text {
     :too_many => "A town can have {most_choices} choices of park or houses. Clear them to make more."
   }
 }
+
+pub view YourChoices() {
+  count = studio.design.choices().size
+
+  <div class="choices">
+    <p role="status">"Parks and houses: {count.with_noun("choice", "choices")}"</p>
+    <button
+      class="small"
+      disabled={count == 0}
+      on.click={studio.change(studio.design.with_choices(Choices {}))}
+    >
+      "Clear choices"
+    </button>
+  </div>
+}

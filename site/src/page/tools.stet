@@ -3,6 +3,7 @@ import ./commands
 import ./desk
 import ./grips { ToolIcon }
 import ./hand { Tool }
+import ./park_tool { YourChoices }
 import ./press
 import ./studio
 
@@ -39,6 +40,7 @@ pub view Tools() {
       />
       "Show how their directions blend"
     </label>
+    <YourChoices/>
   </section>
 }
 
@@ -60,7 +62,7 @@ table instruction(tool: Tool) -> Str {
   :water(:shore)   => "Drag across the sheet to draw the shoreline."
   :water(:river)   => "Drag across the sheet to draw the river."
   :name            => "Click a street, a lot or a park to name it."
-  :park            => "Click a lot to make its block a park, or a park to build on it."
+  :park            => "Click a lot for a park, or a park for houses."
 }
 
 pub view Prompt() {
