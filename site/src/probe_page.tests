@@ -1,7 +1,7 @@
 import test_tabs { BrowserTab, css }
 import ./design { Design }
-import ./driving { open_with, point_to }
-import ./helpers { circle }
+import ./driving { open_with, point_to, saved, settle }
+import ./helpers { choice, choosing, circle }
 import ./samples { Sample }
 
 with test_tabs
@@ -9,7 +9,7 @@ with test_tabs
 const probe = "Read the plan with the arrow keys"
 
 // The probe starts in the middle of the paper, and goes 2 m at a time, or 20 m with Shift.
-fn probe_at(tab: BrowserTab, x: Int, y: Int) {
+pub fn probe_at(tab: BrowserTab, x: Int, y: Int) {
   tab.focus(probe)
   for (metres, back, forward) in [(x - 600, "left", "right"), (y - 470, "up", "down")] {
     key = if metres < 0 { back } else { forward }
@@ -55,4 +55,36 @@ test "on an enlarged plan the probe starts in view, and stays there" {
     test_tabs.wait(500ms)
     expect tab.bounding_box(probe).overlaps(tab.bounding_box(css("main")))
   }
+}
+
+test "P on the probe makes a park or builds on one, from either panel, and picks up no tool" {
+  set_time_limit(2m)
+  hamlet = Design { markers: [circle(600, 470, reach: 100)] }
+  tab = open_with(hamlet)
+  tab.click("Index")
+  probe_at(tab, 632, 450)
+  tab.press("ctrl+p")
+  expect saved(tab) == hamlet
+
+  tab.press("p")
+  settle()
+  expect saved(tab) == choosing(hamlet, [choice(:park, 632, 450)])
+  expect said(tab)[1].ends_with("chosen by you") and tab.is_focused(probe)
+  expect tab.count(css(".armed")) == 0 and tab.is_visible("Find a street")
+
+  // Shift may still be held from moving fast.
+  tab.press("shift+p")
+  expect saved(tab) == choosing(hamlet, [choice(:houses, 632, 450)])
+  for _ in 0..10 { tab.press("shift+up") }
+  tab.press("p")
+  expect tab.is_visible("There's no lot or park there.")
+  expect saved(tab) == choosing(hamlet, [choice(:houses, 632, 450)])
+}
+
+test "the Park tool hands over to the probe" {
+  tab = open_with(Design { markers: [circle(600, 470, reach: 100)] })
+  tab.press("p")
+  tab.press_in("Use the keyboard", "enter")
+  tab.press("p")
+  expect saved(tab).choices() == [choice(:houses, 600, 470)]
 }

@@ -3,6 +3,7 @@ import extra/zoomable { Zoom, Zoomable }
 import ../drawing/margin { paper_height, paper_left, paper_top, paper_width }
 import ../finding { Finding }
 import ../geometry/point { Point, point }
+import ../naming/things { Thing }
 import ../rules/sheet { Square, square_size }
 import ./desk
 import ./grips { Grips }
@@ -93,6 +94,12 @@ fn click_sheet(event: PointerEvent) {
   }
 }
 
+table key_hint(thing: Thing) -> Str {
+  :street(_) => "Enter names it"
+  :park(_)   => "Enter names it, P builds on it"
+  :lot(_, _) => "Enter names it, P makes a park"
+}
+
 pub view Board() {
   <Zoomable label="Drawing board" zoom={edit @zoom} fills wheel_zooms>
     <div
@@ -129,6 +136,6 @@ pub view Board() {
     </div>
   </Zoomable>
   if @pointed is some(it) {
-    <p class="finding"><b>{it.title}</b><span>{it.detail}</span><small>"Enter names it"</small></p>
+    <p class="finding"><b>{it.title}</b><span>{it.detail}</span><small>{key_hint(it.thing)}</small></p>
   }
 }

@@ -1,10 +1,13 @@
-// The keyboard's pointer, for reading about a lot, a park or a street, or naming one. It shows
-// while it has the focus.
+// The keyboard's pointer, for reading about a lot, a park or a street, naming one, or choosing
+// between a park and houses. It shows while it has the focus.
+import widgets/shortcuts
 import ../design { Place }
 import ../geometry/point { Point }
 import ./board
 import ./grips { arrow }
+import ./hand
 import ./name_box
+import ./park_tool
 
 // It begins at `start` each time that it's reached, but for coming back from the name box. It
 // points at none when it's left.
@@ -19,11 +22,25 @@ pub view Probe(start: Point, on.point: Point?) {
     on.point(@at)
   }
 
+  fn use_key(event: KeyEvent) {
+    if arrow(event.key) is some(way) {
+      move_to(@at + way * (if event.shift { 20.0 } else { 2.0 }))
+    } else if shortcuts.keys_of(event) is some("p" | "shift+p") {
+      // A held key would turn the block back and forth.
+      if not event.repeat and not hand.is_busy { park_tool.use_at(@at) }
+    } else {
+      return
+    }
+
+    event.prevent_default()
+    event.stop_propagation()
+  }
+
   <button
     id="probe"
     class="plain probe"
     aria-label="Read the plan with the arrow keys"
-    aria-description="Enter names what's there"
+    aria-description="Enter names what's there. P makes its block a park, or builds on it"
     style.left="{100.0 * @share.x}%"
     style.top="{100.0 * @share.y}%"
     on.focus={move_to(if @is_naming { @at } else { start })}
@@ -35,11 +52,6 @@ pub view Probe(start: Point, on.point: Point?) {
       name_box.open_at(@at)
       event.stop_propagation()
     }
-    on.keydown={
-      way = arrow(event.key) else return
-      move_to(@at + way * (if event.shift { 20.0 } else { 2.0 }))
-      event.prevent_default()
-      event.stop_propagation()
-    }
+    on.keydown={use_key(event)}
   ></button>
 }
