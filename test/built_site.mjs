@@ -130,6 +130,23 @@ function linkWith(names) {
   return `${home}#town=${Buffer.from(town).toString("base64url")}`;
 }
 
+// Runs in the page, and presses these keys on the probe, all before the worker can answer. Gives
+// what's then wished for.
+function pressOnProbe(keys) {
+  const probe = document.getElementById("probe");
+  probe.focus();
+  for (const key of keys) {
+    const event = typeof key == "string" ? { key } : key;
+    probe.dispatchEvent(new KeyboardEvent("keydown", { ...event, bubbles: true }));
+  }
+
+  const { choices = [] } = JSON.parse(localStorage.getItem("design") ?? "{}");
+  return choices.map((it) => it.wish).join(" ");
+}
+
+const pressing = (...keys) => `(${pressOnProbe})(${JSON.stringify(keys)})`;
+const says = (text) => `document.body.textContent.includes(${JSON.stringify(text)})`;
+
 // Runs in the tab that has opened a downloaded file, and measures its lettering.
 function faultsOfPoster() {
   if (document.querySelector("parsererror")) return "it isn't XML";
@@ -193,11 +210,26 @@ const tests = {
     await (await open(`${home}poster.svg`)).expect(`(${faultsOfPoster})()`, "");
   },
 
+  async "presses that come faster than the town grows each count, unless its streets are changing"() {
+    const tab = await open(home);
+    await tab.expect(figures, "99 1,700 9 4");
+    const toLot = [...Array(40).fill("ArrowLeft"), ...Array(82).fill("ArrowDown")];
+    assert.equal(await tab.read(pressing(...toLot, "p", "p")), "houses");
+    assert.equal(await tab.read(pressing("p", { key: "p", repeat: true })), "park");
+    await tab.expect(figures, "99 1,686 10 4");
+    const undo = { key: "z", ctrlKey: true };
+    assert.equal(await tab.read(pressing(undo, undo, undo, "p")), "park");
+    assert.equal(await tab.read(pressing("n", "p")), "park");
+    await tab.expect(says("The town is still growing. Try again once it's drawn."), true);
+  },
+
   async "if the worker can't be loaded, the page says so, and Regrow tries again"() {
     fault = "missing";
     const tab = await open(home);
     await tab.expect(prompt, failure);
     await tab.expect(figures, "");
+    assert.equal(await tab.read(pressing("p")), "");
+    await tab.expect(says("This town couldn't be grown, so it has no blocks."), true);
     fault = null;
     await tab.click("Regrow");
     await tab.expect(`document.querySelectorAll("path.lot").length`, 1);
