@@ -136,6 +136,8 @@ pub view Board() {
     </div>
   </Zoomable>
   if @pointed is some(it) {
-    <p class="finding"><b>{it.title}</b><span>{it.detail}</span><small>{key_hint(it.thing)}</small></p>
+    <p class="finding">
+      <b>{it.title}</b><span>{it.detail}</span><small>{key_hint(it.thing)}</small>
+    </p>
   }
 }

@@ -37,7 +37,8 @@ fn reason(refusal: Refusal) -> Text {
     :paved => "That's a street. Choose a lot or a park."
     :no_block => "There's no lot or park there."
     :unfit(why) => "That park is {finding.explanation(why)}."
-    :too_many => "A town can have {most_choices} choices of park or houses. Clear them to make more."
+    :too_many =>
+      "A town can have {most_choices} choices of park or houses. Clear them to make more."
   }
 }
 

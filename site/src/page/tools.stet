@@ -1,4 +1,5 @@
-// The buttons that add an influence, a name or a park, and what the board says while one is being added.
+// The buttons that add an influence, a name or a park, and what the board says while one is being
+// added.
 import ./commands
 import ./desk
 import ./grips { ToolIcon }
@@ -74,7 +75,9 @@ pub view Prompt() {
           <button class="small" on.click={hand.use_tool_anywhere()}>
             if tool is :name | :park { "Use the keyboard" } else { "Place it for me" }
           </button>
-          if tool == :park { <button class="small" on.click={hand.select(none)}>"Done"</button> }
+          if tool == :park {
+            <button class="small" on.click={hand.select(none)}>"Done"</button>
+          }
         </p>
       }
     } else if press.has_failed {
