@@ -5,15 +5,34 @@ import ../geometry/point { Point }
 import ../geometry/polygon
 import ../growth/kerbs { plot_within }
 import ../growth/zoning { frontage_at, lawns_of }
-import ../rules/block { Block, develop }
-import ../rules/ground { find_ground }
+import ../rules/block { Block, develop, is_buildable }
+import ../rules/ground { find_ground, is_ground }
 import ../rules/plot { Plot }
-import ../rules/town { Town }
+import ../rules/town { Town, is_fit_for_town }
 import ./choices { Wish }
 import ./layout { Layout }
 
 // `labels` says where each street's name is printed.
 pub fn as_chosen(town: Town, design: Design, labels: Map<Text, Point>) -> Town {
+  spec made = Layout(town.network.roads, town.blocks)
+  claim if design.choices().is_empty() { identical(result, town) }
+
+  // No street moves, and nothing changes in a block that holds no choice.
+  claim identical(result.network, town.network) and result.blocks.size == town.blocks.size
+  claim every i, block in town.blocks {
+    identical(result.blocks[i], block)
+      or (any choice in design.choices() { made.block_at(choice.at) == i })
+  }
+
+  // The newest choice in a block decides what it becomes.
+  claim every i, block in result.blocks {
+    if made.is_wished(i, :park, design.choices()) { is_made_a_park(town.blocks[i], block) }
+  }
+
+  claim every i, block in result.blocks {
+    if made.is_wished(i, :houses, design.choices()) { is_given_houses(town.blocks[i], block, made) }
+  }
+
   if design.choices().is_empty() { return town }
 
   layout = Layout(town.network.roads, town.blocks)
@@ -22,8 +41,35 @@ pub fn as_chosen(town: Town, design: Design, labels: Map<Text, Point>) -> Town {
   town.with_blocks(blocks, labels)
 }
 
+// One that was a park already keeps its outline.
+spec fn is_made_a_park(made: Block, block: Block) -> Bool {
+  block.use is :park(:chosen) and (if made.is_park() { identical(block.outline, made.outline) })
+}
+
+// Only a park with a good plot under it changes.
+spec fn is_given_houses(made: Block, block: Block, layout: Layout) -> Bool {
+  if made.is_park()
+      and plot_under(made, layout) is some(plot)
+      and is_buildable(plot, layout.roads) {
+    block.use is :built(_) and identical(block.outline, plot.outline())
+  } else {
+    identical(block, made)
+  }
+}
+
 // What becomes of the block with this number, given what's wished for it.
 pub fn granted(layout: Layout, number: Int, wish: Wish?, design: Design) -> Block {
+  require 0 <= number < layout.blocks.size
+  claim match wish {
+    none => identical(result, layout.blocks[number])
+    some(:park) => is_made_a_park(layout.blocks[number], result)
+    some(:houses) => is_given_houses(layout.blocks[number], result, layout)
+  }
+
+  claim if is_fit_for_town(layout.blocks[number], layout.roads) {
+    is_fit_for_town(result, layout.roads)
+  }
+
   made = layout.blocks[number]
   if wish == :park {
     outline = if made.use is :park(_) { made.outline } else { lawn_over(made, layout) }
@@ -44,6 +90,8 @@ pub fn granted(layout: Layout, number: Int, wish: Wish?, design: Design) -> Bloc
 // The outline that a built block has as a park. Any piece that's pinched off it was never a part of
 // the block.
 fn lawn_over(built: Block, layout: Layout) -> List<Point> {
+  claim any at: Point { is_ground(at, result, layout.roads) }
+
   face = layout.face_round(built.outline[0]) else panic("a built block has streets round it")
   lawns_of(built.outline, face, layout.roads)
       .sorted_by(it => polygon.area(it).ordered_bits())

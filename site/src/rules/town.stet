@@ -58,6 +58,7 @@ spec fn Site.becomes(self, block: Block, roads: [Road]) -> Bool {
   identical(block.outline, @outline())
     and (block.use is :built(_)) == @is_due_lots(roads)
     and (block.use is :park(:set_aside)) == (self is :garden(_))
+    and block.use is not :park(:chosen)
 }
 
 // `labels` says where each street's name is printed. A site that's all paving is part of a
@@ -100,8 +101,19 @@ pub fn Town.new(take network: Network, sites: [Site], labels: Map<Text, Point>, 
   Town { network, blocks, index }
 }
 
-// The same streets with other blocks. Which streets can be seen depends on the lots that front them.
+pub spec fn is_fit_for_town(block: Block, roads: [Road]) -> Bool {
+  block.keeps_rules(roads)
+    and (if block.is_park() {
+      any at: Point { is_ground(at, block.outline, roads) }
+    })
+}
+
+// The same streets with other blocks. Which streets can be seen depends on the lots that front
+// them.
 pub fn Town.with_blocks(self, take blocks: List<Block>, labels: Map<Text, Point>) -> Town {
+  proved require every block in blocks { is_fit_for_town(block, @network.roads) }
+  claim identical(result.network, @network) and identical(result.blocks, blocks)
+
   index = index_in_sight(@network.roads, blocks, labels)
   Town { network: @network, blocks, index }
 }
