@@ -1,4 +1,4 @@
-import test_tabs { BrowserTab, css, wait }
+import test_tabs { BrowserTab, css, open_tab, wait }
 import ./design { Design }
 import ./driving {
   choices_shown, figure, open_with, park_at, path_of, said_at, saved, settle, stroke,
@@ -103,4 +103,18 @@ test "every choice is counted, applied or not, and one step of Undo clears them 
   expect choices_shown(tab) == "0 choices" and tab.is_disabled("Clear choices")
   tab.press("ctrl+z")
   expect saved(tab) == chosen and tab.is_disabled("Undo")
+}
+
+test "two tabs that both have the tool in hand build on each other's choices" {
+  set_time_limit(2m)
+  first = open_with(hamlet)
+  second = open_tab("/")
+  second.resize(1440, 900)
+  for tab in [first, second] { tab.press("p") }
+  settle()
+  stroke(first, [(632, 450)])
+  stroke(second, [(600, 470)])
+  expect wishes(first) == [:park, :houses]
+  stroke(second, [(632, 450)])
+  expect wishes(first) == [:houses, :houses] and figure(first, "Lots") == figure(second, "Lots")
 }
