@@ -95,24 +95,28 @@ Where the ticket left it open:
 
 Where the ticket left it open:
 
-- The tool stays in your hand until you put it down, by Escape, **Done** or its own button.
+- The tool stays in your hand until you put it down, by Escape, **Done** or its own button. Meanwhile a
+  double click is two clicks, and doesn't zoom.
 - A block that's too small, thin or awkward for lots can't be built on, whoever asks. A roundabout's
   island or a very large block can. Its lots don't depend on where in it you clicked.
 - The index keeps its rule. So a street that's all under other streets' paving is listed only while a lot
-  fronts it, and a choice can change that.
+  fronts it, and a choice can change that. A street that gave up its name to yours may then get another
+  first word.
+- A scrap that holds a choice of a park says "chosen by you" too, but still can't be built on.
 - A click on a plan whose streets are about to change, as just after Regrow, is refused.
 
 ## The rules that it keeps
 
 The proofs hold whatever the design, for any growth that finishes. Most are about the one type that
-every town is a value of, in `site/src/rules/town.stet`, and the one function that makes it.
+every town is a value of, in `site/src/rules/town.stet`, and the two functions that make it. One makes
+the page's own town, and the other puts in the blocks that you chose.
 
 | Rule | What's proved | What's only tested |
 |-|-|-|
 | The streets form one network | The roads can't be split into two groups that don't meet. Of the roads that were proposed, exactly those that can be reached from the first are kept. | That no district is left out to achieve this, even one that another encloses, and that roads cross only at junctions |
 | Every lot fronts a street | Every lot passes a check that one of its sides is 4 m or longer, and has both ends on the same kerb of a road in the network, to within half a metre. It also measures at least 80 m², and 5 m in breadth. | The geometry in that check, and that lots fill their block, stay dry and keep off the paving |
-| A block too small or thin for a lot is a park | A block that measures under 400 m², or 12 m in breadth, is a park. Any other that's proposed for building, and fronts a street, is in the town with lots on it. A park that's said to be too small or thin measures so, and one that's said to be awkward doesn't. | Finding the blocks and their kerbs, measuring them, and that nearly all the good ones are proposed for building. Breadth is area divided by longest span |
-| Every park has ground | Each park has a point that passes a check that it's inside the park and beyond the kerbs of every road. Each place that's proposed, and where the search finds such a point, is a block with that outline. There are no blocks but those proposed. | The geometry in that check, that the search misses no ground, that the ground can be seen on the plan, and that the outline follows the kerbs |
+| A block too small or thin for a lot is a park | A block that measures under 400 m², or 12 m in breadth, is a park. Any other that's proposed for building, and fronts a street, is in the town with lots on it, unless you chose a park there. A park that's said to be too small or thin measures so, and one that's said to be awkward doesn't. | Finding the blocks and their kerbs, measuring them, and that nearly all the good ones are proposed for building. Breadth is area divided by longest span |
+| Every park has ground | Each park has a point that passes a check that it's inside the park and beyond the kerbs of every road. Each place that's proposed, and where the search finds such a point, is a block with that outline, until you change it. There are no blocks but those proposed. That a block you make a park has ground is checked each time. | The geometry in that check, that the search misses no ground, that the ground can be seen on the plan, and that the outline follows the kerbs |
 | Each street that can be seen is in the index once, with a square that it crosses | A street is there exactly once if a lot fronts it, or if the search finds a point of its middle line that's beyond every other street's kerbs. There are no other entries, and they're in order. An entry's square holds the midpoint of one of that street's roads. | That the search misses no such point, the geometry of kerbs, and that a square is printed with the right letter and number |
 | Different streets have different names | The streets that are traced all get different names. Each bridge or country road that's added under a new name gets one that no road has yet. | That when streets are cut into roads, each road keeps its own street's name, and that only one piece of a split bridge does |
 | The river is bridged where the detours are longest | Every junction on a quay is tried, and is a crossing if a landing is found for it with a clear way over. Of the crossings that are still clear, the next bridge has the longest measured way round, where having no way at all is longest. There's a next bridge exactly when one of them has 200 m or more. | Finding the landing, seeing that the way is clear, measuring the detours, and that as many bridges are built as were wanted |
@@ -121,6 +125,9 @@ every town is a value of, in `site/src/rules/town.stet`, and the one function th
 | Each of your names is waiting, or on one thing and in the index once | Each is in the list of waiting names or has one entry, never both, and that entry is for the thing that it was settled on. A street's entry has the square that it grew with, and every indexed street has one. Giving, respelling or removing a name keeps every other, with its place, but for one that's spelled like it. | That a park's or lot's square holds part of it, that a new name lands on what you chose and moves no other, that one spelled like it is refused unless it's waiting, the other refusals, and that names outlast reloads, links and Earlier towns |
 | No two things share a name | No two entries have the same name, ignoring capitals and accents, and nothing has two entries. The page uses none of your names, and renames a street only if its name is taken. That your own names differ, and keep to the limits, is checked whenever a design is read or they're changed. | What counts as a capital or an accent, and that one spare name doesn't depend on another |
 | The closest pair is settled first | A name is only on a thing that was found within its reach. For each such pair, the name or the thing is in a settled pair that's closer, or as close with a name that's no younger. The settling is a function of the names and the grown town alone, so no history can bear on it. | Finding what's within reach, and measuring it. A plain model of the rule checks both |
+| A choice changes only its own block | The streets and the number of blocks are the same, and every block in which no choice is found is just as the page made it. With no choices, so is the whole town. An unpaved place within a block's outline is found in such a block, and a paved one in none. | The geometry in that, which block has the ground between its outline and the kerb, and that the houses and trees of other blocks are drawn as before |
+| The newest choice in a block wins | If that's for a park, the block is a park "chosen by you", with the same outline if it was a park already. If it's for houses, a park gets lots when a plot is found under it that's large and broad enough and fronts a street, and any other block is unchanged. | Finding that plot, that a new park follows the kerbs, and that a block's lots don't depend on where you clicked. A plain model and the audit check whole towns with choices |
+| A click turns its block into what it isn't | It adds one choice at that place, for what the block isn't, and drops just the earlier ones in that block. In a block, it's only refused if houses can't be built there, or if 50 choices are elsewhere. The limit of 50 is checked whenever a design is read or changed. | That the page passes on the right place and town, the reasons that it gives, Undo, and that choices outlast reloads, links and Earlier towns |
 | A design always gives the same streets, names, index, lots and bridges | Nothing | The pinned designs are compared with fingerprints of their towns, and two are opened on the page from links |
 
 Those designs are in `site/src/golden/towns.txt`. If that test fails, somebody's town has changed, so
@@ -135,7 +142,8 @@ a town never fails. If it does, the page says so. Page tests read the drawn stre
 index, scale and figures back, and `site/src/audit.tests` checks whole towns by slow, plain means. It
 asks that no crossing is passed over only where the other quay is squarely opposite. The rules below
 for outlines, houses and corners are only tested, by that audit. `test/built_site.mjs` opens a link in
-the built site from a subfolder, makes a growth fail, and measures a download with the widest names.
+the built site from a subfolder, makes a growth fail, chooses parks faster than they can be drawn, and
+measures a download with the widest names.
 That your names are lettered in full, and clear of other lettering, is only tested. If the whole sheet
 had no room for one, it would be printed over others.
 
@@ -190,9 +198,9 @@ The owner has chosen to leave these as they are.
 ## The code
 
 It's all in `site/src`. `rules/` has the rules and their proofs. `growth/` proposes a town, in the
-stages that `growth/plan.stet` lists. `naming/` settles your names on it, and has the proofs about them,
-and `drawing/` turns it all into ink. `atlas.stet` runs those three in a worker, and `page/` has the state
-and the views.
+stages that `growth/plan.stet` lists. `parks/` applies your choices to it, `naming/` settles your names on
+it, and each has its own proofs. `drawing/` turns it all into ink. `atlas.stet` runs those four in a worker,
+and `page/` has the state and the views.
 
 The page uses Stet's look, icons, zoomable, undo, tabs, menus, dialog, toasts, tooltips and shortcuts.
 It leaves out data_table and combobox, since the index is a list in two columns, like a printed one, that
