@@ -88,7 +88,8 @@ Where the ticket left it open:
   houses on a block that's too small, thin or awkward for them.
 - A block that's already what you chose stays as the page made it. Pointing at a park of yours says
   "chosen by you". Your names, the counts and the download follow the town as you've changed it.
-- A choice moves no street, and changes no lot, house, park or tree outside its own block.
+- A choice moves no street, and changes no lot, house, park or tree outside its own block. But a name
+  that has to move still makes its new house blue.
 - A town can have 50 choices, and a link with more is damaged. The Design tab says how many there are,
   and **Clear choices** drops them all, as one step of Undo. They go with the town through reloads, links
   and Earlier towns.
