@@ -108,27 +108,34 @@ Where the ticket left it open:
 
 ## The rules that it keeps
 
-The proofs hold whatever the design, for any growth that finishes. Most are about the one type that
-every town is a value of, in `site/src/rules/town.stet`, and the two functions that make it. One makes
-the page's own town, and the other puts in the blocks that you chose.
+The proofs hold for any design whose town finishes growing. They're about the town as it's worked out,
+and not about how it's drawn. Three things are only tested, in every rule below:
 
-| Rule | What's proved | What's only tested |
+- **Measuring.** The proofs trust the code that finds blocks and kerbs, measures lengths and areas, and
+  says whether a place is paved or inside an outline.
+- **The page.** That covers the controls, what's shown and downloaded, Undo, and that your names and
+  choices outlast reloads, links and Earlier towns.
+- **The joins between the steps.** The page grows its own town, applies your choices, and then settles
+  your names. Each step has its own proofs. That the first step takes no notice of your choices and
+  names isn't proved.
+
+| Rule | What's proved | What else is only tested |
 |-|-|-|
-| The streets form one network | The roads can't be split into two groups that don't meet. Of the roads that were proposed, exactly those that can be reached from the first are kept. | That no district is left out to achieve this, even one that another encloses, and that roads cross only at junctions |
-| Every lot fronts a street | Every lot passes a check that one of its sides is 4 m or longer, and has both ends on the same kerb of a road in the network, to within half a metre. It also measures at least 80 m², and 5 m in breadth. | The geometry in that check, and that lots fill their block, stay dry and keep off the paving |
-| A block too small or thin for a lot is a park | A block that measures under 400 m², or 12 m in breadth, is a park. Any other that's proposed for building, and fronts a street, is in the town with lots on it, unless you chose a park there. A park that's said to be too small or thin measures so, and one that's said to be awkward doesn't. | Finding the blocks and their kerbs, measuring them, and that nearly all the good ones are proposed for building. Breadth is area divided by longest span |
-| Every park has ground | Each park has a point that passes a check that it's inside the park and beyond the kerbs of every road. Each place that's proposed, and where the search finds such a point, is a block with that outline, until you change it. There are no blocks but those proposed. That a block you make a park has ground is checked each time. | The geometry in that check, that the search misses no ground, that the ground can be seen on the plan, and that the outline follows the kerbs |
-| Each street that can be seen is in the index once, with a square that it crosses | A street is there exactly once if a lot fronts it, or if the search finds a point of its middle line that's beyond every other street's kerbs. There are no other entries, and they're in order. An entry's square holds the midpoint of one of that street's roads. | That the search misses no such point, the geometry of kerbs, and that a square is printed with the right letter and number |
-| Different streets have different names | The streets that are traced all get different names. Each bridge or country road that's added under a new name gets one that no road has yet. | That when streets are cut into roads, each road keeps its own street's name, and that only one piece of a split bridge does |
-| The river is bridged where the detours are longest | Every junction on a quay is tried, and is a crossing if a landing is found for it with a clear way over. Of the crossings that are still clear, the next bridge has the longest measured way round, where having no way at all is longest. There's a next bridge exactly when one of them has 200 m or more. | Finding the landing, seeing that the way is clear, measuring the detours, and that as many bridges are built as were wanted |
-| Every bridge crosses water, and only bridges do | Nothing | That each has water under some of its paving, and never runs over 60 m without any, that no country road's paving has water under it, and that no other street's middle line has |
-| A town that's replaced is kept | Adding a town to the earlier ones puts it first, and drops none. Deleting one drops no other. No two titles in the list are the same. | Which towns are added, that one is only deleted after a yes, which number each gets, and that they're saved and can be opened. If the browser won't save, there's only Undo |
-| Each of your names is waiting, or on one thing and in the index once | Each is in the list of waiting names or has one entry, never both, and that entry is for the thing that it was settled on. A street's entry has the square that it grew with, and every indexed street has one. Giving, respelling or removing a name keeps every other, with its place, but for one that's spelled like it. | That a park's or lot's square holds part of it, that a new name lands on what you chose and moves no other, that one spelled like it is refused unless it's waiting, the other refusals, and that names outlast reloads, links and Earlier towns |
-| No two things share a name | No two entries have the same name, ignoring capitals and accents, and nothing has two entries. The page uses none of your names, and renames a street only if its name is taken. That your own names differ, and keep to the limits, is checked whenever a design is read or they're changed. | What counts as a capital or an accent, and that one spare name doesn't depend on another |
-| The closest pair is settled first | A name is only on a thing that was found within its reach. For each such pair, the name or the thing is in a settled pair that's closer, or as close with a name that's no younger. The settling is a function of the names and the grown town alone, so no history can bear on it. | Finding what's within reach, and measuring it. A plain model of the rule checks both |
-| A choice changes only its own block | The streets and the number of blocks are the same, and every block in which no choice is found is just as the page made it. With no choices, so is the whole town. An unpaved place within a block's outline is found in such a block, and a paved one in none. | The geometry in that, which block has the ground between its outline and the kerb, and that the houses and trees of other blocks are drawn as before |
-| The newest choice in a block wins | If that's for a park, the block is a park "chosen by you", with the same outline if it was a park already. If it's for houses, a park gets lots when a plot is found under it that's large and broad enough and fronts a street, and any other block is unchanged. | Finding that plot, that a new park follows the kerbs, and that a block's lots don't depend on where you clicked. A plain model and the audit check whole towns with choices |
-| A click turns its block into what it isn't | It adds one choice at that place, for what the block isn't, and drops just the earlier ones in that block. In a block, it's only refused if houses can't be built there, or if 50 choices are elsewhere. The limit of 50 is checked whenever a design is read or changed. | That the page passes on the right place and town, the reasons that it gives, Undo, and that choices outlast reloads, links and Earlier towns |
+| The streets form one network | Every road can be reached from every other. The step that makes sure of this drops only the roads that can't be reached from the first one. | That no district is left out in this way, and that roads cross only at junctions |
+| Every lot fronts a street | Each lot has a side of 4 m or more with both ends on one kerb of a road, to within half a metre. It's at least 80 m², and 5 m in breadth, which is its area divided by its longest span. | That lots fill their block, stay dry and keep off the paving |
+| A block too small or thin for a lot is a park | A block under 400 m², or 12 m in breadth, is a park. Any other that the page picks for building gets lots, if it fronts a street and you didn't choose a park there. A park is only called too small or thin if it is, and only called awkward if it's neither. | That the page picks nearly all the good blocks for building. An awkward park may be large, and look fit to build on |
+| Every park has ground | Each park has some unpaved ground inside it. For a block that you make a park, that's checked each time. A place that the page picks for a park is dropped only if no such ground is found. | That the search misses no ground, that the ground can be seen on the plan, and that the outline follows the kerbs |
+| Each street that can be seen is in the index once, with a square that it crosses | A street is listed exactly once if a lot fronts it, or if part of its middle line is found clear of other streets' paving. No other street is listed, and the list is in order. The street passes through its listed square. | That the search misses no such part, and that a square is printed with the right letter and number |
+| Different streets have different names | Each street that's traced, and each bridge or country road that's added under a new name, gets a name that no other has. | That a street keeps its name when it's cut at junctions, and that only one piece of a split bridge does |
+| The river is bridged where the detours are longest | Every junction on a quay is tried. Of those where a clear way over is found, the next bridge goes to the one with the longest way round, and no way at all counts as longest. There's a next bridge exactly when that's 200 m or more. | Finding a clear way over, measuring the way round, and that as many bridges are built as you wanted |
+| Every bridge crosses water, and only bridges do | Nothing | That each has water under it, and never runs over 60 m without any, that no country road's paving has water under it, and that no other street's middle line has |
+| A town that's replaced is kept | Adding a town to Earlier towns puts it first, and drops none. Deleting one drops no other. No two are listed by the same title. | Which towns are added, which number each gets, and that one is only deleted after a yes. If the browser won't save, there's only Undo, and a reload loses the town |
+| Each of your names is waiting, or on one thing and in the index once | Each is either waiting or listed once, for the thing that it's on. Naming a street leaves it in the index, under the same square. Giving, respelling or removing a name keeps all your others, and where you pointed for them, except one that's spelled like it. | That a new name lands on what you chose and moves no other, that a park or lot is in its listed square, and which names are refused |
+| No two things share a name | No two entries have the same name, ignoring capitals and accents, and nothing has two entries. The page uses none of your names, and renames a street only if its name is taken. That your own names differ, and keep to the limits, is checked whenever they're read or changed. | What counts as a capital or an accent, and that renaming one street doesn't change the name that another gets |
+| The closest pair is settled first | A name only goes on a thing that's found within its reach. It misses such a thing only if it has one that's at least as close, or if a closer name has that thing, or an older one that's as close. Where names go depends only on the names and the town as it is now. | Finding what's within reach |
+| A choice changes only its own block | Applying your choices moves no street, and changes no lot or park in a block that holds no choice. With no choices, it changes nothing. This doesn't cover the index or the names of streets, which a choice can change, as "Your own parks" says. | Which block has the strip between an outline and the kerb, and that other blocks' houses and trees are drawn as before |
+| The newest choice in a block wins | If that's for a park, the block is a park "chosen by you", and one that was a park already keeps its outline. If it's for houses, a built block stays as it is, and a park gets lots if ground that's fit for them is found there. | That such ground is found. It's never looked for in a park that's too small, thin or awkward. Also that a new park covers its block, and that a block's lots don't depend on where you clicked |
+| A click turns its block into what it isn't | It adds one choice at that place, and drops just your earlier ones in that block. It asks for houses only where they can be built. Once the town is drawn, a click in a block is refused only if houses can't be built there, or if 50 choices are elsewhere. The limit of 50 is checked whenever choices are read or changed. | Telling whether the block is a park now, and so which to ask for. Also the reasons given for a refusal, and that a click is refused while the streets are about to change |
 | A design always gives the same streets, names, index, lots and bridges | Nothing | The pinned designs are compared with fingerprints of their towns, and two are opened on the page from links |
 
 Those designs are in `site/src/golden/towns.txt`. If that test fails, somebody's town has changed, so
@@ -141,10 +148,11 @@ may come or go, as it changes the count. That's only tested, on the pinned towns
 Nothing is proved about tracing the streets, about the drawing, or about the controls, or that growing
 a town never fails. If it does, the page says so. Page tests read the drawn streets, lots, names,
 index, scale and figures back, and `site/src/audit.tests` checks whole towns by slow, plain means. It
-asks that no crossing is passed over only where the other quay is squarely opposite. The rules below
-for outlines, houses and corners are only tested, by that audit. `test/built_site.mjs` opens a link in
-the built site from a subfolder, makes a growth fail, chooses parks faster than they can be drawn, and
-measures a download with the widest names.
+looks for a missed bridge only where the other quay is squarely opposite. Plain models check where names
+settle and what choices do. The rules below for outlines, houses and corners are only tested, by that
+audit. `test/built_site.mjs` opens a link in the built site from a subfolder, makes a growth fail,
+chooses parks faster than they can be drawn, and measures a download with the widest names.
+
 That your names are lettered in full, and clear of other lettering, is only tested. If the whole sheet
 had no room for one, it would be printed over others.
 
