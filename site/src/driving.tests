@@ -15,6 +15,16 @@ pub fn open_with(design: Design) -> BrowserTab {
   tab
 }
 
+pub fn open_on_phone(design: Design, width: Int, height: Int) -> BrowserTab {
+  tab = open_blank_tab()
+  tab.add_touch_screen()
+  tab.resize(width, height)
+  tab.store(:local, "design", json.encode(design))
+  tab.visit("/")
+  settle()
+  tab
+}
+
 pub fn open_link(link: Str) -> BrowserTab {
   tab = open_with(Design {})
   tab.visit(link)
@@ -100,6 +110,24 @@ pub fn index_shown(tab: BrowserTab) -> List<Text> {
 pub fn figure(tab: BrowserTab, label: Str) -> Int {
   place = tab.texts(css(".figures dt")).find(label) else panic("there's no such figure")
   tab.texts(css(".figures dd"))[place].replace(",", "").to_int() else panic("it isn't a number")
+}
+
+// The streets, lots, parks and bridges.
+pub fn figures(tab: BrowserTab) -> Text { tab.texts(css(".figures dd")).join(" ") }
+
+// Where the middle of an element is in the window.
+pub fn middle_of(tab: BrowserTab, target: Str) -> Point {
+  box = tab.bounding_box(target)
+  point(box.x + box.width / 2.0, box.y + box.height / 2.0)
+}
+
+// These two go by the window's pixels, whatever is there.
+pub fn land(tab: BrowserTab, finger: Int, at: Point) {
+  tab.finger_down(css(".app"), at.x, at.y, finger: finger)
+}
+
+pub fn slide(tab: BrowserTab, finger: Int, to: Point) {
+  tab.finger_move(css(".app"), to.x, to.y, finger: finger)
 }
 
 // Each kind of street has a layer of paving.
