@@ -1,8 +1,10 @@
 // Two fingers zoom, and never change the town.
+import random { Rng }
 import test_tabs { BrowserTab, css }
 import ./design { Design, Place }
 import ./driving { figures, land, middle_of, open_on_phone, saved, settle, slide }
-import ./geometry/point { Point, point }
+import ./geometry/point { Point, distance, heading, point }
+import ./helpers { circle, grid, places }
 import ./samples { Sample }
 
 with test_tabs
@@ -58,4 +60,91 @@ test "one finger drags a bend, unless a second lands before it lifts" {
   tab.finger_up()
   settle()
   expect saved(tab).river[2] == Place { x: 849, y: 400 } and figures(tab).starts_with("115 1,635 ")
+}
+
+const hamlet = Design {
+  markers: [circle(400, 400, reach: 100), grid(600, 300, reach: 80)],
+  river: places([(900, 100), (850, 450), (900, 800)]),
+}
+
+// Every handle and button on the board, the bare sheet, and the desk beside it.
+fn spots_on_board(tab: BrowserTab) -> List<Point> {
+  sheet = tab.bounding_box(css(".sheet"))
+  tab.bounding_boxes(css(".grip, .zoomable-buttons button, .prompt button"))
+      .map(it => point(it.x + it.width / 2.0, it.y + it.height / 2.0))
+    + [middle_of(tab, css(".sheet")), point(sheet.x - 30.0, sheet.y + 200.0)]
+}
+
+// Each spot takes a turn under the first finger, and under the second. Chance decides the rest.
+test "no pinch changes the town or what's in hand, and each one on the board zooms" {
+  set_time_limit(3m)
+  (seed, choice) = each(
+    (1, "Select Circle 1"),
+    (2, "Grid"),
+    (3, "Circle"),
+    (4, "Shoreline"),
+    (5, "River"),
+    (6, "Name tool"),
+    (7, "Park"),
+  )
+  var rng = random.new(seed)
+  tab = open_on_phone(hamlet, 800, 1000)
+  tab.tap(choice)
+  var spots = spots_on_board(tab)
+  rng.shuffle(edit spots)
+  (held, grips) = (in_hand(tab), tab.bounding_boxes(css(".grip")))
+  for i, first in spots {
+    pinch(tab, first, spots[(i + 1) % spots.size], edit rng)
+    expect saved(tab) == hamlet and tab.is_disabled("Undo") and tab.count(css("dialog")) == 0
+    tab.press_in("Show all", "enter")
+    expect in_hand(tab) == held and tab.bounding_boxes(css(".grip")) == grips
+  }
+}
+
+// The first finger may have set off before the second lands. Either may stay down, and wander.
+fn pinch(tab: BrowserTab, start: Point, second: Point, edit rng: Rng) {
+  away = (start - second).normalize_or_zero()
+  first = if rng.below(2) == 0 { start } else { start + away * 25.0 }
+  land(tab, 1, start)
+  if first != start { slide(tab, 1, first) }
+  land(tab, 2, second)
+
+  (width, gap) = (sheet_width(tab), distance(first, second))
+  slide(tab, 1, first + away * 20.0)
+  slide(tab, 2, second - away * 20.0)
+  expect (sheet_width(tab) / width).is_near((gap + 40.0) / gap, 0.02)
+
+  stays = 1 + rng.below(2)
+  tab.finger_up(finger: 3 - stays)
+  if rng.below(2) == 0 {
+    slide(tab, stays, point(400.0, 300.0) + heading(rng.float() * 6.0) * 99.0)
+  }
+
+  tab.finger_up(finger: stays)
+  settle()
+}
+
+test "a pinch with a finger on a slider, or on a handle and off the board, changes nothing" {
+  set_time_limit(2m)
+  tab = open_on_phone(hamlet, 800, 1400)
+  tab.tap("Select Circle 1")
+  for target in ["Reach", "Angle", "Block size", "Crookedness", "Grid 1 marker"] {
+    (at, other) = (middle_of(tab, target), middle_of(tab, css(".figures")))
+    for is_first in [true, false] {
+      if not is_first { land(tab, 2, other) }
+      land(tab, 1, at)
+      slide(tab, 1, at + right(60.0))
+      if is_first { land(tab, 2, other) }
+      slide(tab, 1, at + right(120.0))
+      tab.finger_up(finger: 2)
+      slide(tab, 1, at + right(180.0))
+      tab.finger_up()
+      expect saved(tab) == hamlet and tab.is_disabled("Undo")
+      expect ["Reach", "Angle", "Block size", "Crookedness"].map(it => tab.value(it))
+        == ["100", "0", "48", "15"]
+    }
+  }
+
+  tab.press_in("Block size", "right")
+  expect saved(tab).block_size == 49
 }
