@@ -35,7 +35,7 @@
 .earlier-town { display: grid; grid-template-columns: minmax(0, 1fr) auto; }
 .earlier-town > :first-child { overflow-wrap: anywhere; white-space: normal; }
 
-main { grid-area: main; position: relative; z-index: 1; container-type: size; background: var(--desk); }
+main { grid-area: main; position: relative; z-index: 1; container-type: size; background: var(--desk); touch-action: none; }
 
 aside {
   grid-area: side;
@@ -179,7 +179,7 @@ aside .panel { margin: 0; padding: 0; }
 .stroke { stroke-width: calc(5px / var(--zoom)); }
 .veil { fill: #faf5e8; opacity: 0.72; }
 .flow-crosses { stroke: var(--pencil); stroke-width: 1.1; stroke-linecap: round; }
-.armed { cursor: crosshair; touch-action: none; }
+.armed { cursor: crosshair; }
 .armed .grip { opacity: 0.45; pointer-events: none; }
 
 .grip {
@@ -198,7 +198,6 @@ aside .panel { margin: 0; padding: 0; }
   box-shadow: 0 1px 4px rgb(0 0 0 / 0.35);
   color: var(--pencil);
   cursor: grab;
-  touch-action: none;
   scale: calc(1 / var(--zoom));
   translate: -50% -50%;
   transition: none;

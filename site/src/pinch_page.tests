@@ -67,10 +67,10 @@ const hamlet = Design {
   river: places([(900, 100), (850, 450), (900, 800)]),
 }
 
-// Every handle and button on the board, the bare sheet, and the desk beside it.
+// Every handle and button that can be pressed on the board, the bare sheet, and the desk beside it.
 fn spots_on_board(tab: BrowserTab) -> List<Point> {
   sheet = tab.bounding_box(css(".sheet"))
-  tab.bounding_boxes(css(".grip, .zoomable-buttons button, .prompt button"))
+  tab.bounding_boxes(css(".sheet:not(.armed) .grip, .zoomable-buttons button, .prompt button"))
       .map(it => point(it.x + it.width / 2.0, it.y + it.height / 2.0))
     + [middle_of(tab, css(".sheet")), point(sheet.x - 30.0, sheet.y + 200.0)]
 }
@@ -103,8 +103,8 @@ test "no pinch changes the town or what's in hand, and each one on the board zoo
 
 // The first finger may have set off before the second lands. Either may stay down, and wander.
 fn pinch(tab: BrowserTab, start: Point, second: Point, edit rng: Rng) {
-  away = (start - second).normalize_or_zero()
-  first = if rng.below(2) == 0 { start } else { start + away * 25.0 }
+  first = if rng.below(2) == 0 { start } else { start + point(-15.0, 20.0) }
+  away = (first - second).normalize_or_zero()
   land(tab, 1, start)
   if first != start { slide(tab, 1, first) }
   land(tab, 2, second)
@@ -126,18 +126,18 @@ fn pinch(tab: BrowserTab, start: Point, second: Point, edit rng: Rng) {
 
 test "a pinch with a finger on a slider, or on a handle and off the board, changes nothing" {
   set_time_limit(2m)
-  tab = open_on_phone(hamlet, 800, 1400)
+  tab = open_on_phone(hamlet, 1000, 1100)
   tab.tap("Select Circle 1")
   for target in ["Reach", "Angle", "Block size", "Crookedness", "Grid 1 marker"] {
     (at, other) = (middle_of(tab, target), middle_of(tab, css(".figures")))
     for is_first in [true, false] {
       if not is_first { land(tab, 2, other) }
       land(tab, 1, at)
-      slide(tab, 1, at + right(60.0))
+      slide(tab, 1, at + right(40.0))
       if is_first { land(tab, 2, other) }
-      slide(tab, 1, at + right(120.0))
+      slide(tab, 1, at + right(80.0))
       tab.finger_up(finger: 2)
-      slide(tab, 1, at + right(180.0))
+      slide(tab, 1, at + right(120.0))
       tab.finger_up()
       expect saved(tab) == hamlet and tab.is_disabled("Undo")
       expect ["Reach", "Angle", "Block size", "Crookedness"].map(it => tab.value(it))
@@ -147,4 +147,29 @@ test "a pinch with a finger on a slider, or on a handle and off the board, chang
 
   tab.press_in("Block size", "right")
   expect saved(tab).block_size == 49
+}
+
+test "nor does one whose first finger has begun to scroll the panel" {
+  tab = open_on_phone(hamlet, 390, 800)
+  tab.focus("Block size")
+  other = middle_of(tab, "Block size") + point(-170.0, -100.0)
+  land(tab, 1, other)
+  slide(tab, 1, other + point(0.0, 25.0))
+  at = middle_of(tab, "Block size")
+  land(tab, 2, at)
+  slide(tab, 2, at + right(80.0))
+  for finger in [1, 2] { tab.finger_up(finger: finger) }
+  expect saved(tab) == hamlet and tab.value("Block size") == "48"
+}
+
+test "a pinch keeps its place on the plan, and quick ones aren't taken for a double tap" {
+  tab = open_on_phone(hamlet, 390, 800)
+  (at, width) = (middle_of(tab, "Circle 1 marker"), sheet_width(tab))
+  for scale in [1.5, 2.25, 3.375] {
+    for (finger, way) in [(1, -1.0), (2, 1.0)] { land(tab, finger, at + right(50.0 * way)) }
+    for (finger, way) in [(1, -1.0), (2, 1.0)] { slide(tab, finger, at + right(75.0 * way)) }
+    for finger in [1, 2] { tab.finger_up(finger: finger) }
+    expect (sheet_width(tab) / width).is_near(scale, 0.02)
+    expect (middle_of(tab, "Circle 1 marker").x - at.x).abs() < 8.0
+  }
 }

@@ -86,14 +86,10 @@ test "Escape or Undo in the middle of a drag puts the marker back" {
   }
 }
 
-test "a second finger doesn't take over a drag, and an interrupted one is undone" {
+test "a drag that's interrupted is undone" {
   tab = open_with(hamlet)
-  sheet = css(".printed")
   tab.finger_down("Circle 1 marker", 16.0, 16.0)
-  tab.finger_move(sheet, 600.0, 400.0)
-  tab.finger_down(sheet, 900.0, 700.0, finger: 2)
-  tab.finger_move(sheet, 1000.0, 700.0, finger: 2)
-  tab.finger_up(finger: 2)
+  tab.finger_move(css(".printed"), 600.0, 400.0)
   settle()
   expect has_roundabout_at(tab, 600.0, 400.0) and saved(tab) == hamlet
   tab.cancel_touch()

@@ -17,9 +17,10 @@ import ./press
 import ./probe { Probe }
 import ./studio
 
+pub const most_zoom = 8.0
 const view_box = "{paper_left} {paper_top} {paper_width} {paper_height}"
 
-var zoom = Zoom()
+pub var zoom = Zoom()
 
 // Where the mouse or the probe is resting, or where a finger last touched.
 var pointed_at: Point? = none
@@ -36,6 +37,8 @@ live pointed: Finding? = if press.printed is some(town)
 } else {
   none
 }
+
+pub fn show(part: Zoom) { @zoom = part }
 
 pub fn show_all() { @zoom = Zoom() }
 
@@ -101,7 +104,7 @@ table key_hint(thing: Thing) -> Str {
 }
 
 pub view Board() {
-  <Zoomable label="Drawing board" zoom={edit @zoom} fills wheel_zooms>
+  <Zoomable label="Drawing board" zoom={edit @zoom} most={most_zoom} fills wheel_zooms>
     <div
       class="sheet"
       role="presentation"

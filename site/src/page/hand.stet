@@ -44,6 +44,11 @@ pub fn select(influence: Influence?) {
   @tool = none
 }
 
+pub fn hold(in_hand: Tool?, influence: Influence?) {
+  @tool = in_hand
+  @chosen = influence
+}
+
 // Picking up the tool that's in hand puts it down.
 pub fn pick_up(picked: Tool) {
   @tool = if @tool == picked { none } else { picked }

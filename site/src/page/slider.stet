@@ -1,3 +1,4 @@
+import ./pinch
 import ./studio
 
 // A slider previews its change while it's dragged, and keeps it when it's let go.
@@ -11,7 +12,7 @@ pub view Slider(label: Str, amount: Int, least: Int, most: Int, unit: Str = "", 
       min={least}
       max={most}
       value={amount}
-      on.input={on.slide(value)}
+      on.input={if not pinch.is_under_way { on.slide(value) }}
       on.change={studio.keep_preview()}
     />
   </label>
