@@ -1,0 +1,66 @@
+// The page on a phone that's held sideways.
+import test_tabs { BoundingBox, BrowserTab, css, wait }
+import ./driving { land, middle_of, open_on_phone, saved, settle, slide }
+import ./geometry/point { point }
+import ./samples { Sample }
+
+with test_tabs
+
+const harbour = Sample.harbour.design()
+
+fn is_within(inner: BoundingBox, outer: BoundingBox) -> Bool {
+  outer.x - 1.0 <= inner.x <= outer.x + outer.width + 1.0 - inner.width
+    and outer.y - 1.0 <= inner.y <= outer.y + outer.height + 1.0 - inner.height
+}
+
+// Scrolls the panel with a finger, in its margin, until the target is all in view.
+fn swipe_to(tab: BrowserTab, target: Str) {
+  panel = tab.bounding_box(css(".panel"))
+  expect panel.height >= 100.0
+  start = point(panel.x + 4.0, panel.y + panel.height - 4.0)
+  for _ in 0..60 {
+    box = tab.bounding_box(target)
+    if is_within(box, panel) { return }
+    land(tab, 1, start)
+    slide(tab, 1, point(start.x, max(start.y - (box.y - panel.y), 1.0)))
+    tab.finger_up()
+  }
+
+  panic("{target} can't be reached")
+}
+
+// Unlike `tap`, this scrolls nothing into view.
+fn touch(tab: BrowserTab, target: Str) {
+  land(tab, 1, middle_of(tab, target))
+  tab.finger_up()
+  settle()
+}
+
+test "by touch alone, I add a grid, change the block size, and rename the index's last street" {
+  set_time_limit(3m)
+  (width, height) = each((800, 304), (667, 331), (640, 300))
+  tab = open_on_phone(harbour, width, height)
+  swipe_to(tab, "Grid")
+  touch(tab, "Grid")
+  tab.finger_down(css(".printed"), 150.0, 150.0)
+  tab.finger_up()
+  expect saved(tab).markers.size == 5
+
+  swipe_to(tab, "Block size")
+  touch(tab, "Block size")
+  expect saved(tab).block_size == 54
+
+  touch(tab, "Index")
+  last = css(".index li:last-child .plain")
+  swipe_to(tab, last)
+  touch(tab, last)
+  wait(1s)
+  board = tab.bounding_box(css("main"))
+  expect is_within(board, BoundingBox { x: 0.0, y: 0.0, width: F64(width), height: F64(height) })
+  expect is_within(tab.bounding_box(css(".found-square")), board)
+
+  touch(tab, css(".rename"))
+  tab.type(css(".name-box input"), "Zig Zag")
+  touch(tab, "Confirm")
+  expect saved(tab).own_names().texts() == ["Zig Zag"]
+}
