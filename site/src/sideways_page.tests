@@ -1,8 +1,12 @@
 // The page on a phone that's held sideways.
+import json
 import test_tabs { BoundingBox, BrowserTab, css, wait }
-import ./driving { land, middle_of, open_on_phone, saved, settle, slide }
+import ./design { Design }
+import ./driving { choose_at, enter_name, land, middle_of, open_on_phone, saved, settle, slide }
 import ./geometry/point { point }
+import ./helpers { circle }
 import ./samples { Sample }
+import ./shelf { Shelf }
 
 with test_tabs
 
@@ -63,4 +67,48 @@ test "by touch alone, I add a grid, change the block size, and rename the index'
   tab.type(css(".name-box input"), "Zig Zag")
   touch(tab, "Confirm")
   expect saved(tab).own_names().texts() == ["Zig Zag"]
+}
+
+test "every sideways screen has room for the plan, the panel, and whatever opens over them" {
+  set_time_limit(3m)
+  width = each(640, 667, 740, 832, 833, 932, 1180)
+  tab = open_on_phone(Design { markers: [circle(600, 470, reach: 100)] }, width, 300)
+  tab.store(:local, "shelf", json.encode(Shelf { towns: [Design { name: "Old" }] }))
+  heights = List.filled_by(17, i => 300 + 20 * i + i % 2)
+
+  tab.press("p")
+  for height in heights {
+    window = resized(tab, width, height)
+    [sheet, panel, prompt] = [".sheet", ".panel", ".prompt p"].map(it => tab.bounding_box(css(it)))
+      else panic("there are three")
+    expect panel.height >= 100.0 and sheet.height >= 200.0
+    expect [sheet, panel, prompt].all(it => is_within(it, window))
+    expect not sheet.overlaps(panel) and not prompt.overlaps(panel)
+    expect not tab.overflows_horizontally(css("html"))
+  }
+
+  // With a complaint, the box is at its tallest.
+  choose_at(tab, 600, 470)
+  enter_name(tab, "")
+  for height in heights {
+    window = resized(tab, width, height)
+    for part in [css(".name-box input"), "Cancel", "Confirm"] {
+      box = tab.bounding_box(part)
+      expect is_within(box, window) and is_within(box, tab.bounding_box(css(".name-box")))
+    }
+  }
+
+  tab.press("escape")
+  window = resized(tab, width, 300)
+  tab.tap("New town")
+  for label in ["Earlier towns", "Delete Old", "Cancel"] {
+    tab.focus(label)
+    expect is_within(tab.bounding_box(label), window)
+    touch(tab, label)
+  }
+}
+
+fn resized(tab: BrowserTab, width: Int, height: Int) -> BoundingBox {
+  tab.resize(width, height)
+  BoundingBox { x: 0.0, y: 0.0, width: F64(width), height: F64(height) }
 }
