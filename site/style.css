@@ -5,6 +5,7 @@
 :root {
   --font-heading: "Iowan Old Style", "Palatino Linotype", Palatino, "Liberation Serif", Georgia, serif;
   --radius: 6px;
+  --side: 21rem;
   --found: #b5179e;
   --own: light-dark(#14429b, #9dbdff);
   --pencil: #175cc4;
@@ -14,7 +15,7 @@
 
 .app {
   display: grid;
-  grid-template: "bar bar" auto "main side" minmax(0, 1fr) / minmax(0, 1fr) 21rem;
+  grid-template: "bar bar" auto "main side" minmax(0, 1fr) / minmax(0, 1fr) var(--side);
   height: 100dvh;
   background: var(--chrome);
 }
@@ -235,12 +236,10 @@ aside .panel { margin: 0; padding: 0; }
   .printed :is(.tree, [class$="house"], .caption, .leader, .own-names) { animation: appear 0.3s 0.75s backwards; }
 }
 
-@media not (max-width: 52rem) {
-  main:has(.prompt p) .finding { bottom: 4.4rem; }
-}
+main:has(.prompt p) .finding { bottom: 4.4rem; }
 
 /* On a narrow screen, the panels go under the plan, which stays in view while they scroll. */
-@media (max-width: 52rem) {
+@media (max-width: 52rem), (pointer: coarse) and (height <= 34rem) {
   .app { grid-template: "bar" auto "main" min(82vw, 52dvh) "side" minmax(0, 1fr) / minmax(0, 1fr); }
   .top-bar { padding: 0.4rem 0.5rem 0.4rem 0.75rem; column-gap: 0.25rem; }
   .top-bar h1 { font-size: 0.95rem; line-height: 1.1; }
@@ -252,9 +251,28 @@ aside .panel { margin: 0; padding: 0; }
   .figures dd { font-size: 1.15rem; }
   .prompt { inset: 100% 0.4rem auto; font-size: 0.8rem; }
   .prompt p { padding: 0.3rem 0.6rem; }
-  .finding { bottom: 0.2rem; padding: 0.15rem 0.6rem; }
+  .finding, main:has(.prompt p) .finding { bottom: 0.2rem; padding: 0.15rem 0.6rem; }
   .name-box { inset: min(3.5rem + min(82vw, 52dvh), 100dvh - 18rem) 0 auto; margin: 0 auto; }
   .grip { --size: 0.75rem; }
   .grip.centre { --size: 1.6rem; }
   .zoomable .zoomable-buttons [aria-disabled="true"] { display: none; }
+}
+
+/* A sideways phone has no room under the plan, so the panels stay beside it. */
+@media (36rem <= width <= 52rem) and (height <= 34rem),
+  (pointer: coarse) and (width >= 36rem) and (height <= 34rem) {
+  .app { grid-template: "bar bar" auto "main side" minmax(0, 1fr) / minmax(0, 1fr) var(--side); }
+  aside { border-left: 1px solid var(--border); }
+  .prompt { inset: 0.2rem auto auto 100%; width: var(--side); padding-inline: 0.2rem; }
+  .prompt p { gap: 0.4rem; line-height: 1.2; }
+  .name-box { inset: 4rem 0.5rem auto auto; margin: 0; }
+}
+
+/* The name box has to fit a low screen, with its buttons in one row. */
+@media (orientation: landscape) and (height <= 24rem) {
+  .name-box { top: 0.5rem; max-height: calc(100dvh - 1rem); }
+}
+
+@media (orientation: landscape) and (pointer: coarse) {
+  .name-box footer button { padding-inline: 0.55rem; }
 }

@@ -2,7 +2,7 @@
 import json
 import test_tabs { BoundingBox, BrowserTab, css, wait }
 import ./design { Design }
-import ./driving { choose_at, enter_name, land, middle_of, open_on_phone, saved, settle, slide }
+import ./driving { choose_at, enter_name, land, name_at, open_on_phone, saved, settle, slide }
 import ./geometry/point { point }
 import ./helpers { circle }
 import ./samples { Sample }
@@ -17,12 +17,13 @@ fn is_within(inner: BoundingBox, outer: BoundingBox) -> Bool {
     and outer.y - 1.0 <= inner.y <= outer.y + outer.height + 1.0 - inner.height
 }
 
-// Scrolls the panel with a finger, in its margin, until the target is all in view.
+// Scrolls the panel with a finger until the target is all in view. The finger is in the margin, but
+// not so near the board that the browser would take it to mean that.
 fn swipe_to(tab: BrowserTab, target: Str) {
   panel = tab.bounding_box(css(".panel"))
   expect panel.height >= 100.0
-  start = point(panel.x + 4.0, panel.y + panel.height - 4.0)
-  for _ in 0..60 {
+  start = point(panel.x + 14.0, panel.y + panel.height - 4.0)
+  for _ in 0..12 {
     box = tab.bounding_box(target)
     if is_within(box, panel) { return }
     land(tab, 1, start)
@@ -30,12 +31,13 @@ fn swipe_to(tab: BrowserTab, target: Str) {
     tab.finger_up()
   }
 
-  panic("{target} can't be reached")
+  expect is_within(tab.bounding_box(target), panel)
 }
 
 // Unlike `tap`, this scrolls nothing into view.
 fn touch(tab: BrowserTab, target: Str) {
-  land(tab, 1, middle_of(tab, target))
+  box = tab.bounding_box(target)
+  tab.finger_down(target, box.width / 2.0, box.height / 2.0)
   tab.finger_up()
   settle()
 }
@@ -87,7 +89,8 @@ test "every sideways screen has room for the plan, the panel, and whatever opens
     expect not tab.overflows_horizontally(css("html"))
   }
 
-  // With a complaint, the box is at its tallest.
+  // With a name to remove and a complaint, the box is at its tallest.
+  name_at(tab, 600, 470, "The Green")
   choose_at(tab, 600, 470)
   enter_name(tab, "")
   for height in heights {
