@@ -11,7 +11,7 @@ with test_tabs
 
 const mine = Design { name: "Mine", markers: [circle(600, 450, reach: 80)] }
 
-fn link_to(design: Design) -> Text { "/#town={codec.base64_url(json.encode(design))}" }
+pub fn link_to(design: Design) -> Text { "/#town={codec.base64_url(json.encode(design))}" }
 
 test "a town outlasts a link that's opened in another tab, and closed again" {
   tab = open_with(mine)
@@ -22,12 +22,12 @@ test "a town outlasts a link that's opened in another tab, and closed again" {
   expect saved(tab) == mine
 }
 
-fn start(tab: BrowserTab, choice: Str) {
+pub fn start(tab: BrowserTab, choice: Str) {
   tab.click("New town")
   tab.click(choice)
 }
 
-fn reopen(tab: BrowserTab, name: Str) {
+pub fn reopen(tab: BrowserTab, name: Str) {
   start(tab, "Earlier towns")
   tab.click(css("[role=menuitem]", text: name))
 }
@@ -63,7 +63,7 @@ test "however towns are replaced, each that was worked on can be had back after 
   }
 }
 
-fn earlier_towns(tab: BrowserTab) -> List<Text> {
+pub fn earlier_towns(tab: BrowserTab) -> List<Text> {
   start(tab, "Earlier towns")
   titles = tab.texts(css(".earlier-town > :first-child"))
   for _ in 0..2 { tab.press("escape") }
@@ -115,7 +115,7 @@ fn ask_to_delete(tab: BrowserTab, title: Str) {
   tab.click("Delete {title}")
 }
 
-fn shelved(tab: BrowserTab) -> List<Design>? {
+pub fn shelved(tab: BrowserTab) -> List<Design>? {
   json.try_decode<Shelf>(try tab.stored(:local, "shelf"))?.towns
 }
 
