@@ -147,6 +147,20 @@ function pressOnProbe(keys) {
 const pressing = (...keys) => `(${pressOnProbe})(${JSON.stringify(keys)})`;
 const says = (text) => `document.body.textContent.includes(${JSON.stringify(text)})`;
 
+// Runs in the page, and leaves no room for even a short key.
+function fillStorage() {
+  for (let size = 1 << 22, count = 0; size >= 1; ) {
+    try {
+      localStorage.setItem(`filler ${count}`, "x".repeat(size));
+      count += 1;
+    } catch {
+      size >>= 1;
+    }
+  }
+}
+
+const allStored = `Object.entries(localStorage).map(([key, it]) => key + it.slice(0, 999)).sort().join()`;
+
 // Runs in the tab that has opened a downloaded file, and measures its lettering.
 function faultsOfPoster() {
   if (document.querySelector("parsererror")) return "it isn't XML";
@@ -221,6 +235,30 @@ const tests = {
     assert.equal(await tab.read(pressing(undo, undo, undo, "p")), "park");
     assert.equal(await tab.read(pressing("n", "p")), "park");
     await tab.expect(says("The town is still growing. Try again once it's drawn."), true);
+  },
+
+  async "with the storage really full, a town is only replaced after a yes, until there's room"() {
+    const tab = await open(home);
+    await tab.expect(figures, "99 1,700 9 4");
+    await tab.read(pressing("p"));
+    await tab.expect(figures, "99 1,682 10 4");
+    const stored = await tab.read(`(${fillStorage})(); ${allStored}`);
+
+    // The link arrives while the menu's question is open.
+    await tab.click("New town");
+    await tab.click("Villages");
+    await tab.expect(says("so it would be lost"), true);
+    await tab.read(`location.href = "${link}"`);
+    await sleep(500);
+    await tab.click("Cancel");
+    await tab.expect("location.href", home);
+    await tab.expect(says("so it would be lost"), false);
+    assert.equal(await tab.read(allStored), stored);
+    assert.equal(await tab.read(figures), "99 1,682 10 4");
+
+    await tab.read(`localStorage.removeItem("filler 0"); location.href = "${link}"`);
+    await tab.expect(figures, "118 1,396 17 6");
+    await tab.expect("JSON.parse(localStorage.shelf).towns[0].choices.length", 1);
   },
 
   async "if the worker can't be loaded, the page says so, and Regrow tries again"() {

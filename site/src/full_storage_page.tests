@@ -10,7 +10,10 @@ import ./shelf { Shelf }
 
 with test_tabs
 
-fn is_asking(tab: BrowserTab) -> Bool { tab.count(css("dialog"), showing: "would be lost") == 1 }
+fn is_asking(tab: BrowserTab) -> Bool {
+  settle()
+  tab.count(css("dialog"), showing: "would be lost") == 1
+}
 
 test "with the storage full, River bend or a link only replaces my town if I say yes" {
   set_time_limit(2m)
@@ -29,6 +32,7 @@ test "with the storage full, River bend or a link only replaces my town if I say
   }
 
   start(tab, "River bend")
+  expect is_asking(tab)
   tab.click("Replace")
   settle()
   expect figures(tab) == "118 1,396 17 6"
@@ -116,6 +120,7 @@ test "a yes is only for the town that was asked about, which is kept if there's 
   tab = open_with(town("Mine"))
   tab.set_storage_full(true)
   start(tab, "Blank sheet")
+  expect is_asking(tab)
   tab.store(:local, "design", json.encode(town("Newer")))
   tab.click("Replace")
   expect is_asking(tab) and tab.has_text(css("dialog"), "Newer") and saved(tab) == town("Newer")
@@ -132,12 +137,14 @@ test "a link asks in a new tab, or after another question, but not if it's to th
   expect not is_asking(tab)
 
   start(tab, "Blank sheet")
+  expect is_asking(tab)
   tab.visit(link_to(town("Theirs")))
-  while is_asking(tab) { tab.press("escape") }
-  expect tab.value("Name") == "Mine" and tab.address() == "/"
+  expect is_asking(tab)
+  tab.press("escape")
+  expect not is_asking(tab) and tab.value("Name") == "Mine" and tab.address() == "/"
 
   other = open_tab(link_to(town("Theirs")))
-  expect not other.has_text(css("body"), "came from a link")
+  expect is_asking(other) and not other.has_text(css("body"), "came from a link")
   other.click("Replace")
   expect other.value("Name") == "Theirs" and other.has_text(css("body"), "came from a link")
 }

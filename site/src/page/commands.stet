@@ -53,8 +53,12 @@ pub fn run(wanted: Action) {
   }
 }
 
-pub fn start_town(design: Design, source: Source = :menu) {
+// Returns false if the person would rather keep the town that they have.
+pub fn start_town(design: Design, source: Source) -> Bool {
+  hand.abandon_gesture()
+  if not await studio.start(design, source) { return false }
+
   desk.open(desk.panel)
   board.show_all()
-  studio.start(design, source)
+  true
 }

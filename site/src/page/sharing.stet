@@ -39,8 +39,9 @@ task open_link {
 
   encoded = router.fragment().strip_prefix(link_prefix) else return
   if decoded(encoded) is some(design) {
-    commands.start_town(design, source: :link)
-    toasts.show("This town came from a link. Undo brings back the one that you had.")
+    if await commands.start_town(design, :link) {
+      toasts.show("This town came from a link. Undo brings back the one that you had.")
+    }
   } else {
     toasts.show("That link is damaged, so its town couldn't be opened.", kind: :error)
   }

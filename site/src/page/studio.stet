@@ -1,6 +1,8 @@
 // The design that's being worked on, which is kept in the browser, and its history.
+import json
 import storage
 import extra/undo
+import widgets/dialog
 import ../design { Design, Name }
 import ../editing
 import ../growth/names
@@ -77,12 +79,55 @@ pub fn remove_name(text: Str) {
   change(@design.with_names(@design.own_names().without(text)))
 }
 
-// Begins on another town, and shelves this one.
-pub fn start(take town: Design, source: Source) {
+// Begins on another town, and shelves this one. If that can't be done it asks first, and returns
+// false for a no.
+pub fn start(take town: Design, source: Source) -> Bool {
   keep_preview()
-  outgoing = copy @saved.value
-  if is_worth_keeping(outgoing, source) { @shelved.change(it => it.add(outgoing)) }
+
+  // Another tab may change the town, or make room for it, while the question is open.
+  var given_up: Design? = none
+  while not make_way(town, source) and given_up != @saved.value {
+    // Moving to another address declines a question, so a link's own move has to be over first.
+    await sleep(1ms)
+    given_up = @saved.value
+    is_sure = await dialog.confirm(
+      "Replace “{@town_name}”?",
+      detail: "It can't be saved in Earlier towns, so it would be lost. This browser's storage may be full.",
+      accept: "Replace",
+      is_destructive: true,
+    )
+
+    if not is_sure { return false }
+  }
+
   change(town)
+  true
+}
+
+// Shelves the present town, if it's worth keeping. Returns whether replacing it now loses nothing.
+fn make_way(incoming: Design, source: Source) -> Bool {
+  outgoing = copy @saved.value
+  not is_worth_keeping(outgoing, source) or shelve(outgoing) or outgoing == incoming
+}
+
+// Returns whether the town is now saved on the shelf, as it may have been already.
+fn shelve(town: Design) -> Bool {
+  before = copy @shelved.value
+  if not has_room_for(town) { return before.towns.has(town) }
+
+  @shelved.change(it => it.add(town))
+  if not @shelved.has_failed { return true }
+
+  // A slot goes on showing a change that it couldn't save.
+  @shelved.change(it => it = before)
+  false
+}
+
+// This is tried apart from the shelf, which stops following other tabs once a save has failed.
+fn has_room_for(town: Design) -> Bool {
+  fits = Storage.set(:local, "trial", json.encode(Shelf { towns: [town] }))
+  _ = Storage.set(:local, "trial", none)
+  fits
 }
 
 pub fn delete_earlier(town: Design) { @shelved.change(it => it.remove(town)) }

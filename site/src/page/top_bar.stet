@@ -48,15 +48,15 @@ view NewTownMenu() {
     view label() {
       <Icon name={icons.map}/><span class="wide-only">"New town"</span>
     }
-    <menus.MenuItem on.click={commands.start_town(Design { seed: studio.new_seed() })}>
+    <menus.MenuItem on.click={open_town(Design { seed: studio.new_seed() })}>
       "Blank sheet"
     </menus.MenuItem>
-    <menus.MenuItem on.click={commands.start_town(surprise(studio.new_seed()))}>
+    <menus.MenuItem on.click={open_town(surprise(studio.new_seed()))}>
       "Surprise me"
     </menus.MenuItem>
     <hr/>
     for sample in Sample.all {
-      <menus.MenuItem on.click={commands.start_town(sample.design())}>
+      <menus.MenuItem on.click={open_town(sample.design())}>
         {sample.title}
       </menus.MenuItem>
     }
@@ -70,13 +70,19 @@ view EarlierTowns() {
     for i, town in studio.earlier_towns key i {
       title = studio.earlier_titles[i]
       <div class="earlier-town" role="none">
-        <menus.MenuItem on.click={commands.start_town(town)}>{title}</menus.MenuItem>
+        <menus.MenuItem on.click={open_town(town)}>{title}</menus.MenuItem>
         <menus.MenuItem aria-label="Delete {title}" on.click={ask_to_delete(town, title)}>
           <Icon name={icons.trash_2}/>
         </menus.MenuItem>
       </div>
     }
   </menus.Submenu>
+}
+
+action open_town(town: Design) {
+  skip if running
+
+  _ = await commands.start_town(town, :menu)
 }
 
 // It's the town itself that's asked about, since another tab may renumber the list meanwhile.
