@@ -1,8 +1,12 @@
 // Keys that are pressed in a menu or a question don't reach the town behind it.
-import test_tabs { css }
+import json
+import test_tabs { BrowserTab, css }
+import ./design { Design }
 import ./driving { figure, open_with, park_at, saved, settle }
+import ./helpers { circle }
 import ./keeping_page { earlier_towns, start }
 import ./samples { Sample }
+import ./shelf { Shelf }
 
 with test_tabs
 
@@ -33,4 +37,45 @@ test "Delete or Backspace on a bin asks about that town, and leaves the selected
   tab.press(key)
   settle()
   expect saved(tab).markers.size == 3 and figure(tab, "Lots") == 1002
+}
+
+// What's clicked to open each menu and each question.
+const covers: List<List<Text>> = [
+  ["New town"],
+  ["New town", "Earlier towns"],
+  ["Share"],
+  ["New town", "Earlier towns", "Delete Old"],
+  ["New town", "Blank sheet"],
+]
+
+fn is_covered(tab: BrowserTab) -> Bool { tab.count(css("[role=menu], dialog")) > 0 }
+
+// Every letter is tried, so that this covers shortcuts that are added later.
+test "no key in a menu or a question changes the town, or what's in hand" {
+  set_time_limit(3m)
+  clicks = each(covers)
+  tab = open_with(Design { markers: [circle(600, 450, reach: 80)] })
+  tab.store(:local, "shelf", json.encode(Shelf { towns: [Design { name: "Old" }] }))
+  for size in ["50", "60"] { tab.type("Block size", size) }
+  tab.click("Undo")
+  tab.click("Select Circle 1")
+  tab.set_storage_full(true)
+  for label in clicks { tab.click(label) }
+  settle()
+  tab.set_storage_full(false)
+
+  before = saved(tab)
+  keys = "a b c d e f g h i j k l m n o p q r s t u v w x y z delete backspace".words().list()
+  for key in keys {
+    for modifiers in ["", "shift+", "ctrl+", "ctrl+shift+"] {
+      tab.press("{modifiers}{key}")
+      expect saved(tab) == before
+    }
+  }
+
+  expect is_covered(tab)
+  while is_covered(tab) { tab.press("escape") }
+  expect tab.texts(css(".panel [aria-pressed=true]")) == ["Circle 1"]
+  tab.press("ctrl+shift+z")
+  expect saved(tab).block_size == 60
 }
