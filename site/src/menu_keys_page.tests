@@ -25,7 +25,7 @@ test "Delete or Backspace on a bin asks about that town, and leaves the selected
   expect saved(tab) == Sample.meander.design()
   expect tab.is_visible("Delete “Pencombe” from the earlier towns?")
   tab.click("Cancel")
-  expect tab.count(css("[role=menu]")) == 0 and earlier_towns(tab) == ["Pencombe"]
+  expect tab.count(css("[role=menu]")) == 0
 
   tab.click("New town")
   tab.press_in("Blank sheet", key)
@@ -37,6 +37,7 @@ test "Delete or Backspace on a bin asks about that town, and leaves the selected
   tab.press(key)
   settle()
   expect saved(tab).markers.size == 3 and figure(tab, "Lots") == 1002
+  expect earlier_towns(tab) == ["Pencombe"]
 }
 
 // What's clicked to open each menu and each question.
@@ -78,4 +79,15 @@ test "no key in a menu or a question changes the town, or what's in hand" {
   expect tab.texts(css(".panel [aria-pressed=true]")) == ["Circle 1"]
   tab.press("ctrl+shift+z")
   expect saved(tab).block_size == 60
+}
+
+test "nor does the browser's own Redo of what was typed in the town's name" {
+  tab = open_with(Design {})
+  tab.type("Name", "Upton")
+  tab.press("ctrl+z")
+  before = saved(tab)
+  expect before.name != "Upton"
+  tab.click("New town")
+  tab.press("ctrl+y")
+  expect saved(tab) == before and not tab.is_focused("Name")
 }

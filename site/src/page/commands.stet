@@ -27,7 +27,9 @@ const all: List<Command<Action>> = [
 var listener = shortcuts.Listener()
 
 pub fn use_key(event: KeyEvent) {
-  if @listener.press(event, all) is some(wanted) { run(wanted) }
+  // The listener goes first, so that the browser doesn't act on the key either.
+  wanted = @listener.press(event, all) else return
+  if not desk.is_covered() { run(wanted) }
 }
 
 pub fn run(wanted: Action) {

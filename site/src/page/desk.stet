@@ -1,4 +1,5 @@
 // What the person is looking at.
+import page
 import ./hand
 
 pub table Panel | title: Str {
@@ -23,3 +24,6 @@ pub fn open(chosen: Panel) {
 }
 
 pub fn look_up(name: Text?) { @entry = name }
+
+// Whether a menu or a question is open.
+pub fn is_covered() -> Bool { page.exists("[role=menu], dialog") }

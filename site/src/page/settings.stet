@@ -1,6 +1,7 @@
 // The controls for the town as a whole.
 import ../design { Design, Name, longest_name }
 import ../growth/names
+import ./desk
 import ./slider { Slider }
 import ./studio
 
@@ -11,10 +12,12 @@ pub view TownSettings() {
     <h2>"The town"</h2>
     <label>
       "Name"
+      // The browser's own Redo reaches this field from anywhere, even from a menu.
       <input
         maxlength={longest_name}
         placeholder={names.town_name(@current.seed)}
         value={@current.name}
+        on.beforeinput={if desk.is_covered() { event.prevent_default() }}
         on.input={if Name.of(value) is some(name) { studio.rename(name) }}
         on.blur={studio.finish_naming()}
       />

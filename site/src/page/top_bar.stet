@@ -51,14 +51,10 @@ view NewTownMenu() {
     <menus.MenuItem on.click={open_town(Design { seed: studio.new_seed() })}>
       "Blank sheet"
     </menus.MenuItem>
-    <menus.MenuItem on.click={open_town(surprise(studio.new_seed()))}>
-      "Surprise me"
-    </menus.MenuItem>
+    <menus.MenuItem on.click={open_town(surprise(studio.new_seed()))}>"Surprise me"</menus.MenuItem>
     <hr/>
     for sample in Sample.all {
-      <menus.MenuItem on.click={open_town(sample.design())}>
-        {sample.title}
-      </menus.MenuItem>
+      <menus.MenuItem on.click={open_town(sample.design())}>{sample.title}</menus.MenuItem>
     }
     if not studio.earlier_towns.is_empty() { <hr/><EarlierTowns/> }
   </menus.Menu>
@@ -71,7 +67,16 @@ view EarlierTowns() {
       title = studio.earlier_titles[i]
       <div class="earlier-town" role="none">
         <menus.MenuItem on.click={open_town(town)}>{title}</menus.MenuItem>
-        <menus.MenuItem aria-label="Delete {title}" on.click={ask_to_delete(town, title)}>
+        <menus.MenuItem
+          aria-label="Delete {title}"
+          on.click={ask_to_delete(town, title)}
+          on.keydown={
+            if event.key is "Delete" | "Backspace" {
+              menus.close_menu()
+              ask_to_delete(town, title)
+            }
+          }
+        >
           <Icon name={icons.trash_2}/>
         </menus.MenuItem>
       </div>
