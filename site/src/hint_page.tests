@@ -1,8 +1,13 @@
 // What the page says that Enter and P will do.
 import test_tabs { BrowserTab, css }
-import ./driving { figures, open_with, point_to, settle }
+import ./atlas { atlas_of }
+import ./design { Design, Place }
+import ./driving { enter_name, figures, open_with, point_to, saved, settle }
+import ./geometry/polygon
+import ./helpers { choice, choosing, circle, named, own }
+import ./naming/own_names { OwnName }
 import ./probe_page { probe_at }
-import ./samples { Sample }
+import ./samples { Sample, surprise }
 
 with test_tabs
 
@@ -33,4 +38,67 @@ test "a scrap gets no offer to build on it or name it, and a good park gets both
   tab.focus("Regrow")
   probe_at(tab, 364, 574)
   expect said(tab)[0] == "A park" and hint(tab) == "Enter names it, P builds on it"
+}
+
+// What the keys really do at the probe, in the hint's words. Each change is undone.
+fn outcomes(tab: BrowserTab) -> Text {
+  var found = List<Text>()
+  before = saved(tab)
+  tab.press("enter")
+  if tab.count(css(".name-box")) == 1 { enter_name(tab, "Lost") }
+  if tab.count(css(".name-box")) == 1 { tab.press("escape") }
+  if saved(tab) != before {
+    found.push("Enter names it")
+    tab.press("ctrl+z")
+    settle()
+  }
+
+  tab.press("p")
+  if saved(tab) != before {
+    found.push(
+      if saved(tab).choices().last()?.wish == :park { "P makes a park" } else { "P builds on it" }
+    )
+    tab.press("ctrl+z")
+    settle()
+  }
+
+  found.join(", ")
+}
+
+const hamlet = Design { markers: [circle(600, 470, reach: 140)] }
+
+// Its island, a street, two lots in different blocks, and the countryside.
+const hamlet_spots: List<(Int, Int)> = [(600, 470), (600, 444), (632, 450), (560, 500), (600, 270)]
+
+type Situation = plain | all_choices_made | all_names_given | one_name_waiting | unfit_parks
+
+// Each is on a lot of its own, so none of them is waiting.
+fn inns() -> List<OwnName> {
+  lots = atlas_of(hamlet).blocks.flat_map(it => it.lots().map(lot => polygon.centre(lot.outline)))
+  places = lots.map(Place.near).sorted_by(it => it.y)
+  List.filled_by(99, i => own("Inn {i}", places[i].x, places[i].y, :lot))
+}
+
+fn town_for(situation: Situation) -> (Design, List<(Int, Int)>) {
+  match situation {
+    :plain => (hamlet, hamlet_spots)
+    :all_choices_made => {
+      elsewhere = List.filled_by(49, i => choice(:park, i, 0))
+      (choosing(hamlet, elsewhere + [choice(:park, 632, 450)]), hamlet_spots)
+    }
+    :all_names_given => (named(hamlet, inns() + [own("Green", 600, 470, :park)]), hamlet_spots)
+    :one_name_waiting => (named(hamlet, inns() + [own("Lost", 0, 0, :bridge)]), hamlet_spots)
+    :unfit_parks => (choosing(surprise(701170), [choice(:park, 724, 290)]), [(724, 290)])
+  }
+}
+
+test "wherever the probe is, the hint offers just what Enter and P then do" {
+  set_time_limit(3m)
+  (town, spots) = town_for(each(Situation.all))
+  tab = open_with(town)
+  for (x, y) in spots {
+    tab.focus("Regrow")
+    probe_at(tab, x, y)
+    expect hint(tab) == outcomes(tab)
+  }
 }
