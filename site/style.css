@@ -106,7 +106,6 @@ aside h2 { margin: 0; font-size: 1.1rem; font-weight: 600; }
 .finding b { font: 600 1rem var(--font-heading); }
 .finding span, .finding small { color: var(--muted-foreground); font-size: 0.85rem; }
 .finding small { font-style: italic; }
-main:not(:has(.probe:focus)) .finding small { display: none; }
 
 /* The name box is over the side panel, so that what's being named can be seen. */
 .name-box { inset: 4rem 0.5rem auto auto; width: 20rem; margin: 0; padding: 1rem; }

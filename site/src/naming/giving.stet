@@ -4,7 +4,7 @@ import ../rules/road { Road }
 import ../rules/sheet { Spot }
 import ./gazetteer { Gazetteer }
 import ./own_names { Anchor, OwnName, OwnNames, Spelling, key_of, most_own_names, tidied }
-import ./things { Thing, Townscape, way_of }
+import ./things { Thing, Townscape, is_nameable_park, way_of }
 
 pub type Refusal = blank | too_long(Int) | in_use(Text) | too_many | cramped
 
@@ -32,6 +32,15 @@ pub fn giving(
       anchor: anchor_on(thing, town, pointed) else fail Refusal.cramped,
     })
   }
+}
+
+// Whether there's any name that it could be given. With no room for another, a waiting one can move.
+pub fn can_be_named(own: OwnNames, names: Gazetteer, town: Townscape, thing: Thing, pointed: Point) -> Bool {
+  if thing is :park(block) and not is_nameable_park(town.blocks[block]) { return false }
+  if names.listing_of(thing)?.is_own == true { return true }
+
+  has_room = own.names.size < most_own_names or not names.waiting.is_empty()
+  has_room and anchor_on(thing, town, pointed) is not none
 }
 
 // If the new spelling is that of a waiting name, this one takes over from it.

@@ -3,7 +3,6 @@ import extra/zoomable { Zoom, Zoomable }
 import ../drawing/margin { paper_height, paper_left, paper_top, paper_width }
 import ../finding { Finding }
 import ../geometry/point { Point, point }
-import ../naming/things { Thing }
 import ../rules/sheet { Square, square_size }
 import ./desk
 import ./grips { Grips }
@@ -14,7 +13,7 @@ import ./name_box
 import ./paper { Paper }
 import ./park_tool
 import ./press
-import ./probe { Probe }
+import ./probe { KeyHint, Probe }
 import ./studio
 
 pub const most_zoom = 8.0
@@ -24,6 +23,9 @@ pub var zoom = Zoom()
 
 // Where the mouse or the probe is resting, or where a finger last touched.
 var pointed_at: Point? = none
+
+// Where the probe is, while it's in use.
+var probed_at: Point? = none
 
 // The latest press on the sheet, and how the plan was enlarged then.
 var pressed: PointerEvent? = none
@@ -97,12 +99,6 @@ fn click_sheet(event: PointerEvent) {
   }
 }
 
-table key_hint(thing: Thing) -> Str {
-  :street(_) => "Enter names it"
-  :park(_)   => "Enter names it, P builds on it"
-  :lot(_, _) => "Enter names it, P makes a park"
-}
-
 pub view Board() {
   <Zoomable label="Drawing board" zoom={edit @zoom} most={most_zoom} fills wheel_zooms>
     <div
@@ -135,12 +131,13 @@ pub view Board() {
         if desk.panel == :design { <Guides/> }
       </svg>
       if desk.panel == :design { <Grips/> }
-      <Probe start={point_at(point(@zoom.x, @zoom.y))} on.point={@pointed_at = value}/>
+      <Probe start={point_at(point(@zoom.x, @zoom.y))} on.point={@pointed_at = value; @probed_at = value}/>
     </div>
   </Zoomable>
   if @pointed is some(it) {
     <p class="finding">
-      <b>{it.title}</b><span>{it.detail}</span><small>{key_hint(it.thing)}</small>
+      <b>{it.title}</b><span>{it.detail}</span>
+      if @probed_at is some(at) and @pointed_at == at { <KeyHint thing={it.thing} at={at}/> }
     </p>
   }
 }

@@ -1,10 +1,11 @@
 // Turning a block into a park, or building on one.
 import widgets/toasts
+import ../atlas { Atlas }
 import ../design { Design }
 import ../finding
 import ../geometry/point { Point }
 import ../naming/own_names { OwnNames }
-import ../parks/choices { Choices, most_choices }
+import ../parks/choices { Choices, Wish, most_choices }
 import ../parks/layout { Layout }
 import ../parks/toggling { Refusal, toggling }
 import ../rules/sheet { Spot }
@@ -16,15 +17,29 @@ fn groundwork(design: Design) -> Design {
   Design { ..design, name: "" }.with_names(OwnNames {}).with_choices(Choices {})
 }
 
+live is_growing = press.last_grown.map(groundwork) != groundwork(studio.design)
+
+fn toggled(town: Atlas, at: Point) -> Choices {
+  blocks = town.blocks_as_made()
+  toggling(studio.design, Layout(town.roads, blocks), Spot.near(at))
+}
+
+// What using the tool here would ask for, or none if it would be refused.
+pub fn wish_at(at: Point) -> Wish? {
+  if @is_growing { return none }
+
+  choices = toggled(try press.printed, at) catch _ { return none }
+  choices.choices.last()?.wish
+}
+
 pub fn use_at(at: Point) {
-  if press.last_grown.map(groundwork) != groundwork(studio.design) {
+  if @is_growing {
     toasts.show("The town is still growing. Try again once it's drawn.")
     return
   }
 
   town = press.printed else return toasts.show("This town couldn't be grown, so it has no blocks.")
-  blocks = town.blocks_as_made()
-  choices = toggling(studio.design, Layout(town.roads, blocks), Spot.near(at)) catch e {
+  choices = toggled(town, at) catch e {
     toasts.show(reason(e))
     return
   }

@@ -3,11 +3,16 @@
 import widgets/shortcuts
 import ../design { Place }
 import ../geometry/point { Point }
+import ../naming/giving { can_be_named }
+import ../naming/things { Thing }
+import ../parks/choices { Wish }
 import ./board
 import ./grips { arrow }
 import ./hand
 import ./name_box
 import ./park_tool
+import ./press
+import ./studio
 
 // It begins at `start` each time that it's reached, but for coming back from the name box. It
 // points at none when it's left.
@@ -54,4 +59,19 @@ pub view Probe(start: Point, on.point: Point?) {
     }
     on.keydown={use_key(event)}
   ></button>
+}
+
+// What Enter and P would do to the thing at the probe. A key that would be refused is left out.
+pub view KeyHint(thing: Thing, at: Point) {
+  town = press.printed else return
+  is_nameable = can_be_named(studio.design.own_names(), town.gazetteer, town.townscape(), thing, at)
+  offers = [if is_nameable { "Enter names it" } else { none }, park_tool.wish_at(at).map(offer)]
+    .filter_map(it => it)
+
+  if not offers.is_empty() { <small>{offers.join(", ")}</small> }
+}
+
+table offer(wish: Wish) -> Str {
+  :park   => "P makes a park"
+  :houses => "P builds on it"
 }
