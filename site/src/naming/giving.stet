@@ -34,8 +34,15 @@ pub fn giving(
   }
 }
 
-// Whether there's any name that it could be given. With no room for another, a waiting one can move.
-pub fn can_be_named(own: OwnNames, names: Gazetteer, town: Townscape, thing: Thing, pointed: Point) -> Bool {
+// Whether there's any name that it could be given. With no room for another, a waiting one can
+// move.
+pub fn can_be_named(
+  own: OwnNames,
+  names: Gazetteer,
+  town: Townscape,
+  thing: Thing,
+  pointed: Point,
+) -> Bool {
   if thing is :park(block) and not is_nameable_park(town.blocks[block]) { return false }
   if names.listing_of(thing)?.is_own == true { return true }
 

@@ -131,13 +131,21 @@ pub view Board() {
         if desk.panel == :design { <Guides/> }
       </svg>
       if desk.panel == :design { <Grips/> }
-      <Probe start={point_at(point(@zoom.x, @zoom.y))} on.point={@pointed_at = value; @probed_at = value}/>
+      <Probe
+        start={point_at(point(@zoom.x, @zoom.y))}
+        on.point={
+          @pointed_at = value
+          @probed_at = value
+        }
+      />
     </div>
   </Zoomable>
   if @pointed is some(it) {
     <p class="finding">
       <b>{it.title}</b><span>{it.detail}</span>
-      if @probed_at is some(at) and @pointed_at == at { <KeyHint thing={it.thing} at={at}/> }
+      if press.printed is some(town) and @probed_at is some(at) and @pointed_at == at {
+        <KeyHint town={town} thing={it.thing} at={at}/>
+      }
     </p>
   }
 }

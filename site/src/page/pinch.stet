@@ -1,5 +1,5 @@
-// Two fingers zoom, and never edit. A finger is heard here before whatever is under it, so no handle,
-// tool or button can take one of a pair for itself.
+// Two fingers zoom, and never edit. A finger is heard here before whatever is under it, so no
+// handle, tool or button can take one of a pair for itself.
 import browser
 import page
 import extra/gestures { Motion, Pointers }

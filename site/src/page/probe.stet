@@ -1,6 +1,7 @@
 // The keyboard's pointer, for reading about a lot, a park or a street, naming one, or choosing
 // between a park and houses. It shows while it has the focus.
 import widgets/shortcuts
+import ../atlas { Atlas }
 import ../design { Place }
 import ../geometry/point { Point }
 import ../naming/giving { can_be_named }
@@ -11,7 +12,6 @@ import ./grips { arrow }
 import ./hand
 import ./name_box
 import ./park_tool
-import ./press
 import ./studio
 
 // It begins at `start` each time that it's reached, but for coming back from the name box. It
@@ -62,11 +62,12 @@ pub view Probe(start: Point, on.point: Point?) {
 }
 
 // What Enter and P would do to the thing at the probe. A key that would be refused is left out.
-pub view KeyHint(thing: Thing, at: Point) {
-  town = press.printed else return
+pub view KeyHint(town: Atlas, thing: Thing, at: Point) {
   is_nameable = can_be_named(studio.design.own_names(), town.gazetteer, town.townscape(), thing, at)
-  offers = [if is_nameable { "Enter names it" } else { none }, park_tool.wish_at(at).map(offer)]
-    .filter_map(it => it)
+  offers = [
+    if is_nameable { "Enter names it" } else { none },
+    park_tool.wish_at(at).map(offer),
+  ].filter_map(it => it)
 
   if not offers.is_empty() { <small>{offers.join(", ")}</small> }
 }
