@@ -261,6 +261,27 @@ const tests = {
     await tab.expect("JSON.parse(localStorage.shelf).towns[0].choices.length", 1);
   },
 
+  async "if only Earlier towns can't be saved, the page asks, and doesn't list the lost town"() {
+    const tab = await open(home);
+    await tab.expect(figures, "99 1,700 9 4");
+    await tab.read(pressing("p"));
+    await tab.expect(figures, "99 1,682 10 4");
+    await tab.read(`{
+      const real = Storage.prototype.setItem;
+      Storage.prototype.setItem = function (key, text) {
+        if (key == "shelf") throw new DOMException("full", "QuotaExceededError");
+        real.call(this, key, text);
+      };
+    }`);
+    await tab.click("New town");
+    await tab.click("River bend");
+    await tab.click("Replace");
+    await tab.expect(figures, "118 1,396 17 6");
+    await tab.click("New town");
+    await tab.expect(says("Blank sheet"), true);
+    assert.equal(await tab.read(says("Earlier towns")), false);
+  },
+
   async "if the worker can't be loaded, the page says so, and Regrow tries again"() {
     fault = "missing";
     const tab = await open(home);
