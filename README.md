@@ -17,7 +17,7 @@ It's written in Stet, whose pages are experimental. It has only been tried in Ch
 - **Grid** (G) or **Circle** (C), and then click the plan, or drag to size and turn the marker. The
   town spreads as far as its markers reach. There can be twelve.
 - **Shoreline** (S) or **River** (R), and then drag across the plan. There's one of each, so drawing
-  another replaces it. Both run straight on past their ends.
+  another replaces it. A stroke starts on the paper, and both run straight on past their ends.
 - Drag any marker or bend, and the streets follow. With the keyboard, Tab to one, move it with the
   arrows, and remove it with Delete. Escape gives up a drag. **Add a bend** splits the longest stretch
   of the shoreline or river that's selected.
@@ -25,15 +25,25 @@ It's written in Stet, whose pages are experimental. It has only been tried in Ch
   dragging it brings the rim to the pointer, within 80 to 480 m of the marker.
 - **Regrow** (N) grows another town from the same markers. The last 200 changes can be undone.
 - Point at a lot, a park or a street to read about it. With the keyboard, Tab past the markers to the
-  probe, and move it with the arrows, or faster with Shift. Scroll or pinch to zoom.
-- **Index** hides the markers and lists the streets and your places. Choose one to see it on the plan.
+  probe, and move it with the arrows, or faster with Shift. Enter and P act at the probe. Their hint is
+  only beside the probe's own reading, and leaves out a key that would be refused there.
+- Scroll or pinch to zoom. When a second finger lands, whatever the first had begun is given up, even on
+  a slider, and your tool stays in hand. Nothing is then edited until every finger has lifted.
+- **Index** hides the markers and lists the streets and your places. Choose one to mark it on the plan,
+  and go to its square.
 - **Share** downloads the plan and its index as an SVG file, or copies a link. The town that you're
   working on is kept in the browser, but Undo doesn't outlast a reload, or a change in another tab.
 - A town that a link or **New town** replaces is kept too, under **New town**, **Earlier towns**. That
   leaves out an untouched sample or blank sheet, and an untouched surprise that New town replaces.
   Those that share a name are listed with a number after it, from the oldest, which has none. A number
   is skipped if another town there is really called that. The bin beside each, which the arrows reach
-  too, deletes it once you've confirmed. Nothing else drops one.
+  too, deletes it once you've confirmed. Delete or Backspace on the bin asks too. Nothing else drops one.
+- If a town belongs in Earlier towns and can't be saved there, the page says that it would be lost, and
+  only replaces it if you say yes. One that's there already needs no question. If the town changes while
+  you're being asked, as it may in another tab, the question is withdrawn or asked again. After a no, a
+  link has to be opened again.
+- While a menu or a question is open, no shortcut reaches the town behind it.
+- On a sideways phone, from 640 × 300 pixels, the panels are beside the plan. Upright, they're under it.
 
 ## Your own names
 
@@ -72,8 +82,8 @@ Where the ticket left it open:
 - A moved name keeps its age. But typing a waiting name over another of yours respells that other one,
   which keeps its own place and age, and the waiting one is then gone from the list.
 - If the town changes while you're typing, as it may in another tab, the name is refused.
-- A click outside the box does nothing. A letter and its accent count as one character, however they're
-  typed, and ß, æ and ø compare as ss, ae and o.
+- A click outside the box does nothing. A letter and its accent count as one character, though a second
+  accent may not (see Limits). ß, æ and ø compare as ss, ae and o.
 - The download has fewer columns if one of your names needs wider ones.
 
 ## Your own parks
@@ -88,8 +98,8 @@ Where the ticket left it open:
   houses on a block that's too small, thin or awkward for them.
 - A block that's already what you chose stays as the page made it. Pointing at a park of yours says
   "chosen by you". Your names, the counts and the download follow the town as you've changed it.
-- A choice moves no street, and changes no lot, house, park or tree outside its own block. But a name
-  that has to move still makes its new house blue.
+- A choice moves no street, and changes no lot, house, park or tree outside its own block. But it may
+  move or change a street's name, and a name that has to move still makes its new house blue.
 - A town can have 50 choices, and a link with more is damaged. The Design tab says how many there are,
   and **Clear choices** drops them all, as one step of Undo. They go with the town through reloads, links
   and Earlier towns.
@@ -98,8 +108,9 @@ Where the ticket left it open:
 
 - The tool stays in your hand until you put it down, by Escape, **Done** or its own button. Meanwhile a
   double click is two clicks, and doesn't zoom.
-- A block that's too small, thin or awkward for lots can't be built on, whoever asks. A roundabout's
-  island or a very large block can. Its lots don't depend on where in it you clicked.
+- A block that's too small, thin or awkward for lots can't be built on, whoever asks, and an awkward
+  one may be large. A roundabout's island can, and so can a block that was set aside for its size.
+  A block's lots don't depend on where in it you clicked.
 - The index keeps its rule. So a street that's all under other streets' paving is listed only while a lot
   fronts it, and a choice can change that. A street that gave up its name to yours may then get another
   first word.
@@ -129,9 +140,10 @@ and not about how it's drawn. Three things are only tested, in every rule below:
 | Different streets have different names | Each street that's traced, and each bridge or country road that's added under a new name, gets a name that no other has. | That a street keeps its name when it's cut at junctions, and that only one piece of a split bridge does |
 | The river is bridged where the detours are longest | Every junction on a quay is tried. Of those where a clear way over is found, the next bridge goes to the one with the longest way round, and no way at all counts as longest. There's a next bridge exactly when that's 200 m or more. | Finding a clear way over, measuring the way round, and that as many bridges are built as you wanted |
 | Every bridge crosses water, and only bridges do | Nothing | That each has water under it, and never runs over 60 m without any, that no country road's paving has water under it, and that no other street's middle line has |
-| A town that's replaced is kept | Adding a town to Earlier towns puts it first, and drops none. Deleting one drops no other. No two are listed by the same title. | Which towns are added, which number each gets, and that one is only deleted after a yes. If the browser won't save, there's only Undo, and a reload loses the town |
+| A town that's replaced is kept | Adding a town to Earlier towns puts it first, and drops none. Deleting one drops no other. No two are listed by the same title. | Which towns are added, which number each gets, and that one is only deleted after a yes. That a town which can't be saved there is only replaced after a yes |
+| A pinch, or a shortcut in a menu, never changes the town | Nothing | Pinches on the board's handles and buttons, with each tool, and on sliders, all by emulated touch. Every letter, Delete and Backspace, in each menu and question |
 | Each of your names is waiting, or on one thing and in the index once | Each is either waiting or listed once, for the thing that it's on. Naming a street leaves it in the index, under the same square. Giving, respelling or removing a name keeps all your others, and where you pointed for them, except one that's spelled like it. | That a new name lands on what you chose and moves no other, that a park or lot is in its listed square, and which names are refused |
-| No two things share a name | No two entries have the same name, ignoring capitals and accents, and nothing has two entries. The page uses none of your names, and renames a street only if its name is taken. That your own names differ, and keep to the limits, is checked whenever they're read or changed. | What counts as a capital or an accent, and that renaming one street doesn't change the name that another gets |
+| No two things share a name in the index | No two entries have the same name, ignoring capitals and accents, and nothing has two entries. The page uses none of your names, and renames a street only if its name is taken. That your own names differ, and keep to the limits, is checked whenever they're read or changed. | What counts as a capital or an accent, and that renaming one street doesn't change the name that another gets |
 | The closest pair is settled first | A name only goes on a thing that's found within its reach. It misses such a thing only if it has one that's at least as close, or if a closer name has that thing, or an older one that's as close. Where names go depends only on the names and the town as it is now. | Finding what's within reach |
 | A choice changes only its own block | Applying your choices moves no street, and changes no lot or park in a block that holds no choice. With no choices, it changes nothing. This doesn't cover the index or the names of streets, which a choice can change, as "Your own parks" says. | Which block has the strip between an outline and the kerb, and that other blocks' houses and trees are drawn as before |
 | The newest choice in a block wins | If that's for a park, the block is a park "chosen by you", and one that was a park already keeps its outline. If it's for houses, a built block stays as it is, and a park gets lots if ground that's fit for them is found there. | That such ground is found. It's never looked for in a park that's too small, thin or awkward. Also that a new park covers its block, and that a block's lots don't depend on where you clicked |
@@ -151,7 +163,8 @@ index, scale and figures back, and `site/src/audit.tests` checks whole towns by 
 looks for a missed bridge only where the other quay is squarely opposite. Plain models check where names
 settle and what choices do. The rules below for outlines, houses and corners are only tested, by that
 audit. `test/built_site.mjs` opens a link in the built site from a subfolder, makes a growth fail,
-chooses parks faster than they can be drawn, and measures a download with the widest names.
+chooses parks faster than they can be drawn, fills the storage, and measures a download with the widest
+names. The layout on sideways screens, and that the hint offers just what the keys do, are only tested.
 
 That your names are lettered in full, and clear of other lettering, is only tested. If the whole sheet
 had no room for one, it would be printed over others.
@@ -186,6 +199,20 @@ The owner has chosen to leave these as they are.
 - A lot's front may be on a thin tail of it.
 - Paving may cover up to 3 m of a lot's corner, near a junction.
 - A looped shoreline's ends run straight on, so it makes a wedge of sea as well as an island or a lake.
+- An awkward park may be large, and look fit to build on.
+- A choice of park or houses may move one of your names to another street, or change a street's name.
+- The probe starts afresh, in the middle of the view, whenever you come back to it, except from naming.
+- A name may be invisible, or match the shortened lettering of another street.
+- A stroke that starts off the paper draws nothing.
+- The page needs 356 pixels' width.
+
+These four bugs are left too. REVIEWS.md has an example of each.
+
+- A house that faces the end of an avenue may be taken for the avenue, when you point or click there.
+- A letter with two accents counts as two characters if they arrive separately, so a name that would fit
+  may be refused.
+- At full zoom, choosing a street in the index may show none of it.
+- A name with a flag or a joined emoji is stretched out of shape, on the plan and in the download.
 
 ## What the brief left open
 
@@ -211,6 +238,8 @@ stages that `growth/plan.stet` lists. `parks/` applies your choices to it, `nami
 it, and each has its own proofs. `drawing/` turns it all into ink. `atlas.stet` runs those four in a worker,
 and `page/` has the state and the views.
 
-The page uses Stet's look, icons, zoomable, undo, tabs, menus, dialog, toasts, tooltips and shortcuts.
+The page uses Stet's look, icons, zoomable, gestures, undo, tabs, menus, dialog, toasts, tooltips and shortcuts.
 It leaves out data_table and combobox, since the index is a list in two columns, like a printed one, that
 stays in view and has only one order. It leaves out panes, since the side panel has one useful width.
+`page/pinch.stet` gives pinches to zoomable's rules itself, since a handle or a tool keeps its finger from
+the frame.
