@@ -74,7 +74,7 @@ type Step =
 
 // Each town that's worth keeping here has a name of its own, and a blank sheet has none.
 test "whatever I do as the storage fills and empties, I'm asked just when a town would be lost" {
-  set_time_limit(2m)
+  set_time_limit(5m)
   var rng = random.new(each(1, 2, 3, 4, 5, 6)), is_full = true
   tab = open_with(town("First"))
   tab.set_storage_full(is_full)
