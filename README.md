@@ -159,7 +159,7 @@ may come or go, as it changes the count. That's only tested, on the pinned towns
 
 Nothing is proved about tracing the streets, about the drawing, or about the controls, or that growing
 a town never fails. If it does, the page says so. Page tests read the drawn streets, lots, names,
-index, scale and figures back, and `site/src/audit.tests` checks whole towns by slow, plain means. It
+index, scale and figures back, and `site/src/tests/audit` checks whole towns by slow, plain means. It
 looks for a missed bridge only where the other quay is squarely opposite. Plain models check where names
 settle and what choices do. The rules below for outlines, houses and corners are only tested, by that
 audit. `test/built_site.mjs` opens a link in the built site from a subfolder, makes a growth fail,

@@ -1,9 +1,10 @@
 import test_tabs { css, open_tab }
 import ./design { Design }
-import ./driving { drawn, figure, open_with, path_of, saved, settle }
 import ./geometry/point { angle_of }
-import ./helpers { circle, grid }
 import ./samples { Sample }
+import ./tests/helpers/designs { circle, grid }
+import ./tests/helpers/driving { open_with, settle }
+import ./tests/helpers/reading { drawn, figure, path_of, saved }
 
 with test_tabs
 

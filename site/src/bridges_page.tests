@@ -1,7 +1,9 @@
 import test_tabs { BrowserTab }
-import ./driving { are_joined, drawn, figure, index_shown, open_link, said_at, streets_drawn }
 import ./geometry/point { distance, point }
 import ./geometry/polyline
+import ./tests/helpers/driving { open_link }
+import ./tests/helpers/reading { drawn, figure, index_shown, said_at, streets_drawn }
+import ./tests/helpers/shapes { are_joined }
 
 with test_tabs
 

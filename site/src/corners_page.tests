@@ -1,11 +1,12 @@
 import test_tabs { BrowserTab, css }
 import ./drawing/ink { Ink, Layer }
-import ./driving { download, drawn, open_with, path_of }
 import ./geometry/point { point }
 import ./geometry/polygon
-import ./inks { is_kerb_broken, strokes_of }
 import ./rules/road { Kind }
 import ./samples { Sample }
+import ./tests/helpers/driving { download, open_with }
+import ./tests/helpers/inks { is_kerb_broken, strokes_of }
+import ./tests/helpers/reading { drawn, path_of }
 
 with test_tabs
 

@@ -1,5 +1,6 @@
 import ./geometry/point { point }
-import ./helpers { circle, grid, places, points }
+import ./tests/helpers/designs { circle, grid, places }
+import ./tests/helpers/shapes { points }
 
 const town = Design {
   markers: [grid(200, 200), circle(600, 200), grid(900, 200)],

@@ -1,8 +1,10 @@
 import test_tabs { css }
-import ./driving { are_joined, drawn, index_shown, open_link, path_of, said_at, streets_drawn }
 import ./geometry/point { distance, point }
 import ./geometry/polygon
-import ./saved_towns { print_of }
+import ./tests/helpers/driving { open_link }
+import ./tests/helpers/fingerprints { print_of }
+import ./tests/helpers/reading { drawn, index_shown, path_of, said_at, streets_drawn }
+import ./tests/helpers/shapes { are_joined }
 
 with test_tabs
 

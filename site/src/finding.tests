@@ -1,12 +1,12 @@
 import ./drawing/drawing { Drawing }
 import ./geometry/point { point }
-import ./helpers { points, street }
 import ./naming/gazetteer { gazetteer_of }
 import ./naming/own_names { OwnNames }
 import ./naming/things { Townscape }
 import ./rules/block { Block }
 import ./rules/index { index_of }
 import ./rules/lot { Lot }
+import ./tests/helpers/shapes { points, street }
 
 fn said(x: F64, y: F64) -> Text? {
   roads = street("Oak Row", [(96, 0), (96, 90)])

@@ -3,10 +3,11 @@ import json
 import random
 import test_tabs { BrowserTab, css, open_tab }
 import ./design { Design, Name }
-import ./driving { figures, open_with, park_at, saved, settle }
 import ./keeping_page { earlier_towns, link_to, reopen, shelved, start }
 import ./samples { Sample }
 import ./shelf { Shelf }
+import ./tests/helpers/driving { open_with, park_at, settle }
+import ./tests/helpers/reading { figures, saved }
 
 with test_tabs
 

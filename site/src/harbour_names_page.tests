@@ -1,13 +1,14 @@
 // The owner's cases for naming, each of which starts from Harbour town.
 import test_tabs { BrowserTab, css, open_tab }
-import ./driving {
-  captioned, choose_at, complaint, download, drawn, enter_name, figure, index_shown, lettered,
-  name_at, open_index, open_with, point_to, said_at, saved, settle,
-}
 import ./geometry/point { point }
 import ./geometry/polygon
-import ./helpers { named, own }
 import ./samples { Sample }
+import ./tests/helpers/designs { named, own }
+import ./tests/helpers/driving {
+  choose_at, download, enter_name, name_at, open_index, open_with, point_to, settle,
+}
+import ./tests/helpers/reading { complaint, drawn, figure, index_shown, said_at, saved }
+import ./tests/helpers/svg { captioned, lettered }
 
 with test_tabs
 

@@ -1,13 +1,14 @@
 // The owner's cases for choosing parks, each of which starts from Harbour town.
-import test_tabs { BrowserTab, css, open_tab }
-import ./driving {
-  centres_of_discs, choices_shown, download, drawn, figure, index_shown, lines_in, name_at,
-  open_with, park_at, path_of, said_at, saved, settle,
-}
+import test_tabs { BrowserTab, open_tab }
 import ./geometry/point { Point, point }
 import ./geometry/polygon
 import ./probe_page { probe_at }
 import ./samples { Sample }
+import ./tests/helpers/driving { download, name_at, open_with, park_at, settle }
+import ./tests/helpers/reading {
+  choices_shown, drawn, figure, index_shown, path_of, said_at, saved,
+}
+import ./tests/helpers/svg { centres_of_discs, lines_in }
 
 with test_tabs
 

@@ -2,12 +2,13 @@
 import test_tabs { BrowserTab, css }
 import ./atlas { atlas_of }
 import ./design { Design, Place }
-import ./driving { enter_name, figures, open_with, point_to, saved, settle }
 import ./geometry/polygon
-import ./helpers { choice, choosing, circle, named, own }
 import ./naming/own_names { OwnName }
 import ./probe_page { probe_at }
 import ./samples { Sample, surprise }
+import ./tests/helpers/designs { choice, choosing, circle, named, own }
+import ./tests/helpers/driving { enter_name, open_with, point_to, settle }
+import ./tests/helpers/reading { figures, saved }
 
 with test_tabs
 

@@ -1,6 +1,7 @@
 import test_tabs { css }
-import ./driving { drawn, figure, open_link, point_to }
 import ./geometry/polygon
+import ./tests/helpers/driving { open_link, point_to }
+import ./tests/helpers/reading { drawn, figure }
 
 with test_tabs
 

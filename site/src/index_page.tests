@@ -1,12 +1,14 @@
 import test_tabs { css }
-import ./audit
 import ./design { Design }
-import ./driving { download, drawn, figure, index_shown, lettered, open_with, said_at, settle }
 import ./geometry/point { point }
 import ./geometry/polyline
-import ./helpers { circle, grid, places }
 import ./samples { Sample }
-import ./saved_towns { print_of }
+import ./tests/audit/audit
+import ./tests/helpers/designs { circle, grid, places }
+import ./tests/helpers/driving { download, open_with, settle }
+import ./tests/helpers/fingerprints { print_of }
+import ./tests/helpers/reading { drawn, figure, index_shown, said_at, streets_drawn }
+import ./tests/helpers/svg { lettered }
 
 with test_tabs
 
@@ -32,7 +34,7 @@ test "the index lists each street once, in order, with every name that's on the 
 test "each street that's looked up is on the plan, and crosses the square that the index gives" {
   tab = open_with(river_town)
   tab.click("Index")
-  paved = driving.streets_drawn(tab)
+  paved = streets_drawn(tab)
   squares = tab.texts(css(".index .square"))
   for i, name in tab.texts(css(".index .name")) {
     tab.click(css(".index .name", text: name))

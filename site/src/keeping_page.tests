@@ -3,9 +3,10 @@ import codec
 import json
 import test_tabs { BrowserTab, css, open_tab }
 import ./design { Design }
-import ./driving { open_with, saved, settle }
-import ./helpers { circle, places }
 import ./shelf { Shelf }
+import ./tests/helpers/designs { circle, places }
+import ./tests/helpers/driving { open_with, settle }
+import ./tests/helpers/reading { saved }
 
 with test_tabs
 

@@ -1,8 +1,9 @@
 import test_tabs { BrowserTab, css, wait }
 import ./design { Design, most_bends }
-import ./driving { figure, open_with, saved, settle }
 import ./editing { Water, course }
-import ./helpers { circle, grid, places }
+import ./tests/helpers/designs { circle, grid, places }
+import ./tests/helpers/driving { open_with, settle }
+import ./tests/helpers/reading { figure, saved }
 
 with test_tabs
 

@@ -2,11 +2,12 @@
 import json
 import test_tabs { BrowserTab, css }
 import ./design { Design }
-import ./driving { figure, open_with, park_at, saved, settle }
-import ./helpers { circle }
 import ./keeping_page { earlier_towns, start }
 import ./samples { Sample }
 import ./shelf { Shelf }
+import ./tests/helpers/designs { circle }
+import ./tests/helpers/driving { open_with, park_at, settle }
+import ./tests/helpers/reading { figure, saved }
 
 with test_tabs
 

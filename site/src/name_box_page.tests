@@ -1,12 +1,10 @@
 import test_tabs { BrowserTab, css, open_tab, wait }
 import ./design { Design }
-import ./driving {
-  choose_at, complaint, drawn, enter_name, index_shown, name_at, open_with, said_at, saved, settle,
-  stroke,
-}
 import ./geometry/point { point }
 import ./geometry/polygon
-import ./helpers { circle, named, own }
+import ./tests/helpers/designs { circle, named, own }
+import ./tests/helpers/driving { choose_at, enter_name, name_at, open_with, settle, stroke }
+import ./tests/helpers/reading { complaint, drawn, index_shown, said_at, saved }
 
 with test_tabs
 

@@ -1,15 +1,14 @@
 // How the page shows names that a town already has.
 import test_tabs { css }
 import ./design { Design }
-import ./driving {
-  captioned, download, path_of, lettered, drawn, figure, index_shown, open_index, open_with,
-  said_at, saved, settle,
-}
 import ./geometry/point { point }
 import ./geometry/polygon
-import ./helpers { named, own }
 import ./naming/own_names { Way }
 import ./samples { Sample }
+import ./tests/helpers/designs { named, own }
+import ./tests/helpers/driving { download, open_index, open_with, settle }
+import ./tests/helpers/reading { drawn, figure, index_shown, path_of, said_at, saved }
+import ./tests/helpers/svg { captioned, lettered }
 
 with test_tabs
 

@@ -1,11 +1,10 @@
 import test_tabs { BrowserTab, css, open_tab, wait }
 import ./design { Design }
-import ./driving {
-  choices_shown, figure, open_with, park_at, path_of, said_at, saved, settle, stroke,
-}
-import ./helpers { choice, choosing, circle, named, own }
 import ./parks/choices { Wish }
 import ./samples { Sample }
+import ./tests/helpers/designs { choice, choosing, circle, named, own }
+import ./tests/helpers/driving { open_with, park_at, settle, stroke }
+import ./tests/helpers/reading { choices_shown, figure, path_of, said_at, saved }
 
 with test_tabs
 

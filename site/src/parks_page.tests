@@ -1,9 +1,11 @@
 import test_tabs { css }
 import ./design { Design }
-import ./driving { centres_of_discs, download, drawn, figure, open_with, path_of, said_at }
 import ./geometry/point { distance, point }
-import ./helpers { grid }
 import ./samples { Sample }
+import ./tests/helpers/designs { grid }
+import ./tests/helpers/driving { download, open_with }
+import ./tests/helpers/reading { drawn, figure, path_of, said_at }
+import ./tests/helpers/svg { centres_of_discs }
 
 with test_tabs
 

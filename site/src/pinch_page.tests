@@ -2,10 +2,11 @@
 import random { Rng }
 import test_tabs { BrowserTab, css }
 import ./design { Design, Place }
-import ./driving { figures, land, middle_of, open_on_phone, saved, settle, slide }
 import ./geometry/point { Point, distance, heading, point }
-import ./helpers { circle, grid, places }
 import ./samples { Sample }
+import ./tests/helpers/designs { circle, grid, places }
+import ./tests/helpers/driving { land, open_on_phone, settle, slide }
+import ./tests/helpers/reading { figures, middle_of, saved }
 
 with test_tabs
 

@@ -1,12 +1,14 @@
 // Reads the plan back from the page, as someone with a ruler would.
 import test_tabs { BrowserTab, css }
-import ./audit
 import ./design { Design }
-import ./driving { are_joined, drawn, open_with, streets_drawn }
 import ./geometry/point { Point, distance, point }
 import ./geometry/polygon
 import ./geometry/polyline
-import ./helpers { circle, grid, places }
+import ./tests/audit/audit
+import ./tests/helpers/designs { circle, grid, places }
+import ./tests/helpers/driving { open_with }
+import ./tests/helpers/reading { drawn, streets_drawn }
+import ./tests/helpers/shapes { are_joined }
 
 with test_tabs
 

@@ -1,10 +1,12 @@
 import test_tabs { BrowserTab, css }
 import ./design { Design }
-import ./driving { drawn, figure, is_at, open_with, path_of, point_to, saved, settle, stroke }
 import ./geometry/point { Point, distance, point }
 import ./geometry/polygon
 import ./geometry/polyline
-import ./helpers { circle, grid }
+import ./tests/helpers/designs { circle, grid }
+import ./tests/helpers/driving { open_with, point_to, settle, stroke }
+import ./tests/helpers/reading { drawn, figure, path_of, saved }
+import ./tests/helpers/shapes { is_at }
 
 with test_tabs
 

@@ -1,8 +1,9 @@
 import test_tabs { BrowserTab, css }
 import ./design { Design }
-import ./driving { open_with, point_to, saved, settle }
-import ./helpers { choice, choosing, circle }
 import ./samples { Sample }
+import ./tests/helpers/designs { choice, choosing, circle }
+import ./tests/helpers/driving { open_with, point_to, settle }
+import ./tests/helpers/reading { saved }
 
 with test_tabs
 

@@ -1,4 +1,4 @@
-import ./audit { faults }
+import ./tests/audit/audit { faults }
 
 test "each sample grows a faultless town" {
   expect faults(each(Sample.harbour, Sample.meander, Sample.circuses, Sample.villages).design())

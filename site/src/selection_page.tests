@@ -1,7 +1,8 @@
 import test_tabs { BrowserTab, css, open_tab }
 import ./design { Design }
-import ./driving { open_with, saved, settle }
-import ./helpers { circle, grid }
+import ./tests/helpers/designs { circle, grid }
+import ./tests/helpers/driving { open_with, settle }
+import ./tests/helpers/reading { saved }
 
 with test_tabs
 

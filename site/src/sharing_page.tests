@@ -2,9 +2,11 @@ import codec
 import test_tabs { css, open_tab }
 import ./design { Design }
 import ./drawing/ink
-import ./driving { index_shown, lettered, open_with, path_of, saved, settle }
-import ./helpers { choice, choosing, circle, grid, named, own }
-import ./saved_towns { print_of, saved_town }
+import ./tests/helpers/designs { choice, choosing, circle, named, own }
+import ./tests/helpers/driving { open_with, settle }
+import ./tests/helpers/fingerprints { print_of, saved_town }
+import ./tests/helpers/reading { index_shown, path_of, saved }
+import ./tests/helpers/svg { lettered }
 
 with test_tabs
 

@@ -2,11 +2,14 @@
 import json
 import test_tabs { BoundingBox, BrowserTab, css, wait }
 import ./design { Design }
-import ./driving { choose_at, enter_name, land, name_at, open_on_phone, saved, settle, slide }
 import ./geometry/point { point }
-import ./helpers { circle }
 import ./samples { Sample }
 import ./shelf { Shelf }
+import ./tests/helpers/designs { circle }
+import ./tests/helpers/driving {
+  choose_at, enter_name, land, name_at, open_on_phone, settle, slide,
+}
+import ./tests/helpers/reading { saved }
 
 with test_tabs
 

@@ -1,14 +1,15 @@
-import ../audit
 import ../design { Design }
-import ../driving { centres_of_discs, lines_in }
 import ../geometry/point { Point }
 import ../geometry/polygon
 import ../growth/plan { grow }
 import ../growth/zoning { sites_of }
-import ../helpers { choice, choosing, street }
 import ../rules/network { Network }
 import ../rules/town { Town }
 import ../samples { Sample }
+import ../tests/audit/audit
+import ../tests/helpers/designs { choice, choosing }
+import ../tests/helpers/shapes { street }
+import ../tests/helpers/svg { centres_of_discs, lines_in }
 
 test "a block is coloured right up to the kerb of a bend that juts into it, however sharp" {
   (half_base, kind) = (each(12, 20, 40, 80), each(Kind.side_street, Kind.avenue))

@@ -1,5 +1,5 @@
 import ../geometry/point { point }
-import ../helpers { points }
+import ../tests/helpers/shapes { points }
 
 // The house on a lot whose first side is its front.
 fn house(corners: [(Int, Int)], seed: Int, is_detached: Bool = false) -> List<Point> {

@@ -2,11 +2,12 @@ import random
 import ../atlas { atlas_of }
 import ../growth/plan { grow }
 import ../growth/terrain { Terrain }
-import ../helpers { gap_to, named, own }
 import ../naming/gazetteer { gazetteer_of }
 import ../naming/own_names { Anchor, OwnName, OwnNames, Sort, Way }
 import ../naming/things { way_of }
 import ../samples { Sample }
+import ../tests/helpers/designs { named, own }
+import ../tests/helpers/shapes { gap_to }
 
 fn harbour() -> Plan {
   design = Sample.harbour.design()

@@ -1,7 +1,7 @@
-import ../audit
 import ../geometry/point { heading, point }
 import ../rules/road { Street }
 import ../rules/sheet { Spot }
+import ../tests/audit/audit
 
 const junction = point(300.0, 300.0)
 

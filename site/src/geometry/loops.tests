@@ -1,4 +1,4 @@
-import ../helpers { points }
+import ../tests/helpers/shapes { points }
 
 fn areas(corners: [(Int, Int)]) -> List<Int> {
   clockwise_pieces(points(corners)).map(it => polygon.area(it).round().to_int_clamped()).sorted()

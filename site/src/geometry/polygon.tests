@@ -1,4 +1,4 @@
-import ../helpers { points }
+import ../tests/helpers/shapes { points }
 
 const oblong = [point(0.0, 0.0), point(40.0, 0.0), point(40.0, 30.0), point(0.0, 30.0)]
 

@@ -1,4 +1,5 @@
-import ../helpers { grid, places, street }
+import ../tests/helpers/designs { grid, places }
+import ../tests/helpers/shapes { street }
 import ./plan { grow }
 
 fn across(y: Int) -> Crossing {

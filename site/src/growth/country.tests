@@ -1,5 +1,6 @@
 import ../design { Design }
-import ../helpers { circle, grid, place, places, points }
+import ../tests/helpers/designs { circle, grid, places }
+import ../tests/helpers/shapes { place, points }
 import ./plan { Plan, grow }
 
 fn has_lots_near(plan: Plan, x: F64, y: F64) -> Bool {

@@ -1,4 +1,4 @@
-import ../helpers { circle, grid, places }
+import ../tests/helpers/designs { circle, grid, places }
 import ./terrain { Terrain }
 
 // The bearing of the way that's nearest to east, in whole degrees.

@@ -1,4 +1,4 @@
-import ../helpers { street }
+import ../tests/helpers/shapes { street }
 import ./faces { faces_of }
 
 // The area within the kerbs of each face, smallest first, or zero where there's none.

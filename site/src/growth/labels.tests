@@ -1,6 +1,7 @@
 import ../design { Marker }
-import ../helpers { circle, points, street }
 import ../rules/road { Street }
+import ../tests/helpers/designs { circle }
+import ../tests/helpers/shapes { points, street }
 import ./rim
 
 test "roads in any order are joined back into their street" {

@@ -1,4 +1,4 @@
-import ../helpers { points }
+import ../tests/helpers/shapes { points }
 
 test "names never repeat, even when the words run out" (seed: u32) {
   var namer = Namer(seed), names = Set<Text>()

@@ -1,8 +1,7 @@
-import random { Rng }
-import ../design { Marker, Place }
-import ../audit
-import ../helpers { circle, grid, places }
+import ../design { Marker }
 import ../samples
+import ../tests/audit/audit
+import ../tests/helpers/designs { circle, grid, places, ringed, tangle }
 
 fn grown(design: Design) -> Town { grow(design, Terrain(design)).town }
 
@@ -22,55 +21,9 @@ test "any design at all grows a faultless town" (design: Design) {
   expect audit.faults(design) == []
 }
 
-// Generated designs tend to be small and to sit in a corner, so these fill the sheet with tangles.
-pub fn tangle(seed: Int) -> Design {
-  var rng = random.new(seed)
-  markers = List.filled_by(1 + rng.below(12), _ => Marker {
-    pattern: if rng.chance(0.5) { :grid } else { :circle },
-    at: anywhere(edit rng),
-    reach: 80 + rng.below(1 + rng.below(401)),
-    angle: rng.below(8) * 45 + rng.below(2) * rng.below(45),
-  })
-
-  Design {
-    markers,
-    shore: any_course(edit rng),
-    river: any_course(edit rng),
-    river_width: 24 + rng.below(57),
-    bridges: 1 + rng.below(8),
-    block_size: 36 + rng.below(37),
-    crookedness: rng.below(2) * rng.below(101),
-    seed: u32(seed),
-  }
-}
-
-fn anywhere(edit rng: Rng) -> Place { Place { x: rng.below(1201), y: rng.below(901) } }
-
-fn any_course(edit rng: Rng) -> List<Place> {
-  if rng.chance(0.3) { [] } else { List.filled_by(2 + rng.below(6), _ => anywhere(edit rng)) }
-}
-
 test "so does a tangle of markers and water" {
   set_time_limit(4m)
   expect audit.faults(tangle(each(0..24))) == []
-}
-
-// Ten markers round the sheet's edge, and one or two in the open ground that they leave.
-pub fn ringed(seed: Int) -> Design {
-  var rng = random.new(seed)
-  edge = [(100, 100), (430, 80), (770, 80), (1100, 100), (1120, 450)]
-  ring = edge.flat_map(((x, y)) => [grid(x, y), circle(1200 - x, 900 - y, reach: 190)])
-  inner = [
-    circle(440 + rng.below(60), 450, reach: 80 + rng.below(50)),
-    grid(700 + rng.below(70), 450, reach: 80 + rng.below(30), angle: rng.below(360)),
-  ]
-
-  Design {
-    ..tangle(seed),
-    markers: ring + inner[..1 + rng.below(2)],
-    shore: [],
-    river: if rng.chance(0.4) { any_course(edit rng) } else { [] },
-  }
 }
 
 test "so does a ring of markers with others inside it" {

@@ -1,5 +1,5 @@
 import ../design { Design }
-import ../helpers { circle, grid, places }
+import ../tests/helpers/designs { circle, grid, places }
 
 test "a river parts a town into two districts, each with a quay and a closed rim" {
   design = Design { markers: [circle(640, 450)], river: places([(600, 0), (600, 900)]) }

@@ -1,5 +1,5 @@
 import ../geometry/point { distance }
-import ../helpers { circle, grid }
+import ../tests/helpers/designs { circle, grid }
 
 fn traced(marker: Marker) -> List<Trace> {
   design = Design { markers: [marker], crookedness: 0 }

@@ -1,4 +1,4 @@
-import ../helpers { circle, grid, places }
+import ../tests/helpers/designs { circle, grid, places }
 
 test "the sea is on the right of the shoreline, right across the sheet" {
   shore = places([(500, 600), (700, 600)])

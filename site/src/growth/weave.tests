@@ -1,4 +1,4 @@
-import ../helpers { points, street }
+import ../tests/helpers/shapes { points, street }
 import ./junctions { without_dead_ends }
 
 fn route(name: Str, stops: [(Int, Int)]) -> Route {

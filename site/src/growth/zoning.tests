@@ -1,7 +1,7 @@
-import ../helpers { street }
-import ../kerb_audit { kerb_faults }
 import ../rules/network { Network }
 import ../rules/town { Town }
+import ../tests/audit/kerb_audit { kerb_faults }
+import ../tests/helpers/shapes { street }
 
 test "a common follows the kerb round any bend that juts into it, however near the far side" {
   (half_base, gap) = (10 * each(2..=8), 2 * each(5..=15))

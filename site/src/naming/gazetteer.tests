@@ -1,11 +1,11 @@
-import ../audit
 import ../design { Design }
 import ../geometry/polygon
 import ../growth/plan { grow }
 import ../growth/terrain { Terrain }
-import ../helpers { grid, own }
 import ../rules/town { Town }
 import ../samples { Sample }
+import ../tests/audit/audit
+import ../tests/helpers/designs { grid, own }
 import ./own_names { OwnName }
 import ./things { is_nameable_park, townscape_of }
 

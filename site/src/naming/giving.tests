@@ -2,9 +2,10 @@ import random
 import ../atlas { Atlas, atlas_of }
 import ../finding { find }
 import ../geometry/point { heading, point }
-import ../helpers { own }
 import ../rules/sheet { Square }
 import ../samples { Sample }
+import ../tests/helpers/designs { own }
+import ../tests/helpers/shapes { gap_to }
 import ./gazetteer { gazetteer_of }
 import ./settling { homes_of }
 import ./things { is_nameable_park }
@@ -110,6 +111,6 @@ test "from the index, every street can be named, at a point of it in its listed 
     at = after.names[0].anchor.at.point()
     expect homes_of(after.names, town.townscape()).get(0) == thing
     expect Square.holding(at) == entry.square
-    expect town.townscape().roads_of(entry.name).any(road => helpers.gap_to(road, at) < 0.01)
+    expect town.townscape().roads_of(entry.name).any(road => gap_to(road, at) < 0.01)
   }
 }

@@ -1,5 +1,5 @@
 import ../design { Design }
-import ../helpers { named, own }
+import ../tests/helpers/designs { named, own }
 
 expect tidied("  Lamplighters \t\u{a0} Way ") == "Lamplighters Way"
 expect length_of("Église") == 6 and length_of("E\u{301}glise") == 6

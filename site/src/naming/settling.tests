@@ -3,11 +3,12 @@ import ../geometry/point { Point, angle_of, distance, point }
 import ../geometry/polygon
 import ../growth/plan { grow }
 import ../growth/terrain { Terrain }
-import ../helpers { gap_to, own, points, street }
 import ../rules/block { Block }
 import ../rules/index { index_of }
 import ../rules/lot { Lot }
 import ../samples { Sample }
+import ../tests/helpers/designs { own }
+import ../tests/helpers/shapes { gap_to, points, street }
 import ./own_names { Sort, Way }
 import ./things { townscape_of }
 

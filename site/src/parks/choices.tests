@@ -1,5 +1,5 @@
 import ../design { Design }
-import ../helpers { choice, choosing }
+import ../tests/helpers/designs { choice, choosing }
 
 // People have saved these, so they have to go on being read.
 test "choices are saved with the design, oldest first" {

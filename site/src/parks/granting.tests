@@ -1,14 +1,14 @@
-import ../audit
 import ../drawing/ink
 import ../geometry/point { point }
-import ../growth/plan { grow, ringed, tangle }
+import ../growth/plan { grow }
 import ../growth/terrain { Terrain }
-import ../helpers { choice, choosing }
-import ../kerb_audit { kerb_faults }
 import ../rules/road { Road }
 import ../rules/sheet { Spot }
 import ../samples { Sample, surprise }
-import ../saved_towns { print_of }
+import ../tests/audit/audit
+import ../tests/audit/kerb_audit { kerb_faults }
+import ../tests/helpers/designs { choice, choosing, ringed, tangle }
+import ../tests/helpers/fingerprints { print_of }
 import ./choices { Choice }
 import ./layout { notched, number_at, pinched, terrace, town_among }
 

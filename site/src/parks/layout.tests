@@ -1,8 +1,9 @@
 import ../design { Design }
 import ../growth/zoning { sites_of }
-import ../helpers { choice, street }
 import ../rules/network { Network }
 import ../rules/town { Town }
+import ../tests/helpers/designs { choice }
+import ../tests/helpers/shapes { street }
 
 // The town that the page makes among these roads.
 pub fn town_among(roads: [Road], design: Design = Design {}) -> Town {

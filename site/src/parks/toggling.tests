@@ -1,5 +1,5 @@
-import ../helpers { choice, choosing }
 import ../rules/road { Road }
+import ../tests/helpers/designs { choice, choosing }
 import ./layout { notched, pinched, terrace, town_among }
 
 fn clicked(choices: [Choice], x: Int, y: Int, roads: [Road] = terrace) -> List<Choice> {

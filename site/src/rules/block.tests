@@ -1,5 +1,5 @@
 import random
-import ../helpers { points, street }
+import ../tests/helpers/shapes { points, street }
 import ./plot { Corner }
 
 // An oblong block of this size, with side streets all round it. Those are 4 m from middle to kerb.

@@ -1,4 +1,4 @@
-import ../helpers { points, street }
+import ../tests/helpers/shapes { points, street }
 
 // Whether there's ground within side streets through these places. Those are 8 m wide.
 fn has_ground(stops: [(Int, Int)], margin: F64 = 0.0) -> Bool {

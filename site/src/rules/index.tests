@@ -1,5 +1,5 @@
 import ../geometry/point { point }
-import ../helpers { street }
+import ../tests/helpers/shapes { street }
 
 fn printed(entries: [Entry]) -> List<Text> { entries.map(it => "{it.name} {it.square.label()}") }
 

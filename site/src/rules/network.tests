@@ -1,4 +1,4 @@
-import ../helpers { street }
+import ../tests/helpers/shapes { street }
 
 expect Network([]).roads.is_empty()
 

@@ -1,4 +1,4 @@
-import ../helpers { points, street }
+import ../tests/helpers/shapes { points, street }
 import ./lot { Lot }
 
 // Two avenues, 13 m wide, whose middle lines are this far apart, and a street from one to the

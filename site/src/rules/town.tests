@@ -1,4 +1,4 @@
-import ../helpers { points }
+import ../tests/helpers/shapes { points }
 import ./block { Use, oblong }
 
 // What becomes of each site, among the streets round an oblong of 40 by 40 m at (100, 100).

@@ -1,25 +1,25 @@
-// Checks a grown town against the brief, by slow and plain means.
-import ./bridge_audit { bridge_faults }
-import ./design { Design }
-import ./drawing/drawing { draw }
-import ./drawing/ink { Ink, Layer }
-import ./driving { centres_of_discs, lines_in }
-import ./geometry/point {
+// Checks a grown town against the rules in README.md, by slow and plain means.
+import ../../design { Design }
+import ../../drawing/drawing { draw }
+import ../../drawing/ink { Ink, Layer }
+import ../../geometry/point {
   Point, crossing, direction, distance, distance_to_segment, heading, point,
 }
-import ./geometry/polygon
-import ./geometry/polyline
-import ./growth/faces { faces_of, outline_of }
-import ./growth/kerbs { plot_within }
-import ./growth/labels { routes_of }
-import ./growth/plan { Plan, grow }
-import ./growth/terrain { Terrain }
-import ./helpers { gap_to, place }
-import ./inks { Stroke, is_kerb_broken, mesh_round, strokes_near, strokes_of }
+import ../../geometry/polygon
+import ../../geometry/polyline
+import ../../growth/faces { faces_of, outline_of }
+import ../../growth/kerbs { plot_within }
+import ../../growth/labels { routes_of }
+import ../../growth/plan { Plan, grow }
+import ../../growth/terrain { Terrain }
+import ../../rules/block { Block }
+import ../../rules/lot { Lot }
+import ../../rules/road { Road }
+import ../helpers/inks { Stroke, is_kerb_broken, mesh_round, strokes_near, strokes_of }
+import ../helpers/shapes { gap_to, place }
+import ../helpers/svg { centres_of_discs, lines_in }
+import ./bridge_audit { bridge_faults }
 import ./kerb_audit { kerb_faults }
-import ./rules/block { Block }
-import ./rules/lot { Lot }
-import ./rules/road { Road }
 import ./water_audit { water_faults }
 
 // All that's wrong with the town that this design grows.

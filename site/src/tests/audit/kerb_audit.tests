@@ -1,12 +1,12 @@
 // Checks that parks follow the kerbs and lots keep within them, from nothing but where the roads
 // are and how wide.
-import ./geometry/point { Point, distance }
-import ./geometry/polygon
-import ./geometry/polyline
-import ./helpers { gap_to, place, points, street }
-import ./rules/block { Block }
-import ./rules/lot { Lot }
-import ./rules/road { Road }
+import ../../geometry/point { Point, distance }
+import ../../geometry/polygon
+import ../../geometry/polyline
+import ../../rules/block { Block }
+import ../../rules/lot { Lot }
+import ../../rules/road { Road }
+import ../helpers/shapes { gap_to, place, points, street }
 
 pub fn kerb_faults(block: Block, roads: [Road]) -> List<Text> {
   near = roads_near(block.outline, roads)

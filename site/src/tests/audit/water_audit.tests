@@ -1,13 +1,14 @@
 // Checks that bridges are over the water that's drawn, and that country roads aren't.
-import ./design { Design }
-import ./drawing/landscape
-import ./driving { lines_in }
-import ./geometry/point { Point, direction, distance_to_segment }
-import ./geometry/polygon
-import ./geometry/polyline
-import ./growth/terrain { Terrain }
-import ./helpers { places, street }
-import ./rules/road { Kind, Road }
+import ../../design { Design }
+import ../../drawing/landscape
+import ../../geometry/point { Point, direction, distance_to_segment }
+import ../../geometry/polygon
+import ../../geometry/polyline
+import ../../growth/terrain { Terrain }
+import ../../rules/road { Kind, Road }
+import ../helpers/designs { places }
+import ../helpers/shapes { street }
+import ../helpers/svg { lines_in }
 
 // The water's edge is simplified and rounded to be drawn, and paving is only tried at points.
 const slack = 0.3

@@ -1,7 +1,7 @@
 // Works out from a drawing's layers where its streets put ink, as a browser would.
-import ./drawing/ink { Ink, Layer }
-import ./driving { lines_in }
-import ./geometry/point { Point, distance_to_segment, point }
+import ../../drawing/ink { Ink, Layer }
+import ../../geometry/point { Point, distance_to_segment, point }
+import ./svg { lines_in }
 
 // A straight piece of a line, which is inked for `radius` on each side.
 pub data Stroke { from: Point, to: Point, radius: F64, shape: Shape }

@@ -1,13 +1,14 @@
 // Checks a town's bridges, without the code that finds crossings or measures detours.
-import ./design { Design }
-import ./geometry/point { crossing, direction, distance }
-import ./geometry/polyline
-import ./growth/bridges { Bridge }
-import ./growth/plan { Plan, grow }
-import ./growth/terrain { Terrain }
-import ./helpers { grid, place, places }
-import ./rules/road { Road }
-import ./rules/sheet { Spot }
+import ../../design { Design }
+import ../../geometry/point { crossing, direction, distance }
+import ../../geometry/polyline
+import ../../growth/bridges { Bridge }
+import ../../growth/plan { Plan, grow }
+import ../../growth/terrain { Terrain }
+import ../../rules/road { Road }
+import ../../rules/sheet { Spot }
+import ../helpers/designs { grid, places }
+import ../helpers/shapes { place }
 
 // Takes the bridges away, and asks of each in turn whether it was the one to build.
 pub fn bridge_faults(plan: Plan, design: Design, terrain: Terrain) -> List<Text> {

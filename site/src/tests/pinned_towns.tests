@@ -1,28 +1,10 @@
 // People have saved towns and sent links, so a design has to go on giving the same town.
-import codec
 import json
-import sha256
-import ./design { Design }
-import ./drawing/ink
-import ./growth/plan { Plan, grow }
-import ./growth/terrain { Terrain }
-import ./rules/sheet { Spot }
-
-// Designs as a browser saves them, each with fingerprints of the town that it grows.
-// If one stops matching, somebody's town has changed. Mend the code, and leave that file as it is.
-const golden: Str = embed "golden/towns.txt"
-
-pub data SavedTown { json: Text, prints: Text }
-
-pub fn saved_town(number: Int) -> SavedTown {
-  lines = golden.lines()
-  SavedTown { json: lines[3 * number], prints: lines[3 * number + 1] }
-}
-
-pub fn SavedTown.plan(self) -> Plan {
-  design = json.try_decode<Design>(@json) else panic("a saved design can't be read any more")
-  grow(design, Terrain(design))
-}
+import ../design { Design }
+import ../drawing/ink
+import ../growth/plan { Plan }
+import ../rules/sheet { Spot }
+import ./helpers/fingerprints { print_of, saved_town }
 
 test "a saved design gives the same streets, names, index, lots and bridges as ever" {
   set_time_limit(2m)
@@ -58,8 +40,3 @@ fn prints_of(plan: Plan) -> Text {
 
 // Nobody can see which way round a road is stored.
 fn between(a: Spot, b: Spot) -> Text { ["{a.x},{a.y}", "{b.x},{b.y}"].sorted().join(" ") }
-
-// How many lines there are, and the start of their hash.
-pub fn print_of(lines: [Text]) -> Text {
-  "{lines.size}:{codec.hex(sha256.sha256(lines.join("\n"))[..4])}"
-}

@@ -1,0 +1,58 @@
+// Ways to read back what the page shows, and what it has saved.
+import json
+import test_tabs { BrowserTab, css }
+import ../../design { Design }
+import ../../geometry/point { Point, point }
+import ../../rules/road { Kind }
+import ./driving { open_index, point_to }
+import ./svg { lines_in }
+
+pub fn saved(tab: BrowserTab) -> Design {
+  text = tab.stored(:local, "design") else panic("nothing is saved")
+  json.try_decode<Design>(text) else panic("what's saved isn't a design")
+}
+
+pub fn path_of(tab: BrowserTab, selector: Str) -> Text {
+  tab.attribute(css(selector), "d") else panic("it isn't a path")
+}
+
+pub fn drawn(tab: BrowserTab, selector: Str) -> List<List<Point>> {
+  lines_in(path_of(tab, selector))
+}
+
+// Each kind of street has a layer of paving.
+pub fn streets_drawn(tab: BrowserTab) -> List<List<Point>> {
+  Kind.all.flat_map(kind => drawn(tab, ".paving[data-street={kind.name}]"))
+}
+
+pub fn figure(tab: BrowserTab, label: Str) -> Int {
+  place = tab.texts(css(".figures dt")).find(label) else panic("there's no such figure")
+  tab.texts(css(".figures dd"))[place].replace(",", "").to_int() else panic("it isn't a number")
+}
+
+// The streets, lots, parks and bridges.
+pub fn figures(tab: BrowserTab) -> Text { tab.texts(css(".figures dd")).join(" ") }
+
+// Each entry, as in "Mill Lane C1".
+pub fn index_shown(tab: BrowserTab) -> List<Text> {
+  open_index(tab)
+  (names, squares) = (tab.texts(css(".index .name")), tab.texts(css(".index .square")))
+  List.filled_by(names.size, i => "{names[i]} {squares[i]}")
+}
+
+pub fn said_at(tab: BrowserTab, x: Int, y: Int) -> List<Text> {
+  point_to(tab, x, y)
+  tab.texts(css(".finding b, .finding span"))
+}
+
+pub fn choices_shown(tab: BrowserTab) -> Text {
+  tab.texts(css(".choices p"))[0].replace("Parks and houses: ", "")
+}
+
+pub fn complaint(tab: BrowserTab) -> List<Text> { tab.texts(css(".name-box [role=alert]")) }
+
+// Where the middle of an element is in the window.
+pub fn middle_of(tab: BrowserTab, target: Str) -> Point {
+  box = tab.bounding_box(target)
+  point(box.x + box.width / 2.0, box.y + box.height / 2.0)
+}
