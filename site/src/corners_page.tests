@@ -4,8 +4,9 @@ import ./geometry/point { point }
 import ./geometry/polygon
 import ./rules/road { Kind }
 import ./samples { Sample }
-import ./tests/helpers/driving { download, open_with }
+import ./tests/helpers/driving { open_with }
 import ./tests/helpers/inks { is_kerb_broken, strokes_of }
+import ./tests/helpers/menus { download }
 import ./tests/helpers/reading { drawn, path_of }
 
 with test_tabs

@@ -8,7 +8,7 @@ import ./rules/index { index_of }
 import ./rules/lot { Lot }
 import ./tests/helpers/shapes { points, street }
 
-fn said(x: F64, y: F64) -> Text? {
+fn found_at(x: F64, y: F64) -> Text? {
   roads = street("Oak Row", [(96, 0), (96, 90)])
     + street("High Street", [(0, 96), (200, 96), (1100, 96)])
     + street("Corner Cut", [(96, 90), (88, 96)])
@@ -24,11 +24,11 @@ fn said(x: F64, y: F64) -> Text? {
   find(town, point(x, y)).map(it => "{it.title}: {it.detail}")
 }
 
-expect said(105.0, 101.0) == "A lot on High Street: 250 m²"
-expect said(105.0, 99.0) == "High Street: 1,100 m long, indexed at E1"
-expect said(210.0, 103.0) == "A park: 400 m², too thin to build on"
-expect said(500.0, 500.0) is none
+expect found_at(105.0, 101.0) == "A lot on High Street: 250 m²"
+expect found_at(105.0, 99.0) == "High Street: 1,100 m long, indexed at E1"
+expect found_at(210.0, 103.0) == "A park: 400 m², too thin to build on"
+expect found_at(500.0, 500.0) is none
 
 // Only the nameless street is paved here.
-expect said(90.0, 91.0) == "High Street: 1,100 m long, indexed at E1"
-expect said(91.5, 90.0) == "Oak Row: 90 m long, indexed at A1"
+expect found_at(90.0, 91.0) == "High Street: 1,100 m long, indexed at E1"
+expect found_at(91.5, 90.0) == "Oak Row: 90 m long, indexed at A1"

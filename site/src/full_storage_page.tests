@@ -3,10 +3,11 @@ import json
 import random
 import test_tabs { BrowserTab, css, open_tab }
 import ./design { Design, Name }
-import ./keeping_page { earlier_towns, link_to, reopen, shelved, start }
 import ./samples { Sample }
-import ./shelf { Shelf }
 import ./tests/helpers/driving { open_with, park_at, settle }
+import ./tests/helpers/menus {
+  choose_new_town, earlier_towns, link_to, reopen, shelved, store_earlier_towns,
+}
 import ./tests/helpers/reading { figures, saved }
 
 with test_tabs
@@ -22,7 +23,12 @@ test "with the storage full, River bend or a link only replaces my town if I say
   park_at(tab, 520, 635)
   tab.set_storage_full(true)
   for is_link in [false, true] {
-    if is_link { tab.visit(link_to(Sample.villages.design())) } else { start(tab, "River bend") }
+    if is_link {
+      tab.visit(link_to(Sample.villages.design()))
+    } else {
+      choose_new_town(tab, "River bend")
+    }
+
     expect is_asking(tab)
     tab.click("Cancel")
     for _ in 0..2 {
@@ -32,7 +38,7 @@ test "with the storage full, River bend or a link only replaces my town if I say
     }
   }
 
-  start(tab, "River bend")
+  choose_new_town(tab, "River bend")
   expect is_asking(tab)
   tab.click("Replace")
   settle()
@@ -42,7 +48,7 @@ test "with the storage full, River bend or a link only replaces my town if I say
 test "an untouched sample is replaced without a question" {
   tab = open_with(Sample.harbour.design())
   tab.set_storage_full(true)
-  start(tab, "River bend")
+  choose_new_town(tab, "River bend")
   settle()
   expect figures(tab) == "118 1,396 17 6" and not is_asking(tab)
 }
@@ -92,10 +98,10 @@ test "whatever I do as the storage fills and empties, I'm asked just when a town
       :reload => tab.reload()
       :shelve_in_another_tab => {
         towns = [town("Other {turn}")] + (shelved(tab) else [])
-        tab.store(:local, "shelf", json.encode(Shelf { towns }))
+        store_earlier_towns(tab, towns)
         expect listed(tab) == ["Other {turn}"] + titles
       }
-      :blank_sheet => start(tab, "Blank sheet")
+      :blank_sheet => choose_new_town(tab, "Blank sheet")
       :link => tab.visit(link_to(town("Theirs {turn}")))
       :earlier_town => reopen(tab, titles.last() else continue)
     }
@@ -120,7 +126,7 @@ test "whatever I do as the storage fills and empties, I'm asked just when a town
 test "a yes is only for the town that was asked about, which is kept if there's room by then" {
   tab = open_with(town("Mine"))
   tab.set_storage_full(true)
-  start(tab, "Blank sheet")
+  choose_new_town(tab, "Blank sheet")
   expect is_asking(tab)
   tab.store(:local, "design", json.encode(town("Newer")))
   tab.click("Replace")
@@ -137,7 +143,7 @@ test "a link asks in a new tab, or after another question, but not if it's to th
   tab.visit(link_to(town("Mine")))
   expect not is_asking(tab)
 
-  start(tab, "Blank sheet")
+  choose_new_town(tab, "Blank sheet")
   expect is_asking(tab)
   tab.visit(link_to(town("Theirs")))
   expect is_asking(tab)

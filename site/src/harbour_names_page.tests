@@ -5,9 +5,10 @@ import ./geometry/polygon
 import ./samples { Sample }
 import ./tests/helpers/designs { named, own }
 import ./tests/helpers/driving {
-  choose_at, download, enter_name, name_at, open_index, open_with, point_to, settle,
+  choose_at, enter_name, name_at, open_index, open_with, point_to, set_block_size, settle,
 }
-import ./tests/helpers/reading { complaint, drawn, figure, index_shown, said_at, saved }
+import ./tests/helpers/menus { copy_link, download }
+import ./tests/helpers/reading { complaint, drawn, figure, figures, index_shown, said_at, saved }
 import ./tests/helpers/svg { captioned, lettered }
 
 with test_tabs
@@ -15,8 +16,6 @@ with test_tabs
 fn harbour() -> BrowserTab { open_with(Sample.harbour.design()) }
 
 fn name_shown(tab: BrowserTab, x: Int, y: Int) -> Text { said_at(tab, x, y)[0] }
-
-fn figures(tab: BrowserTab) -> List<Text> { tab.texts(css(".figures dd")) }
 
 fn waiting(tab: BrowserTab) -> List<Text> {
   open_index(tab)
@@ -39,12 +38,6 @@ fn remove_river(tab: BrowserTab) {
   settle()
 }
 
-fn set_block_size(tab: BrowserTab, metres: Int) {
-  tab.click("Design")
-  tab.type("Block size", "{metres}")
-  settle()
-}
-
 test "Regent Avenue becomes Lamplighters Way, and nothing else changes" {
   set_time_limit(2m)
   tab = harbour()
@@ -54,7 +47,7 @@ test "Regent Avenue becomes Lamplighters Way, and nothing else changes" {
   expect around(after, "Lamplighters Way C2") == ["Kingfisher Embankment", "Larch Lane"]
   expect after.filter(it => it != "Lamplighters Way C2")
     == before.filter(it => it != "Regent Avenue C2")
-  expect figures(tab) == ["99", "1,700", "9", "4"] and after.size == 99
+  expect figures(tab) == "99 1,700 9 4" and after.size == 99
   expect name_shown(tab, 327, 248) == "A lot on Lamplighters Way"
 
   tab.click("Undo")
@@ -132,13 +125,11 @@ test "of two names that want one street, the further waits, even in a link, and 
   tab.reload()
   settle()
   expect waiting(tab) == ["Upper Ropery"]
-  tab.click("Share")
-  tab.click("Copy a link to this town")
-  fragment = (tab.copied() else "").cut('#').1 else panic("the link has no town in it")
-  friend = open_tab("/#{fragment}", browser: "friend")
+  friend = open_tab(copy_link(tab), browser: "friend")
   settle()
   expect waiting(friend) == ["Upper Ropery"]
 
+  tab.click("Design")
   set_block_size(tab, 48)
   expect name_shown(tab, 948, 637) == "Upper Ropery" and name_shown(tab, 963, 678) == "Lower Ropery"
   expect waiting(tab) == []

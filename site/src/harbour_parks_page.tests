@@ -2,11 +2,11 @@
 import test_tabs { BrowserTab, open_tab }
 import ./geometry/point { Point, point }
 import ./geometry/polygon
-import ./probe_page { probe_at }
 import ./samples { Sample }
-import ./tests/helpers/driving { download, name_at, open_with, park_at, settle }
+import ./tests/helpers/driving { name_at, open_with, park_at, probe_at, set_block_size, settle }
+import ./tests/helpers/menus { copy_link, download }
 import ./tests/helpers/reading {
-  choices_shown, drawn, figure, index_shown, path_of, said_at, saved,
+  choices_shown, drawn, figure, houses_drawn, index_shown, path_of, said_at, saved,
 }
 import ./tests/helpers/svg { centres_of_discs, lines_in }
 
@@ -25,10 +25,6 @@ fn is_in(shape: [Point], outline: [Point]) -> Bool {
   polygon.contains(outline, polygon.centre(shape))
 }
 
-fn houses(tab: BrowserTab) -> List<List<Point>> {
-  [".house", ".pale_house", ".dark_house"].flat_map(it => drawn(tab, it))
-}
-
 fn trees_in(tab: BrowserTab, outline: [Point]) -> Int {
   centres_of_discs(path_of(tab, ".tree")).count(at => polygon.contains(outline, at))
 }
@@ -38,15 +34,10 @@ fn count_in(svg: Str, class: Str) -> Int {
   lines_in(path.cut('"').0).size
 }
 
-fn set_block_size(tab: BrowserTab, metres: Int) {
-  tab.type("Block size", "{metres}")
-  settle()
-}
-
 test "a block of 14 lots becomes a park, and Undo or another click brings them back" {
   set_time_limit(2m)
   tab = harbour()
-  (index, lots, homes) = (index_shown(tab), drawn(tab, "path.lot"), houses(tab))
+  (index, lots, homes) = (index_shown(tab), drawn(tab, "path.lot"), houses_drawn(tab))
   park_at(tab, 520, 635)
   park = park_round(tab, 520, 635)
   expect said_at(tab, 520, 635) == ["A park", "1,991 m², chosen by you"] and trees_in(tab, park) > 9
@@ -54,7 +45,7 @@ test "a block of 14 lots becomes a park, and Undo or another click brings them b
   expect lots_and_parks(tab) == (1686, 10)
   expect count_in(svg, "lot") == 1686 and count_in(svg, "park") == 10
   expect drawn(tab, "path.lot") == lots.filter(it => not is_in(it, park))
-  expect houses(tab) == homes.filter(it => not is_in(it, park)) and index_shown(tab) == index
+  expect houses_drawn(tab) == homes.filter(it => not is_in(it, park)) and index_shown(tab) == index
 
   tab.click("Undo")
   settle()
@@ -62,7 +53,7 @@ test "a block of 14 lots becomes a park, and Undo or another click brings them b
   tab.click("Redo")
   settle()
   park_at(tab, 520, 635)
-  expect drawn(tab, "path.lot") == lots and houses(tab) == homes and trees_in(tab, park) == 0
+  expect drawn(tab, "path.lot") == lots and houses_drawn(tab) == homes and trees_in(tab, park) == 0
 }
 
 test "a park is built on, and the keyboard alone gives the same town" {
@@ -71,7 +62,7 @@ test "a park is built on, and the keyboard alone gives the same town" {
   expect said_at(tab, 365, 574) == ["A park", "1,398 m², set aside for the town"]
   (lots, park) = (drawn(tab, "path.lot"), park_round(tab, 365, 574))
   park_at(tab, 365, 574)
-  (after, homes) = (drawn(tab, "path.lot"), houses(tab))
+  (after, homes) = (drawn(tab, "path.lot"), houses_drawn(tab))
   expect lots_and_parks(tab) == (1707, 8) and trees_in(tab, park) == 0
   expect after.filter(it => not is_in(it, park)) == lots
   for lot in after.filter(it => is_in(it, park)) { expect homes.count(it => is_in(it, lot)) == 1 }
@@ -81,7 +72,7 @@ test "a park is built on, and the keyboard alone gives the same town" {
   probe_at(tab, 364, 574)
   tab.press("p")
   settle()
-  expect drawn(tab, "path.lot") == after and houses(tab) == homes
+  expect drawn(tab, "path.lot") == after and houses_drawn(tab) == homes
 }
 
 test "a park that's clicked twice is mine, and keeps its place and its name when a circle moves" {
@@ -112,10 +103,7 @@ test "a park is still there with larger blocks, after a reload, in a link and af
   tab.reload()
   settle()
   expect lots_and_parks(tab) == (1435, 6) and path_of(tab, "path.park") == parks
-  tab.click("Share")
-  tab.click("Copy a link to this town")
-  fragment = (tab.copied() else "").cut('#').1 else panic("the link has no town in it")
-  friend = open_tab("/#{fragment}", browser: "friend")
+  friend = open_tab(copy_link(tab), browser: "friend")
   settle()
   expect lots_and_parks(friend) == (1435, 6) and path_of(friend, "path.park") == parks
 

@@ -4,15 +4,12 @@ import ./atlas { atlas_of }
 import ./design { Design, Place }
 import ./geometry/polygon
 import ./naming/own_names { OwnName }
-import ./probe_page { probe_at }
 import ./samples { Sample, surprise }
 import ./tests/helpers/designs { choice, choosing, circle, named, own }
-import ./tests/helpers/driving { enter_name, open_with, point_to, settle }
-import ./tests/helpers/reading { figures, saved }
+import ./tests/helpers/driving { enter_name, open_with, point_to, probe_at, settle }
+import ./tests/helpers/reading { figures, is_name_box_open, said, saved }
 
 with test_tabs
-
-fn said(tab: BrowserTab) -> List<Text> { tab.texts(css(".finding b, .finding span")) }
 
 fn hint(tab: BrowserTab) -> Text { tab.texts(css(".finding small")).join("") }
 
@@ -46,8 +43,8 @@ fn outcomes(tab: BrowserTab) -> Text {
   var found = List<Text>()
   before = saved(tab)
   tab.press("enter")
-  if tab.count(css(".name-box")) == 1 { enter_name(tab, "Lost") }
-  if tab.count(css(".name-box")) == 1 { tab.press("escape") }
+  if is_name_box_open(tab) { enter_name(tab, "Lost") }
+  if is_name_box_open(tab) { tab.press("escape") }
   if saved(tab) != before {
     found.push("Enter names it")
     tab.press("ctrl+z")

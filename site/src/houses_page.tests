@@ -1,7 +1,7 @@
-import test_tabs { css }
+import test_tabs
 import ./geometry/polygon
-import ./tests/helpers/driving { open_link, point_to }
-import ./tests/helpers/reading { drawn, figure }
+import ./tests/helpers/driving { open_link }
+import ./tests/helpers/reading { figure, houses_drawn, said_at }
 
 with test_tabs
 
@@ -10,10 +10,9 @@ const link = "/#town=eyJtYXJrZXJzIjpbeyJwYXR0ZXJuIjoiZ3JpZCIsImF0Ijp7IngiOjM4Nyw
 
 test "a very large lot has one ordinary house" {
   tab = open_link(link)
-  houses = [".house", ".pale_house", ".dark_house"].flat_map(it => drawn(tab, it))
+  houses = houses_drawn(tab)
   expect (figure(tab, "Streets"), figure(tab, "Lots"), houses.size) == (45, 534, 534)
   expect houses.map(it => polygon.area(it)).filter(area => area > 500.0) == []
 
-  point_to(tab, 540, 200)
-  expect tab.texts(css(".finding b, .finding span")) == ["A lot on Linnet Lane", "8,731 m²"]
+  expect said_at(tab, 540, 200) == ["A lot on Linnet Lane", "8,731 m²"]
 }

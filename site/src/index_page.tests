@@ -5,8 +5,9 @@ import ./geometry/polyline
 import ./samples { Sample }
 import ./tests/audit/audit
 import ./tests/helpers/designs { circle, grid, places }
-import ./tests/helpers/driving { download, open_with, settle }
+import ./tests/helpers/driving { open_with, settle }
 import ./tests/helpers/fingerprints { print_of }
+import ./tests/helpers/menus { download }
 import ./tests/helpers/reading { drawn, figure, index_shown, said_at, streets_drawn }
 import ./tests/helpers/svg { lettered }
 

@@ -1,18 +1,16 @@
 // Nothing that a person makes should be lost.
-import codec
-import json
 import test_tabs { BrowserTab, css, open_tab }
 import ./design { Design }
-import ./shelf { Shelf }
 import ./tests/helpers/designs { circle, places }
 import ./tests/helpers/driving { open_with, settle }
+import ./tests/helpers/menus {
+  choose_new_town, earlier_towns, link_to, reopen, shelved, store_earlier_towns,
+}
 import ./tests/helpers/reading { saved }
 
 with test_tabs
 
 const mine = Design { name: "Mine", markers: [circle(600, 450, reach: 80)] }
-
-pub fn link_to(design: Design) -> Text { "/#town={codec.base64_url(json.encode(design))}" }
 
 test "a town outlasts a link that's opened in another tab, and closed again" {
   tab = open_with(mine)
@@ -23,26 +21,16 @@ test "a town outlasts a link that's opened in another tab, and closed again" {
   expect saved(tab) == mine
 }
 
-pub fn start(tab: BrowserTab, choice: Str) {
-  tab.click("New town")
-  tab.click(choice)
-}
-
-pub fn reopen(tab: BrowserTab, name: Str) {
-  start(tab, "Earlier towns")
-  tab.click(css("[role=menuitem]", text: name))
-}
-
 type Replacement = link | link_in_new_tab | blank_sheet | surprise | sample | sample_in_new_tab
 
 fn replace_town(tab: BrowserTab, way: Replacement) {
   match way {
     :link => tab.visit(link_to(Design { name: "Theirs" }))
     :link_in_new_tab => _ = open_tab(link_to(Design { name: "Theirs" }))
-    :blank_sheet => start(tab, "Blank sheet")
-    :surprise => start(tab, "Surprise me")
-    :sample => start(tab, "Villages")
-    :sample_in_new_tab => start(open_tab("/"), "Villages")
+    :blank_sheet => choose_new_town(tab, "Blank sheet")
+    :surprise => choose_new_town(tab, "Surprise me")
+    :sample => choose_new_town(tab, "Villages")
+    :sample_in_new_tab => choose_new_town(open_tab("/"), "Villages")
   }
 
   settle()
@@ -64,16 +52,12 @@ test "however towns are replaced, each that was worked on can be had back after 
   }
 }
 
-pub fn earlier_towns(tab: BrowserTab) -> List<Text> {
-  start(tab, "Earlier towns")
-  titles = tab.texts(css(".earlier-town > :first-child"))
-  for _ in 0..2 { tab.press("escape") }
-  titles
-}
-
 test "earlier towns are listed once each, latest first, without those that were only looked at" {
   tab = open_with(mine)
-  for choice in ["Blank sheet", "Villages", "Surprise me", "Surprise me"] { start(tab, choice) }
+  for choice in ["Blank sheet", "Villages", "Surprise me", "Surprise me"] {
+    choose_new_town(tab, choice)
+  }
+
   expect earlier_towns(tab) == ["Mine"]
 
   settle()
@@ -112,12 +96,8 @@ test "towns that share a name are numbered from the oldest, and keep their own n
 }
 
 fn ask_to_delete(tab: BrowserTab, title: Str) {
-  start(tab, "Earlier towns")
+  choose_new_town(tab, "Earlier towns")
   tab.click("Delete {title}")
-}
-
-pub fn shelved(tab: BrowserTab) -> List<Design>? {
-  json.try_decode<Shelf>(try tab.stored(:local, "shelf"))?.towns
 }
 
 test "an earlier town is deleted once that's confirmed, and the rest are numbered afresh" {
@@ -165,7 +145,7 @@ test "the town that was asked about is deleted, whatever another tab does meanwh
   other = open_tab("/")
   ask_to_delete(other, "Kelgate")
   other.click("Delete")
-  start(other, "Villages")
+  choose_new_town(other, "Villages")
   tab.click("Delete")
   expect shelved(tab) == [mine, kelgates[2]]
 }
@@ -174,9 +154,9 @@ test "the oldest of many earlier towns can be reached on a phone" {
   tab = open_with(Design {})
   towns = List.filled_by(80, i => Design { name: "Town {i}" })
     + [Design { name: "WWWWWWWWWWWWWWWWWWWWWWWW" }, mine]
-  tab.store(:local, "shelf", json.encode(Shelf { towns }))
+  store_earlier_towns(tab, towns)
   tab.resize(360, 740)
-  start(tab, "Earlier towns")
+  choose_new_town(tab, "Earlier towns")
   tab.focus("Town 0")
   tab.press("end")
   for item in ["Mine", "Delete Mine"].map(it => tab.bounding_box(it)) {

@@ -1,13 +1,11 @@
 // Keys that are pressed in a menu or a question don't reach the town behind it.
-import json
 import test_tabs { BrowserTab, css }
 import ./design { Design }
-import ./keeping_page { earlier_towns, start }
 import ./samples { Sample }
-import ./shelf { Shelf }
 import ./tests/helpers/designs { circle }
 import ./tests/helpers/driving { open_with, park_at, settle }
-import ./tests/helpers/reading { figure, saved }
+import ./tests/helpers/menus { choose_new_town, earlier_towns, store_earlier_towns }
+import ./tests/helpers/reading { figure, in_hand, saved }
 
 with test_tabs
 
@@ -16,7 +14,7 @@ test "Delete or Backspace on a bin asks about that town, and leaves the selected
   key = each("delete", "backspace")
   tab = open_with(Sample.harbour.design())
   park_at(tab, 520, 635)
-  start(tab, "River bend")
+  choose_new_town(tab, "River bend")
   settle()
   tab.click("Grid 1 marker")
   tab.click("New town")
@@ -57,7 +55,7 @@ test "no key in a menu or a question changes the town, or what's in hand" {
   set_time_limit(3m)
   clicks = each(covers)
   tab = open_with(Design { markers: [circle(600, 450, reach: 80)] })
-  tab.store(:local, "shelf", json.encode(Shelf { towns: [Design { name: "Old" }] }))
+  store_earlier_towns(tab, [Design { name: "Old" }])
   for size in ["50", "60"] { tab.type("Block size", size) }
   tab.click("Undo")
   tab.click("Select Circle 1")
@@ -77,7 +75,7 @@ test "no key in a menu or a question changes the town, or what's in hand" {
 
   expect is_covered(tab)
   while is_covered(tab) { tab.press("escape") }
-  expect tab.texts(css(".panel [aria-pressed=true]")) == ["Circle 1"]
+  expect in_hand(tab) == ["Circle 1"]
   tab.press("ctrl+shift+z")
   expect saved(tab).block_size == 60
 }

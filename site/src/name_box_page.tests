@@ -3,17 +3,14 @@ import ./design { Design }
 import ./geometry/point { point }
 import ./geometry/polygon
 import ./tests/helpers/designs { circle, named, own }
-import ./tests/helpers/driving { choose_at, enter_name, name_at, open_with, settle, stroke }
-import ./tests/helpers/reading { complaint, drawn, index_shown, said_at, saved }
+import ./tests/helpers/driving { choose_at, enter_name, name_at, open_with, probe, settle, stroke }
+import ./tests/helpers/reading { complaint, drawn, index_shown, is_name_box_open, said_at, saved }
 
 with test_tabs
 
 // The circle's island is a park, and there's a lot at (632, 450).
 const hamlet = Design { markers: [circle(600, 470, reach: 100)] }
-const probe = "Read the plan with the arrow keys"
 const field = ".name-box input"
-
-fn is_open(tab: BrowserTab) -> Bool { tab.count(css(".name-box")) == 1 }
 
 fn own_names(tab: BrowserTab) -> List<Text> { saved(tab).own_names().texts() }
 
@@ -22,14 +19,15 @@ test "the Name tool shows what it would name, even under a marker, and is put do
   tab.click("Name tool")
   expect said_at(tab, 600, 470)[0] == "A park"
   stroke(tab, [(100, 100)])
-  expect tab.is_visible("There's no street, lot or park there to name.") and not is_open(tab)
+  expect tab.is_visible("There's no street, lot or park there to name.")
+    and not is_name_box_open(tab)
 
   stroke(tab, [(600, 470)])
   expect tab.is_focused("Name this park")
   expect polygon.contains(drawn(tab, ".pointed-ground")[0], point(600.0, 470.0))
   enter_name(tab, "The Island")
   stroke(tab, [(632, 450)])
-  expect not is_open(tab) and saved(tab).markers == hamlet.markers
+  expect not is_name_box_open(tab) and saved(tab).markers == hamlet.markers
   tab.click("Index")
   expect said_at(tab, 610, 470)[0] == "The Island"
 }
@@ -40,7 +38,7 @@ test "Escape cancels, and giving, respelling and removing are each one step of U
   choose_at(tab, 632, 450)
   tab.type("Name this lot", "Never")
   tab.press("escape")
-  expect not is_open(tab) and tab.is_disabled("Undo")
+  expect not is_name_box_open(tab) and tab.is_disabled("Undo")
 
   for text in ["Inn", "Inn", "The Inn"] { name_at(tab, 632, 450, text) }
   choose_at(tab, 632, 450)
@@ -94,7 +92,7 @@ test "with the tool in hand, a drag moves an enlarged plan, and a tap names" {
   tab.click("Name tool")
   before = tab.bounding_box(css(".sheet"))
   stroke(tab, [(632, 450), (640, 460), (670, 480)])
-  expect tab.bounding_box(css(".sheet")).x > before.x and not is_open(tab)
+  expect tab.bounding_box(css(".sheet")).x > before.x and not is_name_box_open(tab)
 
   wait(1s)
   tab.finger_down(css(".printed"), 600.0, 470.0)
@@ -160,7 +158,7 @@ test "a double click, or a stray one, leaves me typing in the box" {
     tab.press(key)
   }
 
-  expect saved(tab) == hamlet and is_open(tab) and tab.value(css(field)) == "inn"
+  expect saved(tab) == hamlet and is_name_box_open(tab) and tab.value(css(field)) == "inn"
 }
 
 test "the pencil is beside its entry, and the box is on the screen, whatever the window's size" {

@@ -6,7 +6,8 @@ import ./geometry/polygon
 import ./naming/own_names { Way }
 import ./samples { Sample }
 import ./tests/helpers/designs { named, own }
-import ./tests/helpers/driving { download, open_index, open_with, settle }
+import ./tests/helpers/driving { open_index, open_with, settle }
+import ./tests/helpers/menus { download }
 import ./tests/helpers/reading { drawn, figure, index_shown, path_of, said_at, saved }
 import ./tests/helpers/svg { captioned, lettered }
 

@@ -3,7 +3,8 @@ import ./design { Design }
 import ./geometry/point { distance, point }
 import ./samples { Sample }
 import ./tests/helpers/designs { grid }
-import ./tests/helpers/driving { download, open_with }
+import ./tests/helpers/driving { open_with }
+import ./tests/helpers/menus { download }
 import ./tests/helpers/reading { drawn, figure, path_of, said_at }
 import ./tests/helpers/svg { centres_of_discs }
 

@@ -6,17 +6,12 @@ import ./geometry/point { Point, distance, heading, point }
 import ./samples { Sample }
 import ./tests/helpers/designs { circle, grid, places }
 import ./tests/helpers/driving { land, open_on_phone, settle, slide }
-import ./tests/helpers/reading { figures, middle_of, saved }
+import ./tests/helpers/reading { figures, in_hand, middle_of, saved, sheet_width }
 
 with test_tabs
 
 const harbour = Sample.harbour.design()
 const bend = "River bend 3"
-
-fn sheet_width(tab: BrowserTab) -> F64 { tab.bounding_box(css(".sheet")).width }
-
-// The tool that's in hand, or else what's selected.
-fn in_hand(tab: BrowserTab) -> List<Text> { tab.texts(css(".panel [aria-pressed=true]")) }
 
 fn right(pixels: F64) -> Point { point(pixels, 0.0) }
 

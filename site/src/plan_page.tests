@@ -7,7 +7,7 @@ import ./geometry/polyline
 import ./tests/audit/audit
 import ./tests/helpers/designs { circle, grid, places }
 import ./tests/helpers/driving { open_with }
-import ./tests/helpers/reading { drawn, streets_drawn }
+import ./tests/helpers/reading { drawn, houses_drawn, streets_drawn }
 import ./tests/helpers/shapes { are_joined }
 
 with test_tabs
@@ -71,7 +71,7 @@ test "each lot has one house, at its front, and a roundabout's island is a park"
   tab = open_with(river_town)
   streets = streets_drawn(tab)
   lots = drawn(tab, "path.lot")
-  houses = [".house", ".pale_house", ".dark_house"].flat_map(it => drawn(tab, it))
+  houses = houses_drawn(tab)
   owners =
     houses.filter_map(house => lots.find_where(lot => polygon.contains(lot, polygon.centre(house))))
   expect Set.of(owners).size == houses.size == lots.size

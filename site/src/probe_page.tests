@@ -1,25 +1,11 @@
-import test_tabs { BrowserTab, css }
+import test_tabs { css }
 import ./design { Design }
 import ./samples { Sample }
 import ./tests/helpers/designs { choice, choosing, circle }
-import ./tests/helpers/driving { open_with, point_to, settle }
-import ./tests/helpers/reading { saved }
+import ./tests/helpers/driving { open_with, point_to, probe, probe_at, settle }
+import ./tests/helpers/reading { said, saved }
 
 with test_tabs
-
-const probe = "Read the plan with the arrow keys"
-
-// The probe starts in the middle of the paper, and goes 2 m at a time, or 20 m with Shift.
-pub fn probe_at(tab: BrowserTab, x: Int, y: Int) {
-  tab.focus(probe)
-  for (metres, back, forward) in [(x - 600, "left", "right"), (y - 470, "up", "down")] {
-    key = if metres < 0 { back } else { forward }
-    for _ in 0..metres.abs() / 20 { tab.press("shift+{key}") }
-    for _ in 0..metres.abs() % 20 / 2 { tab.press(key) }
-  }
-}
-
-fn said(tab: BrowserTab) -> List<Text> { tab.texts(css(".finding b, .finding span")) }
 
 test "the keyboard can find out why a scrap is a park" {
   tab = open_with(Sample.harbour.design())

@@ -5,6 +5,7 @@ import ./drawing/ink
 import ./tests/helpers/designs { choice, choosing, circle, named, own }
 import ./tests/helpers/driving { open_with, settle }
 import ./tests/helpers/fingerprints { print_of, saved_town }
+import ./tests/helpers/menus { copy_link }
 import ./tests/helpers/reading { index_shown, path_of, saved }
 import ./tests/helpers/svg { lettered }
 
@@ -30,14 +31,12 @@ test "a download has the plan that's shown, and its whole index" {
 
 test "a link opens the very same town for someone else, who can get their own back" {
   sender = open_with(village)
-  sender.click("Share")
-  sender.click("Copy a link to this town")
-  fragment = (sender.copied() else "").cut('#').1 else panic("the link has no town in it")
+  link = copy_link(sender)
 
   friend = open_tab("/", browser: "friend")
   friend.type("Block size", "60")
   own = saved(friend)
-  friend.visit("/#{fragment}")
+  friend.visit(link)
   settle()
   expect path_of(friend, "path.lot") == path_of(sender, "path.lot")
   expect saved(friend) == village and friend.address() == "/"

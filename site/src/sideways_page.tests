@@ -1,14 +1,13 @@
 // The page on a phone that's held sideways.
-import json
 import test_tabs { BoundingBox, BrowserTab, css, wait }
 import ./design { Design }
 import ./geometry/point { point }
 import ./samples { Sample }
-import ./shelf { Shelf }
 import ./tests/helpers/designs { circle }
 import ./tests/helpers/driving {
   choose_at, enter_name, land, name_at, open_on_phone, settle, slide,
 }
+import ./tests/helpers/menus { store_earlier_towns }
 import ./tests/helpers/reading { saved }
 
 with test_tabs
@@ -78,7 +77,7 @@ test "every sideways screen has room for the plan, the panel, and whatever opens
   set_time_limit(3m)
   width = each(640, 667, 740, 832, 833, 932, 1180)
   tab = open_on_phone(Design { markers: [circle(600, 470, reach: 100)] }, width, 300)
-  tab.store(:local, "shelf", json.encode(Shelf { towns: [Design { name: "Old" }] }))
+  store_earlier_towns(tab, [Design { name: "Old" }])
   heights = List.filled_by(17, i => 300 + 20 * i + i % 2)
 
   tab.press("p")

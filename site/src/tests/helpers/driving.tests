@@ -34,14 +34,6 @@ pub fn open_link(link: Str) -> BrowserTab {
 // Lets the town grow.
 pub fn settle() { wait(100ms) }
 
-pub fn download(tab: BrowserTab) -> Text {
-  tab.click("Share")
-  tab.click("Download the plan and index")
-  settle()
-  [file] = tab.downloads() else panic("expected one file")
-  file.text()
-}
-
 // Its label also says how many names are waiting.
 pub fn open_index(tab: BrowserTab) { tab.click(css("[role=tab]:last-child")) }
 
@@ -87,5 +79,22 @@ pub fn stroke(tab: BrowserTab, stops: [(Int, Int)]) {
   tab.pointer_down()
   for (x, y) in stops[1..] { point_to(tab, x, y) }
   tab.pointer_up()
+  settle()
+}
+
+pub const probe = "Read the plan with the arrow keys"
+
+// The probe starts in the middle of the paper, and goes 2 m at a time, or 20 m with Shift.
+pub fn probe_at(tab: BrowserTab, x: Int, y: Int) {
+  tab.focus(probe)
+  for (metres, back, forward) in [(x - 600, "left", "right"), (y - 470, "up", "down")] {
+    key = if metres < 0 { back } else { forward }
+    for _ in 0..metres.abs() / 20 { tab.press("shift+{key}") }
+    for _ in 0..metres.abs() % 20 / 2 { tab.press(key) }
+  }
+}
+
+pub fn set_block_size(tab: BrowserTab, metres: Int) {
+  tab.type("Block size", "{metres}")
   settle()
 }

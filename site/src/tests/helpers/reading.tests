@@ -40,9 +40,12 @@ pub fn index_shown(tab: BrowserTab) -> List<Text> {
   List.filled_by(names.size, i => "{names[i]} {squares[i]}")
 }
 
+// The title and the detail of what the pointer or the probe is on.
+pub fn said(tab: BrowserTab) -> List<Text> { tab.texts(css(".finding b, .finding span")) }
+
 pub fn said_at(tab: BrowserTab, x: Int, y: Int) -> List<Text> {
   point_to(tab, x, y)
-  tab.texts(css(".finding b, .finding span"))
+  said(tab)
 }
 
 pub fn choices_shown(tab: BrowserTab) -> Text {
@@ -56,3 +59,14 @@ pub fn middle_of(tab: BrowserTab, target: Str) -> Point {
   box = tab.bounding_box(target)
   point(box.x + box.width / 2.0, box.y + box.height / 2.0)
 }
+
+pub fn houses_drawn(tab: BrowserTab) -> List<List<Point>> {
+  [".house", ".pale_house", ".dark_house"].flat_map(it => drawn(tab, it))
+}
+
+// The tool that's in hand, or else what's selected.
+pub fn in_hand(tab: BrowserTab) -> List<Text> { tab.texts(css(".panel [aria-pressed=true]")) }
+
+pub fn sheet_width(tab: BrowserTab) -> F64 { tab.bounding_box(css(".sheet")).width }
+
+pub fn is_name_box_open(tab: BrowserTab) -> Bool { tab.count(css(".name-box")) == 1 }
