@@ -8,7 +8,7 @@ import ./tests/helpers/reading { drawn, figure, path_of, saved }
 
 with test_tabs
 
-const village = Design { markers: [grid(400, 450, reach: 120), circle(600, 450, reach: 120)] }
+const grid_and_circle = Design { markers: [grid(400, 450, reach: 120), circle(600, 450, reach: 120)] }
 
 test "a first visit shows a whole town, and its figures count what's drawn" {
   tab = open_tab("/")
@@ -20,13 +20,13 @@ test "a first visit shows a whole town, and its figures count what's drawn" {
 }
 
 test "Regrow keeps the markers, and Undo and Redo bring back the very same towns" {
-  tab = open_with(village)
+  tab = open_with(grid_and_circle)
   expect tab.is_disabled("Undo")
   first = path_of(tab, "path.lot")
   tab.click("Regrow")
   settle()
   second = path_of(tab, "path.lot")
-  expect second != first and saved(tab).markers == village.markers
+  expect second != first and saved(tab).markers == grid_and_circle.markers
 
   tab.click("Undo")
   settle()
@@ -38,7 +38,7 @@ test "Regrow keeps the markers, and Undo and Redo bring back the very same towns
 }
 
 test "the plan catches up with changes that come faster than it can grow" {
-  tab = open_with(village)
+  tab = open_with(grid_and_circle)
   for _ in 0..3 { tab.click("Regrow") }
   settle()
   shown = path_of(tab, "path.lot")
@@ -48,7 +48,7 @@ test "the plan catches up with changes that come faster than it can grow" {
 }
 
 test "smaller blocks make more streets" {
-  tab = open_with(village)
+  tab = open_with(grid_and_circle)
   before = figure(tab, "Streets")
   tab.type("Block size", "36")
   settle()
@@ -56,7 +56,7 @@ test "smaller blocks make more streets" {
 }
 
 test "a name goes on the plan as it's typed, and a blank one gives way to the seed's" {
-  tab = open_with(village)
+  tab = open_with(grid_and_circle)
   chosen = tab.texts(css(".town_title"))
   tab.type("Name", "Much Binding")
   expect tab.texts(css(".town_title")) == ["Much Binding"]
@@ -68,7 +68,7 @@ test "a name goes on the plan as it's typed, and a blank one gives way to the se
 }
 
 test "a new town replaces the old, and can be undone" {
-  tab = open_with(village)
+  tab = open_with(grid_and_circle)
   tab.click("New town")
   tab.click("River bend")
   expect saved(tab) == Sample.meander.design()
@@ -78,11 +78,11 @@ test "a new town replaces the old, and can be undone" {
   expect tab.texts(css(".figures dd")) == ["0", "0", "0", "0"]
   tab.click("Undo")
   tab.click("Undo")
-  expect saved(tab) == village
+  expect saved(tab) == grid_and_circle
 }
 
 test "two tabs share one town, and neither can undo over the other's work" {
-  first = open_with(village)
+  first = open_with(grid_and_circle)
   first.click("Regrow")
   second = open_tab("/")
   second.type("Block size", "60")
@@ -91,7 +91,7 @@ test "two tabs share one town, and neither can undo over the other's work" {
 }
 
 test "a saved design that makes no sense gives way to the first sample" {
-  tab = open_with(village)
+  tab = open_with(grid_and_circle)
   tab.store(:local, "design", `{"block_size": 0}`)
   tab.reload()
   settle()
@@ -99,7 +99,7 @@ test "a saved design that makes no sense gives way to the first sample" {
 }
 
 test "the town can still be changed when the browser won't save it" {
-  tab = open_with(village)
+  tab = open_with(grid_and_circle)
   tab.set_storage_full(true)
   before = path_of(tab, "path.lot")
   tab.click("Regrow")
@@ -119,7 +119,7 @@ test "the blend of directions can be shown, and follows a lone grid everywhere" 
 }
 
 test "the page fits a phone, with the whole plan in view" {
-  tab = open_with(village)
+  tab = open_with(grid_and_circle)
   tab.resize(360, 740)
   expect not tab.overflows_horizontally(css("html"))
   sheet = tab.bounding_box(css(".sheet"))
@@ -127,7 +127,7 @@ test "the page fits a phone, with the whole plan in view" {
 }
 
 test "a name is kept even if its field is never left" {
-  tab = open_with(village)
+  tab = open_with(grid_and_circle)
   tab.type("Name", "Much Binding")
   test_tabs.wait(1s)
   tab.reload()
@@ -136,7 +136,7 @@ test "a name is kept even if its field is never left" {
 
 test "nothing that's done at random breaks the page" {
   set_time_limit(2m)
-  open_with(village).run_random_steps(60)
+  open_with(grid_and_circle).run_random_steps(60)
 }
 
 test "a marker that's too near the sheet's corner to grow isn't said to be in the water" {

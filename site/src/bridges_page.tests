@@ -1,17 +1,25 @@
 import test_tabs { BrowserTab }
+import ./design { Design }
 import ./geometry/point { distance, point }
 import ./geometry/polyline
-import ./tests/helpers/driving { open_link }
+import ./tests/helpers/designs { grid, places }
+import ./tests/helpers/menus { open_by_link }
 import ./tests/helpers/reading { drawn, figure, index_shown, said_at, streets_drawn }
 import ./tests/helpers/shapes { are_joined }
 
 with test_tabs
 
 // The road between two villages crosses both arms of a river, which are 400 m apart.
-const two_arms = "/#town=eyJtYXJrZXJzIjpbeyJwYXR0ZXJuIjoiZ3JpZCIsImF0Ijp7IngiOjE1MCwieSI6NDUwfSwicmVhY2giOjEwMH0seyJwYXR0ZXJuIjoiZ3JpZCIsImF0Ijp7IngiOjEwNTAsInkiOjQ1MH0sInJlYWNoIjoxMDB9XSwicml2ZXIiOlt7IngiOjQwMCwieSI6MTB9LHsieCI6NDAwLCJ5Ijo2MDB9LHsieCI6NjAwLCJ5Ijo3ODB9LHsieCI6ODAwLCJ5Ijo2MDB9LHsieCI6ODAwLCJ5IjoxMH1dfQ"
+const two_arms = Design {
+  markers: [grid(150, 450, reach: 100), grid(1050, 450, reach: 100)],
+  river: places([(400, 10), (400, 600), (600, 780), (800, 600), (800, 10)]),
+}
 
 // A road between two districts passes between the tips of two seas.
-const near_miss = "/#town=eyJtYXJrZXJzIjpbeyJwYXR0ZXJuIjoiZ3JpZCIsImF0Ijp7IngiOjYzOCwieSI6MjA1fSwicmVhY2giOjE2MCwiYW5nbGUiOjd9XSwic2hvcmUiOlt7IngiOjE4MCwieSI6Nzl9LHsieCI6Nzg5LCJ5IjoyMjl9LHsieCI6ODQ2LCJ5Ijo3NX0seyJ4Ijo5NTQsInkiOjU4fSx7IngiOjI5OCwieSI6MzEyfSx7IngiOjQ1OSwieSI6MjYwfSx7IngiOjU2OCwieSI6MjYwfV19"
+const near_miss = Design {
+  markers: [grid(638, 205, reach: 160, angle: 7)],
+  shore: places([(180, 79), (789, 229), (846, 75), (954, 58), (298, 312), (459, 260), (568, 260)]),
+}
 
 fn is_country_road_at(tab: BrowserTab, x: Int, y: Int) -> Bool {
   at = point(F64(x), F64(y))
@@ -21,7 +29,7 @@ fn is_country_road_at(tab: BrowserTab, x: Int, y: Int) -> Bool {
 }
 
 test "each arm of a river has its own bridge, with a country road between them" {
-  tab = open_link(two_arms)
+  tab = open_by_link(two_arms)
   expect (figure(tab, "Bridges"), figure(tab, "Lots")) == (2, 274)
   names = [said_at(tab, 400, 521)[0], said_at(tab, 800, 513)[0]]
   expect names.has("Bosun Bridge") and names[0] != names[1]
@@ -37,7 +45,7 @@ test "each arm of a river has its own bridge, with a country road between them" 
 }
 
 test "a road that only passes near water isn't a bridge" {
-  tab = open_link(near_miss)
+  tab = open_by_link(near_miss)
   expect (figure(tab, "Bridges"), figure(tab, "Lots")) == (0, 134)
   expect is_country_road_at(tab, 602, 195) and drawn(tab, "path.parapet") == []
   expect are_joined(streets_drawn(tab))

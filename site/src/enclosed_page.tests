@@ -1,19 +1,28 @@
 import test_tabs { css }
+import ./design { Design }
 import ./geometry/point { distance, point }
 import ./geometry/polygon
-import ./tests/helpers/driving { open_link }
+import ./tests/helpers/designs { circle, grid }
 import ./tests/helpers/fingerprints { print_of }
+import ./tests/helpers/menus { open_by_link }
 import ./tests/helpers/reading { drawn, index_shown, path_of, said_at, streets_drawn }
 import ./tests/helpers/shapes { are_joined }
 
 with test_tabs
 
 // Ten grids go round the sheet's edge, and there's a circle in the open ground in the middle.
-const link = "/#town=eyJtYXJrZXJzIjpbeyJwYXR0ZXJuIjoiZ3JpZCIsImF0Ijp7IngiOjEwMCwieSI6MTAwfX0seyJwYXR0ZXJuIjoiZ3JpZCIsImF0Ijp7IngiOjQzMCwieSI6ODB9fSx7InBhdHRlcm4iOiJncmlkIiwiYXQiOnsieCI6NzcwLCJ5Ijo4MH19LHsicGF0dGVybiI6ImdyaWQiLCJhdCI6eyJ4IjoxMTAwLCJ5IjoxMDB9fSx7InBhdHRlcm4iOiJncmlkIiwiYXQiOnsieCI6MTEyMCwieSI6NDUwfX0seyJwYXR0ZXJuIjoiZ3JpZCIsImF0Ijp7IngiOjExMDAsInkiOjgwMH19LHsicGF0dGVybiI6ImdyaWQiLCJhdCI6eyJ4Ijo3NzAsInkiOjgyMH19LHsicGF0dGVybiI6ImdyaWQiLCJhdCI6eyJ4Ijo0MzAsInkiOjgyMH19LHsicGF0dGVybiI6ImdyaWQiLCJhdCI6eyJ4IjoxMDAsInkiOjgwMH19LHsicGF0dGVybiI6ImdyaWQiLCJhdCI6eyJ4Ijo4MCwieSI6NDUwfX0seyJwYXR0ZXJuIjoiY2lyY2xlIiwiYXQiOnsieCI6NjAwLCJ5Ijo0NTB9LCJyZWFjaCI6MTAwfV19"
+const enclosed_village = Design {
+  markers: [
+    grid(100, 100), grid(430, 80), grid(770, 80), grid(1100, 100), grid(1120, 450),
+    grid(1100, 800), grid(770, 820), grid(430, 820), grid(100, 800), grid(80, 450),
+    circle(600, 450, reach: 100),
+  ],
+}
+
 const middle = point(600.0, 450.0)
 
 test "a marker that others enclose grows a village, which a country road joins to the town" {
-  tab = open_link(link)
+  tab = open_by_link(enclosed_village)
   expect drawn(tab, "path.lot").count(lot => distance(lot[0], middle) < 110.0) > 50
   expect are_joined(streets_drawn(tab))
   expect drawn(tab, ".paving[data-street=country_road]")
@@ -30,7 +39,7 @@ test "a marker that others enclose grows a village, which a country road joins t
 
 // The fingerprints are of the town as it was without its village.
 test "the town round it keeps its index and its lots" {
-  tab = open_link(link)
+  tab = open_by_link(enclosed_village)
   entries = index_shown(tab)
   expect ["Admiral Way E2", "Castle Avenue B2", "Cathedral Way C5"].all(it => entries.has(it))
   outer =

@@ -4,10 +4,9 @@ import random
 import test_tabs { BrowserTab, css, open_tab }
 import ./design { Design, Name }
 import ./samples { Sample }
+import ./tests/helpers/designs { harbour_town }
 import ./tests/helpers/driving { open_with, park_at, settle }
-import ./tests/helpers/menus {
-  choose_new_town, earlier_towns, link_to, reopen, shelved, store_earlier_towns,
-}
+import ./tests/helpers/menus { choose_new_town, earlier_towns, link_to, reopen, shelved, store_earlier_towns }
 import ./tests/helpers/reading { figures, saved }
 
 with test_tabs
@@ -19,7 +18,7 @@ fn is_asking(tab: BrowserTab) -> Bool {
 
 test "with the storage full, River bend or a link only replaces my town if I say yes" {
   set_time_limit(2m)
-  tab = open_with(Sample.harbour.design())
+  tab = open_with(harbour_town)
   park_at(tab, 520, 635)
   tab.set_storage_full(true)
   for is_link in [false, true] {
@@ -46,7 +45,7 @@ test "with the storage full, River bend or a link only replaces my town if I say
 }
 
 test "an untouched sample is replaced without a question" {
-  tab = open_with(Sample.harbour.design())
+  tab = open_with(harbour_town)
   tab.set_storage_full(true)
   choose_new_town(tab, "River bend")
   settle()

@@ -3,17 +3,13 @@ import test_tabs { BrowserTab, css, open_tab }
 import ./geometry/point { point }
 import ./geometry/polygon
 import ./samples { Sample }
-import ./tests/helpers/designs { named, own }
-import ./tests/helpers/driving {
-  choose_at, enter_name, name_at, open_index, open_with, point_to, set_block_size, settle,
-}
+import ./tests/helpers/designs { harbour_town, named, own }
+import ./tests/helpers/driving { choose_at, enter_name, name_at, open_index, open_with, point_to, set_block_size, settle }
 import ./tests/helpers/menus { copy_link, download }
 import ./tests/helpers/reading { complaint, drawn, figure, figures, index_shown, said_at, saved }
 import ./tests/helpers/svg { captioned, lettered }
 
 with test_tabs
-
-fn harbour() -> BrowserTab { open_with(Sample.harbour.design()) }
 
 fn name_shown(tab: BrowserTab, x: Int, y: Int) -> Text { said_at(tab, x, y)[0] }
 
@@ -40,7 +36,7 @@ fn remove_river(tab: BrowserTab) {
 
 test "Regent Avenue becomes Lamplighters Way, and nothing else changes" {
   set_time_limit(2m)
-  tab = harbour()
+  tab = open_with(harbour_town)
   before = index_shown(tab)
   name_at(tab, 315, 248, "  Lamplighters   Way ")
   after = index_shown(tab)
@@ -56,12 +52,12 @@ test "Regent Avenue becomes Lamplighters Way, and nothing else changes" {
   tab.click("Redo")
   settle()
   remove_name_at(tab, 315, 248)
-  expect index_shown(tab) == before and saved(tab) == Sample.harbour.design()
+  expect index_shown(tab) == before and saved(tab) == harbour_town
 }
 
 test "a park and an inn are lettered and listed as places, but a scrap can't be named" {
   set_time_limit(2m)
-  tab = harbour()
+  tab = open_with(harbour_town)
   name_at(tab, 365, 574, "Widows' Green")
   name_at(tab, 520, 635, "The Drowned Rat")
   places: List<Text> = ["The Drowned Rat", "Widows' Green"]
@@ -87,7 +83,7 @@ test "a park and an inn are lettered and listed as places, but a scrap can't be 
 
 test "names follow their things when a circle is moved, and come back with it" {
   set_time_limit(2m)
-  tab = harbour()
+  tab = open_with(harbour_town)
   given = [
     (176, 417, "Fishgut Lane"), (720, 637, "Toll Bridge"), (365, 574, "Widows' Green"),
     (520, 635, "The Drowned Rat"),
@@ -114,7 +110,7 @@ test "names follow their things when a circle is moved, and come back with it" {
 
 test "of two names that want one street, the further waits, even in a link, and then returns" {
   set_time_limit(2m)
-  tab = harbour()
+  tab = open_with(harbour_town)
   name_at(tab, 948, 637, "Upper Ropery")
   name_at(tab, 963, 678, "Lower Ropery")
   set_block_size(tab, 72)
@@ -137,7 +133,7 @@ test "of two names that want one street, the further waits, even in a link, and 
 
 test "without the river, a bridge's name waits until it's moved, and no name is shared" {
   set_time_limit(2m)
-  tab = harbour()
+  tab = open_with(harbour_town)
   name_at(tab, 720, 637, "Toll Bridge")
   name_at(tab, 315, 248, "Maple Street")
   remove_river(tab)
@@ -153,7 +149,7 @@ test "without the river, a bridge's name waits until it's moved, and no name is 
 
 test "the page's street gives up its name to mine, and has it back when I remove mine" {
   set_time_limit(2m)
-  tab = harbour()
+  tab = open_with(harbour_town)
   before = index_shown(tab)
   name_at(tab, 488, 668, "tin street")
   after = index_shown(tab)
@@ -184,7 +180,7 @@ fn rename_by_keys(tab: BrowserTab, street: Str) {
 
 test "by keyboard alone, a street with no lettering gets the longest name, and another an odd one" {
   set_time_limit(2m)
-  tab = harbour()
+  tab = open_with(harbour_town)
   expect not tab.texts(css(".caption")).any(it => it.starts_with("Briar"))
   tab.press_in("Design", "right")
   tab.press("enter")
@@ -211,12 +207,12 @@ test "by keyboard alone, a street with no lettering gets the longest name, and a
   svg = download(tab)
   expect tab.texts(css(".own_caption")) == captioned(svg, "own_caption") == [odd, long]
   expect lettered(svg, "entry_name own") == [odd, long] and not svg.contains("<Row>")
-  expect saved(tab).with_names(Sample.harbour.design().own_names()) == Sample.harbour.design()
+  expect saved(tab).with_names(harbour_town.own_names()) == harbour_town
 }
 
 test "confirming a street's name makes it mine" {
   set_time_limit(2m)
-  tab = harbour()
+  tab = open_with(harbour_town)
   choose_at(tab, 315, 248)
   tab.press("enter")
   remove_river(tab)
@@ -227,7 +223,7 @@ test "confirming a street's name makes it mine" {
 
 test "a sample with one name of mine is kept among the earlier towns" {
   set_time_limit(2m)
-  tab = harbour()
+  tab = open_with(harbour_town)
   name_at(tab, 520, 635, "The Drowned Rat")
   for label in ["New town", "River bend"] { tab.click(label) }
   expect saved(tab) == Sample.meander.design()
@@ -239,7 +235,7 @@ test "a sample with one name of mine is kept among the earlier towns" {
 
 test "Regrow keeps my names, and settles them afresh" {
   inn = own("Inn", 520, 635, :lot)
-  tab = open_with(named(Sample.harbour.design(), [inn]))
+  tab = open_with(named(harbour_town, [inn]))
   tab.click("Regrow")
   settle()
   expect saved(tab).own_names().names == [inn] and tab.texts(css(".own_caption")) == ["Inn"]

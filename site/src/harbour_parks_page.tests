@@ -3,16 +3,13 @@ import test_tabs { BrowserTab, open_tab }
 import ./geometry/point { Point, point }
 import ./geometry/polygon
 import ./samples { Sample }
+import ./tests/helpers/designs { harbour_town }
 import ./tests/helpers/driving { name_at, open_with, park_at, probe_at, set_block_size, settle }
 import ./tests/helpers/menus { copy_link, download }
-import ./tests/helpers/reading {
-  choices_shown, drawn, figure, houses_drawn, index_shown, path_of, said_at, saved,
-}
+import ./tests/helpers/reading { choices_shown, drawn, figure, houses_drawn, index_shown, path_of, said_at, saved }
 import ./tests/helpers/svg { centres_of_discs, lines_in }
 
 with test_tabs
-
-fn harbour() -> BrowserTab { open_with(Sample.harbour.design()) }
 
 fn lots_and_parks(tab: BrowserTab) -> (Int, Int) { (figure(tab, "Lots"), figure(tab, "Parks")) }
 
@@ -36,7 +33,7 @@ fn count_in(svg: Str, class: Str) -> Int {
 
 test "a block of 14 lots becomes a park, and Undo or another click brings them back" {
   set_time_limit(2m)
-  tab = harbour()
+  tab = open_with(harbour_town)
   (index, lots, homes) = (index_shown(tab), drawn(tab, "path.lot"), houses_drawn(tab))
   park_at(tab, 520, 635)
   park = park_round(tab, 520, 635)
@@ -58,7 +55,7 @@ test "a block of 14 lots becomes a park, and Undo or another click brings them b
 
 test "a park is built on, and the keyboard alone gives the same town" {
   set_time_limit(2m)
-  tab = harbour()
+  tab = open_with(harbour_town)
   expect said_at(tab, 365, 574) == ["A park", "1,398 m², set aside for the town"]
   (lots, park) = (drawn(tab, "path.lot"), park_round(tab, 365, 574))
   park_at(tab, 365, 574)
@@ -77,7 +74,7 @@ test "a park is built on, and the keyboard alone gives the same town" {
 
 test "a park that's clicked twice is mine, and keeps its place and its name when a circle moves" {
   set_time_limit(2m)
-  tab = harbour()
+  tab = open_with(harbour_town)
   (parks, trees) = (path_of(tab, "path.park"), path_of(tab, ".tree"))
   name_at(tab, 365, 574, "Widows' Green")
   for _ in 0..2 { park_at(tab, 365, 574) }
@@ -93,7 +90,7 @@ test "a park that's clicked twice is mine, and keeps its place and its name when
 
 test "a park is still there with larger blocks, after a reload, in a link and after Regrow" {
   set_time_limit(2m)
-  tab = harbour()
+  tab = open_with(harbour_town)
   park_at(tab, 960, 655)
   expect lots_and_parks(tab) == (1688, 10)
   set_block_size(tab, 72)
@@ -114,7 +111,7 @@ test "a park is still there with larger blocks, after a reload, in a link and af
 
 test "when two choices come to share a block the newer wins, and the older returns with its block" {
   set_time_limit(2m)
-  tab = harbour()
+  tab = open_with(harbour_town)
   for y in [655, 615, 615] { park_at(tab, 960, y) }
   expect choices_shown(tab) == "2 choices" and figure(tab, "Lots") == 1688
   set_block_size(tab, 72)
@@ -125,7 +122,7 @@ test "when two choices come to share a block the newer wins, and the older retur
 
 test "an inn moves across the avenue while its block is a park, which can be named" {
   set_time_limit(2m)
-  tab = harbour()
+  tab = open_with(harbour_town)
   name_at(tab, 523, 630, "The Drowned Rat")
   inn = said_at(tab, 523, 630)
   park_at(tab, 523, 630)
@@ -141,7 +138,7 @@ test "an inn moves across the avenue while its block is a park, which can be nam
 
 test "a street, the sea and the countryside are refused, and a town with my park is kept" {
   set_time_limit(2m)
-  tab = harbour()
+  tab = open_with(harbour_town)
   for (x, y, why) in [
     (315, 248, "That's a street. Choose a lot or a park."),
     (600, 850, "There's no lot or park there."),

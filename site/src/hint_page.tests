@@ -4,8 +4,8 @@ import ./atlas { atlas_of }
 import ./design { Design, Place }
 import ./geometry/polygon
 import ./naming/own_names { OwnName }
-import ./samples { Sample, surprise }
-import ./tests/helpers/designs { choice, choosing, circle, named, own }
+import ./samples { surprise }
+import ./tests/helpers/designs { choice, choosing, circle, harbour_town, named, own }
 import ./tests/helpers/driving { enter_name, open_with, point_to, probe_at, settle }
 import ./tests/helpers/reading { figures, is_name_box_open, said, saved }
 
@@ -15,7 +15,7 @@ fn hint(tab: BrowserTab) -> Text { tab.texts(css(".finding small")).join("") }
 
 test "the hint is only beside the probe's reading, and P acts there" {
   set_time_limit(2m)
-  tab = open_with(Sample.harbour.design())
+  tab = open_with(harbour_town)
   tab.click("Park")
   tab.click("Use the keyboard")
   expect said(tab)[0] == "A lot on Iris Street" and hint(tab) == "Enter names it, P makes a park"
@@ -30,7 +30,7 @@ test "the hint is only beside the probe's reading, and P acts there" {
 
 test "a scrap gets no offer to build on it or name it, and a good park gets both" {
   set_time_limit(2m)
-  tab = open_with(Sample.harbour.design())
+  tab = open_with(harbour_town)
   probe_at(tab, 1134, 350)
   expect said(tab) == ["A park", "202 m², too small to build on"] and hint(tab) == ""
   tab.focus("Regrow")
@@ -63,29 +63,30 @@ fn outcomes(tab: BrowserTab) -> Text {
   found.join(", ")
 }
 
-const hamlet = Design { markers: [circle(600, 470, reach: 140)] }
+// It has lots enough for 99 names.
+const wide_circle = Design { markers: [circle(600, 470, reach: 140)] }
 
 // Its island, a street, two lots in different blocks, and the countryside.
-const hamlet_spots: List<(Int, Int)> = [(600, 470), (600, 444), (632, 450), (560, 500), (600, 270)]
+const spots_to_try: List<(Int, Int)> = [(600, 470), (600, 444), (632, 450), (560, 500), (600, 270)]
 
 type Situation = plain | all_choices_made | all_names_given | one_name_waiting | unfit_parks
 
 // Each is on a lot of its own, so none of them is waiting.
 fn inns() -> List<OwnName> {
-  lots = atlas_of(hamlet).blocks.flat_map(it => it.lots().map(lot => polygon.centre(lot.outline)))
+  lots = atlas_of(wide_circle).blocks.flat_map(it => it.lots().map(lot => polygon.centre(lot.outline)))
   places = lots.map(Place.near).sorted_by(it => it.y)
   List.filled_by(99, i => own("Inn {i}", places[i].x, places[i].y, :lot))
 }
 
 fn town_for(situation: Situation) -> (Design, List<(Int, Int)>) {
   match situation {
-    :plain => (hamlet, hamlet_spots)
+    :plain => (wide_circle, spots_to_try)
     :all_choices_made => {
       elsewhere = List.filled_by(49, i => choice(:park, i, 0))
-      (choosing(hamlet, elsewhere + [choice(:park, 632, 450)]), hamlet_spots)
+      (choosing(wide_circle, elsewhere + [choice(:park, 632, 450)]), spots_to_try)
     }
-    :all_names_given => (named(hamlet, inns() + [own("Green", 600, 470, :park)]), hamlet_spots)
-    :one_name_waiting => (named(hamlet, inns() + [own("Lost", 0, 0, :bridge)]), hamlet_spots)
+    :all_names_given => (named(wide_circle, inns() + [own("Green", 600, 470, :park)]), spots_to_try)
+    :one_name_waiting => (named(wide_circle, inns() + [own("Lost", 0, 0, :bridge)]), spots_to_try)
     :unfit_parks => (choosing(surprise(701170), [choice(:park, 724, 290)]), [(724, 290)])
   }
 }

@@ -13,13 +13,13 @@ import ./tests/helpers/svg { lettered }
 
 with test_tabs
 
-const river_town = Design {
+const two_banks = Design {
   markers: [grid(430, 450, reach: 110, angle: 20), circle(720, 450, reach: 110)],
   river: places([(560, 0), (600, 900)]),
 }
 
 test "the index lists each street once, in order, with every name that's on the plan" {
-  tab = open_with(river_town)
+  tab = open_with(two_banks)
   tab.click("Index")
   names = tab.texts(css(".index .name"))
   expect names.size == figure(tab, "Streets") and names.size > 15
@@ -33,7 +33,7 @@ test "the index lists each street once, in order, with every name that's on the 
 }
 
 test "each street that's looked up is on the plan, and crosses the square that the index gives" {
-  tab = open_with(river_town)
+  tab = open_with(two_banks)
   tab.click("Index")
   paved = streets_drawn(tab)
   squares = tab.texts(css(".index .square"))
@@ -50,7 +50,7 @@ test "each street that's looked up is on the plan, and crosses the square that t
 }
 
 test "looking a street up zooms in, and choosing it again shows the whole plan" {
-  tab = open_with(river_town)
+  tab = open_with(two_banks)
   tab.click("Index")
   entry = css(".index li:first-child [aria-pressed]")
   expect tab.is_disabled("Show all")
@@ -61,7 +61,7 @@ test "looking a street up zooms in, and choosing it again shows the whole plan" 
 }
 
 test "the index can be searched, and says when it has nothing to show" {
-  tab = open_with(river_town)
+  tab = open_with(two_banks)
   tab.click("Index")
   tab.type("Find a street", " bridge")
   expect tab.count(css(".index li")) == figure(tab, "Bridges") > 0

@@ -7,7 +7,7 @@ import ./tests/helpers/reading { figure, saved }
 
 with test_tabs
 
-const hamlet = Design {
+const town_beside_river = Design {
   markers: [circle(400, 400, reach: 100), grid(600, 400, reach: 100)],
   river: places([(900, 0), (850, 450), (900, 900)]),
 }
@@ -25,7 +25,7 @@ test "a town can be made with no pointer" {
 }
 
 test "the arrows move a marker, and Delete removes it" {
-  tab = open_with(hamlet)
+  tab = open_with(town_beside_river)
   tab.press_in("Grid 1 marker", "right")
   tab.press_in("Grid 1 marker", "shift+up")
   expect saved(tab).markers[1] == grid(610, 350, reach: 100)
@@ -34,7 +34,7 @@ test "the arrows move a marker, and Delete removes it" {
 }
 
 test "Delete takes out one bend, or the whole river once only two are left" {
-  tab = open_with(hamlet)
+  tab = open_with(town_beside_river)
   tab.press_in("River bend 2", "delete")
   expect saved(tab).river == places([(900, 0), (900, 900)])
   tab.press_in("River bend 1", "delete")
@@ -42,15 +42,15 @@ test "Delete takes out one bend, or the whole river once only two are left" {
 }
 
 test "the controls change the influence that's selected" {
-  tab = open_with(hamlet)
+  tab = open_with(town_beside_river)
   tab.click("Select Grid 1")
   tab.type("Reach", "150")
   tab.type("Angle", "30")
   tab.click("Select River")
   tab.type("Width", "60")
   tab.type("Bridges wanted", "2")
-  markers = [hamlet.markers[0], grid(600, 400, reach: 150, angle: 30)]
-  expect saved(tab) == Design { ..hamlet, markers, river_width: 60, bridges: 2 }
+  markers = [town_beside_river.markers[0], grid(600, 400, reach: 150, angle: 30)]
+  expect saved(tab) == Design { ..town_beside_river, markers, river_width: 60, bridges: 2 }
   settle()
   expect tab.is_visible("No other place between the quays needs a bridge.")
   tab.click("Remove")
@@ -58,17 +58,18 @@ test "the controls change the influence that's selected" {
 }
 
 test "typing a name doesn't work the shortcuts" {
-  tab = open_with(hamlet)
+  tab = open_with(town_beside_river)
   tab.click("Select Grid 1")
   tab.type("Name", "grns")
   tab.press("backspace")
   tab.press("enter")
-  expect saved(tab).markers == hamlet.markers and saved(tab).seed == hamlet.seed
+  expect saved(tab).markers == town_beside_river.markers
+    and saved(tab).seed == town_beside_river.seed
   expect not tab.is_visible("Place it for me")
 }
 
 test "a tool is put down by Escape, by its own button, or by opening the index" {
-  tab = open_with(hamlet)
+  tab = open_with(town_beside_river)
   for way in ["escape", "Grid", "Index"] {
     tab.press("g")
     expect tab.is_visible("Place it for me")
@@ -119,7 +120,7 @@ fn is_in_view(tab: BrowserTab, label: Str) -> Bool {
 }
 
 test "a bend that's reached by Tab comes into view on an enlarged plan" {
-  tab = open_with(hamlet)
+  tab = open_with(town_beside_river)
   zoom_in(tab)
   tab.press_in("River bend 2", "tab")
   expect tab.is_focused("River bend 3") and is_in_view(tab, "River bend 3")
@@ -127,7 +128,7 @@ test "a bend that's reached by Tab comes into view on an enlarged plan" {
 
 test "whichever grip has the focus stays in view, as it's reached and as it's moved" {
   set_time_limit(2m)
-  tab = open_with(hamlet)
+  tab = open_with(town_beside_river)
   zoom_in(tab)
   tab.focus("River bend 1")
   for label in ["River bend 2", "River bend 3", "Circle 1 marker", "Circle 1 reach and angle"] {

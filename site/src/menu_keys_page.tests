@@ -2,7 +2,7 @@
 import test_tabs { BrowserTab, css }
 import ./design { Design }
 import ./samples { Sample }
-import ./tests/helpers/designs { circle }
+import ./tests/helpers/designs { circle, harbour_town }
 import ./tests/helpers/driving { open_with, park_at, settle }
 import ./tests/helpers/menus { choose_new_town, earlier_towns, store_earlier_towns }
 import ./tests/helpers/reading { figure, in_hand, saved }
@@ -12,7 +12,7 @@ with test_tabs
 test "Delete or Backspace on a bin asks about that town, and leaves the selected marker alone" {
   set_time_limit(2m)
   key = each("delete", "backspace")
-  tab = open_with(Sample.harbour.design())
+  tab = open_with(harbour_town)
   park_at(tab, 520, 635)
   choose_new_town(tab, "River bend")
   settle()

@@ -4,8 +4,7 @@ import ./design { Design }
 import ./geometry/point { point }
 import ./geometry/polygon
 import ./naming/own_names { Way }
-import ./samples { Sample }
-import ./tests/helpers/designs { named, own }
+import ./tests/helpers/designs { harbour_town, named, own }
 import ./tests/helpers/driving { open_index, open_with, settle }
 import ./tests/helpers/menus { download }
 import ./tests/helpers/reading { drawn, figure, index_shown, path_of, said_at, saved }
@@ -19,12 +18,10 @@ const avenue = own("Lamplighters Way", 315, 248, :street(Way { x: 1, y: 4 }))
 const toll = own("Toll Bridge", 720, 637, :bridge)
 const lost = own("Lost Meadow", 10, 890, :park)
 
-fn harbour() -> Design {
-  named(Sample.harbour.design(), [green, inn, avenue, toll, lost])
-}
+const with_my_names = named(harbour_town, [green, inn, avenue, toll, lost])
 
 test "the index has my streets among the page's, and then my places" {
-  tab = open_with(harbour())
+  tab = open_with(with_my_names)
   entries = index_shown(tab)
   expect entries[99..] == ["The Drowned Rat D5", "Widows' Green C4"]
     and figure(tab, "Streets") == 99
@@ -34,7 +31,7 @@ test "the index has my streets among the page's, and then my places" {
 }
 
 test "a place is searched for and chosen like a street" {
-  tab = open_with(harbour())
+  tab = open_with(with_my_names)
   open_index(tab)
   tab.type("Find a street", "drowned  RÂT")
   expect tab.texts(css(".index .name, .waiting, .panel p")) == ["The Drowned Rat"]
@@ -45,7 +42,7 @@ test "a place is searched for and chosen like a street" {
 }
 
 test "pointing, and the list of bridges, use my names" {
-  tab = open_with(harbour())
+  tab = open_with(with_my_names)
   expect said_at(tab, 315, 248)[0] == "Lamplighters Way"
   expect said_at(tab, 327, 248)[0] == "A lot on Lamplighters Way"
   expect said_at(tab, 520, 635) == ["The Drowned Rat", "A lot on Duchess Avenue, 155 m²"]
@@ -56,7 +53,7 @@ test "pointing, and the list of bridges, use my names" {
 }
 
 test "waiting names are counted while I design, and one can be removed, and brought back" {
-  tab = open_with(harbour())
+  tab = open_with(with_my_names)
   expect tab.texts(css("[role=tab] .badge")) == ["1 waiting"]
   tab.click("Select River")
   tab.click("Remove")
@@ -80,7 +77,7 @@ test "on a sheet with no town, every name waits" {
 }
 
 test "the download has the same lettering and index, without the waiting names" {
-  tab = open_with(harbour())
+  tab = open_with(with_my_names)
   svg = download(tab)
   expect captioned(svg, "own_caption")
     == tab.texts(css(".own_caption"))

@@ -1,15 +1,10 @@
 import test_tabs { BrowserTab, css, open_tab, wait }
-import ./design { Design }
 import ./parks/choices { Wish }
-import ./samples { Sample }
-import ./tests/helpers/designs { choice, choosing, circle, named, own }
+import ./tests/helpers/designs { choice, choosing, harbour_town, named, own, roundabout_town }
 import ./tests/helpers/driving { open_with, park_at, settle, stroke }
 import ./tests/helpers/reading { choices_shown, figure, path_of, said_at, saved }
 
 with test_tabs
-
-// The circle's island is a park, and there's a lot at (632, 450).
-const hamlet = Design { markers: [circle(600, 470, reach: 100)] }
 
 fn wishes(tab: BrowserTab) -> List<Wish> { saved(tab).choices().map(it => it.wish) }
 
@@ -17,26 +12,26 @@ fn is_in_hand(tab: BrowserTab) -> Bool { tab.attribute("Park", "aria-pressed") =
 
 test "the Park tool stays in hand, reaches under a marker, and each click is one step of Undo" {
   set_time_limit(2m)
-  tab = open_with(hamlet)
+  tab = open_with(roundabout_town)
   tab.click("Park")
   stroke(tab, [(632, 450)])
   expect said_at(tab, 632, 450) is ["A park", detail] and detail.ends_with(" m², chosen by you")
   stroke(tab, [(600, 470)])
   expect said_at(tab, 604, 473)[0].starts_with("A lot on ")
-  expect wishes(tab) == [:park, :houses] and saved(tab).markers == hamlet.markers
+  expect wishes(tab) == [:park, :houses] and saved(tab).markers == roundabout_town.markers
 
   tab.click("Undo")
   expect wishes(tab) == [:park] and is_in_hand(tab)
   tab.click("Undo")
-  expect saved(tab) == hamlet and tab.is_disabled("Undo")
+  expect saved(tab) == roundabout_town and tab.is_disabled("Undo")
 }
 
 test "it's put down by Done, by Escape or by its key" {
-  tab = open_with(hamlet)
+  tab = open_with(roundabout_town)
   tab.press("p")
   tab.click("Done")
   stroke(tab, [(632, 450)])
-  expect saved(tab) == hamlet
+  expect saved(tab) == roundabout_town
   for key in ["escape", "p"] {
     tab.press("p")
     expect is_in_hand(tab)
@@ -46,7 +41,7 @@ test "it's put down by Done, by Escape or by its key" {
 }
 
 test "a double click is two clicks, and doesn't enlarge the plan" {
-  tab = open_with(hamlet)
+  tab = open_with(roundabout_town)
   (sheet, lots) = (tab.bounding_box(css(".sheet")), path_of(tab, "path.lot"))
   tab.press("p")
   tab.double_click(css(".printed"))
@@ -58,7 +53,7 @@ test "a double click is two clicks, and doesn't enlarge the plan" {
 }
 
 test "a drag moves an enlarged plan, and each of two quick taps counts" {
-  tab = open_with(hamlet)
+  tab = open_with(roundabout_town)
   tab.click("Zoom in")
   wait(1s)
   tab.click("Park")
@@ -66,7 +61,7 @@ test "a drag moves an enlarged plan, and each of two quick taps counts" {
   stroke(tab, [(632, 450), (640, 460), (670, 480)])
   wait(1s)
   moved = tab.bounding_box(css(".sheet"))
-  expect moved.x > before.x and saved(tab) == hamlet
+  expect moved.x > before.x and saved(tab) == roundabout_town
 
   for wish in [Wish.park, Wish.houses] {
     tab.finger_down(css(".printed"), 632.0, 450.0)
@@ -80,7 +75,7 @@ test "a drag moves an enlarged plan, and each of two quick taps counts" {
 
 test "a scrap isn't built on, and a fifty-first choice isn't made, and the page says why" {
   set_time_limit(2m)
-  full = choosing(Sample.harbour.design(), List.filled_by(50, i => choice(:park, i, 0)))
+  full = choosing(harbour_town, List.filled_by(50, i => choice(:park, i, 0)))
   tab = open_with(full)
   park_at(tab, 1133, 348)
   expect tab.is_visible("That park is too small to build on.")
@@ -90,7 +85,7 @@ test "a scrap isn't built on, and a fifty-first choice isn't made, and the page 
 }
 
 test "every choice is counted, applied or not, and one step of Undo clears them and nothing else" {
-  plain = named(hamlet, [own("Inn", 632, 450, :lot)])
+  plain = named(roundabout_town, [own("Inn", 632, 450, :lot)])
   chosen = choosing(plain, [choice(:park, 632, 450), choice(:park, 10, 10)])
   tab = open_with(chosen)
   parks = figure(tab, "Parks")
@@ -106,7 +101,7 @@ test "every choice is counted, applied or not, and one step of Undo clears them 
 
 test "two tabs that both have the tool in hand build on each other's choices" {
   set_time_limit(2m)
-  first = open_with(hamlet)
+  first = open_with(roundabout_town)
   second = open_tab("/")
   second.resize(1440, 900)
   for tab in [first, second] { tab.press("p") }

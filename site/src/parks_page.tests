@@ -2,7 +2,7 @@ import test_tabs { css }
 import ./design { Design }
 import ./geometry/point { distance, point }
 import ./samples { Sample }
-import ./tests/helpers/designs { grid }
+import ./tests/helpers/designs { grid, harbour_town }
 import ./tests/helpers/driving { open_with }
 import ./tests/helpers/menus { download }
 import ./tests/helpers/reading { drawn, figure, path_of, said_at }
@@ -27,7 +27,7 @@ test "a place that's all paving is neither counted nor drawn as a park" {
 }
 
 test "a scrap with ground between its kerbs is still a park" {
-  expect said_at(open_with(Sample.harbour.design()), 1133, 348)
+  expect said_at(open_with(harbour_town), 1133, 348)
     == ["A park", "202 m², too small to build on"]
   expect said_at(open_with(Sample.villages.design()), 739, 563)
     == ["A park", "8 m², too small to build on"]

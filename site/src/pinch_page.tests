@@ -3,14 +3,12 @@ import random { Rng }
 import test_tabs { BrowserTab, css }
 import ./design { Design, Place }
 import ./geometry/point { Point, distance, heading, point }
-import ./samples { Sample }
-import ./tests/helpers/designs { circle, grid, places }
+import ./tests/helpers/designs { circle, grid, harbour_town, places }
 import ./tests/helpers/driving { land, open_on_phone, settle, slide }
 import ./tests/helpers/reading { figures, in_hand, middle_of, saved, sheet_width }
 
 with test_tabs
 
-const harbour = Sample.harbour.design()
 const bend = "River bend 3"
 
 fn right(pixels: F64) -> Point { point(pixels, 0.0) }
@@ -18,7 +16,7 @@ fn right(pixels: F64) -> Point { point(pixels, 0.0) }
 test "a pinch beside a bend enlarges the plan, whichever finger is first and whatever is in hand" {
   set_time_limit(2m)
   tool = each("", "Grid", "Circle", "Shoreline", "River")
-  tab = open_on_phone(harbour, 390, 800)
+  tab = open_on_phone(harbour_town, 390, 800)
   if tool != "" { tab.tap(css(".tools button", text: tool)) }
   (at, width, held) = (middle_of(tab, bend), sheet_width(tab), in_hand(tab))
   fingers = [(-50.0, -110.0), (8.0, 68.0)]
@@ -27,7 +25,7 @@ test "a pinch beside a bend enlarges the plan, whichever finger is first and wha
     for i in order { slide(tab, i + 1, at + right(fingers[i].1)) }
     for i in order { tab.finger_up(finger: i + 1) }
     settle()
-    expect saved(tab) == harbour and figures(tab) == "99 1,700 9 4"
+    expect saved(tab) == harbour_town and figures(tab) == "99 1,700 9 4"
     expect (sheet_width(tab) / width).is_near(178.0 / 58.0, 0.1)
     expect tab.is_disabled("Undo") and in_hand(tab) == held
     tab.tap("Show all")
@@ -36,7 +34,7 @@ test "a pinch beside a bend enlarges the plan, whichever finger is first and wha
 
 test "one finger drags a bend, unless a second lands before it lifts" {
   set_time_limit(2m)
-  tab = open_on_phone(harbour, 390, 800)
+  tab = open_on_phone(harbour_town, 390, 800)
   at = middle_of(tab, bend)
   land(tab, 1, at)
   slide(tab, 1, at + right(60.0))
@@ -49,7 +47,7 @@ test "one finger drags a bend, unless a second lands before it lifts" {
   slide(tab, 1, at + right(100.0))
   tab.finger_up()
   settle()
-  expect middle_of(tab, bend) == at and saved(tab) == harbour and tab.is_disabled("Undo")
+  expect middle_of(tab, bend) == at and saved(tab) == harbour_town and tab.is_disabled("Undo")
 
   land(tab, 1, at)
   slide(tab, 1, at + right(60.0))
@@ -58,7 +56,8 @@ test "one finger drags a bend, unless a second lands before it lifts" {
   expect saved(tab).river[2] == Place { x: 849, y: 400 } and figures(tab).starts_with("115 1,635 ")
 }
 
-const hamlet = Design {
+// No handle is near another, or near an edge of the sheet.
+const handles_apart = Design {
   markers: [circle(400, 400, reach: 100), grid(600, 300, reach: 80)],
   river: places([(900, 100), (850, 450), (900, 800)]),
 }
@@ -84,14 +83,14 @@ test "no pinch changes the town or what's in hand, and each one on the board zoo
     (7, "Park"),
   )
   var rng = random.new(seed)
-  tab = open_on_phone(hamlet, 800, 1000)
+  tab = open_on_phone(handles_apart, 800, 1000)
   tab.tap(choice)
   var spots = spots_on_board(tab)
   rng.shuffle(edit spots)
   (held, grips) = (in_hand(tab), tab.bounding_boxes(css(".grip")))
   for i, first in spots {
     pinch(tab, first, spots[(i + 1) % spots.size], edit rng)
-    expect saved(tab) == hamlet and tab.is_disabled("Undo") and tab.count(css("dialog")) == 0
+    expect saved(tab) == handles_apart and tab.is_disabled("Undo") and tab.count(css("dialog")) == 0
     tab.press_in("Show all", "enter")
     expect in_hand(tab) == held and tab.bounding_boxes(css(".grip")) == grips
   }
@@ -122,7 +121,7 @@ fn pinch(tab: BrowserTab, start: Point, second: Point, edit rng: Rng) {
 
 test "a pinch with a finger on a slider, or on a handle and off the board, changes nothing" {
   set_time_limit(2m)
-  tab = open_on_phone(hamlet, 1000, 1100)
+  tab = open_on_phone(handles_apart, 1000, 1100)
   tab.tap("Select Circle 1")
   for target in ["Reach", "Angle", "Block size", "Crookedness", "Grid 1 marker"] {
     (at, other) = (middle_of(tab, target), middle_of(tab, css(".figures")))
@@ -135,7 +134,7 @@ test "a pinch with a finger on a slider, or on a handle and off the board, chang
       tab.finger_up(finger: 2)
       slide(tab, 1, at + right(120.0))
       tab.finger_up()
-      expect saved(tab) == hamlet and tab.is_disabled("Undo")
+      expect saved(tab) == handles_apart and tab.is_disabled("Undo")
       expect ["Reach", "Angle", "Block size", "Crookedness"].map(it => tab.value(it))
         == ["100", "0", "48", "15"]
     }
@@ -146,7 +145,7 @@ test "a pinch with a finger on a slider, or on a handle and off the board, chang
 }
 
 test "nor does one whose first finger has begun to scroll the panel" {
-  tab = open_on_phone(hamlet, 390, 800)
+  tab = open_on_phone(handles_apart, 390, 800)
   tab.focus("Block size")
   other = middle_of(tab, "Block size") + point(-170.0, -100.0)
   land(tab, 1, other)
@@ -155,11 +154,11 @@ test "nor does one whose first finger has begun to scroll the panel" {
   land(tab, 2, at)
   slide(tab, 2, at + right(80.0))
   for finger in [1, 2] { tab.finger_up(finger: finger) }
-  expect saved(tab) == hamlet and tab.value("Block size") == "48"
+  expect saved(tab) == handles_apart and tab.value("Block size") == "48"
 }
 
 test "a pinch keeps its place on the plan, and quick ones aren't taken for a double tap" {
-  tab = open_on_phone(hamlet, 390, 800)
+  tab = open_on_phone(handles_apart, 390, 800)
   (at, width) = (middle_of(tab, "Circle 1 marker"), sheet_width(tab))
   for scale in [1.5, 2.25, 3.375] {
     for (finger, way) in [(1, -1.0), (2, 1.0)] { land(tab, finger, at + right(50.0 * way)) }

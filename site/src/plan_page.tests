@@ -12,7 +12,7 @@ import ./tests/helpers/shapes { are_joined }
 
 with test_tabs
 
-const river_town = Design {
+const two_bridges = Design {
   markers: [grid(430, 300, reach: 130, angle: 20), circle(720, 300, reach: 130)],
   river: places([(560, 0), (600, 900)]),
   bridges: 2,
@@ -59,7 +59,7 @@ test "the margin's letters and numbers agree with the index's squares, and the s
 }
 
 test "the streets that are drawn are all joined, and each lot that's drawn is beside one" {
-  tab = open_with(river_town)
+  tab = open_with(two_bridges)
   streets = streets_drawn(tab)
   expect are_joined(streets)
   for lot in drawn(tab, "path.lot") {
@@ -68,7 +68,7 @@ test "the streets that are drawn are all joined, and each lot that's drawn is be
 }
 
 test "each lot has one house, at its front, and a roundabout's island is a park" {
-  tab = open_with(river_town)
+  tab = open_with(two_bridges)
   streets = streets_drawn(tab)
   lots = drawn(tab, "path.lot")
   houses = houses_drawn(tab)
@@ -80,7 +80,7 @@ test "each lot has one house, at its front, and a roundabout's island is a park"
 }
 
 test "each name is printed on its own street, in or beside the square that the index gives" {
-  tab = open_with(river_town)
+  tab = open_with(two_bridges)
   tab.click("Index")
   names = tab.texts(css(".index .name"))
   for i, caption in tab.texts(css(".caption")) {
@@ -112,7 +112,7 @@ test "the square that's looked up is brought into view" {
 }
 
 test "the detour that a bridge is said to save is the one along the streets that are drawn" {
-  tab = open_with(river_town)
+  tab = open_with(two_bridges)
   tab.click("Select River")
   [first, second] = tab.texts(css(".bridges small")) else panic("expected two bridges")
   expect first == "had no way round"

@@ -10,7 +10,7 @@ import ./tests/helpers/shapes { is_at }
 
 with test_tabs
 
-const hamlet = Design { markers: [circle(400, 400, reach: 120)] }
+const west_circle = Design { markers: [circle(400, 400, reach: 120)] }
 
 fn hold(tab: BrowserTab, grip: Str, x: Int, y: Int) {
   tab.hover(grip)
@@ -38,20 +38,20 @@ test "a click places a circle, and a roundabout grows there" {
 }
 
 test "a drag places a grid, sizes it and turns it, as one step to undo" {
-  tab = open_with(hamlet)
+  tab = open_with(west_circle)
   tab.click("Grid")
   stroke(tab, [(800, 400), (850, 450), (900, 500)])
   placed = saved(tab).markers[1]
   expect placed.pattern == :grid and is_at(placed.at, 800, 400)
   expect 139 <= placed.reach <= 143 and 44 <= placed.angle <= 46
   tab.click("Undo")
-  expect saved(tab) == hamlet and tab.is_disabled("Undo") and not tab.is_visible("Reach")
+  expect saved(tab) == west_circle and tab.is_disabled("Undo") and not tab.is_visible("Reach")
 }
 
 test "the town follows a marker while it's dragged, and is saved when it's let go" {
-  tab = open_with(hamlet)
+  tab = open_with(west_circle)
   hold(tab, "Circle 1 marker", 700, 300)
-  expect has_roundabout_at(tab, 700.0, 300.0) and saved(tab) == hamlet
+  expect has_roundabout_at(tab, 700.0, 300.0) and saved(tab) == west_circle
   tab.pointer_up()
   expect is_at(saved(tab).markers[0].at, 700, 300)
 }
@@ -66,7 +66,7 @@ test "a marker stays under the pointer when the plan is enlarged" {
 }
 
 test "clicking a marker selects it without moving it, and its rim then sets its reach" {
-  tab = open_with(hamlet)
+  tab = open_with(west_circle)
   tab.click("Circle 1 marker")
   expect tab.is_disabled("Undo")
   hold(tab, "Circle 1 reach and angle", 400, 600)
@@ -75,7 +75,7 @@ test "clicking a marker selects it without moving it, and its rim then sets its 
 }
 
 test "Escape or Undo in the middle of a drag puts the marker back" {
-  tab = open_with(hamlet)
+  tab = open_with(west_circle)
   before = path_of(tab, "path.lot")
   for key in ["escape", "ctrl+z"] {
     hold(tab, "Circle 1 marker", 700, 300)
@@ -84,19 +84,19 @@ test "Escape or Undo in the middle of a drag puts the marker back" {
     point_to(tab, 800, 300)
     tab.pointer_up()
     settle()
-    expect saved(tab) == hamlet and path_of(tab, "path.lot") == before and tab.is_disabled("Undo")
+    expect saved(tab) == west_circle and path_of(tab, "path.lot") == before and tab.is_disabled("Undo")
   }
 }
 
 test "a drag that's interrupted is undone" {
-  tab = open_with(hamlet)
+  tab = open_with(west_circle)
   tab.finger_down("Circle 1 marker", 16.0, 16.0)
   tab.finger_move(css(".printed"), 600.0, 400.0)
   settle()
-  expect has_roundabout_at(tab, 600.0, 400.0) and saved(tab) == hamlet
+  expect has_roundabout_at(tab, 600.0, 400.0) and saved(tab) == west_circle
   tab.cancel_touch()
   settle()
-  expect has_roundabout_at(tab, 400.0, 400.0) and saved(tab) == hamlet
+  expect has_roundabout_at(tab, 400.0, 400.0) and saved(tab) == west_circle
 }
 
 test "a river that's drawn through the town is bridged" {
@@ -118,7 +118,7 @@ test "a river that's drawn through the town is bridged" {
 }
 
 test "a shoreline puts the sea on the side away from the town, until they're swapped" {
-  tab = open_with(hamlet)
+  tab = open_with(west_circle)
   tab.click("Shoreline")
   stroke(tab, [(1100, 700), (100, 700)])
   expect polygon.contains(drawn(tab, "path.water")[0], point(600.0, 800.0))
@@ -131,7 +131,7 @@ test "a shoreline puts the sea on the side away from the town, until they're swa
 }
 
 test "pointing at a lot tells its area, and picks out the street that it fronts" {
-  tab = open_with(hamlet)
+  tab = open_with(west_circle)
   lot = drawn(tab, "path.lot").max_by(it => polygon.area(it).to_int_clamped()) else panic("no lots")
   middle = polygon.centre(lot)
   tab.point_at(css(".printed"), middle.x, middle.y)

@@ -1,21 +1,20 @@
 import test_tabs { css }
 import ./design { Design }
-import ./samples { Sample }
-import ./tests/helpers/designs { choice, choosing, circle }
+import ./tests/helpers/designs { choice, choosing, circle, harbour_town, roundabout_town }
 import ./tests/helpers/driving { open_with, point_to, probe, probe_at, settle }
 import ./tests/helpers/reading { said, saved }
 
 with test_tabs
 
 test "the keyboard can find out why a scrap is a park" {
-  tab = open_with(Sample.harbour.design())
+  tab = open_with(harbour_town)
   probe_at(tab, 1132, 348)
   expect said(tab) == ["A park", "202 m², too small to build on"]
 }
 
 test "the keys tell what the pointer does of a park, a street, a lot and the countryside" {
   set_time_limit(2m)
-  tab = open_with(Design { markers: [circle(600, 470, reach: 100)] })
+  tab = open_with(roundabout_town)
   tab.click("Index")
   var readings = Set<List<Text>>()
   for (x, y) in [(600, 470), (600, 444), (600, 508), (632, 450), (600, 330)] {
@@ -46,30 +45,29 @@ test "on an enlarged plan the probe starts in view, and stays there" {
 
 test "P on the probe makes a park or builds on one, from either panel, and picks up no tool" {
   set_time_limit(2m)
-  hamlet = Design { markers: [circle(600, 470, reach: 100)] }
-  tab = open_with(hamlet)
+  tab = open_with(roundabout_town)
   tab.click("Index")
   probe_at(tab, 632, 450)
   tab.press("ctrl+p")
-  expect saved(tab) == hamlet
+  expect saved(tab) == roundabout_town
 
   tab.press("p")
   settle()
-  expect saved(tab) == choosing(hamlet, [choice(:park, 632, 450)])
+  expect saved(tab) == choosing(roundabout_town, [choice(:park, 632, 450)])
   expect said(tab)[1].ends_with("chosen by you") and tab.is_focused(probe)
   expect tab.count(css(".armed")) == 0 and tab.is_visible("Find a street")
 
   // Shift may still be held from moving fast.
   tab.press("shift+p")
-  expect saved(tab) == choosing(hamlet, [choice(:houses, 632, 450)])
+  expect saved(tab) == choosing(roundabout_town, [choice(:houses, 632, 450)])
   for _ in 0..10 { tab.press("shift+up") }
   tab.press("p")
   expect tab.is_visible("There's no lot or park there.")
-  expect saved(tab) == choosing(hamlet, [choice(:houses, 632, 450)])
+  expect saved(tab) == choosing(roundabout_town, [choice(:houses, 632, 450)])
 }
 
 test "the Park tool hands over to the probe" {
-  tab = open_with(Design { markers: [circle(600, 470, reach: 100)] })
+  tab = open_with(roundabout_town)
   tab.press("p")
   tab.press_in("Use the keyboard", "enter")
   tab.press("p")

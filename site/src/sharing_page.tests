@@ -11,10 +11,10 @@ import ./tests/helpers/svg { lettered }
 
 with test_tabs
 
-const village = Design { name: "Rock & <Roll>", markers: [circle(600, 450, reach: 120)], seed: 99 }
+const rock_and_roll = Design { name: "Rock & <Roll>", markers: [circle(600, 450, reach: 120)], seed: 99 }
 
 test "a download has the plan that's shown, and its whole index" {
-  tab = open_with(village)
+  tab = open_with(rock_and_roll)
   tab.click("Regrow")
   tab.click("Share")
   tab.click("Download the plan and index")
@@ -30,7 +30,7 @@ test "a download has the plan that's shown, and its whole index" {
 }
 
 test "a link opens the very same town for someone else, who can get their own back" {
-  sender = open_with(village)
+  sender = open_with(rock_and_roll)
   link = copy_link(sender)
 
   friend = open_tab("/", browser: "friend")
@@ -39,7 +39,7 @@ test "a link opens the very same town for someone else, who can get their own ba
   friend.visit(link)
   settle()
   expect path_of(friend, "path.lot") == path_of(sender, "path.lot")
-  expect saved(friend) == village and friend.address() == "/"
+  expect saved(friend) == rock_and_roll and friend.address() == "/"
   friend.click("Undo")
   expect saved(friend) == own
 }
@@ -56,11 +56,11 @@ test "a link from the first release gives the same index and lots on the page" {
 }
 
 test "a damaged link changes nothing, and says so" {
-  tab = open_with(village)
+  tab = open_with(rock_and_roll)
   tab.visit("/#town=eyJuYW1l")
   settle()
   expect tab.is_visible("That link is damaged, so its town couldn't be opened.")
-  expect saved(tab) == village
+  expect saved(tab) == rock_and_roll
 }
 
 fn link_with(texts: [Text], sort: Str = `"lot"`) -> Text {
@@ -72,7 +72,7 @@ fn link_with(texts: [Text], sort: Str = `"lot"`) -> Text {
 fn numbered(count: Size) -> List<Text> { List.filled_by(count, i => "Inn {i}") }
 
 test "a link whose names repeat or break the limits is damaged" {
-  tab = open_with(village)
+  tab = open_with(rock_and_roll)
   for link in [
     link_with(["Tin Street", "TÍN STREET"]),
     link_with([""]),
@@ -86,7 +86,7 @@ test "a link whose names repeat or break the limits is damaged" {
     tab.visit(link)
     settle()
     expect tab.is_visible("That link is damaged, so its town couldn't be opened.")
-    expect saved(tab) == village
+    expect saved(tab) == rock_and_roll
   }
 
   texts = ["é".repeat(30)] + numbered(99)
@@ -101,7 +101,7 @@ fn link_with_choices(count: Size, x: Int = 100, wish: Str = "park") -> Text {
 }
 
 test "a link with over 50 choices, or one that makes no sense, is damaged" {
-  tab = open_with(village)
+  tab = open_with(rock_and_roll)
   for link in [
     link_with_choices(51),
     link_with_choices(1, x: 120_000),
@@ -111,7 +111,7 @@ test "a link with over 50 choices, or one that makes no sense, is damaged" {
     tab.visit(link)
     settle()
     expect tab.is_visible("That link is damaged, so its town couldn't be opened.")
-    expect saved(tab) == village
+    expect saved(tab) == rock_and_roll
   }
 
   tab.visit(link_with_choices(50))

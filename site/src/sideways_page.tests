@@ -2,17 +2,12 @@
 import test_tabs { BoundingBox, BrowserTab, css, wait }
 import ./design { Design }
 import ./geometry/point { point }
-import ./samples { Sample }
-import ./tests/helpers/designs { circle }
-import ./tests/helpers/driving {
-  choose_at, enter_name, land, name_at, open_on_phone, settle, slide,
-}
+import ./tests/helpers/designs { harbour_town, roundabout_town }
+import ./tests/helpers/driving { choose_at, enter_name, land, name_at, open_on_phone, settle, slide }
 import ./tests/helpers/menus { store_earlier_towns }
 import ./tests/helpers/reading { saved }
 
 with test_tabs
-
-const harbour = Sample.harbour.design()
 
 fn is_within(inner: BoundingBox, outer: BoundingBox) -> Bool {
   outer.x - 1.0 <= inner.x <= outer.x + outer.width + 1.0 - inner.width
@@ -47,7 +42,7 @@ fn touch(tab: BrowserTab, target: Str) {
 test "by touch alone, I add a grid, change the block size, and rename the index's last street" {
   set_time_limit(3m)
   (width, height) = each((800, 304), (667, 331), (640, 300))
-  tab = open_on_phone(harbour, width, height)
+  tab = open_on_phone(harbour_town, width, height)
   swipe_to(tab, "Grid")
   touch(tab, "Grid")
   tab.finger_down(css(".printed"), 150.0, 150.0)
@@ -76,7 +71,7 @@ test "by touch alone, I add a grid, change the block size, and rename the index'
 test "every sideways screen has room for the plan, the panel, and whatever opens over them" {
   set_time_limit(3m)
   width = each(640, 667, 740, 832, 833, 932, 1180)
-  tab = open_on_phone(Design { markers: [circle(600, 470, reach: 100)] }, width, 300)
+  tab = open_on_phone(roundabout_town, width, 300)
   store_earlier_towns(tab, [Design { name: "Old" }])
   heights = List.filled_by(17, i => 300 + 20 * i + i % 2)
 

@@ -7,7 +7,7 @@ import ../rules/network { Network }
 import ../rules/town { Town }
 import ../samples { Sample }
 import ../tests/audit/audit
-import ../tests/helpers/designs { choice, choosing }
+import ../tests/helpers/designs { choice, choosing, harbour_town }
 import ../tests/helpers/shapes { street }
 import ../tests/helpers/svg { centres_of_discs, lines_in }
 
@@ -44,7 +44,7 @@ fn marks_of(drawing: Drawing) -> List<(Point, Text)> {
 
 test "a choice changes no house or tree outside its block, and none in a block that's as chosen" {
   set_time_limit(2m)
-  design = Sample.harbour.design()
+  design = harbour_town
   terrain = Terrain(design)
   before = draw(grow(design, terrain), terrain, design.seed)
   idle = [choice(:park, 350, 390), choice(:houses, 960, 655)]

@@ -6,13 +6,10 @@ import ../naming/gazetteer { gazetteer_of }
 import ../naming/own_names { Anchor, OwnName, OwnNames, Sort, Way }
 import ../naming/things { way_of }
 import ../samples { Sample }
-import ../tests/helpers/designs { named, own }
+import ../tests/helpers/designs { harbour_town, named, own }
 import ../tests/helpers/shapes { gap_to }
 
-fn harbour() -> Plan {
-  design = Sample.harbour.design()
-  grow(design, Terrain(design))
-}
+fn harbour_plan() -> Plan { grow(harbour_town, Terrain(harbour_town)) }
 
 fn lettered(plan: Plan, take names: List<OwnName>) -> Labels {
   labels_for(plan, gazetteer_of(OwnNames { names }, townscape_of(plan.town)))
@@ -25,7 +22,7 @@ fn on(plan: Plan, street: Str, text: Text) -> OwnName {
 }
 
 test "a name that fits is on its street, in its listed square, and the other labels stay" {
-  plan = harbour()
+  plan = harbour_plan()
   found = lettered(plan, [on(plan, "Regent Avenue", "Lamplighters Way")])
   [label] = found.own else panic("there's one")
   roads = townscape_of(plan.town).roads_of("Regent Avenue")
@@ -36,7 +33,7 @@ test "a name that fits is on its street, in its listed square, and the other lab
 }
 
 test "a name is inside a park that has room, and otherwise beside its thing, with a line to it" {
-  plan = harbour()
+  plan = harbour_plan()
   inside = lettered(plan, [own("The Green", 365, 574, :park)])
   park = plan.town.blocks.first_where(it => polygon.contains(it.outline, point(365.0, 574.0)))
   expect inside.own[0].baseline.all(at => polygon.contains(park?.outline else [], at))
@@ -53,7 +50,7 @@ test "a name is inside a park that has room, and otherwise beside its thing, wit
 }
 
 test "a street with a spare name is lettered with that" {
-  plan = harbour()
+  plan = harbour_plan()
   texts = lettered(plan, [own("regent avenue", 0, 0, :bridge)]).page.map(it => it.text)
   [spare] =
     texts.filter(it => not plan.labels.any((_, label) => label.text == it)) else panic("one")
@@ -86,7 +83,7 @@ test "however names are crowded, each is lettered in full on the sheet, and touc
 }
 
 test "a named lot's house gets its own ink, and no other ink changes" {
-  design = Sample.harbour.design()
+  design = harbour_town
   before = atlas_of(design).drawing.layers
   after = atlas_of(named(design, [own("Inn", 520, 635, :lot)])).drawing.layers
   house = after.first_where(it => it.ink == :named_house)?.path else panic("there's such a layer")

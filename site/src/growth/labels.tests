@@ -1,4 +1,3 @@
-import ../design { Marker }
 import ../rules/road { Street }
 import ../tests/helpers/designs { circle }
 import ../tests/helpers/shapes { points, street }
@@ -36,7 +35,7 @@ test "names keep out of each other's way where their streets cross" {
 }
 
 test "a roundabout's name arches over its top, wherever its ring starts" {
-  ring = rim.ring_of(Marker { ..circle(300, 300), angle: each(0, 90, 270) })
+  ring = rim.ring_of(circle(300, 300, angle: each(0, 90, 270)))
   route = Route { street: Street { name: "Crown Circus", kind: :roundabout }, points: ring.points }
   [label] = labels_of([route]).values() else panic("there's room")
   expect label.middle().y < 275.0 and label.middle().x.is_near(300.0, 3.0)

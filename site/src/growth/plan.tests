@@ -1,4 +1,3 @@
-import ../design { Marker }
 import ../samples
 import ../tests/audit/audit
 import ../tests/helpers/designs { circle, grid, places, ringed, tangle }
@@ -116,10 +115,10 @@ test "a town where an avenue once stopped short of its junction" {
 test "a town where a common once had a wedge of bare paper" {
   markers = [
     grid(450, 300, reach: 480, angle: 135),
-    Marker { ..circle(900, 600, reach: 160), angle: 225 },
-    Marker { ..circle(750, 150, reach: 80), angle: 225 },
+    circle(900, 600, reach: 160, angle: 225),
+    circle(750, 150, reach: 80, angle: 225),
     grid(300, 450, reach: 160, angle: 270),
-    Marker { ..circle(0, 750, reach: 160), angle: 45 },
+    circle(0, 750, reach: 160, angle: 45),
     grid(300, 450, reach: 480, angle: 90),
   ]
 

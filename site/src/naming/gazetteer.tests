@@ -5,7 +5,7 @@ import ../growth/terrain { Terrain }
 import ../rules/town { Town }
 import ../samples { Sample }
 import ../tests/audit/audit
-import ../tests/helpers/designs { grid, own }
+import ../tests/helpers/designs { grid, harbour_town, own }
 import ./own_names { OwnName }
 import ./things { is_nameable_park, townscape_of }
 
@@ -30,7 +30,7 @@ test "without any names of the person's, the index is the one that grew" {
 }
 
 test "each name that's taken from a street changes that street's name, and no other's" {
-  town = town_of(each(Sample.harbour.design(), city))
+  town = town_of(each(harbour_town, city))
   var names = List<OwnName>(), before = with_names(town, [])
   for i in 0..100 {
     // Some streets are picked again, and lose their spare names too.
@@ -63,7 +63,7 @@ test "every park and lot would be listed under a square that holds part of it" {
 
 test "names are in order whatever their capitals and accents" {
   names = [own("église", 520, 635, :lot), own("Zoo", 365, 574, :park), own("Elm", 530, 635, :lot)]
-  found = with_names(town_of(Sample.harbour.design()), names + ["Ode", "Île", "oak"].map(waiting))
+  found = with_names(town_of(harbour_town), names + ["Ode", "Île", "oak"].map(waiting))
   expect found.places().map(it => it.name) == ["église", "Elm", "Zoo"]
   expect found.waiting == ["Île", "oak", "Ode"] and found.streets().size == 99
 }

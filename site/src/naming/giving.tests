@@ -4,13 +4,11 @@ import ../finding { find }
 import ../geometry/point { heading, point }
 import ../rules/sheet { Square }
 import ../samples { Sample }
-import ../tests/helpers/designs { own }
+import ../tests/helpers/designs { harbour_town, own }
 import ../tests/helpers/shapes { gap_to }
 import ./gazetteer { gazetteer_of }
 import ./settling { homes_of }
 import ./things { is_nameable_park }
-
-fn harbour() -> Atlas { atlas_of(Sample.harbour.design()) }
 
 fn give(town: Atlas, had: OwnNames, at: Point, typed: Str) -> OwnNames {
   thing = find(town, at)?.thing else panic("nothing is there")
@@ -22,7 +20,7 @@ const inn = point(520.0, 635.0)
 const green = point(365.0, 574.0)
 
 test "a name is tidied, and refused if it's blank, too long or on something else" {
-  town = harbour()
+  town = atlas_of(harbour_town)
   first = give(town, OwnNames {}, avenue, "  Lamplighters   Way ")
   expect first.texts() == ["Lamplighters Way"] and first.names[0].anchor.at == Spot.near(avenue)
   expect give(town, first, inn, " \t ") fails Refusal.blank
@@ -37,14 +35,14 @@ test "whatever is typed is refused, or kept as a name that can be read back" (ty
 }
 
 test "respelling keeps a name's place and age, wherever on its thing I point" {
-  town = harbour()
+  town = atlas_of(harbour_town)
   before = give(town, give(town, OwnNames {}, green, "The Green"), inn, "Inn")
   after = give(town, before, point(380.0, 570.0), "the green")
   expect after.names == [OwnName { ..before.names[0], text: "the green" }, before.names[1]]
 }
 
 test "a full town can still respell a name, or move one that's waiting" {
-  town = harbour()
+  town = atlas_of(harbour_town)
   lost = OwnNames { names: List.filled_by(99, i => own("Lost {i}", 0, 0, :bridge)) }
   full = give(town, lost, inn, "Inn")
   expect give(town, full, green, "The Green") fails Refusal.too_many

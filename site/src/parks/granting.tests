@@ -7,7 +7,7 @@ import ../rules/sheet { Spot }
 import ../samples { Sample, surprise }
 import ../tests/audit/audit
 import ../tests/audit/kerb_audit { kerb_faults }
-import ../tests/helpers/designs { choice, choosing, ringed, tangle }
+import ../tests/helpers/designs { choice, choosing, harbour_town, ringed, tangle }
 import ../tests/helpers/fingerprints { print_of }
 import ./choices { Choice }
 import ./layout { notched, number_at, pinched, terrace, town_among }
@@ -72,7 +72,7 @@ test "a park gets the same lots wherever it's clicked, and whatever else is chos
     [choice(:park, 520, 635), choice(:houses, 350, 390), choice(:houses, 360, 578)].list(),
   )
 
-  expect print_of(lots_at(grown(Sample.harbour.design(), choices), 365, 574)) == "7:caca2de6"
+  expect print_of(lots_at(grown(harbour_town, choices), 365, 574)) == "7:caca2de6"
 }
 
 // Asks for houses on up to 20 parks, and then for either at places all over the blocks, with some

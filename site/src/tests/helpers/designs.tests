@@ -4,6 +4,7 @@ import ../../design { Degrees, Design, Marker, Place, Reach }
 import ../../naming/own_names { Anchor, OwnName, OwnNames, Sort, Spelling }
 import ../../parks/choices { Choice, Choices, Wish }
 import ../../rules/sheet { Spot }
+import ../../samples { Sample }
 import ./shapes { points }
 
 pub fn places(pairs: [(Int, Int)]) -> List<Place> { points(pairs).map(Place.near) }
@@ -12,8 +13,8 @@ pub fn grid(x: Int, y: Int, reach: Reach = 200, angle: Degrees = 0) -> Marker {
   Marker { pattern: :grid, at: Place { x, y }, reach, angle }
 }
 
-pub fn circle(x: Int, y: Int, reach: Reach = 200) -> Marker {
-  Marker { pattern: :circle, at: Place { x, y }, reach }
+pub fn circle(x: Int, y: Int, reach: Reach = 200, angle: Degrees = 0) -> Marker {
+  Marker { pattern: :circle, at: Place { x, y }, reach, angle }
 }
 
 pub fn own(text: Spelling, x: Int, y: Int, sort: Sort) -> OwnName {
@@ -77,3 +78,10 @@ pub fn ringed(seed: Int) -> Design {
     river: if rng.chance(0.4) { any_course(edit rng) } else { [] },
   }
 }
+
+// What a first visit shows. It has 99 streets, 1,700 lots, 9 parks and 4 bridges.
+pub const harbour_town = Sample.harbour.design()
+
+// A small town that's quick to grow. The probe starts on its island, which is a park. There's a
+// street at (600, 444), and a lot at (632, 450).
+pub const roundabout_town = Design { markers: [circle(600, 470, reach: 100)] }

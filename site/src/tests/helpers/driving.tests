@@ -24,13 +24,6 @@ pub fn open_on_phone(design: Design, width: Int, height: Int) -> BrowserTab {
   tab
 }
 
-pub fn open_link(link: Str) -> BrowserTab {
-  tab = open_with(Design {})
-  tab.visit(link)
-  settle()
-  tab
-}
-
 // Lets the town grow.
 pub fn settle() { wait(100ms) }
 

@@ -4,7 +4,7 @@ import json
 import test_tabs { BrowserTab, css }
 import ../../design { Design }
 import ../../shelf { Shelf }
-import ./driving { settle }
+import ./driving { open_with, settle }
 
 pub fn link_to(design: Design) -> Text { "/#town={codec.base64_url(json.encode(design))}" }
 
@@ -50,4 +50,11 @@ pub fn shelved(tab: BrowserTab) -> List<Design>? {
 // Replaces what's saved there, as another tab might.
 pub fn store_earlier_towns(tab: BrowserTab, take towns: List<Design>) {
   tab.store(:local, "shelf", json.encode(Shelf { towns }))
+}
+
+pub fn open_by_link(design: Design) -> BrowserTab {
+  tab = open_with(Design {})
+  tab.visit(link_to(design))
+  settle()
+  tab
 }
