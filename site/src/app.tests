@@ -8,7 +8,9 @@ import ./tests/helpers/reading { drawn, figure, path_of, saved }
 
 with test_tabs
 
-const grid_and_circle = Design { markers: [grid(400, 450, reach: 120), circle(600, 450, reach: 120)] }
+const grid_and_circle = Design {
+  markers: [grid(400, 450, reach: 120), circle(600, 450, reach: 120)],
+}
 
 test "a first visit shows a whole town, and its figures count what's drawn" {
   tab = open_tab("/")

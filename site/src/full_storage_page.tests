@@ -6,7 +6,9 @@ import ./design { Design, Name }
 import ./samples { Sample }
 import ./tests/helpers/designs { harbour_town }
 import ./tests/helpers/driving { open_with, park_at, settle }
-import ./tests/helpers/menus { choose_new_town, earlier_towns, link_to, reopen, shelved, store_earlier_towns }
+import ./tests/helpers/menus {
+  choose_new_town, earlier_towns, link_to, reopen, shelved, store_earlier_towns,
+}
 import ./tests/helpers/reading { figures, saved }
 
 with test_tabs

@@ -6,8 +6,9 @@ import ./geometry/polygon
 import ./naming/own_names { OwnName }
 import ./samples { surprise }
 import ./tests/helpers/designs { choice, choosing, circle, harbour_town, named, own }
-import ./tests/helpers/driving { enter_name, open_with, point_to, probe_at, settle }
-import ./tests/helpers/reading { figures, is_name_box_open, said, saved }
+import ./tests/helpers/driving { open_with, point_to, probe_at, settle }
+import ./tests/helpers/naming { enter_name, is_name_box_open }
+import ./tests/helpers/reading { figures, said, saved }
 
 with test_tabs
 
@@ -73,7 +74,8 @@ type Situation = plain | all_choices_made | all_names_given | one_name_waiting |
 
 // Each is on a lot of its own, so none of them is waiting.
 fn inns() -> List<OwnName> {
-  lots = atlas_of(wide_circle).blocks.flat_map(it => it.lots().map(lot => polygon.centre(lot.outline)))
+  lots =
+    atlas_of(wide_circle).blocks.flat_map(it => it.lots().map(lot => polygon.centre(lot.outline)))
   places = lots.map(Place.near).sorted_by(it => it.y)
   List.filled_by(99, i => own("Inn {i}", places[i].x, places[i].y, :lot))
 }

@@ -3,7 +3,9 @@ import test_tabs { BrowserTab, css, open_tab }
 import ./design { Design }
 import ./tests/helpers/designs { circle, places }
 import ./tests/helpers/driving { open_with, settle }
-import ./tests/helpers/menus { choose_new_town, earlier_towns, link_to, reopen, shelved, store_earlier_towns }
+import ./tests/helpers/menus {
+  choose_new_town, earlier_towns, link_to, reopen, shelved, store_earlier_towns,
+}
 import ./tests/helpers/reading { saved }
 
 with test_tabs

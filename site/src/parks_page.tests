@@ -27,8 +27,7 @@ test "a place that's all paving is neither counted nor drawn as a park" {
 }
 
 test "a scrap with ground between its kerbs is still a park" {
-  expect said_at(open_with(harbour_town), 1133, 348)
-    == ["A park", "202 m², too small to build on"]
+  expect said_at(open_with(harbour_town), 1133, 348) == ["A park", "202 m², too small to build on"]
   expect said_at(open_with(Sample.villages.design()), 739, 563)
     == ["A park", "8 m², too small to build on"]
 }

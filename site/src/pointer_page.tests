@@ -84,7 +84,9 @@ test "Escape or Undo in the middle of a drag puts the marker back" {
     point_to(tab, 800, 300)
     tab.pointer_up()
     settle()
-    expect saved(tab) == west_circle and path_of(tab, "path.lot") == before and tab.is_disabled("Undo")
+    expect saved(tab) == west_circle
+      and path_of(tab, "path.lot") == before
+      and tab.is_disabled("Undo")
   }
 }
 

@@ -1,8 +1,8 @@
 import test_tabs { css }
 import ./design { Design }
-import ./tests/helpers/designs { choice, choosing, circle, harbour_town, roundabout_town }
-import ./tests/helpers/driving { open_with, point_to, probe, probe_at, settle }
-import ./tests/helpers/reading { said, saved }
+import ./tests/helpers/designs { circle, harbour_town, roundabout_town }
+import ./tests/helpers/driving { open_with, point_to, probe, probe_at }
+import ./tests/helpers/reading { said }
 
 with test_tabs
 
@@ -41,35 +41,4 @@ test "on an enlarged plan the probe starts in view, and stays there" {
     test_tabs.wait(500ms)
     expect tab.bounding_box(probe).overlaps(tab.bounding_box(css("main")))
   }
-}
-
-test "P on the probe makes a park or builds on one, from either panel, and picks up no tool" {
-  set_time_limit(2m)
-  tab = open_with(roundabout_town)
-  tab.click("Index")
-  probe_at(tab, 632, 450)
-  tab.press("ctrl+p")
-  expect saved(tab) == roundabout_town
-
-  tab.press("p")
-  settle()
-  expect saved(tab) == choosing(roundabout_town, [choice(:park, 632, 450)])
-  expect said(tab)[1].ends_with("chosen by you") and tab.is_focused(probe)
-  expect tab.count(css(".armed")) == 0 and tab.is_visible("Find a street")
-
-  // Shift may still be held from moving fast.
-  tab.press("shift+p")
-  expect saved(tab) == choosing(roundabout_town, [choice(:houses, 632, 450)])
-  for _ in 0..10 { tab.press("shift+up") }
-  tab.press("p")
-  expect tab.is_visible("There's no lot or park there.")
-  expect saved(tab) == choosing(roundabout_town, [choice(:houses, 632, 450)])
-}
-
-test "the Park tool hands over to the probe" {
-  tab = open_with(roundabout_town)
-  tab.press("p")
-  tab.press_in("Use the keyboard", "enter")
-  tab.press("p")
-  expect saved(tab).choices() == [choice(:houses, 600, 470)]
 }

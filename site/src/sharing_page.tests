@@ -11,7 +11,11 @@ import ./tests/helpers/svg { lettered }
 
 with test_tabs
 
-const rock_and_roll = Design { name: "Rock & <Roll>", markers: [circle(600, 450, reach: 120)], seed: 99 }
+const rock_and_roll = Design {
+  name: "Rock & <Roll>",
+  markers: [circle(600, 450, reach: 120)],
+  seed: 99,
+}
 
 test "a download has the plan that's shown, and its whole index" {
   tab = open_with(rock_and_roll)

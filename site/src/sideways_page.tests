@@ -3,8 +3,9 @@ import test_tabs { BoundingBox, BrowserTab, css, wait }
 import ./design { Design }
 import ./geometry/point { point }
 import ./tests/helpers/designs { harbour_town, roundabout_town }
-import ./tests/helpers/driving { choose_at, enter_name, land, name_at, open_on_phone, settle, slide }
+import ./tests/helpers/driving { land, open_on_phone, settle, slide }
 import ./tests/helpers/menus { store_earlier_towns }
+import ./tests/helpers/naming { choose_at, enter_name, name_at }
 import ./tests/helpers/reading { saved }
 
 with test_tabs

@@ -5,7 +5,6 @@ import ../growth/plan { grow }
 import ../growth/zoning { sites_of }
 import ../rules/network { Network }
 import ../rules/town { Town }
-import ../samples { Sample }
 import ../tests/audit/audit
 import ../tests/helpers/designs { choice, choosing, harbour_town }
 import ../tests/helpers/shapes { street }

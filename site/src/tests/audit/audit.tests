@@ -2,7 +2,9 @@
 import ../../design { Design }
 import ../../drawing/drawing { draw }
 import ../../drawing/ink { Ink, Layer }
-import ../../geometry/point { Point, crossing, direction, distance, distance_to_segment, heading, point }
+import ../../geometry/point {
+  Point, crossing, direction, distance, distance_to_segment, heading, point,
+}
 import ../../geometry/polygon
 import ../../geometry/polyline
 import ../../growth/faces { faces_of, outline_of }

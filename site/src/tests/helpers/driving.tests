@@ -42,28 +42,10 @@ pub fn slide(tab: BrowserTab, finger: Int, to: Point) {
 // Moves the pointer to a place on the plan, in metres.
 pub fn point_to(tab: BrowserTab, x: Int, y: Int) { tab.point_at(css(".printed"), F64(x), F64(y)) }
 
-// Picks up the Name tool, and clicks the plan.
-pub fn choose_at(tab: BrowserTab, x: Int, y: Int) {
-  tab.press("t")
-  stroke(tab, [(x, y)])
-}
-
 // Picks up the Park tool, unless it's in hand, and clicks the plan.
 pub fn park_at(tab: BrowserTab, x: Int, y: Int) {
   if tab.count(css(".armed")) == 0 { tab.press("p") }
   stroke(tab, [(x, y)])
-}
-
-// Types into the name box, and confirms.
-pub fn enter_name(tab: BrowserTab, text: Str) {
-  tab.type(css(".name-box input"), text)
-  tab.press("enter")
-  settle()
-}
-
-pub fn name_at(tab: BrowserTab, x: Int, y: Int, text: Str) {
-  choose_at(tab, x, y)
-  enter_name(tab, text)
 }
 
 // Presses at the first place, and lets go at the last.

@@ -52,8 +52,6 @@ pub fn choices_shown(tab: BrowserTab) -> Text {
   tab.texts(css(".choices p"))[0].replace("Parks and houses: ", "")
 }
 
-pub fn complaint(tab: BrowserTab) -> List<Text> { tab.texts(css(".name-box [role=alert]")) }
-
 // Where the middle of an element is in the window.
 pub fn middle_of(tab: BrowserTab, target: Str) -> Point {
   box = tab.bounding_box(target)
@@ -69,4 +67,4 @@ pub fn in_hand(tab: BrowserTab) -> List<Text> { tab.texts(css(".panel [aria-pres
 
 pub fn sheet_width(tab: BrowserTab) -> F64 { tab.bounding_box(css(".sheet")).width }
 
-pub fn is_name_box_open(tab: BrowserTab) -> Bool { tab.count(css(".name-box")) == 1 }
+pub fn lots_and_parks(tab: BrowserTab) -> (Int, Int) { (figure(tab, "Lots"), figure(tab, "Parks")) }

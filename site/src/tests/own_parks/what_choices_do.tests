@@ -1,17 +1,17 @@
-// The owner's cases for choosing parks, each of which starts from Harbour town.
+// What a choice does to its block, and how it follows the town as that changes.
 import test_tabs { BrowserTab, open_tab }
-import ./geometry/point { Point, point }
-import ./geometry/polygon
-import ./samples { Sample }
-import ./tests/helpers/designs { harbour_town }
-import ./tests/helpers/driving { name_at, open_with, park_at, probe_at, set_block_size, settle }
-import ./tests/helpers/menus { copy_link, download }
-import ./tests/helpers/reading { choices_shown, drawn, figure, houses_drawn, index_shown, path_of, said_at, saved }
-import ./tests/helpers/svg { centres_of_discs, lines_in }
+import ../../geometry/point { Point, point }
+import ../../geometry/polygon
+import ../helpers/designs { harbour_town }
+import ../helpers/driving { open_with, park_at, probe_at, set_block_size, settle }
+import ../helpers/menus { copy_link, download }
+import ../helpers/naming { name_at }
+import ../helpers/reading {
+  choices_shown, drawn, figure, houses_drawn, index_shown, lots_and_parks, path_of, said_at,
+}
+import ../helpers/svg { centres_of_discs, lines_in }
 
 with test_tabs
-
-fn lots_and_parks(tab: BrowserTab) -> (Int, Int) { (figure(tab, "Lots"), figure(tab, "Parks")) }
 
 fn park_round(tab: BrowserTab, x: Int, y: Int) -> List<Point> {
   drawn(tab, "path.park").first_where(it => polygon.contains(it, point(F64(x), F64(y))))
@@ -134,26 +134,4 @@ test "an inn moves across the avenue while its block is a park, which can be nam
   tab.click("Clear choices")
   settle()
   expect said_at(tab, 523, 630) == inn and inn[0] == "The Drowned Rat"
-}
-
-test "a street, the sea and the countryside are refused, and a town with my park is kept" {
-  set_time_limit(2m)
-  tab = open_with(harbour_town)
-  for (x, y, why) in [
-    (315, 248, "That's a street. Choose a lot or a park."),
-    (600, 850, "There's no lot or park there."),
-    (100, 100, "There's no lot or park there."),
-  ] {
-    expect not tab.is_visible(why)
-    park_at(tab, x, y)
-    expect tab.is_visible(why) and tab.is_disabled("Undo")
-    test_tabs.wait(10s)
-  }
-
-  park_at(tab, 520, 635)
-  for label in ["New town", "River bend"] { tab.click(label) }
-  expect saved(tab) == Sample.meander.design()
-  for label in ["New town", "Earlier towns", "Pencombe"] { tab.click(label) }
-  settle()
-  expect lots_and_parks(tab) == (1686, 10) and said_at(tab, 520, 635)[1].ends_with("chosen by you")
 }

@@ -1,8 +1,10 @@
+// How a choice of park or houses is made or cleared, and when one is refused.
 import test_tabs { BrowserTab, css, open_tab, wait }
-import ./parks/choices { Wish }
-import ./tests/helpers/designs { choice, choosing, harbour_town, named, own, roundabout_town }
-import ./tests/helpers/driving { open_with, park_at, settle, stroke }
-import ./tests/helpers/reading { choices_shown, figure, path_of, said_at, saved }
+import ../../parks/choices { Wish }
+import ../../samples { Sample }
+import ../helpers/designs { choice, choosing, harbour_town, named, own, roundabout_town }
+import ../helpers/driving { open_with, park_at, probe, probe_at, settle, stroke }
+import ../helpers/reading { choices_shown, figure, lots_and_parks, path_of, said, said_at, saved }
 
 with test_tabs
 
@@ -71,6 +73,59 @@ test "a drag moves an enlarged plan, and each of two quick taps counts" {
 
   wait(1s)
   expect tab.bounding_box(css(".sheet")) == moved
+}
+
+test "the Park tool hands over to the probe" {
+  tab = open_with(roundabout_town)
+  tab.press("p")
+  tab.press_in("Use the keyboard", "enter")
+  tab.press("p")
+  expect saved(tab).choices() == [choice(:houses, 600, 470)]
+}
+
+test "P on the probe makes a park or builds on one, from either panel, and picks up no tool" {
+  set_time_limit(2m)
+  tab = open_with(roundabout_town)
+  tab.click("Index")
+  probe_at(tab, 632, 450)
+  tab.press("ctrl+p")
+  expect saved(tab) == roundabout_town
+
+  tab.press("p")
+  settle()
+  expect saved(tab) == choosing(roundabout_town, [choice(:park, 632, 450)])
+  expect said(tab)[1].ends_with("chosen by you") and tab.is_focused(probe)
+  expect tab.count(css(".armed")) == 0 and tab.is_visible("Find a street")
+
+  // Shift may still be held from moving fast.
+  tab.press("shift+p")
+  expect saved(tab) == choosing(roundabout_town, [choice(:houses, 632, 450)])
+  for _ in 0..10 { tab.press("shift+up") }
+  tab.press("p")
+  expect tab.is_visible("There's no lot or park there.")
+  expect saved(tab) == choosing(roundabout_town, [choice(:houses, 632, 450)])
+}
+
+test "a street, the sea and the countryside are refused, and a town with my park is kept" {
+  set_time_limit(2m)
+  tab = open_with(harbour_town)
+  for (x, y, why) in [
+    (315, 248, "That's a street. Choose a lot or a park."),
+    (600, 850, "There's no lot or park there."),
+    (100, 100, "There's no lot or park there."),
+  ] {
+    expect not tab.is_visible(why)
+    park_at(tab, x, y)
+    expect tab.is_visible(why) and tab.is_disabled("Undo")
+    test_tabs.wait(10s)
+  }
+
+  park_at(tab, 520, 635)
+  for label in ["New town", "River bend"] { tab.click(label) }
+  expect saved(tab) == Sample.meander.design()
+  for label in ["New town", "Earlier towns", "Pencombe"] { tab.click(label) }
+  settle()
+  expect lots_and_parks(tab) == (1686, 10) and said_at(tab, 520, 635)[1].ends_with("chosen by you")
 }
 
 test "a scrap isn't built on, and a fifty-first choice isn't made, and the page says why" {

@@ -1,14 +1,15 @@
-// How the page shows names that a town already has.
+// How names are shown on the plan, in the index and in the download.
 import test_tabs { css }
-import ./design { Design }
-import ./geometry/point { point }
-import ./geometry/polygon
-import ./naming/own_names { Way }
-import ./tests/helpers/designs { harbour_town, named, own }
-import ./tests/helpers/driving { open_index, open_with, settle }
-import ./tests/helpers/menus { download }
-import ./tests/helpers/reading { drawn, figure, index_shown, path_of, said_at, saved }
-import ./tests/helpers/svg { captioned, lettered }
+import ../../design { Design }
+import ../../geometry/point { point }
+import ../../geometry/polygon
+import ../../naming/own_names { Way }
+import ../helpers/designs { harbour_town, named, own }
+import ../helpers/driving { open_index, open_with, settle }
+import ../helpers/menus { download }
+import ../helpers/naming { choose_at, name_at }
+import ../helpers/reading { drawn, figure, index_shown, path_of, said_at, saved }
+import ../helpers/svg { captioned, lettered }
 
 with test_tabs
 
@@ -28,6 +29,32 @@ test "the index has my streets among the page's, and then my places" {
   expect tab.texts(css(".panel h2")) == ["Not on the plan", "Places"]
   expect tab.texts(css(".index .own .name"))
     == ["Lamplighters Way", "Toll Bridge", "The Drowned Rat", "Widows' Green"]
+}
+
+test "a park and an inn are lettered and listed as places, but a scrap can't be named" {
+  set_time_limit(2m)
+  tab = open_with(harbour_town)
+  name_at(tab, 365, 574, "Widows' Green")
+  name_at(tab, 520, 635, "The Drowned Rat")
+  places: List<Text> = ["The Drowned Rat", "Widows' Green"]
+  expect index_shown(tab)[99..] == ["The Drowned Rat D5", "Widows' Green C4"]
+  svg = download(tab)
+  expect lettered(svg, "entry_name")[99..] == places
+    and lettered(svg, "entry_square")[99..] == ["D5", "C4"]
+  expect tab.texts(css(".own_caption")) == places and captioned(svg, "own_caption") == places
+  expect figure(tab, "Streets") == 99
+
+  tab.type("Find a street", "drowned")
+  tab.click(css(".index .name"))
+  ([lot], [house]) =
+    (drawn(tab, ".found-ground"), drawn(tab, ".named_house")) else panic("one each")
+  expect polygon.contains(lot, point(520.0, 635.0)) and polygon.contains(lot, polygon.centre(house))
+
+  tab.click("Show all")
+  test_tabs.wait(1s)
+  choose_at(tab, 1135, 350)
+  expect tab.is_visible("That park is too small to name. It needs 400 m² or more.")
+  expect tab.count(css(".name-box")) == 0
 }
 
 test "a place is searched for and chosen like a street" {

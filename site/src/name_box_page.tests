@@ -1,174 +1,0 @@
-import test_tabs { BrowserTab, css, open_tab, wait }
-import ./geometry/point { point }
-import ./geometry/polygon
-import ./tests/helpers/designs { named, own, roundabout_town }
-import ./tests/helpers/driving { choose_at, enter_name, name_at, open_with, probe, settle, stroke }
-import ./tests/helpers/reading { complaint, drawn, index_shown, is_name_box_open, said_at, saved }
-
-with test_tabs
-
-const field = ".name-box input"
-
-fn own_names(tab: BrowserTab) -> List<Text> { saved(tab).own_names().texts() }
-
-test "the Name tool shows what it would name, even under a marker, and is put down once it's used" {
-  tab = open_with(roundabout_town)
-  tab.click("Name tool")
-  expect said_at(tab, 600, 470)[0] == "A park"
-  stroke(tab, [(100, 100)])
-  expect tab.is_visible("There's no street, lot or park there to name.")
-    and not is_name_box_open(tab)
-
-  stroke(tab, [(600, 470)])
-  expect tab.is_focused("Name this park")
-  expect polygon.contains(drawn(tab, ".pointed-ground")[0], point(600.0, 470.0))
-  enter_name(tab, "The Island")
-  stroke(tab, [(632, 450)])
-  expect not is_name_box_open(tab) and saved(tab).markers == roundabout_town.markers
-  tab.click("Index")
-  expect said_at(tab, 610, 470)[0] == "The Island"
-}
-
-test "Escape cancels, and giving, respelling and removing are each one step of Undo" {
-  set_time_limit(2m)
-  tab = open_with(roundabout_town)
-  choose_at(tab, 632, 450)
-  tab.type("Name this lot", "Never")
-  tab.press("escape")
-  expect not is_name_box_open(tab) and tab.is_disabled("Undo")
-
-  for text in ["Inn", "Inn", "The Inn"] { name_at(tab, 632, 450, text) }
-  choose_at(tab, 632, 450)
-  expect tab.value("Name this lot") == "The Inn"
-  tab.click("Remove name")
-  expect saved(tab) == roundabout_town
-  for expected in ["The Inn", "Inn"] {
-    tab.click("Undo")
-    expect own_names(tab) == [expected]
-  }
-
-  tab.click("Undo")
-  expect saved(tab) == roundabout_town and tab.is_disabled("Undo")
-}
-
-test "typing replaces the present name, and no key reaches the town behind the box" {
-  tab = open_with(roundabout_town)
-  choose_at(tab, 600, 444)
-  for key in ["g", "r", "n", "s", "t", "c", "backspace", "tab", "n", "g", "delete"] {
-    tab.press(key)
-  }
-
-  expect tab.value(css(field)) == "grnst" and saved(tab) == roundabout_town
-  tab.click("Confirm")
-  expect own_names(tab) == ["grnst"] and tab.count(css(".tools [aria-pressed=true]")) == 0
-}
-
-test "the hundred and first name is refused, with the reason" {
-  full = named(roundabout_town, List.filled_by(100, i => own("Lost {i}", 0, 0, :bridge)))
-  tab = open_with(full)
-  name_at(tab, 632, 450, "One more")
-  expect complaint(tab) == ["A town can have 100 of your names. Remove one to give another."]
-  expect tab.value(css(field)) == "One more" and saved(tab) == full
-}
-
-test "the probe names what it's on, and is still there afterwards" {
-  tab = open_with(roundabout_town)
-  tab.press("t")
-  tab.press_in("Use the keyboard", "enter")
-  expect tab.is_focused(probe)
-  for key in ["shift+right", "shift+right", "shift+up", "enter"] { tab.press(key) }
-  enter_name(tab, "Inn")
-  expect saved(tab) == named(roundabout_town, [own("Inn", 640, 450, :lot)])
-  expect tab.is_focused(probe) and tab.texts(css(".finding b")) == ["Inn"]
-}
-
-test "with the tool in hand, a drag moves an enlarged plan, and a tap names" {
-  tab = open_with(roundabout_town)
-  tab.click("Zoom in")
-  wait(1s)
-  tab.click("Name tool")
-  before = tab.bounding_box(css(".sheet"))
-  stroke(tab, [(632, 450), (640, 460), (670, 480)])
-  expect tab.bounding_box(css(".sheet")).x > before.x and not is_name_box_open(tab)
-
-  wait(1s)
-  tab.finger_down(css(".printed"), 600.0, 470.0)
-  tab.finger_up()
-  wait(1s)
-  expect tab.is_visible("Name this park")
-}
-
-type Meanwhile = regrow | name_the_same | name_another
-
-test "what another tab does while I type never puts my name on the wrong thing, or drops one" {
-  set_time_limit(2m)
-  meanwhile = each(Meanwhile.all)
-  tab = open_with(roundabout_town)
-  choose_at(tab, 600, 470)
-  other = open_tab("/")
-  other.resize(1440, 900)
-  settle()
-  match meanwhile {
-    :regrow => other.click("Regrow")
-    :name_the_same => name_at(other, 600, 470, "Theirs")
-    :name_another => name_at(other, 632, 450, "Theirs")
-  }
-
-  theirs = saved(other)
-  enter_name(tab, "Mine")
-  if meanwhile == :name_another {
-    expect own_names(tab) == ["Theirs", "Mine"]
-  } else {
-    expect complaint(tab)
-      == ["The town has changed since you chose this. Cancel, and choose it again."]
-    expect saved(tab) == theirs and tab.value(css(field)) == "Mine"
-  }
-}
-
-test "an entry that's renamed or removed from the index stays chosen, and keeps the focus" {
-  tab = open_with(named(roundabout_town, [own("Inn", 632, 450, :lot)]))
-  [first, ..] = index_shown(tab) else panic("there are streets")
-  tab.press_in(css(".index:first-of-type li:first-child button"), "enter")
-  for key in ["tab", "enter"] { tab.press(key) }
-  enter_name(tab, "Zig Zag")
-  chosen = css(".index [aria-pressed=true]")
-  expect tab.has_text(chosen, "Zig Zag") and tab.is_focused(chosen)
-
-  for key in ["tab", "enter"] { tab.press(key) }
-  tab.press_in("Remove name", "enter")
-  settle()
-  expect tab.has_text(chosen, first.cut_last(' ').0) and tab.is_focused(chosen)
-
-  tab.click(css(".index .name", text: "Inn"))
-  tab.click("Rename Inn")
-  enter_name(tab, "Tavern")
-  expect saved(tab) == named(roundabout_town, [own("Tavern", 632, 450, :lot)])
-  expect tab.has_text(chosen, "Tavern") and tab.count(css(".found-ground")) == 1
-}
-
-test "a double click, or a stray one, leaves me typing in the box" {
-  tab = open_with(roundabout_town)
-  choose_at(tab, 632, 450)
-  for key in ["i", "n", "n"] {
-    tab.pointer_down()
-    tab.pointer_up()
-    tab.press(key)
-  }
-
-  expect saved(tab) == roundabout_town and is_name_box_open(tab) and tab.value(css(field)) == "inn"
-}
-
-test "the pencil is beside its entry, and the box is on the screen, whatever the window's size" {
-  (width, height) = each((1440, 900), (360, 740), (740, 360))
-  tab = open_with(named(roundabout_town, [own("W".repeat(30), 632, 450, :lot)]))
-  tab.resize(width, height)
-  tab.click("Index")
-  tab.click(css(".index .own .name"))
-  (row, pencil) = (tab.bounding_box(css(".index .own")), tab.bounding_box(css(".rename")))
-  expect pencil.x + pencil.width <= row.x + row.width + 0.5
-
-  tab.click(css(".rename"))
-  enter_name(tab, "W".repeat(31))
-  box = tab.bounding_box(css(".name-box"))
-  expect 0.0 <= box.x <= F64(width) - box.width and 0.0 <= box.y <= F64(height) - box.height
-}
