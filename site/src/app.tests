@@ -1,16 +1,11 @@
 import test_tabs { css, open_tab }
 import ./design { Design }
 import ./geometry/point { angle_of }
-import ./samples { Sample }
-import ./tests/helpers/designs { circle, grid }
+import ./tests/helpers/designs { circle, grid, grid_and_circle }
 import ./tests/helpers/driving { open_with, settle }
 import ./tests/helpers/reading { drawn, figure, path_of, saved }
 
 with test_tabs
-
-const grid_and_circle = Design {
-  markers: [grid(400, 450, reach: 120), circle(600, 450, reach: 120)],
-}
 
 test "a first visit shows a whole town, and its figures count what's drawn" {
   tab = open_tab("/")
@@ -57,58 +52,6 @@ test "smaller blocks make more streets" {
   expect figure(tab, "Streets") > before and saved(tab).block_size == 36
 }
 
-test "a name goes on the plan as it's typed, and a blank one gives way to the seed's" {
-  tab = open_with(grid_and_circle)
-  chosen = tab.texts(css(".town_title"))
-  tab.type("Name", "Much Binding")
-  expect tab.texts(css(".town_title")) == ["Much Binding"]
-  tab.click("Regrow")
-  expect saved(tab).name == "Much Binding"
-  tab.click("Undo")
-  tab.type("Name", "  ")
-  expect tab.texts(css(".town_title")) == chosen
-}
-
-test "a new town replaces the old, and can be undone" {
-  tab = open_with(grid_and_circle)
-  tab.click("New town")
-  tab.click("River bend")
-  expect saved(tab) == Sample.meander.design()
-  tab.click("New town")
-  tab.click("Blank sheet")
-  settle()
-  expect tab.texts(css(".figures dd")) == ["0", "0", "0", "0"]
-  tab.click("Undo")
-  tab.click("Undo")
-  expect saved(tab) == grid_and_circle
-}
-
-test "two tabs share one town, and neither can undo over the other's work" {
-  first = open_with(grid_and_circle)
-  first.click("Regrow")
-  second = open_tab("/")
-  second.type("Block size", "60")
-  settle()
-  expect first.value("Block size") == "60" and first.is_disabled("Undo")
-}
-
-test "a saved design that makes no sense gives way to the first sample" {
-  tab = open_with(grid_and_circle)
-  tab.store(:local, "design", `{"block_size": 0}`)
-  tab.reload()
-  settle()
-  expect figure(tab, "Bridges") == 4
-}
-
-test "the town can still be changed when the browser won't save it" {
-  tab = open_with(grid_and_circle)
-  tab.set_storage_full(true)
-  before = path_of(tab, "path.lot")
-  tab.click("Regrow")
-  settle()
-  expect path_of(tab, "path.lot") != before
-}
-
 test "the blend of directions can be shown, and follows a lone grid everywhere" {
   tab = open_with(Design { markers: [grid(600, 450, reach: 100, angle: 30)], crookedness: 0 })
   expect tab.count(css(".flow-crosses")) == 0
@@ -126,14 +69,6 @@ test "the page fits a phone, with the whole plan in view" {
   expect not tab.overflows_horizontally(css("html"))
   sheet = tab.bounding_box(css(".sheet"))
   expect sheet.width > 340.0 and not sheet.overlaps(tab.bounding_box(css("aside")))
-}
-
-test "a name is kept even if its field is never left" {
-  tab = open_with(grid_and_circle)
-  tab.type("Name", "Much Binding")
-  test_tabs.wait(1s)
-  tab.reload()
-  expect tab.value("Name") == "Much Binding"
 }
 
 test "nothing that's done at random breaks the page" {

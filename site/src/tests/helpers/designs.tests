@@ -85,3 +85,15 @@ pub const harbour_town = Sample.harbour.design()
 // A small town that's quick to grow. The probe starts on its island, which is a park. There's a
 // street at (600, 444), and a lot at (632, 450).
 pub const roundabout_town = Design { markers: [circle(600, 470, reach: 100)] }
+
+pub const grid_and_circle = Design {
+  markers: [grid(400, 450, reach: 120), circle(600, 450, reach: 120)],
+}
+
+pub const my_town = Design { name: "Mine", markers: [circle(600, 450, reach: 80)] }
+
+pub const rock_and_roll = Design {
+  name: "Rock & <Roll>",
+  markers: [circle(600, 450, reach: 120)],
+  seed: 99,
+}

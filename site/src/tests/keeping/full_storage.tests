@@ -2,14 +2,14 @@
 import json
 import random
 import test_tabs { BrowserTab, css, open_tab }
-import ./design { Design, Name }
-import ./samples { Sample }
-import ./tests/helpers/designs { harbour_town }
-import ./tests/helpers/driving { open_with, park_at, settle }
-import ./tests/helpers/menus {
+import ../../design { Design, Name }
+import ../../samples { Sample }
+import ../helpers/designs { harbour_town }
+import ../helpers/driving { open_with, park_at, settle }
+import ../helpers/menus {
   choose_new_town, earlier_towns, link_to, reopen, shelved, store_earlier_towns,
 }
-import ./tests/helpers/reading { figures, saved }
+import ../helpers/reading { figures, saved }
 
 with test_tabs
 

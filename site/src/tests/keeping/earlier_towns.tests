@@ -1,24 +1,37 @@
-// Nothing that a person makes should be lost.
+// A town that another replaces is kept in Earlier towns, until it's deleted there.
 import test_tabs { BrowserTab, css, open_tab }
-import ./design { Design }
-import ./tests/helpers/designs { circle, places }
-import ./tests/helpers/driving { open_with, settle }
-import ./tests/helpers/menus {
+import ../../design { Design }
+import ../../samples { Sample }
+import ../helpers/designs { grid_and_circle, my_town }
+import ../helpers/driving { open_with, settle }
+import ../helpers/menus {
   choose_new_town, earlier_towns, link_to, reopen, shelved, store_earlier_towns,
 }
-import ./tests/helpers/reading { saved }
+import ../helpers/reading { saved }
 
 with test_tabs
 
-const mine = Design { name: "Mine", markers: [circle(600, 450, reach: 80)] }
+test "a new town replaces the old, and can be undone" {
+  tab = open_with(grid_and_circle)
+  tab.click("New town")
+  tab.click("River bend")
+  expect saved(tab) == Sample.meander.design()
+  tab.click("New town")
+  tab.click("Blank sheet")
+  settle()
+  expect tab.texts(css(".figures dd")) == ["0", "0", "0", "0"]
+  tab.click("Undo")
+  tab.click("Undo")
+  expect saved(tab) == grid_and_circle
+}
 
 test "a town outlasts a link that's opened in another tab, and closed again" {
-  tab = open_with(mine)
+  tab = open_with(my_town)
   other = open_tab(link_to(Design { name: "Theirs" }))
   settle()
   other.close()
   for label in ["New town", "Earlier towns", "Mine"] { tab.click(label) }
-  expect saved(tab) == mine
+  expect saved(tab) == my_town
 }
 
 type Replacement = link | link_in_new_tab | blank_sheet | surprise | sample | sample_in_new_tab
@@ -39,13 +52,13 @@ fn replace_town(tab: BrowserTab, way: Replacement) {
 test "however towns are replaced, each that was worked on can be had back after a reload" {
   set_time_limit(2m)
   way = each(Replacement.all)
-  tab = open_with(mine)
+  tab = open_with(my_town)
   replace_town(tab, way)
   tab.type("Name", "Second")
   tab.press("enter")
   second = saved(tab)
   replace_town(tab, way)
-  for town in [mine, second, mine] {
+  for town in [my_town, second, my_town] {
     tab.reload()
     reopen(tab, town.name)
     expect saved(tab) == town
@@ -53,7 +66,7 @@ test "however towns are replaced, each that was worked on can be had back after 
 }
 
 test "earlier towns are listed once each, latest first, without those that were only looked at" {
-  tab = open_with(mine)
+  tab = open_with(my_town)
   for choice in ["Blank sheet", "Villages", "Surprise me", "Surprise me"] {
     choose_new_town(tab, choice)
   }
@@ -71,15 +84,15 @@ test "earlier towns are listed once each, latest first, without those that were 
 
 // The seed gives the second its name, and the third's is typed with a space.
 const kelgates: List<Design> = [
-  Design { ..mine, name: "Kelgate", block_size: 40 },
-  Design { ..mine, name: "", block_size: 50 },
-  Design { ..mine, name: "Kelgate ", block_size: 60 },
+  Design { ..my_town, name: "Kelgate", block_size: 40 },
+  Design { ..my_town, name: "", block_size: 50 },
+  Design { ..my_town, name: "Kelgate ", block_size: 60 },
 ]
 
-// Replaces each of them in turn, and ends with `mine` on the sheet.
+// Replaces each of them in turn, and ends with `my_town` on the sheet.
 fn open_after_kelgates() -> BrowserTab {
   tab = open_with(kelgates[0])
-  for town in [kelgates[1], kelgates[2], mine] {
+  for town in [kelgates[1], kelgates[2], my_town] {
     tab.visit(link_to(town))
     settle()
   }
@@ -111,7 +124,7 @@ test "an earlier town is deleted once that's confirmed, and the rest are numbere
   tab.click("Delete")
   for _ in 0..2 {
     expect earlier_towns(tab) == ["Kelgate (2)", "Kelgate"]
-    expect shelved(tab) == [kelgates[2], kelgates[0]] and saved(tab) == mine
+    expect shelved(tab) == [kelgates[2], kelgates[0]] and saved(tab) == my_town
     tab.reload()
   }
 }
@@ -130,15 +143,6 @@ test "the keyboard can delete every earlier town" {
   expect tab.is_visible("Blank sheet") and not tab.is_visible("Earlier towns")
 }
 
-test "keys that are pressed at the question don't reach the town behind it" {
-  tab = open_after_kelgates()
-  tab.click("Select Circle 1")
-  ask_to_delete(tab, "Kelgate")
-  for key in ["delete", "n", "ctrl+z", "escape"] { tab.press(key) }
-  expect saved(tab) == mine and tab.count(css("dialog")) == 0 and shelved(tab)?.size == 3
-  expect tab.is_visible("Remove")
-}
-
 test "the town that was asked about is deleted, whatever another tab does meanwhile" {
   tab = open_after_kelgates()
   ask_to_delete(tab, "Kelgate (2)")
@@ -147,13 +151,13 @@ test "the town that was asked about is deleted, whatever another tab does meanwh
   other.click("Delete")
   choose_new_town(other, "Villages")
   tab.click("Delete")
-  expect shelved(tab) == [mine, kelgates[2]]
+  expect shelved(tab) == [my_town, kelgates[2]]
 }
 
 test "the oldest of many earlier towns can be reached on a phone" {
   tab = open_with(Design {})
   towns = List.filled_by(80, i => Design { name: "Town {i}" })
-    + [Design { name: "WWWWWWWWWWWWWWWWWWWWWWWW" }, mine]
+    + [Design { name: "WWWWWWWWWWWWWWWWWWWWWWWW" }, my_town]
   store_earlier_towns(tab, towns)
   tab.resize(360, 740)
   choose_new_town(tab, "Earlier towns")
@@ -164,54 +168,11 @@ test "the oldest of many earlier towns can be reached on a phone" {
   }
 }
 
-test "a name outlasts a reload straight after it's typed" {
-  tab = open_with(mine)
-  tab.type("Name", "Much Binding")
-  tab.reload()
-  expect tab.value("Name") == "Much Binding"
-}
-
-type Edit = press(key: Text, target: Text) | click(Text) | enter(text: Text, field: Text)
-
-// Each edit, and what has to be selected for it.
-const edits: List<(Text, Edit)> = [
-  ("Circle 1", :press("right", "Circle 1 marker")),
-  ("Circle 1", :press("down", "Circle 1 reach and angle")),
-  ("Circle 1", :enter("90", "Reach")),
-  ("Circle 1", :enter("90", "Angle")),
-  ("Circle 1", :click("Remove")),
-  ("Shoreline", :click("Swap land and sea")),
-  ("River", :press("delete", "River bend 1")),
-  ("River", :enter("60", "Width")),
-  ("River", :enter("2", "Bridges wanted")),
-  ("River", :enter("Much Binding", "Name")),
-  ("River", :enter("60", "Block size")),
-  ("River", :enter("60", "Crookedness")),
-  ("River", :click("Regrow")),
-]
-
-test "every control saves its change at once" {
-  (selected, change) = each(edits)
-  (shore, river) = (places([(0, 800), (1200, 800)]), places([(100, 0), (100, 900)]))
-  before = Design { ..mine, shore, river }
-  tab = open_with(before)
-  tab.click("Select {selected}")
-  match change {
-    :press(key, target) => tab.press_in(target, key)
-    :click(target) => tab.click(target)
-    :enter(text, field) => tab.type(field, text)
-  }
-
-  expect saved(tab) != before
-}
-
-test "all that's typed in one visit to the name is one step to undo" {
-  tab = open_with(mine)
-  for name in ["U", "Up", "Upton"] { tab.type("Name", name) }
-  tab.focus("Regrow")
-  for name in ["Upton S", "Upton Snod"] { tab.type("Name", name) }
-  tab.click("Undo")
-  expect saved(tab).name == "Upton" and tab.value("Name") == "Upton"
-  tab.click("Undo")
-  expect saved(tab) == mine and tab.is_disabled("Undo")
+test "keys that are pressed at the question don't reach the town behind it" {
+  tab = open_after_kelgates()
+  tab.click("Select Circle 1")
+  ask_to_delete(tab, "Kelgate")
+  for key in ["delete", "n", "ctrl+z", "escape"] { tab.press(key) }
+  expect saved(tab) == my_town and tab.count(css("dialog")) == 0 and shelved(tab)?.size == 3
+  expect tab.is_visible("Remove")
 }

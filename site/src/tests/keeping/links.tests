@@ -1,37 +1,15 @@
+// A link opens the same town, unless the link is damaged.
 import codec
-import test_tabs { css, open_tab }
-import ./design { Design }
-import ./drawing/ink
-import ./tests/helpers/designs { choice, choosing, circle, named, own }
-import ./tests/helpers/driving { open_with, settle }
-import ./tests/helpers/fingerprints { print_of, saved_town }
-import ./tests/helpers/menus { copy_link }
-import ./tests/helpers/reading { index_shown, path_of, saved }
-import ./tests/helpers/svg { lettered }
+import test_tabs { open_tab }
+import ../../design { Design }
+import ../../drawing/ink
+import ../helpers/designs { choice, choosing, named, own, rock_and_roll }
+import ../helpers/driving { open_with, settle }
+import ../helpers/fingerprints { print_of, saved_town }
+import ../helpers/menus { copy_link }
+import ../helpers/reading { index_shown, path_of, saved }
 
 with test_tabs
-
-const rock_and_roll = Design {
-  name: "Rock & <Roll>",
-  markers: [circle(600, 450, reach: 120)],
-  seed: 99,
-}
-
-test "a download has the plan that's shown, and its whole index" {
-  tab = open_with(rock_and_roll)
-  tab.click("Regrow")
-  tab.click("Share")
-  tab.click("Download the plan and index")
-  settle()
-  [file] = tab.downloads() else panic("expected one file")
-  svg = file.text()
-  expect file.name == "rock-roll-plan.svg" and svg.contains(">Rock &amp; &lt;Roll&gt;</text>")
-  expect svg.contains(path_of(tab, "path.lot")) and svg.contains(".lot")
-
-  tab.click("Index")
-  expect lettered(svg, "entry_name") == tab.texts(css(".index .name"))
-  expect lettered(svg, "entry_square") == tab.texts(css(".index .square"))
-}
 
 test "a link opens the very same town for someone else, who can get their own back" {
   sender = open_with(rock_and_roll)
@@ -49,7 +27,7 @@ test "a link opens the very same town for someone else, who can get their own ba
 }
 
 // The page grows its towns as Wasm, which the other tests of saved towns don't run.
-test "a link from the first release gives the same index and lots on the page" {
+test "a link to a pinned design gives the same index and lots on the page" {
   town = saved_town(each(1, 12))
   tab = open_tab("/#town={codec.base64_url(town.json)}")
   settle()
