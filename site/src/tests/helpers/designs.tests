@@ -97,3 +97,10 @@ pub const rock_and_roll = Design {
   markers: [circle(600, 450, reach: 120)],
   seed: 99,
 }
+
+pub const west_circle = Design { markers: [circle(400, 400, reach: 120)] }
+
+pub const town_beside_river = Design {
+  markers: [circle(400, 400, reach: 100), grid(600, 400, reach: 100)],
+  river: places([(900, 0), (850, 450), (900, 900)]),
+}

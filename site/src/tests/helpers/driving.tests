@@ -73,3 +73,11 @@ pub fn set_block_size(tab: BrowserTab, metres: Int) {
   tab.type("Block size", "{metres}")
   settle()
 }
+
+// Presses on a handle and moves it, without letting go.
+pub fn start_drag(tab: BrowserTab, grip: Str, x: Int, y: Int) {
+  tab.hover(grip)
+  tab.pointer_down()
+  point_to(tab, x, y)
+  settle()
+}

@@ -1,11 +1,11 @@
 // Two fingers zoom, and never change the town.
 import random { Rng }
 import test_tabs { BrowserTab, css }
-import ./design { Design, Place }
-import ./geometry/point { Point, distance, heading, point }
-import ./tests/helpers/designs { circle, grid, harbour_town, places }
-import ./tests/helpers/driving { land, open_on_phone, settle, slide }
-import ./tests/helpers/reading { figures, in_hand, middle_of, saved, sheet_width }
+import ../../design { Design, Place }
+import ../../geometry/point { Point, distance, heading, point }
+import ../helpers/designs { circle, grid, harbour_town, places }
+import ../helpers/driving { land, open_on_phone, settle, slide }
+import ../helpers/reading { figures, in_hand, middle_of, saved, sheet_width }
 
 with test_tabs
 

@@ -1,10 +1,30 @@
+// Reading about a lot, a park or a street, with the pointer or the probe.
 import test_tabs { css }
-import ./design { Design }
-import ./tests/helpers/designs { circle, harbour_town, roundabout_town }
-import ./tests/helpers/driving { open_with, point_to, probe, probe_at }
-import ./tests/helpers/reading { said }
+import ../../design { Design }
+import ../../geometry/point { distance }
+import ../../geometry/polygon
+import ../../geometry/polyline
+import ../helpers/designs { circle, harbour_town, roundabout_town, west_circle }
+import ../helpers/driving { open_with, point_to, probe, probe_at }
+import ../helpers/reading { drawn, said }
 
 with test_tabs
+
+test "pointing at a lot tells its area, and picks out the street that it fronts" {
+  tab = open_with(west_circle)
+  lot = drawn(tab, "path.lot").max_by(it => polygon.area(it).to_int_clamped()) else panic("no lots")
+  middle = polygon.centre(lot)
+  tab.point_at(css(".printed"), middle.x, middle.y)
+  expect drawn(tab, ".pointed-ground") == [lot]
+  expect tab.texts(css(".finding b"))[0].starts_with("A lot on ")
+  area = tab.texts(css(".finding span"))[0].replace(" m²", "").to_float() else panic("no area")
+  expect area.is_near(polygon.area(lot), 4.0)
+  street = drawn(tab, ".pointed-street")[0]
+  expect lot.count(corner => distance(corner, polyline.nearest(street, corner)) < 7.0) >= 2
+
+  tab.hover("Regrow")
+  expect tab.count(css(".finding")) == 0
+}
 
 test "the keyboard can find out why a scrap is a park" {
   tab = open_with(harbour_town)

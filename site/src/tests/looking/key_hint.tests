@@ -1,14 +1,14 @@
 // What the page says that Enter and P will do.
 import test_tabs { BrowserTab, css }
-import ./atlas { atlas_of }
-import ./design { Design, Place }
-import ./geometry/polygon
-import ./naming/own_names { OwnName }
-import ./samples { surprise }
-import ./tests/helpers/designs { choice, choosing, circle, harbour_town, named, own }
-import ./tests/helpers/driving { open_with, point_to, probe_at, settle }
-import ./tests/helpers/naming { enter_name, is_name_box_open }
-import ./tests/helpers/reading { figures, said, saved }
+import ../../atlas { atlas_of }
+import ../../design { Design, Place }
+import ../../geometry/polygon
+import ../../naming/own_names { OwnName }
+import ../../samples { surprise }
+import ../helpers/designs { choice, choosing, circle, harbour_town, named, own }
+import ../helpers/driving { open_with, point_to, probe_at, settle }
+import ../helpers/naming { enter_name, is_name_box_open }
+import ../helpers/reading { figures, said, saved }
 
 with test_tabs
 

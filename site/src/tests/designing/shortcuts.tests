@@ -1,13 +1,34 @@
-// Keys that are pressed in a menu or a question don't reach the town behind it.
+// Shortcuts work on the town, but not from a field, a menu or a question.
 import test_tabs { BrowserTab, css }
-import ./design { Design }
-import ./samples { Sample }
-import ./tests/helpers/designs { circle, harbour_town }
-import ./tests/helpers/driving { open_with, park_at, settle }
-import ./tests/helpers/menus { choose_new_town, earlier_towns, store_earlier_towns }
-import ./tests/helpers/reading { figure, in_hand, saved }
+import ../../design { Design }
+import ../../samples { Sample }
+import ../helpers/designs { circle, harbour_town, town_beside_river }
+import ../helpers/driving { open_with, park_at, settle }
+import ../helpers/menus { choose_new_town, earlier_towns, store_earlier_towns }
+import ../helpers/reading { figure, in_hand, saved }
 
 with test_tabs
+
+test "a tool is put down by Escape, by its own button, or by opening the index" {
+  tab = open_with(town_beside_river)
+  for way in ["escape", "Grid", "Index"] {
+    tab.press("g")
+    expect tab.is_visible("Place it for me")
+    if way == "escape" { tab.press(way) } else { tab.click(way) }
+    expect not tab.is_visible("Place it for me")
+  }
+}
+
+test "typing a name doesn't work the shortcuts" {
+  tab = open_with(town_beside_river)
+  tab.click("Select Grid 1")
+  tab.type("Name", "grns")
+  tab.press("backspace")
+  tab.press("enter")
+  expect saved(tab).markers == town_beside_river.markers
+    and saved(tab).seed == town_beside_river.seed
+  expect not tab.is_visible("Place it for me")
+}
 
 test "Delete or Backspace on a bin asks about that town, and leaves the selected marker alone" {
   set_time_limit(2m)

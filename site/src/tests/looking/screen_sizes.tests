@@ -1,14 +1,22 @@
-// The page on a phone that's held sideways.
+// The page on a phone, whether that's upright or sideways.
 import test_tabs { BoundingBox, BrowserTab, css, wait }
-import ./design { Design }
-import ./geometry/point { point }
-import ./tests/helpers/designs { harbour_town, roundabout_town }
-import ./tests/helpers/driving { land, open_on_phone, settle, slide }
-import ./tests/helpers/menus { store_earlier_towns }
-import ./tests/helpers/naming { choose_at, enter_name, name_at }
-import ./tests/helpers/reading { saved }
+import ../../design { Design }
+import ../../geometry/point { point }
+import ../helpers/designs { grid_and_circle, harbour_town, roundabout_town }
+import ../helpers/driving { land, open_on_phone, open_with, settle, slide }
+import ../helpers/menus { store_earlier_towns }
+import ../helpers/naming { choose_at, enter_name, name_at }
+import ../helpers/reading { saved }
 
 with test_tabs
+
+test "the page fits a phone, with the whole plan in view" {
+  tab = open_with(grid_and_circle)
+  tab.resize(360, 740)
+  expect not tab.overflows_horizontally(css("html"))
+  sheet = tab.bounding_box(css(".sheet"))
+  expect sheet.width > 340.0 and not sheet.overlaps(tab.bounding_box(css("aside")))
+}
 
 fn is_within(inner: BoundingBox, outer: BoundingBox) -> Bool {
   outer.x - 1.0 <= inner.x <= outer.x + outer.width + 1.0 - inner.width

@@ -1,8 +1,9 @@
+// The selection never comes to mean another marker.
 import test_tabs { BrowserTab, css, open_tab }
-import ./design { Design }
-import ./tests/helpers/designs { circle, grid }
-import ./tests/helpers/driving { open_with, settle }
-import ./tests/helpers/reading { saved }
+import ../../design { Design }
+import ../helpers/designs { circle, grid }
+import ../helpers/driving { open_with, settle }
+import ../helpers/reading { saved }
 
 with test_tabs
 
