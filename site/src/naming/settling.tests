@@ -64,7 +64,7 @@ test "the closest pair is settled first, and a tie goes to the older name" {
   expect homes([own("A", 501, 601, :park), own("B", 510, 610, :park)]) == [:park(1), none]
 }
 
-// The ticket's rule, word for word, in metres and degrees.
+// A plain model of what a name may take, in metres and degrees.
 fn plain_gap(name: OwnName, thing: Thing, town: Townscape) -> F64? {
   at = name.anchor.at.point()
   if thing is :street(called) {

@@ -97,7 +97,7 @@ pub fn whims(town: Town, seed: Int) -> List<Choice> {
   choices
 }
 
-// A plain model of the ticket's rule, which says how the town differs from it.
+// A plain model of what choices do, which gives the blocks where the town differs from it.
 fn departures(made: Town, choices: [Choice], town: Town) -> List<Int> {
   unpaved =
     choices.filter(it => made.network.roads.all(road => road.beyond_kerb(it.at.point()) > 0.0))

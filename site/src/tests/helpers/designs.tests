@@ -104,3 +104,14 @@ pub const town_beside_river = Design {
   markers: [circle(400, 400, reach: 100), grid(600, 400, reach: 100)],
   river: places([(900, 0), (850, 450), (900, 900)]),
 }
+
+pub const two_bridges = Design {
+  markers: [grid(430, 300, reach: 130, angle: 20), circle(720, 300, reach: 130)],
+  river: places([(560, 0), (600, 900)]),
+  bridges: 2,
+}
+
+pub const two_banks = Design {
+  markers: [grid(430, 450, reach: 110, angle: 20), circle(720, 450, reach: 110)],
+  river: places([(560, 0), (600, 900)]),
+}

@@ -68,3 +68,13 @@ pub fn in_hand(tab: BrowserTab) -> List<Text> { tab.texts(css(".panel [aria-pres
 pub fn sheet_width(tab: BrowserTab) -> F64 { tab.bounding_box(css(".sheet")).width }
 
 pub fn lots_and_parks(tab: BrowserTab) -> (Int, Int) { (figure(tab, "Lots"), figure(tab, "Parks")) }
+
+pub fn position_of(tab: BrowserTab, selector: Str) -> Point {
+  (some(x), some(y)) =
+    (number_in(tab, selector, "x"), number_in(tab, selector, "y")) else panic("it has no position")
+  point(x, y)
+}
+
+fn number_in(tab: BrowserTab, selector: Str, name: Str) -> F64? {
+  tab.attribute(css(selector), name)?.to_float()
+}

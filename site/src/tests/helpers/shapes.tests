@@ -1,6 +1,7 @@
 // Ways to write points and roads briefly, in whole metres, and to measure them.
 import ../../design { Place }
-import ../../geometry/point { Point, distance_to_segment, point }
+import ../../geometry/point { Point, distance, distance_to_segment, point }
+import ../../geometry/polyline
 import ../../rules/road { Kind, Road, Street }
 import ../../rules/sheet { Spot }
 
@@ -38,3 +39,5 @@ pub fn are_joined(streets: [List<Point>]) -> Bool {
 pub fn is_at(place: Place, x: Int, y: Int) -> Bool {
   (place.x - x).abs() <= 2 and (place.y - y).abs() <= 2
 }
+
+pub fn gap_to_line(at: Point, line: [Point]) -> F64 { distance(at, polyline.nearest(line, at)) }

@@ -1,13 +1,14 @@
+// A corner is paved, has its kerb line, and leaves no bare paper.
 import test_tabs { BrowserTab, css }
-import ./drawing/ink { Ink, Layer }
-import ./geometry/point { point }
-import ./geometry/polygon
-import ./rules/road { Kind }
-import ./samples { Sample }
-import ./tests/helpers/driving { open_with }
-import ./tests/helpers/inks { is_kerb_broken, strokes_of }
-import ./tests/helpers/menus { download }
-import ./tests/helpers/reading { drawn, path_of }
+import ../../drawing/ink { Ink, Layer }
+import ../../geometry/point { point }
+import ../../geometry/polygon
+import ../../rules/road { Kind }
+import ../../samples { Sample }
+import ../helpers/driving { open_with }
+import ../helpers/inks { is_kerb_broken, strokes_of }
+import ../helpers/menus { download }
+import ../helpers/reading { drawn, path_of }
 
 with test_tabs
 

@@ -1,22 +1,18 @@
+// Each street that can be seen is in the index once, with a square that it crosses.
 import test_tabs { css }
-import ./design { Design }
-import ./geometry/point { point }
-import ./geometry/polyline
-import ./samples { Sample }
-import ./tests/audit/audit
-import ./tests/helpers/designs { circle, grid, places }
-import ./tests/helpers/driving { open_with, settle }
-import ./tests/helpers/fingerprints { print_of }
-import ./tests/helpers/menus { download }
-import ./tests/helpers/reading { drawn, figure, index_shown, said_at, streets_drawn }
-import ./tests/helpers/svg { lettered }
+import ../../geometry/point { point }
+import ../../geometry/polyline
+import ../../samples { Sample }
+import ../audit/audit
+import ../helpers/designs { two_banks, two_bridges }
+import ../helpers/driving { open_with }
+import ../helpers/fingerprints { print_of }
+import ../helpers/menus { download }
+import ../helpers/reading { drawn, figure, index_shown, position_of, said_at, streets_drawn }
+import ../helpers/shapes { gap_to_line }
+import ../helpers/svg { lettered }
 
 with test_tabs
-
-const two_banks = Design {
-  markers: [grid(430, 450, reach: 110, angle: 20), circle(720, 450, reach: 110)],
-  river: places([(560, 0), (600, 900)]),
-}
 
 test "the index lists each street once, in order, with every name that's on the plan" {
   tab = open_with(two_banks)
@@ -49,28 +45,24 @@ test "each street that's looked up is on the plan, and crosses the square that t
   }
 }
 
-test "looking a street up zooms in, and choosing it again shows the whole plan" {
-  tab = open_with(two_banks)
+test "each name is printed on its own street, in or beside the square that the index gives" {
+  tab = open_with(two_bridges)
   tab.click("Index")
-  entry = css(".index li:first-child [aria-pressed]")
-  expect tab.is_disabled("Show all")
-  tab.click(entry)
-  expect not tab.is_disabled("Show all") and tab.count(css(".found-street")) == 1
-  tab.click(entry)
-  expect tab.is_disabled("Show all") and tab.count(css(".found-street")) == 0
-}
+  names = tab.texts(css(".index .name"))
+  for i, caption in tab.texts(css(".caption")) {
+    first_word = caption.cut(' ').0.lower_ascii()
+    name =
+      names.first_where(it => it.cut(' ').0.lower_ascii() == first_word) else panic("not listed")
+    tab.click(css(".index .name", text: name))
 
-test "the index can be searched, and says when it has nothing to show" {
-  tab = open_with(two_banks)
-  tab.click("Index")
-  tab.type("Find a street", " bridge")
-  expect tab.count(css(".index li")) == figure(tab, "Bridges") > 0
-  tab.type("Find a street", "zzz")
-  expect tab.is_visible("No street here has “zzz” in its name.")
-  tab.click("New town")
-  tab.click("Blank sheet")
-  settle()
-  expect tab.is_visible("There are no streets yet. Place a grid or a circle to grow some.")
+    link =
+      tab.attribute(css("text:nth-child({i + 1} of .caption) > *"), "href") else panic("no path")
+    baseline = drawn(tab, link)[0]
+    middle = polyline.point_along(baseline, polyline.length(baseline) / 2.0)
+    expect gap_to_line(middle, drawn(tab, ".found-street")[0]) < 3.0
+    from_square = middle - position_of(tab, ".found-square") - 75.0
+    expect from_square.max_abs_component() < 75.0 + 40.0
+  }
 }
 
 // The streets that are only part of a junction, and the fingerprint of an index that has them too.

@@ -1,14 +1,27 @@
+// The streets form one network, even where one district encloses another.
 import test_tabs { css }
-import ./design { Design }
-import ./geometry/point { distance, point }
-import ./geometry/polygon
-import ./tests/helpers/designs { circle, grid }
-import ./tests/helpers/fingerprints { print_of }
-import ./tests/helpers/menus { open_by_link }
-import ./tests/helpers/reading { drawn, index_shown, path_of, said_at, streets_drawn }
-import ./tests/helpers/shapes { are_joined }
+import ../../design { Design }
+import ../../geometry/point { distance, point }
+import ../../geometry/polygon
+import ../helpers/designs { circle, grid, two_bridges }
+import ../helpers/driving { open_with }
+import ../helpers/fingerprints { print_of }
+import ../helpers/menus { open_by_link }
+import ../helpers/reading { drawn, index_shown, path_of, said_at, streets_drawn }
+import ../helpers/shapes { are_joined, gap_to_line }
 
 with test_tabs
+
+test "the streets that are drawn are all joined, and each lot that's drawn is beside one" {
+  tab = open_with(two_bridges)
+  streets = streets_drawn(tab)
+  expect are_joined(streets)
+  for lot in drawn(tab, "path.lot") {
+    expect streets.any(
+      street => lot[1..].count(corner => 3.3 < gap_to_line(corner, street) < 7.2) >= 2
+    )
+  }
+}
 
 // Ten grids go round the sheet's edge, and there's a circle in the open ground in the middle.
 const enclosed_village = Design {
@@ -37,8 +50,8 @@ test "a marker that others enclose grows a village, which a country road joins t
   expect roundabout.ends_with(" Circus") and tab.texts(css(".index .name")).has(roundabout)
 }
 
-// The fingerprints are of the town as it was without its village.
-test "the town round it keeps its index and its lots" {
+// The fingerprints leave the village out.
+test "the town round an enclosed village keeps its index and its lots" {
   tab = open_by_link(enclosed_village)
   entries = index_shown(tab)
   expect ["Admiral Way E2", "Castle Avenue B2", "Cathedral Way C5"].all(it => entries.has(it))

@@ -1,10 +1,10 @@
 // People have saved towns and sent links, so a design has to go on giving the same town.
 import json
-import ../design { Design }
-import ../drawing/ink
-import ../growth/plan { Plan }
-import ../rules/sheet { Spot }
-import ./helpers/fingerprints { print_of, saved_town }
+import ../../design { Design }
+import ../../drawing/ink
+import ../../growth/plan { Plan }
+import ../../rules/sheet { Spot }
+import ../helpers/fingerprints { print_of, saved_town }
 
 test "a saved design gives the same streets, names, index, lots and bridges as ever" {
   set_time_limit(2m)

@@ -1,12 +1,13 @@
+// The parks that the page makes by itself, from scraps and awkward ground.
 import test_tabs { css }
-import ./design { Design }
-import ./geometry/point { distance, point }
-import ./samples { Sample }
-import ./tests/helpers/designs { grid, harbour_town }
-import ./tests/helpers/driving { open_with }
-import ./tests/helpers/menus { download }
-import ./tests/helpers/reading { drawn, figure, path_of, said_at }
-import ./tests/helpers/svg { centres_of_discs }
+import ../../design { Design }
+import ../../geometry/point { distance, point }
+import ../../samples { Sample }
+import ../helpers/designs { grid, harbour_town }
+import ../helpers/driving { open_with }
+import ../helpers/menus { download }
+import ../helpers/reading { drawn, figure, path_of, said_at }
+import ../helpers/svg { centres_of_discs }
 
 with test_tabs
 
