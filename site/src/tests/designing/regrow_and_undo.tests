@@ -1,8 +1,9 @@
 // Regrow, Undo and Redo.
 import test_tabs
-import ../helpers/designs { grid_and_circle }
+import ../../design { Place }
+import ../helpers/designs { grid_and_circle, harbour_town }
 import ../helpers/driving { open_with, settle }
-import ../helpers/reading { path_of, saved }
+import ../helpers/reading { figure, path_of, saved }
 
 with test_tabs
 
@@ -22,4 +23,22 @@ test "Regrow keeps the markers, and Undo and Redo bring back the very same towns
   tab.reload()
   settle()
   expect path_of(tab, "path.lot") == second
+}
+
+test "the last 200 changes can be undone, and no more" {
+  set_time_limit(5m)
+  tab = open_with(harbour_town)
+  tab.focus("Circle 1 marker")
+  for i in 0..201 {
+    tab.press(if i % 2 == 0 { "right" } else { "left" })
+  }
+
+  for _ in 0..200 {
+    expect not tab.is_disabled("Undo")
+    tab.click("Undo")
+  }
+
+  settle()
+  expect tab.is_disabled("Undo") and saved(tab).markers[0].at == Place { x: 360, y: 390 }
+  expect (figure(tab, "Streets"), figure(tab, "Lots")) == (103, 1696)
 }

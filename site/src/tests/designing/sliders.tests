@@ -1,7 +1,9 @@
 // The sliders for the town, and for what's selected.
 import test_tabs
 import ../../design { Design }
-import ../helpers/designs { grid, grid_and_circle, town_beside_river }
+import ../helpers/designs {
+  circle, grid, grid_and_circle, harbour_town, roundabout_town, town_beside_river,
+}
 import ../helpers/driving { open_with, settle }
 import ../helpers/reading { figure, saved }
 
@@ -29,4 +31,31 @@ test "smaller blocks make more streets" {
   tab.type("Block size", "36")
   settle()
   expect figure(tab, "Streets") > before and saved(tab).block_size == 36
+}
+
+test "Home and End take a slider to its limits" {
+  set_time_limit(2m)
+  (slider, counted, least, most) = each(
+    ("Block size", "Lots", ("36", 1542), ("72", 1461)),
+    ("Crookedness", "Lots", ("0", 1652), ("100", 1666)),
+    ("Width", "Lots", ("24", 1706), ("80", 1633)),
+    ("Bridges wanted", "Bridges", ("1", 1), ("8", 6)),
+  )
+
+  tab = open_with(harbour_town)
+  tab.click("Select River")
+  for (key, expected) in [("home", least), ("end", most)] {
+    tab.press_in(slider, key)
+    settle()
+    expect tab.value(slider) == expected.0 and figure(tab, counted) == expected.1
+  }
+}
+
+test "they take a marker's reach and angle to their limits too" {
+  tab = open_with(roundabout_town)
+  tab.click("Select Circle 1")
+  for (key, reach, angle) in [("end", 480, 359), ("home", 80, 0)] {
+    for slider in ["Reach", "Angle"] { tab.press_in(slider, key) }
+    expect saved(tab).markers == [circle(600, 470, reach: reach, angle: angle)]
+  }
 }

@@ -1,6 +1,6 @@
 // Two fingers zoom, and never change the town.
 import random { Rng }
-import test_tabs { BrowserTab, css }
+import test_tabs { BrowserTab, css, open_blank_tab }
 import ../../design { Design, Place }
 import ../../geometry/point { Point, distance, heading, point }
 import ../helpers/designs { circle, grid, harbour_town, places }
@@ -157,14 +157,35 @@ test "nor does one whose first finger has begun to scroll the panel" {
   expect saved(tab) == handles_apart and tab.value("Block size") == "48"
 }
 
+// Two fingers land to either side of a point, move from one gap to another, and lift.
+fn spread(tab: BrowserTab, at: Point, from: F64, to: F64) {
+  for (finger, way) in [(1, -0.5), (2, 0.5)] { land(tab, finger, at + right(from * way)) }
+  for (finger, way) in [(1, -0.5), (2, 0.5)] { slide(tab, finger, at + right(to * way)) }
+  for finger in [1, 2] { tab.finger_up(finger: finger) }
+}
+
 test "a pinch keeps its place on the plan, and quick ones aren't taken for a double tap" {
   tab = open_on_phone(handles_apart, 390, 800)
   (at, width) = (middle_of(tab, "Circle 1 marker"), sheet_width(tab))
   for scale in [1.5, 2.25, 3.375] {
-    for (finger, way) in [(1, -1.0), (2, 1.0)] { land(tab, finger, at + right(50.0 * way)) }
-    for (finger, way) in [(1, -1.0), (2, 1.0)] { slide(tab, finger, at + right(75.0 * way)) }
-    for finger in [1, 2] { tab.finger_up(finger: finger) }
+    spread(tab, at, 100.0, 150.0)
     expect (sheet_width(tab) / width).is_near(scale, 0.02)
     expect (middle_of(tab, "Circle 1 marker").x - at.x).abs() < 8.0
   }
+}
+
+test "pinches enlarge the plan up to eight times, and save nothing" {
+  set_time_limit(2m)
+  tab = open_blank_tab()
+  tab.add_touch_screen()
+  tab.resize(390, 800)
+  tab.visit("/")
+  settle()
+  (at, width) = (middle_of(tab, css(".sheet")), sheet_width(tab))
+  for scale in [4.0, 8.0, 8.0] {
+    spread(tab, at, 60.0, 240.0)
+    expect (sheet_width(tab) / width).is_near(scale, 0.02)
+  }
+
+  expect tab.stored_keys(:local) == [] and figures(tab) == "99 1,700 9 4"
 }

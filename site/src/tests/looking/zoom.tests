@@ -1,7 +1,8 @@
 // Enlarging the plan, and keeping what has the focus in view.
 import test_tabs { BrowserTab, css, wait }
-import ../helpers/designs { town_beside_river }
-import ../helpers/driving { open_with }
+import ../helpers/designs { harbour_town, town_beside_river }
+import ../helpers/driving { open_with, point_to }
+import ../helpers/reading { figures, saved, sheet_width }
 
 with test_tabs
 
@@ -32,4 +33,18 @@ test "whichever grip has the focus stays in view, as it's reached and as it's mo
     for _ in 0..5 { tab.press("shift+up") }
     expect is_in_view(tab, label)
   }
+}
+
+test "with no tool in hand, a double click enlarges the plan twofold, and changes nothing" {
+  tab = open_with(harbour_town)
+  width = sheet_width(tab)
+  point_to(tab, 520, 635)
+  for _ in 0..2 {
+    tab.pointer_down()
+    tab.pointer_up()
+  }
+
+  wait(1s)
+  expect (sheet_width(tab) / width).is_near(2.0, 0.01)
+  expect saved(tab) == harbour_town and figures(tab) == "99 1,700 9 4" and tab.is_disabled("Undo")
 }

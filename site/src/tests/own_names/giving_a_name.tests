@@ -3,12 +3,12 @@ import test_tabs { BrowserTab, css, open_tab, wait }
 import ../../geometry/point { point }
 import ../../geometry/polygon
 import ../helpers/designs { harbour_town, named, own, roundabout_town }
-import ../helpers/driving { open_with, probe, settle, stroke }
+import ../helpers/driving { open_index, open_with, park_at, probe, probe_at, settle, stroke }
 import ../helpers/menus { download }
 import ../helpers/naming {
-  choose_at, complaint, enter_name, is_name_box_open, name_at, neighbours_of,
+  choose_at, complaint, enter_name, is_name_box_open, name_at, name_shown, neighbours_of,
 }
-import ../helpers/reading { drawn, index_shown, said_at, saved }
+import ../helpers/reading { drawn, index_shown, said, said_at, saved }
 import ../helpers/svg { captioned, lettered }
 
 with test_tabs
@@ -215,4 +215,47 @@ test "what another tab does while I type never puts my name on the wrong thing, 
       == ["The town has changed since you chose this. Cancel, and choose it again."]
     expect saved(tab) == theirs and tab.value(css(field)) == "Mine"
   }
+}
+
+test "another tab's new title doesn't stop my name, but its new park does" {
+  set_time_limit(2m)
+  is_retitled = each(true, false)
+  tab = open_with(harbour_town)
+  choose_at(tab, 365, 574)
+  other = open_tab("/")
+  other.resize(1440, 900)
+  settle()
+  if is_retitled { other.type("Name", "Upton") } else { park_at(other, 960, 655) }
+
+  theirs = saved(other)
+  enter_name(tab, "The Green")
+  if is_retitled {
+    expect name_shown(tab, 365, 574) == "The Green" and saved(tab).name == "Upton"
+  } else {
+    expect complaint(tab)
+      == ["The town has changed since you chose this. Cancel, and choose it again."]
+    expect saved(tab) == theirs and theirs.choices().size == 1
+  }
+}
+
+test "Enter on a park that's too small says so, and opens no box" {
+  set_time_limit(2m)
+  tab = open_with(harbour_town)
+  probe_at(tab, 1134, 350)
+  expect said(tab) == ["A park", "202 m², too small to build on"]
+  tab.press("enter")
+  expect tab.is_visible("That park is too small to name. It needs 400 m² or more.")
+  expect not is_name_box_open(tab) and tab.is_disabled("Undo")
+}
+
+test "ß counts as ss, both in refusing a name and in searching for one" {
+  set_time_limit(2m)
+  tab = open_with(harbour_town)
+  name_at(tab, 315, 248, "Große Straße")
+  name_at(tab, 365, 574, "GROSSE STRASSE")
+  expect complaint(tab) == ["You've already given the name “Große Straße” to something else."]
+  tab.press("escape")
+  open_index(tab)
+  tab.type("Find a street", "strasse")
+  expect index_shown(tab) == ["Große Straße C2"]
 }

@@ -3,9 +3,9 @@ import test_tabs { BrowserTab, css }
 import ../../design { Design }
 import ../../geometry/point { Point, distance, point }
 import ../../geometry/polyline
-import ../helpers/designs { grid, places, two_bridges }
-import ../helpers/driving { open_with }
-import ../helpers/menus { open_by_link }
+import ../helpers/designs { grid, harbour_town, places, two_bridges }
+import ../helpers/driving { open_with, settle }
+import ../helpers/menus { choose_new_town, open_by_link }
 import ../helpers/reading { drawn, figure, index_shown, said_at, streets_drawn }
 import ../helpers/shapes { are_joined }
 
@@ -89,3 +89,14 @@ fn shortest(lines: [List<Point>], from: Point, to: Point) -> F64 {
 }
 
 fn key_of(at: Point) -> Text { "{at.x} {at.y}" }
+
+test "the bridges that hold a town together are built even if fewer are wanted" {
+  tab = open_with(harbour_town)
+  choose_new_town(tab, "Villages")
+  tab.click("Select River")
+  tab.type("Bridges wanted", "1")
+  settle()
+  expect tab.texts(css(".bridges span")) == ["Dolphin Bridge", "Salt Bridge"]
+  expect tab.texts(css(".bridges small")) == ["had no way round", "had no way round"]
+  expect tab.is_visible("It takes this many to hold the town together.")
+}
