@@ -2,7 +2,7 @@
 // off each end whose corners that street wouldn't hide.
 import ../geometry/point { Point, angle_of, crossing, direction, distance, full_turn }
 import ../growth/junctions { Junctions, junctions_of, legs_from }
-import ../growth/weave { Route }
+import ../growth/routes { Route }
 import ../rules/road { Kind, Road, Street }
 import ../rules/sheet { Spot }
 

@@ -9,7 +9,7 @@ import ../rules/road { Kind }
 import ./buildings
 import ./ink { Layer }
 import ./landscape
-import ./lettering { labels_for }
+import ./own_labels { labels_for }
 import ./margin
 import ./paving
 import ./widths { width_of }

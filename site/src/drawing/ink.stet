@@ -34,7 +34,8 @@ pub data Layer { ink: Ink, path: Text, width: F64? = none, street: Kind? = none 
 // Each style is a class in paper.css too.
 pub type Style = reference | scale | town_title | index_heading | entry_name | entry_square
 
-pub data Lettering { style: Style, text: Text, at: Point }
+// Level text round the map: in the margin, or in the download's index.
+pub data Inscription { style: Style, text: Text, at: Point }
 
 // Tenths of a metre are finer than the closest zoom can show.
 pub fn as_drawn(at: Point) -> Point { Point { x: at.x.round_to(1), y: at.y.round_to(1) } }

@@ -1,7 +1,7 @@
 // All that surrounds the map: its frame, grid references, scale and north arrow.
 import ../geometry/point { Point, point }
 import ../rules/sheet { column_letter, columns, height, rows, square_size, width }
-import ./ink { Layer, Lettering }
+import ./ink { Inscription, Layer }
 
 // The paper's edges, in the map's own metres. The bottom margin is deeper, to hold the title.
 pub const paper_left = -32.0
@@ -54,30 +54,30 @@ pub fn layers() -> List<Layer> {
 
 fn scale_mark(i: Int) -> Point { point(scale_left + F64(i) * scale_step, foot - 4.0) }
 
-pub fn lettering() -> List<Lettering> {
-  var all = List<Lettering>()
+pub fn inscriptions() -> List<Inscription> {
+  var all = List<Inscription>()
   for column in 0..columns {
     for y in [-6.0, height + 14.5] {
       at = point(edge(column) + square_size / 2.0, y)
-      all.push(Lettering { style: :reference, text: column_letter(column), at })
+      all.push(Inscription { style: :reference, text: column_letter(column), at })
     }
   }
 
   for row in 0..rows {
     for x in [-10.0, width + 10.0] {
       at = point(x, edge(row) + square_size / 2.0 + 4.0)
-      all.push(Lettering { style: :reference, text: "{row + 1}", at })
+      all.push(Inscription { style: :reference, text: "{row + 1}", at })
     }
   }
 
   for i in 0..=4 {
     text = "{F64(i) * scale_step}{if i == 4 { " m" } else { "" }}"
-    all.push(Lettering { style: :scale, text, at: scale_mark(i) - point(0.0, 5.0) })
+    all.push(Inscription { style: :scale, text, at: scale_mark(i) - point(0.0, 5.0) })
   }
 
-  all + [Lettering { style: :reference, text: "N", at: point(width - 21.0, foot - 1.0) }]
+  all + [Inscription { style: :reference, text: "N", at: point(width - 21.0, foot - 1.0) }]
 }
 
-pub fn title(town_name: Str) -> Lettering {
-  Lettering { style: :town_title, text: town_name, at: point(-20.0, foot) }
+pub fn title(town_name: Str) -> Inscription {
+  Inscription { style: :town_title, text: town_name, at: point(-20.0, foot) }
 }

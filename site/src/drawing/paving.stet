@@ -1,7 +1,6 @@
 // The streets.
 import ../geometry/point { Point, direction }
-import ../growth/labels { routes_of }
-import ../growth/weave { Route }
+import ../growth/routes { Route, routes_of }
 import ../rules/road { Kind, Road }
 import ./corners { with_corners }
 import ./ink { Layer }

@@ -5,7 +5,7 @@ import ../geometry/point { Point, point }
 import ../naming/gazetteer { Gazetteer, Listing }
 import ../rules/sheet
 import ./drawing { Caption, Drawing }
-import ./ink { Layer, Lettering }
+import ./ink { Inscription, Layer }
 import ./margin { paper_height, paper_left, paper_top, paper_width }
 import ./widths { width_of }
 
@@ -28,12 +28,12 @@ pub fn poster(map: Drawing, town_name: Str, names: Gazetteer) -> Text {
   layers = map.layers.map(layer_markup)
   captions = List.filled_by(map.captions.size, i => caption_markup(map.captions[i], i))
     + List.filled_by(map.own_captions.size, i => own_caption_markup(map.own_captions[i], i))
-  lettering = (margin.lettering() + [margin.title(town_name)]).map(lettering_markup)
+  inscriptions = (margin.inscriptions() + [margin.title(town_name)]).map(inscription_markup)
   body: Html = """
     <title>{town_name}</title>
     <rect class="margin" x="{paper_left}" y="{paper_top}" width="{paper_width}" height="{height}"/>
     <rect class="paper" width="{sheet.width}" height="{sheet.height}"/>
-    {layers}{captions}{lettering}{listing}
+    {layers}{captions}{inscriptions}{listing}
     """
 
   // Html has no place for a style sheet in an SVG. This part has only our own styles and numbers.
@@ -66,7 +66,7 @@ fn own_caption_markup(caption: Caption, number: Int) -> Html {
     """
 }
 
-fn lettering_markup(it: Lettering) -> Html {
+fn inscription_markup(it: Inscription) -> Html {
   "<text class='{it.style.name}' x='{it.at.x}' y='{it.at.y}'>{it.text}</text>"
 }
 
@@ -83,7 +83,7 @@ fn index_markup(names: Gazetteer) -> (List<Html>, Int) {
     if listings.is_empty() { continue }
     if heading != "" {
       at = point(index_left, index_top + (F64(line) + 0.8) * line_height)
-      parts.push(lettering_markup(Lettering { style: :index_heading, text: heading, at }))
+      parts.push(inscription_markup(Inscription { style: :index_heading, text: heading, at }))
       line += 2
     }
 
@@ -114,10 +114,10 @@ fn entry_markup(listing: Listing, at: Point, column_width: F64) -> Html {
       <text class="entry_name{if listing.is_own { " own" } else { "" }}" x="{at.x}" y="{at.y}" textLength="{width}" lengthAdjust="spacingAndGlyphs">{listing.name}</text>
       """
   } else {
-    lettering_markup(Lettering { style: :entry_name, text: listing.name, at })
+    inscription_markup(Inscription { style: :entry_name, text: listing.name, at })
   }
 
-  square = lettering_markup(Lettering {
+  square = inscription_markup(Inscription {
     style: :entry_square,
     text: listing.square.label(),
     at: at + point(column_width, 0.0),

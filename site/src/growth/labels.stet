@@ -1,42 +1,13 @@
 // Finds a place along each street for its name.
 import ../geometry/point { Point, direction, distance }
 import ../geometry/polyline
-import ../rules/road { Kind, Road }
-import ../rules/sheet { Spot }
-import ./junctions { junctions_of, legs_from }
-import ./weave { Route }
+import ../rules/road { Kind }
+import ./routes { Route }
 
 // The text is centred on `baseline`, which runs from left to right. `size` is in metres.
 pub data Label { text: Text, kind: Kind, size: F64, baseline: List<Point> }
 
 pub fn Label.middle(self) -> Point { @baseline[@baseline.size / 2] }
-
-// Joins roads back into streets. One that's in several pieces has a route for each.
-pub fn routes_of(roads: [Road]) -> List<Route> {
-  junctions = junctions_of(roads)
-  var is_taken = List.filled(roads.size, false)
-  var routes = List<Route>()
-  for first, road in roads {
-    if is_taken[first] { continue }
-
-    is_taken[first] = true
-    var stops: List<Spot> = [road.to, road.from]
-    for _ in 0..2 {
-      while legs_from(junctions, stops[stops.size - 1])
-            .first_where(leg => not is_taken[leg.road] and roads[leg.road].street == road.street)
-          is some(leg) {
-        is_taken[leg.road] = true
-        stops.push(leg.end(roads))
-      }
-
-      stops.reverse()
-    }
-
-    routes.push(Route { street: road.street, points: stops.reversed().map(stop => stop.point()) })
-  }
-
-  routes
-}
 
 // Short streets choose first, since they have the least choice. One that's too short, or has no
 // room between other names, goes without. Those that are `placed` already stay where they are.
@@ -77,7 +48,7 @@ fn abbreviated(name: Str) -> Text {
 }
 
 // The height of the letters, and their usual width. Avenues and roundabouts are in capitals.
-pub table lettering(kind: Kind) -> (F64, F64) {
+pub table letter_size(kind: Kind) -> (F64, F64) {
   :avenue                       => (8.0, 6.4)
   :roundabout                   => (7.0, 5.6)
   :side_street or :country_road => (6.6, 3.3)
@@ -86,16 +57,17 @@ pub table lettering(kind: Kind) -> (F64, F64) {
 
 fn place(text: Str, route: Route, others: Map<Text, Label>) -> Label? {
   kind = route.street.kind
-  (size, letter_width) = lettering(kind)
-  stretch = try stretches_of(route, letter_width * F64(text.size)).first_where(it => {
+  (size, letter_width) = letter_size(kind)
+  stretch = try baselines_along(route, letter_width * F64(text.size)).first_where(it => {
     is_legible(it, kind) and others.all((_, other) => are_apart(other.baseline, it))
   })
 
   Label { text, kind, size, baseline: upright(stretch) }
 }
 
-// A name goes as near to the middle of its street as it can, or to the top of a roundabout.
-pub fn stretches_of(route: Route, width: F64) -> List<List<Point>> {
+// Where a name of this width might go, best first. That's as near to the middle of its street as it
+// can be, or to the top of a roundabout.
+pub fn baselines_along(route: Route, width: F64) -> List<List<Point>> {
   way = polyline.resample(route.points, 3.0)
   step = polyline.length(route.points) / F64(way.size - 1)
   needed = (width / step).ceil().to_int_clamped(2, 1000) + 1

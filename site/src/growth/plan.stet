@@ -12,13 +12,14 @@ import ./bridges { Bridge, Crossing, crossings_of, next_bridge }
 import ./country { Stretch }
 import ./enclaves { Enclaves, enclaves_in }
 import ./junctions { without_dead_ends }
-import ./labels { Label, labels_of, routes_of }
+import ./labels { Label, labels_of }
 import ./names { Namer }
 import ./rim
+import ./routes { Route, routes_of }
 import ./streets { trace_streets }
 import ./terrain { Terrain }
 import ./trace { Trace }
-import ./weave { Route, weave }
+import ./weave { weave }
 import ./zoning { sites_of }
 
 // Labels and bridges are by their streets' names, and bridges are in the order that they were

@@ -1,10 +1,8 @@
 // Cuts streets wherever they cross, so that their roads meet only at their ends.
 import ../geometry/point { Point, crossing, distance }
-import ../rules/road { Road, Street }
+import ../rules/road { Road }
 import ../rules/sheet { Spot }
-
-// A street from end to end.
-pub data Route { street: Street, points: List<Point> }
+import ./routes { Route }
 
 data Span { from: Point, to: Point, route: Int }
 

@@ -1,3 +1,4 @@
+import ../rules/road { Street }
 import ../tests/helpers/shapes { points, street }
 import ./junctions { without_dead_ends }
 

@@ -3,7 +3,7 @@ import ../atlas { Atlas }
 import ../drawing/ink
 import ../drawing/paving
 import ../finding { Finding }
-import ../growth/labels { routes_of }
+import ../growth/routes { routes_of }
 import ../rules/sheet { square_size }
 
 pub view EntryHighlight(town: Atlas, name: Str) {

@@ -1,6 +1,6 @@
 // Shows a drawing on its sheet of paper.
 import ../drawing/drawing { Drawing }
-import ../drawing/ink { Lettering }
+import ../drawing/ink { Inscription }
 import ../drawing/margin { paper_height, paper_left, paper_top, paper_width }
 
 pub view Paper(drawing: Drawing, town_name: Str) {
@@ -33,11 +33,13 @@ pub view Paper(drawing: Drawing, town_name: Str) {
         </text>
       }
     </g>
-    for i, lettering in margin.lettering() key i { <Letters lettering={lettering}/> }
-    <Letters lettering={margin.title(town_name)}/>
+    for i, it in margin.inscriptions() key i { <Inscribed inscription={it}/> }
+    <Inscribed inscription={margin.title(town_name)}/>
   </g>
 }
 
-view Letters(lettering: Lettering) {
-  <text class="{lettering.style.name}" x={lettering.at.x} y={lettering.at.y}>{lettering.text}</text>
+view Inscribed(inscription: Inscription) {
+  <text class="{inscription.style.name}" x={inscription.at.x} y={inscription.at.y}>
+    {inscription.text}
+  </text>
 }

@@ -9,8 +9,8 @@ import ../../geometry/polygon
 import ../../geometry/polyline
 import ../../growth/faces { faces_of, outline_of }
 import ../../growth/kerbs { plot_within }
-import ../../growth/labels { routes_of }
 import ../../growth/plan { Plan, grow }
+import ../../growth/routes { routes_of }
 import ../../growth/terrain { Terrain }
 import ../../rules/block { Block }
 import ../../rules/lot { Lot }

@@ -1,10 +1,10 @@
-// Letters the person's names on the plan, and has the page's lettering give way to them.
+// Finds a place on the plan for each of the person's names, and has the page's labels give way.
 import ../geometry/point { Point, direction, distance, point }
 import ../geometry/polygon
 import ../geometry/polyline
-import ../growth/labels { Label, are_apart, labels_of, routes_of }
+import ../growth/labels { Label, are_apart, labels_of }
 import ../growth/plan { Plan }
-import ../growth/weave { Route }
+import ../growth/routes { Route, routes_of }
 import ../naming/gazetteer { Gazetteer, Listing }
 import ../naming/things { Thing, Townscape, townscape_of }
 import ../rules/road { Road, Street }
@@ -50,13 +50,13 @@ fn on_street(listing: Listing, town: Townscape, others: [Label]) -> Label? {
   :street(grown) = listing.thing else return none
   routes = routes_of(town.roads_of(grown))
   kind = routes[0].street.kind
-  size = labels.lettering(kind).0
+  size = labels.letter_size(kind).0
   width = size * width_of(listing.name)
 
   // Any more of a ring, and the ends would be upside down.
   roomy = routes.filter(it => kind != :roundabout or width < polyline.length(it.points) / 2.0)
   corner = listing.square.corner()
-  choices = roomy.flat_map(route => labels.stretches_of(route, width)).sorted_by(it => {
+  choices = roomy.flat_map(route => labels.baselines_along(route, width)).sorted_by(it => {
     middle = it[it.size / 2]
     in_square = middle.max(corner).min(corner + sheet.square_size)
     if kind == :roundabout { 0 } else { distance(middle, in_square).round().to_int_clamped() }

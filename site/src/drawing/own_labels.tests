@@ -11,7 +11,7 @@ import ../tests/helpers/shapes { gap_to }
 
 fn harbour_plan() -> Plan { grow(harbour_town, Terrain(harbour_town)) }
 
-fn lettered(plan: Plan, take names: List<OwnName>) -> Labels {
+fn labels_with(plan: Plan, take names: List<OwnName>) -> Labels {
   labels_for(plan, gazetteer_of(OwnNames { names }, townscape_of(plan.town)))
 }
 
@@ -23,7 +23,7 @@ fn on(plan: Plan, street: Str, text: Text) -> OwnName {
 
 test "a name that fits is on its street, in its listed square, and the other labels stay" {
   plan = harbour_plan()
-  found = lettered(plan, [on(plan, "Regent Avenue", "Lamplighters Way")])
+  found = labels_with(plan, [on(plan, "Regent Avenue", "Lamplighters Way")])
   [label] = found.own else panic("there's one")
   roads = townscape_of(plan.town).roads_of("Regent Avenue")
   expect label.baseline.all(at => roads.any(road => gap_to(road, at) < 0.1))
@@ -34,14 +34,14 @@ test "a name that fits is on its street, in its listed square, and the other lab
 
 test "a name is inside a park that has room, and otherwise beside its thing, with a line to it" {
   plan = harbour_plan()
-  inside = lettered(plan, [own("The Green", 365, 574, :park)])
+  inside = labels_with(plan, [own("The Green", 365, 574, :park)])
   park = plan.town.blocks.first_where(it => polygon.contains(it.outline, point(365.0, 574.0)))
   expect inside.own[0].baseline.all(at => polygon.contains(park?.outline else [], at))
   expect inside.leaders == []
 
   long = "The Street of a Thousand Lamps"
   for name in [own(long, 365, 574, :park), own(long, 520, 635, :lot), on(plan, "Briar Row", long)] {
-    found = lettered(plan, [name])
+    found = labels_with(plan, [name])
     [[from, to]] = found.leaders else panic("there's one line")
     expect found.own[0].text == long and distance(from, name.anchor.at.point()) < 15.0
     expect distance(from, to) < 25.0
@@ -51,7 +51,7 @@ test "a name is inside a park that has room, and otherwise beside its thing, wit
 
 test "a street with a spare name is lettered with that" {
   plan = harbour_plan()
-  texts = lettered(plan, [own("regent avenue", 0, 0, :bridge)]).page.map(it => it.text)
+  texts = labels_with(plan, [own("regent avenue", 0, 0, :bridge)]).page.map(it => it.text)
   [spare] =
     texts.filter(it => not plan.labels.any((_, label) => label.text == it)) else panic("one")
   expect spare.ends_with(" Avenue") and not texts.has("Regent Avenue")
