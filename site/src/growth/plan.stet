@@ -4,22 +4,13 @@ import ../geometry/point { Point }
 import ../parks/granting { as_chosen }
 import ../rules/block { Block }
 import ../rules/index { road_for_each_name }
-import ../rules/network { Network }
-import ../rules/road { Kind, Road, Street }
-import ../rules/sheet { Spot }
+import ../rules/road { Road }
 import ../rules/town { Town }
-import ./bridges { Bridge, Crossing, crossings_of, next_bridge }
-import ./country { Stretch }
-import ./enclaves { Enclaves, enclaves_in }
-import ./junctions { without_dead_ends }
+import ./bridges { Bridge }
 import ./labels { Label, labels_of }
-import ./names { Namer }
-import ./rim
-import ./routes { Route, routes_of }
-import ./streets { trace_streets }
+import ./routes { routes_of }
 import ./terrain { Terrain }
-import ./trace { Trace }
-import ./weave { weave }
+import ./works { Roadworks, build_roads }
 import ./zoning { sites_of }
 
 // Labels and bridges are by their streets' names, and bridges are in the order that they were
@@ -31,172 +22,39 @@ pub data Plan {
   replaced: Map<Int, Block> = Map(),
 }
 
-type Works { namer: Namer, roads: List<Road> = [], bridges: Map<Text, Bridge> = Map() }
-  // The namer knows every name that's in use, so it never gives one to a second street.
-  claim every road in @roads { @namer.given.has(road.street.name) }
-  claim every name, _ in @bridges { @namer.given.has(name) }
-
 pub fn grow(design: Design, terrain: Terrain) -> Plan {
-  var works = Works { namer: Namer(design.seed) }
-  districts = rim.districts(terrain)
-  works.lay_streets(districts, design, terrain)
-  crossings = crossings_of(works.roads, design, terrain)
-  works.join_districts(crossings, terrain)
-  works.add_bridges(crossings, design.bridges)
-  for way in country.ways_out(works.roads, terrain, design.seed) {
-    _ = works.build(:country_road, way)
-  }
-
-  // The names, squares and lots of saved towns follow from the order of all that's above. So that
-  // makes a draft, and its faults are mended afterwards, without disturbing the rest.
-  draft = Network(works.roads)
-  if works.mend_bridges(design.bridges, terrain) { works.add_bridges(crossings, design.bridges) }
-  if enclaves_in(districts, draft.roads, design) is some(it) { works.build_enclaves(it, design) }
-
-  network = Network(works.roads)
+  Roadworks { draft, network, bridges } = take build_roads(design, terrain)
   sites = sites_of(network.roads, draft.roads, design)
-  var (labels, places) = lettering_of(network.roads, draft.roads)
-  made = Town(network, sites, places, design.seed)
-  town = as_chosen(made, design, places)
+  (kept, added) = kept_and_added(network.roads, draft.roads)
+  var labels = place_labels(draft.roads, kept, added)
+  made = Town(network, sites, index_points(kept + added, labels), design.seed)
+  town = as_chosen(made, design)
   var replaced = Map<Int, Block>()
   for i, block in made.blocks {
     if block != town.blocks[i] { replaced[i] = block }
   }
 
   labels.retain((name, _) => town.index.any(entry => entry.name == name))
-  Plan { town, labels, bridges: works.bridges, replaced }
+  Plan { town, labels, bridges, replaced }
 }
 
-// The streets' labels, and the place where the index should list each. Those of the draft's streets
-// are settled first, and in its order, which decides between roads that are equally near a label.
-fn lettering_of(roads: [Road], draft: [Road]) -> (Map<Text, Label>, Map<Text, Point>) {
+// The roads that mending left alone, in the draft's order, and those that it built.
+fn kept_and_added(roads: [Road], draft: [Road]) -> (List<Road>, List<Road>) {
   (standing, drafted) = (Set.of(roads), Set.of(draft))
-  (kept, added) = (draft.filter(it => standing.has(it)), roads.filter(it => not drafted.has(it)))
+  (draft.filter(it => standing.has(it)), roads.filter(it => not drafted.has(it)))
+}
+
+// The draft's streets are labelled first, so that mending moves none of their labels.
+fn place_labels(draft: [Road], kept: [Road], added: [Road]) -> Map<Text, Label> {
   placed = labels_of(routes_of(draft)).filter((name, _) => kept.any(it => it.street.name == name))
-  labels = labels_of(routes_of(added), placed: placed)
+  labels_of(routes_of(added), placed: placed)
+}
 
-  var middles = Map<Text, Point>(), places = Map<Text, Point>()
+// Where the index should list each street, which is the middle of its road that's nearest to its
+// label. The order of the roads decides between those that are equally near.
+fn index_points(roads: [Road], labels: Map<Text, Label>) -> Map<Text, Point> {
+  var middles = Map<Text, Point>(), points = Map<Text, Point>()
   for name, label in labels { middles[name] = label.middle() }
-  for name, road in road_for_each_name(kept + added, middles) { places[name] = road.middle() }
-  (labels, places)
-}
-
-fn Works.lay_streets(edit self, districts: [List<Point>], design: Design, terrain: Terrain) {
-  rims = districts.flat_map(district => rim.rim_of(district, terrain))
-  routes = named(rims + trace_streets(design, terrain, rims), edit @namer)
-  @roads.extend(without_dead_ends(weave(routes)))
-}
-
-// Makes each trace a street, with a name that no other has.
-fn named(traces: [Trace], edit namer: Namer) -> List<Route> {
-  claim result.size == traces.size
-  claim every later in 0..result.size {
-    every earlier in 0..later { result[earlier].street.name != result[later].street.name }
-  }
-
-  claim every route in result { namer.given.has(route.street.name) }
-  claim every name in old namer.given { namer.given.has(name) }
-
-  var routes = List<Route>()
-  for trace in traces {
-    routes.push(Route { street: namer.name(trace), points: trace.points })
-  }
-
-  routes
-}
-
-// The bridges that hold the town together are built however few were asked for.
-fn Works.join_districts(edit self, crossings: [Crossing], terrain: Terrain) {
-  while next_bridge(crossings, @roads) is some(bridge) and bridge.detour is none {
-    @build_bridge(bridge)
-  }
-
-  while country.next_link(@roads) is some((from, to)) { @build_link(from, to, terrain) }
-}
-
-// Any streets that were drafted there met no others, and had no rim, so they're traced afresh.
-fn Works.build_enclaves(edit self, enclaves: Enclaves, design: Design) {
-  @roads = Network(@roads).roads
-  @lay_streets(enclaves.districts, design, enclaves.terrain)
-  while country.next_inner_link(@roads) is some((from, to)) {
-    @build_link(from, to, enclaves.terrain)
-  }
-}
-
-fn Works.add_bridges(edit self, crossings: [Crossing], wanted: Int) {
-  while @bridges.size < wanted and next_bridge(crossings, @roads) is some(bridge) {
-    @build_bridge(bridge)
-  }
-}
-
-// Makes country roads of the bridges' dry parts. If that leaves more bridges than were wanted, the
-// last of those that only save a detour are taken down. Returns whether anything has changed.
-fn Works.mend_bridges(edit self, wanted: Int, terrain: Terrain) -> Bool {
-  drafted = replace(edit @bridges, Map())
-  for name, bridge in drafted {
-    pieces = country.pieces_of(bridge.from, bridge.to, terrain)
-    if bridge.detour is not none and @bridges.size >= wanted {
-      @roads.retain(road => road.street.name != name)
-    } else if pieces is [only] and only.kind == :bridge {
-      @bridges[name] = bridge
-    } else {
-      @rebuild_bridge(name, pieces)
-    }
-  }
-
-  @bridges != drafted
-}
-
-// The first piece that's a bridge keeps the name.
-fn Works.rebuild_bridge(edit self, name: Text, pieces: [Stretch]) {
-  proved require @namer.given.has(name)
-  claim every earlier in old @namer.given { @namer.given.has(earlier) }
-
-  @roads.retain(road => road.street.name != name)
-  for piece in pieces {
-    if piece.kind == :bridge and not @bridges.has(name) {
-      @roads.push(Road { from: piece.from, to: piece.to, street: Street { name, kind: :bridge } })
-      @bridges[name] = Bridge { from: piece.from, to: piece.to, detour: none }
-    } else {
-      @build_stretch(piece)
-    }
-  }
-}
-
-fn Works.build_link(edit self, from: Spot, to: Spot, terrain: Terrain) {
-  for stretch in country.stretches_of(from, to, terrain) { @build_stretch(stretch) }
-}
-
-fn Works.build_stretch(edit self, stretch: Stretch) {
-  claim every name in old @namer.given { @namer.given.has(name) }
-
-  if stretch.kind == :bridge {
-    @build_bridge(Bridge { from: stretch.from, to: stretch.to, detour: none })
-  } else {
-    _ = @build(stretch.kind, [stretch.from, stretch.to])
-  }
-}
-
-fn Works.build_bridge(edit self, bridge: Bridge) {
-  claim @bridges.size == (old @bridges).size + 1
-  claim every earlier in old @namer.given { @namer.given.has(earlier) }
-
-  name = @build(:bridge, [bridge.from, bridge.to])
-  @bridges[name] = bridge
-}
-
-// Adds a street that meets no other on its way, and returns its name.
-fn Works.build(edit self, kind: Kind, stops: [Spot]) -> Text {
-  // The new roads have this name, and none of the others has.
-  claim @roads.starts_with(old @roads)
-  claim every i, road in @roads { (road.street.name == result) == (i >= (old @roads).size) }
-  claim @namer.given.has(result) and not @bridges.has(result) and identical(@bridges, old @bridges)
-  claim every name in old @namer.given { @namer.given.has(name) }
-
-  street = @namer.name(Trace { kind, points: stops.map(stop => stop.point()) })
-  for i in 1..stops.size {
-    @roads.push(Road { from: stops[i - 1], to: stops[i], street })
-  }
-
-  street.name
+  for name, road in road_for_each_name(roads, middles) { points[name] = road.middle() }
+  points
 }

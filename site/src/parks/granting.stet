@@ -12,8 +12,7 @@ import ../rules/town { Town, is_fit_for_town }
 import ./choices { Wish }
 import ./layout { Layout }
 
-// `labels` says where each street's name is printed.
-pub fn as_chosen(town: Town, design: Design, labels: Map<Text, Point>) -> Town {
+pub fn as_chosen(town: Town, design: Design) -> Town {
   spec made = Layout(town.network.roads, town.blocks)
   claim if design.choices().is_empty() { identical(result, town) }
 
@@ -38,7 +37,7 @@ pub fn as_chosen(town: Town, design: Design, labels: Map<Text, Point>) -> Town {
   layout = Layout(town.network.roads, town.blocks)
   wishes = layout.wishes(design.choices())
   blocks = List.filled_by(town.blocks.size, i => granted(layout, i, wishes.get(i), design))
-  town.with_blocks(blocks, labels)
+  town.with_blocks(blocks)
 }
 
 // One that was a park already keeps its outline.

@@ -17,7 +17,7 @@ fn before_and_after(roads: [Road], design: Design, choices: [Choice]) -> (Block,
   made = town_among(roads, design: design)
   at = choices[choices.size - 1].at
   number = number_at(made, at.x / 100, at.y / 100) else panic("it's in a block")
-  town = as_chosen(made, choosing(design, choices), Map())
+  town = as_chosen(made, choosing(design, choices))
   for i, block in made.blocks { expect i == number or town.blocks[i] == block }
   (made.blocks[number], town.blocks[number])
 }

@@ -21,14 +21,13 @@ pub spec fn has_true_squares(entries: [Entry], roads: [Road]) -> Bool {
   }
 }
 
-// Of the squares that a street crosses, it's listed under the one nearest to where `labels` says
-// that its name is printed, so that a reader finds it there.
-pub fn index_of(roads: [Road], labels: Map<Text, Point>) -> List<Entry> {
+// A street is listed under the square of its road that's nearest to its point in `targets`.
+pub fn index_of(roads: [Road], targets: Map<Text, Point>) -> List<Entry> {
   claim is_index_of(result, roads)
   claim every i in 1..result.size { result[i - 1].name <= result[i].name }
 
   var entries = List<Entry>()
-  for name, road in road_for_each_name(roads, labels) {
+  for name, road in road_for_each_name(roads, targets) {
     entries.push(Entry { name, square: Square.between(road.from, road.to) })
   }
 
@@ -36,22 +35,25 @@ pub fn index_of(roads: [Road], labels: Map<Text, Point>) -> List<Entry> {
   entries
 }
 
-pub fn road_for_each_name(roads: [Road], labels: Map<Text, Point>) -> Map<Text, Road> {
+pub fn road_for_each_name(roads: [Road], targets: Map<Text, Point>) -> Map<Text, Road> {
   claim every road in roads { result.has(road.street.name) }
   claim every name, road in result { road.street.name == name and roads.has(road) }
 
   var chosen = Map<Text, Road>()
   for road in roads {
     name = road.street.name
-    if chosen.get(name) is some(rival) and not is_nearer(road, rival, labels.get(name)) { continue }
+    if chosen.get(name) is some(rival) and not is_nearer(road, rival, targets.get(name)) {
+      continue
+    }
+
     chosen[name] = road
   }
 
   chosen
 }
 
-// A street with no label is listed by its longest road.
-fn is_nearer(road: Road, rival: Road, label: Point?) -> Bool {
-  target = label else return road.length() > rival.length()
-  distance(road.middle(), target) < distance(rival.middle(), target)
+// A street with no target is listed by its longest road.
+fn is_nearer(road: Road, rival: Road, target: Point?) -> Bool {
+  at = target else return road.length() > rival.length()
+  distance(road.middle(), at) < distance(rival.middle(), at)
 }

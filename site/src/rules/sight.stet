@@ -47,7 +47,7 @@ pub spec fn is_in_sight(name: Text, roads: [Road], blocks: [Block]) -> Bool {
   }
 }
 
-pub fn index_in_sight(roads: [Road], blocks: [Block], labels: Map<Text, Point>) -> List<Entry> {
+pub fn index_in_sight(roads: [Road], blocks: [Block], targets: Map<Text, Point>) -> List<Entry> {
   claim every road in roads {
     result.count(entry => entry.name == road.street.name)
       == if is_in_sight(road.street.name, roads, blocks) { 1 } else { 0 }
@@ -58,7 +58,7 @@ pub fn index_in_sight(roads: [Road], blocks: [Block], labels: Map<Text, Point>) 
   claim every i in 1..result.size { result[i - 1].name <= result[i].name }
 
   names = names_in_sight(roads, blocks)
-  index_of(roads.filter(road => names.has(road.street.name)), labels)
+  index_of(roads.filter(road => names.has(road.street.name)), targets)
 }
 
 // The names of the streets that a lot fronts, or that come out from under the others somewhere.

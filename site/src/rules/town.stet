@@ -13,6 +13,7 @@ pub type Town {
   pub readonly network: Network,
   pub readonly blocks: List<Block>,
   pub readonly index: List<Entry>,
+  index_points: Map<Text, Point>,
 }
   claim every block in @blocks { block.keeps_rules(@network.roads) }
   claim every block in @blocks {
@@ -61,9 +62,14 @@ spec fn Site.becomes(self, block: Block, roads: [Road]) -> Bool {
     and block.use is not :park(:chosen)
 }
 
-// `labels` says where each street's name is printed. A site that's all paving is part of a
-// junction, and gets no block.
-pub fn Town.new(take network: Network, sites: [Site], labels: Map<Text, Point>, seed: u32) -> Town {
+// Each street is listed in the index by its road that's nearest to its point in `index_points`. A
+// site that's all paving is part of a junction, and gets no block.
+pub fn Town.new(
+  take network: Network,
+  sites: [Site],
+  take index_points: Map<Text, Point>,
+  seed: u32,
+) -> Town {
   claim result.network.roads == network.roads and result.blocks.size <= sites.size
   claim result.blocks.size
     >= sites.count(site => find_ground(site.outline(), network.roads) is not none)
@@ -97,8 +103,8 @@ pub fn Town.new(take network: Network, sites: [Site], labels: Map<Text, Point>, 
     }
   }
 
-  index = index_in_sight(network.roads, blocks, labels)
-  Town { network, blocks, index }
+  index = index_in_sight(network.roads, blocks, index_points)
+  Town { network, blocks, index, index_points }
 }
 
 pub spec fn is_fit_for_town(block: Block, roads: [Road]) -> Bool {
@@ -110,10 +116,10 @@ pub spec fn is_fit_for_town(block: Block, roads: [Road]) -> Bool {
 
 // The same streets with other blocks. Which streets can be seen depends on the lots that front
 // them.
-pub fn Town.with_blocks(self, take blocks: List<Block>, labels: Map<Text, Point>) -> Town {
+pub fn Town.with_blocks(self, take blocks: List<Block>) -> Town {
   proved require every block in blocks { is_fit_for_town(block, @network.roads) }
   claim identical(result.network, @network) and identical(result.blocks, blocks)
 
-  index = index_in_sight(@network.roads, blocks, labels)
-  Town { network: @network, blocks, index }
+  index = index_in_sight(@network.roads, blocks, @index_points)
+  Town { network: @network, blocks, index, index_points: @index_points }
 }
