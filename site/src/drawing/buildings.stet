@@ -43,17 +43,12 @@ type Paths {
 
 // Chance is drawn on for one block after another, as the page made them. So one that the person has
 // turned into a park, or built on, uses up its old share, and has a stream of its own.
-pub fn blocks(
-  all: [Block],
-  replaced: Map<Int, Block>,
-  seed: u32,
-  named: Set<Thing>,
-) -> List<Layer> {
+pub fn blocks(all: [Block], as_made: [Block], seed: u32, named: Set<Thing>) -> List<Layer> {
   var rng = random.stream(seed, 6)
   var shown = Paths {}, unseen = Paths {}
   for i, block in all {
-    if replaced.get(i) is some(made) and made.is_park() != block.is_park() {
-      unseen.add(i, made, named, edit rng)
+    if as_made[i].is_park() != block.is_park() {
+      unseen.add(i, as_made[i], named, edit rng)
       var own_rng = random.stream(seed, 100 + i)
       shown.add(i, block, named, edit own_rng)
     } else {

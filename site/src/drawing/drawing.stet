@@ -5,12 +5,14 @@ import ../growth/plan { Plan }
 import ../growth/terrain { Terrain }
 import ../growth/trace { Pose, poses_along }
 import ../naming/gazetteer { Gazetteer }
+import ../naming/things { townscape_of }
 import ../rules/road { Kind }
+import ../rules/town { Town }
 import ./buildings
 import ./ink { Layer }
 import ./landscape
-import ./own_labels { labels_for }
 import ./margin
+import ./own_labels { labels_for }
 import ./paving
 import ./widths { width_of }
 
@@ -25,19 +27,21 @@ pub data Drawing { layers: List<Layer>, captions: List<Caption>, own_captions: L
 // How far a baseline is below the middle of its street, as a share of the letters' size.
 const baseline_drop = 0.3
 
-pub fn draw(plan: Plan, terrain: Terrain, seed: u32, names: Gazetteer = Gazetteer {}) -> Drawing {
+// `town` is the plan's town once the person's choices have been applied.
+pub fn draw(plan: Plan, town: Town, names: Gazetteer, terrain: Terrain, seed: u32) -> Drawing {
   country = [landscape.hills(terrain, seed), landscape.woods(terrain, seed)]
-  (blocks, roads) = (plan.town.blocks, plan.town.network.roads)
-  town = buildings.ground(blocks, roads)
-    + buildings.blocks(blocks, plan.replaced, seed, Set.of(names.places().map(it => it.thing)))
+  (blocks, roads) = (town.blocks, town.network.roads)
+  named = Set.of(names.places().map(it => it.thing))
+  built = buildings.ground(blocks, roads)
+    + buildings.blocks(blocks, plan.town.blocks, seed, named)
     + paving.streets(roads)
     + [buildings.tiny_parks(blocks, roads)]
-  labels = labels_for(plan, names)
+  labels = labels_for(plan.labels, townscape_of(town), names)
   leaders = labels.leaders.map(it => ink.disc(it[0], 0.5) + ink.line(it)).join("")
   Drawing {
     layers: country
       + landscape.water(terrain)
-      + town
+      + built
       + margin.layers()
       + [Layer { ink: :leader, path: leaders }],
     captions: labels.page.map(caption_of),

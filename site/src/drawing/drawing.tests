@@ -1,10 +1,9 @@
+import ../atlas { atlas_of }
 import ../design { Design }
 import ../geometry/point { Point }
 import ../geometry/polygon
-import ../growth/plan { grow }
 import ../growth/zoning { sites_of }
 import ../rules/network { Network }
-import ../rules/town { Town }
 import ../tests/audit/audit
 import ../tests/helpers/designs { choice, choosing, harbour_town }
 import ../tests/helpers/shapes { street }
@@ -21,7 +20,8 @@ test "a block is coloured right up to the kerb of a bend that juts into it, howe
   town = Town(Network(roads), sites_of(roads, roads, design), Map(), 1)
   expect town.blocks is [block] and (block.use is :built(_)) == (design.block_size == 72)
 
-  layers = draw(Plan { town, labels: Map(), bridges: Map() }, Terrain(design), 1).layers
+  plan = Plan { town, labels: Map(), bridges: Map() }
+  layers = draw(plan, town, Gazetteer {}, Terrain(design), 1).layers
   expect audit.bare_paper(town.blocks, roads, layers) == []
 }
 
@@ -43,15 +43,14 @@ fn marks_of(drawing: Drawing) -> List<(Point, Text)> {
 
 test "a choice changes no house or tree outside its block, and none in a block that's as chosen" {
   set_time_limit(2m)
-  design = harbour_town
-  terrain = Terrain(design)
-  before = draw(grow(design, terrain), terrain, design.seed)
+  plain = atlas_of(harbour_town)
   idle = [choice(:park, 350, 390), choice(:houses, 960, 655)]
-  expect draw(grow(choosing(design, idle), terrain), terrain, design.seed) == before
+  expect atlas_of(choosing(harbour_town, idle)).drawing == plain.drawing
 
-  plan = grow(choosing(design, [choice(:park, 520, 635), choice(:houses, 365, 574)]), terrain)
-  after = draw(plan, terrain, design.seed)
-  changed = plan.replaced.values()
+  chosen = atlas_of(choosing(harbour_town, [choice(:park, 520, 635), choice(:houses, 365, 574)]))
+  expect chosen.blocks_as_made() == plain.blocks
+  (before, after) = (plain.drawing, chosen.drawing)
+  changed = plain.blocks.filter(block => not chosen.blocks.has(block))
   [outside_before, outside_after] = [before, after].map(drawing => {
     marks_of(drawing).filter(it => not changed.any(block => polygon.contains(block.outline, it.0)))
   }) else panic("there are two")

@@ -3,10 +3,9 @@ import ../geometry/point { Point, direction, distance, point }
 import ../geometry/polygon
 import ../geometry/polyline
 import ../growth/labels { Label, are_apart, labels_of }
-import ../growth/plan { Plan }
 import ../growth/routes { Route, routes_of }
 import ../naming/gazetteer { Gazetteer, Listing }
-import ../naming/things { Thing, Townscape, townscape_of }
+import ../naming/things { Thing, Townscape }
 import ../rules/road { Road, Street }
 import ../rules/sheet { is_on_sheet }
 import ./room { Obstacle, Request, half_height, nearest_room, obstacles_along }
@@ -20,8 +19,8 @@ const east = point(1.0, 0.0)
 // A leader is a line from a thing to its name, where that's beside it.
 pub data Labels { page: List<Label>, own: List<Label>, leaders: List<List<Point>> }
 
-pub fn labels_for(plan: Plan, names: Gazetteer) -> Labels {
-  town = townscape_of(plan.town)
+// `page` has the labels that the town grew with. Only those of indexed streets are printed.
+pub fn labels_for(page: Map<Text, Label>, town: Townscape, names: Gazetteer) -> Labels {
   var own = List<Label>(), left = List<Listing>()
   for listing in names.listings.filter(it => it.is_own) {
     if on_street(listing, town, own) is some(label) { own.push(label) } else { left.push(listing) }
@@ -42,7 +41,8 @@ pub fn labels_for(plan: Plan, names: Gazetteer) -> Labels {
     own.push(label)
   }
 
-  Labels { page: giving_way(plan, names, own), own, leaders }
+  indexed = page.filter((name, _) => town.index.any(entry => entry.name == name))
+  Labels { page: giving_way(indexed, town, names, own), own, leaders }
 }
 
 // The name goes in the street's listed square, or as near to that as it can.
@@ -126,16 +126,20 @@ fn leader(heart: Point, label: Label) -> List<Point> {
 
 // The page's labels stay where they are if they can. One that's in the way, or whose street has got
 // a spare name, is placed afresh if there's room.
-fn giving_way(plan: Plan, names: Gazetteer, own: [Label]) -> List<Label> {
-  var placed =
-    plan.labels.filter((_, label) => own.all(it => are_apart(it.baseline, label.baseline)))
+fn giving_way(
+  page: Map<Text, Label>,
+  town: Townscape,
+  names: Gazetteer,
+  own: [Label],
+) -> List<Label> {
+  var placed = page.filter((_, label) => own.all(it => are_apart(it.baseline, label.baseline)))
   var moving = List<Route>()
   for listing in names.listings {
     :street(grown) = listing.thing else continue
     is_renamed = listing.name != grown
     if listing.is_own or is_renamed { placed.retain((name, _) => name != grown) }
-    if not listing.is_own and (is_renamed or plan.labels.has(grown) and not placed.has(grown)) {
-      for route in routes_of(townscape_of(plan.town).roads_of(grown)) {
+    if not listing.is_own and (is_renamed or page.has(grown) and not placed.has(grown)) {
+      for route in routes_of(town.roads_of(grown)) {
         moving.push(Route { ..route, street: Street { ..route.street, name: listing.name } })
       }
     }

@@ -1,10 +1,10 @@
 import random
 import ../atlas { atlas_of }
-import ../growth/plan { grow }
+import ../growth/plan { Plan, grow }
 import ../growth/terrain { Terrain }
 import ../naming/gazetteer { gazetteer_of }
 import ../naming/own_names { Anchor, OwnName, OwnNames, Sort, Way }
-import ../naming/things { way_of }
+import ../naming/things { townscape_of, way_of }
 import ../samples { Sample }
 import ../tests/helpers/designs { harbour_town, named, own }
 import ../tests/helpers/shapes { gap_to }
@@ -12,7 +12,8 @@ import ../tests/helpers/shapes { gap_to }
 fn harbour_plan() -> Plan { grow(harbour_town, Terrain(harbour_town)) }
 
 fn labels_with(plan: Plan, take names: List<OwnName>) -> Labels {
-  labels_for(plan, gazetteer_of(OwnNames { names }, townscape_of(plan.town)))
+  town = townscape_of(plan.town)
+  labels_for(plan.labels, town, gazetteer_of(OwnNames { names }, town))
 }
 
 fn on(plan: Plan, street: Str, text: Text) -> OwnName {
@@ -70,7 +71,7 @@ test "however names are crowded, each is lettered in full on the sheet, and touc
   })
 
   gazetteer = gazetteer_of(OwnNames { names }, townscape_of(plan.town))
-  found = labels_for(plan, gazetteer)
+  found = labels_for(plan.labels, townscape_of(plan.town), gazetteer)
   placed = gazetteer.listings.filter(it => it.is_own).map(it => it.name)
   expect placed.size > 40 and found.own.map(it => it.text).sorted() == placed.sorted()
   for label in found.own {

@@ -1,8 +1,6 @@
-// Grows a town from a design, one stage after another.
+// Grows the page's own town from a design, without the person's choices or names.
 import ../design { Design }
 import ../geometry/point { Point }
-import ../parks/granting { as_chosen }
-import ../rules/block { Block }
 import ../rules/index { road_for_each_name }
 import ../rules/road { Road }
 import ../rules/town { Town }
@@ -14,28 +12,16 @@ import ./works { Roadworks, build_roads }
 import ./zoning { sites_of }
 
 // Labels and bridges are by their streets' names, and bridges are in the order that they were
-// built. `replaced` has the blocks that the person's choices changed, as the page made them.
-pub data Plan {
-  town: Town,
-  labels: Map<Text, Label>,
-  bridges: Map<Text, Bridge>,
-  replaced: Map<Int, Block> = Map(),
-}
+// built. A street that isn't in the index may have a label too, since a choice can bring it in.
+pub data Plan { town: Town, labels: Map<Text, Label>, bridges: Map<Text, Bridge> }
 
 pub fn grow(design: Design, terrain: Terrain) -> Plan {
   Roadworks { draft, network, bridges } = take build_roads(design, terrain)
   sites = sites_of(network.roads, draft.roads, design)
   (kept, added) = kept_and_added(network.roads, draft.roads)
-  var labels = place_labels(draft.roads, kept, added)
-  made = Town(network, sites, index_points(kept + added, labels), design.seed)
-  town = as_chosen(made, design)
-  var replaced = Map<Int, Block>()
-  for i, block in made.blocks {
-    if block != town.blocks[i] { replaced[i] = block }
-  }
-
-  labels.retain((name, _) => town.index.any(entry => entry.name == name))
-  Plan { town, labels, bridges, replaced }
+  labels = place_labels(draft.roads, kept, added)
+  town = Town(network, sites, index_points(kept + added, labels), design.seed)
+  Plan { town, labels, bridges }
 }
 
 // The roads that mending left alone, in the draft's order, and those that it built.

@@ -56,7 +56,7 @@ test "a park of mine follows the kerb round a sharp bend, and lots that replace 
 }
 
 fn grown(design: Design, choices: [Choice]) -> Town {
-  grow(choosing(design, choices), Terrain(design)).town
+  as_chosen(grow(design, Terrain(design)).town, choosing(design, choices))
 }
 
 fn lots_at(town: Town, x: Int, y: Int) -> List<Text> {

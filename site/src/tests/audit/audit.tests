@@ -1,6 +1,6 @@
 // Checks a grown town against the rules in README.md, by slow and plain means.
 import ../../design { Design }
-import ../../drawing/drawing { draw }
+import ../../drawing/drawing { Caption, draw }
 import ../../drawing/ink { Ink, Layer }
 import ../../geometry/point {
   Point, crossing, direction, distance, distance_to_segment, heading, point,
@@ -12,9 +12,12 @@ import ../../growth/kerbs { plot_within }
 import ../../growth/plan { Plan, grow }
 import ../../growth/routes { routes_of }
 import ../../growth/terrain { Terrain }
+import ../../naming/gazetteer { Gazetteer }
+import ../../parks/granting { as_chosen }
 import ../../rules/block { Block }
 import ../../rules/lot { Lot }
 import ../../rules/road { Road }
+import ../../rules/town { Town }
 import ../helpers/inks { Stroke, is_kerb_broken, mesh_round, strokes_near, strokes_of }
 import ../helpers/shapes { gap_to, place }
 import ../helpers/svg { centres_of_discs, lines_in }
@@ -22,25 +25,28 @@ import ./bridge_audit { bridge_faults }
 import ./kerb_audit { kerb_faults }
 import ./water_audit { water_faults }
 
-// All that's wrong with the town that this design grows.
+// All that's wrong with the town that this design grows, once its choices are applied.
 pub fn faults(design: Design) -> List<Text> {
   terrain = Terrain(design)
   plan = grow(design, terrain)
-  roads = plan.town.network.roads
-  layers = draw(plan, terrain, design.seed).layers
+  town = as_chosen(plan.town, design)
+  roads = town.network.roads
+  drawing = draw(plan, town, Gazetteer {}, terrain, design.seed)
+  layers = drawing.layers
   network_faults(roads, terrain)
-    + missing_districts(plan, terrain)
+    + missing_districts(town, terrain)
     + idle_markers(roads, design, terrain)
-    + plan.town.blocks.flat_map(block => block_faults(block, roads, terrain))
-    + plan.town.blocks.flat_map(block => kerb_faults(block, roads))
+    + town.blocks.flat_map(block => block_faults(block, roads, terrain))
+    + town.blocks.flat_map(block => kerb_faults(block, roads))
     + bridge_faults(plan, design, terrain)
     + water_faults(roads, terrain)
-    + index_faults(plan)
-    + lost_ground(plan.town.blocks, roads)
-    + bare_paper(plan.town.blocks, roads, layers)
-    + needless_parks(plan.town.blocks, roads, design)
-    + hidden_parks(plan.town.blocks, layers)
-    + house_faults(plan.town.blocks, shapes_in(layers, [:house, :pale_house, :dark_house]))
+    + index_faults(town)
+    + unlisted_names(plan, town, drawing.captions)
+    + lost_ground(town.blocks, roads)
+    + bare_paper(town.blocks, roads, layers)
+    + needless_parks(town.blocks, roads, design)
+    + hidden_parks(town.blocks, layers)
+    + house_faults(town.blocks, shapes_in(layers, [:house, :pale_house, :dark_house]))
     + avenue_end_faults(roads, layers)
 }
 
@@ -62,8 +68,8 @@ fn network_faults(roads: [Road], terrain: Terrain) -> List<Text> {
 }
 
 // The network could be made whole by leaving districts out, so see that each one is still there.
-fn missing_districts(plan: Plan, terrain: Terrain) -> List<Text> {
-  roads = plan.town.network.roads
+fn missing_districts(town: Town, terrain: Terrain) -> List<Text> {
+  roads = town.network.roads
   districts = terrain.townness.contours(0.0).filter(it => polygon.area(it) >= 4000.0)
   districts.filter_map(district => {
     // A very sharp tip may be cut back, as a dead end.
@@ -74,7 +80,7 @@ fn missing_districts(plan: Plan, terrain: Terrain) -> List<Text> {
     // An enclosed one's rim keeps clear of the town round it, and if their streets meet, it has
     // none.
     is_enclosed = districts.any(other => other != district and polygon.contains(other, district[0]))
-    blocks = plan.town.blocks.filter(it => polygon.contains(district, it.outline[0]))
+    blocks = town.blocks.filter(it => polygon.contains(district, it.outline[0]))
     if is_enclosed and blocks.any(it => it.use is :built(_)) { return none }
     "the district at {place(district[0])} is missing"
   })
@@ -326,16 +332,13 @@ fn spread_over(outline: [Point], steps: Size = 20) -> List<Point> {
   ([polygon.centre(outline)] + mesh).filter(at => polygon.contains(outline, at))
 }
 
-fn index_faults(plan: Plan) -> List<Text> {
-  roads = plan.town.network.roads
+fn index_faults(town: Town) -> List<Text> {
+  roads = town.network.roads
   var found = List<Text>()
-  listed = plan.town.index.map(it => it.name)
+  listed = town.index.map(it => it.name)
   if listed != Set.of(listed).into_list().sorted() { found.push("the index is out of order") }
-  if not (plan.labels.keys() + plan.bridges.keys()).all(name => listed.has(name)) {
-    found.push("a name that's shown isn't in the index")
-  }
 
-  lots = plan.town.blocks.flat_map(block => copy block.lots())
+  lots = town.blocks.flat_map(block => copy block.lots())
   fronted = Set.of(lots.map(lot => roads[lot.road].street.name))
   for name in Set.of(roads.map(it => it.street.name)) {
     // The points that are tried are 2 cm apart, so the furthest out may be missed by 1 cm.
@@ -348,7 +351,7 @@ fn index_faults(plan: Plan) -> List<Text> {
     }
   }
 
-  for entry in plan.town.index {
+  for entry in town.index {
     is_there = roads.any(
       road => road.street.name == entry.name and reference(road.middle()) == entry.square.label()
     )
@@ -358,6 +361,14 @@ fn index_faults(plan: Plan) -> List<Text> {
   }
 
   found
+}
+
+// A caption may be shortened, so its label says which street it's for.
+fn unlisted_names(plan: Plan, town: Town, captions: [Caption]) -> List<Text> {
+  captioned = plan.labels.filter((_, label) => captions.any(it => it.text == label.text)).keys()
+  (captioned + plan.bridges.keys())
+    .filter(name => town.index.all(entry => entry.name != name))
+    .map(name => "{name} is shown, but isn't in the index")
 }
 
 // Whether the street's middle line is ever this many metres clear of all other streets' paving.
