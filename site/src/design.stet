@@ -68,6 +68,21 @@ pub fn Design.with_choices(self, take choices: Choices) -> Design {
   Design { ..self, chosen: Flat(choices) }
 }
 
+// Each depends on more of a design than the one before it:
+// - `streets`, with the blocks as the page makes them, depend on no choice and no name.
+// - `blocks`, as parks or lots, depend on the choices too.
+// - `plan`, as it's drawn and indexed, depends on the person's names too.
+// None depends on the town's title, which is printed over the finished plan.
+pub type Outcome = streets | blocks | plan
+
+// Leaves out all that doesn't bear on the outcome, so that two designs can be compared for it.
+pub fn Design.bearing_on(self, outcome: Outcome) -> Design {
+  var part = Design { ..self, name: "" }
+  if outcome is :streets | :blocks { part.own = Flat(OwnNames {}) }
+  if outcome is :streets { part.chosen = Flat(Choices {}) }
+  part
+}
+
 pub Design is Json
 pub Marker is Json
 pub Pattern is Json

@@ -34,7 +34,7 @@ var pressed_zoom = Zoom()
 live pointed: Finding? = if press.printed is some(town)
     and @pointed_at is some(at)
     and hand.tool is none | some(:name | :park)
-    and name_box.chosen is none {
+    and name_box.being_named is none {
   finding.find(town, at)
 } else {
   none
@@ -125,7 +125,7 @@ pub view Board() {
         if press.printed is some(printed) and desk.entry is some(name) {
           <EntryHighlight town={printed} name={name}/>
         }
-        if press.printed is some(printed) and (name_box.chosen else @pointed) is some(it) {
+        if press.printed is some(printed) and (name_box.being_named else @pointed) is some(it) {
           <FindingHighlight town={printed} finding={it}/>
         }
         if desk.panel == :design { <Guides/> }

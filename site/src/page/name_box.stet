@@ -7,24 +7,22 @@ import ../design { Design }
 import ../finding { Finding }
 import ../geometry/point { Point }
 import ../naming/giving { Refusal, giving }
-import ../naming/own_names { OwnNames, longest_own_name, most_own_names }
+import ../naming/own_names { longest_own_name, most_own_names }
 import ../naming/things { Thing, is_nameable_park, least_named_park }
 import ./desk
 import ./hand
 import ./press
 import ./studio
 
-// What's being named, and the town that it's in. `own_name` is the person's name for it so far.
-data Choice { finding: Finding, pointed: Point?, town: Design?, own_name: Text? }
+// What's being named, and the design that it grew from. `own_name` is the person's name for it so
+// far.
+data Subject { finding: Finding, pointed: Point?, grown_from: Design?, own_name: Text? }
 
-var choice: Choice? = none
+var subject: Subject? = none
 var typed = ""
 var complaint = ""
 
-pub live chosen: Finding? = @choice?.finding
-
-// The design that the plan's streets, parks and lots grew from.
-live printed_town: Design? = press.last_grown.map(it => it.with_names(OwnNames {}))
+pub live being_named: Finding? = @subject?.finding
 
 pub fn open_at(at: Point) {
   town = press.printed else return
@@ -48,7 +46,7 @@ pub fn open_for(thing: Thing) {
 fn open(town: Atlas, found: Finding, pointed: Point?) {
   hand.select(none)
   own_name = own_name_of(found.thing)
-  @choice = Choice { finding: found, pointed, town: @printed_town, own_name }
+  @subject = Subject { finding: found, pointed, grown_from: press.source_of_blocks, own_name }
   @typed = town.gazetteer.listing_of(found.thing)?.name else ""
   @complaint = ""
 }
@@ -60,15 +58,17 @@ fn own_name_of(thing: Thing) -> Text? {
 
 fn close() {
   confirm.stop()
-  @choice = none
+  @subject = none
 }
 
 action confirm() {
   skip if running
 
   await until not press.is_behind
-  Choice { finding: found, pointed, town: grown_from, own_name } = copy @choice else return
-  if grown_from != @printed_town or own_name != own_name_of(found.thing) or press.has_failed {
+  Subject { finding: found, pointed, grown_from, own_name } = copy @subject else return
+  if grown_from != press.source_of_blocks
+      or own_name != own_name_of(found.thing)
+      or press.has_failed {
     @complaint = "The town has changed since you chose this. Cancel, and choose it again."
     return
   }
@@ -85,7 +85,7 @@ action confirm() {
 }
 
 fn finish() {
-  if @choice.take() is some(it) and it.pointed is none { follow(it.finding.thing) }
+  if @subject.take() is some(it) and it.pointed is none { follow(it.finding.thing) }
 }
 
 // What was chosen in the index stays chosen, wherever its new name puts it.
@@ -123,7 +123,7 @@ table noun(thing: Thing) -> Str {
 }
 
 pub view NameBox() {
-  it = @choice else return
+  it = @subject else return
   title = "Name this {noun(it.finding.thing)}"
 
   // A click outside, such as the second of a double click, mustn't close it or take its focus. The

@@ -1,23 +1,14 @@
 // Turning a block into a park, or building on one.
 import widgets/toasts
 import ../atlas { Atlas }
-import ../design { Design }
 import ../finding
 import ../geometry/point { Point }
-import ../naming/own_names { OwnNames }
 import ../parks/choices { Choices, Wish, most_choices }
 import ../parks/layout { Layout }
 import ../parks/toggling { Refusal, toggling }
 import ../rules/sheet { Spot }
 import ./press
 import ./studio
-
-// All that the streets, and the blocks that the page makes, depend on.
-fn groundwork(design: Design) -> Design {
-  Design { ..design, name: "" }.with_names(OwnNames {}).with_choices(Choices {})
-}
-
-live is_growing = press.last_grown.map(groundwork) != groundwork(studio.design)
 
 fn toggled(town: Atlas, at: Point) -> Choices {
   blocks = town.blocks_as_made()
@@ -26,14 +17,14 @@ fn toggled(town: Atlas, at: Point) -> Choices {
 
 // What using the tool here would ask for, or none if it would be refused.
 pub fn wish_at(at: Point) -> Wish? {
-  if @is_growing { return none }
+  if press.are_streets_behind { return none }
 
   choices = toggled(try press.printed, at) catch _ { return none }
   choices.choices.last()?.wish
 }
 
 pub fn use_at(at: Point) {
-  if @is_growing {
+  if press.are_streets_behind {
     toasts.show("The town is still growing. Try again once it's drawn.")
     return
   }

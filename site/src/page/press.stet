@@ -9,17 +9,23 @@ import ./studio
 
 pub var printed: Atlas? = none
 pub var has_failed = false
-pub var last_grown: Design? = none
+var last_grown: Design? = none
 
 // If the town couldn't be grown, all the person's names are waiting.
 pub live gazetteer: Gazetteer = @printed?.gazetteer else Gazetteer {
   waiting: @last_grown.map(it => it.own_names().texts().sorted_by(text => key_of(text))) else [],
 }
 
-// The town's own name doesn't affect how a town grows.
-live wanted = Design { ..studio.design, name: "" }
 pub live printed_seed = @last_grown?.seed else 0
+
+live wanted = studio.design.bearing_on(:plan)
 pub live is_behind = @last_grown != @wanted
+
+// A choice or a name that isn't drawn yet doesn't count, since it moves no street.
+pub live are_streets_behind = @last_grown?.bearing_on(:streets) != @wanted.bearing_on(:streets)
+
+// While this stays the same, so does every street, park and lot that's printed.
+pub live source_of_blocks: Design? = @last_grown?.bearing_on(:blocks)
 
 // A town that's under way is finished even if the design has moved on, so that the plan follows a
 // drag as fast as it can.

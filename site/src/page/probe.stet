@@ -50,7 +50,7 @@ pub view Probe(start: Point, on.point: Point?) {
     style.top="{100.0 * @share.y}%"
     on.focus={move_to(if @is_naming { @at } else { start })}
     on.blur={
-      @is_naming = name_box.chosen is not none
+      @is_naming = name_box.being_named is not none
       on.point(none)
     }
     on.click={
