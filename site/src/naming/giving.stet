@@ -6,7 +6,7 @@ import ./gazetteer { Gazetteer }
 import ./own_names { Anchor, OwnName, OwnNames, Spelling, key_of, most_own_names, tidied }
 import ./things { Thing, Townscape, is_nameable_park, way_of }
 
-pub type Refusal = blank | too_long(Int) | in_use(Text) | too_many | cramped
+pub type Refusal = blank | too_long(Int) | in_use(Text) | too_small | cramped | too_many
 
 // `names` says where the person's `own` names are now. `pointed` is none for a choice in the index.
 pub fn giving(
@@ -24,18 +24,13 @@ pub fn giving(
   holder = names.listings.first_where(it => it.is_own and key_of(it.name) == key_of(text))
   if holder is some(it) and it.thing != thing { fail Refusal.in_use(it.name) }
 
-  if names.listing_of(thing) is some(present) and present.is_own {
-    respelling(own, present.name, text)
-  } else {
-    placing(own, OwnName {
-      text,
-      anchor: anchor_on(thing, town, pointed) else fail Refusal.cramped,
-    })
+  match opening_on(own, names, town, thing, pointed) {
+    :in_place_of(present) => respelling(own, present, text)
+    :at(anchor) => placing(own, OwnName { text, anchor })
   }
 }
 
-// Whether there's any name that it could be given. With no room for another, a waiting one can
-// move.
+// Whether there's any name that it could be given.
 pub fn can_be_named(
   own: OwnNames,
   names: Gazetteer,
@@ -43,11 +38,36 @@ pub fn can_be_named(
   thing: Thing,
   pointed: Point,
 ) -> Bool {
-  if thing is :park(block) and not is_nameable_park(town.blocks[block]) { return false }
-  if names.listing_of(thing)?.is_own == true { return true }
+  _ = opening_on(own, names, town, thing, pointed) catch _ { return false }
+  true
+}
 
-  has_room = own.names.size < most_own_names or not names.waiting.is_empty()
-  has_room and anchor_on(thing, town, pointed) is not none
+// Where a name for a thing would go: over the person's present name for it, or at a new anchor.
+type Opening = in_place_of(Text) | at(Anchor)
+
+// This has every refusal that doesn't depend on what's typed.
+fn opening_on(
+  own: OwnNames,
+  names: Gazetteer,
+  town: Townscape,
+  thing: Thing,
+  pointed: Point?,
+) -> Opening {
+  check_size(town, thing)
+  if names.listing_of(thing) is some(present) and present.is_own {
+    return :in_place_of(present.name)
+  }
+
+  anchor = anchor_on(thing, town, pointed) else fail Refusal.cramped
+
+  // With no room for another name, a waiting one can still move.
+  if own.names.size == most_own_names and names.waiting.is_empty() { fail Refusal.too_many }
+  :at(anchor)
+}
+
+// The name box asks this before it opens, and gives the other refusals once a name is confirmed.
+pub fn check_size(town: Townscape, thing: Thing) {
+  if thing is :park(block) and not is_nameable_park(town.blocks[block]) { fail Refusal.too_small }
 }
 
 // If the new spelling is that of a waiting name, this one takes over from it.

@@ -29,6 +29,11 @@ test "a name is tidied, and refused if it's blank, too long or on something else
   expect give(town, first, inn, "LÂMPLIGHTERS way") fails Refusal.in_use("Lamplighters Way")
 }
 
+test "a park of under 400 m² is refused" {
+  (town, scrap) = (atlas_of(harbour_town), point(1134.0, 350.0))
+  expect give(town, OwnNames {}, scrap, "The Patch") fails Refusal.too_small
+}
+
 test "whatever is typed is refused, or kept as a name that can be read back" (typed: Text) {
   tidy = tidied(typed)
   expect (Spelling.of(tidy) is not none) == (1 <= own_names.length_of(tidy) <= 30)

@@ -6,9 +6,9 @@ import ../atlas { Atlas }
 import ../design { Design }
 import ../finding { Finding }
 import ../geometry/point { Point }
-import ../naming/giving { Refusal, giving }
+import ../naming/giving { Refusal, check_size, giving }
 import ../naming/own_names { longest_own_name, most_own_names }
-import ../naming/things { Thing, is_nameable_park, least_named_park }
+import ../naming/things { Thing, least_named_park }
 import ./desk
 import ./hand
 import ./press
@@ -31,11 +31,12 @@ pub fn open_at(at: Point) {
     return
   }
 
-  if found.thing is :park(block) and not is_nameable_park(town.blocks[block]) {
-    toasts.show("That park is too small to name. It needs {least_named_park} m² or more.")
-  } else {
-    open(town, found, at)
+  check_size(town.townscape(), found.thing) catch e {
+    toasts.show(reason(e))
+    return
   }
+
+  open(town, found, at)
 }
 
 pub fn open_for(thing: Thing) {
@@ -105,8 +106,9 @@ fn reason(refusal: Refusal) -> Text {
     :blank => "A name needs at least one character that isn't a space."
     :too_long(length) => "A name can have {longest_own_name} characters, and this has {length}."
     :in_use(name) => "You've already given the name “{name}” to something else."
-    :too_many => "A town can have {most_own_names} of your names. Remove one to give another."
+    :too_small => "That park is too small to name. It needs {least_named_park} m² or more."
     :cramped => "This is too close to its neighbour to hold a name of its own."
+    :too_many => "A town can have {most_own_names} of your names. Remove one to give another."
   }
 }
 
