@@ -78,6 +78,6 @@ pub fn inscriptions() -> List<Inscription> {
   all + [Inscription { style: :reference, text: "N", at: point(width - 21.0, foot - 1.0) }]
 }
 
-pub fn title(town_name: Str) -> Inscription {
-  Inscription { style: :town_title, text: town_name, at: point(-20.0, foot) }
+pub fn title(town_title: Str) -> Inscription {
+  Inscription { style: :town_title, text: town_title, at: point(-20.0, foot) }
 }

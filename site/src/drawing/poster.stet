@@ -22,15 +22,15 @@ const index_width = 1274.0
 const gutter = 34.0
 const square_width = 18.0
 
-pub fn poster(map: Drawing, town_name: Str, names: Gazetteer) -> Text {
+pub fn poster(map: Drawing, town_title: Str, names: Gazetteer) -> Text {
   (listing, lines) = index_markup(names)
   height = paper_height + 20.0 + F64(lines) * line_height
   layers = map.layers.map(layer_markup)
   captions = List.filled_by(map.captions.size, i => caption_markup(map.captions[i], i))
     + List.filled_by(map.own_captions.size, i => own_caption_markup(map.own_captions[i], i))
-  inscriptions = (margin.inscriptions() + [margin.title(town_name)]).map(inscription_markup)
+  inscriptions = (margin.inscriptions() + [margin.title(town_title)]).map(inscription_markup)
   body: Html = """
-    <title>{town_name}</title>
+    <title>{town_title}</title>
     <rect class="margin" x="{paper_left}" y="{paper_top}" width="{paper_width}" height="{height}"/>
     <rect class="paper" width="{sheet.width}" height="{sheet.height}"/>
     {layers}{captions}{inscriptions}{listing}
@@ -127,9 +127,9 @@ fn entry_markup(listing: Listing, at: Point, column_width: F64) -> Html {
 }
 
 // A name that any system will take.
-pub fn file_name(town_name: Str) -> Text {
+pub fn file_name(town_title: Str) -> Text {
   var plain = ""
-  for letter in text_search.fold(town_name).chars {
+  for letter in text_search.fold(town_title).chars {
     plain.push_char(if letter is 'a'..='z' | '0'..='9' { letter } else { ' ' })
   }
 

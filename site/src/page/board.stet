@@ -114,10 +114,10 @@ pub view Board() {
       on.click={click_sheet(event)}
       on.pointercancel={hand.cancel_pointer(event.id)}
     >
-      <svg class="printed" viewBox={view_box} role="img" aria-label="Plan of {studio.town_name}">
+      <svg class="printed" viewBox={view_box} role="img" aria-label="Plan of {studio.town_title}">
         if press.printed is some(printed) {
           // A new seed starts the paper afresh, so that its streets are seen to grow.
-          <Paper key={press.printed_seed} drawing={printed.drawing} town_name={studio.town_name}/>
+          <Paper key={press.printed_seed} drawing={printed.drawing} town_title={studio.town_title}/>
         }
       </svg>
       // What changes as the pointer moves is kept apart, so that the plan needn't be painted again.

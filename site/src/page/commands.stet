@@ -1,8 +1,5 @@
 // What can be done by a button or by a key alike.
 import widgets/shortcuts { Command }
-import ../design { Design }
-import ../shelf { Source }
-import ./board
 import ./desk
 import ./hand { Tool }
 import ./studio
@@ -53,14 +50,4 @@ pub fn run(wanted: Action) {
       desk.look_up(none)
     }
   }
-}
-
-// Returns false if the person would rather keep the town that they have.
-pub fn start_town(design: Design, source: Source) -> Bool {
-  hand.abandon_gesture()
-  if not await studio.start(design, source) { return false }
-
-  desk.open(desk.panel)
-  board.show_all()
-  true
 }

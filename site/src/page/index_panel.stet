@@ -7,7 +7,6 @@ import ./board
 import ./desk
 import ./name_box
 import ./press
-import ./studio
 
 pub view IndexPanel() {
   var query = ""
@@ -51,7 +50,7 @@ view Waiting(names: [Text]) {
           <button
             class="ghost icon small"
             aria-label="Remove {name}"
-            on.click={studio.remove_name(name)}
+            on.click={name_box.remove_name(name)}
           >
             <Icon name={icons.trash_2}/>
           </button>

@@ -112,9 +112,13 @@ fn reason(refusal: Refusal) -> Text {
   }
 }
 
-fn remove(name: Str) {
+pub fn remove_name(text: Str) {
+  studio.change(studio.design.with_names(studio.design.own_names().without(text)))
+}
+
+fn remove_and_finish(name: Str) {
   confirm.stop()
-  studio.remove_name(name)
+  remove_name(name)
   finish()
 }
 
@@ -156,7 +160,9 @@ pub view NameBox() {
       </div>
       <footer>
         if it.own_name is some(name) {
-          <button type="button" class="ghost" on.click={remove(name)}>"Remove name"</button>
+          <button type="button" class="ghost" on.click={remove_and_finish(name)}>
+            "Remove name"
+          </button>
         }
         <button type="button" on.click={close()}>"Cancel"</button>
         <button class="primary">"Confirm"</button>

@@ -3,7 +3,7 @@ import ../drawing/drawing { Drawing }
 import ../drawing/ink { Inscription }
 import ../drawing/margin { paper_height, paper_left, paper_top, paper_width }
 
-pub view Paper(drawing: Drawing, town_name: Str) {
+pub view Paper(drawing: Drawing, town_title: Str) {
   <g class="plan">
     <rect class="paper" x={paper_left} y={paper_top} width={paper_width} height={paper_height}/>
     for i, layer in drawing.layers key i {
@@ -34,7 +34,7 @@ pub view Paper(drawing: Drawing, town_name: Str) {
       }
     </g>
     for i, it in margin.inscriptions() key i { <Inscribed inscription={it}/> }
-    <Inscribed inscription={margin.title(town_name)}/>
+    <Inscribed inscription={margin.title(town_title)}/>
   </g>
 }
 

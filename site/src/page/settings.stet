@@ -18,8 +18,8 @@ pub view TownSettings() {
         placeholder={names.town_name(@current.seed)}
         value={@current.name}
         on.beforeinput={if desk.is_covered() { event.prevent_default() }}
-        on.input={if Name.of(value) is some(name) { studio.rename(name) }}
-        on.blur={studio.finish_naming()}
+        on.input={if Name.of(value) is some(name) { studio.retitle(name) }}
+        on.blur={studio.finish_retitling()}
       />
     </label>
     <Slider

@@ -6,7 +6,7 @@ import router
 import widgets/toasts
 import ../design { Design }
 import ../drawing/poster
-import ./commands
+import ./earlier_towns
 import ./press
 import ./studio
 
@@ -17,8 +17,8 @@ pub action download() {
 
   await until not press.is_behind
   town = press.printed else return
-  svg = poster.poster(town.drawing, studio.town_name, town.gazetteer)
-  Files.download(File([svg], poster.file_name(studio.town_name), type: "image/svg+xml"))
+  svg = poster.poster(town.drawing, studio.town_title, town.gazetteer)
+  Files.download(File([svg], poster.file_name(studio.town_title), type: "image/svg+xml"))
 }
 
 pub action copy_link() {
@@ -39,7 +39,7 @@ task open_link {
 
   encoded = router.fragment().strip_prefix(link_prefix) else return
   if decoded(encoded) is some(design) {
-    if await commands.start_town(design, :link) {
+    if await earlier_towns.replace_town(design, :link) {
       toasts.show("This town came from a link. Undo brings back the one that you had.")
     }
   } else {

@@ -1,10 +1,10 @@
 // The page's title, and what can be done to the whole town.
 import icons { Icon }
-import widgets/dialog
 import widgets/menus
 import ../design { Design }
 import ../samples { Sample, surprise }
 import ./commands
+import ./earlier_towns
 import ./sharing
 import ./studio
 
@@ -48,32 +48,36 @@ view NewTownMenu() {
     view label() {
       <Icon name={icons.map}/><span class="wide-only">"New town"</span>
     }
-    <menus.MenuItem on.click={open_town(Design { seed: studio.new_seed() })}>
+    <menus.MenuItem on.click={earlier_towns.open_from_menu(Design { seed: studio.new_seed() })}>
       "Blank sheet"
     </menus.MenuItem>
-    <menus.MenuItem on.click={open_town(surprise(studio.new_seed()))}>"Surprise me"</menus.MenuItem>
+    <menus.MenuItem on.click={earlier_towns.open_from_menu(surprise(studio.new_seed()))}>
+      "Surprise me"
+    </menus.MenuItem>
     <hr/>
     for sample in Sample.all {
-      <menus.MenuItem on.click={open_town(sample.design())}>{sample.title}</menus.MenuItem>
+      <menus.MenuItem on.click={earlier_towns.open_from_menu(sample.design())}>
+        {sample.title}
+      </menus.MenuItem>
     }
-    if not studio.earlier_towns.is_empty() { <hr/><EarlierTowns/> }
+    if not earlier_towns.listed.is_empty() { <hr/><EarlierTowns/> }
   </menus.Menu>
 }
 
 view EarlierTowns() {
   <menus.Submenu>
     view label() { "Earlier towns" }
-    for i, town in studio.earlier_towns key i {
-      title = studio.earlier_titles[i]
+    for i, town in earlier_towns.listed key i {
+      title = earlier_towns.titles[i]
       <div class="earlier-town" role="none">
-        <menus.MenuItem on.click={open_town(town)}>{title}</menus.MenuItem>
+        <menus.MenuItem on.click={earlier_towns.open_from_menu(town)}>{title}</menus.MenuItem>
         <menus.MenuItem
           aria-label="Delete {title}"
-          on.click={ask_to_delete(town, title)}
+          on.click={earlier_towns.ask_to_delete(town, title)}
           on.keydown={
             if event.key is "Delete" | "Backspace" {
               menus.close_menu()
-              ask_to_delete(town, title)
+              earlier_towns.ask_to_delete(town, title)
             }
           }
         >
@@ -82,26 +86,6 @@ view EarlierTowns() {
       </div>
     }
   </menus.Submenu>
-}
-
-action open_town(town: Design) {
-  skip if running
-
-  _ = await commands.start_town(town, :menu)
-}
-
-// It's the town itself that's asked about, since another tab may renumber the list meanwhile.
-action ask_to_delete(town: Design, title: Text) {
-  skip if running
-
-  is_sure = await dialog.confirm(
-    "Delete “{title}” from the earlier towns?",
-    detail: "This can't be undone.",
-    accept: "Delete",
-    is_destructive: true,
-  )
-
-  if is_sure { studio.delete_earlier(town) }
 }
 
 view ShareMenu() {
