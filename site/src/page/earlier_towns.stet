@@ -5,10 +5,10 @@ import storage
 import widgets/dialog
 import ../design { Design }
 import ../shelf { Shelf, Source, is_worth_keeping, titles_of }
-import ./board
 import ./desk
 import ./hand
 import ./studio
+import ./viewport
 
 live shelved = storage.slot("shelf", Shelf {})
 
@@ -48,7 +48,7 @@ pub fn replace_town(take incoming: Design, source: Source) -> Bool {
 
   studio.change(incoming)
   desk.open(desk.panel)
-  board.show_all()
+  viewport.show_all()
   true
 }
 

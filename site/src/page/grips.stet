@@ -3,9 +3,9 @@ import icons { Icon }
 import ../design { Place }
 import ../editing { Grip, Influence, Water }
 import ../geometry/point { Point, point }
-import ./board
 import ./hand
 import ./studio
+import ./viewport
 
 // The grip that the pointer has just gone down on. The sheet under it hears the same event next,
 // and knows where on the plan that was.
@@ -57,10 +57,10 @@ fn shown_at(grip: Grip) -> Point? {
 }
 
 // Only keys do this, since the plan mustn't move under a pointer that has just pressed a grip.
-fn keep_in_view(grip: Grip) { board.keep_in_view(shown_at(grip) else return) }
+fn keep_in_view(grip: Grip) { viewport.keep_in_view(shown_at(grip) else return) }
 
 view Handle(grip: Grip, label: Str, children: view(), ...button) {
-  share = board.share_of(shown_at(grip) else return)
+  share = viewport.share_of(shown_at(grip) else return)
   <button
     ...
     class="plain grip"

@@ -16,23 +16,23 @@ type Gesture =
   | drawing(water: Water, stroke: List<Point>)
 
 pub var tool: Tool? = none
-var chosen: Influence? = none
+var last_selected: Influence? = none
 var gesture: Gesture? = none
 var pointer_id = 0
 
-// Undo may have taken away what was chosen.
-pub live selected: Influence? = if @chosen is some(it)
+// Undo may have taken away what was selected.
+pub live selected: Influence? = if @last_selected is some(it)
     and editing.influences(studio.design).has(it) {
   it
 } else {
   none
 }
 
-// A marker is chosen by its number, which mustn't come to mean another one.
-task forget_choice {
+// A marker is selected by its number, which mustn't come to mean another one.
+task forget_selection {
   restart on studio.renumberings
 
-  @chosen = none
+  @last_selected = none
 }
 
 pub live is_busy = @gesture is not none
@@ -40,19 +40,24 @@ pub live dragged: Grip? = if @gesture is some(:holding(grip, _)) { grip } else {
 pub live stroke: List<Point> = if @gesture is some(:drawing(_, points)) { points } else { [] }
 
 pub fn select(influence: Influence?) {
-  @chosen = influence
+  @last_selected = influence
   @tool = none
 }
 
-pub fn hold(in_hand: Tool?, influence: Influence?) {
-  @tool = in_hand
-  @chosen = influence
+// The tool and the selection at one moment, to go back to.
+pub type Snapshot { tool: Tool?, selected: Influence? }
+
+pub fn snapshot() -> Snapshot { Snapshot { tool: @tool, selected: @selected } }
+
+pub fn restore(earlier: Snapshot) {
+  @tool = earlier.tool
+  @last_selected = earlier.selected
 }
 
 // Picking up the tool that's in hand puts it down.
 pub fn pick_up(picked: Tool) {
   @tool = if @tool == picked { none } else { picked }
-  @chosen = none
+  @last_selected = none
 }
 
 // Returns whether the press belongs to a gesture. If it doesn't, it's free to pan the board.
@@ -66,7 +71,7 @@ pub fn press(at: Point, grip: Grip?, id: Int) -> Bool {
     some(:water(water)) => @gesture = :drawing(water, [at])
     some(:name | :park) => {}  // It waits for a click, so the plan can still be moved about.
     none => {
-      @chosen = grip.map(it => it.owner())
+      @last_selected = grip.map(it => it.owner())
       if grip is some(held) and editing.position(studio.design, held) is some(position) {
         @gesture = if is_on_sheet(position) {
           :holding(held, position - at)
@@ -168,5 +173,5 @@ pub fn nudge(grip: Grip, step: Point) {
 pub fn remove_selected() {
   influence = @selected else return
   studio.change(editing.without(studio.design, influence))
-  @chosen = none
+  @last_selected = none
 }

@@ -3,10 +3,10 @@ import icons { Icon }
 import text_search
 import ../naming/gazetteer { Gazetteer, Listing }
 import ../naming/own_names { tidied }
-import ./board
 import ./desk
 import ./name_box
 import ./press
+import ./viewport
 
 pub view IndexPanel() {
   var query = ""
@@ -94,9 +94,9 @@ view Listings(listings: [Listing]) {
 fn choose(listing: Listing) {
   if desk.entry == listing.name {
     desk.look_up(none)
-    board.show_all()
+    viewport.show_all()
   } else {
     desk.look_up(listing.name)
-    board.show_square(listing.square)
+    viewport.show_square(listing.square)
   }
 }
