@@ -10,6 +10,14 @@ pub const most_bends = 12
 pub const longest_name = 24
 pub const least_reach = 80
 pub const most_reach = 480
+pub const most_degrees = 359
+pub const least_block_size = 36
+pub const most_block_size = 72
+pub const least_river_width = 24
+pub const most_river_width = 80
+pub const least_bridges = 1
+pub const most_bridges = 8
+pub const most_percent = 100
 
 // In whole metres, on the sheet.
 pub data Place { x: Int, y: Int } where 0 <= x <= 1200, 0 <= y <= 900
@@ -25,7 +33,7 @@ pub table Pattern | title: Str {
   circle          | "Circle"
 }
 
-pub type Degrees = Int where 0 <= it < 360
+pub type Degrees = Int where 0 <= it <= most_degrees
 pub type Reach = Int where least_reach <= it <= most_reach
 
 // A marker's quarter of the town spreads for `reach` metres round it. `angle` is clockwise from
@@ -37,10 +45,10 @@ pub type Course = List<Place> where it.size != 1 and it.size <= most_bends
 
 pub type Name = Text where it.char_count() <= longest_name
 pub type Markers = List<Marker> where it.size <= most_markers
-pub type BlockSize = Int where 36 <= it <= 72
-pub type Percent = Int where 0 <= it <= 100
-pub type RiverWidth = Int where 24 <= it <= 80
-pub type BridgeCount = Int where 1 <= it <= 8
+pub type BlockSize = Int where least_block_size <= it <= most_block_size
+pub type Percent = Int where 0 <= it <= most_percent
+pub type RiverWidth = Int where least_river_width <= it <= most_river_width
+pub type BridgeCount = Int where least_bridges <= it <= most_bridges
 
 pub data Design {
   name: Name = "",  // If it's blank, the seed chooses one.

@@ -21,7 +21,7 @@ fn thing_at(town: Atlas, at: Point) -> Thing? {
   if town.roads.any(road => road.beyond_kerb(at) <= 0.0) { return street_at(town, at) }
 
   block = try town.blocks.find_where(it => polygon.contains(it.outline, at))
-  if town.blocks[block].use is :park(_) { return :park(block) }
+  if town.blocks[block].is_park() { return :park(block) }
   :lot(block, try town.blocks[block].lots().find_where(it => polygon.contains(it.outline, at)))
 }
 

@@ -25,7 +25,7 @@ pub fn ground(all: [Block], roads: [Road]) -> List<Layer> {
   for face in faces_of(roads) {
     outline = outline_of(face, roads)
     block = all.first_where(it => polygon.contains(outline, it.outline[0])) else continue
-    edit path = if block.use is :built(_) { gardens } else { lawns }
+    edit path = if block.is_park() { lawns } else { gardens }
     path.add(ink.shape(outline))
   }
 
@@ -84,7 +84,7 @@ fn Paths.add(edit self, i: Int, block: Block, named: Set<Thing>, edit rng: Rng) 
 // A park that its kerb line would hide gets a dot, to go over the streets.
 pub fn tiny_parks(all: [Block], roads: [Road]) -> Layer {
   hidden = all.filter(block => {
-    block.use is :park(_) and find_ground(block.outline, roads, margin: clear_margin) is none
+    block.is_park() and find_ground(block.outline, roads, margin: clear_margin) is none
   })
 
   spots = hidden.map(it => find_ground(it.outline, roads) else panic("every park has ground"))

@@ -73,7 +73,7 @@ pub fn Townscape.heart_of(self, thing: Thing) -> Point {
 }
 
 pub fn is_nameable_park(block: Block) -> Bool {
-  block.use is :park(_) and polygon.area(block.outline) >= least_named_park
+  block.is_park() and polygon.area(block.outline) >= least_named_park
 }
 
 // How far a name may go from its anchor, in millimetres.

@@ -7,7 +7,7 @@ pub view Figures() {
   <dl class="figures">
     <Figure label="Streets" count={town.index.size}/>
     <Figure label="Lots" count={town.blocks.sum(block => block.lots().size)}/>
-    <Figure label="Parks" count={town.blocks.count(block => block.use is :park(_))}/>
+    <Figure label="Parks" count={town.blocks.count(block => block.is_park())}/>
     <Figure label="Bridges" count={town.bridges.size}/>
   </dl>
 }

@@ -1,6 +1,9 @@
 // Lists the design's influences, and has the controls for the one that's selected.
 import icons { Icon }
-import ../design { Design, Marker, least_reach, most_bends, most_reach }
+import ../design {
+  Design, Marker, least_bridges, least_reach, least_river_width, most_bends, most_bridges,
+  most_degrees, most_reach, most_river_width,
+}
 import ../editing { Influence, Water, with_marker }
 import ./grips { InfluenceIcon }
 import ./hand
@@ -60,8 +63,7 @@ view MarkerControls(number: Int) {
   <Slider
     label="Angle"
     amount={marker.angle}
-    least={0}
-    most={359}
+    most={most_degrees}
     unit="°"
     on.slide={studio.preview(with_marker(studio.design, number, it => Marker {
       ..it,
@@ -85,16 +87,16 @@ view RiverControls() {
   <Slider
     label="Width"
     amount={studio.design.river_width}
-    least={24}
-    most={80}
+    least={least_river_width}
+    most={most_river_width}
     unit=" m"
     on.slide={studio.preview(Design { ..studio.design, river_width: value })}
   />
   <Slider
     label="Bridges wanted"
     amount={studio.design.bridges}
-    least={1}
-    most={8}
+    least={least_bridges}
+    most={most_bridges}
     on.slide={studio.preview(Design { ..studio.design, bridges: value })}
   />
   <Bridges/>

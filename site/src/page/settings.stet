@@ -1,5 +1,5 @@
 // The controls for the town as a whole.
-import ../design { Design, Name, longest_name }
+import ../design { Design, Name, least_block_size, longest_name, most_block_size, most_percent }
 import ../growth/names
 import ./desk
 import ./slider { Slider }
@@ -25,16 +25,15 @@ pub view TownSettings() {
     <Slider
       label="Block size"
       amount={@current.block_size}
-      least={36}
-      most={72}
+      least={least_block_size}
+      most={most_block_size}
       unit=" m"
       on.slide={studio.preview(Design { ..@current, block_size: value })}
     />
     <Slider
       label="Crookedness"
       amount={@current.crookedness}
-      least={0}
-      most={100}
+      most={most_percent}
       unit="%"
       on.slide={studio.preview(Design { ..@current, crookedness: value })}
     />

@@ -2,7 +2,7 @@ import ./pinch
 import ./studio
 
 // A slider previews its change while it's dragged, and keeps it when it's let go.
-pub view Slider(label: Str, amount: Int, least: Int, most: Int, unit: Str = "", on.slide: Int) {
+pub view Slider(label: Str, amount: Int, most: Int, least: Int = 0, unit: Str = "", on.slide: Int) {
   <label class="slider">
     <span>{label}</span>
     <output>"{amount}{unit}"</output>

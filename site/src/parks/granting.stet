@@ -71,7 +71,7 @@ pub fn granted(layout: Layout, number: Int, wish: Wish?, design: Design) -> Bloc
 
   made = layout.blocks[number]
   if wish == :park {
-    outline = if made.use is :park(_) { made.outline } else { lawn_over(made, layout) }
+    outline = if made.is_park() { made.outline } else { lawn_over(made, layout) }
     return Block { outline, use: :park(:chosen) }
   }
 

@@ -79,7 +79,7 @@ test "a park gets the same lots wherever it's clicked, and whatever else is chos
 // that are in the same block, on a street or out of town.
 pub fn whims(town: Town, seed: Int) -> List<Choice> {
   var rng = random.new(seed)
-  parks = rng.sample(town.blocks.filter(it => it.use is :park(_)), 20)
+  parks = rng.sample(town.blocks.filter(it => it.is_park()), 20)
   var choices = parks.filter_map(park => {
     Choice { at: Spot.near(try find_ground(park.outline, town.network.roads)), wish: :houses }
   })
